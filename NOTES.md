@@ -1,0 +1,15 @@
+# Notes
+
+## Open questions about the spec
+- **What if a recording already sits beside two companions of one kind and language,** such as a.srt and a.vtt? "Never broken up" and "at most one" pull apart here. Both stay, the report points them out, and the survey adds no third.
+- **Does a recording whose place is filled still "fit equally well"?** Not if an intact pair fills it: the free recording may then be proposed. A proposal is only a guess, so it never settles another companion's tie.
+- **Is a companion with no stated language in a language of its own?** It's taken to be, so a.srt and a.fr.srt may go to one recording. The language isn't guessed from the prose.
+- **Does "sizes" include playing time?** It's read as file sizes only, so recordings are never opened.
+
+## Rules that must always hold
+1. An intact pair is never broken up: its companion is offered to no other recording, and its place is offered to no other companion.
+2. No recording is given a second companion of the same kind and language.
+3. When two recordings fit equally well, both are shown and neither is chosen.
+4. Every proposal comes with its evidence, and no orphan is left out of the report.
+5. The survey changes nothing in the archive, and reads nothing outside it.
+6. If part of the archive couldn't be read, the survey says so.
