@@ -36,23 +36,82 @@ data Bid { companion: Size, points: i32 }
 
 fn is_clearly_better(points: i32, other: i32) -> Bool { Int(points) >= Int(other) + margin }
 
+fn Seeker.place(self, fit: Fit) -> Place { Place { recording: fit.recording, slot: @slot } }
+
 // Returns the free recordings that no other free recording clearly beats.
 fn front_runners(seeker: Seeker, filled: Set<Place>) -> List<Fit> {
-  free =
-    seeker.fits.filter(fit => not filled.has(Place { recording: fit.recording, slot: seeker.slot }))
+  claim every fit in result { seeker.fits.has(fit) and not filled.has(seeker.place(fit)) }
+  claim every fit in seeker.fits {
+    filled.has(seeker.place(fit))
+      or result.has(fit)
+      or any best in result { best.points >= fit.points + margin }
+  }
+
+  free = seeker.fits.filter(fit => not filled.has(seeker.place(fit)))
   best = free.max_by(fit => fit.points) else return []
   free.filter(fit => not is_clearly_better(best.points, fit.points))
 }
 
+spec fn has_bid(bids: Map<Place, List<Bid>>, place: Place, companion: Size, points: i32) -> Bool {
+  bids.get(place) is some(made) and made.has(Bid { companion, points })
+}
+
+// Each companion bids for the places of its front runners.
+fn collect_bids(seekers: [Seeker], fronts: [List<Fit>]) -> Map<Place, List<Bid>> {
+  require fronts.size == seekers.size
+  claim every companion, front in fronts {
+    every fit in front {
+      has_bid(result, seekers[companion].place(fit), companion, fit.points)
+    }
+  }
+
+  var bids = Map<Place, List<Bid>>()
+  for companion, front in fronts {
+    invariant every earlier in 0..companion {
+      every fit in fronts[earlier] {
+        has_bid(bids, seekers[earlier].place(fit), earlier, fit.points)
+      }
+    }
+
+    for at, fit in front {
+      invariant every earlier in 0..companion {
+        every done in fronts[earlier] {
+          has_bid(bids, seekers[earlier].place(done), earlier, done.points)
+        }
+      }
+
+      invariant every done in front[..at] {
+        has_bid(bids, seekers[companion].place(done), companion, done.points)
+      }
+
+      bids.get_or_insert(seekers[companion].place(fit), [])
+        .push(Bid { companion, points: fit.points })
+    }
+  }
+
+  bids
+}
+
 fn judge(companion: Size, seeker: Seeker, front: [Fit], bids: Map<Place, List<Bid>>) -> Verdict {
+  claim result is not :intact
+  claim if result is :reunion(chosen) {
+    front.size == 1
+      and front[0] == chosen
+      and chosen.points >= enough_to_propose
+      and bids.get(seeker.place(chosen)) is some(made)
+      and every bid in made {
+        bid.companion == companion or bid.points + margin <= chosen.points
+      }
+  }
+
+  claim if front.size > 1 and seeker.fits.size > 0 { result is :tie(shown) and shown == front }
+
   best = seeker.fits.max_by(fit => fit.points) else return :unmatched
   if front.is_empty() { return :no_room(best) }
   if front.size > 1 { return :tie(copy front) }
 
   fit = front[0]
-  others = bids[Place { recording: fit.recording, slot: seeker.slot }].filter(
-    bid => bid.companion != companion
-  )
+  others = bids[seeker.place(fit)].filter(bid => bid.companion != companion)
   if others.max_by(bid => bid.points) is some(rival) {
     if is_clearly_better(rival.points, fit.points) { return :outdone(fit, rival.companion) }
     if not is_clearly_better(fit.points, rival.points) { return :contested(fit, rival.companion) }
@@ -62,9 +121,71 @@ fn judge(companion: Size, seeker: Seeker, front: [Fit], bids: Map<Place, List<Bi
   if fit.points < enough_to_propose { :weak(fit) } else { :reunion(fit) }
 }
 
+spec fn is_free(seekers: [Seeker], intact: [Pair], companion: Int, recording: Int) -> Bool {
+  every pair in intact {
+    pair.recording != recording or seekers.get(pair.companion)?.slot != seekers.get(companion)?.slot
+  }
+}
+
+spec fn is_among_best(seekers: [Seeker], intact: [Pair], companion: Int, fit: Fit) -> Bool {
+  seekers.get(companion) is some(seeker)
+    and is_free(seekers, intact, companion, fit.recording)
+    and every other in seeker.fits {
+      if is_free(seekers, intact, companion, other.recording) { other.points < fit.points + 10 }
+    }
+}
+
 // Returns a verdict for each companion. One that loses its best place isn't passed on to its second
 // best, since it's more likely a spare copy than a stranger's companion.
 pub fn settle(seekers: [Seeker], intact: [Pair]) -> List<Verdict> {
+  require intact.all(pair => pair.companion < seekers.size)
+  claim result.size == seekers.size
+
+  // An intact pair is never broken up, from either side.
+  claim every companion, verdict in result {
+    (verdict is :intact) == any pair in intact { pair.companion == companion }
+  }
+
+  claim every companion, verdict in result {
+    if verdict is :reunion(chosen) { is_free(seekers, intact, companion, chosen.recording) }
+  }
+
+  // No recording is given two companions of one kind and language.
+  claim every first, one in result {
+    every second, another in result {
+      if first != second and one is :reunion(a) and another is :reunion(b) {
+        a.recording != b.recording or seekers[first].slot != seekers[second].slot
+      }
+    }
+  }
+
+  // A recording is chosen only if it fits well, and clearly better than every other free one.
+  claim every companion, verdict in result {
+    if verdict is :reunion(chosen) {
+      seekers[companion].fits.has(chosen)
+        and chosen.points >= 50
+        and every other in seekers[companion].fits {
+          if other != chosen and is_free(seekers, intact, companion, other.recording) {
+            other.points + 10 <= chosen.points
+          }
+        }
+    }
+  }
+
+  // When two free recordings fit an orphan best, and equally well, both are shown.
+  claim every companion, verdict in result {
+    every a in seekers[companion].fits {
+      every b in seekers[companion].fits {
+        if verdict is not :intact
+            and a != b
+            and is_among_best(seekers, intact, companion, a)
+            and is_among_best(seekers, intact, companion, b) {
+          verdict is :tie(shown) and shown.has(a) and shown.has(b)
+        }
+      }
+    }
+  }
+
   together = Set.of(intact.map(pair => pair.companion))
   filled = Set.of(intact.map(pair => Place {
     recording: pair.recording,
@@ -75,14 +196,7 @@ pub fn settle(seekers: [Seeker], intact: [Pair]) -> List<Verdict> {
     if together.has(companion) { List<Fit>() } else { front_runners(seekers[companion], filled) }
   })
 
-  var bids = Map<Place, List<Bid>>()
-  for companion, front in fronts {
-    for fit in front {
-      place = Place { recording: fit.recording, slot: seekers[companion].slot }
-      bids.get_or_insert(place, []).push(Bid { companion, points: fit.points })
-    }
-  }
-
+  bids = collect_bids(seekers, fronts)
   List.filled_by(seekers.size, companion => {
     if together.has(companion) { return Verdict.intact }
     judge(companion, seekers[companion], fronts[companion], bids)
