@@ -1,0 +1,148 @@
+// What a file's path says about it: whether it's a recording or a companion, and which kind and
+// language of companion.
+import text_search
+import ./verdicts { Kind, Slot }
+
+const recording_extensions = words_of("""
+  3ga 3gp aac ac3 aif aifc aiff amr ape au avi awb bwf caf ds2 dss dv flac flv m2ts m4a m4b m4v mka
+  mkv mov mp2 mp3 mp4 mpeg mpg mts oga ogg ogv opus ra rm spx vob w64 wav webm wma wmv wv
+  """)
+
+const transcript_extensions = words_of("ass eaf lrc sbv srt ssa sub textgrid transcript trs vtt")
+const notes_extensions = words_of("md nfo note notes text txt")
+const document_extensions = words_of("doc docx odt pdf rtf")
+
+const transcript_words = words_of(
+  "subs subtitles transcript transcripts transcription transcriptions translation traduction"
+)
+
+const notes_words = words_of("note notes fiche fiches remarques")
+
+// Each language's code, and then its other spellings.
+const languages = [
+  "bm bam bambara bamana bamanan bamanankan",
+  "fr fra fre french francais",
+  "en eng english anglais",
+  "ar ara arabic arabe",
+  "man emk mlq maninka maninkakan malinke",
+  "dyu dioula jula",
+  "ff ful fulfulde fula peul",
+  "snk soninke",
+  "kao khassonke",
+  "ses songhay songhai",
+  "taq tamasheq",
+  "nqo nko",
+]
+
+// Without a dot before it, "man" is a word of the title.
+const ordinary_words = words_of("man ses")
+
+const separators = ascii_set(" ._-()[]")
+
+pub fn words_of(list: Str) -> Set<Text> { Set.of(list.words().map(word => "{word}")) }
+
+pub data CompanionLabel {
+  slot: Slot,
+  // What its recording may be called, longest first. For "a.fr.srt", that's "a.fr" and "a".
+  stems: List<Text>,
+  is_plain_text: Bool,
+} where stems.size > 0
+
+pub type Label = recording(stem: Text) | companion(CompanionLabel)
+
+type Tag = kind(Kind) | language(Text)
+
+pub fn language_code(name: Str) -> Text? {
+  word = text_search.fold(name)
+  spellings = try languages.first_where(line => line.words().has(word))
+  spellings.cut(' ').0
+}
+
+fn tag_of(word: Str, follows_dot: Bool) -> Tag? {
+  folded = text_search.fold(word)
+  if transcript_words.has(folded) { return :kind(:transcript) }
+  if notes_words.has(folded) { return :kind(:notes) }
+  if ordinary_words.has(folded) and not follows_dot { return none }
+  if language_code(word) is some(code) { return :language(code) }
+  if follows_dot and word.size == 2 and word.bytes.all(byte => byte is 'a'..='z') {
+    return :language(word)
+  }
+
+  none
+}
+
+// Splits "a_b (c)" into "a_b (" and "c".
+fn cut_last_word(stem: Str) -> (Str, Str) {
+  trimmed = stem.trim_end_chars(separators)
+  start = trimmed.bytes.find_last_where(byte => separators.has(byte)).map(at => at + 1) else 0
+  (trimmed[..start], trimmed[start..])
+}
+
+// Splits a tag off the end of a stem. A region is dropped with its language, as in "a.fr-FR".
+fn cut_last_tag(stem: Str) -> (Str, Tag)? {
+  if stem.cut_last('.') is (before, some(last))
+      and last.size == 5
+      and last[2] is '-' | '_'
+      and last[3..] == last[3..].upper_ascii()
+      and last.bytes[3..].all(byte => byte.is_letter())
+      and tag_of(last[..2], follows_dot: true) is some(tag) {
+    return (before, tag)
+  }
+
+  (before, word) = cut_last_word(stem)
+  (before.trim_end_chars(separators), try tag_of(word, follows_dot: before.ends_with(".")))
+}
+
+pub fn recording_stem(name: Str) -> Str? {
+  (stem, extension) = name.cut_last('.')
+  if recording_extensions.has((try extension).lower_ascii()) { stem } else { none }
+}
+
+// Returns the stems of a companion's name, and adds the tags that were taken off it.
+fn strip_tags(whole: Str, edit tags: List<Tag>) -> List<Text> {
+  var stem = whole, stems: List<Text> = [whole]
+  while cut_last_tag(stem) is some((shorter, tag)) {
+    tags.push(tag)
+    stem = shorter
+    stems.push(stem)
+  }
+
+  if stem.cut_in(separators) is (word, some(rest))
+      and tag_of(word, follows_dot: false) is some(:kind(kind)) {
+    tags.push(:kind(kind))
+    stem = rest.trim_start_chars(separators)
+    stems.push(stem)
+  }
+
+  if recording_stem(stem) is some(shorter) { stems.push(shorter) }
+  stems
+}
+
+// Returns none for a file that's neither a recording nor a companion.
+pub fn label_of(folder: Str, name: Str) -> Label? {
+  if recording_stem(name) is some(stem) { return :recording(stem) }
+  (whole, ending) = name.cut_last('.')
+  extension = (try ending).lower_ascii()
+  is_plain_text = transcript_extensions.has(extension) or notes_extensions.has(extension)
+  if not is_plain_text and not document_extensions.has(extension) { return none }
+
+  // The first tag of each sort wins, so the name outranks the extension, and both outrank a folder
+  // such as transcripts/fr.
+  var tags = List<Tag>()
+  stems = strip_tags(whole, edit tags)
+  if transcript_extensions.has(extension) { tags.push(:kind(:transcript)) }
+  for part in reverse folder.split('/').list() {
+    tag = tag_of(part, follows_dot: false) else break
+    tags.push(tag)
+  }
+
+  var slot = Slot { kind: :notes }
+  for tag in reverse tags {
+    match tag {
+      :kind(kind) => slot.kind = kind
+      :language(code) => slot.language = code
+    }
+  }
+
+  :companion(CompanionLabel { slot, stems, is_plain_text })
+}

@@ -1,0 +1,46 @@
+fn describe(name: Str, folder: Str = "") -> Text {
+  match label_of(folder, name) {
+    none => "other"
+    some(:recording(stem)) => "recording {stem}"
+    some(:companion(label)) =>
+      "{label.slot.kind.name} {label.slot.language else "-"} {label.stems.join("|")}"
+  }
+}
+
+test "the extension tells recordings from companions" {
+  expect describe("Sunjata 1.MP3") == "recording Sunjata 1"
+  expect describe("a.fr.wav") == "recording a.fr"
+  expect describe("a.srt") == "transcript - a"
+  expect describe("a.TXT") == "notes - a"
+  expect describe("a.docx") == "notes - a"
+  expect describe(each("a.jpg", "mp3", "txt", "a.", "")) == "other"
+}
+
+test "tags give a companion's kind and language" {
+  expect describe("a.fr.srt") == "transcript fr a.fr|a"
+  expect describe("a (Français).srt") == "transcript fr a (Français)|a"
+  expect describe("a.fr-FR.vtt") == "transcript fr a.fr-FR|a"
+  expect describe("a.wo.srt") == "transcript wo a.wo|a"
+  expect describe("a_transcription_bambara.txt")
+    == "transcript bm a_transcription_bambara|a_transcription|a"
+  expect describe("Notes - a.txt") == "notes - Notes - a|a"
+  expect describe("a.mp3.txt") == "notes - a.mp3|a"
+  expect describe("notes.txt") == "notes - notes|"
+}
+
+test "a word of the title isn't a tag" {
+  expect describe("old man.txt") == "notes - old man"
+  expect describe("bambara songs.txt") == "notes - bambara songs"
+  expect describe("tape 1 ab.txt") == "notes - tape 1 ab"
+  expect describe("a.de-la.txt") == "notes - a.de-la"
+}
+
+test "the nearest folders stand in for missing tags" {
+  expect describe("a.txt", "Kela/Transcriptions/fr") == "transcript fr a"
+  expect describe("a.bm.srt", "notes/fr") == "transcript bm a.bm|a"
+  expect describe("a.txt", "fr/Kela") == "notes - a"
+}
+
+test "any name can be a companion's" (folder: Text, stem: Text) {
+  expect label_of(folder, "{stem}.txt") is some(:companion(label)) and label.stems[0] == stem
+}
