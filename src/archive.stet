@@ -1,0 +1,29 @@
+// What the survey knows about the files in the tree.
+import ./labels { CompanionLabel }
+
+// `folder` is relative to the top of the archive, which is "".
+pub data Location { folder: Text, name: Text }
+
+pub fn Location.of(path: Str) -> Location {
+  match path.cut_last('/') {
+    (folder, some(name)) => Location { folder, name }
+    (name, none) => Location { folder: "", name }
+  }
+}
+
+pub fn Location.path(self) -> Text {
+  if @folder.is_empty() { @name } else { "{@folder}/{@name}" }
+}
+
+// A symbolic link isn't followed, so it has no size.
+pub data Recording { at: Location, stem: Text, size: Int? }
+
+pub data Companion { at: Location, label: CompanionLabel }
+
+pub data Problem { path: Text, reason: Text }
+
+pub data Archive {
+  recordings: List<Recording> = [],
+  companions: List<Companion> = [],
+  problems: List<Problem> = [],
+}

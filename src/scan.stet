@@ -1,0 +1,54 @@
+// Reads the tree. This is the only module that touches files.
+import file_trees { WalkEntry }
+import io
+import system
+import ./archive { Archive, Companion, Location, Problem, Recording }
+import ./labels
+
+// Hidden names hold wastebaskets, and the "._" shadows that a Mac leaves beside each file.
+fn is_left_out(name: Str) -> Bool {
+  name.starts_with(".") or name == "$RECYCLE.BIN" or name == "System Volume Information"
+}
+
+fn add_problem(edit found: Archive, at: Location, reason: system.FsError) {
+  message = io.error("?", reason).unquoted()
+  found.problems.push(Problem { path: at.path(), reason: message.trim_prefix("?: ") })
+}
+
+fn size_of(entry: WalkEntry) -> Int {
+  metadata = file_trees.metadata_of(entry) else fail file_trees.error_at(entry, :missing)
+  metadata.size
+}
+
+fn add_file(edit found: Archive, entry: WalkEntry, at: Location, is_link: Bool) {
+  match labels.label_of(at.folder, at.name) {
+    none => {}
+    some(:recording(stem)) => {
+      size: Int? = if is_link { none } else { size_of(entry) }
+      found.recordings.push(Recording { at, stem, size })
+    }
+    some(:companion(label)) => found.companions.push(Companion { at, label })
+  }
+}
+
+// Fails only if the top can't be opened. Any other failure is listed among the archive's problems.
+pub fn read_archive(top: Path) -> Archive {
+  var found = Archive {}
+  file_trees.walk_in(io.Folder.open_to_read(top), entry => {
+    at = Location.of(system.decode_file_name(entry.relative_path))
+    if is_left_out(at.name) { return :skip }
+    match entry.event {
+      :found(kind) if kind is :file | :link => {
+        add_file(edit found, entry, at, kind is :link) catch e {
+          add_problem(edit found, at, e.reason)
+        }
+      }
+      :failed(reason) => add_problem(edit found, at, reason)
+      else => {}
+    }
+
+    :enter
+  })
+
+  found
+}
