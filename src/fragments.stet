@@ -1,0 +1,188 @@
+// Breaks names into fragments that survive a renaming, and compares them.
+import text_search
+import unicode
+import ./labels { words_of }
+
+// Two names that disagree on a fragment that `tells_apart` are for different recordings.
+pub table Sort | tells_apart: Bool | title: Str {
+  word         | false             | "word"
+  filler       | false             | "word"
+  side         | true              | "side"
+  number       | true              | "number"
+  year         | true              | "year"
+  day          | true              | "date"
+}
+
+// Fragments are the same if their keys are. `spelling` is for the report.
+pub data Fragment { sort: Sort, key: Text, spelling: Text }
+
+// Words that say nothing about what was recorded.
+const fillers = words_of("""
+  and ani at au audio aud cassette cd copie copy de des disc disk disque du en enregistrement et face
+  fichier file final in ka la le les new ni no nouveau of old part partie piste pt rec record
+  recording side sound tape the track vid video voice voix vol wa zoom
+  """)
+
+// Brings French and Bambara spellings together, as in Soundiata, Soundjata and Sunjata.
+const respellings = [
+  ("ɛ", "e"),
+  ("ɔ", "o"),
+  ("ɲ", "ny"),
+  ("gn", "ny"),
+  ("ŋ", "ng"),
+  ("ou", "u"),
+  ("dj", "j"),
+  ("dy", "j"),
+  ("dia", "ja"),
+  ("die", "je"),
+  ("dio", "jo"),
+  ("diu", "ju"),
+]
+
+fn sound_of(folded: Str) -> Text {
+  var respelled = copy folded
+  for (from, to) in respellings { respelled = respelled.replace(from, to) }
+  var sound = "", previous = ' '
+  for char in respelled.chars {
+    if char != previous { sound.push_char(char) }
+    previous = char
+  }
+
+  sound
+}
+
+fn word_fragment(spelling: Str) -> Fragment {
+  folded = text_search.fold(unicode.lower(spelling))
+  if folded == "a" or folded == "b" { return Fragment { sort: :side, key: folded, spelling } }
+  if folded.char_count() == 1 or fillers.has(folded) {
+    return Fragment { sort: :filler, key: folded, spelling }
+  }
+
+  Fragment { sort: :word, key: sound_of(folded), spelling }
+}
+
+fn is_between(digits: Str, size: Int, low: Int, high: Int) -> Bool {
+  digits.size == size and digits.parse_digits(10) is some(value) and low <= value <= high
+}
+
+fn is_year(digits: Str) -> Bool { is_between(digits, 4, 1900, 2099) }
+
+fn number_fragment(digits: Str) -> Fragment {
+  key = digits.trim_start_chars("0")
+  Fragment {
+    sort: if is_year(digits) { :year } else { :number },
+    key: if key.is_empty() { "0" } else { key },
+    spelling: digits,
+  }
+}
+
+fn date_fragments(year: Str, month: Str, day: Str) -> List<Fragment>? {
+  if not (is_year(year) and is_between(month, 2, 1, 12) and is_between(day, 2, 1, 31)) {
+    return none
+  }
+
+  [number_fragment(year), Fragment { sort: :day, key: "{month}-{day}", spelling: "{month}-{day}" }]
+}
+
+// Splits a name into runs of digits and runs of letters. A capital after a small letter starts a
+// run.
+fn runs_of(name: Str) -> List<Text> {
+  var runs: List<Text> = [""], previous = ' '
+  for char in unicode.nfc(name).chars {
+    is_accent = unicode.category(char).label.starts_with("M")
+    if is_accent and not unicode.is_letter(previous) { continue }
+    is_new_word = unicode.is_upper(char) and unicode.is_lower(previous)
+    continues = is_accent
+      or (unicode.is_digit(char) and unicode.is_digit(previous))
+      or (unicode.is_letter(char) and unicode.is_letter(previous) and not is_new_word)
+    if not continues { runs.push("") }
+
+    edit run = runs[runs.size - 1]
+    if unicode.digit_value(char) is some(digit) {
+      run.add_int(digit)
+    } else if is_accent or unicode.is_letter(char) {
+      run.push_char(char)
+    }
+
+    if not is_accent { previous = char }
+  }
+
+  runs.filter(run => not run.is_empty())
+}
+
+pub fn fragments_of(name: Str) -> List<Fragment> {
+  runs = runs_of(name)
+  var found = List<Fragment>(), at = 0
+  while at < runs.size {
+    if runs[at..] is [a, b, c, ..]
+        and (date_fragments(a, b, c) else date_fragments(c, b, a)) is some(date) {
+      found.append(date)
+      at += 3
+      continue
+    }
+
+    run = runs[at]
+    at += 1
+    if not run[0].is_digit() {
+      found.push(word_fragment(run))
+    } else if run.size == 8 and date_fragments(run[..4], run[4..6], run[6..]) is some(date) {
+      found.append(date)
+    } else {
+      found.push(number_fragment(run))
+    }
+  }
+
+  found
+}
+
+// A name such as "03" or "Side A" says little without its folder's, so it borrows from that.
+pub data Title { own: List<Fragment>, borrowed: List<Fragment> = [] }
+
+pub fn title_of(folder: Str, stem: Str) -> Title {
+  own = fragments_of(stem)
+  if own.any(fragment => fragment.sort is :word) { return Title { own } }
+  (whole, last) = folder.cut_last('/')
+  borrowed = fragments_of(last else whole).filter(fragment => {
+    not (fragment.sort.tells_apart and own.any(mine => mine.sort == fragment.sort))
+  })
+
+  Title { own, borrowed }
+}
+
+// `missing` is what only the old name has, and `extra` is what only the new one has of its own.
+pub data Comparison { shared: List<Fragment>, missing: List<Fragment>, extra: List<Fragment> }
+
+// Words may change places, but numbers may not: tape 1 side 2 isn't tape 2 side 1.
+pub fn compare(before: [Fragment], after: Title) -> Comparison {
+  var shared = List<Fragment>(), missing = List<Fragment>(), extra = copy after.own
+  var numbers_from = 0
+  for fragment in before {
+    from = if fragment.sort is :number { numbers_from } else { 0 }
+    if extra[from..].find_where(other => other.key == fragment.key) is some(offset) {
+      at = from + offset
+      _ = extra.remove(at)
+      if fragment.sort is :number {
+        numbers_from = at
+      } else if at < numbers_from {
+        numbers_from -= 1
+      }
+
+      shared.push(fragment)
+    } else if after.borrowed.any(other => other.key == fragment.key) {
+      shared.push(fragment)
+    } else {
+      missing.push(fragment)
+    }
+  }
+
+  Comparison { shared, missing, extra }
+}
+
+// Returns a sort of fragment on which the names disagree, such as "side A" against "side B".
+pub fn Comparison.conflict(self) -> Sort? {
+  clash = try @missing.first_where(gone => {
+    gone.sort.tells_apart and @extra.any(come => come.sort == gone.sort)
+  })
+
+  clash.sort
+}

@@ -1,0 +1,43 @@
+fn keys(fragments: [Fragment]) -> Text { fragments.map(fragment => fragment.key).join(" ") }
+fn split(name: Str) -> Text { keys(fragments_of(name)) }
+
+fn compared(before: Str, after: Str, folder: Str = "") -> Comparison {
+  compare(fragments_of(before), title_of(folder, after))
+}
+
+test "case, separators and leading zeros don't count" {
+  expect split(each("Kela_tape-007", "KELA TAPE 7", "KelaTape07", "(kela).tape ٧")) == "kela tape 7"
+  expect split("000") == "0"
+  expect split("- _") == ""
+}
+
+test "French and Bambara spellings meet" {
+  expect split(each("Soundiata", "Soundjata", "SUNJATA")) == "sunjata"
+  expect split(each("Kouyaté", "Kouyate\u{301}", "Kuyatɛ", "KUYATƐ", "Kuyatɛ\u{300}")) == "kuyate"
+  expect split("Fasséké") == split("Faseke")
+  expect split("ߛߎ߲߬ߖߘߊ ߂").words().count() == 2
+}
+
+test "a date is the same in any order" {
+  expect split(each("1998-03-12", "12.03.1998", "19980312")) == "1998 03-12"
+  expect split("1998-13-12") == "1998 13 12"
+}
+
+test "words may move, and numbers may not" {
+  expect compared("sunjata 2 1998", "1998 - 2 Sunjata").missing.is_empty()
+  expect compared("tape 1 side 2", "tape 2 side 1").conflict() == :number
+  expect compared("1 kela 2", "kela 1 2").missing.is_empty()
+  expect compared("face A", "face B").conflict() == :side
+  expect compared("sunjata 2", "sunjata 1998").conflict() is none
+}
+
+test "a bare name borrows from its folder, but not against its own number" {
+  expect compared("sunjata 3", "03", "kela/Sunjata").missing.is_empty()
+  expect compared("cassette 12 face a", "Face A", "Cassette 12").missing.is_empty()
+  expect compared("track 2", "track 5", "disk 2").conflict() == :number
+  expect keys(compared("sunjata", "janjon", "Sunjata").missing) == "sunjata"
+}
+
+test "any name matches itself" (name: Text) {
+  expect compared(name, name) == Comparison { shared: fragments_of(name), missing: [], extra: [] }
+}
