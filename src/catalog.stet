@@ -1,0 +1,44 @@
+// Looks recordings up by what's known of them, so that an orphan needn't be weighed against them
+// all.
+import ./archive { Recording }
+import ./evidence { Rarity, rarity_of }
+import ./fragments { Fragment, Title, title_of }
+
+pub type Catalog { pub readonly titles: List<Title>, by_fragment: Map<Text, List<Size>> }
+
+// A link is only another name for a recording, so no lookup returns one.
+pub fn Catalog.new(recordings: [Recording]) -> Catalog {
+  titles = recordings.map(recording => title_of(recording.at.folder, recording.stem))
+  var by_fragment = Map<Text, List<Size>>()
+  for index, title in titles {
+    if recordings[index].size is none { continue }
+    for fragment in title.own + title.borrowed {
+      edit holders = by_fragment.get_or_insert(fragment.key, [])
+      if holders.last() != index { holders.push(index) }
+    }
+  }
+
+  Catalog { titles, by_fragment }
+}
+
+// The list is in rising order.
+pub fn Catalog.with_fragment(self, fragment: Fragment) -> [Size] {
+  @by_fragment.get(fragment.key) else []
+}
+
+pub fn Catalog.rarity(self, fragment: Fragment) -> Rarity {
+  rarity_of(@with_fragment(fragment).size)
+}
+
+pub fn Catalog.with_all(self, wanted: [Fragment]) -> List<Size> {
+  rarest = wanted.min_by(fragment => @with_fragment(fragment).size) else return []
+  var found = copy @with_fragment(rarest)
+  for fragment in wanted {
+    holders = @with_fragment(fragment)
+    found.retain(
+      recording => holders.get(holders.partition_point(other => other < recording)) == recording
+    )
+  }
+
+  found
+}

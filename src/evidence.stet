@@ -1,0 +1,24 @@
+// A reason for or against a match, and what it weighs.
+
+pub type Points = Int where -100 <= it <= 100
+
+pub data Evidence { points: Points, text: Text }
+
+pub fn total(evidence: [Evidence]) -> i32 { i32(evidence.sum(item => item.points)) }
+
+// A clue that more recordings than this have in common doesn't point to any of them.
+pub const crowd = 50
+
+// How many recordings a clue is true of. The fewer, the more it's worth.
+pub table Rarity | first_word: Points | further_word: Points {
+  rare           | 35                 | 10
+  uncommon       | 25                 | 8
+  common         | 15                 | 5
+  everywhere     | 5                  | 2
+}
+
+pub fn rarity_of(recordings: Int) -> Rarity {
+  if recordings <= 2 { return :rare }
+  if recordings <= 8 { return :uncommon }
+  if recordings <= crowd { :common } else { :everywhere }
+}

@@ -1,0 +1,114 @@
+// Weighs what a recording's name has in common with the name that it may once have had.
+import ./archive { Companion }
+import ./catalog { Catalog }
+import ./evidence { Evidence, Points, total }
+import ./fragments { Comparison, Fragment, Title, compare, fragments_of, title_of }
+
+// However many fragments two names share, a word that each lacks keeps them short of a proposal.
+const max_shared_points = 50
+const other_words_penalty = 10
+
+// `tagged` keeps a tag such as "fr", which counts only if a recording has that very name.
+pub type Source = stem | tagged | folder
+
+pub data OldName { source: Source, fragments: List<Fragment> }
+
+// Returns what a companion's recording may have been called.
+pub fn old_names(companion: Companion) -> List<OldName> {
+  stems = companion.label.stems
+  title = title_of(companion.at.folder, stems[stems.size - 1])
+  var found: List<OldName> = [OldName { source: :stem, fragments: title.own }]
+  if not title.borrowed.is_empty() {
+    found.push(OldName { source: :folder, fragments: title.borrowed + title.own })
+  }
+
+  for stem in stems[..stems.size - 1] {
+    found.push(OldName { source: :tagged, fragments: fragments_of(stem) })
+  }
+
+  found
+}
+
+pub table Overlap | points: Points | text: Str {
+  same            | 40             | "the names are the same"
+  extended        | 30             | "the recording's name has all of the old name"
+  shortened       | 15             | "the old name has all of the recording's name"
+}
+
+fn has_word(some_fragments: [Fragment]) -> Bool {
+  some_fragments.any(fragment => fragment.sort is :word)
+}
+
+pub fn overlap_of(names: Comparison) -> Overlap? {
+  if names.shared.is_empty() { return none }
+  if names.missing.is_empty() {
+    return if names.extra.is_empty() { :same } else { :extended }
+  }
+
+  lost_its_number = names.missing.any(fragment => fragment.sort is :number | :side)
+  if names.extra.is_empty() and has_word(names.shared) and not lost_its_number {
+    :shortened
+  } else {
+    none
+  }
+}
+
+// Words come in groups, such as a singer's names, so only the rarest counts in full.
+fn shared_points(shared: [Fragment], recordings: Catalog) -> Points {
+  var points = 0, has_counted_word = false
+  for fragment in shared.sorted_by(fragment => recordings.with_fragment(fragment).size) {
+    points += match fragment.sort {
+      :word if has_counted_word => recordings.rarity(fragment).further_word
+      :word => recordings.rarity(fragment).first_word
+      :day => 15
+      :year => 10
+      :number => 8
+      :side => 5
+      :filler => 2
+    }
+
+    if fragment.sort is :word { has_counted_word = true }
+  }
+
+  min(points, max_shared_points)
+}
+
+fn weigh_one(name: OldName, title: Title, recordings: Catalog) -> List<Evidence> {
+  names = compare(name.fragments, title)
+  overlap = overlap_of(names)
+  if names.shared.is_empty() or (name.source is :tagged and overlap != :same) { return [] }
+  if names.conflict() is some(sort) {
+    return [
+      Evidence { points: 0, text: "the names don't count, as each has a different {sort.title}" },
+    ]
+  }
+
+  points = shared_points(names.shared, recordings)
+  quoted = names.shared.map(fragment => "\"{fragment.spelling}\"").join(", ")
+  subject = match name.source {
+    :stem | :tagged => "the names"
+    :folder => "with the companion's folder, the names"
+  }
+
+  var found: List<Evidence> = [Evidence { points, text: "{subject} share {quoted}" }]
+  if overlap is some(how) { found.push(Evidence { points: how.points, text: how.text }) }
+  if has_word(names.missing) and has_word(names.extra) {
+    found.push(Evidence {
+      points: -min(points, other_words_penalty),
+      text: "each name has a word that the other lacks",
+    })
+  }
+
+  found
+}
+
+// Goes by whichever of the old names fits best.
+pub fn weigh(old_ones: [OldName], title: Title, recordings: Catalog) -> List<Evidence> {
+  var best = List<Evidence>()
+  for name in old_ones {
+    found = weigh_one(name, title, recordings)
+    if best.is_empty() or total(found) > total(best) { best = found }
+  }
+
+  best
+}

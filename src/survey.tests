@@ -1,0 +1,99 @@
+import ./archive { Companion, Location, Recording }
+import ./labels
+
+// Each line is a path. After " = " comes a recording's size.
+fn archive_of(listing: Str) -> Archive {
+  var files = Archive {}
+  for line in listing.lines() {
+    (path, contents) = line.cut_text(" = ")
+    at = Location.of(path)
+    match labels.label_of(at.folder, at.name) else panic("{path} isn't part of an archive") {
+      :recording(stem) =>
+        files.recordings.push(Recording { at, stem, size: (contents else "1").to_int() })
+      :companion(label) => files.companions.push(Companion { at, label })
+    }
+  }
+
+  files
+}
+
+// Returns a line for each orphan.
+fn outcome(listing: Str) -> Text {
+  files = archive_of(listing)
+  var lines = List<Text>()
+  for companion, verdict in take_survey(files).verdicts {
+    (word, shown): (Str, List<Fit>) = match verdict {
+      :intact => continue
+      :reunion(fit) => ("->", [fit])
+      :tie(fits) => ("ties", fits)
+      :contested(fit, _) => ("contests", [fit])
+      :overshadowed(fit, _) | :weak(fit) => ("maybe", [fit])
+      :outdone(fit, _) | :no_room(fit) => ("can't have", [fit])
+      :unmatched => ("is lost", [])
+    }
+
+    paths = shown.map(fit => " {files.recordings[fit.recording].at.path()}").join(" |")
+    lines.push("{files.companions[companion].at.path()} {word}{paths}")
+  }
+
+  lines.join("\n")
+}
+
+test "a recording is found by its name, moved, respelled or added to" {
+  expect outcome("""
+    old/REC0012.txt
+    old/sunjata_02.fr.srt
+    old/janjon kela.txt
+    new/REC0012.wav
+    new/REC0013.wav
+    new/Soundiata 1.mp3
+    new/Soundiata 2.mp3
+    new/1998 Kéla - Djandjon.mp3
+    """)
+    == """
+      old/REC0012.txt -> new/REC0012.wav
+      old/sunjata_02.fr.srt -> new/Soundiata 2.mp3
+      old/janjon kela.txt -> new/1998 Kéla - Djandjon.mp3
+      """
+}
+
+test "another part, side or year of the same piece isn't offered" {
+  (before, after) = each(("2", "3"), ("face A", "face B"), ("1998", "2004"))
+  expect outcome("sunjata {before}.txt\nx/sunjata {after}.mp3") == "sunjata {before}.txt is lost"
+}
+
+test "another piece by the same singer is only worth a listen" {
+  expect outcome("bala fasseke kouyate duga 1.txt\nx/bala fasseke kouyate janjon 1.mp3")
+    .contains("maybe")
+}
+
+test "two copies tie" {
+  expect outcome("duga.txt\nx/duga.mp3\ny/duga.wav") == "duga.txt ties x/duga.mp3 | y/duga.wav"
+}
+
+test "a folder's name stands in for a bare name, on either side" {
+  expect outcome("duga 3.txt\nDuga/03.mp3\nJanjon/03.mp3") == "duga 3.txt -> Duga/03.mp3"
+  expect outcome("Duga/notes.txt\nx/duga.mp3\nx/janjon.mp3") == "Duga/notes.txt -> x/duga.mp3"
+}
+
+test "a recording that carries the companion's tag is preferred" {
+  expect outcome("duga_fr.txt\nx/duga_en.mp3\nx/duga_fr.mp3") == "duga_fr.txt -> x/duga_fr.mp3"
+}
+
+test "an intact pair keeps its place, and the other places stay open" {
+  expect outcome("a/duga.mp3\na/duga.fr.srt\nb/duga.fr.srt\nb/duga.bm.srt")
+    == "b/duga.fr.srt can't have a/duga.mp3\nb/duga.bm.srt -> a/duga.mp3"
+}
+
+test "a link is never offered" {
+  expect outcome("duga.txt\nx/duga.mp3 = link\ny/duga.mp3") == "duga.txt -> y/duga.mp3"
+}
+
+test "common fragments can single a recording out together" {
+  var listing = "tape 7 box 9.txt"
+  for tape in 0..60 {
+    for box in 0..60 { listing.add("\nx/tape {tape} box {box}.mp3") }
+  }
+
+  expect outcome(listing) == "tape 7 box 9.txt -> x/tape 7 box 9.mp3"
+}
