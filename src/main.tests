@@ -27,9 +27,9 @@ test "companions beside a recording of their name are left alone" with scenarios
     (".Trash-1000/lost.txt", ""),
   ]
   expect_report(files, """
-    1 recording and 4 companions: 3 still together, 1 orphaned.
+    1 recording and 4 companions: 3 still together, 0 to reunite, 0 to settle by listening, 1 unmatched.
 
-    NO RECORDING FOUND (1)
+    NO RECORDING FOUND
       a/lost.txt (notes)
     """)
 }
@@ -37,20 +37,88 @@ test "companions beside a recording of their name are left alone" with scenarios
 test "two companions of a kind that are already there both stay" with scenarios {
   files = [("a.mp3", ""), ("a.srt", ""), ("a.vtt", ""), ("A.mp3", ""), ("A.srt", "")]
   expect_report(files, """
-    2 recordings and 3 companions: 3 still together, 0 orphaned.
+    2 recordings and 3 companions: 3 still together, 0 to reunite, 0 to settle by listening, 0 unmatched.
 
-    ALREADY MORE THAN ONE OF A KIND AND LANGUAGE (1)
+    ALREADY MORE THAN ONE OF A KIND AND LANGUAGE
       a.mp3
         has a.srt (transcript)
         has a.vtt (transcript)
     """)
 }
 
+test "each verdict is explained" with scenarios {
+  files = [
+    "a/duga.fr.srt", "a/duga.txt", "x/Duga.mp3",
+    "a/janjon.txt", "x/janjon.mp3", "y/janjon.mp3",
+    "a/kaira.txt", "b/kaira.txt", "x/kaira.mp3",
+    "a/lamban.txt", "x/lamban.mp3", "x/lamban.txt",
+    "a/tara kela.txt", "x/tara kita.mp3",
+    "a/tutu jara.txt", "b/tutu.txt", "x/tutu jara.mp3",
+    "a/yiri.txt", "x/yiri.mp3", "x/yiri.txt", "y/yiri kita.mp3",
+  ]
+  expect_report(files.map(path => (path, "")), """
+    9 recordings and 12 companions: 2 still together, 3 to reunite, 5 to settle by listening, 2 unmatched.
+
+    PROPOSED REUNIONS
+      a/duga.fr.srt (transcript, fr)
+      a/duga.txt (notes)
+        -> x/Duga.mp3 [75 points]
+           +35  the names share "duga"
+           +40  the names are the same
+
+      a/tutu jara.txt (notes)
+        -> x/tutu jara.mp3 [85 points]
+           +45  the names share "tutu", "jara"
+           +40  the names are the same
+
+    TO SETTLE BY LISTENING
+      a/janjon.txt (notes)
+        These fit equally well, so none is chosen.
+        ?? x/janjon.mp3 [75 points]
+           +35  the names share "janjon"
+           +40  the names are the same
+        ?? y/janjon.mp3 [75 points]
+           +35  the names share "janjon"
+           +40  the names are the same
+
+      a/kaira.txt (notes)
+        b/kaira.txt fits the same place equally well.
+        ?? x/kaira.mp3 [75 points]
+           +35  the names share "kaira"
+           +40  the names are the same
+
+      a/tara kela.txt (notes)
+        There's too little evidence to propose this.
+        ?? x/tara kita.mp3 [25 points]
+           +35  the names share "tara"
+           -10  each name has a word that the other lacks
+
+      a/yiri.txt (notes)
+        x/yiri.mp3 fits better, but already has its own.
+        ?? y/yiri kita.mp3 [65 points]
+           +35  the names share "yiri"
+           +30  the recording's name has all of the old name
+
+      b/kaira.txt (notes)
+        a/kaira.txt fits the same place equally well.
+        ?? x/kaira.mp3 [75 points]
+           +35  the names share "kaira"
+           +40  the names are the same
+
+    NO RECORDING FOUND
+      a/lamban.txt (notes)
+        It fits x/lamban.mp3, which already has its own.
+
+      b/tutu.txt (notes)
+        It fits x/tutu jara.mp3, but a/tutu jara.txt fits that better.
+    """)
+}
+
 test "a name can't forge a line or steer the terminal" with scenarios {
   expect_report([("a\n\u{1b}[2J\\.txt", "")], """
-    0 recordings and 1 companion: 0 still together, 1 orphaned.
+    0 recordings and 1 companion: 0 still together, 0 to reunite, 0 to settle by listening, 1 unmatched.
 
-    NO RECORDING FOUND (1)
+    NO RECORDING FOUND
       a\\x0a\\x1b[2J\\\\.txt (notes)
     """)
 }
@@ -61,9 +129,9 @@ test "a folder that can't be read is reported, and the rest is surveyed" with sc
     result = run_command("top")
     expect result.exit_code == 1 and result.stderr.contains("incomplete")
     expect result.stdout == """
-      1 recording and 0 companions: 0 still together, 0 orphaned.
+      1 recording and 0 companions: 0 still together, 0 to reunite, 0 to settle by listening, 0 unmatched.
 
-      COULD NOT BE READ, SO THIS SURVEY IS INCOMPLETE (1)
+      COULD NOT BE READ, SO THIS SURVEY IS INCOMPLETE
         locked: access is denied
 
       """

@@ -22,7 +22,7 @@ snapshot > before
 timeout 60 "$PROGRAM" shortcut > out
 snapshot | diff before -
 
-expect_line '1 recording and 2 companions: 1 still together, 1 orphaned.'
+expect_line '1 recording and 2 companions: 1 still together, 0 to reunite, 0 to settle by listening, 1 unmatched.'
 expect_line '  kela/caf\xe9.txt (notes)'
 
 code=0
