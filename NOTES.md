@@ -13,3 +13,8 @@
 4. Every proposal comes with its evidence, and no orphan is left out of the report.
 5. The survey changes nothing in the archive, and reads nothing outside it.
 6. If part of the archive couldn't be read, the survey says so.
+
+## Other rules
+- An orphan that mentions no size goes by a sibling's: a companion in the same folder with the same name, apart from tags.
+- "MB" and "Mo" may be decimal or binary, and "1,234" may be a thousand or a decimal. Lower-case "ko", "mo" and "go", and single letters, are units only after a label such as "Size:".
+- A clue that's true of more than 50 recordings doesn't bring any of them up, though it counts for those that another clue does.

@@ -1,4 +1,5 @@
 // What the survey knows about the files in the tree.
+import ./clues { Clues }
 import ./labels { CompanionLabel }
 
 // `folder` is relative to the top of the archive, which is "".
@@ -18,7 +19,7 @@ pub fn Location.path(self) -> Text {
 // A symbolic link isn't followed, so it has no size.
 pub data Recording { at: Location, stem: Text, size: Int? }
 
-pub data Companion { at: Location, label: CompanionLabel }
+pub data Companion { at: Location, label: CompanionLabel, clues: Clues }
 
 pub data Problem { path: Text, reason: Text }
 

@@ -3,22 +3,41 @@
 import ./archive { Recording }
 import ./evidence { Rarity, rarity_of }
 import ./fragments { Fragment, Title, title_of }
+import ./sizes { Band }
 
-pub type Catalog { pub readonly titles: List<Title>, by_fragment: Map<Text, List<Size>> }
+pub type Catalog {
+  pub readonly titles: List<Title>,
+  by_fragment: Map<Text, List<Size>>,
+  // Both are in order of size.
+  sizes: List<Int>,
+  by_size: List<Size>,
+}
 
 // A link is only another name for a recording, so no lookup returns one.
 pub fn Catalog.new(recordings: [Recording]) -> Catalog {
   titles = recordings.map(recording => title_of(recording.at.folder, recording.stem))
-  var by_fragment = Map<Text, List<Size>>()
+  var by_fragment = Map<Text, List<Size>>(), sized = List<(Int, Size)>()
   for index, title in titles {
-    if recordings[index].size is none { continue }
+    bytes = recordings[index].size else continue
+    sized.push((bytes, index))
     for fragment in title.own + title.borrowed {
       edit holders = by_fragment.get_or_insert(fragment.key, [])
       if holders.last() != index { holders.push(index) }
     }
   }
 
-  Catalog { titles, by_fragment }
+  sized.sort()
+  Catalog {
+    titles,
+    by_fragment,
+    sizes: sized.map(pair => pair.0),
+    by_size: sized.map(pair => pair.1),
+  }
+}
+
+pub fn Catalog.with_size(self, band: Band) -> [Size] {
+  start = @sizes.partition_point(bytes => bytes < band.low)
+  @by_size[start..][..@sizes[start..].partition_point(bytes => bytes <= band.high)]
 }
 
 // The list is in rising order.

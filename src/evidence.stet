@@ -10,11 +10,12 @@ pub fn total(evidence: [Evidence]) -> i32 { i32(evidence.sum(item => item.points
 pub const crowd = 50
 
 // How many recordings a clue is true of. The fewer, the more it's worth.
-pub table Rarity | first_word: Points | further_word: Points {
-  rare           | 35                 | 10
-  uncommon       | 25                 | 8
-  common         | 15                 | 5
-  everywhere     | 5                  | 2
+pub table Rarity | first_word: Points | further_word: Points | exact_size: Points
+    | rounded_size: Points {
+  rare       | 35 | 10 | 80 | 30
+  uncommon   | 25 | 8  | 60 | 20
+  common     | 15 | 5  | 30 | 14
+  everywhere | 5  | 2  | 10 | 10
 }
 
 pub fn rarity_of(recordings: Int) -> Rarity {

@@ -48,6 +48,9 @@ pub data CompanionLabel {
   is_plain_text: Bool,
 } where stems.size > 0
 
+// Returns the name without any of its tags.
+pub fn CompanionLabel.stem(self) -> Str { @stems[@stems.size - 1] }
+
 pub type Label = recording(stem: Text) | companion(CompanionLabel)
 
 type Tag = kind(Kind) | language(Text)

@@ -138,6 +138,18 @@ test "a folder that can't be read is reported, and the rest is surveyed" with sc
   })
 }
 
+test "a companion that can't be read is still matched by its name" with scenarios {
+  with_archive([("duga.txt", "Size: 999 bytes"), ("x/duga.mp3", "sound")], () => {
+    expect run_command("top").stdout
+      .contains("-40  duga.txt says 999 bytes, but the recording has 5 bytes")
+    main_host().edit_disk(disk => { disk.denied = ["top/duga.txt"] })
+    result = run_command("top")
+    expect result.exit_code == 1
+    expect result.stdout.contains("duga.txt: access is denied")
+      and result.stdout.contains("-> x/duga.mp3")
+  })
+}
+
 test "the operand has to be a folder" with scenarios {
   with_archive([("a.mp3", "")], () => {
     expect run_command("x")

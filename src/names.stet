@@ -16,7 +16,7 @@ pub data OldName { source: Source, fragments: List<Fragment> }
 // Returns what a companion's recording may have been called.
 pub fn old_names(companion: Companion) -> List<OldName> {
   stems = companion.label.stems
-  title = title_of(companion.at.folder, stems[stems.size - 1])
+  title = title_of(companion.at.folder, companion.label.stem())
   var found: List<OldName> = [OldName { source: :stem, fragments: title.own }]
   if not title.borrowed.is_empty() {
     found.push(OldName { source: :folder, fragments: title.borrowed + title.own })

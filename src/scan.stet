@@ -3,6 +3,7 @@ import file_trees { WalkEntry }
 import io
 import system
 import ./archive { Archive, Companion, Location, Problem, Recording }
+import ./clues { Clues, clues_in }
 import ./labels
 
 // Hidden names hold wastebaskets, and the "._" shadows that a Mac leaves beside each file.
@@ -20,6 +21,15 @@ fn size_of(entry: WalkEntry) -> Int {
   metadata.size
 }
 
+// Companions are small, so this only matters for a file that's mistaken for one.
+const max_bytes_read = 1 << 20
+
+fn read_clues(entry: WalkEntry) -> Clues {
+  file = file_trees.open_entry(entry) else fail file_trees.error_at(entry, :missing)
+  bytes = file.read_exact(0, min(file.size(), max_bytes_read)) else fail file.error(:changed)
+  clues_in(bytes)
+}
+
 fn add_file(edit found: Archive, entry: WalkEntry, at: Location, is_link: Bool) {
   match labels.label_of(at.folder, at.name) {
     none => {}
@@ -27,7 +37,18 @@ fn add_file(edit found: Archive, entry: WalkEntry, at: Location, is_link: Bool) 
       size: Int? = if is_link { none } else { size_of(entry) }
       found.recordings.push(Recording { at, stem, size })
     }
-    some(:companion(label)) => found.companions.push(Companion { at, label })
+    some(:companion(label)) => {
+      // One that can't be read still fills its place, and can still be matched by its name.
+      var companion = Companion { at, label, clues: Clues {} }
+      if label.is_plain_text and not is_link {
+        companion.clues = read_clues(entry) catch e {
+          add_problem(edit found, at, e.reason)
+          Clues {}
+        }
+      }
+
+      found.companions.push(companion)
+    }
   }
 }
 

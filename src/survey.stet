@@ -2,7 +2,8 @@
 import ./archive { Archive }
 import ./catalog { Catalog }
 import ./evidence { Evidence, crowd, total }
-import ./names { OldName }
+import ./names
+import ./orphans { Orphan, orphans_of }
 import ./pairs
 import ./verdicts { Fit, Pair, Seeker, Verdict }
 
@@ -11,41 +12,53 @@ const enough_to_mention = 25
 
 pub data Survey { intact: List<Pair>, verdicts: List<Verdict>, evidence: Map<Pair, List<Evidence>> }
 
+// All that the evidence is drawn from.
+data Context { files: read Archive, recordings: read Catalog }
+
+fn Context.bytes(self, recording: Size) -> Int {
+  @files.recordings[recording].size else panic("the catalog never offers a link")
+}
+
 // Returns the recordings that some clue singles out, in the archive's order.
-fn leads(old_names: [OldName], recordings: Catalog) -> List<Size> {
-  var found = Set<Size>()
-  for name in old_names {
+fn Context.leads(self, orphan: Orphan) -> List<Size> {
+  var found = Set.of(orphan.size_leads(@recordings))
+  for name in orphan.old_names {
     for fragment in name.fragments {
-      holders = recordings.with_fragment(fragment)
+      holders = @recordings.with_fragment(fragment)
       if holders.size <= crowd { found.extend(holders) }
     }
 
-    namesakes = recordings.with_all(name.fragments)
+    var namesakes = @recordings.with_all(name.fragments)
+    if namesakes.size > crowd {
+      namesakes.retain(recording => not orphan.rules_out(@bytes(recording)))
+    }
+
     if namesakes.size <= crowd { found.extend(namesakes) }
   }
 
   found.keys().sorted()
 }
 
+fn Context.weigh(self, orphan: Orphan, recording: Size) -> List<Evidence> {
+  var found = names.weigh(orphan.old_names, @recordings.titles[recording], @recordings)
+  if orphan.weigh_size(@bytes(recording), @recordings) is some(item) { found.push(item) }
+  found
+}
+
 pub fn take_survey(files: Archive) -> Survey {
   recordings = Catalog(files.recordings)
   intact = pairs.with_same_name(files)
-  together = Set.of(intact.map(pair => pair.companion))
+  context = Context { files, recordings }
 
-  var seekers = List<Seeker>(), evidence = Map<Pair, List<Evidence>>()
-  for companion, file in files.companions {
-    var fits = List<Fit>()
-    if not together.has(companion) {
-      old_names = names.old_names(file)
-      for recording in leads(old_names, recordings) {
-        found = names.weigh(old_names, recordings.titles[recording], recordings)
-        if total(found) < enough_to_mention { continue }
-        fits.push(Fit { recording, points: total(found) })
-        evidence[Pair { companion, recording }] = found
-      }
+  var seekers = files.companions.map(file => Seeker { slot: file.label.slot, fits: [] })
+  var evidence = Map<Pair, List<Evidence>>()
+  for orphan in orphans_of(files, intact) {
+    for recording in context.leads(orphan) {
+      found = context.weigh(orphan, recording)
+      if total(found) < enough_to_mention { continue }
+      seekers[orphan.companion].fits.push(Fit { recording, points: total(found) })
+      evidence[Pair { companion: orphan.companion, recording }] = found
     }
-
-    seekers.push(Seeker { slot: file.label.slot, fits })
   }
 
   Survey { intact, verdicts: verdicts.settle(seekers, intact), evidence }

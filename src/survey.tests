@@ -1,7 +1,9 @@
 import ./archive { Companion, Location, Recording }
+import ./clues { clues_in }
 import ./labels
 
-// Each line is a path. After " = " comes a recording's size.
+// Each line is a path. After " = " comes a recording's size, or a companion's text with | between
+// its lines.
 fn archive_of(listing: Str) -> Archive {
   var files = Archive {}
   for line in listing.lines() {
@@ -10,7 +12,11 @@ fn archive_of(listing: Str) -> Archive {
     match labels.label_of(at.folder, at.name) else panic("{path} isn't part of an archive") {
       :recording(stem) =>
         files.recordings.push(Recording { at, stem, size: (contents else "1").to_int() })
-      :companion(label) => files.companions.push(Companion { at, label })
+      :companion(label) => files.companions.push(Companion {
+        at,
+        label,
+        clues: clues_in((contents else "").replace("|", "\n")),
+      })
     }
   }
 
@@ -96,4 +102,38 @@ test "common fragments can single a recording out together" {
   }
 
   expect outcome(listing) == "tape 7 box 9.txt -> x/tape 7 box 9.mp3"
+}
+
+test "an exact size finds a recording whose name says nothing, and siblings follow" {
+  expect outcome("""
+    tape 3.txt = Taille : 13 004 512 octets
+    tape 3.bm.srt
+    x/janjon 7.mp3 = 13004512
+    x/tape 3.mp3 = 13004513
+    """)
+    == "tape 3.txt -> x/janjon 7.mp3\ntape 3.bm.srt -> x/janjon 7.mp3"
+}
+
+test "a rounded size settles a tie, but alone it's only worth a listen" {
+  recordings = "x/duga.mp3 = 12400000\ny/duga.mp3 = 9000000"
+  expect outcome("duga.txt = 12.4 MB\n{recordings}") == "duga.txt -> x/duga.mp3"
+  expect outcome("kaira.txt = 12.4 MB\n{recordings}") == "kaira.txt maybe x/duga.mp3"
+}
+
+test "the right name with the wrong size is only worth a listen" {
+  expect outcome("duga.txt = 120 MB\nx/duga.mp3 = 12000000") == "duga.txt maybe x/duga.mp3"
+}
+
+test "two recordings of the exact size tie" {
+  expect outcome("duga.txt = 5000 bytes\nx/one.mp3 = 5000\ny/two.mp3 = 5000")
+    == "duga.txt ties x/one.mp3 | y/two.mp3"
+}
+
+test "a common name and a common size can single a recording out together" {
+  var listing = "REC001.txt = 12 MB\nx/REC001.mp3 = 12000000"
+  for n in 0..60 {
+    listing.add("\n{n}/REC001.mp3 = 500\n{n}/REC002.mp3 = 12000000")
+  }
+
+  expect outcome(listing) == "REC001.txt -> x/REC001.mp3"
 }

@@ -1,0 +1,103 @@
+// Gathers what's known about each companion that has no recording of its name beside it.
+import unicode
+import ./archive { Archive, Companion }
+import ./catalog { Catalog }
+import ./evidence { Evidence, crowd, rarity_of }
+import ./names { OldName }
+import ./sizes { Agreement, StatedSize }
+import ./verdicts { Pair }
+
+// `size_source` is the name of the file that gives the sizes.
+pub data Orphan {
+  companion: Size,
+  old_names: List<OldName>,
+  sizes: List<StatedSize>,
+  size_source: Text,
+}
+
+// Siblings, such as a.txt and a.fr.srt, were left behind by one recording.
+pub fn sibling_key(companion: Companion) -> (Text, Text) {
+  (companion.at.folder, unicode.name_key(companion.label.stem()))
+}
+
+// An orphan that mentions no size goes by a sibling's.
+pub fn orphans_of(files: Archive, intact: [Pair]) -> List<Orphan> {
+  together = Set.of(intact.map(pair => pair.companion))
+  var alone = List<Size>(), informed = Map<(Text, Text), Size>()
+  for index, file in files.companions {
+    if together.has(index) { continue }
+    alone.push(index)
+    if not file.clues.sizes.is_empty() { _ = informed.get_or_insert(sibling_key(file), index) }
+  }
+
+  alone.map(companion => {
+    file = files.companions[companion]
+    sibling = if file.clues.sizes.is_empty() { informed.get(sibling_key(file)) } else { none }
+    source = files.companions[sibling else companion]
+    Orphan {
+      companion,
+      old_names: names.old_names(file),
+      sizes: source.clues.sizes,
+      size_source: source.at.name,
+    }
+  })
+}
+
+data SizeMatch { size: read StatedSize, agreement: Agreement }
+
+// Returns the size mentioned that best fits a file of this many bytes.
+fn Orphan.best_size(self, bytes: Int) -> SizeMatch? {
+  for agreement in Agreement.all {
+    for size in @sizes {
+      if size.bands.any(band => band.agreement == agreement and band.has(bytes)) {
+        return SizeMatch { size, agreement }
+      }
+    }
+  }
+
+  none
+}
+
+pub fn Orphan.agreement(self, bytes: Int) -> Agreement? { @best_size(bytes)?.agreement }
+
+pub fn Orphan.rules_out(self, bytes: Int) -> Bool {
+  not @sizes.is_empty() and @agreement(bytes) is none
+}
+
+// Returns the recordings that a size singles out.
+pub fn Orphan.size_leads(self, recordings: Catalog) -> List<Size> {
+  var found = List<Size>()
+  for size in @sizes {
+    for band in size.bands {
+      holders = recordings.with_size(band)
+      if holders.size <= crowd { found.extend(holders) }
+    }
+  }
+
+  found
+}
+
+// A recording that was converted or trimmed has a new size, so a good name can outweigh this enough
+// to earn a listen.
+const wrong_size_points = -40
+
+pub fn Orphan.weigh_size(self, bytes: Int, recordings: Catalog) -> Evidence? {
+  first = try @sizes.first()
+  actual = "the recording has {bytes.with_commas()} bytes"
+  best = @best_size(bytes) else return Evidence {
+    points: wrong_size_points,
+    text: "{@size_source} says {first.text}, but {actual}",
+  }
+
+  bands = best.size.bands.filter(band => band.agreement == best.agreement)
+  rarity = rarity_of(bands.sum(band => recordings.with_size(band).size))
+  says = "{@size_source} says {best.size.text}"
+  match best.agreement {
+    :exact => Evidence { points: rarity.exact_size, text: "{says}, which is exact" }
+    :rounded => Evidence { points: rarity.rounded_size, text: "{says}, and {actual}" }
+    :near => Evidence {
+      points: rarity.rounded_size / 2,
+      text: "{says}, and {actual}, which is close",
+    }
+  }
+}
