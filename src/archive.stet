@@ -1,6 +1,7 @@
 // What the survey knows about the files in the tree.
 import ./clues { Clues }
 import ./labels { CompanionLabel }
+import ./verdicts { Slot }
 
 // `folder` is relative to the top of the archive, which is "".
 pub data Location { folder: Text, name: Text }
@@ -20,6 +21,15 @@ pub fn Location.path(self) -> Text {
 pub data Recording { at: Location, stem: Text, size: Int? }
 
 pub data Companion { at: Location, label: CompanionLabel, clues: Clues }
+
+// The language that notes give is their recording's, so only a transcript takes it as its own.
+pub fn Companion.new(at: Location, take label: CompanionLabel, clues: Clues) -> Companion {
+  if label.slot is Slot { kind: :transcript, language: none } {
+    label.slot.language = clues.language
+  }
+
+  Companion { at, label, clues }
+}
 
 pub data Problem { path: Text, reason: Text }
 

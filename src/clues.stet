@@ -1,9 +1,15 @@
 // Picks out what a companion's text says about its recording.
 import text_search
-import ./labels { words_of }
+import unicode
+import ./labels { language_code, recording_stem, words_of }
 import ./sizes { StatedSize, sizes_in }
 
-pub data Clues { sizes: List<StatedSize> = [] }
+pub data Clues {
+  sizes: List<StatedSize> = [],
+  recording_name: Text? = none,  // without its folder or extension
+  language: Text? = none,
+  opening: Text? = none,  // the first words, for a listener to go by
+}
 
 // Reads UTF-16 if it has a byte-order mark, as from Notepad, and else UTF-8 or Latin-1.
 fn decode(bytes: [u8]) -> Text {
@@ -21,13 +27,18 @@ fn decode(bytes: [u8]) -> Text {
 
 const size_labels = words_of("size filesize taille poids bytes octets")
 
+const name_labels =
+  words_of("audio enregistrement fichier file filename media original recording source video")
+
+const language_labels = words_of("language langue lang")
+
 // A line such as "File size: 12 MB".
 data Field { label: List<Text>, value: Str }
 
 const label_end = ascii_set(":=")
 const label_gaps = ascii_set(" \t_-*#()'\"")
 const line_ends = ascii_set("\r\n")
-const max_label_words = 3
+const max_label_words = 4
 
 fn field_of(line: Str) -> Field? {
   (label, value) = line.cut_in(label_end)
@@ -41,14 +52,49 @@ fn field_of(line: Str) -> Field? {
 
 fn Field.is_labeled(self, words: Set<Text>) -> Bool { @label.any(word => words.has(word)) }
 
+const before_name = ascii_set("/\\\"`")
+const extension_chars = ascii_set_where(byte => byte is 'a'..='z' | 'A'..='Z' | '0'..='9')
+
+// Finds "ZOOM0012" in `E:\Kela\ZOOM0012.WAV (12 MB)`.
+fn recording_named_in(value: Str) -> Text? {
+  var start = 0
+  for at, byte in value.bytes {
+    if before_name.has(byte) { start = at + 1 }
+    if byte == '.'
+        and recording_stem(value[start..value.bytes.skip(at + 1, extension_chars)]) is some(stem) {
+      return stem
+    }
+  }
+
+  none
+}
+
+const opening_columns = 80
+
+// Markup, times and headings such as "WEBVTT" aren't prose.
+fn is_prose(line: Str) -> Bool {
+  not line.trim().starts_with("<")
+    and line.words().filter(word => word.chars.any(char => unicode.is_letter(char))).size >= 2
+}
+
 pub fn clues_in(bytes: [u8]) -> Clues {
   var found = Clues {}
   for line in decode(bytes).split_in(line_ends) {
-    if field_of(line) is some(field) and field.is_labeled(size_labels) {
-      found.sizes.append(sizes_in(field.value, is_labeled: true))
-    } else {
-      found.sizes.append(sizes_in(line, is_labeled: false))
+    var sizes = sizes_in(line, is_labeled: false), name: Text? = none, language: Text? = none
+    if field_of(line) is some(field) {
+      if field.is_labeled(size_labels) { sizes = sizes_in(field.value, is_labeled: true) }
+      if field.is_labeled(name_labels) { name = recording_named_in(field.value) }
+      if field.is_labeled(language_labels) { language = language_code(field.value) }
     }
+
+    is_clue = not sizes.is_empty() or name is not none or language is not none
+    if found.opening is none and not is_clue and is_prose(line) {
+      found.opening = unicode.truncate(line.trim(), opening_columns)
+    }
+
+    found.sizes.append(sizes)
+    if found.recording_name is none { found.recording_name = name }
+    if found.language is none { found.language = language }
   }
 
   found

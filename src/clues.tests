@@ -18,3 +18,15 @@ test "any bytes can be read" (bytes: List<u8>) {
   _ = clues_in(concat([each("", "Size: 1"), bytes]))
   _ = clues_in(concat([[0xff, 0xfe], bytes]))
 }
+
+test "a recording's name needs a label" {
+  expect clues_in(`Original file: E:\Kela\Duga 1.2.WAV (12 MB)`).recording_name == "Duga 1.2"
+  expect clues_in("media = \"duga.mp3\"").recording_name == "duga"
+  expect clues_in(each("See also: duga.mp3", "File: duga.mp3x", "Source: Kela.")).recording_name
+    is none
+}
+
+test "the opening is the first line of prose" {
+  text = "WEBVTT\nLanguage: bm\n\n1\n00:00:01.000 --> 00:00:04.000\n Sunjata bangera Nyani\nA ba"
+  expect clues_in(text) == Clues { language: "bm", opening: "Sunjata bangera Nyani" }
+}

@@ -114,6 +114,12 @@ test "each verdict is explained" with scenarios {
     """)
 }
 
+test "a listener is told how the companion begins" with scenarios {
+  with_archive([("duga.txt", "The vulture song"), ("x/duga.mp3", ""), ("y/duga.mp3", "")], () => {
+    expect run_command("top").stdout.contains("duga.txt (notes)\n    begins \"The vulture song\"\n")
+  })
+}
+
 test "a name can't forge a line or steer the terminal" with scenarios {
   expect_report([("a\n\u{1b}[2J\\.txt", "")], """
     0 recordings and 1 companion: 0 still together, 0 to reunite, 0 to settle by listening, 1 unmatched.

@@ -9,7 +9,7 @@ const max_shared_points = 50
 const other_words_penalty = 10
 
 // `tagged` keeps a tag such as "fr", which counts only if a recording has that very name.
-pub type Source = stem | tagged | folder
+pub type Source = stem | tagged | folder | stated
 
 pub data OldName { source: Source, fragments: List<Fragment> }
 
@@ -24,6 +24,10 @@ pub fn old_names(companion: Companion) -> List<OldName> {
 
   for stem in stems[..stems.size - 1] {
     found.push(OldName { source: :tagged, fragments: fragments_of(stem) })
+  }
+
+  if companion.clues.recording_name is some(name) {
+    found.push(OldName { source: :stated, fragments: fragments_of(name) })
   }
 
   found
@@ -88,6 +92,7 @@ fn weigh_one(name: OldName, title: Title, recordings: Catalog) -> List<Evidence>
   subject = match name.source {
     :stem | :tagged => "the names"
     :folder => "with the companion's folder, the names"
+    :stated => "with the file name that the companion gives, the names"
   }
 
   var found: List<Evidence> = [Evidence { points, text: "{subject} share {quoted}" }]

@@ -99,8 +99,11 @@ fn orphan_entries(files: Archive, found: Survey, section: Section) -> List<Entry
   var headings = Map<List<Text>, List<Text>>()
   for companion, verdict in found.verdicts {
     if section_of(verdict) != section { continue }
-    headings.get_or_insert(verdict_lines(files, found, companion), [])
-      .push(companion_text(files, companion))
+    edit heading = headings.get_or_insert(verdict_lines(files, found, companion), [])
+    heading.push(companion_text(files, companion))
+    if section is :to_listen and files.companions[companion].clues.opening is some(words) {
+      heading.push("  begins \"{words}\"")
+    }
   }
 
   headings.map((lines, heading) => heading + lines)

@@ -39,15 +39,15 @@ fn add_file(edit found: Archive, entry: WalkEntry, at: Location, is_link: Bool) 
     }
     some(:companion(label)) => {
       // One that can't be read still fills its place, and can still be matched by its name.
-      var companion = Companion { at, label, clues: Clues {} }
+      var clues = Clues {}
       if label.is_plain_text and not is_link {
-        companion.clues = read_clues(entry) catch e {
+        clues = read_clues(entry) catch e {
           add_problem(edit found, at, e.reason)
           Clues {}
         }
       }
 
-      found.companions.push(companion)
+      found.companions.push(Companion(at, label, clues))
     }
   }
 }

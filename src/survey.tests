@@ -12,11 +12,8 @@ fn archive_of(listing: Str) -> Archive {
     match labels.label_of(at.folder, at.name) else panic("{path} isn't part of an archive") {
       :recording(stem) =>
         files.recordings.push(Recording { at, stem, size: (contents else "1").to_int() })
-      :companion(label) => files.companions.push(Companion {
-        at,
-        label,
-        clues: clues_in((contents else "").replace("|", "\n")),
-      })
+      :companion(label) =>
+        files.companions.push(Companion(at, label, clues_in((contents else "").replace("|", "\n"))))
     }
   }
 
@@ -136,4 +133,16 @@ test "a common name and a common size can single a recording out together" {
   }
 
   expect outcome(listing) == "REC001.txt -> x/REC001.mp3"
+}
+
+test "a companion may give its recording's name" {
+  expect outcome("duga.txt = Fichier : ZOOM0012.WAV\nx/zoom 12.mp3\nx/zoom 13.mp3")
+    == "duga.txt -> x/zoom 12.mp3"
+}
+
+test "a transcript may give its language" {
+  intact = "x/duga.mp3\nx/duga.fr.srt\nx/duga.txt"
+  expect outcome("duga.vtt = Language: French\n{intact}") == "duga.vtt can't have x/duga.mp3"
+  expect outcome("duga.bm.vtt = Language: French\n{intact}") == "duga.bm.vtt -> x/duga.mp3"
+  expect outcome("duga.txt = Langue : bambara\n{intact}") == "duga.txt can't have x/duga.mp3"
 }
