@@ -1,7 +1,7 @@
 // What the survey knows about the files in the tree.
 import ./clues { Clues }
 import ./labels { CompanionLabel }
-import ./verdicts { Slot }
+import ./verdicts { Pair, Place, Slot }
 
 // `folder` is relative to the top of the archive, which is "".
 pub data Location { folder: Text, name: Text }
@@ -37,4 +37,8 @@ pub data Archive {
   recordings: List<Recording> = [],
   companions: List<Companion> = [],
   problems: List<Problem> = [],
+}
+
+pub fn Archive.place_of(self, pair: Pair) -> Place {
+  Place { recording: pair.recording, slot: @companions[pair.companion].label.slot }
 }

@@ -8,6 +8,7 @@ import ./sizes { Band }
 pub type Catalog {
   pub readonly titles: List<Title>,
   by_fragment: Map<Text, List<Size>>,
+  by_folder: Map<Text, List<Size>>,
   // Both are in order of size.
   sizes: List<Int>,
   by_size: List<Size>,
@@ -16,10 +17,12 @@ pub type Catalog {
 // A link is only another name for a recording, so no lookup returns one.
 pub fn Catalog.new(recordings: [Recording]) -> Catalog {
   titles = recordings.map(recording => title_of(recording.at.folder, recording.stem))
-  var by_fragment = Map<Text, List<Size>>(), sized = List<(Int, Size)>()
+  var by_fragment = Map<Text, List<Size>>(), by_folder = Map<Text, List<Size>>()
+  var sized = List<(Int, Size)>()
   for index, title in titles {
     bytes = recordings[index].size else continue
     sized.push((bytes, index))
+    by_folder.get_or_insert(recordings[index].at.folder, []).push(index)
     for fragment in title.own + title.borrowed {
       edit holders = by_fragment.get_or_insert(fragment.key, [])
       if holders.last() != index { holders.push(index) }
@@ -30,10 +33,13 @@ pub fn Catalog.new(recordings: [Recording]) -> Catalog {
   Catalog {
     titles,
     by_fragment,
+    by_folder,
     sizes: sized.map(pair => pair.0),
     by_size: sized.map(pair => pair.1),
   }
 }
+
+pub fn Catalog.in_folder(self, folder: Str) -> [Size] { @by_folder.get(folder) else [] }
 
 pub fn Catalog.with_size(self, band: Band) -> [Size] {
   start = @sizes.partition_point(bytes => bytes < band.low)

@@ -16,6 +16,8 @@ pub table Sort | tells_apart: Bool | title: Str {
 // Fragments are the same if their keys are. `spelling` is for the report.
 pub data Fragment { sort: Sort, key: Text, spelling: Text }
 
+pub fn keys_of(fragments: [Fragment]) -> Text { fragments.map(fragment => fragment.key).join(" ") }
+
 // Words that say nothing about what was recorded.
 const fillers = words_of("""
   and ani at au audio aud cassette cd copie copy de des disc disk disque du en enregistrement et face

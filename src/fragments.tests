@@ -1,5 +1,4 @@
-fn keys(fragments: [Fragment]) -> Text { fragments.map(fragment => fragment.key).join(" ") }
-fn split(name: Str) -> Text { keys(fragments_of(name)) }
+fn split(name: Str) -> Text { keys_of(fragments_of(name)) }
 
 fn compared(before: Str, after: Str, folder: Str = "") -> Comparison {
   compare(fragments_of(before), title_of(folder, after))
@@ -35,7 +34,7 @@ test "a bare name borrows from its folder, but not against its own number" {
   expect compared("sunjata 3", "03", "kela/Sunjata").missing.is_empty()
   expect compared("cassette 12 face a", "Face A", "Cassette 12").missing.is_empty()
   expect compared("track 2", "track 5", "disk 2").conflict() == :number
-  expect keys(compared("sunjata", "janjon", "Sunjata").missing) == "sunjata"
+  expect keys_of(compared("sunjata", "janjon", "Sunjata").missing) == "sunjata"
 }
 
 test "any name matches itself" (name: Text) {

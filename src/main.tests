@@ -34,6 +34,16 @@ test "companions beside a recording of their name are left alone" with scenarios
     """)
 }
 
+test "a pair with different names is listed, with the reason" with scenarios {
+  expect_report([("a/duga.txt", ""), ("a/Duga 1998.mp3", "")], """
+    1 recording and 1 companion: 1 still together, 0 to reunite, 0 to settle by listening, 0 unmatched.
+
+    STILL TOGETHER UNDER DIFFERENT NAMES
+      a/duga.txt (notes)
+        == Duga 1998.mp3: the recording's name has all of the old name
+    """)
+}
+
 test "two companions of a kind that are already there both stay" with scenarios {
   files = [("a.mp3", ""), ("a.srt", ""), ("a.vtt", ""), ("A.mp3", ""), ("A.srt", "")]
   expect_report(files, """

@@ -13,7 +13,7 @@ pub type Source = stem | tagged | folder | stated
 
 pub data OldName { source: Source, fragments: List<Fragment> }
 
-// Returns what a companion's recording may have been called.
+// Returns what a companion's recording may have been called. The companion's own name is first.
 pub fn old_names(companion: Companion) -> List<OldName> {
   stems = companion.label.stems
   title = title_of(companion.at.folder, companion.label.stem())

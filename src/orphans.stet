@@ -3,6 +3,7 @@ import unicode
 import ./archive { Archive, Companion }
 import ./catalog { Catalog }
 import ./evidence { Evidence, crowd, rarity_of }
+import ./fragments { Fragment }
 import ./names { OldName }
 import ./sizes { Agreement, StatedSize }
 import ./verdicts { Pair }
@@ -14,6 +15,8 @@ pub data Orphan {
   sizes: List<StatedSize>,
   size_source: Text,
 }
+
+pub fn Orphan.own_name(self) -> [Fragment] { @old_names[0].fragments }
 
 // Siblings, such as a.txt and a.fr.srt, were left behind by one recording.
 pub fn sibling_key(companion: Companion) -> (Text, Text) {

@@ -2,7 +2,7 @@
 import system
 import ./archive { Archive }
 import ./survey { Survey }
-import ./verdicts { Fit, Pair, Place, Slot, Verdict }
+import ./verdicts { Fit, Pair, Slot, Verdict }
 
 // Escapes whatever could disturb a terminal or forge a line, and keeps different names different.
 pub fn printable(text: Str) -> Text {
@@ -32,11 +32,19 @@ fn companion_text(files: Archive, companion: Size) -> Text {
 // The lines about one matter.
 type Entry = List<Text>
 
-fn doubled_entries(files: Archive, found: Survey) -> List<Entry> {
-  by_place = found.intact.group_by(pair => {
-    Place { recording: pair.recording, slot: files.companions[pair.companion].label.slot }
+fn renamed_entries(files: Archive, found: Survey) -> List<Entry> {
+  found.renamed.map(one => {
+    recording = files.recordings[one.pair.recording].at.name
+    entry: Entry = [
+      companion_text(files, one.pair.companion),
+      "  == {recording}: {one.ground.text}",
+    ]
+    entry
   })
+}
 
+fn doubled_entries(files: Archive, found: Survey) -> List<Entry> {
+  by_place = found.intact.group_by(pair => files.place_of(pair))
   by_place.filter_map((place, sharing) => {
     if sharing.size < 2 { return none }
     var entry: Entry = [files.recordings[place.recording].at.path()]
@@ -138,6 +146,7 @@ pub fn render(files: Archive, found: Survey) -> Text {
     add_section(edit out, section.title, orphan_entries(files, found, section))
   }
 
+  add_section(edit out, "STILL TOGETHER UNDER DIFFERENT NAMES", renamed_entries(files, found))
   add_section(
     edit out,
     "ALREADY MORE THAN ONE OF A KIND AND LANGUAGE",

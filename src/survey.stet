@@ -5,12 +5,19 @@ import ./evidence { Evidence, crowd, total }
 import ./names
 import ./orphans { Orphan, orphans_of }
 import ./pairs
+import ./renamed { Renamed }
 import ./verdicts { Fit, Pair, Seeker, Verdict }
 
 // A recording that fits worse than this isn't worth anyone's time.
 const enough_to_mention = 25
 
-pub data Survey { intact: List<Pair>, verdicts: List<Verdict>, evidence: Map<Pair, List<Evidence>> }
+// `intact` has the pairs in `renamed` too.
+pub data Survey {
+  intact: List<Pair>,
+  renamed: List<Renamed>,
+  verdicts: List<Verdict>,
+  evidence: Map<Pair, List<Evidence>>,
+}
 
 // All that the evidence is drawn from.
 data Context { files: read Archive, recordings: read Catalog }
@@ -47,7 +54,9 @@ fn Context.weigh(self, orphan: Orphan, recording: Size) -> List<Evidence> {
 
 pub fn take_survey(files: Archive) -> Survey {
   recordings = Catalog(files.recordings)
-  intact = pairs.with_same_name(files)
+  same_name = pairs.with_same_name(files)
+  in_place = renamed.find(files, recordings, same_name, orphans_of(files, same_name))
+  intact = same_name + in_place.map(one => one.pair)
   context = Context { files, recordings }
 
   var seekers = files.companions.map(file => Seeker { slot: file.label.slot, fits: [] })
@@ -61,5 +70,5 @@ pub fn take_survey(files: Archive) -> Survey {
     }
   }
 
-  Survey { intact, verdicts: verdicts.settle(seekers, intact), evidence }
+  Survey { intact, renamed: in_place, verdicts: verdicts.settle(seekers, intact), evidence }
 }

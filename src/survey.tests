@@ -20,11 +20,18 @@ fn archive_of(listing: Str) -> Archive {
   files
 }
 
-// Returns a line for each orphan.
+// Returns a line for each companion, unless a recording of its name is beside it.
 fn outcome(listing: Str) -> Text {
   files = archive_of(listing)
   var lines = List<Text>()
-  for companion, verdict in take_survey(files).verdicts {
+  found = take_survey(files)
+  for one in found.renamed {
+    lines.push(
+      "{files.companions[one.pair.companion].at.path()} is with {files.recordings[one.pair.recording].at.path()}"
+    )
+  }
+
+  for companion, verdict in found.verdicts {
     (word, shown): (Str, List<Fit>) = match verdict {
       :intact => continue
       :reunion(fit) => ("->", [fit])
@@ -145,4 +152,31 @@ test "a transcript may give its language" {
   expect outcome("duga.vtt = Language: French\n{intact}") == "duga.vtt can't have x/duga.mp3"
   expect outcome("duga.bm.vtt = Language: French\n{intact}") == "duga.bm.vtt -> x/duga.mp3"
   expect outcome("duga.txt = Langue : bambara\n{intact}") == "duga.txt can't have x/duga.mp3"
+}
+
+test "a recording that was renamed where it lay keeps its companion" {
+  expect outcome("duga.txt\nDuga, Kela 1998.mp3\nx/duga.mp3")
+    == "duga.txt is with Duga, Kela 1998.mp3"
+  expect outcome("duga.txt = 500 bytes\nvulture.mp3 = 500\nx/duga.mp3")
+    == "duga.txt is with vulture.mp3"
+  expect outcome("notes.txt\nduga.mp3") == "notes.txt is with duga.mp3"
+  expect outcome("sj 1.txt\nsj 2.txt\nSunjata 1.mp3\nSunjata 2.mp3")
+    == "sj 1.txt is with Sunjata 1.mp3\nsj 2.txt is with Sunjata 2.mp3"
+}
+
+test "sharing a folder isn't enough to be a pair" {
+  listing = each(
+    "duga.txt\nduga 2.mp3",
+    "duga.txt\nduga kela.mp3\nduga kita.mp3",
+    "duga.txt = 500 bytes\nduga kela.mp3",
+    "duga.txt = 500 bytes\nkaira.mp3 = 500\nx/duga.mp3 = 500",
+    "duga.txt\nduga kela.mp3\nduga kela.srt",
+    "duga.txt\nkela.txt\nduga kela.mp3",
+    "old.txt = 500 bytes\nduga.mp3 = 500\nduga.txt",
+    "notes.txt\nduga.mp3\nkaira.mp3",
+    "duga 1.txt\nkaira 1.mp3",
+    "duga 1.txt\nduga 2.txt\nkaira 1.mp3\nyiri 2.mp3",
+    "duga 1.txt\nduga 2.txt\nkaira 1.mp3\nkaira 2.mp3\nx/duga 1.mp3\nx/duga 2.mp3",
+  )
+  expect not outcome(listing).contains("is with")
 }
