@@ -44,6 +44,19 @@ test "a pair with different names is listed, with the reason" with scenarios {
     """)
 }
 
+test "the habits are listed, and cited as evidence" with scenarios {
+  paths = [
+    "a/sj 1.txt", "a/sj 2.txt", "a/Sunjata 1.mp3", "a/Sunjata 2.mp3", "b/sj 7.txt",
+    "x/Sunjata 7.mp3",
+  ]
+  with_archive(paths.map(path => (path, "")), () => {
+    printed = run_command("top").stdout
+    habit = `writing "Sunjata" for "sj" (2 pairs)`
+    expect printed.contains("RENAMING HABITS\n  {habit}\n")
+    expect printed.contains("+73  the new name follows the habit of {habit}\n")
+  })
+}
+
 test "two companions of a kind that are already there both stay" with scenarios {
   files = [("a.mp3", ""), ("a.srt", ""), ("a.vtt", ""), ("A.mp3", ""), ("A.srt", "")]
   expect_report(files, """

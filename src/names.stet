@@ -3,6 +3,7 @@ import ./archive { Companion }
 import ./catalog { Catalog }
 import ./evidence { Evidence, Points, total }
 import ./fragments { Comparison, Fragment, Title, compare, fragments_of, title_of }
+import ./habits { Habits }
 
 // However many fragments two names share, a word that each lacks keeps them short of a proposal.
 const max_shared_points = 50
@@ -77,10 +78,9 @@ fn shared_points(shared: [Fragment], recordings: Catalog) -> Points {
   min(points, max_shared_points)
 }
 
-fn weigh_one(name: OldName, title: Title, recordings: Catalog) -> List<Evidence> {
-  names = compare(name.fragments, title)
+fn weigh_comparison(source: Source, names: Comparison, recordings: Catalog) -> List<Evidence> {
   overlap = overlap_of(names)
-  if names.shared.is_empty() or (name.source is :tagged and overlap != :same) { return [] }
+  if names.shared.is_empty() or (source is :tagged and overlap != :same) { return [] }
   if names.conflict() is some(sort) {
     return [
       Evidence { points: 0, text: "the names don't count, as each has a different {sort.title}" },
@@ -89,7 +89,7 @@ fn weigh_one(name: OldName, title: Title, recordings: Catalog) -> List<Evidence>
 
   points = shared_points(names.shared, recordings)
   quoted = names.shared.map(fragment => "\"{fragment.spelling}\"").join(", ")
-  subject = match name.source {
+  subject = match source {
     :stem | :tagged => "the names"
     :folder => "with the companion's folder, the names"
     :stated => "with the file name that the companion gives, the names"
@@ -107,11 +107,33 @@ fn weigh_one(name: OldName, title: Title, recordings: Catalog) -> List<Evidence>
   found
 }
 
+// The habits are credited with whatever they add to the names' own worth.
+fn weigh_one(name: OldName, title: Title, recordings: Catalog, habits: Habits) -> List<Evidence> {
+  names = compare(name.fragments, title)
+  var found = weigh_comparison(name.source, names, recordings)
+  if names.conflict() is not none { return found }
+
+  (allowing, used) = habits.apply(names)
+  if used.is_empty() { return found }
+  gain = total(weigh_comparison(name.source, allowing, recordings)) - total(found)
+  if gain > 0 {
+    habit_list = used.map(habit => habit.describe()).join(" and ")
+    found.push(Evidence { points: gain, text: "the new name follows the habit of {habit_list}" })
+  }
+
+  found
+}
+
 // Goes by whichever of the old names fits best.
-pub fn weigh(old_ones: [OldName], title: Title, recordings: Catalog) -> List<Evidence> {
+pub fn weigh(
+  old_ones: [OldName],
+  title: Title,
+  recordings: Catalog,
+  habits: Habits,
+) -> List<Evidence> {
   var best = List<Evidence>()
   for name in old_ones {
-    found = weigh_one(name, title, recordings)
+    found = weigh_one(name, title, recordings, habits)
     if best.is_empty() or total(found) > total(best) { best = found }
   }
 

@@ -146,6 +146,8 @@ pub fn render(files: Archive, found: Survey) -> Text {
     add_section(edit out, section.title, orphan_entries(files, found, section))
   }
 
+  habit_lines = found.habits.map(habit => habit.describe())
+  if not habit_lines.is_empty() { add_section(edit out, "RENAMING HABITS", [habit_lines]) }
   add_section(edit out, "STILL TOGETHER UNDER DIFFERENT NAMES", renamed_entries(files, found))
   add_section(
     edit out,

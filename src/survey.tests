@@ -180,3 +180,35 @@ test "sharing a folder isn't enough to be a pair" {
   )
   expect not outcome(listing).contains("is with")
 }
+
+test "a habit finds a recording that shares no word with its companion" {
+  orphan = "b/sj 7.txt\nx/Sunjata 7.mp3\nx/Janjon 7.mp3"
+  expect outcome(orphan) == "b/sj 7.txt is lost"
+  expect outcome("a/sj 1.txt\na/sj 2.txt\na/Sunjata 1.mp3\na/Sunjata 2.mp3\n{orphan}")
+    .ends_with("b/sj 7.txt -> x/Sunjata 7.mp3")
+}
+
+test "pairs that were renamed together show habits in their text" {
+  orphan = "b/duga.txt\nx/duga kela.mp3\nx/duga kita.mp3"
+  teachers = """
+    a/kaira kela.mp3
+    a/kaira kela.txt = File: kaira.wav
+    a/yiri kela.mp3
+    a/yiri kela.txt = File: yiri.wav
+    """
+  expect outcome(orphan) == "b/duga.txt ties x/duga kela.mp3 | x/duga kita.mp3"
+  expect outcome("{teachers}\n{orphan}") == "b/duga.txt -> x/duga kela.mp3"
+}
+
+test "two companions of one recording aren't a habit" {
+  expect outcome(
+    "a/yiri.txt\na/yiri.srt\na/yiri kela.mp3\nb/duga.txt\nx/duga kela.mp3\nx/duga kita.mp3"
+  ).contains("b/duga.txt ties")
+}
+
+test "a habit of changing the year doesn't excuse a different year" {
+  teachers =
+    "a/yiri 1990.txt = 5 bytes\na/yiri.mp3 = 5\na/kaira 1991.txt = 6 bytes\na/kaira.mp3 = 6"
+  expect outcome("{teachers}\nb/duga 1992.txt\nx/duga 2004.mp3")
+    .ends_with("b/duga 1992.txt is lost")
+}
