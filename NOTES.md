@@ -3,7 +3,7 @@
 ## Open questions about the spec
 - **When is a pair intact?** When both are in one folder and have one name, or when the recording was plainly renamed where it lay (README.md lists the signs). The second sort is an inference, so the report lists each one for the family to check.
 - **What if a recording already sits beside two companions of one kind and language,** such as a.srt and a.vtt? "Never broken up" and "at most one" pull apart here. Both stay, the report points them out, and the survey adds no third.
-- **Does a recording whose place is filled still "fit equally well"?** Not if an intact pair fills it: the free recording may then be proposed. A proposal is only a guess, so it never settles another companion's tie.
+- **Does a recording whose place is filled still "fit equally well"?** Not if an intact pair fills it: the free recording may then be proposed. A proposal is only a guess, so it doesn't take its recording out of another companion's tie.
 - **Is a companion with no stated language in a language of its own?** It's taken to be, so a.srt and a.fr.srt may go to one recording. The language isn't guessed from the prose.
 - **Does "sizes" include playing time?** It's read as file sizes only, so recordings are never opened.
 
@@ -19,4 +19,5 @@
 - A pair with different names isn't taken as intact if a size that's mentioned is wrong, if the new name adds a number or a side, or if that would put two companions in one place.
 - An orphan that mentions no size goes by a sibling's: a companion in the same folder with the same name, apart from tags.
 - "MB" and "Mo" may be decimal or binary, and "1,234" may be a thousand or a decimal. Lower-case "ko", "mo" and "go", and single letters, are units only after a label such as "Size:".
+- Neighbors are the nearest paired companions before and after an orphan, by name, in its folder. They may be intact, or proposed in a first round. There are two rounds.
 - A clue that's true of more than 50 recordings doesn't bring any of them up, though it counts for those that another clue does.

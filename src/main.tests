@@ -70,14 +70,15 @@ test "two companions of a kind that are already there both stay" with scenarios 
 }
 
 test "each verdict is explained" with scenarios {
+  // Each case has a folder of its own, so that no neighbor settles it.
   files = [
     "a/duga.fr.srt", "a/duga.txt", "x/Duga.mp3",
-    "a/janjon.txt", "x/janjon.mp3", "y/janjon.mp3",
-    "a/kaira.txt", "b/kaira.txt", "x/kaira.mp3",
-    "a/lamban.txt", "x/lamban.mp3", "x/lamban.txt",
-    "a/tara kela.txt", "x/tara kita.mp3",
-    "a/tutu jara.txt", "b/tutu.txt", "x/tutu jara.mp3",
-    "a/yiri.txt", "x/yiri.mp3", "x/yiri.txt", "y/yiri kita.mp3",
+    "b/janjon.txt", "x/janjon.mp3", "y/janjon.mp3",
+    "c/kaira.txt", "g/kaira.txt", "x/kaira.mp3",
+    "d/lamban.txt", "x/lamban.mp3", "x/lamban.txt",
+    "e/tara kela.txt", "x/tara kita.mp3",
+    "h/tutu jara.txt", "i/tutu.txt", "x/tutu jara.mp3",
+    "f/yiri.txt", "x/yiri.mp3", "x/yiri.txt", "y/yiri kita.mp3",
   ]
   expect_report(files.map(path => (path, "")), """
     9 recordings and 12 companions: 2 still together, 3 to reunite, 5 to settle by listening, 2 unmatched.
@@ -89,13 +90,13 @@ test "each verdict is explained" with scenarios {
            +35  the names share "duga"
            +40  the names are the same
 
-      a/tutu jara.txt (notes)
+      h/tutu jara.txt (notes)
         -> x/tutu jara.mp3 [85 points]
            +45  the names share "tutu", "jara"
            +40  the names are the same
 
     TO SETTLE BY LISTENING
-      a/janjon.txt (notes)
+      b/janjon.txt (notes)
         These fit equally well, so none is chosen.
         ?? x/janjon.mp3 [75 points]
            +35  the names share "janjon"
@@ -104,36 +105,36 @@ test "each verdict is explained" with scenarios {
            +35  the names share "janjon"
            +40  the names are the same
 
-      a/kaira.txt (notes)
-        b/kaira.txt fits the same place equally well.
+      c/kaira.txt (notes)
+        g/kaira.txt fits the same place equally well.
         ?? x/kaira.mp3 [75 points]
            +35  the names share "kaira"
            +40  the names are the same
 
-      a/tara kela.txt (notes)
+      e/tara kela.txt (notes)
         There's too little evidence to propose this.
         ?? x/tara kita.mp3 [25 points]
            +35  the names share "tara"
            -10  each name has a word that the other lacks
 
-      a/yiri.txt (notes)
+      f/yiri.txt (notes)
         x/yiri.mp3 fits better, but already has its own.
         ?? y/yiri kita.mp3 [65 points]
            +35  the names share "yiri"
            +30  the recording's name has all of the old name
 
-      b/kaira.txt (notes)
-        a/kaira.txt fits the same place equally well.
+      g/kaira.txt (notes)
+        c/kaira.txt fits the same place equally well.
         ?? x/kaira.mp3 [75 points]
            +35  the names share "kaira"
            +40  the names are the same
 
     NO RECORDING FOUND
-      a/lamban.txt (notes)
+      d/lamban.txt (notes)
         It fits x/lamban.mp3, which already has its own.
 
-      b/tutu.txt (notes)
-        It fits x/tutu jara.mp3, but a/tutu jara.txt fits that better.
+      i/tutu.txt (notes)
+        It fits x/tutu jara.mp3, but h/tutu jara.txt fits that better.
     """)
 }
 

@@ -37,6 +37,7 @@ pub fn old_names(companion: Companion) -> List<OldName> {
 pub table Overlap | points: Points | text: Str {
   same            | 40             | "the names are the same"
   extended        | 30             | "the recording's name has all of the old name"
+  numbered        | 15             | "the recording's name has all of the old name, but adds a number or a side"
   shortened       | 15             | "the old name has all of the recording's name"
 }
 
@@ -44,14 +45,18 @@ fn has_word(some_fragments: [Fragment]) -> Bool {
   some_fragments.any(fragment => fragment.sort is :word)
 }
 
+fn has_number(some_fragments: [Fragment]) -> Bool {
+  some_fragments.any(fragment => fragment.sort is :number | :side)
+}
+
 pub fn overlap_of(names: Comparison) -> Overlap? {
   if names.shared.is_empty() { return none }
   if names.missing.is_empty() {
-    return if names.extra.is_empty() { :same } else { :extended }
+    if names.extra.is_empty() { return :same }
+    return if has_number(names.extra) { :numbered } else { :extended }
   }
 
-  lost_its_number = names.missing.any(fragment => fragment.sort is :number | :side)
-  if names.extra.is_empty() and has_word(names.shared) and not lost_its_number {
+  if names.extra.is_empty() and has_word(names.shared) and not has_number(names.missing) {
     :shortened
   } else {
     none

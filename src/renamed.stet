@@ -41,12 +41,10 @@ fn Search.by_size(self, orphan: Orphan) -> Size? {
 
 // "Duga 1998" may be "Duga" renamed, but "Duga 2" is likelier to be its sequel.
 fn Search.bears_name(self, name: OldName, recording: Size) -> Bool {
-  compared = compare(name.fragments, @recordings.titles[recording])
-  match overlap_of(compared) {
+  match overlap_of(compare(name.fragments, @recordings.titles[recording])) {
     some(:same) => true
     some(:extended) => not @unchanged.has(recording)
-      and not compared.extra.any(extra => extra.sort is :number | :side)
-    some(:shortened) | none => false
+    some(:numbered) | some(:shortened) | none => false
   }
 }
 

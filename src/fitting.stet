@@ -1,0 +1,72 @@
+// Finds the recordings that may be an orphan's, and weighs all the evidence for each.
+import ./archive { Archive }
+import ./catalog { Catalog }
+import ./evidence { Evidence, crowd, total }
+import ./fragments { Fragment }
+import ./habits { Habits }
+import ./names
+import ./neighbors { Neighborhood, vouches_for }
+import ./orphans { Orphan }
+import ./verdicts { Pair }
+
+// A recording that fits worse than this isn't worth anyone's time.
+const enough_to_mention = 25
+
+// All that the evidence is drawn from.
+pub data Context {
+  files: read Archive,
+  recordings: read Catalog,
+  habits: read Habits,
+  neighborhood: read Neighborhood,
+}
+
+pub data Candidate { recording: Size, evidence: List<Evidence> }
+
+fn Context.bytes(self, recording: Size) -> Int {
+  @files.recordings[recording].size else panic("the catalog never offers a link")
+}
+
+// Many recordings may have a name such as REC001, so the size and then the folder thin them out.
+fn Context.namesakes(self, name: [Fragment], orphan: Orphan, around: [Pair]) -> List<Size> {
+  var found = @recordings.with_all(name)
+  if found.size > crowd {
+    found.retain(recording => not orphan.rules_out(@bytes(recording)))
+  }
+
+  if found.size > crowd {
+    found.retain(recording => around.any(neighbor => vouches_for(@files, neighbor, recording)))
+  }
+
+  if found.size > crowd { [] } else { found }
+}
+
+// Returns the recordings that some clue singles out, in the archive's order.
+fn Context.leads(self, orphan: Orphan, around: [Pair]) -> List<Size> {
+  var found = Set.of(orphan.size_leads(@recordings))
+  var guesses = List<List<Fragment>>()
+  for name in orphan.old_names {
+    guesses.push_unique(name.fragments)
+    guesses.push_unique(@habits.predict(name.fragments))
+  }
+
+  for name in guesses {
+    found.extend(@namesakes(name, orphan, around))
+    for fragment in name {
+      holders = @recordings.with_fragment(fragment)
+      if holders.size <= crowd { found.extend(holders) }
+    }
+  }
+
+  found.keys().sorted()
+}
+
+pub fn Context.candidates(self, orphan: Orphan) -> List<Candidate> {
+  around = @neighborhood.around(@files.companions[orphan.companion])
+  @leads(orphan, around).filter_map(recording => {
+    var evidence =
+      names.weigh(orphan.old_names, @recordings.titles[recording], @recordings, @habits)
+    if orphan.weigh_size(@bytes(recording), @recordings) is some(item) { evidence.push(item) }
+    evidence.append(neighbors.weigh(@files, around, recording))
+    if total(evidence) < enough_to_mention { none } else { Candidate { recording, evidence } }
+  })
+}

@@ -1,0 +1,70 @@
+// Recordings that lay side by side tend to be moved together.
+import ./archive { Archive, Companion }
+import ./evidence { Evidence }
+import ./fragments { fragments_of }
+import ./verdicts { Pair }
+
+// An orphan's recording has been renamed or moved, so a neighbor that stayed says less about it.
+const moved_points = 10
+const stayed_points = 5
+
+data Anchor { order: Text, pair: Pair }
+
+// The paired companions of each folder, in order of name.
+pub type Neighborhood { by_folder: Map<Text, List<Anchor>> }
+
+// Sorts as people do, with 9 before 10. Siblings have the same key.
+fn order_of(companion: Companion) -> Text {
+  keys = fragments_of(companion.label.stem()).map(fragment => {
+    if fragment.sort is :number | :year {
+      "{fragment.key.size.zero_pad(3)}{fragment.key}"
+    } else {
+      fragment.key
+    }
+  })
+
+  keys.join(" ")
+}
+
+pub fn Neighborhood.new(files: Archive, known: [Pair]) -> Neighborhood {
+  var by_folder = Map<Text, List<Anchor>>()
+  for pair in known {
+    file = files.companions[pair.companion]
+    by_folder.get_or_insert(file.at.folder, []).push(Anchor { order: order_of(file), pair })
+  }
+
+  for _, edit anchors in by_folder { anchors.sort_by(anchor => anchor.order[..]) }
+  Neighborhood { by_folder }
+}
+
+// Returns the nearest pair on each side. A companion and its siblings can't vouch for themselves.
+pub fn Neighborhood.around(self, companion: Companion) -> List<Pair> {
+  anchors = @by_folder.get(companion.at.folder) else return []
+  order = order_of(companion)
+  var found = List<Pair>()
+  if anchors[..anchors.partition_point(anchor => anchor.order < order)].last() is some(before) {
+    found.push(before.pair)
+  }
+
+  if anchors.get(anchors.partition_point(anchor => anchor.order <= order)) is some(after) {
+    found.push(after.pair)
+  }
+
+  found
+}
+
+pub fn vouches_for(files: Archive, neighbor: Pair, recording: Size) -> Bool {
+  neighbor.recording != recording
+    and files.recordings[neighbor.recording].at.folder == files.recordings[recording].at.folder
+}
+
+pub fn weigh(files: Archive, around: [Pair], recording: Size) -> List<Evidence> {
+  around.filter(neighbor => vouches_for(files, neighbor, recording)).map(neighbor => {
+    from = files.companions[neighbor.companion].at
+    to = files.recordings[neighbor.recording].at
+    Evidence {
+      points: if from.folder == to.folder { stayed_points } else { moved_points },
+      text: "the neighbor {from.name} goes with {to.name}, in this recording's folder",
+    }
+  })
+}
