@@ -20,4 +20,5 @@
 - An orphan that mentions no size goes by a sibling's: a companion in the same folder with the same name, apart from tags.
 - "MB" and "Mo" may be decimal or binary, and "1,234" may be a thousand or a decimal. Lower-case "ko", "mo" and "go", and single letters, are units only after a label such as "Size:".
 - Neighbors are the nearest paired companions before and after an orphan, by name, in its folder. They may be intact, or proposed in a first round. There are two rounds.
+- A series is the files in one folder whose names differ only in their last number. Numbered files that belong to no such series make one together. Only an intact pair, or a proposal with an exact size, can show that a series was renumbered.
 - A clue that's true of more than 50 recordings doesn't bring any of them up, though it counts for those that another clue does.

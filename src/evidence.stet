@@ -9,13 +9,14 @@ pub fn total(evidence: [Evidence]) -> i32 { i32(evidence.sum(item => item.points
 // A clue that more recordings than this have in common doesn't point to any of them.
 pub const crowd = 50
 
-// How many recordings a clue is true of. The fewer, the more it's worth.
+// How many recordings a clue is true of. The fewer, the more it's worth. A rare exact size clearly
+// beats the best of names, since a renumbering can hand a name on to another recording.
 pub table Rarity | first_word: Points | further_word: Points | exact_size: Points
     | rounded_size: Points {
-  rare       | 35 | 10 | 80 | 30
-  uncommon   | 25 | 8  | 60 | 20
-  common     | 15 | 5  | 30 | 14
-  everywhere | 5  | 2  | 10 | 10
+  rare       | 35 | 10 | 100 | 30
+  uncommon   | 25 | 8  | 60  | 20
+  common     | 15 | 5  | 30  | 14
+  everywhere | 5  | 2  | 10  | 10
 }
 
 pub fn rarity_of(recordings: Int) -> Rarity {

@@ -4,9 +4,10 @@ import ./catalog { Catalog }
 import ./evidence { Evidence, crowd, total }
 import ./fragments { Fragment }
 import ./habits { Habits }
-import ./names
+import ./names { OldName }
 import ./neighbors { Neighborhood, vouches_for }
 import ./orphans { Orphan }
+import ./series { Guide, Lineup, renumbered }
 import ./verdicts { Pair }
 
 // A recording that fits worse than this isn't worth anyone's time.
@@ -18,6 +19,7 @@ pub data Context {
   recordings: read Catalog,
   habits: read Habits,
   neighborhood: read Neighborhood,
+  lineup: read Lineup,
 }
 
 pub data Candidate { recording: Size, evidence: List<Evidence> }
@@ -41,8 +43,9 @@ fn Context.namesakes(self, name: [Fragment], orphan: Orphan, around: [Pair]) -> 
 }
 
 // Returns the recordings that some clue singles out, in the archive's order.
-fn Context.leads(self, orphan: Orphan, around: [Pair]) -> List<Size> {
+fn Context.leads(self, orphan: Orphan, around: [Pair], guides: [Guide]) -> List<Size> {
   var found = Set.of(orphan.size_leads(@recordings))
+  for guide in guides { found.extend(guide.recordings) }
   var guesses = List<List<Fragment>>()
   for name in orphan.old_names {
     guesses.push_unique(name.fragments)
@@ -60,13 +63,34 @@ fn Context.leads(self, orphan: Orphan, around: [Pair]) -> List<Size> {
   found.keys().sorted()
 }
 
+// If the recording's series was renumbered, the orphan's name is compared under its new number.
+fn Context.weigh_names(self, orphan: Orphan, guides: [Guide], recording: Size) -> List<Evidence> {
+  title = @recordings.titles[recording]
+  number = @lineup.expected_number(guides, recording)
+    else return names.weigh(orphan.old_names, title, @recordings, @habits)
+
+  shifted = orphan.old_names.map(name => match name.source {
+    :stem | :tagged | :folder => OldName { ..name, fragments: renumbered(name.fragments, number) }
+    :stated => name
+  })
+
+  names.weigh(shifted, title, @recordings, @habits)
+}
+
+fn Context.shares_word(self, orphan: Orphan, recording: Size) -> Bool {
+  title = @recordings.titles[recording].own
+  orphan.own_name().any(mine => mine.sort is :word and title.any(other => other.key == mine.key))
+}
+
 pub fn Context.candidates(self, orphan: Orphan) -> List<Candidate> {
   around = @neighborhood.around(@files.companions[orphan.companion])
-  @leads(orphan, around).filter_map(recording => {
-    var evidence =
-      names.weigh(orphan.old_names, @recordings.titles[recording], @recordings, @habits)
+  guides = @lineup.guides(orphan.companion)
+  @leads(orphan, around, guides).filter_map(recording => {
+    var evidence = @weigh_names(orphan, guides, recording)
     if orphan.weigh_size(@bytes(recording), @recordings) is some(item) { evidence.push(item) }
     evidence.append(neighbors.weigh(@files, around, recording))
+    pair = Pair { companion: orphan.companion, recording }
+    evidence.append(@lineup.weigh(@files, guides, pair, @shares_word(orphan, recording)))
     if total(evidence) < enough_to_mention { none } else { Candidate { recording, evidence } }
   })
 }

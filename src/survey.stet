@@ -4,12 +4,13 @@ import ./catalog { Catalog }
 import ./evidence { Evidence, total }
 import ./fitting { Context }
 import ./fragments { Comparison, compare }
-import ./habits { Habit }
+import ./habits { Habit, Habits }
 import ./names
 import ./neighbors { Neighborhood }
 import ./orphans { Orphan, orphans_of }
 import ./pairs
 import ./renamed { Renamed }
+import ./series { Lineup }
 import ./verdicts { Fit, Pair, Seeker, Verdict }
 
 // `intact` has the pairs in `renamed` too.
@@ -49,10 +50,29 @@ fn renamings(
 
 data Round { verdicts: List<Verdict>, evidence: Map<Pair, List<Evidence>> }
 
-fn weigh_all(context: Context, orphans: [Orphan], intact: [Pair]) -> Round {
-  var seekers = context.files.companions.map(file => Seeker { slot: file.label.slot, fits: [] })
+// What's the same in every round.
+data Facts {
+  files: read Archive,
+  recordings: read Catalog,
+  habits: read Habits,
+  intact: [Pair],
+  orphans: [Orphan],
+}
+
+fn Facts.weigh_all(self, anchors: Anchors) -> Round {
+  neighborhood = Neighborhood(@files, anchors.known)
+  lineup = Lineup(@files, @recordings, anchors.sure)
+  context = Context {
+    files: @files,
+    recordings: @recordings,
+    habits: @habits,
+    neighborhood,
+    lineup,
+  }
+
+  var seekers = @files.companions.map(file => Seeker { slot: file.label.slot, fits: [] })
   var evidence = Map<Pair, List<Evidence>>()
-  for orphan in orphans {
+  for orphan in @orphans {
     for one in take context.candidates(orphan) {
       seekers[orphan.companion].fits.push(Fit {
         recording: one.recording,
@@ -63,16 +83,21 @@ fn weigh_all(context: Context, orphans: [Orphan], intact: [Pair]) -> Round {
     }
   }
 
-  Round { verdicts: verdicts.settle(seekers, intact), evidence }
+  Round { verdicts: verdicts.settle(seekers, @intact), evidence }
 }
 
-fn Round.reunions(self) -> List<Pair> {
-  var found = List<Pair>()
-  for companion, verdict in @verdicts {
-    if verdict is :reunion(fit) { found.push(Pair { companion, recording: fit.recording }) }
-  }
+// The pairs that a round may draw on. Those in `sure` don't rest on names alone.
+data Anchors { known: List<Pair>, sure: List<Pair> }
 
-  found
+fn Anchors.add_proposals(edit self, files: Archive, orphans: [Orphan], first: [Verdict]) {
+  for orphan in orphans {
+    :reunion(fit) = first[orphan.companion] else continue
+    pair = Pair { companion: orphan.companion, recording: fit.recording }
+    @known.push(pair)
+    if files.recordings[fit.recording].size is some(bytes) and orphan.agreement(bytes) == :exact {
+      @sure.push(pair)
+    }
+  }
 }
 
 // The first round knows only the intact pairs, and the second also knows what the first proposed.
@@ -85,14 +110,11 @@ pub fn take_survey(files: Archive) -> Survey {
   learned = habits.learn(renamings(files, recordings, same_name, in_place))
   orphans = orphans_of(files, intact)
 
-  at_first = Neighborhood(files, intact)
-  proposed = weigh_all(
-    Context { files, recordings, habits: learned, neighborhood: at_first },
-    orphans,
-    intact,
-  ).reunions()
-  neighborhood = Neighborhood(files, intact + proposed)
-  last = weigh_all(Context { files, recordings, habits: learned, neighborhood }, orphans, intact)
+  facts = Facts { files, recordings, habits: learned, intact, orphans }
+  var anchors = Anchors { known: intact, sure: intact }
+  first = facts.weigh_all(anchors)
+  anchors.add_proposals(files, orphans, first.verdicts)
+  last = facts.weigh_all(anchors)
   Survey {
     intact,
     renamed: in_place,

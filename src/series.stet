@@ -1,0 +1,186 @@
+// Weighs a file's position among the numbered files of its folder.
+import ./archive { Archive }
+import ./catalog { Catalog }
+import ./evidence { Evidence }
+import ./fragments { Fragment, fragments_of, keys_of }
+import ./verdicts { Pair }
+
+const guide_points = 20
+const rank_points = 18
+const named_rank_points = 25
+
+// Any two files would have the same ranks as any other two.
+const min_ranked_length = 3
+
+// Files whose names differ only in their last number have one pattern. Those that share theirs with
+// no other, such as "1 Duga" and "2 Kaira", are one series with no pattern.
+data Series { folder: Text, pattern: Text? }
+
+data Position { series: Series, number: Int }
+
+// Where each file of one sort stands, and each series' numbers in rising order.
+data Numbering { positions: List<Position?>, numbers: Map<Series, List<Int>> }
+
+fn last_number_at(name: [Fragment]) -> Size? {
+  name.find_last_where(fragment => fragment.sort is :number)
+}
+
+fn position_of(folder: Str, name: [Fragment]) -> Position? {
+  at = try last_number_at(name)
+  pattern = "{keys_of(name[..at])} # {keys_of(name[at + 1..])}"
+  Position { series: Series { folder, pattern }, number: try name[at].key.to_int() }
+}
+
+fn numbers_of(positions: [Position?]) -> Map<Series, List<Int>> {
+  var found = Map<Series, List<Int>>()
+  for position in positions {
+    if position is some(it) { found.get_or_insert(it.series, []).push(it.number) }
+  }
+
+  for _, edit numbers in found {
+    numbers.sort()
+    numbers.dedup()
+  }
+
+  found
+}
+
+fn Numbering.new(take positions: List<Position?>) -> Numbering {
+  by_pattern = numbers_of(positions)
+  for edit position in positions {
+    if edit position is some(it) and by_pattern[it.series].size == 1 { it.series.pattern = none }
+  }
+
+  numbers = numbers_of(positions)
+  Numbering { positions, numbers }
+}
+
+// Returns the position's rank from 1, and the length of its series.
+fn Numbering.rank(self, position: Position) -> (Int, Int) {
+  numbers = @numbers[position.series]
+  (numbers.partition_point(number => number <= position.number), numbers.size)
+}
+
+// A pair whose halves are both numbered, and so shows how one series lines up with another.
+data Link { pair: Pair, from: Int, to: Position }
+
+pub type Lineup {
+  companions: Numbering,
+  recordings: Numbering,
+  at_position: Map<Position, List<Size>>,
+  links: Map<Series, List<Link>>,  // in order of the companions' numbers
+}
+
+// `sure` mustn't have pairs that rest on names alone, as a renumbering makes all of those wrong.
+pub fn Lineup.new(files: Archive, catalog: Catalog, sure: [Pair]) -> Lineup {
+  companions = Numbering(
+    files.companions.map(file => position_of(file.at.folder, fragments_of(file.label.stem())))
+  )
+  recordings = Numbering(
+    List.filled_by(
+      files.recordings.size,
+      at => position_of(files.recordings[at].at.folder, catalog.titles[at].own),
+    )
+  )
+
+  var at_position = Map<Position, List<Size>>(), links = Map<Series, List<Link>>()
+  for recording, position in recordings.positions {
+    if position is some(it) and files.recordings[recording].size is not none {
+      at_position.get_or_insert(it, []).push(recording)
+    }
+  }
+
+  for pair in sure {
+    from = companions.positions[pair.companion] else continue
+    to = recordings.positions[pair.recording] else continue
+    links.get_or_insert(from.series, []).push(Link { pair, from: from.number, to })
+  }
+
+  for _, edit chain in links { chain.sort_by(link => link.from) }
+  Lineup { companions, recordings, at_position, links }
+}
+
+// A pair `distance` places before an orphan, and where it leads one to expect the orphan's
+// recording.
+pub data Guide { pair: Pair, distance: Int, expected: Position, recordings: List<Size> }
+
+// Returns the nearest sure pair on each side of a companion in its series.
+pub fn Lineup.guides(self, companion: Size) -> List<Guide> {
+  position = @companions.positions[companion] else return []
+  chain = @links.get(position.series) else return []
+  before = chain[..chain.partition_point(link => link.from < position.number)].last_items(1)
+  after = chain[chain.partition_point(link => link.from <= position.number)..].first_items(1)
+  (before + after).filter_map(link => {
+    distance = position.number - link.from
+    expected = Position { series: link.to.series, number: try link.to.number.checked_add(distance) }
+
+    // A gap in the series may be a recording that was given a title of its own.
+    titled = Position { ..expected, series: Series { ..expected.series, pattern: none } }
+    recordings = @at_position.get(expected) else @at_position.get(titled) else List<Size>()
+    Guide { pair: link.pair, distance, expected, recordings }
+  })
+}
+
+// Returns the number that an orphan would have in this recording's series, if a guide says.
+pub fn Lineup.expected_number(self, guides: [Guide], recording: Size) -> Int? {
+  position = try @recordings.positions[recording]
+  if guides.any(guide => guide.recordings.has(recording)) { return position.number }
+  guides.first_where(guide => guide.expected.series == position.series)?.expected.number
+}
+
+// Returns the name with its last number changed.
+pub fn renumbered(name: [Fragment], number: Int) -> List<Fragment> {
+  var changed = copy name
+  if last_number_at(name) is some(at) and name[at].key != "{number}" {
+    changed[at] = Fragment {
+      sort: :number,
+      key: "{number}",
+      spelling: "{name[at].spelling}, now {number}",
+    }
+  }
+
+  changed
+}
+
+// With no pair to go by, two series of the same length may still line up.
+fn Lineup.weigh_rank(self, companion: Size, recording: Size, shares_word: Bool) -> Evidence? {
+  from = try @companions.positions[companion]
+  to = try @recordings.positions[recording]
+  (rank, length) = @companions.rank(from)
+  if from.series.pattern is none
+      or length < min_ranked_length
+      or @recordings.rank(to) != (rank, length) {
+    return none
+  }
+
+  Evidence {
+    points: if shares_word { named_rank_points } else { rank_points },
+    text: "each is in position {rank} of a series of {length}",
+  }
+}
+
+pub fn Lineup.weigh(
+  self,
+  files: Archive,
+  guides: [Guide],
+  pair: Pair,
+  shares_word: Bool,
+) -> List<Evidence> {
+  if @expected_number(guides, pair.recording) is none {
+    return if @weigh_rank(pair.companion, pair.recording, shares_word) is some(item) {
+      [item]
+    } else {
+      []
+    }
+  }
+
+  guides.filter(guide => guide.recordings.has(pair.recording)).map(guide => {
+    place = "{guide.distance.abs()} {if guide.distance > 0 { "after" } else { "before" }}"
+    from = files.companions[guide.pair.companion].at.name
+    to = files.recordings[guide.pair.recording].at.name
+    Evidence {
+      points: guide_points,
+      text: "in their series, each is {place} the pair {from} and {to}",
+    }
+  })
+}
