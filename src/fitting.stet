@@ -8,7 +8,7 @@ import ./names { OldName }
 import ./neighbors { Neighborhood, vouches_for }
 import ./orphans { Orphan }
 import ./series { Guide, Lineup, renumbered }
-import ./verdicts { Pair }
+import ./verdicts { Pair, Place }
 
 // A recording that fits worse than this isn't worth anyone's time.
 const enough_to_mention = 25
@@ -20,6 +20,7 @@ pub data Context {
   habits: read Habits,
   neighborhood: read Neighborhood,
   lineup: read Lineup,
+  filled: read Set<Place>,
 }
 
 pub data Candidate { recording: Size, evidence: List<Evidence> }
@@ -82,12 +83,22 @@ fn Context.shares_word(self, orphan: Orphan, recording: Size) -> Bool {
   orphan.own_name().any(mine => mine.sort is :word and title.any(other => other.key == mine.key))
 }
 
+// Siblings had one recording, and it wouldn't have had a second of any of them.
+fn Context.weigh_siblings(self, orphan: Orphan, recording: Size) -> Evidence? {
+  slot = try orphan.sibling_slots.first_where(slot => @filled.has(Place { recording, slot }))
+  Evidence {
+    points: -15,
+    text: "it has no room for the {slot.kind.name} left behind with this companion",
+  }
+}
+
 pub fn Context.candidates(self, orphan: Orphan) -> List<Candidate> {
   around = @neighborhood.around(@files.companions[orphan.companion])
   guides = @lineup.guides(orphan.companion)
   @leads(orphan, around, guides).filter_map(recording => {
     var evidence = @weigh_names(orphan, guides, recording)
     if orphan.weigh_size(@bytes(recording), @recordings) is some(item) { evidence.push(item) }
+    if @weigh_siblings(orphan, recording) is some(item) { evidence.push(item) }
     evidence.append(neighbors.weigh(@files, around, recording))
     pair = Pair { companion: orphan.companion, recording }
     evidence.append(@lineup.weigh(@files, guides, pair, @shares_word(orphan, recording)))

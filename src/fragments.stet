@@ -18,6 +18,8 @@ pub data Fragment { sort: Sort, key: Text, spelling: Text }
 
 pub fn keys_of(fragments: [Fragment]) -> Text { fragments.map(fragment => fragment.key).join(" ") }
 
+pub fn has_word(fragments: [Fragment]) -> Bool { fragments.any(fragment => fragment.sort is :word) }
+
 // Words that say nothing about what was recorded.
 const fillers = words_of("""
   and ani at au audio aud cassette cd copie copy de des disc disk disque du en enregistrement et face
@@ -142,7 +144,7 @@ pub data Title { own: List<Fragment>, borrowed: List<Fragment> = [] }
 
 pub fn title_of(folder: Str, stem: Str) -> Title {
   own = fragments_of(stem)
-  if own.any(fragment => fragment.sort is :word) { return Title { own } }
+  if has_word(own) { return Title { own } }
   (whole, last) = folder.cut_last('/')
   borrowed = fragments_of(last else whole).filter(fragment => {
     not (fragment.sort.tells_apart and own.any(mine => mine.sort == fragment.sort))

@@ -1,5 +1,5 @@
 // Learns how this family renames things, from pairs that are still together.
-import ./fragments { Comparison, Fragment }
+import ./fragments { Comparison, Fragment, has_word }
 
 // One renaming may be a whim.
 const min_pairs = 2
@@ -89,10 +89,12 @@ pub fn learn(lessons: [Comparison]) -> Habits {
     found.replaced[key] = Replacement { by, habit: Habit { action, pairs: fewest } }
   }
 
-  // What the replacements don't explain was dropped or added.
+  // What the replacements don't explain was dropped or added, unless the name was made afresh.
   var dropped = Tally(), added = Tally()
   for lesson in lessons {
     (rest, _) = found.apply(lesson)
+    has_new_title = has_word(rest.missing) and has_word(rest.extra) and not has_word(rest.shared)
+    if rest.shared.is_empty() or has_new_title { continue }
     count_once(edit dropped, rest.missing)
     count_once(edit added, rest.extra)
   }

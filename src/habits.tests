@@ -27,6 +27,11 @@ test "two replacements in one name are kept apart" {
     == [`writing "Sunjata" for "sj" (2 pairs)`, `writing "cassette" for "tape" (2 pairs)`]
 }
 
-test "a word that gives way to a new title each time is dropped" {
+test "a filler that gives way to a new title each time is dropped" {
   expect learned(["tape 1 > duga 1", "tape 2 > kaira 2"]) == [`dropping "tape" (2 pairs)`]
+}
+
+test "names that were made afresh show no habit" {
+  expect learned(["duga 1 > kaira 1", "duga 2 > yiri 2"]).is_empty()
+  expect learned(["rec 1 > kaira", "rec 2 > yiri"]).is_empty()
 }

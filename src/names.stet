@@ -2,7 +2,7 @@
 import ./archive { Companion }
 import ./catalog { Catalog }
 import ./evidence { Evidence, Points, total }
-import ./fragments { Comparison, Fragment, Title, compare, fragments_of, title_of }
+import ./fragments { Comparison, Fragment, Title, compare, fragments_of, has_word, title_of }
 import ./habits { Habits }
 
 // However many fragments two names share, a word that each lacks keeps them short of a proposal.
@@ -39,10 +39,6 @@ pub table Overlap | points: Points | text: Str {
   extended        | 30             | "the recording's name has all of the old name"
   numbered        | 15             | "the recording's name has all of the old name, but adds a number or a side"
   shortened       | 15             | "the old name has all of the recording's name"
-}
-
-fn has_word(some_fragments: [Fragment]) -> Bool {
-  some_fragments.any(fragment => fragment.sort is :word)
 }
 
 fn has_number(some_fragments: [Fragment]) -> Bool {

@@ -6,7 +6,7 @@ import ./evidence { Evidence, crowd, rarity_of }
 import ./fragments { Fragment }
 import ./names { OldName }
 import ./sizes { Agreement, StatedSize }
-import ./verdicts { Pair }
+import ./verdicts { Pair, Slot }
 
 // `size_source` is the name of the file that gives the sizes.
 pub data Orphan {
@@ -14,6 +14,7 @@ pub data Orphan {
   old_names: List<OldName>,
   sizes: List<StatedSize>,
   size_source: Text,
+  sibling_slots: List<Slot>,  // other than its own
 }
 
 pub fn Orphan.own_name(self) -> [Fragment] { @old_names[0].fragments }
@@ -27,9 +28,11 @@ pub fn sibling_key(companion: Companion) -> (Text, Text) {
 pub fn orphans_of(files: Archive, intact: [Pair]) -> List<Orphan> {
   together = Set.of(intact.map(pair => pair.companion))
   var alone = List<Size>(), informed = Map<(Text, Text), Size>()
+  var slots = Map<(Text, Text), List<Slot>>()
   for index, file in files.companions {
     if together.has(index) { continue }
     alone.push(index)
+    slots.get_or_insert(sibling_key(file), []).push_unique(file.label.slot)
     if not file.clues.sizes.is_empty() { _ = informed.get_or_insert(sibling_key(file), index) }
   }
 
@@ -42,6 +45,7 @@ pub fn orphans_of(files: Archive, intact: [Pair]) -> List<Orphan> {
       old_names: names.old_names(file),
       sizes: source.clues.sizes,
       size_source: source.at.name,
+      sibling_slots: slots[sibling_key(file)].filter(slot => slot != file.label.slot),
     }
   })
 }

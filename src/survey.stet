@@ -62,7 +62,9 @@ data Facts {
 fn Facts.weigh_all(self, anchors: Anchors) -> Round {
   neighborhood = Neighborhood(@files, anchors.known)
   lineup = Lineup(@files, @recordings, anchors.sure)
+  filled = Set.of(@intact.map(pair => @files.place_of(pair)))
   context = Context {
+    filled,
     files: @files,
     recordings: @recordings,
     habits: @habits,

@@ -298,3 +298,8 @@ test "huge numbers are only fragments" {
   expect outcome("duga 0.txt = 5 bytes\nduga {huge}.txt\nx/duga {huge}.mp3 = 5")
     .starts_with("duga 0.txt -> x/")
 }
+
+test "siblings go together to the recording that has room for them all" {
+  expect outcome("a/duga.txt\na/duga.srt\nx/duga.mp3\nx/duga.txt\ny/duga.mp3")
+    == "a/duga.txt -> y/duga.mp3\na/duga.srt -> y/duga.mp3"
+}
