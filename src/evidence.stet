@@ -11,12 +11,12 @@ pub const crowd = 50
 
 // How many recordings a clue is true of. The fewer, the more it's worth. A rare exact size clearly
 // beats the best of names, since a renumbering can hand a name on to another recording.
-pub table Rarity | first_word: Points | further_word: Points | exact_size: Points
+pub table Rarity | first_word: Points | next_word: Points | whole_name: Points | exact_size: Points
     | rounded_size: Points {
-  rare       | 35 | 10 | 100 | 30
-  uncommon   | 25 | 8  | 60  | 20
-  common     | 15 | 5  | 30  | 14
-  everywhere | 5  | 2  | 10  | 10
+  rare       | 35 | 10 | 0   | 100 | 30
+  uncommon   | 25 | 8  | 0   | 60  | 20
+  common     | 15 | 5  | -10 | 30  | 14
+  everywhere | 5  | 2  | -20 | 10  | 10
 }
 
 pub fn rarity_of(recordings: Int) -> Rarity {

@@ -4,7 +4,7 @@ import ./catalog { Catalog }
 import ./evidence { Evidence, crowd, total }
 import ./fragments { Fragment }
 import ./habits { Habits }
-import ./names { OldName }
+import ./names { Guess }
 import ./neighbors { Neighborhood, vouches_for }
 import ./orphans { Orphan }
 import ./series { Guide, Lineup, renumbered }
@@ -47,13 +47,13 @@ fn Context.namesakes(self, name: [Fragment], orphan: Orphan, around: [Pair]) -> 
 fn Context.leads(self, orphan: Orphan, around: [Pair], guides: [Guide]) -> List<Size> {
   var found = Set.of(orphan.size_leads(@recordings))
   for guide in guides { found.extend(guide.recordings) }
-  var guesses = List<List<Fragment>>()
+  var wanted = List<List<Fragment>>()
   for name in orphan.old_names {
-    guesses.push_unique(name.fragments)
-    guesses.push_unique(@habits.predict(name.fragments))
+    wanted.push_unique(name.fragments)
+    wanted.push_unique(@habits.predict(name.fragments))
   }
 
-  for name in guesses {
+  for name in wanted {
     found.extend(@namesakes(name, orphan, around))
     for fragment in name {
       holders = @recordings.with_fragment(fragment)
@@ -65,15 +65,17 @@ fn Context.leads(self, orphan: Orphan, around: [Pair], guides: [Guide]) -> List<
 }
 
 // If the recording's series was renumbered, the orphan's name is compared under its new number.
-fn Context.weigh_names(self, orphan: Orphan, guides: [Guide], recording: Size) -> List<Evidence> {
+fn Context.weigh_names(self, guesses: [Guess], guides: [Guide], recording: Size) -> List<Evidence> {
   title = @recordings.titles[recording]
   number = @lineup.expected_number(guides, recording)
-    else return names.weigh(orphan.old_names, title, @recordings, @habits)
+    else return names.weigh(guesses, title, @recordings, @habits)
 
-  shifted = orphan.old_names.map(name => match name.source {
-    :stem | :tagged | :folder => OldName { ..name, fragments: renumbered(name.fragments, number) }
-    :stated => name
-  })
+  var shifted = copy guesses
+  for edit guess in shifted {
+    if guess.name.source is not :stated {
+      guess.name.fragments = renumbered(guess.name.fragments, number)
+    }
+  }
 
   names.weigh(shifted, title, @recordings, @habits)
 }
@@ -95,8 +97,9 @@ fn Context.weigh_siblings(self, orphan: Orphan, recording: Size) -> Evidence? {
 pub fn Context.candidates(self, orphan: Orphan) -> List<Candidate> {
   around = @neighborhood.around(@files.companions[orphan.companion])
   guides = @lineup.guides(orphan.companion)
+  guesses = orphan.old_names.map(name => Guess(name, @recordings, @habits))
   @leads(orphan, around, guides).filter_map(recording => {
-    var evidence = @weigh_names(orphan, guides, recording)
+    var evidence = @weigh_names(guesses, guides, recording)
     if orphan.weigh_size(@bytes(recording), @recordings) is some(item) { evidence.push(item) }
     if @weigh_siblings(orphan, recording) is some(item) { evidence.push(item) }
     evidence.append(neighbors.weigh(@files, around, recording))

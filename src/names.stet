@@ -1,7 +1,7 @@
 // Weighs what a recording's name has in common with the name that it may once have had.
 import ./archive { Companion }
 import ./catalog { Catalog }
-import ./evidence { Evidence, Points, total }
+import ./evidence { Evidence, Points, rarity_of, total }
 import ./fragments { Comparison, Fragment, Title, compare, fragments_of, has_word, title_of }
 import ./habits { Habits }
 
@@ -34,6 +34,21 @@ pub fn old_names(companion: Companion) -> List<OldName> {
   found
 }
 
+// An old name, and how many recordings have all of it, as it stands and after the habits.
+pub data Guess { name: OldName, namesakes: Size, namesakes_by_habit: Size }
+
+pub fn Guess.new(name: OldName, recordings: Catalog, habits: Habits) -> Guess {
+  namesakes = recordings.with_all(name.fragments).size
+  predicted = habits.predict(name.fragments)
+  namesakes_by_habit = if predicted == name.fragments {
+    namesakes
+  } else {
+    recordings.with_all(predicted).size
+  }
+
+  Guess { name, namesakes, namesakes_by_habit }
+}
+
 pub table Overlap | points: Points | text: Str {
   same            | 40             | "the names are the same"
   extended        | 30             | "the recording's name has all of the old name"
@@ -64,7 +79,7 @@ fn shared_points(shared: [Fragment], recordings: Catalog) -> Points {
   var points = 0, has_counted_word = false
   for fragment in shared.sorted_by(fragment => recordings.with_fragment(fragment).size) {
     points += match fragment.sort {
-      :word if has_counted_word => recordings.rarity(fragment).further_word
+      :word if has_counted_word => recordings.rarity(fragment).next_word
       :word => recordings.rarity(fragment).first_word
       :day => 15
       :year => 10
@@ -79,7 +94,12 @@ fn shared_points(shared: [Fragment], recordings: Catalog) -> Points {
   min(points, max_shared_points)
 }
 
-fn weigh_comparison(source: Source, names: Comparison, recordings: Catalog) -> List<Evidence> {
+fn weigh_comparison(
+  source: Source,
+  names: Comparison,
+  namesakes: Size,
+  recordings: Catalog,
+) -> List<Evidence> {
   overlap = overlap_of(names)
   if names.shared.is_empty() or (source is :tagged and overlap != :same) { return [] }
   if names.conflict() is some(sort) {
@@ -98,6 +118,13 @@ fn weigh_comparison(source: Source, names: Comparison, recordings: Catalog) -> L
 
   var found: List<Evidence> = [Evidence { points, text: "{subject} share {quoted}" }]
   if overlap is some(how) { found.push(Evidence { points: how.points, text: how.text }) }
+  if names.missing.is_empty() and rarity_of(namesakes).whole_name != 0 {
+    found.push(Evidence {
+      points: rarity_of(namesakes).whole_name,
+      text: "{namesakes} recordings have such a name",
+    })
+  }
+
   if has_word(names.missing) and has_word(names.extra) {
     found.push(Evidence {
       points: -min(points, other_words_penalty),
@@ -109,14 +136,15 @@ fn weigh_comparison(source: Source, names: Comparison, recordings: Catalog) -> L
 }
 
 // The habits are credited with whatever they add to the names' own worth.
-fn weigh_one(name: OldName, title: Title, recordings: Catalog, habits: Habits) -> List<Evidence> {
-  names = compare(name.fragments, title)
-  var found = weigh_comparison(name.source, names, recordings)
+fn weigh_one(guess: Guess, title: Title, recordings: Catalog, habits: Habits) -> List<Evidence> {
+  names = compare(guess.name.fragments, title)
+  var found = weigh_comparison(guess.name.source, names, guess.namesakes, recordings)
   if names.conflict() is not none { return found }
 
   (allowing, used) = habits.apply(names)
   if used.is_empty() { return found }
-  gain = total(weigh_comparison(name.source, allowing, recordings)) - total(found)
+  with_habits = weigh_comparison(guess.name.source, allowing, guess.namesakes_by_habit, recordings)
+  gain = total(with_habits) - total(found)
   if gain > 0 {
     habit_list = used.map(habit => habit.describe()).join(" and ")
     found.push(Evidence { points: gain, text: "the new name follows the habit of {habit_list}" })
@@ -127,14 +155,14 @@ fn weigh_one(name: OldName, title: Title, recordings: Catalog, habits: Habits) -
 
 // Goes by whichever of the old names fits best.
 pub fn weigh(
-  old_ones: [OldName],
+  guesses: [Guess],
   title: Title,
   recordings: Catalog,
   habits: Habits,
 ) -> List<Evidence> {
   var best = List<Evidence>()
-  for name in old_ones {
-    found = weigh_one(name, title, recordings, habits)
+  for guess in guesses {
+    found = weigh_one(guess, title, recordings, habits)
     if best.is_empty() or total(found) > total(best) { best = found }
   }
 

@@ -133,13 +133,13 @@ test "two recordings of the exact size tie" {
     == "duga.txt ties x/one.mp3 | y/two.mp3"
 }
 
-test "a common name and a common size can single a recording out together" {
+test "a common name and a common size together earn a listen" {
   var listing = "REC001.txt = 12 MB\nx/REC001.mp3 = 12000000"
   for n in 0..60 {
     listing.add("\n{n}/REC001.mp3 = 500\n{n}/REC002.mp3 = 12000000")
   }
 
-  expect outcome(listing) == "REC001.txt -> x/REC001.mp3"
+  expect outcome(listing) == "REC001.txt maybe x/REC001.mp3"
 }
 
 test "a companion may give its recording's name" {
@@ -240,7 +240,8 @@ test "neighbors don't win a sequel over the very name" {
 test "neighbors pick one out of a crowd of namesakes" {
   var listing = "a/REC001.txt\na/yiri.txt\n7/yiri.mp3"
   for n in 0..60 { listing.add("\n{n}/REC001.mp3") }
-  expect outcome(listing).starts_with("a/REC001.txt -> 7/REC001.mp3")
+  expect outcome(listing).starts_with("a/REC001.txt maybe 7/REC001.mp3")
+  expect outcome("{listing}\na/duga.txt\n7/duga.mp3").starts_with("a/REC001.txt -> 7/REC001.mp3")
 }
 
 test "a gap in a series is filled by the recording with that number" {
