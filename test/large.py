@@ -1,0 +1,92 @@
+#!/usr/bin/env python3
+"""Scrambles a large archive as relatives might, and compares the built program's report with the
+truth. The recordings are sparse files, so they take up no room."""
+import os, random, re, subprocess, sys, time
+
+FOLDERS = int(sys.argv[1]) if len(sys.argv) > 1 else 2000
+rng = random.Random(1)
+SYLLABLES = [c + v for c in "bfgklmnrst" for v in "aeio"]
+truth = {}  # each companion's recording, or None if that's lost
+clue_of = {}  # the best clue that each companion has
+
+
+def word():
+    return "".join(rng.choices(SYLLABLES, k=3))
+
+
+def write(path, text="", size=None):
+    os.makedirs(os.path.dirname("top/" + path), exist_ok=True)
+    with open("top/" + path, "x") as file:
+        file.write(text)
+        if size:
+            file.truncate(size)
+
+
+def notes_for(size):
+    mention = rng.choice(["", "", f"Size: {size:,} bytes", f"Taille : {size / 2**20:.1f} Mo"])
+    return f"Sung for a wedding.\n{mention}\n"
+
+
+RENAMINGS = [
+    lambda title, n: f"{title}_{n:02}",
+    lambda title, n: f"{title.upper()} {n}",
+    lambda title, n: f"Kela {title} {n}",
+    lambda title, n: f"{n:02} - {title} (1998)",
+    lambda title, n: f"{title}_{n + 20}",
+    lambda title, n: f"{word()} {word()}",
+]
+
+for folder in range(FOLDERS):
+    title = rng.choice([word(), word(), word() + " " + word(), "REC", "interview " + word()])
+    rename = rng.choice(RENAMINGS)
+    old_home = f"box {folder}"
+    new_home = rng.choice([old_home, f"moved/{word()}{folder}", f"moved/{word()}{folder}"])
+    for n in range(1, rng.randint(2, 20)):
+        size = rng.randint(1_000_000, 90_000_000)
+        stem = f"{old_home}/{title}_{n:02}"
+        fate = rng.choices(["stays", "goes", "is lost"], [40, 55, 5])[0]
+        recording = {"stays": f"{stem}.mp3", "goes": f"{new_home}/{rename(title, n)}.mp3"}.get(fate)
+        if recording:
+            write(recording, size=size)
+        notes = notes_for(size)
+        write(f"{stem}.txt", notes)
+        keeps_name = title != "REC" and rename in RENAMINGS[:4]
+        clue = "exact size" if "bytes" in notes else "name" if keeps_name else "little"
+        truth[f"{stem}.txt"], clue_of[f"{stem}.txt"] = recording, clue
+        for language in rng.sample(["bm", "fr"], rng.randint(0, 2)):
+            write(f"{stem}.{language}.srt", "1\n00:00:01,000 --> 00:00:04,000\nA ko ten\n\n" * 20)
+            truth[f"{stem}.{language}.srt"], clue_of[f"{stem}.{language}.srt"] = recording, clue
+
+started = time.monotonic()
+report = subprocess.run([os.environ["PROGRAM"], "top"], check=True, capture_output=True, text=True).stdout
+print(f"{report.splitlines()[0]} ({time.monotonic() - started:.1f} s)")
+
+matched, places, listed, wrong = set(), set(), set(), []
+for entry in report.split("\n\n"):
+    offer = re.search(r"^    (->|==) (.*?)(?: \[\d+ points\]|: .*)$", entry, re.M)
+    for companion, slot in re.findall(r"^  (\S.*) \((notes|transcript, ..)\)$", entry, re.M):
+        assert companion not in listed, f"{companion} is listed twice"
+        listed.add(companion)
+        if not offer:
+            continue
+        recording = offer[2] if offer[1] == "->" else f"{os.path.dirname(companion)}/{offer[2]}"
+        assert (recording, slot) not in places, f"{recording} has two of {slot}"
+        places.add((recording, slot))
+        if recording == truth[companion]:
+            matched.add(companion)
+        else:
+            wrong.append(entry)
+
+beside = {c for c, r in truth.items() if r and c.split(".")[0] == r.split(".")[0]}
+assert listed == truth.keys() - beside, "the orphans aren't exactly the companions that are listed"
+for companion in beside:
+    slot = "notes" if companion.endswith(".txt") else f"transcript, {companion.split('.')[1]}"
+    assert (truth[companion], slot) not in places, f"{companion} lost its place"
+
+print(f"{len(matched)} are matched rightly, and {len(wrong)} wrongly")
+assert len(wrong) <= len(matched) / 1000, "more than 1 match in 1,000 is wrong, such as:\n" + wrong[0]
+for clue, least in [("exact size", 0.99), ("name", 0.95), ("little", 0.25)]:
+    findable = {c for c in listed if truth[c] and clue_of[c] == clue}
+    share = len(findable & matched) / len(findable)
+    print(f"with {clue} to go by, {share:.1%} of {len(findable)} are matched")
+    assert share >= least
