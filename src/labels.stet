@@ -101,6 +101,28 @@ pub fn recording_stem(name: Str) -> Str? {
   if recording_extensions.has((try extension).lower_ascii()) { stem } else { none }
 }
 
+// Before the end of a name, most names of languages are words of the title, as in "en bambara 2".
+const inner_languages = words_of("bm fr")
+
+// Turns "notes_duga_2" and "duga_fr_2" into "duga_2", and adds their tags.
+fn strip_inner_tags(stem: Str, edit tags: List<Tag>) -> Text {
+  var kept = "", rest = stem
+  while rest.bytes.find_in(separators) is some(end) {
+    next = rest.bytes.skip(end, separators)
+    word = rest[..end]
+    if tag_of(word, follows_dot: false) is some(tag)
+        and (tag is :kind(_) or inner_languages.has(word.lower_ascii())) {
+      tags.push(tag)
+    } else {
+      kept.add(rest[..next])
+    }
+
+    rest = rest[next..]
+  }
+
+  kept + rest
+}
+
 // Returns the stems of a companion's name, and adds the tags that were taken off it.
 fn strip_tags(whole: Str, edit tags: List<Tag>) -> List<Text> {
   var stem = whole, stems: List<Text> = [whole]
@@ -110,14 +132,9 @@ fn strip_tags(whole: Str, edit tags: List<Tag>) -> List<Text> {
     stems.push(stem)
   }
 
-  if stem.cut_in(separators) is (word, some(rest))
-      and tag_of(word, follows_dot: false) is some(:kind(kind)) {
-    tags.push(:kind(kind))
-    stem = rest.trim_start_chars(separators)
-    stems.push(stem)
-  }
-
-  if recording_stem(stem) is some(shorter) { stems.push(shorter) }
+  rest = strip_inner_tags(stem, edit tags)
+  if rest != stem { stems.push(rest) }
+  if recording_stem(rest) is some(shorter) { stems.push(shorter) }
   stems
 }
 

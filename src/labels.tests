@@ -24,6 +24,7 @@ test "tags give a companion's kind and language" {
   expect describe("a_transcription_bambara.txt")
     == "transcript bm a_transcription_bambara|a_transcription|a"
   expect describe("Notes - a.txt") == "notes - Notes - a|a"
+  expect describe("a_transcript_FR_2.txt") == "transcript fr a_transcript_FR_2|a_2"
   expect describe("a.mp3.txt") == "notes - a.mp3|a"
   expect describe("notes.txt") == "notes - notes|"
 }
