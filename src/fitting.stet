@@ -90,7 +90,7 @@ fn Context.weigh_siblings(self, orphan: Orphan, recording: Size) -> Evidence? {
   slot = try orphan.sibling_slots.first_where(slot => @filled.has(Place { recording, slot }))
   Evidence {
     points: -15,
-    text: "it has no room for the {slot.kind.name} left behind with this companion",
+    text: "the recording has no room for this companion's sibling ({slot.describe()})",
   }
 }
 

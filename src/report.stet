@@ -2,7 +2,7 @@
 import system
 import ./archive { Archive }
 import ./survey { Survey }
-import ./verdicts { Fit, Pair, Slot, Verdict }
+import ./verdicts { Fit, Pair, Verdict }
 
 // Escapes whatever could disturb a terminal or forge a line, and keeps different names different.
 pub fn printable(text: Str) -> Text {
@@ -20,13 +20,9 @@ pub fn printable(text: Str) -> Text {
   shown
 }
 
-fn slot_text(slot: Slot) -> Text {
-  if slot.language is some(code) { "{slot.kind.name}, {code}" } else { slot.kind.name }
-}
-
 fn companion_text(files: Archive, companion: Size) -> Text {
   file = files.companions[companion]
-  "{file.at.path()} ({slot_text(file.label.slot)})"
+  "{file.at.path()} ({file.label.slot.describe()})"
 }
 
 // The lines about one matter.

@@ -14,6 +14,10 @@ pub type Kind = transcript | notes
 // A recording has room for one companion in each slot.
 pub data Slot { kind: Kind, language: Text? = none }
 
+pub fn Slot.describe(self) -> Text {
+  if @language is some(code) { "{@kind.name}, {code}" } else { @kind.name }
+}
+
 pub data Place { recording: Size, slot: Slot }
 pub data Pair { companion: Size, recording: Size }
 pub data Fit { recording: Size, points: i32 }
