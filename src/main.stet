@@ -4,6 +4,9 @@ import ./report
 import ./scan
 import ./survey
 
+// The survey only ever reads.
+claim never uses files except [files.read]
+
 // Proposes which recordings the orphaned transcripts and notes below FOLDER belong to. It changes
 // nothing.
 data Options { folder: cli.File }

@@ -304,3 +304,72 @@ test "siblings go together to the recording that has room for them all" {
   expect outcome("a/duga.txt\na/duga.srt\nx/duga.mp3\nx/duga.txt\ny/duga.mp3")
     == "a/duga.txt -> y/duga.mp3\na/duga.srt -> y/duga.mp3"
 }
+
+// Small archives, drawn from so few names and sizes that the clues often collide.
+type Few = Int where 0 <= it <= 2
+data Drawn { folder: Few, title: Few, number: Few, ending: Ending, size: Few }
+
+table Ending  | text: Str {
+  mp3         | ".mp3"
+  wav         | ".wav"
+  notes       | ".txt"
+  french      | ".fr.srt"
+  also_french | ".fr.vtt"
+  bambara     | ".bm.srt"
+}
+
+fn Drawn.is_recording(self) -> Bool { @ending is :mp3 | :wav }
+
+fn Drawn.stem(self) -> Text {
+  ["duga", "Kela duga", "tape"][@title] + ["", " 1", " 2"][@number]
+}
+
+fn listing_of(drawn: [Drawn], recordings_in: Str = "") -> List<Text> {
+  var lines = Map<Text, Str>()
+  for one in drawn {
+    top = if one.is_recording() { recordings_in } else { "" }
+    sizes = if one.is_recording() { ["5000", "6000", "7000"] } else { ["", "5000 bytes", "6 KB"] }
+    lines["{top}{["a", "b", "c"][one.folder]}/{one.stem()}{one.ending.text}"] = sizes[one.size]
+  }
+
+  lines.map((path, contents) => "{path} = {contents}")
+}
+
+// Returns a companion's path without its ending, and the ending's first part, such as "fr".
+fn split_ending(path: Str) -> (Str, Str) {
+  (stem, ending) = path.cut('.')
+  (stem, (ending else "").cut('.').0)
+}
+
+test "nothing is taken from a pair of one name, and no place is given twice" (drawn: List<Drawn>) {
+  files = archive_of(listing_of(drawn).join("\n"))
+  found = take_survey(files)
+  var places = Set<(Size, Text)>(), given = found.renamed.map(one => one.pair)
+  for companion, file in files.companions {
+    path = file.at.path()
+    (stem, tag) = split_ending(path)
+    for recording, other in files.recordings {
+      if other.at.path().cut('.').0 != stem { continue }
+      places.add((recording, tag))
+      expect found.verdicts[companion] == :intact
+      expect not given.any(pair => pair.companion == companion)
+    }
+
+    if found.verdicts[companion] is :reunion(fit) {
+      given.push(Pair { companion, recording: fit.recording })
+    }
+  }
+
+  for pair in given {
+    path = files.companions[pair.companion].at.path()
+    expect places.add((pair.recording, split_ending(path).1))
+  }
+}
+
+test "if every recording has a twin, none is chosen" (drawn: List<Drawn>) {
+  twins = listing_of(drawn.filter(one => one.is_recording()), recordings_in: "y/")
+  for line in outcome((listing_of(drawn, recordings_in: "x/") + twins).join("\n")).lines() {
+    expect line.ends_with(" is lost")
+      or (line.contains(" ties ") and line.count(" x/") == line.count(" y/"))
+  }
+}
