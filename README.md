@@ -80,7 +80,7 @@ Given the intact pairs and the points, it's proved (src/verdicts.stet) that:
 - A companion in an intact pair is never offered to another recording, and no reunion is proposed for a place that an intact pair fills.
 - No two proposals give one recording companions of the same kind and language.
 - A recording is proposed only if it has 50 points, and 10 more than any other that has room.
-- When two recordings with room fit an orphan best, within 10 points, neither is chosen and both are on its list.
+- When two recordings with room fit an orphan best, less than 10 points apart, neither is chosen and both are on its list.
 
 The compiler checks that the program can only read files, and the runtime keeps it inside FOLDER.
 
