@@ -138,6 +138,52 @@ test "each verdict is explained" with scenarios {
     """)
 }
 
+test "part II isn't taken for part I" with scenarios {
+  files = [("box/Sunjata partie II.txt", ""), ("Kela/Sunjata partie I.mp3", "sound")]
+  expect_report(files, """
+    1 recording and 1 companion: 0 still together, 0 to reunite, 0 to settle by listening, 1 unmatched.
+
+    NO RECORDING FOUND
+      box/Sunjata partie II.txt (notes)
+    """)
+}
+
+test "part II is part 2, and is quoted as it's written" with scenarios {
+  files = [
+    ("box/Sunjata II.txt", ""),
+    ("box/Sunjata I.mp3", "sound"),
+    ("Kela/Sunjata 2.mp3", "sound"),
+  ]
+  expect_report(files, """
+    2 recordings and 1 companion: 0 still together, 1 to reunite, 0 to settle by listening, 0 unmatched.
+
+    PROPOSED REUNIONS
+      box/Sunjata II.txt (notes)
+        -> Kela/Sunjata 2.mp3 [83 points]
+           +43  the names share "Sunjata", "II"
+           +40  the names are the same
+    """)
+}
+
+test "Roman numerals are read in any case" with scenarios {
+  files = [
+    ("box/Fakoli III.txt", ""),
+    ("box/Fakoli III.mp3", "sound"),
+    ("box/Fakoli IV.txt", ""),
+    ("Kela/fakoli_iv.mp3", "sound"),
+    ("Kela/fakoli_v.mp3", "sound"),
+  ]
+  expect_report(files, """
+    3 recordings and 2 companions: 1 still together, 1 to reunite, 0 to settle by listening, 0 unmatched.
+
+    PROPOSED REUNIONS
+      box/Fakoli IV.txt (notes)
+        -> Kela/fakoli_iv.mp3 [73 points]
+           +33  the names share "Fakoli", "IV"
+           +40  the names are the same
+    """)
+}
+
 test "a listener is told how the companion begins" with scenarios {
   with_archive([("duga.txt", "The vulture song"), ("x/duga.mp3", ""), ("y/duga.mp3", "")], () => {
     expect run_command("top").stdout.contains("duga.txt (notes)\n    begins \"The vulture song\"\n")
