@@ -373,3 +373,69 @@ test "if every recording has a twin, none is chosen" (drawn: List<Drawn>) {
       or (line.contains(" ties ") and line.count(" x/") == line.count(" y/"))
   }
 }
+
+type Part = Int where 1 <= it <= 39
+
+const numerals = """
+  I II III IV V VI VII VIII IX X XI XII XIII XIV XV XVI XVII XVIII XIX XX XXI XXII XXIII XXIV XXV
+  XXVI XXVII XXVIII XXIX XXX XXXI XXXII XXXIII XXXIV XXXV XXXVI XXXVII XXXVIII XXXIX
+  """
+
+fn numeral(part: Part) -> Text { numerals.words().list()[part - 1] }
+
+test "a part's notes go to that part and to no other, however each is numbered" {
+  for part in 1..=39 {
+    for other in 1..=39 {
+      for written in [numeral(other), numeral(other).lower_ascii(), "{other}"] {
+        notes = "a/duga {numeral(part)}.txt"
+        recording = "x/duga {written}.mp3"
+        expect outcome("{notes}\n{recording}")
+          == if part == other { "{notes} -> {recording}" } else { "{notes} is lost" }
+      }
+    }
+  }
+}
+
+// The parts are close together, so that they form series and have neighbors.
+type FirstPart = Int where 1 <= it <= 35
+type Later = Int where 0 <= it <= 4
+data DrawnPart { folder: Few, pattern: Pattern, later: Later, ending: Ending, size: Few }
+
+table Pattern | text: Str {
+  last        | "duga #"
+  first       | "#-Duga"
+  labeled     | "sj_partie_#"
+  bracketed   | "Kaira (#) 1998"
+  dated       | "Kaira 1998-03 #"
+  bare        | "#"
+}
+
+fn survey_parts(drawn: [DrawnPart], first: FirstPart, write: fn(Part) -> Text) -> Survey {
+  var lines = Map<Text, Str>()
+  for one in drawn {
+    stem = one.pattern.text.replace("#", write(first + one.later))
+    sizes = if one.ending is :mp3 | :wav {
+      ["5000", "6000", "7000"]
+    } else {
+      ["", "", "5000 bytes"]
+    }
+
+    lines["{["a", "b", "Duga"][one.folder]}/{stem}{one.ending.text}"] = sizes[one.size]
+  }
+
+  take_survey(archive_of(lines.map((path, contents) => "{path} = {contents}").join("\n")))
+}
+
+test "numbering the parts in Roman numerals changes no verdict" (
+  drawn: List<DrawnPart>,
+  first: FirstPart,
+  is_lower: Bool,
+) {
+  in_digits = survey_parts(drawn, first, part => "{part}")
+  in_numerals = survey_parts(drawn, first, part => {
+    if is_lower { numeral(part).lower_ascii() } else { numeral(part) }
+  })
+
+  expect in_numerals.intact == in_digits.intact
+  expect in_numerals.verdicts == in_digits.verdicts
+}
