@@ -6,6 +6,8 @@
 - **Does a recording whose place is filled still "fit equally well"?** Not if an intact pair fills it: the free recording may then be proposed. A proposal is only a guess, so it doesn't take its recording out of another companion's tie.
 - **Is a companion with no stated language in a language of its own?** It's taken to be, so a.srt and a.fr.srt may go to one recording. The language isn't guessed from the prose.
 - **Does "sizes" include playing time?** It's read as file sizes only, so recordings are never opened.
+- **Should `Sunjata.ii.txt` be part 2?** Language tags are read as before, so two small letters after a dot (`ii`, `iv`, `vi`, `ix`, `xi`, `xv`, `xx`) are still a language. That's the one exception to rule 7. `Sunjata.II.txt` and `Sunjata ii.txt` are part 2.
+- **Should a numeral that's joined to a word count?** It doesn't stand alone, so it's read as letters, and `SunjataII` still can't be told from `SunjataI`.
 
 ## Rules that must always hold
 1. An intact pair is never broken up: its companion is offered to no other recording, and its place is offered to no other companion.
@@ -14,6 +16,7 @@
 4. Every proposal comes with its evidence, and no orphan is left out of the report.
 5. The survey changes nothing in the archive, and reads nothing outside it.
 6. If part of the archive couldn't be read, the survey says so.
+7. Numbering all the parts in Roman numerals, and not in digits, changes no verdict.
 
 ## Other rules
 - A pair with different names isn't taken as intact if a size that's mentioned is wrong, if the new name adds a number or a side, or if that would put two companions in one place.
@@ -25,5 +28,6 @@
 - A link that's named like a recording keeps the companion beside it intact, but is never offered to an orphan. Hard links count as separate recordings, so they tie as copies do.
 - A companion beside several recordings of its name, such as a.wav and a.mp3, is intact with them all.
 - A companion that clearly loses its best recording to a rival is listed as unmatched, and isn't passed on to its second best.
+- A Roman numeral is quoted as it's written, and can be part of a date, as in 12.XI.1998. Symbols such as + and ° set it apart as punctuation does. "Duga II.txt" beside "Duga 2.mp3" is a pair with different names.
 - A name with no word of its own, such as 03.mp3 or notes.txt, borrows its folder's.
 - In the report, control characters and bytes that aren't UTF-8 are written as \xNN, and a backslash is doubled.

@@ -56,6 +56,8 @@ It prints:
 ## How it decides
 **Files.** A recording is a sound or video file, by its extension, and is never opened. A companion is a *transcript* (.srt, .vtt, .eaf and the like, or with "transcript" in its name or as its folder) or else *notes* (.txt, .md, .docx, .pdf and the like). Its language comes from a tag, as in `duga.bm.srt` or `duga (français).txt`, from a folder such as `fr`, or from a transcript's `Language:` line. The first MiB of a text companion is read, and documents such as .docx and .pdf go by their names alone. Hidden files and wastebaskets are left out, and links below FOLDER aren't followed.
 
+**Numbers.** A Roman numeral from I to XXXIX, in any case, is that number in names, series and neighbors, if it stands alone between spaces, punctuation or the ends of a name. So `Sunjata II` fits `Sunjata 2`, and not `Sunjata I`. The Bambara word "i" is read as 1 too.
+
 **Intact pairs** share a folder, and a name apart from tags. A pair in one folder with different names is intact too, and is listed, if:
 - the companion gives the exact size of that recording and of no other,
 - only that recording there has all of the old name,

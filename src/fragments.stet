@@ -71,28 +71,42 @@ fn is_between(digits: Str, size: Int, low: Int, high: Int) -> Bool {
 
 fn is_year(digits: Str) -> Bool { is_between(digits, 4, 1900, 2099) }
 
-fn number_fragment(digits: Str) -> Fragment {
-  key = digits.trim_start_chars("0")
+// A run of letters or of digits. A Roman numeral's `text` is its value in digits.
+data Run { text: Text, spelling: Text }
+
+fn Run.new(text: Str) -> Run { Run { text, spelling: text } }
+
+fn number_fragment(digits: Run) -> Fragment {
+  key = digits.text.trim_start_chars("0")
   Fragment {
-    sort: if is_year(digits) { :year } else { :number },
+    sort: if is_year(digits.text) { :year } else { :number },
     key: if key.is_empty() { "0" } else { key },
-    spelling: digits,
+    spelling: digits.spelling,
   }
 }
 
-fn date_fragments(year: Str, month: Str, day: Str) -> List<Fragment>? {
-  if not (is_year(year) and is_between(month, 2, 1, 12) and is_between(day, 2, 1, 31)) {
+fn date_fragments(year: Run, month: Run, day: Run) -> List<Fragment>? {
+  if not (is_year(year.text)
+      and is_between(month.text, 2, 1, 12)
+      and is_between(day.text, 2, 1, 31)) {
     return none
   }
 
-  [number_fragment(year), Fragment { sort: :day, key: "{month}-{day}", spelling: "{month}-{day}" }]
+  [
+    number_fragment(year),
+    Fragment {
+      sort: :day,
+      key: "{month.text}-{day.text}",
+      spelling: "{month.spelling}-{day.spelling}",
+    },
+  ]
 }
 
-// Splits a name into runs of digits and runs of letters. A capital after a small letter starts a
+// Splits a word into runs of digits and runs of letters. A capital after a small letter starts a
 // run.
-fn runs_of(name: Str) -> List<Text> {
+fn split_word(word: Str) -> List<Run> {
   var runs: List<Text> = [""], previous = ' '
-  for char in unicode.nfc(name).chars {
+  for char in word.chars {
     is_accent = unicode.category(char).label.starts_with("M")
     if is_accent and not unicode.is_letter(previous) { continue }
     is_new_word = unicode.is_upper(char) and unicode.is_lower(previous)
@@ -111,7 +125,29 @@ fn runs_of(name: Str) -> List<Text> {
     if not is_accent { previous = char }
   }
 
-  runs.filter(run => not run.is_empty())
+  runs.filter(run => not run.is_empty()).map(run => Run(run))
+}
+
+const roman_units = ["", "i", "ii", "iii", "iv", "v", "vi", "vii", "viii", "ix"]
+
+// Reads a Roman numeral from I to XXXIX, in any case.
+fn roman_value(word: Str) -> Int? {
+  lower = word.lower_ascii()
+  rest = lower.trim_start_chars("x")
+  tens = lower.size - rest.size
+  if lower.is_empty() or tens > 3 { return none }
+  10 * tens + (try roman_units.find_where(units => units == rest))
+}
+
+// Only a whole word is a numeral, so the V of "V2" isn't one.
+fn runs_of(name: Str) -> List<Run> {
+  composed = unicode.nfc(name)
+  words =
+    unicode.split_where(composed, char => char.is_space() or unicode.is_punctuation_or_symbol(char))
+  words.flat_map(word => {
+    value = roman_value(word) else return split_word(word)
+    [Run { text: "{value}", spelling: word }]
+  })
 }
 
 pub fn fragments_of(name: Str) -> List<Fragment> {
@@ -127,9 +163,11 @@ pub fn fragments_of(name: Str) -> List<Fragment> {
 
     run = runs[at]
     at += 1
-    if not run[0].is_digit() {
-      found.push(word_fragment(run))
-    } else if run.size == 8 and date_fragments(run[..4], run[4..6], run[6..]) is some(date) {
+    text = run.text
+    if not text[0].is_digit() {
+      found.push(word_fragment(text))
+    } else if text.size == 8
+        and date_fragments(Run(text[..4]), Run(text[4..6]), Run(text[6..])) is some(date) {
       found.append(date)
     } else {
       found.push(number_fragment(run))

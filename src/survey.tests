@@ -396,6 +396,11 @@ test "a part's notes go to that part and to no other, however each is numbered" 
   }
 }
 
+test "a pair of one name needs the same spelling of its number" {
+  expect outcome("duga II.txt\nduga ii.mp3") == ""
+  expect outcome("duga II.txt\nduga 2.mp3") == "duga II.txt is with duga 2.mp3"
+}
+
 // The parts are close together, so that they form series and have neighbors.
 type FirstPart = Int where 1 <= it <= 35
 type Later = Int where 0 <= it <= 4
