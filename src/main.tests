@@ -184,6 +184,63 @@ test "Roman numerals are read in any case" with scenarios {
     """)
 }
 
+test "notes go to the recording that they name, and not to the one beside them" with scenarios {
+  files = [
+    ("box/notes.txt", "Fichier : Kaira.mp3\n"),
+    ("box/Duga.mp3", "sound"),
+    ("Kela/Kaira.mp3", "sound"),
+  ]
+  expect_report(files, """
+    2 recordings and 1 companion: 0 still together, 1 to reunite, 0 to settle by listening, 0 unmatched.
+
+    PROPOSED REUNIONS
+      box/notes.txt (notes)
+        -> Kela/Kaira.mp3 [75 points]
+           +35  with the file name that the companion gives, the names share "Kaira"
+           +40  the names are the same
+    """)
+}
+
+test "a recording of the very name is shown beside the one that was guessed" with scenarios {
+  files = [("box/Duga.txt", ""), ("box/Duga répétition.mp3", "sound"), ("Kela/Duga.mp3", "sound")]
+  expect_report(files, """
+    2 recordings and 1 companion: 0 still together, 0 to reunite, 1 to settle by listening, 0 unmatched.
+
+    TO SETTLE BY LISTENING
+      box/Duga.txt (notes)
+        These fit equally well, so none is chosen.
+        ?? Kela/Duga.mp3 [75 points]
+           +35  the names share "Duga"
+           +40  the names are the same
+        ?? box/Duga répétition.mp3 [70 points]
+           +35  the names share "Duga"
+           +30  the recording's name has all of the old name
+            +5  it lies in the companion's folder
+    """)
+}
+
+test "a guess stands if the namesake has no room, or the name has no word" with scenarios {
+  files = [
+    ("box/Duga.txt", ""),
+    ("box/Duga répétition.mp3", "sound"),
+    ("Kela/Duga.mp3", "sound"),
+    ("Kela/Duga.txt", ""),
+    ("box/REC001.txt", ""),
+    ("box/REC001 Kaira.mp3", "sound"),
+    ("phone/REC001.mp3", "sound"),
+  ]
+  expect_report(files, """
+    4 recordings and 3 companions: 3 still together, 0 to reunite, 0 to settle by listening, 0 unmatched.
+
+    STILL TOGETHER UNDER DIFFERENT NAMES
+      box/Duga.txt (notes)
+        == Duga répétition.mp3: the recording's name has all of the old name
+
+      box/REC001.txt (notes)
+        == REC001 Kaira.mp3: the recording's name has all of the old name
+    """)
+}
+
 test "a listener is told how the companion begins" with scenarios {
   with_archive([("duga.txt", "The vulture song"), ("x/duga.mp3", ""), ("y/duga.mp3", "")], () => {
     expect run_command("top").stdout.contains("duga.txt (notes)\n    begins \"The vulture song\"\n")
