@@ -444,3 +444,87 @@ test "numbering the parts in Roman numerals changes no verdict" (
   expect in_numerals.intact == in_digits.intact
   expect in_numerals.verdicts == in_digits.verdicts
 }
+
+// Each folder has one recording and a few companions, so that many pairs are guessed.
+data Shelf { recording: Name, is_large: Bool, companions: FewCompanions }
+data Shelved { name: Name?, ending: Few, gives: Name?, says_large: Bool? }
+type FewCompanions = List<Shelved> where it.size <= 2
+type Shelves = List<Shelf> where 2 <= it.size <= 6
+
+table Name   | text: Str    | has_word: Bool {
+  duga       | "duga"       | true
+  duga_kela  | "duga kela"  | true
+  kaira      | "kaira"      | true
+  kaira_kita | "kaira kita" | true
+  bare       | "REC001"     | false
+}
+
+fn bytes_of(is_large: Bool) -> Int {
+  if is_large { 6000 } else { 5000 }
+}
+
+fn shelved_archive(shelves: [Shelf]) -> Archive {
+  var lines = Map<Text, Text>()
+  for folder, shelf in shelves {
+    lines["box{folder}/{shelf.recording.text}.mp3"] = "{bytes_of(shelf.is_large)}"
+    for one in shelf.companions {
+      path = "box{folder}/{one.name?.text else "notes"}{[".txt", ".fr.srt", ".bm.srt"][one.ending]}"
+      name = one.gives.map(given => "File: {given.text}.wav") else ""
+      size = one.says_large.map(is_large => "{bytes_of(is_large)} bytes") else ""
+      lines[path] = "{name}|{size}"
+    }
+  }
+
+  archive_of(lines.map((path, contents) => "{path} = {contents}").join("\n"))
+}
+
+fn is_very_name(companion: Companion, recording: Recording) -> Bool {
+  Name.all.any(name => name.has_word and name.text == recording.stem)
+    and (companion.label.stem() == recording.stem
+      or companion.clues.recording_name == recording.stem)
+}
+
+test "a guessed pair never hides a free recording of the very name" (shelves: Shelves) {
+  files = shelved_archive(shelves)
+  found = take_survey(files)
+  for guess in found.renamed {
+    file = files.companions[guess.pair.companion]
+    beside = files.recordings[guess.pair.recording]
+    family = files.companions.filter(other => {
+      other.at.folder == file.at.folder and other.label.stem() == file.label.stem()
+    })
+
+    // Every size here is exact, so one that's mentioned is the guessed recording's.
+    if family.any(other => not other.clues.sizes.is_empty()) or is_very_name(file, beside) {
+      continue
+    }
+
+    for recording, other in files.recordings {
+      if not is_very_name(file, other) { continue }
+      expect found.intact.any(pair => {
+        pair.recording == recording
+          and family.any(one => one.label.slot == files.companions[pair.companion].label.slot)
+      })
+    }
+  }
+}
+
+test "a guessed pair is set aside just when its namesake could be the companion's" {
+  (name, text) = each(("duga", ""), ("notes", "File: duga.wav"), ("sj", "File: duga.wav"))
+  (beside, is_very) = each(("duga kela", false), ("Douga", true))
+  (size, is_exact) = each(("", false), ("5 KB", false), ("5000 bytes", true))
+  bytes = each(5000, 9000)
+  (occupant, has_room) =
+    each(("x/duga.bm.srt", true), ("x/duga.txt", false), ("x/duga.fr.srt", false))
+  printed = outcome("""
+    a/{name}.txt = {text}|{size}
+    a/{name}.fr.srt = {text}
+    a/{beside}.mp3 = 5000
+    x/duga.mp3 = {bytes}
+    {occupant}
+    """)
+
+  is_ruled_out = not size.is_empty() and bytes != 5000
+  stays = is_very or is_exact or is_ruled_out or not has_room
+  expect printed.count(" is with a/{beside}.mp3") == if stays { 2 } else { 0 }
+}
