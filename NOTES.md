@@ -1,11 +1,10 @@
 # Notes
 
 ## Open questions about the spec
-- **When is a pair intact?** When both are in one folder and have one name, or when the recording was plainly renamed where it lay (README.md lists the signs). The second sort is an inference, so the report lists each one for the family to check.
-- **What if a recording already sits beside two companions of one kind and language,** such as a.srt and a.vtt? "Never broken up" and "at most one" pull apart here. Both stay, the report points them out, and the survey adds no third.
-- **Does a recording whose place is filled still "fit equally well"?** Not if an intact pair fills it: the free recording may then be proposed. A proposal is only a guess, so it doesn't take its recording out of another companion's tie.
-- **Is a companion with no stated language in a language of its own?** It's taken to be, so a.srt and a.fr.srt may go to one recording. The language isn't guessed from the prose.
-- **Does "sizes" include playing time?** It's read as file sizes only, so recordings are never opened.
+- **What if one sibling's pair is set aside, and another's has to stay?** Say Duga.txt gives the file name of the recording beside it, Duga.srt doesn't, and Duga.mp3 is free elsewhere. Rule 1 keeps the notes where they are, and only the transcript becomes an orphan.
+- **What if two guesses each fill the place that the other's companion names?** Both are set aside, since otherwise each would hide the other's recording. A guess takes up room only if it stands without that.
+- **Does a pair that's set aside still vouch for a run,** as sj 1 does for sj 2 beside "Sunjata 1" and "Sunjata 2"? It's taken not to, as it teaches no habit. If that leaves one pair in the run, it's set aside too.
+- **Does Duga/03.mp3 have the very name "Duga 3"?** It's taken to, since the report says that the names are the same. "No word of its own" is asked of the companion's name, without its tags or its folder.
 - **Should `Sunjata.ii.txt` be part 2?** Language tags are read as before, so two small letters after a dot (`ii`, `iv`, `vi`, `ix`, `xi`, `xv`, `xx`) are still a language. That's the one exception to rule 7. `Sunjata.II.txt` and `Sunjata ii.txt` are part 2.
 - **Should a numeral that's joined to a word count?** It doesn't stand alone, so it's read as letters, and `SunjataII` still can't be told from `SunjataI`.
 
@@ -17,8 +16,15 @@
 5. The survey changes nothing in the archive, and reads nothing outside it.
 6. If part of the archive couldn't be read, the survey says so.
 7. Numbering all the parts in Roman numerals, and not in digits, changes no verdict.
+8. A guess that a pair is intact never hides a free recording of the companion's very name, apart from the exceptions in README.md.
 
 ## Other rules
+- A pair is intact when both halves are in one folder and have one name, or when the recording was plainly renamed where it lay and the guess isn't set aside (README.md has both). The report lists each guess that stands, for the family to check.
+- If a recording already sits beside two companions of one kind and language, such as a.srt and a.vtt, both stay. The report points them out, and the survey adds no third.
+- A recording whose place an intact pair fills doesn't "fit equally well", so a free one may be proposed. A proposal is only a guess, so it doesn't take its recording out of another companion's tie.
+- A companion with no stated language is in a language of its own, so a.srt and a.fr.srt may go to one recording. The language isn't guessed from the prose.
+- "Sizes" are file sizes and not playing times, so recordings are never opened.
+- When a pair is set aside, the companion and its siblings teach no habit, and each gets "+5  it lies in the companion's folder" as the last line of evidence for that recording.
 - A pair with different names isn't taken as intact if a size that's mentioned is wrong, if the new name adds a number or a side, or if that would put two companions in one place.
 - An orphan that mentions no size goes by a sibling's: a companion in the same folder with the same name, apart from tags.
 - "MB" and "Mo" may be decimal or binary, and "1,234" may be a thousand or a decimal. Lower-case "ko", "mo" and "go", and single letters, are units only after a label such as "Size:".

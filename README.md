@@ -64,6 +64,8 @@ It prints:
 - the companion has no name of its own, as in notes.txt, and there's only one recording there, or
 - their numbers agree, and another pair there was renamed the same way.
 
+Such a pair is only a guess. It's set aside if a recording in another folder has the companion's very name, or the very file name that it gives ("the names are the same"), has room for it and its siblings, and isn't ruled out by a size. But it stays if the recording beside it has the exact size, or such a very name itself. A name counts for none of this if it has no word of its own, as in `01` or `REC001`, or if more than 50 recordings have it in theirs. A companion whose pair is set aside is an orphan, and so are its siblings.
+
 **Habits** are words that were replaced, added or dropped, and years or dates that were added or dropped, in at least two intact pairs. If both halves of a pair were renamed, a line such as `File: ZOOM0012.WAV` gives the old name.
 
 | Evidence | Points |
@@ -74,6 +76,7 @@ It prints:
 | The position in a series, counted from a known pair | 20 for each side |
 | With no such pair, the same position in a series of the same length | 18 or 25 |
 | The recording has no room for a sibling of the companion | -15 |
+| The recording lies in the companion's folder, and their pair was set aside | 5 |
 
 A reunion takes 50 points, and a lead of 10 over every other free recording and every rival companion. A closer call goes on the listening list, as does a fit of 25 to 49 points, or one that a recording with no room beats by 10. A clue that more than 50 recordings share isn't enough to list them.
 
@@ -86,4 +89,4 @@ Given the intact pairs and the points, it's proved (src/verdicts.stet) that:
 
 The compiler checks that the program can only read files, and the runtime keeps it inside FOLDER.
 
-All the rest is only tested: finding the intact pairs, telling kinds and languages, weighing the evidence, that good matches do get proposed, and printing the report. The points are a judgment, so a proposal can be wrong. test/large.py scrambles a made-up archive of 59,000 files, which takes about 6 seconds to survey. Of its orphans that keep a title or give an exact size, over 99% are matched, and fewer than 1 match in 1,000 is wrong. It hasn't been tried on a real archive.
+All the rest is only tested: finding the intact pairs and setting guesses aside, reading numerals, telling kinds and languages, weighing the evidence, that good matches do get proposed, and printing the report. The points are a judgment, so a proposal can be wrong. test/large.py scrambles a made-up archive of 59,000 files, which takes about 6 seconds to survey. Of its orphans that keep a title or give an exact size, over 99% are matched, and fewer than 1 match in 1,000 is wrong. It hasn't been tried on a real archive.

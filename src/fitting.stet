@@ -46,6 +46,7 @@ fn Context.namesakes(self, name: [Fragment], orphan: Orphan, around: [Pair]) -> 
 // Returns the recordings that some clue singles out, in the archive's order.
 fn Context.leads(self, orphan: Orphan, around: [Pair], guides: [Guide]) -> List<Size> {
   var found = Set.of(orphan.size_leads(@recordings))
+  found.extend(orphan.set_aside_from)
   for guide in guides { found.extend(guide.recordings) }
   var wanted = List<List<Fragment>>()
   for name in orphan.old_names {
@@ -105,6 +106,10 @@ pub fn Context.candidates(self, orphan: Orphan) -> List<Candidate> {
     evidence.append(neighbors.weigh(@files, around, recording))
     pair = Pair { companion: orphan.companion, recording }
     evidence.append(@lineup.weigh(@files, guides, pair, @shares_word(orphan, recording)))
+    if orphan.set_aside_from.has(recording) {
+      evidence.push(Evidence { points: 5, text: "it lies in the companion's folder" })
+    }
+
     if total(evidence) < enough_to_mention { none } else { Candidate { recording, evidence } }
   })
 }

@@ -1,6 +1,6 @@
 // Gathers what's known about each companion that has no recording of its name beside it.
 import unicode
-import ./archive { Archive, Companion }
+import ./archive { Archive, Companion, Recording }
 import ./catalog { Catalog }
 import ./evidence { Evidence, crowd, rarity_of }
 import ./fragments { Fragment }
@@ -15,6 +15,8 @@ pub data Orphan {
   sizes: List<StatedSize>,
   size_source: Text,
   sibling_slots: List<Slot>,  // other than its own
+  // the recordings beside it that it or a sibling was guessed to be with
+  set_aside_from: List<Size>,
 }
 
 pub fn Orphan.own_name(self) -> [Fragment] { @old_names[0].fragments }
@@ -25,7 +27,7 @@ pub fn sibling_key(companion: Companion) -> (Text, Text) {
 }
 
 // An orphan that mentions no size goes by a sibling's.
-pub fn orphans_of(files: Archive, intact: [Pair]) -> List<Orphan> {
+pub fn orphans_of(files: Archive, intact: [Pair], set_aside: [Pair] = []) -> List<Orphan> {
   together = Set.of(intact.map(pair => pair.companion))
   var alone = List<Size>(), informed = Map<(Text, Text), Size>()
   var slots = Map<(Text, Text), List<Slot>>()
@@ -36,6 +38,7 @@ pub fn orphans_of(files: Archive, intact: [Pair]) -> List<Orphan> {
     if not file.clues.sizes.is_empty() { _ = informed.get_or_insert(sibling_key(file), index) }
   }
 
+  guessed = set_aside.group_by(pair => sibling_key(files.companions[pair.companion]))
   alone.map(companion => {
     file = files.companions[companion]
     sibling = if file.clues.sizes.is_empty() { informed.get(sibling_key(file)) } else { none }
@@ -46,6 +49,8 @@ pub fn orphans_of(files: Archive, intact: [Pair]) -> List<Orphan> {
       sizes: source.clues.sizes,
       size_source: source.at.name,
       sibling_slots: slots[sibling_key(file)].filter(slot => slot != file.label.slot),
+      set_aside_from: guessed.get(sibling_key(file)).map(pairs => pairs.map(pair => pair.recording))
+        else [],
     }
   })
 }
@@ -65,7 +70,11 @@ fn Orphan.best_size(self, bytes: Int) -> SizeMatch? {
   none
 }
 
-pub fn Orphan.agreement(self, bytes: Int) -> Agreement? { @best_size(bytes)?.agreement }
+fn Orphan.agreement(self, bytes: Int) -> Agreement? { @best_size(bytes)?.agreement }
+
+pub fn Orphan.is_exact_size(self, recording: Recording) -> Bool {
+  recording.size is some(bytes) and @agreement(bytes) == :exact
+}
 
 pub fn Orphan.rules_out(self, bytes: Int) -> Bool {
   not @sizes.is_empty() and @agreement(bytes) is none

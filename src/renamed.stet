@@ -1,6 +1,7 @@
 // Finds the pairs that are still together, though the recording was renamed where it lay.
 import ./archive { Archive }
 import ./catalog { Catalog }
+import ./doubts { is_run }
 import ./fragments { Fragment, compare, keys_of }
 import ./names { OldName, overlap_of }
 import ./orphans { Orphan, sibling_key }
@@ -74,7 +75,7 @@ fn numbering(name: [Fragment]) -> Text {
 
 // Finds runs such as "sj 1" and "sj 2" beside "Sunjata 1" and "Sunjata 2". One such pair could be
 // chance, so it takes two with the same change of words.
-fn Search.runs(self, orphans: [Orphan], spoken_for: Set<Size>) -> List<Renamed> {
+fn Search.runs(self, orphans: [Orphan], spoken_for: Set<Size>) -> List<List<Pair>> {
   var numbered = Map<(Text, Text), List<Size>>()
   for recording, title in @recordings.titles {
     if spoken_for.has(recording) { continue }
@@ -102,18 +103,13 @@ fn Search.runs(self, orphans: [Orphan], spoken_for: Set<Size>) -> List<Renamed> 
       .append(group.map(orphan => Pair { companion: orphan.companion, recording }))
   }
 
-  by_change.values()
-    .filter(run => run.any(pair => pair.recording != run[0].recording))
-    .flat_map(run => run.map(pair => Renamed { pair, ground: :run }))
+  by_change.values().filter(pairs => is_run(pairs))
 }
 
+pub data Findings { intact: List<Renamed>, set_aside: List<Pair> }
+
 // These pairs are inferred, so none is made for a place that's filled or that two companions want.
-pub fn find(
-  files: Archive,
-  recordings: Catalog,
-  same_name: [Pair],
-  orphans: [Orphan],
-) -> List<Renamed> {
+pub fn find(files: Archive, recordings: Catalog, same_name: [Pair], orphans: [Orphan]) -> Findings {
   search = Search { files, recordings, unchanged: Set.of(same_name.map(pair => pair.recording)) }
   var found = List<Renamed>(), left = List<Orphan>(), spoken_for = copy search.unchanged
   for orphan in orphans {
@@ -125,9 +121,15 @@ pub fn find(
     }
   }
 
-  found.append(search.runs(left, spoken_for))
+  runs = search.runs(left, spoken_for)
+  found.append(runs.flat_map(run => run.map(pair => Renamed { pair, ground: :run })))
   var wanted = Map<Place, Int>()
   for pair in same_name { wanted.increment(files.place_of(pair)) }
   for one in found { wanted.increment(files.place_of(one.pair)) }
-  found.filter(one => wanted[files.place_of(one.pair)] == 1)
+  found.retain(one => wanted[files.place_of(one.pair)] == 1)
+
+  set_aside =
+    doubts.set_aside(files, recordings, orphans, same_name, found.map(one => one.pair), runs)
+  dropped = Set.of(set_aside)
+  Findings { intact: found.filter(one => not dropped.has(one.pair)), set_aside }
 }

@@ -96,9 +96,7 @@ fn Anchors.add_proposals(edit self, files: Archive, orphans: [Orphan], first: [V
     :reunion(fit) = first[orphan.companion] else continue
     pair = Pair { companion: orphan.companion, recording: fit.recording }
     @known.push(pair)
-    if files.recordings[fit.recording].size is some(bytes) and orphan.agreement(bytes) == :exact {
-      @sure.push(pair)
-    }
+    if orphan.is_exact_size(files.recordings[fit.recording]) { @sure.push(pair) }
   }
 }
 
@@ -107,10 +105,11 @@ fn Anchors.add_proposals(edit self, files: Archive, orphans: [Orphan], first: [V
 pub fn take_survey(files: Archive) -> Survey {
   recordings = Catalog(files.recordings)
   same_name = pairs.with_same_name(files)
-  in_place = renamed.find(files, recordings, same_name, orphans_of(files, same_name))
+  guessed = renamed.find(files, recordings, same_name, orphans_of(files, same_name))
+  in_place = guessed.intact
   intact = same_name + in_place.map(one => one.pair)
   learned = habits.learn(renamings(files, recordings, same_name, in_place))
-  orphans = orphans_of(files, intact)
+  orphans = orphans_of(files, intact, guessed.set_aside)
 
   facts = Facts { files, recordings, habits: learned, intact, orphans }
   var anchors = Anchors { known: intact, sure: intact }
