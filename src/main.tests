@@ -241,6 +241,44 @@ test "a guess stands if the namesake has no room, or the name has no word" with 
     """)
 }
 
+test "a language line with a region, or any code, fills that language's place" with scenarios {
+  files = [
+    ("box/Duga.vtt", "WEBVTT\nLanguage: fr-FR\n"),
+    ("box/Duga.srt", "Language: de\n"),
+    ("Kela/Duga.mp3", "sound"),
+    ("Kela/Duga.fr.srt", ""),
+    ("Kela/Duga.de.srt", ""),
+  ]
+  expect_report(files, """
+    1 recording and 4 companions: 2 still together, 0 to reunite, 0 to settle by listening, 2 unmatched.
+
+    NO RECORDING FOUND
+      box/Duga.srt (transcript, de)
+      box/Duga.vtt (transcript, fr)
+        It fits Kela/Duga.mp3, which already has its own.
+    """)
+}
+
+test "a language line may end in a full stop or a remark" with scenarios {
+  files = [
+    ("box/Duga.sbv", "Langue : Bambara.\n"),
+    ("box/Duga.srt", "Langue : français (traduit du bambara)\n"),
+    ("box/Duga.vtt", "Langue : en bambara\n"),
+    ("Kela/Duga.mp3", "sound"),
+  ]
+  expect_report(files, """
+    1 recording and 3 companions: 0 still together, 3 to reunite, 0 to settle by listening, 0 unmatched.
+
+    PROPOSED REUNIONS
+      box/Duga.sbv (transcript, bm)
+      box/Duga.srt (transcript, fr)
+      box/Duga.vtt (transcript)
+        -> Kela/Duga.mp3 [75 points]
+           +35  the names share "Duga"
+           +40  the names are the same
+    """)
+}
+
 test "a listener is told how the companion begins" with scenarios {
   with_archive([("duga.txt", "The vulture song"), ("x/duga.mp3", ""), ("y/duga.mp3", "")], () => {
     expect run_command("top").stdout.contains("duga.txt (notes)\n    begins \"The vulture song\"\n")
