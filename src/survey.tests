@@ -581,3 +581,32 @@ test "a pair that's set aside doesn't vouch for a run" {
   expect outcome("{listing}\nsj 3.txt\nSunjata 3.mp3")
     .starts_with("sj 2.txt is with Sunjata 2.mp3\nsj 3.txt is with Sunjata 3.mp3\nsj 1.txt ")
 }
+
+test "no recording gets a second transcript of a language, however a line states it" {
+  (tag, written) = each(
+    ("fr", "fr"),
+    ("fr", "Français"),
+    ("bm", "BAMBARA"),
+    ("dyu", "dyu"),
+    ("de", "de"),
+    ("wo", "WO"),
+  )
+  for region in ["", "-FR", "_ML", "-ml", "-419"] {
+    for ending in [
+      "",
+      ".",
+      " (traduit du bambara)",
+      "(Kela).",
+      ". (vol. 2 (fin))",
+      "\u{a0}(a-b)\u{a0}",
+    ] {
+      orphan = "a/duga.vtt = Langue : {written}{region}{ending}\nx/duga.mp3"
+      for rival in ["duga.{tag}.srt", "duga.srt = Language: {written}"] {
+        expect outcome("{orphan}\nx/{rival}") == "a/duga.vtt can't have x/duga.mp3"
+        expect not outcome("{orphan}\nc/{rival}").contains("->")
+      }
+
+      expect outcome("{orphan}\nx/duga.en.srt\nx/duga.srt") == "a/duga.vtt -> x/duga.mp3"
+    }
+  }
+}
