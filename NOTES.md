@@ -10,7 +10,7 @@
 
 ## Rules that must always hold
 1. An intact pair is never broken up: its companion is offered to no other recording, and its place is offered to no other companion.
-2. No recording is given a second companion of the same kind and language.
+2. No recording is given a second companion of the same kind and language, whether a tag or a line states the language.
 3. When two recordings fit equally well, both are shown and neither is chosen.
 4. Every proposal comes with its evidence, and no orphan is left out of the report.
 5. The survey changes nothing in the archive, and reads nothing outside it.
@@ -34,6 +34,7 @@
 - A link that's named like a recording keeps the companion beside it intact, but is never offered to an orphan. Hard links count as separate recordings, so they tie as copies do.
 - A companion beside several recordings of its name, such as a.wav and a.mp3, is intact with them all.
 - A companion that clearly loses its best recording to a rival is listed as unmatched, and isn't passed on to its second best.
+- In a language line, a region is two letters in any case, or three digits, so "bm-fr" is read as Bambara. A line that states a language is never quoted as a companion's first words, even in notes.
 - A Roman numeral is quoted as it's written, and can be part of a date, as in 12.XI.1998. Symbols such as + and ° set it apart as punctuation does. "Duga II.txt" beside "Duga 2.mp3" is a pair with different names.
 - A name with no word of its own, such as 03.mp3 or notes.txt, borrows its folder's.
 - In the report, control characters and bytes that aren't UTF-8 are written as \xNN, and a backslash is doubled.

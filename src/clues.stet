@@ -69,6 +69,39 @@ fn recording_named_in(value: Str) -> Text? {
   none
 }
 
+fn without_full_stop(text: Str) -> Str { unicode.trim(unicode.trim(text).trim_suffix(".")) }
+
+// Turns "bm (Kela (Mali))" into "bm ".
+fn without_closing_remark(text: Str) -> Str {
+  if not text.ends_with(")") { return text }
+  var depth = 0
+  for at, byte in reverse text.bytes {
+    if byte == ')' { depth += 1 }
+    if byte == '(' { depth -= 1 }
+    if depth == 0 { return text[..at] }
+  }
+
+  text
+}
+
+fn is_two_letters(text: Str) -> Bool { text.size == 2 and text.bytes.all(byte => byte.is_letter()) }
+
+const before_region = ascii_set("-_")
+
+// A region is two letters, or three digits as in "es-419".
+fn without_region(text: Str) -> Str {
+  (language, some(region)) = text.cut_in(before_region) else return text
+  is_numeric = region.size == 3 and region.bytes.all(byte => byte.is_digit())
+  if is_two_letters(region) or is_numeric { language } else { text }
+}
+
+// The full stop may come before the remark or after it.
+fn language_stated_in(value: Str) -> Text? {
+  name = without_region(without_full_stop(without_closing_remark(without_full_stop(value))))
+  if language_code(name) is some(code) { return code }
+  if is_two_letters(name) { name.lower_ascii() } else { none }
+}
+
 const opening_columns = 80
 
 // Markup, times and headings such as "WEBVTT" aren't prose.
@@ -84,7 +117,7 @@ pub fn clues_in(bytes: [u8]) -> Clues {
     if field_of(line) is some(field) {
       if field.is_labeled(size_labels) { sizes = sizes_in(field.value, is_labeled: true) }
       if field.is_labeled(name_labels) { name = recording_named_in(field.value) }
-      if field.is_labeled(language_labels) { language = language_code(field.value) }
+      if field.is_labeled(language_labels) { language = language_stated_in(field.value) }
     }
 
     is_clue = not sizes.is_empty() or name is not none or language is not none

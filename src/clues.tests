@@ -26,6 +26,31 @@ test "a recording's name needs a label" {
     is none
 }
 
+test "a line states no language unless that's all that it says" {
+  value = each(
+    "en bambara",
+    "fr, bm",
+    "fr (a) et bm (b)",
+    "fr (a",
+    "fr a)",
+    "(fr)",
+    "bambara-français",
+    "fr-",
+    "-FR",
+    "deu",
+    "d",
+    "42",
+    "é",
+    ".",
+    "",
+  )
+  expect clues_in("Langue : {value}").language is none
+}
+
+test "any text can follow a language's label" (value: Text) {
+  _ = clues_in("Language: {value}{each("", ")", "-FR.")}")
+}
+
 test "the opening is the first line of prose" {
   text = "WEBVTT\nLanguage: bm\n\n1\n00:00:01.000 --> 00:00:04.000\n Sunjata bangera Nyani\nA ba"
   expect clues_in(text) == Clues { language: "bm", opening: "Sunjata bangera Nyani" }

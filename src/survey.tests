@@ -152,6 +152,7 @@ test "a transcript may give its language" {
   intact = "x/duga.mp3\nx/duga.fr.srt\nx/duga.txt"
   expect outcome("duga.vtt = Language: French\n{intact}") == "duga.vtt can't have x/duga.mp3"
   expect outcome("duga.bm.vtt = Language: French\n{intact}") == "duga.bm.vtt -> x/duga.mp3"
+  expect outcome("bm/duga.vtt = Language: fr-FR\n{intact}") == "bm/duga.vtt -> x/duga.mp3"
   expect outcome("duga.txt = Langue : bambara\n{intact}") == "duga.txt can't have x/duga.mp3"
 }
 
