@@ -15,7 +15,7 @@ pub data Orphan {
   sizes: List<StatedSize>,
   size_source: Text,
   sibling_slots: List<Slot>,  // other than its own
-  // the recordings beside it that it or a sibling was guessed to be with
+  // The recordings that it or a sibling would have been paired with.
   set_aside_from: List<Size>,
 }
 

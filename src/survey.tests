@@ -404,6 +404,10 @@ test "a pair of one name needs the same spelling of its number" {
   expect outcome("duga II.txt\nduga 2.mp3") == "duga II.txt is with duga 2.mp3"
 }
 
+test "a numeral that's read as a language still finds its part" {
+  expect outcome("duga.ii.txt\nx/duga I.mp3\nx/duga 2.mp3") == "duga.ii.txt -> x/duga 2.mp3"
+}
+
 // The parts are close together, so that they form series and have neighbors.
 type FirstPart = Int where 1 <= it <= 35
 type Later = Int where 0 <= it <= 4
@@ -559,6 +563,14 @@ test "siblings are set aside together, unless one has a firm pair of its own" {
     == "a/duga.txt ties a/duga kela.mp3 | x/kaira.mp3\na/duga.srt -> a/duga kela.mp3"
   expect outcome("a/duga.txt = File: duga kela.wav\na/duga.srt\na/duga kela.mp3\nx/duga.mp3")
     == "a/duga.txt is with a/duga kela.mp3\na/duga.srt ties a/duga kela.mp3 | x/duga.mp3"
+}
+
+test "a sibling that was never paired gets the folder's points too" {
+  found = take_survey(archive_of("a/duga.txt\na/duga.srt\na/duga.vtt\na/duga kela.mp3\nx/duga.mp3"))
+  for companion in 0..3 {
+    expect found.evidence[Pair { companion, recording: 0 }].last()
+      == Evidence { points: 5, text: "it lies in the companion's folder" }
+  }
 }
 
 test "a guess takes up room only if it stands" {
