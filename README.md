@@ -80,7 +80,7 @@ Such a pair is only a guess. It's set aside if a recording in another folder has
 | The recording has no room for a sibling of the companion | -15 |
 | The recording lies in the companion's folder, and their pair was set aside | 5 |
 
-A reunion takes 50 points, and a lead of 10 over every other free recording and every rival companion. A closer call goes on the listening list, as does a fit of 25 to 49 points, or one that a recording with no room beats by 10. A clue that more than 50 recordings share isn't enough to list them.
+A reunion takes 50 points, and a lead of 10 over every other free recording and every rival companion. A closer call goes on the listening list, as does a fit of 25 to 49 points, or one that a recording with no room beats by 10. A clue that more than 50 recordings share isn't enough to list them, and nor are neighbors or the same position in a series. But once a free recording has 40 points, it's held against every recording in the archive, and all that fit as well are listed.
 
 ## What's proved, and what's tested
 Given the intact pairs and the points, it's proved (src/verdicts.stet) that:

@@ -3,6 +3,7 @@
 import ./archive { Recording }
 import ./evidence { Rarity, rarity_of }
 import ./fragments { Fragment, Title, title_of }
+import ./lookups { in_both }
 import ./sizes { Band }
 
 pub type Catalog {
@@ -59,10 +60,7 @@ pub fn Catalog.with_all(self, wanted: [Fragment]) -> List<Size> {
   rarest = wanted.min_by(fragment => @with_fragment(fragment).size) else return []
   var found = copy @with_fragment(rarest)
   for fragment in wanted {
-    holders = @with_fragment(fragment)
-    found.retain(
-      recording => holders.get(holders.partition_point(other => other < recording)) == recording
-    )
+    if fragment.key != rarest.key { found = in_both(found, @with_fragment(fragment)) }
   }
 
   found

@@ -4,14 +4,18 @@ import ./catalog { Catalog }
 import ./evidence { Evidence, crowd, total }
 import ./fragments { Fragment }
 import ./habits { Habits }
-import ./names { Guess }
+import ./names { Guess, OldName }
 import ./neighbors { Neighborhood, vouches_for }
-import ./orphans { Orphan }
+import ./orphans { Orphan, crowded_size_points }
 import ./series { Guide, Lineup, renumbered }
-import ./verdicts { Pair, Place }
+import ./verdicts { Pair, Place, margin }
 
 // A recording that fits worse than this isn't worth anyone's time.
 const enough_to_mention = 25
+
+// A fit this good has to hold its own against the whole archive. Neighbors and a common size can
+// give 30 points to every recording in a folder, so a weaker fit could tie with thousands.
+const enough_to_weigh_all = 40
 
 // All that the evidence is drawn from.
 pub data Context {
@@ -24,6 +28,9 @@ pub data Context {
 }
 
 pub data Candidate { recording: Size, evidence: List<Evidence> }
+
+// What's worked out once for an orphan, and then held against each recording.
+data Inquiry { orphan: read Orphan, around: List<Pair>, guides: List<Guide>, guesses: List<Guess> }
 
 fn Context.bytes(self, recording: Size) -> Int {
   @files.recordings[recording].size else panic("the catalog never offers a link")
@@ -43,11 +50,12 @@ fn Context.namesakes(self, name: [Fragment], orphan: Orphan, around: [Pair]) -> 
   if found.size > crowd { [] } else { found }
 }
 
-// Returns the recordings that some clue singles out, in the archive's order.
-fn Context.leads(self, orphan: Orphan, around: [Pair], guides: [Guide]) -> List<Size> {
+// Returns the recordings that some clue singles out.
+fn Context.leads(self, inquiry: Inquiry) -> Set<Size> {
+  orphan = inquiry.orphan
   var found = Set.of(orphan.size_leads(@recordings))
   found.extend(orphan.set_aside_from)
-  for guide in guides { found.extend(guide.recordings) }
+  for guide in inquiry.guides { found.extend(guide.recordings) }
   var wanted = List<List<Fragment>>()
   for name in orphan.old_names {
     wanted.push_unique(name.fragments)
@@ -55,30 +63,32 @@ fn Context.leads(self, orphan: Orphan, around: [Pair], guides: [Guide]) -> List<
   }
 
   for name in wanted {
-    found.extend(@namesakes(name, orphan, around))
+    found.extend(@namesakes(name, orphan, inquiry.around))
     for fragment in name {
       holders = @recordings.with_fragment(fragment)
       if holders.size <= crowd { found.extend(holders) }
     }
   }
 
-  found.keys().sorted()
+  found
+}
+
+// The file name that a companion gives is the recording's own, so it keeps its number.
+fn with_number(guess: Guess, number: Int) -> Guess {
+  if guess.name.source is :stated { return guess }
+  Guess {
+    ..guess,
+    name: OldName { ..guess.name, fragments: renumbered(guess.name.fragments, number) },
+  }
 }
 
 // If the recording's series was renumbered, the orphan's name is compared under its new number.
-fn Context.weigh_names(self, guesses: [Guess], guides: [Guide], recording: Size) -> List<Evidence> {
+fn Context.weigh_names(self, inquiry: Inquiry, recording: Size) -> List<Evidence> {
   title = @recordings.titles[recording]
-  number = @lineup.expected_number(guides, recording)
-    else return names.weigh(guesses, title, @recordings, @habits)
+  number = @lineup.expected_number(inquiry.guides, recording)
+    else return names.weigh(inquiry.guesses, title, @recordings, @habits)
 
-  var shifted = copy guesses
-  for edit guess in shifted {
-    if guess.name.source is not :stated {
-      guess.name.fragments = renumbered(guess.name.fragments, number)
-    }
-  }
-
-  names.weigh(shifted, title, @recordings, @habits)
+  names.weigh(inquiry.guesses.map(guess => with_number(guess, number)), title, @recordings, @habits)
 }
 
 fn Context.shares_word(self, orphan: Orphan, recording: Size) -> Bool {
@@ -95,21 +105,76 @@ fn Context.weigh_siblings(self, orphan: Orphan, recording: Size) -> Evidence? {
   }
 }
 
-pub fn Context.candidates(self, orphan: Orphan) -> List<Candidate> {
-  around = @neighborhood.around(@files.companions[orphan.companion])
-  guides = @lineup.guides(orphan.companion)
-  guesses = orphan.old_names.map(name => Guess(name, @recordings, @habits))
-  @leads(orphan, around, guides).filter_map(recording => {
-    var evidence = @weigh_names(guesses, guides, recording)
-    if orphan.weigh_size(@bytes(recording), @recordings) is some(item) { evidence.push(item) }
-    if @weigh_siblings(orphan, recording) is some(item) { evidence.push(item) }
-    evidence.append(neighbors.weigh(@files, around, recording))
-    pair = Pair { companion: orphan.companion, recording }
-    evidence.append(@lineup.weigh(@files, guides, pair, @shares_word(orphan, recording)))
-    if orphan.set_aside_from.has(recording) {
-      evidence.push(Evidence { points: 5, text: "it lies in the companion's folder" })
-    }
+fn Context.weigh(self, inquiry: Inquiry, recording: Size) -> List<Evidence> {
+  orphan = inquiry.orphan
+  var evidence = @weigh_names(inquiry, recording)
+  if orphan.weigh_size(@bytes(recording), @recordings) is some(item) { evidence.push(item) }
+  if @weigh_siblings(orphan, recording) is some(item) { evidence.push(item) }
+  evidence.append(neighbors.weigh(@files, inquiry.around, recording))
+  pair = Pair { companion: orphan.companion, recording }
+  evidence.append(@lineup.weigh(@files, inquiry.guides, pair, @shares_word(orphan, recording)))
+  if orphan.set_aside_from.has(recording) {
+    evidence.push(Evidence { points: 5, text: "it lies in the companion's folder" })
+  }
 
-    if total(evidence) < enough_to_mention { none } else { Candidate { recording, evidence } }
+  evidence
+}
+
+// Returns the recordings that get at least `need` points.
+fn Context.weigh_each(self, inquiry: Inquiry, recordings: [Size], need: Int) -> List<Candidate> {
+  recordings.filter_map(recording => {
+    evidence = @weigh(inquiry, recording)
+    if total(evidence) < need { none } else { Candidate { recording, evidence } }
   })
+}
+
+// Returns at least the recordings that get `need` points though no clue singles them out.
+fn Context.contenders(self, inquiry: Inquiry, need: Int) -> List<Size> {
+  require need >= enough_to_mention
+
+  var guesses = copy inquiry.guesses
+  for guide in inquiry.guides {
+    for guess in inquiry.guesses {
+      guesses.push_unique(with_number(guess, guide.expected.number))
+    }
+  }
+
+  others = neighbors.lookups(@files, @recordings, inquiry.around)
+    + [@lineup.rank_lookup(inquiry.orphan.companion)]
+  without_size = if inquiry.orphan.sizes.is_empty() { need } else { need - crowded_size_points }
+  ceilings = guesses.flat_map(guess => guess.contenders(others, without_size, @recordings, @habits))
+  ceilings.filter_map(one => {
+    bytes = try @files.recordings[one.recording].size
+    if one.points + inquiry.orphan.size_ceiling(bytes) < need { none } else { one.recording }
+  })
+}
+
+fn Context.inquiry(self, orphan: Orphan) -> Inquiry {
+  Inquiry {
+    orphan,
+    around: @neighborhood.around(@files.companions[orphan.companion]),
+    guides: @lineup.guides(orphan.companion),
+    guesses: orphan.old_names.map(name => Guess(name, @recordings, @habits)),
+  }
+}
+
+fn Context.has_room(self, orphan: Orphan, recording: Size) -> Bool {
+  not @filled.has(@files.place_of(Pair { companion: orphan.companion, recording }))
+}
+
+// Returns the recordings that some clue singles out. If a free one fits well, it also returns every
+// other that fits as well, however common its clues are. They're in the archive's order.
+pub fn Context.candidates(self, orphan: Orphan) -> List<Candidate> {
+  inquiry = @inquiry(orphan)
+  leads = @leads(inquiry)
+  var found = @weigh_each(inquiry, leads.keys(), enough_to_mention)
+  free = found.filter(one => @has_room(orphan, one.recording))
+  if free.map(one => total(one.evidence)).max() is some(best) and best >= enough_to_weigh_all {
+    need = best - margin + 1
+    rest = @contenders(inquiry, need).filter(recording => not leads.has(recording))
+    found.append(@weigh_each(inquiry, Set.of(rest).keys(), need))
+  }
+
+  found.sort_by(one => one.recording)
+  found
 }

@@ -129,6 +129,19 @@ pub fn Habits.apply(self, names: Comparison) -> (Comparison, List<Habit>) {
   (rest, used)
 }
 
+// Returns the words that the habits write for some of these.
+pub fn Habits.replacements(self, name: [Fragment]) -> List<Fragment> {
+  name.flat_map(fragment => if @replaced.get(fragment.key) is some(swap) {
+    copy swap.by
+  } else {
+    []
+  })
+}
+
+pub fn Habits.may_remove(self, fragment: Fragment) -> Bool {
+  @replaced.has(fragment.key) or (subject_of(fragment) is some(subject) and @dropped.has(subject))
+}
+
 // Returns what should be left of a name after the habits.
 pub fn Habits.predict(self, name: [Fragment]) -> List<Fragment> {
   name.flat_map(fragment => {

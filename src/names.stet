@@ -4,6 +4,7 @@ import ./catalog { Catalog }
 import ./evidence { Evidence, Points, rarity_of, total }
 import ./fragments { Comparison, Fragment, Title, compare, fragments_of, has_word, title_of }
 import ./habits { Habits }
+import ./lookups { Ceiling, Lookup, reaching }
 
 // However many fragments two names share, a word that each lacks keeps them short of a proposal.
 const max_shared_points = 50
@@ -74,18 +75,25 @@ pub fn overlap_of(names: Comparison) -> Overlap? {
   }
 }
 
+fn full_points(fragment: Fragment, recordings: Catalog) -> Points {
+  match fragment.sort {
+    :word => recordings.rarity(fragment).first_word
+    :day => 15
+    :year => 10
+    :number => 8
+    :side => 5
+    :filler => 2
+  }
+}
+
 // Words come in groups, such as a singer's names, so only the rarest counts in full.
 fn shared_points(shared: [Fragment], recordings: Catalog) -> Points {
   var points = 0, has_counted_word = false
   for fragment in shared.sorted_by(fragment => recordings.with_fragment(fragment).size) {
-    points += match fragment.sort {
-      :word if has_counted_word => recordings.rarity(fragment).next_word
-      :word => recordings.rarity(fragment).first_word
-      :day => 15
-      :year => 10
-      :number => 8
-      :side => 5
-      :filler => 2
+    points += if fragment.sort is :word and has_counted_word {
+      recordings.rarity(fragment).next_word
+    } else {
+      full_points(fragment, recordings)
     }
 
     if fragment.sort is :word { has_counted_word = true }
@@ -167,4 +175,38 @@ pub fn weigh(
   }
 
   best
+}
+
+// A shared word may be all of a shortened name, too.
+fn most_points(fragment: Fragment, recordings: Catalog) -> Size {
+  full_points(fragment, recordings)
+    + if fragment.sort is :word { Overlap.shortened.points } else { 0 }
+}
+
+// Returns at least the recordings that get `need` points from this name and the `others` together.
+pub fn Guess.contenders(
+  self,
+  others: [Lookup],
+  need: Int,
+  recordings: Catalog,
+  habits: Habits,
+) -> List<Ceiling> {
+  require need > 0
+
+  sharable = @name.fragments + habits.replacements(@name.fragments)
+  lasting = @name.fragments.filter(fragment => not habits.may_remove(fragment))
+  with_whole_name = if lasting.is_empty() {
+    sharable.flat_map(fragment => copy recordings.with_fragment(fragment)).sorted()
+  } else {
+    recordings.with_all(lasting)
+  }
+
+  discount = max(rarity_of(@namesakes).whole_name, rarity_of(@namesakes_by_habit).whole_name)
+  whole = Lookup { holders: with_whole_name, points: Overlap.same.points + discount }
+  parts = sharable.map(fragment => Lookup {
+    holders: recordings.with_fragment(fragment),
+    points: most_points(fragment, recordings),
+  })
+
+  reaching(parts + [whole] + others, need)
 }

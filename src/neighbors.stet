@@ -1,7 +1,9 @@
 // Recordings that lay side by side tend to be moved together.
 import ./archive { Archive, Companion }
+import ./catalog { Catalog }
 import ./evidence { Evidence }
 import ./fragments { fragments_of }
+import ./lookups { Lookup }
 import ./verdicts { Pair }
 
 // An orphan's recording has been renamed or moved, so a neighbor that stayed says less about it.
@@ -58,12 +60,26 @@ pub fn vouches_for(files: Archive, neighbor: Pair, recording: Size) -> Bool {
     and files.recordings[neighbor.recording].at.folder == files.recordings[recording].at.folder
 }
 
+fn points_of(files: Archive, neighbor: Pair) -> Size {
+  stayed =
+    files.companions[neighbor.companion].at.folder == files.recordings[neighbor.recording].at.folder
+  if stayed { stayed_points } else { moved_points }
+}
+
+// Returns the recordings that each neighbor may vouch for.
+pub fn lookups(files: Archive, recordings: Catalog, around: [Pair]) -> List<Lookup> {
+  around.map(neighbor => Lookup {
+    holders: recordings.in_folder(files.recordings[neighbor.recording].at.folder),
+    points: points_of(files, neighbor),
+  })
+}
+
 pub fn weigh(files: Archive, around: [Pair], recording: Size) -> List<Evidence> {
   around.filter(neighbor => vouches_for(files, neighbor, recording)).map(neighbor => {
     from = files.companions[neighbor.companion].at
     to = files.recordings[neighbor.recording].at
     Evidence {
-      points: if from.folder == to.folder { stayed_points } else { moved_points },
+      points: points_of(files, neighbor),
       text: "the neighbor {from.name} goes with {to.name}, in this recording's folder",
     }
   })

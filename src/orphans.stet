@@ -2,7 +2,7 @@
 import unicode
 import ./archive { Archive, Companion, Recording }
 import ./catalog { Catalog }
-import ./evidence { Evidence, crowd, rarity_of }
+import ./evidence { Evidence, Rarity, crowd, rarity_of }
 import ./fragments { Fragment }
 import ./names { OldName }
 import ./sizes { Agreement, StatedSize }
@@ -96,6 +96,15 @@ pub fn Orphan.size_leads(self, recordings: Catalog) -> List<Size> {
 // A recording that was converted or trimmed has a new size, so a good name can outweigh this enough
 // to earn a listen.
 const wrong_size_points = -40
+
+// The most that a size adds to a recording that it doesn't single out.
+pub const crowded_size_points = max(Rarity.everywhere.exact_size, Rarity.everywhere.rounded_size)
+
+// Returns the most that a size adds to this recording, unless it's one of the `size_leads`.
+pub fn Orphan.size_ceiling(self, bytes: Int) -> Int {
+  if @sizes.is_empty() { return 0 }
+  if @rules_out(bytes) { wrong_size_points } else { crowded_size_points }
+}
 
 pub fn Orphan.weigh_size(self, bytes: Int, recordings: Catalog) -> Evidence? {
   first = try @sizes.first()

@@ -3,6 +3,7 @@ import ./archive { Archive }
 import ./catalog { Catalog }
 import ./evidence { Evidence }
 import ./fragments { Fragment, fragments_of, keys_of }
+import ./lookups { Lookup }
 import ./verdicts { Pair }
 
 const guide_points = 20
@@ -14,12 +15,15 @@ const min_ranked_length = 3
 
 // Files whose names differ only in their last number have one pattern. Those that share theirs with
 // no other, such as "1 Duga" and "2 Kaira", are one series with no pattern.
-data Series { folder: Text, pattern: Text? }
+pub data Series { folder: Text, pattern: Text? }
 
-data Position { series: Series, number: Int }
+pub data Position { series: Series, number: Int }
 
-// Where each file of one sort stands, and each series' numbers in rising order.
-data Numbering { positions: List<Position?>, numbers: Map<Series, List<Int>> }
+// A file's place in its series, counted from 1.
+data Rank { place: Int, length: Int }
+
+// Where each file of one sort stands.
+data Numbering { positions: List<Position?>, ranks: List<Rank?> }
 
 fn last_number_at(name: [Fragment]) -> Size? {
   name.find_last_where(fragment => fragment.sort is :number)
@@ -31,6 +35,7 @@ fn position_of(folder: Str, name: [Fragment]) -> Position? {
   Position { series: Series { folder, pattern }, number: try name[at].key.to_int() }
 }
 
+// Returns each series' numbers, in rising order.
 fn numbers_of(positions: [Position?]) -> Map<Series, List<Int>> {
   var found = Map<Series, List<Int>>()
   for position in positions {
@@ -51,14 +56,13 @@ fn Numbering.new(take positions: List<Position?>) -> Numbering {
     if edit position is some(it) and by_pattern[it.series].size == 1 { it.series.pattern = none }
   }
 
-  numbers = numbers_of(positions)
-  Numbering { positions, numbers }
-}
+  by_series = numbers_of(positions)
+  ranks = positions.map(position => position.map(it => {
+    numbers = by_series[it.series]
+    Rank { place: numbers.partition_point(number => number <= it.number), length: numbers.size }
+  }))
 
-// Returns the position's rank from 1, and the length of its series.
-fn Numbering.rank(self, position: Position) -> (Int, Int) {
-  numbers = @numbers[position.series]
-  (numbers.partition_point(number => number <= position.number), numbers.size)
+  Numbering { positions, ranks }
 }
 
 // A pair whose halves are both numbered, and so shows how one series lines up with another.
@@ -68,6 +72,7 @@ pub type Lineup {
   companions: Numbering,
   recordings: Numbering,
   at_position: Map<Position, List<Size>>,
+  at_rank: Map<Rank, List<Size>>,
   links: Map<Series, List<Link>>,  // in order of the companions' numbers
 }
 
@@ -90,6 +95,11 @@ pub fn Lineup.new(files: Archive, catalog: Catalog, sure: [Pair]) -> Lineup {
     }
   }
 
+  var at_rank = Map<Rank, List<Size>>()
+  for recording, rank in recordings.ranks {
+    if rank is some(it) { at_rank.get_or_insert(it, []).push(recording) }
+  }
+
   for pair in sure {
     from = companions.positions[pair.companion] else continue
     to = recordings.positions[pair.recording] else continue
@@ -97,7 +107,7 @@ pub fn Lineup.new(files: Archive, catalog: Catalog, sure: [Pair]) -> Lineup {
   }
 
   for _, edit chain in links { chain.sort_by(link => link.from) }
-  Lineup { companions, recordings, at_position, links }
+  Lineup { companions, recordings, at_position, at_rank, links }
 }
 
 // A pair `distance` places before an orphan, and where it leads one to expect the orphan's
@@ -142,20 +152,26 @@ pub fn renumbered(name: [Fragment], number: Int) -> List<Fragment> {
   changed
 }
 
+// Returns a companion's rank, if its series is one that another could line up with.
+fn Lineup.telling_rank(self, companion: Size) -> Rank? {
+  position = try @companions.positions[companion]
+  rank = try @companions.ranks[companion]
+  if position.series.pattern is none or rank.length < min_ranked_length { none } else { rank }
+}
+
+// Returns the recordings that have a companion's rank.
+pub fn Lineup.rank_lookup(self, companion: Size) -> Lookup {
+  rank = @telling_rank(companion) else return Lookup { holders: [], points: 0 }
+  Lookup { holders: @at_rank.get(rank) else [], points: named_rank_points }
+}
+
 // With no pair to go by, two series of the same length may still line up.
 fn Lineup.weigh_rank(self, companion: Size, recording: Size, shares_word: Bool) -> Evidence? {
-  from = try @companions.positions[companion]
-  to = try @recordings.positions[recording]
-  (rank, length) = @companions.rank(from)
-  if from.series.pattern is none
-      or length < min_ranked_length
-      or @recordings.rank(to) != (rank, length) {
-    return none
-  }
-
+  rank = try @telling_rank(companion)
+  if @recordings.ranks[recording] != rank { return none }
   Evidence {
     points: if shares_word { named_rank_points } else { rank_points },
-    text: "each is in position {rank} of a series of {length}",
+    text: "each is in position {rank.place} of a series of {rank.length}",
   }
 }
 

@@ -199,6 +199,35 @@ test "neighbors pick one out of a crowd of namesakes" {
   expect outcome("{listing}\na/duga.txt\n7/duga.mp3").starts_with("a/REC001.txt -> 7/REC001.mp3")
 }
 
+test "recordings that fit equally well are all shown, however many share their clues" {
+  copies = each(50, 51, 60)
+  var listing =
+    "a/lamban 2.txt\na/lamban 2.mp3\na/lamban 3.txt\na/sori 3.mp3\na/lamban 4.txt\na/lamban 4.mp3"
+  for n in 0..copies {
+    for part in 2..=4 { listing.add("\n{n}/lamban {part}.mp3") }
+  }
+
+  said = outcome(listing)
+  expect said.starts_with("a/lamban 3.txt ties ") and said.count("/lamban 3.mp3") == copies
+}
+
+test "a recording that only its neighbors and its position point to can tie" {
+  expect outcome("""
+    a/tape 1.txt = File: bala.wav
+    a/tape 2.txt = File: duga kita.wav
+    a/tape 3.txt = File: yiri.wav
+    x/bala.mp3
+    x/yiri.mp3
+    x/REC 7.mp3
+    x/REC 8.mp3
+    x/REC 9.mp3
+    y/duga.mp3
+    z/duga 1998 2.mp3
+    z/duga 1998 4.mp3
+    """)
+    .contains("a/tape 2.txt ties x/REC 8.mp3 | y/duga.mp3")
+}
+
 test "a gap in a series is filled by the recording with that number" {
   expect outcome("""
     tape 1.txt
