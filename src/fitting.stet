@@ -1,10 +1,11 @@
 // Finds the recordings that may be an orphan's, and weighs all the evidence for each.
 import ./archive { Archive }
 import ./catalog { Catalog }
-import ./evidence { Evidence, crowd, total }
-import ./fragments { Fragment }
+import ./evidence { Evidence, Rarity, crowd, total }
+import ./fragments { Fragment, compare, has_word }
 import ./habits { Habits }
-import ./names { Guess, OldName }
+import ./lookups { is_among }
+import ./names { Guess, OldName, overlap_of }
 import ./neighbors { Neighborhood, vouches_for }
 import ./orphans { Orphan, crowded_size_points }
 import ./series { Guide, Lineup, renumbered }
@@ -30,7 +31,15 @@ pub data Context {
 pub data Candidate { recording: Size, evidence: List<Evidence> }
 
 // What's worked out once for an orphan, and then held against each recording.
-data Inquiry { orphan: read Orphan, around: List<Pair>, guides: List<Guide>, guesses: List<Guess> }
+data Inquiry {
+  orphan: read Orphan,
+  around: List<Pair>,
+  guides: List<Guide>,
+  guesses: List<Guess>,
+  // The recordings that have all of its name, if that's free among a crowd. They're in rising
+  // order.
+  crowd_of_name: List<Size>,
+}
 
 fn Context.bytes(self, recording: Size) -> Int {
   @files.recordings[recording].size else panic("the catalog never offers a link")
@@ -105,9 +114,20 @@ fn Context.weigh_siblings(self, orphan: Orphan, recording: Size) -> Evidence? {
   }
 }
 
+// In a crowd, a name says less about which of them it is, but not that it's none of them. So what
+// they lose by being a crowd, the other recordings lose too.
+fn Inquiry.weigh_crowd(self, recording: Size) -> Evidence? {
+  if @crowd_of_name.is_empty() or is_among(recording, @crowd_of_name) { return none }
+  Evidence {
+    points: Rarity.everywhere.whole_name - Rarity.common.whole_name,
+    text: "{@crowd_of_name.size} other recordings have all of the old name",
+  }
+}
+
 fn Context.weigh(self, inquiry: Inquiry, recording: Size) -> List<Evidence> {
   orphan = inquiry.orphan
   var evidence = @weigh_names(inquiry, recording)
+  if inquiry.weigh_crowd(recording) is some(item) { evidence.push(item) }
   if orphan.weigh_size(@bytes(recording), @recordings) is some(item) { evidence.push(item) }
   if @weigh_siblings(orphan, recording) is some(item) { evidence.push(item) }
   evidence.append(neighbors.weigh(@files, inquiry.around, recording))
@@ -149,17 +169,35 @@ fn Context.contenders(self, inquiry: Inquiry, need: Int) -> List<Size> {
   })
 }
 
+fn Context.has_room(self, orphan: Orphan, recording: Size) -> Bool {
+  not @filled.has(@files.place_of(Pair { companion: orphan.companion, recording }))
+}
+
+// A crowd counts if the name has a word of its own, and one of that very name could be the
+// orphan's.
+fn Context.crowd_of_name(self, orphan: Orphan, own: Guess) -> List<Size> {
+  name = own.name.fragments
+  if own.namesakes <= crowd or not has_word(name) { return [] }
+  holders = @recordings.with_all(name)
+  is_free = holders.any(recording => {
+    @has_room(orphan, recording)
+      and not orphan.rules_out(@bytes(recording))
+      and overlap_of(compare(name, @recordings.titles[recording])) == :same
+  })
+
+  if is_free { holders } else { [] }
+}
+
 fn Context.inquiry(self, orphan: Orphan) -> Inquiry {
+  guesses = orphan.old_names.map(name => Guess(name, @recordings, @habits))
+  crowd_of_name = @crowd_of_name(orphan, guesses[0])
   Inquiry {
     orphan,
     around: @neighborhood.around(@files.companions[orphan.companion]),
     guides: @lineup.guides(orphan.companion),
-    guesses: orphan.old_names.map(name => Guess(name, @recordings, @habits)),
+    guesses,
+    crowd_of_name,
   }
-}
-
-fn Context.has_room(self, orphan: Orphan, recording: Size) -> Bool {
-  not @filled.has(@files.place_of(Pair { companion: orphan.companion, recording }))
 }
 
 // Returns the recordings that some clue singles out. If a free one fits well, it also returns every

@@ -3,7 +3,7 @@
 // The recordings that a clue is true of, in rising order, and the most that it adds to any of them.
 pub data Lookup { holders: [Size], points: Size }
 
-fn is_among(recording: Size, rising: [Size]) -> Bool {
+pub fn is_among(recording: Size, rising: [Size]) -> Bool {
   rising.get(rising.partition_point(other => other < recording)) == recording
 }
 

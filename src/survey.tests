@@ -211,6 +211,37 @@ test "recordings that fit equally well are all shown, however many share their c
   expect said.starts_with("a/lamban 3.txt ties ") and said.count("/lamban 3.mp3") == copies
 }
 
+const gap_in_series = """
+  a/lamban 2.txt
+  a/lamban 2.mp3
+  a/lamban 4.txt
+  a/lamban 4.mp3
+  a/sori 3.mp3 = 5000
+  """
+
+test "one more recording of the very name doesn't settle a tie for another" {
+  copies = each(50, 51, 200)
+  var listing = "a/lamban 3.txt\n{gap_in_series}"
+  for n in 0..copies { listing.add("\n{n}/lamban 3.mp3") }
+  said = outcome(listing)
+  expect said.starts_with("a/lamban 3.txt ties a/sori 3.mp3 | ")
+  expect said.count("/lamban 3.mp3") == copies
+}
+
+test "a crowd counts against another recording only if one of the very name is free" {
+  (mention, copy_in_folder) = each(
+    ("", "#/lamban 3.mp3\n#/lamban 3.txt"),
+    ("", "#/lamban 3 kela.mp3"),
+    ("5 KB", "#/lamban 3.mp3 = 9000"),
+  )
+  var listing = "a/lamban 3.txt = {mention}\n{gap_in_series}"
+  for n in 0..51 { listing.add("\n{copy_in_folder.replace("#", "{n}")}") }
+  files = archive_of(listing)
+  expect outcome(listing) == "a/lamban 3.txt -> a/sori 3.mp3"
+  expect take_survey(files).evidence[Pair { companion: 0, recording: 2 }]
+    .all(item => item.points != -10)
+}
+
 test "a recording that only its neighbors and its position point to can tie" {
   expect outcome("""
     a/tape 1.txt = File: bala.wav
