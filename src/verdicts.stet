@@ -51,6 +51,16 @@ fn front_runners(seeker: Seeker, filled: Set<Place>) -> List<Fit> {
       or any best in result { best.points >= fit.points + margin }
   }
 
+  claim every fit in result {
+    every other in seeker.fits {
+      filled.has(seeker.place(other)) or other.points < fit.points + margin
+    }
+  }
+
+  claim if seeker.fits.all_distinct(fit => fit.recording) {
+    result.all_distinct(fit => fit.recording)
+  }
+
   free = seeker.fits.filter(fit => not filled.has(seeker.place(fit)))
   best = free.max_by(fit => fit.points) else return []
   free.filter(fit => not is_clearly_better(best.points, fit.points))
@@ -58,6 +68,16 @@ fn front_runners(seeker: Seeker, filled: Set<Place>) -> List<Fit> {
 
 spec fn has_bid(bids: Map<Place, List<Bid>>, place: Place, companion: Size, points: i32) -> Bool {
   bids.get(place) is some(made) and made.has(Bid { companion, points })
+}
+
+spec fn are_made_by(bids: Map<Place, List<Bid>>, seekers: [Seeker], fronts: [List<Fit>]) -> Bool {
+  every place, made in bids {
+    every bid in made {
+      seekers.get(bid.companion)?.slot == place.slot
+        and fronts.get(bid.companion) is some(front)
+        and front.has(Fit { recording: place.recording, points: bid.points })
+    }
+  }
 }
 
 // Each companion bids for the places of its front runners.
@@ -69,8 +89,11 @@ fn collect_bids(seekers: [Seeker], fronts: [List<Fit>]) -> Map<Place, List<Bid>>
     }
   }
 
+  claim are_made_by(result, seekers, fronts)
+
   var bids = Map<Place, List<Bid>>()
   for companion, front in fronts {
+    invariant are_made_by(bids, seekers, fronts)
     invariant every earlier in 0..companion {
       every fit in fronts[earlier] {
         has_bid(bids, seekers[earlier].place(fit), earlier, fit.points)
@@ -78,6 +101,7 @@ fn collect_bids(seekers: [Seeker], fronts: [List<Fit>]) -> Map<Place, List<Bid>>
     }
 
     for at, fit in front {
+      invariant are_made_by(bids, seekers, fronts)
       invariant every earlier in 0..companion {
         every done in fronts[earlier] {
           has_bid(bids, seekers[earlier].place(done), earlier, done.points)
@@ -96,18 +120,26 @@ fn collect_bids(seekers: [Seeker], fronts: [List<Fit>]) -> Map<Place, List<Bid>>
   bids
 }
 
+spec fn wins(companion: Size, seeker: Seeker, fit: Fit, bids: Map<Place, List<Bid>>) -> Bool {
+  fit.points >= enough_to_propose
+    and (every other in seeker.fits { other.points < fit.points + margin })
+    and bids.get(seeker.place(fit)) is some(made)
+    and every bid in made {
+      bid.companion == companion or bid.points + margin <= fit.points
+    }
+}
+
 fn judge(companion: Size, seeker: Seeker, front: [Fit], bids: Map<Place, List<Bid>>) -> Verdict {
   claim result is not :intact
   claim if result is :reunion(chosen) {
-    front.size == 1
-      and front[0] == chosen
-      and chosen.points >= enough_to_propose
-      and bids.get(seeker.place(chosen)) is some(made)
-      and every bid in made {
-        bid.companion == companion or bid.points + margin <= chosen.points
-      }
+    front.size == 1 and front[0] == chosen and wins(companion, seeker, chosen, bids)
   }
 
+  claim if front.size == 1 and seeker.fits.size > 0 and wins(companion, seeker, front[0], bids) {
+    result == :reunion(front[0])
+  }
+
+  claim (result is :unmatched) == seeker.fits.is_empty()
   claim if front.size > 1 and seeker.fits.size > 0 { result is :tie(shown) and shown == front }
 
   best = seeker.fits.max_by(fit => fit.points) else return :unmatched
@@ -137,6 +169,78 @@ spec fn is_among_best(seekers: [Seeker], intact: [Pair], companion: Int, fit: Fi
     and every other in seeker.fits {
       if is_free(seekers, intact, companion, other.recording) { other.points < fit.points + 10 }
     }
+}
+
+spec fn is_orphan(intact: [Pair], companion: Int) -> Bool {
+  every pair in intact { pair.companion != companion }
+}
+
+// No other orphan of this kind and language has the recording among its best, within 10 points.
+spec fn leads_rivals(seekers: [Seeker], intact: [Pair], companion: Int, fit: Fit) -> Bool {
+  every rival, seeker in seekers {
+    every bid in seeker.fits {
+      if rival != companion
+          and is_orphan(intact, rival)
+          and seekers.get(companion)?.slot == seeker.slot
+          and bid.recording == fit.recording
+          and is_among_best(seekers, intact, rival, bid) {
+        bid.points + 10 <= fit.points
+      }
+    }
+  }
+}
+
+// A free recording with 50 points, which leads every other free one by 10, and trails no other
+// by 10.
+spec fn is_clear_fit(seekers: [Seeker], intact: [Pair], companion: Int, fit: Fit) -> Bool {
+  seekers.get(companion) is some(seeker)
+    and fit.points >= 50
+    and is_free(seekers, intact, companion, fit.recording)
+    and leads_rivals(seekers, intact, companion, fit)
+    and every other in seeker.fits {
+      if other != fit and is_free(seekers, intact, companion, other.recording) {
+        other.points + 10 <= fit.points
+      } else {
+        other.points < fit.points + 10
+      }
+    }
+}
+
+// A companion that's `together` with a recording has none.
+fn all_front_runners(seekers: [Seeker], intact: [Pair], together: Set<Size>) -> List<List<Fit>> {
+  proved require every pair in intact { pair.companion < seekers.size }
+  claim result.size == seekers.size
+  claim every companion, front in result {
+    every fit in front {
+      not together.has(companion)
+        and seekers[companion].fits.has(fit)
+        and is_among_best(seekers, intact, companion, fit)
+    }
+  }
+
+  claim every companion, seeker in seekers {
+    every fit in seeker.fits {
+      if not together.has(companion) and is_free(seekers, intact, companion, fit.recording) {
+        result[companion].has(fit)
+          or any best in result[companion] { best.points >= fit.points + 10 }
+      }
+    }
+  }
+
+  claim every companion, seeker in seekers {
+    if seeker.fits.all_distinct(fit => fit.recording) {
+      result[companion].all_distinct(fit => fit.recording)
+    }
+  }
+
+  filled = Set.of(intact.map(pair => Place {
+    recording: pair.recording,
+    slot: seekers[pair.companion].slot,
+  }))
+
+  List.filled_by(seekers.size, companion => {
+    if together.has(companion) { List<Fit>() } else { front_runners(seekers[companion], filled) }
+  })
 }
 
 // Returns a verdict for each companion. One that loses its best place isn't passed on to its second
@@ -176,6 +280,26 @@ pub fn settle(seekers: [Seeker], intact: [Pair]) -> List<Verdict> {
     }
   }
 
+  // It's chosen only if the companion also leads its rivals, and a clear fit is always chosen.
+  claim every companion, verdict in result {
+    if verdict is :reunion(chosen) { is_clear_fit(seekers, intact, companion, chosen) }
+  }
+
+  claim every companion, seeker in seekers {
+    every fit in seeker.fits {
+      if is_orphan(intact, companion)
+          and seeker.fits.all_distinct(each => each.recording)
+          and is_clear_fit(seekers, intact, companion, fit) {
+        result[companion] == :reunion(fit)
+      }
+    }
+  }
+
+  // Nothing is said to fit an orphan only if nothing does.
+  claim every companion, verdict in result {
+    if verdict is :unmatched { seekers[companion].fits.is_empty() }
+  }
+
   // When two free recordings fit an orphan best, and equally well, both are shown.
   claim every companion, verdict in result {
     every a in seekers[companion].fits {
@@ -191,16 +315,31 @@ pub fn settle(seekers: [Seeker], intact: [Pair]) -> List<Verdict> {
   }
 
   together = Set.of(intact.map(pair => pair.companion))
-  filled = Set.of(intact.map(pair => Place {
-    recording: pair.recording,
-    slot: seekers[pair.companion].slot,
-  }))
-
-  fronts = List.filled_by(seekers.size, companion => {
-    if together.has(companion) { List<Fit>() } else { front_runners(seekers[companion], filled) }
-  })
-
+  fronts = all_front_runners(seekers, intact, together)
   bids = collect_bids(seekers, fronts)
+  prove every companion, seeker in seekers {
+    every fit in seeker.fits {
+      if is_orphan(intact, companion)
+          and seeker.fits.all_distinct(each => each.recording)
+          and is_clear_fit(seekers, intact, companion, fit) {
+        fronts[companion].size == 1
+          and fronts[companion][0] == fit
+          and wins(companion, seeker, fit, bids)
+      }
+    }
+  } by {
+    prove fronts[companion].has(fit)
+    prove every other in fronts[companion] { other == fit }
+    prove fronts[companion][0] == fit and fronts[companion][fronts[companion].size - 1] == fit
+    prove fronts[companion].size == 1
+    prove has_bid(bids, seeker.place(fit), companion, fit.points)
+    prove every bid in bids[seeker.place(fit)] {
+      bid.companion == companion or bid.points + 10 <= fit.points
+    } by {
+      prove fronts[bid.companion].has(Fit { recording: fit.recording, points: bid.points })
+    }
+  }
+
   List.filled_by(seekers.size, companion => {
     if together.has(companion) { return Verdict.intact }
     judge(companion, seekers[companion], fronts[companion], bids)
