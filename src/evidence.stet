@@ -4,7 +4,13 @@ pub type Points = Int where -100 <= it <= 100
 
 pub data Evidence { points: Points, text: Text }
 
-pub fn total(evidence: [Evidence]) -> i32 { i32(evidence.sum(item => item.points)) }
+pub spec fn sum_of(evidence: [Evidence]) -> Int { evidence.sum(item => item.points) }
+
+pub fn total(evidence: [Evidence]) -> i32 {
+  claim result == sum_of(evidence)
+
+  i32(evidence.sum(item => item.points))
+}
 
 // A clue that more recordings than this have in common doesn't point to any of them.
 pub const crowd = 50

@@ -180,6 +180,10 @@ pub fn fragments_of(name: Str) -> List<Fragment> {
 // A name such as "03" or "Side A" says little without its folder's, so it borrows from that.
 pub data Title { own: List<Fragment>, borrowed: List<Fragment> = [] }
 
+pub spec fn Title.has(self, fragment: Fragment) -> Bool {
+  any mine in @own + @borrowed { mine.key == fragment.key }
+}
+
 pub fn title_of(folder: Str, stem: Str) -> Title {
   own = fragments_of(stem)
   if has_word(own) { return Title { own } }
@@ -196,9 +200,23 @@ pub data Comparison { shared: List<Fragment>, missing: List<Fragment>, extra: Li
 
 // Words may change places, but numbers may not: tape 1 side 2 isn't tape 2 side 1.
 pub fn compare(before: [Fragment], after: Title) -> Comparison {
+  claim every one: Fragment {
+    result.shared.count_of(one) + result.missing.count_of(one) == before.count_of(one)
+  }
+
+  claim every one in result.shared { after.has(one) }
+  claim every one in result.extra { after.own.has(one) }
+
   var shared = List<Fragment>(), missing = List<Fragment>(), extra = copy after.own
   var numbers_from = 0
-  for fragment in before {
+  for done, fragment in before {
+    invariant every one: Fragment {
+      shared.count_of(one) + missing.count_of(one) == before[..done].count_of(one)
+    }
+
+    invariant every one in shared { after.has(one) }
+    invariant every one in extra { after.own.has(one) }
+
     from = if fragment.sort is :number { numbers_from } else { 0 }
     if extra[from..].find_where(other => other.key == fragment.key) is some(offset) {
       at = from + offset

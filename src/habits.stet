@@ -106,8 +106,31 @@ pub fn learn(lessons: [Comparison]) -> Habits {
 
 // Returns the comparison without the differences that are habits, and those habits.
 pub fn Habits.apply(self, names: Comparison) -> (Comparison, List<Habit>) {
+  claim every one in result.0.shared {
+    names.shared.has(one) or any come in names.extra { come.key == one.key }
+  }
+
+  claim every one: Fragment {
+    result.0.shared.count_of(one)
+      <= names.shared.count_of(one) + @written_for(names.missing).count_of(one)
+  }
+
+  claim every gone in names.missing { result.0.missing.has(gone) or @may_remove(gone) }
+
   var rest = Comparison { ..names, missing: [] }, used = List<Habit>()
-  for gone in names.missing {
+  for at, gone in names.missing {
+    invariant every come in rest.extra { names.extra.has(come) }
+    invariant every one in rest.shared {
+      names.shared.has(one) or any come in names.extra { come.key == one.key }
+    }
+
+    invariant every one: Fragment {
+      rest.shared.count_of(one)
+        <= names.shared.count_of(one) + @written_for(names.missing[..at]).count_of(one)
+    }
+
+    invariant every done in names.missing[..at] { rest.missing.has(done) or @may_remove(done) }
+
     if @replaced.get(gone.key) is some(swap)
         and swap.by.all(come => rest.extra.any(extra => extra.key == come.key)) {
       rest.extra.retain(extra => not swap.by.any(come => come.key == extra.key))
@@ -129,8 +152,18 @@ pub fn Habits.apply(self, names: Comparison) -> (Comparison, List<Habit>) {
   (rest, used)
 }
 
+pub spec fn Habits.written_for(self, name: [Fragment]) -> [Fragment] {
+  name.flat_map(fragment => if @replaced.get(fragment.key) is some(swap) {
+    swap.by[..]
+  } else {
+    []
+  })
+}
+
 // Returns the words that the habits write for some of these.
 pub fn Habits.replacements(self, name: [Fragment]) -> List<Fragment> {
+  claim result == @written_for(name)
+
   name.flat_map(fragment => if @replaced.get(fragment.key) is some(swap) {
     copy swap.by
   } else {

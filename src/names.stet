@@ -1,10 +1,12 @@
 // Weighs what a recording's name has in common with the name that it may once have had.
+part proofs/names
+
 import ./archive { Companion }
 import ./catalog { Catalog }
-import ./evidence { Evidence, Points, rarity_of, total }
+import ./evidence { Evidence, Points, rarity_of, sum_of, total }
 import ./fragments { Comparison, Fragment, Title, compare, fragments_of, has_word, title_of }
 import ./habits { Habits }
-import ./lookups { Ceiling, Lookup, reaching }
+import ./lookups { Ceiling, Lookup, allows, are_rising, worth, reaching }
 
 // However many fragments two names share, a word that each lacks keeps them short of a proposal.
 const max_shared_points = 50
@@ -88,8 +90,17 @@ fn full_points(fragment: Fragment, recordings: Catalog) -> Points {
 
 // Words come in groups, such as a singer's names, so only the rarest counts in full.
 fn shared_points(shared: [Fragment], recordings: Catalog) -> Points {
+  claim 0 <= result
+  claim result + (if has_word(shared) { 15 } else { 0 }) <= most_for(shared, recordings)
+
   var points = 0, has_counted_word = false
-  for fragment in shared.sorted_by(fragment => recordings.with_fragment(fragment).size) {
+  rarest_first = shared.sorted_by(fragment => recordings.with_fragment(fragment).size)
+  for at, fragment in rarest_first {
+    invariant points >= 0
+    invariant has_counted_word == any done in rarest_first[..at] { done.sort is :word }
+    invariant points + (if has_counted_word { 15 } else { 0 })
+      <= most_for(rarest_first[..at], recordings)
+
     points += if fragment.sort is :word and has_counted_word {
       recordings.rarity(fragment).next_word
     } else {
@@ -108,6 +119,14 @@ fn weigh_comparison(
   namesakes: Size,
   recordings: Catalog,
 ) -> List<Evidence> {
+  claim sum_of(result)
+    <= most_for(names.shared, recordings)
+      + if names.missing.is_empty() and not names.shared.is_empty() {
+        whole_name_points(namesakes)
+      } else {
+        0
+      }
+
   overlap = overlap_of(names)
   if names.shared.is_empty() or (source is :tagged and overlap != :same) { return [] }
   if names.conflict() is some(sort) {
@@ -145,11 +164,15 @@ fn weigh_comparison(
 
 // The habits are credited with whatever they add to the names' own worth.
 fn weigh_one(guess: Guess, title: Title, recordings: Catalog, habits: Habits) -> List<Evidence> {
+  claim sum_of(result) <= guess.ceiling(title, recordings, habits)
+
   names = compare(guess.name.fragments, title)
+  proof name_is_below_ceiling(guess, title, names, names, recordings, habits)
   var found = weigh_comparison(guess.name.source, names, guess.namesakes, recordings)
   if names.conflict() is not none { return found }
 
   (allowing, used) = habits.apply(names)
+  proof name_is_below_ceiling(guess, title, names, allowing, recordings, habits)
   if used.is_empty() { return found }
   with_habits = weigh_comparison(guess.name.source, allowing, guess.namesakes_by_habit, recordings)
   gain = total(with_habits) - total(found)
@@ -168,8 +191,14 @@ pub fn weigh(
   recordings: Catalog,
   habits: Habits,
 ) -> List<Evidence> {
+  claim result.is_empty()
+    or any guess in guesses { sum_of(result) <= guess.ceiling(title, recordings, habits) }
+
   var best = List<Evidence>()
   for guess in guesses {
+    invariant best.is_empty()
+      or any one in guesses { sum_of(best) <= one.ceiling(title, recordings, habits) }
+
     found = weigh_one(guess, title, recordings, habits)
     if best.is_empty() or total(found) > total(best) { best = found }
   }
@@ -179,8 +208,48 @@ pub fn weigh(
 
 // A shared word may be all of a shortened name, too.
 fn most_points(fragment: Fragment, recordings: Catalog) -> Size {
+  claim never panics
+
   full_points(fragment, recordings)
     + if fragment.sort is :word { Overlap.shortened.points } else { 0 }
+}
+
+// The most that a name adds when none of it is missing.
+fn whole_name_points(namesakes: Size) -> Size {
+  Overlap.same.points + rarity_of(namesakes).whole_name
+}
+
+fn Guess.most_for_whole(self) -> Size {
+  max(whole_name_points(@namesakes), whole_name_points(@namesakes_by_habit))
+}
+
+spec fn most_for(fragments: [Fragment], recordings: Catalog) -> Int {
+  claim result >= 0
+
+  fragments.sum(fragment => most_points(fragment, recordings))
+}
+
+spec fn Guess.sharable(self, habits: Habits) -> [Fragment] {
+  @name.fragments + habits.written_for(@name.fragments)
+}
+
+spec fn most_in(title: Title, fragments: [Fragment], recordings: Catalog) -> Int {
+  claim result >= 0
+
+  fragments.sum(fragment => if title.has(fragment) { most_points(fragment, recordings) } else { 0 })
+}
+
+spec fn Guess.may_be_whole_in(self, title: Title, habits: Habits) -> Bool {
+  (any fragment in @sharable(habits) { title.has(fragment) })
+    and every fragment in @name.fragments { title.has(fragment) or habits.may_remove(fragment) }
+}
+
+// The most that a title can get for this name, going only by which fragments it has.
+pub spec fn Guess.ceiling(self, title: Title, recordings: Catalog, habits: Habits) -> Int {
+  claim result >= 0
+
+  most_in(title, @sharable(habits), recordings)
+    + if @may_be_whole_in(title, habits) { @most_for_whole() } else { 0 }
 }
 
 // Returns at least the recordings that get `need` points from this name and the `others` together.
@@ -192,6 +261,13 @@ pub fn Guess.contenders(
   habits: Habits,
 ) -> List<Ceiling> {
   require need > 0
+  claim every recording, title in recordings.titles {
+    if are_rising(others)
+        and recordings.has_title(recording)
+        and @ceiling(title, recordings, habits) + worth(others, recording) >= need {
+      allows(result, recording, @ceiling(title, recordings, habits) + worth(others, recording))
+    }
+  }
 
   sharable = @name.fragments + habits.replacements(@name.fragments)
   lasting = @name.fragments.filter(fragment => not habits.may_remove(fragment))
@@ -201,12 +277,28 @@ pub fn Guess.contenders(
     recordings.with_all(lasting)
   }
 
-  discount = max(rarity_of(@namesakes).whole_name, rarity_of(@namesakes_by_habit).whole_name)
-  whole = Lookup { holders: with_whole_name, points: Overlap.same.points + discount }
+  whole = Lookup { holders: with_whole_name, points: @most_for_whole() }
   parts = sharable.map(fragment => Lookup {
     holders: recordings.with_fragment(fragment),
     points: most_points(fragment, recordings),
   })
+
+  prove if are_rising(others) { are_rising(parts + [whole] + others) }
+  prove every recording, title in recordings.titles {
+    if recordings.has_title(recording) {
+      @ceiling(title, recordings, habits) + worth(others, recording)
+        <= worth(parts + [whole] + others, recording)
+    }
+  } by {
+    prove every fragment in sharable {
+      if title.has(fragment) { recordings.holders(fragment.key).has(recording) }
+    }
+
+    prove most_in(title, sharable, recordings) <= worth(parts, recording)
+    prove if @may_be_whole_in(title, habits) { with_whole_name.has(recording) }
+    prove worth(parts + [whole] + others, recording)
+      == worth(parts, recording) + worth([whole], recording) + worth(others, recording)
+  }
 
   reaching(parts + [whole] + others, need)
 }

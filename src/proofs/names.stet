@@ -1,0 +1,82 @@
+// Why no title gets more for a name than its ceiling.
+part of names
+
+// Each fragment is in `whole` at least as often as it's in `some_of`.
+spec fn is_part_of(some_of: [Fragment], whole: [Fragment]) -> Bool {
+  every one: Fragment { some_of.count_of(one) <= whole.count_of(one) }
+}
+
+proof fn part_sums_to_less(some_of: [Fragment], whole: [Fragment], f: fn(Fragment) -> Int) {
+  require is_part_of(some_of, whole)
+  require every one in whole { f(one) >= 0 }
+  claim some_of.sum(f) <= whole.sum(f)
+  decreases some_of.size
+
+  if some_of.last() is some(last) {
+    prove some_of.count_of(last) > 0
+    prove whole.count_of(last) > 0
+    if whole.find_where(one => one == last) is some(at) {
+      sum_without(whole, at, f)
+      part_sums_to_less(some_of[..some_of.size - 1], whole.without(at), f)
+    }
+  }
+}
+
+proof fn count_written(name: [Fragment], habits: Habits, one: Fragment) {
+  claim habits.written_for(name).count_of(one)
+    == name.sum(gone => habits.written_for([gone]).count_of(one))
+}
+
+// `names` compares the guess with the title, and `allowing` is the same or allows for the habits.
+proof fn name_is_below_ceiling(
+  guess: Guess,
+  title: Title,
+  names: Comparison,
+  allowing: Comparison,
+  recordings: Catalog,
+  habits: Habits,
+) {
+  require every one: Fragment {
+    names.shared.count_of(one) + names.missing.count_of(one) == guess.name.fragments.count_of(one)
+  }
+
+  require every one in names.shared { title.has(one) }
+  require every one in allowing.shared { title.has(one) }
+  require every one: Fragment {
+    allowing.shared.count_of(one)
+      <= names.shared.count_of(one) + habits.written_for(names.missing).count_of(one)
+  }
+
+  require every gone in names.missing { allowing.missing.has(gone) or habits.may_remove(gone) }
+  claim most_for(allowing.shared, recordings) <= most_in(title, guess.sharable(habits), recordings)
+  claim if allowing.missing.is_empty() and not allowing.shared.is_empty() {
+    guess.may_be_whole_in(title, habits)
+  }
+
+  prove every one: Fragment {
+    allowing.shared.count_of(one) <= guess.sharable(habits).count_of(one)
+  } by {
+    count_written(names.missing, habits, one)
+    count_written(guess.name.fragments, habits, one)
+    part_sums_to_less(
+      names.missing,
+      guess.name.fragments,
+      gone => habits.written_for([gone]).count_of(one),
+    )
+  }
+
+  part_sums_to_less(allowing.shared, guess.sharable(habits), fragment => if title.has(fragment) {
+    most_points(fragment, recordings)
+  } else {
+    0
+  })
+
+  prove most_for(allowing.shared, recordings) == most_in(title, allowing.shared, recordings)
+  prove every one in guess.name.fragments { names.shared.has(one) or names.missing.has(one) } by {
+    prove guess.name.fragments.count_of(one) > 0
+  }
+
+  prove every one in allowing.shared { guess.sharable(habits).has(one) } by {
+    prove allowing.shared.count_of(one) > 0
+  }
+}
