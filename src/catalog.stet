@@ -129,6 +129,7 @@ pub fn Catalog.in_folder(self, folder: Str) -> [Size] {
 }
 
 pub fn Catalog.with_size(self, band: Band) -> [Size] {
+  claim never panics
   claim every recording: Size {
     every bytes: Int {
       if @has_size(recording, bytes) and band.has(bytes) { result.has(recording) }

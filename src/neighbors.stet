@@ -1,9 +1,9 @@
 // Recordings that lay side by side tend to be moved together.
 import ./archive { Archive, Companion }
 import ./catalog { Catalog }
-import ./evidence { Evidence }
+import ./evidence { Evidence, sum_of }
 import ./fragments { fragments_of }
-import ./lookups { Lookup }
+import ./lookups { Lookup, are_rising, worth }
 import ./verdicts { Pair }
 
 // An orphan's recording has been renamed or moved, so a neighbor that stayed says less about it.
@@ -66,8 +66,27 @@ fn points_of(files: Archive, neighbor: Pair) -> Size {
   if stayed { stayed_points } else { moved_points }
 }
 
+spec fn most_from(neighbor: Pair, folder: Text, files: Archive) -> Int {
+  from = files.companions.get(neighbor.companion) else return 0
+  to = files.recordings.get(neighbor.recording) else return 0
+  if to.at.folder != folder { return 0 }
+  if from.at.folder == folder { stayed_points } else { moved_points }
+}
+
+// The most that the neighbors add to a recording in this folder.
+pub spec fn most_in(folder: Text, files: Archive, around: [Pair]) -> Int {
+  around.sum(neighbor => most_from(neighbor, folder, files))
+}
+
 // Returns the recordings that each neighbor may vouch for.
 pub fn lookups(files: Archive, recordings: Catalog, around: [Pair]) -> List<Lookup> {
+  claim are_rising(result)
+  claim every recording, file in files.recordings {
+    if recordings.has_folder(recording, file.at.folder) {
+      most_in(file.at.folder, files, around) <= worth(result, recording)
+    }
+  }
+
   around.map(neighbor => Lookup {
     holders: recordings.in_folder(files.recordings[neighbor.recording].at.folder),
     points: points_of(files, neighbor),
@@ -75,6 +94,10 @@ pub fn lookups(files: Archive, recordings: Catalog, around: [Pair]) -> List<Look
 }
 
 pub fn weigh(files: Archive, around: [Pair], recording: Size) -> List<Evidence> {
+  claim if files.recordings.get(recording) is some(file) {
+    sum_of(result) <= most_in(file.at.folder, files, around)
+  }
+
   around.filter(neighbor => vouches_for(files, neighbor, recording)).map(neighbor => {
     from = files.companions[neighbor.companion].at
     to = files.recordings[neighbor.recording].at

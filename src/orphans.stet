@@ -59,6 +59,11 @@ data SizeMatch { size: read StatedSize, agreement: Agreement }
 
 // Returns the size mentioned that best fits a file of this many bytes.
 fn Orphan.best_size(self, bytes: Int) -> SizeMatch? {
+  claim if result is some(best) {
+    @sizes.has(best.size)
+      and any band in best.size.bands { band.agreement == best.agreement and band.has(bytes) }
+  }
+
   for agreement in Agreement.all {
     for size in @sizes {
       if size.bands.any(band => band.agreement == agreement and band.has(bytes)) {
@@ -80,17 +85,24 @@ pub fn Orphan.rules_out(self, bytes: Int) -> Bool {
   not @sizes.is_empty() and @agreement(bytes) is none
 }
 
-// Returns the recordings that a size singles out.
-pub fn Orphan.size_leads(self, recordings: Catalog) -> List<Size> {
-  var found = List<Size>()
-  for size in @sizes {
-    for band in size.bands {
-      holders = recordings.with_size(band)
-      if holders.size <= crowd { found.extend(holders) }
+pub spec fn Orphan.is_size_lead(self, recordings: Catalog, recording: Size) -> Bool {
+  any size in @sizes {
+    any band in size.bands {
+      recordings.with_size(band).size <= crowd and recordings.with_size(band).has(recording)
     }
   }
+}
 
-  found
+// Returns the recordings that a size singles out.
+pub fn Orphan.size_leads(self, recordings: Catalog) -> List<Size> {
+  claim every recording: Size {
+    if @is_size_lead(recordings, recording) { result.has(recording) }
+  }
+
+  @sizes.flat_map(size => size.bands.flat_map(band => {
+    holders = recordings.with_size(band)
+    if holders.size <= crowd { copy holders } else { [] }
+  }))
 }
 
 // A recording that was converted or trimmed has a new size, so a good name can outweigh this enough
@@ -107,6 +119,15 @@ pub fn Orphan.size_ceiling(self, bytes: Int) -> Int {
 }
 
 pub fn Orphan.weigh_size(self, bytes: Int, recordings: Catalog) -> Evidence? {
+  claim (result is none) == @sizes.is_empty()
+  claim every recording: Size {
+    if result is some(item)
+        and recordings.has_size(recording, bytes)
+        and not @is_size_lead(recordings, recording) {
+      item.points <= @size_ceiling(bytes)
+    }
+  }
+
   first = try @sizes.first()
   actual = "the recording has {bytes.with_commas()} bytes"
   best = @best_size(bytes) else return Evidence {

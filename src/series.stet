@@ -1,7 +1,7 @@
 // Weighs a file's position among the numbered files of its folder.
 import ./archive { Archive }
 import ./catalog { Catalog }
-import ./evidence { Evidence }
+import ./evidence { Evidence, sum_of }
 import ./fragments { Fragment, fragments_of, keys_of }
 import ./lookups { Lookup }
 import ./verdicts { Pair }
@@ -75,6 +75,29 @@ pub type Lineup {
   at_rank: Map<Rank, List<Size>>,
   links: Map<Series, List<Link>>,  // in order of the companions' numbers
 }
+  claim are_listed(@recordings.ranks, @at_rank)
+
+spec fn are_listed(ranks: [Rank?], at_rank: Map<Rank, List<Size>>) -> Bool {
+  (every _, holders in at_rank {
+    holders.is_sorted() and every holder in holders { holder < ranks.size }
+  })
+    and every recording, rank in ranks {
+      if rank is some(it) { at_rank.get(it) is some(holders) and holders.has(recording) }
+    }
+}
+
+fn list_by_rank(ranks: [Rank?]) -> Map<Rank, List<Size>> {
+  claim are_listed(ranks, result)
+
+  var at_rank = Map<Rank, List<Size>>()
+  for recording, rank in ranks {
+    invariant are_listed(ranks[..recording], at_rank)
+
+    if rank is some(it) { at_rank.get_or_insert(it, []).push(recording) }
+  }
+
+  at_rank
+}
 
 // `sure` mustn't have pairs that rest on names alone, as a renumbering makes all of those wrong.
 pub fn Lineup.new(files: Archive, catalog: Catalog, sure: [Pair]) -> Lineup {
@@ -95,11 +118,6 @@ pub fn Lineup.new(files: Archive, catalog: Catalog, sure: [Pair]) -> Lineup {
     }
   }
 
-  var at_rank = Map<Rank, List<Size>>()
-  for recording, rank in recordings.ranks {
-    if rank is some(it) { at_rank.get_or_insert(it, []).push(recording) }
-  }
-
   for pair in sure {
     from = companions.positions[pair.companion] else continue
     to = recordings.positions[pair.recording] else continue
@@ -107,6 +125,7 @@ pub fn Lineup.new(files: Archive, catalog: Catalog, sure: [Pair]) -> Lineup {
   }
 
   for _, edit chain in links { chain.sort_by(link => link.from) }
+  at_rank = list_by_rank(recordings.ranks)
   Lineup { companions, recordings, at_position, at_rank, links }
 }
 
@@ -133,6 +152,12 @@ pub fn Lineup.guides(self, companion: Size) -> List<Guide> {
 
 // Returns the number that an orphan would have in this recording's series, if a guide says.
 pub fn Lineup.expected_number(self, guides: [Guide], recording: Size) -> Int? {
+  claim if result is some(number) {
+    any guide in guides {
+      guide.recordings.has(recording) or guide.expected.number == number
+    }
+  }
+
   position = try @recordings.positions[recording]
   if guides.any(guide => guide.recordings.has(recording)) { return position.number }
   guides.first_where(guide => guide.expected.series == position.series)?.expected.number
@@ -159,8 +184,28 @@ fn Lineup.telling_rank(self, companion: Size) -> Rank? {
   if position.series.pattern is none or rank.length < min_ranked_length { none } else { rank }
 }
 
+// The most that its rank adds to a recording.
+pub spec fn Lineup.rank_ceiling(self, companion: Size, recording: Size) -> Int {
+  if @companions.ranks.get(companion) is some(some(rank))
+      and @companions.positions.get(companion) is some(some(position))
+      and position.series.pattern is not none
+      and rank.length >= min_ranked_length
+      and @recordings.ranks.get(recording) is some(some(other))
+      and other == rank {
+    named_rank_points
+  } else {
+    0
+  }
+}
+
 // Returns the recordings that have a companion's rank.
 pub fn Lineup.rank_lookup(self, companion: Size) -> Lookup {
+  claim result.holders.is_sorted()
+  claim every recording: Size {
+    @rank_ceiling(companion, recording)
+      <= if result.holders.has(recording) { result.points } else { 0 }
+  }
+
   rank = @telling_rank(companion) else return Lookup { holders: [], points: 0 }
   Lookup { holders: @at_rank.get(rank) else [], points: named_rank_points }
 }
@@ -182,6 +227,9 @@ pub fn Lineup.weigh(
   pair: Pair,
   shares_word: Bool,
 ) -> List<Evidence> {
+  claim (any guide in guides { guide.recordings.has(pair.recording) })
+    or sum_of(result) <= @rank_ceiling(pair.companion, pair.recording)
+
   if @expected_number(guides, pair.recording) is none {
     return if @weigh_rank(pair.companion, pair.recording, shares_word) is some(item) {
       [item]
