@@ -1,15 +1,17 @@
 // Finds the recordings that may be an orphan's, and weighs all the evidence for each.
+part proofs/fitting
+
 import ./archive { Archive }
 import ./catalog { Catalog }
-import ./evidence { Evidence, Rarity, crowd, total }
+import ./evidence { Evidence, Rarity, crowd, sum_of, total }
 import ./fragments { Fragment, compare, has_word }
 import ./habits { Habits }
-import ./lookups { is_among }
+import ./lookups { allows, are_rising, is_among, worth }
 import ./names { Guess, OldName, overlap_of }
 import ./neighbors { Neighborhood, vouches_for }
 import ./orphans { Orphan, crowded_size_points }
 import ./series { Guide, Lineup, renumbered }
-import ./verdicts { Pair, Place, margin }
+import ./verdicts { Fit, Pair, Place, margin }
 
 // A recording that fits worse than this isn't worth anyone's time.
 const enough_to_mention = 25
@@ -30,12 +32,19 @@ pub data Context {
 
 pub data Candidate { recording: Size, evidence: List<Evidence> }
 
+pub spec fn lists(candidates: [Candidate], fit: Fit) -> Bool {
+  any one in candidates {
+    one.recording == fit.recording and sum_of(one.evidence) == fit.points
+  }
+}
+
 // What's worked out once for an orphan, and then held against each recording.
-data Inquiry {
+pub data Inquiry {
   orphan: read Orphan,
   around: List<Pair>,
   guides: List<Guide>,
   guesses: List<Guess>,
+  variants: List<Guess>,  // the guesses, and each under the number that a guide expects
   // The recordings that have all of its name, if that's free among a crowd. They're in rising
   // order.
   crowd_of_name: List<Size>,
@@ -59,27 +68,36 @@ fn Context.namesakes(self, name: [Fragment], orphan: Orphan, around: [Pair]) -> 
   if found.size > crowd { [] } else { found }
 }
 
+fn Context.name_leads(self, name: [Fragment], inquiry: Inquiry) -> List<Size> {
+  claim every recording: Size {
+    if @has_rare_fragment(recording, name) { result.has(recording) }
+  }
+
+  by_fragment = name.flat_map(fragment => {
+    holders = @recordings.with_fragment(fragment)
+    if holders.size <= crowd { copy holders } else { [] }
+  })
+
+  by_fragment + @namesakes(name, inquiry.orphan, inquiry.around)
+}
+
 // Returns the recordings that some clue singles out.
 fn Context.leads(self, inquiry: Inquiry) -> Set<Size> {
+  claim every recording: Size {
+    if @is_lead(inquiry, recording) { result.has(recording) }
+  }
+
   orphan = inquiry.orphan
-  var found = Set.of(orphan.size_leads(@recordings))
-  found.extend(orphan.set_aside_from)
-  for guide in inquiry.guides { found.extend(guide.recordings) }
-  var wanted = List<List<Fragment>>()
+  var wanted = orphan.old_names.map(name => name.fragments)
   for name in orphan.old_names {
-    wanted.push_unique(name.fragments)
+    invariant every own in orphan.old_names { wanted.has(own.fragments) }
+
     wanted.push_unique(@habits.predict(name.fragments))
   }
 
-  for name in wanted {
-    found.extend(@namesakes(name, orphan, inquiry.around))
-    for fragment in name {
-      holders = @recordings.with_fragment(fragment)
-      if holders.size <= crowd { found.extend(holders) }
-    }
-  }
-
-  found
+  by_name = wanted.flat_map(name => @name_leads(name, inquiry))
+  by_series = inquiry.guides.flat_map(guide => guide.recordings)
+  Set.of(orphan.size_leads(@recordings) + orphan.set_aside_from + by_series + by_name)
 }
 
 // The file name that a companion gives is the recording's own, so it keeps its number.
@@ -91,8 +109,31 @@ fn with_number(guess: Guess, number: Int) -> Guess {
   }
 }
 
+fn variants_of(guesses: [Guess], guides: [Guide]) -> List<Guess> {
+  claim are_variants(result, guesses, guides)
+
+  var found = copy guesses
+  for at, guide in guides {
+    invariant are_variants(found, guesses, guides[..at])
+
+    found.append(
+      guesses
+        .map(guess => with_number(guess, guide.expected.number))
+        .filter(guess => not found.has(guess))
+    )
+  }
+
+  found
+}
+
 // If the recording's series was renumbered, the orphan's name is compared under its new number.
 fn Context.weigh_names(self, inquiry: Inquiry, recording: Size) -> List<Evidence> {
+  claim if inquiry.is_complete()
+      and not inquiry.is_guided_to(recording)
+      and @recordings.titles.get(recording) is some(title) {
+    any guess in inquiry.variants { sum_of(result) <= guess.ceiling(title, @recordings, @habits) }
+  }
+
   title = @recordings.titles[recording]
   number = @lineup.expected_number(inquiry.guides, recording)
     else return names.weigh(inquiry.guesses, title, @recordings, @habits)
@@ -125,6 +166,10 @@ fn Inquiry.weigh_crowd(self, recording: Size) -> Evidence? {
 }
 
 fn Context.weigh(self, inquiry: Inquiry, recording: Size) -> List<Evidence> {
+  claim if @is_ready(inquiry) and not @is_singled_out(inquiry, recording) {
+    @may_reach(inquiry, recording, sum_of(result))
+  }
+
   orphan = inquiry.orphan
   var evidence = @weigh_names(inquiry, recording)
   if inquiry.weigh_crowd(recording) is some(item) { evidence.push(item) }
@@ -142,27 +187,73 @@ fn Context.weigh(self, inquiry: Inquiry, recording: Size) -> List<Evidence> {
 
 // Returns the recordings that get at least `need` points.
 fn Context.weigh_each(self, inquiry: Inquiry, recordings: [Size], need: Int) -> List<Candidate> {
-  recordings.filter_map(recording => {
+  claim every one in result {
+    recordings.has(one.recording) and @gives(inquiry, one.recording, sum_of(one.evidence))
+  }
+
+  claim every fit: Fit {
+    if recordings.has(fit.recording)
+        and @gives(inquiry, fit.recording, fit.points)
+        and fit.points >= need {
+      lists(result, fit)
+    }
+  }
+
+  claim if recordings.all_distinct(recording => recording) {
+    result.all_distinct(one => one.recording)
+  }
+
+  var found = List<Candidate>()
+  for at, recording in recordings {
+    invariant every one in found {
+      recordings[..at].has(one.recording) and @gives(inquiry, one.recording, sum_of(one.evidence))
+    }
+
+    invariant every fit: Fit {
+      if recordings[..at].has(fit.recording)
+          and @gives(inquiry, fit.recording, fit.points)
+          and fit.points >= need {
+        lists(found, fit)
+      }
+    }
+
+    invariant if recordings.all_distinct(each => each) { found.all_distinct(one => one.recording) }
+
     evidence = @weigh(inquiry, recording)
-    if total(evidence) < need { none } else { Candidate { recording, evidence } }
-  })
+    if total(evidence) >= need { found.push(Candidate { recording, evidence }) }
+  }
+
+  found
 }
 
 // Returns at least the recordings that get `need` points though no clue singles them out.
 fn Context.contenders(self, inquiry: Inquiry, need: Int) -> List<Size> {
   require need >= enough_to_mention
+  claim every recording: Size {
+    if @is_ready(inquiry) and @may_reach(inquiry, recording, need) { result.has(recording) }
+  }
 
-  var guesses = copy inquiry.guesses
-  for guide in inquiry.guides {
-    for guess in inquiry.guesses {
-      guesses.push_unique(with_number(guess, guide.expected.number))
+  by_neighbors = neighbors.lookups(@files, @recordings, inquiry.around)
+  by_rank = @lineup.rank_lookup(inquiry.orphan.companion)
+  others = by_neighbors + [by_rank]
+  prove are_rising(others)
+  prove every recording, file in @files.recordings {
+    if @is_ready(inquiry) and file.size is not none {
+      neighbors.most_in(file.at.folder, @files, inquiry.around)
+          + @lineup.rank_ceiling(inquiry.orphan.companion, recording)
+        <= worth(others, recording)
     }
   }
 
-  others = neighbors.lookups(@files, @recordings, inquiry.around)
-    + [@lineup.rank_lookup(inquiry.orphan.companion)]
   without_size = if inquiry.orphan.sizes.is_empty() { need } else { need - crowded_size_points }
-  ceilings = guesses.flat_map(guess => guess.contenders(others, without_size, @recordings, @habits))
+  ceilings =
+    inquiry.variants.flat_map(guess => guess.contenders(others, without_size, @recordings, @habits))
+  prove every recording, file in @files.recordings {
+    if @is_ready(inquiry) and @may_reach(inquiry, recording, need) and file.size is some(bytes) {
+      allows(ceilings, recording, need - inquiry.orphan.size_ceiling(bytes))
+    }
+  }
+
   ceilings.filter_map(one => {
     bytes = try @files.recordings[one.recording].size
     if one.points + inquiry.orphan.size_ceiling(bytes) < need { none } else { one.recording }
@@ -188,31 +279,73 @@ fn Context.crowd_of_name(self, orphan: Orphan, own: Guess) -> List<Size> {
   if is_free { holders } else { [] }
 }
 
-fn Context.inquiry(self, orphan: Orphan) -> Inquiry {
+pub fn Context.inquiry(self, orphan: Orphan) -> Inquiry {
+  claim result.is_complete() and identical(result.orphan, orphan)
+
   guesses = orphan.old_names.map(name => Guess(name, @recordings, @habits))
-  crowd_of_name = @crowd_of_name(orphan, guesses[0])
+  guides = @lineup.guides(orphan.companion)
   Inquiry {
     orphan,
     around: @neighborhood.around(@files.companions[orphan.companion]),
-    guides: @lineup.guides(orphan.companion),
+    variants: variants_of(guesses, guides),
+    crowd_of_name: @crowd_of_name(orphan, guesses[0]),
+    guides,
     guesses,
-    crowd_of_name,
   }
 }
 
+// The recording gets these points if it's weighed, which a link never is.
+pub spec fn Context.gives(self, inquiry: Inquiry, recording: Size, points: Int) -> Bool {
+  @weigh(inquiry, recording) returns _ and sum_of(@weigh(inquiry, recording)) == points
+}
+
 // Returns the recordings that some clue singles out. If a free one fits well, it also returns every
-// other that fits as well, however common its clues are. They're in the archive's order.
-pub fn Context.candidates(self, orphan: Orphan) -> List<Candidate> {
-  inquiry = @inquiry(orphan)
-  leads = @leads(inquiry)
-  var found = @weigh_each(inquiry, leads.keys(), enough_to_mention)
-  free = found.filter(one => @has_room(orphan, one.recording))
-  if free.map(one => total(one.evidence)).max() is some(best) and best >= enough_to_weigh_all {
-    need = best - margin + 1
-    rest = @contenders(inquiry, need).filter(recording => not leads.has(recording))
-    found.append(@weigh_each(inquiry, Set.of(rest).keys(), need))
+// other that fits as well, however common its clues are.
+pub fn Context.candidates(self, inquiry: Inquiry) -> List<Candidate> {
+  claim result.all_distinct(one => one.recording)
+  claim every one in result { @gives(inquiry, one.recording, sum_of(one.evidence)) }
+
+  claim every fit: Fit {
+    if @is_lead(inquiry, fit.recording)
+        and @gives(inquiry, fit.recording, fit.points)
+        and fit.points >= 25 {
+      lists(result, fit)
+    }
   }
 
-  found.sort_by(one => one.recording)
+  // Once a free recording has 40 points, no other is left out unless a free one leads it by 10.
+  claim every fit: Fit {
+    if @is_ready(inquiry)
+        and (any good in result {
+          @is_free(inquiry, good.recording) and sum_of(good.evidence) >= 40
+        })
+        and @gives(inquiry, fit.recording, fit.points) {
+      lists(result, fit) or any one in result {
+        @is_free(inquiry, one.recording) and sum_of(one.evidence) >= fit.points + 10
+      }
+    }
+  }
+
+  leads = @leads(inquiry)
+  var found = @weigh_each(inquiry, leads.keys(), enough_to_mention)
+  free = found.filter(one => @has_room(inquiry.orphan, one.recording))
+  if free.max_by(one => total(one.evidence)) is some(best)
+      and total(best.evidence) >= enough_to_weigh_all {
+    need = total(best.evidence) - margin + 1
+    rest = Set.of(@contenders(inquiry, need).filter(recording => not leads.has(recording)))
+    prove every fit: Fit {
+      if @is_ready(inquiry) and @gives(inquiry, fit.recording, fit.points) and fit.points >= need {
+        leads.has(fit.recording) or rest.has(fit.recording)
+      }
+    }
+
+    found.append(@weigh_each(inquiry, rest.keys(), need))
+  }
+
   found
+}
+
+pub spec fn Context.is_free(self, inquiry: Inquiry, recording: Size) -> Bool {
+  @files.companions.get(inquiry.orphan.companion) is some(file)
+    and not @filled.has(Place { recording, slot: file.label.slot })
 }

@@ -54,11 +54,11 @@ test "a good fit is held against every recording, as if each had been weighed" (
   filled = Set.of(found.intact.map(pair => files.place_of(pair)))
   context = Context { files, recordings, habits: learned, neighborhood, lineup, filled }
   for orphan in orphans_of(files, found.intact) {
-    listed = context.candidates(orphan)
+    inquiry = context.inquiry(orphan)
+    listed = context.candidates(inquiry)
     free = listed.filter(one => context.has_room(orphan, one.recording))
     best = free.map(one => total(one.evidence)).max() else continue
     if best < 40 { continue }
-    inquiry = context.inquiry(orphan)
     for recording in 0..files.recordings.size {
       evidence = context.weigh(inquiry, recording)
       if total(evidence) + 10 > best {

@@ -75,7 +75,7 @@ fn Facts.weigh_all(self, anchors: Anchors) -> Round {
   var seekers = @files.companions.map(file => Seeker { slot: file.label.slot, fits: [] })
   var evidence = Map<Pair, List<Evidence>>()
   for orphan in @orphans {
-    for one in take context.candidates(orphan) {
+    for one in take context.candidates(context.inquiry(orphan)).sorted_by(one => one.recording) {
       seekers[orphan.companion].fits.push(Fit {
         recording: one.recording,
         points: total(one.evidence),
