@@ -42,3 +42,28 @@ pub data Archive {
 pub fn Archive.place_of(self, pair: Pair) -> Place {
   Place { recording: pair.recording, slot: @companions[pair.companion].label.slot }
 }
+
+pub spec fn Archive.slot_of(self, companion: Int) -> Slot? {
+  @companions.get(companion)?.label.slot
+}
+
+// Both pairs give one recording a companion of the same kind and language.
+pub spec fn Archive.clash(self, a: Pair, b: Pair) -> Bool {
+  a.recording == b.recording and @slot_of(a.companion) == @slot_of(b.companion)
+}
+
+pub spec fn Archive.fills(self, pairs: [Pair], place: Place) -> Bool {
+  any pair in pairs {
+    pair.recording == place.recording and @slot_of(pair.companion) == place.slot
+  }
+}
+
+pub spec fn Archive.are_places_of(self, places: Set<Place>, pairs: [Pair]) -> Bool {
+  every place: Place { places.has(place) == @fills(pairs, place) }
+}
+
+pub fn Archive.places_of(self, pairs: [Pair]) -> Set<Place> {
+  claim @are_places_of(result, pairs)
+
+  Set.of(pairs.map(pair => @place_of(pair)))
+}

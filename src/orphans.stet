@@ -6,7 +6,7 @@ import ./evidence { Evidence, Rarity, crowd, rarity_of }
 import ./fragments { Fragment }
 import ./names { OldName }
 import ./sizes { Agreement, StatedSize }
-import ./verdicts { Pair, Slot }
+import ./verdicts { Pair, Slot, is_orphan }
 
 // `size_source` is the name of the file that gives the sizes.
 pub data Orphan {
@@ -26,12 +26,33 @@ pub fn sibling_key(companion: Companion) -> (Text, Text) {
   (companion.at.folder, unicode.name_key(companion.label.stem()))
 }
 
+// Each companion that's in none of the pairs is there once, and no other is.
+pub spec fn are_orphans_of(orphans: [Orphan], files: Archive, intact: [Pair]) -> Bool {
+  orphans.all_distinct(orphan => orphan.companion)
+    and (every orphan in orphans {
+      orphan.companion < files.companions.size and is_orphan(intact, orphan.companion)
+    })
+    and every companion in 0..files.companions.size {
+      if is_orphan(intact, companion) {
+        any orphan in orphans { orphan.companion == companion }
+      }
+    }
+}
+
 // An orphan that mentions no size goes by a sibling's.
 pub fn orphans_of(files: Archive, intact: [Pair], set_aside: [Pair] = []) -> List<Orphan> {
+  claim are_orphans_of(result, files, intact)
+
   together = Set.of(intact.map(pair => pair.companion))
   var alone = List<Size>(), informed = Map<(Text, Text), Size>()
   var slots = Map<(Text, Text), List<Slot>>()
   for index, file in files.companions {
+    invariant alone.all_distinct(companion => companion)
+    invariant every companion in alone { companion < index and is_orphan(intact, companion) }
+    invariant every companion in 0..index {
+      if is_orphan(intact, companion) { alone.has(companion) }
+    }
+
     if together.has(index) { continue }
     alone.push(index)
     slots.get_or_insert(sibling_key(file), []).push_unique(file.label.slot)

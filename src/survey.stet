@@ -1,17 +1,18 @@
 // Puts the steps of the survey together.
 import ./archive { Archive }
 import ./catalog { Catalog }
-import ./evidence { Evidence, total }
+import ./evidence { Evidence }
 import ./fitting { Context }
 import ./fragments { Comparison, compare }
 import ./habits { Habit, Habits }
 import ./names
 import ./neighbors { Neighborhood }
-import ./orphans { Orphan, orphans_of }
+import ./orphans { Orphan, are_orphans_of, orphans_of }
 import ./pairs
 import ./renamed { Renamed }
+import ./rounds { Round, keep_rules }
 import ./series { Lineup }
-import ./verdicts { Fit, Pair, Seeker, Verdict }
+import ./verdicts { Pair, Verdict }
 
 // `intact` has the pairs in `renamed` too.
 pub data Survey {
@@ -48,8 +49,6 @@ fn renamings(
   found.values()
 }
 
-data Round { verdicts: List<Verdict>, evidence: Map<Pair, List<Evidence>> }
-
 // What's the same in every round.
 data Facts {
   files: read Archive,
@@ -60,9 +59,12 @@ data Facts {
 }
 
 fn Facts.weigh_all(self, anchors: Anchors) -> Round {
+  proved require @recordings.covers(@files.recordings) and are_orphans_of(@orphans, @files, @intact)
+  claim keep_rules(result.verdicts, result.evidence, @intact, @files)
+
   neighborhood = Neighborhood(@files, anchors.known)
   lineup = Lineup(@files, @recordings, anchors.sure)
-  filled = Set.of(@intact.map(pair => @files.place_of(pair)))
+  filled = @files.places_of(@intact)
   context = Context {
     filled,
     files: @files,
@@ -72,20 +74,7 @@ fn Facts.weigh_all(self, anchors: Anchors) -> Round {
     lineup,
   }
 
-  var seekers = @files.companions.map(file => Seeker { slot: file.label.slot, fits: [] })
-  var evidence = Map<Pair, List<Evidence>>()
-  for orphan in @orphans {
-    for one in take context.candidates(context.inquiry(orphan)).sorted_by(one => one.recording) {
-      seekers[orphan.companion].fits.push(Fit {
-        recording: one.recording,
-        points: total(one.evidence),
-      })
-
-      evidence[Pair { companion: orphan.companion, recording: one.recording }] = one.evidence
-    }
-  }
-
-  Round { verdicts: verdicts.settle(seekers, @intact), evidence }
+  rounds.play(context, @orphans, @intact)
 }
 
 // The pairs that a round may draw on. Those in `sure` don't rest on names alone.
@@ -103,6 +92,8 @@ fn Anchors.add_proposals(edit self, files: Archive, orphans: [Orphan], first: [V
 // The first round knows only the intact pairs, and the second also knows what the first proposed.
 // There's no third, so that a guess isn't built on a chain of guesses.
 pub fn take_survey(files: Archive) -> Survey {
+  claim keep_rules(result.verdicts, result.evidence, result.intact, files)
+
   recordings = Catalog(files.recordings)
   same_name = pairs.with_same_name(files)
   guessed = renamed.find(files, recordings, same_name, orphans_of(files, same_name))

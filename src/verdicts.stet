@@ -36,6 +36,15 @@ pub type Verdict =
   | no_room(Fit)               // Intact pairs fill every place that it fits.
   | unmatched
 
+// The recording is proposed, or offered for a listen.
+pub spec fn Verdict.shows(self, fit: Fit) -> Bool {
+  match self {
+    :reunion(one) | :contested(one, _) | :overshadowed(one, _) | :weak(one) => one == fit
+    :tie(fits) => fits.has(fit)
+    :intact | :outdone(_, _) | :no_room(_) | :unmatched => false
+  }
+}
+
 data Bid { companion: Size, points: i32 }
 
 fn is_clearly_better(points: i32, other: i32) -> Bool { Int(points) >= Int(other) + margin }
@@ -140,6 +149,12 @@ fn judge(companion: Size, seeker: Seeker, front: [Fit], bids: Map<Place, List<Bi
   }
 
   claim (result is :unmatched) == seeker.fits.is_empty()
+  claim every fit: Fit {
+    if result.shows(fit) {
+      front.has(fit) and every other in front { result.shows(other) }
+    }
+  }
+
   claim if front.size > 1 and seeker.fits.size > 0 { result is :tie(shown) and shown == front }
 
   best = seeker.fits.max_by(fit => fit.points) else return :unmatched
@@ -157,13 +172,13 @@ fn judge(companion: Size, seeker: Seeker, front: [Fit], bids: Map<Place, List<Bi
   if fit.points < enough_to_propose { :weak(fit) } else { :reunion(fit) }
 }
 
-spec fn is_free(seekers: [Seeker], intact: [Pair], companion: Int, recording: Int) -> Bool {
+pub spec fn is_free(seekers: [Seeker], intact: [Pair], companion: Int, recording: Int) -> Bool {
   every pair in intact {
     pair.recording != recording or seekers.get(pair.companion)?.slot != seekers.get(companion)?.slot
   }
 }
 
-spec fn is_among_best(seekers: [Seeker], intact: [Pair], companion: Int, fit: Fit) -> Bool {
+pub spec fn is_among_best(seekers: [Seeker], intact: [Pair], companion: Int, fit: Fit) -> Bool {
   seekers.get(companion) is some(seeker)
     and is_free(seekers, intact, companion, fit.recording)
     and every other in seeker.fits {
@@ -171,12 +186,12 @@ spec fn is_among_best(seekers: [Seeker], intact: [Pair], companion: Int, fit: Fi
     }
 }
 
-spec fn is_orphan(intact: [Pair], companion: Int) -> Bool {
+pub spec fn is_orphan(intact: [Pair], companion: Int) -> Bool {
   every pair in intact { pair.companion != companion }
 }
 
 // No other orphan of this kind and language has the recording among its best, within 10 points.
-spec fn leads_rivals(seekers: [Seeker], intact: [Pair], companion: Int, fit: Fit) -> Bool {
+pub spec fn leads_rivals(seekers: [Seeker], intact: [Pair], companion: Int, fit: Fit) -> Bool {
   every rival, seeker in seekers {
     every bid in seeker.fits {
       if rival != companion
@@ -192,7 +207,7 @@ spec fn leads_rivals(seekers: [Seeker], intact: [Pair], companion: Int, fit: Fit
 
 // A free recording with 50 points, which leads every other free one by 10, and trails no other
 // by 10.
-spec fn is_clear_fit(seekers: [Seeker], intact: [Pair], companion: Int, fit: Fit) -> Bool {
+pub spec fn is_clear_fit(seekers: [Seeker], intact: [Pair], companion: Int, fit: Fit) -> Bool {
   seekers.get(companion) is some(seeker)
     and fit.points >= 50
     and is_free(seekers, intact, companion, fit.recording)
@@ -298,6 +313,19 @@ pub fn settle(seekers: [Seeker], intact: [Pair]) -> List<Verdict> {
   // Nothing is said to fit an orphan only if nothing does.
   claim every companion, verdict in result {
     if verdict is :unmatched { seekers[companion].fits.is_empty() }
+  }
+
+  // Whatever is shown is among the best, and is shown with all the rest of those.
+  claim every companion, verdict in result {
+    every fit: Fit {
+      if verdict.shows(fit) {
+        seekers[companion].fits.has(fit)
+          and is_among_best(seekers, intact, companion, fit)
+          and every other in seekers[companion].fits {
+            if is_among_best(seekers, intact, companion, other) { verdict.shows(other) }
+          }
+      }
+    }
   }
 
   // When two free recordings fit an orphan best, and equally well, both are shown.
