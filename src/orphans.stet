@@ -76,16 +76,38 @@ pub fn orphans_of(files: Archive, intact: [Pair], set_aside: [Pair] = []) -> Lis
   })
 }
 
+pub spec fn Orphan.gives_exactly(self, bytes: Int) -> Bool {
+  any size in @sizes {
+    any band in size.bands { band.agreement is :exact and band.low <= bytes <= band.high }
+  }
+}
+
+// It mentions no size, or one that this many bytes could be.
+pub spec fn Orphan.allows(self, bytes: Int) -> Bool {
+  @sizes.is_empty() or any size in @sizes {
+    any band in size.bands { band.low <= bytes <= band.high }
+  }
+}
+
 data SizeMatch { size: read StatedSize, agreement: Agreement }
 
 // Returns the size mentioned that best fits a file of this many bytes.
 fn Orphan.best_size(self, bytes: Int) -> SizeMatch? {
+  claim (result is none) == not any size in @sizes {
+    any band in size.bands { band.has(bytes) }
+  }
+
+  claim (result is some(best) and best.agreement is :exact) == @gives_exactly(bytes)
   claim if result is some(best) {
     @sizes.has(best.size)
       and any band in best.size.bands { band.agreement == best.agreement and band.has(bytes) }
   }
 
-  for agreement in Agreement.all {
+  for tried, agreement in Agreement.all {
+    invariant every size in @sizes {
+      every band in size.bands { Int(band.agreement) >= tried or not band.has(bytes) }
+    }
+
     for size in @sizes {
       if size.bands.any(band => band.agreement == agreement and band.has(bytes)) {
         return SizeMatch { size, agreement }
@@ -99,10 +121,14 @@ fn Orphan.best_size(self, bytes: Int) -> SizeMatch? {
 fn Orphan.agreement(self, bytes: Int) -> Agreement? { @best_size(bytes)?.agreement }
 
 pub fn Orphan.is_exact_size(self, recording: Recording) -> Bool {
+  claim result == (recording.size is some(bytes) and @gives_exactly(bytes))
+
   recording.size is some(bytes) and @agreement(bytes) == :exact
 }
 
 pub fn Orphan.rules_out(self, bytes: Int) -> Bool {
+  claim result == not @allows(bytes)
+
   not @sizes.is_empty() and @agreement(bytes) is none
 }
 
