@@ -47,15 +47,21 @@ pub spec fn Archive.slot_of(self, companion: Int) -> Slot? {
   @companions.get(companion)?.label.slot
 }
 
+pub spec fn Archive.folder_of(self, companion: Int) -> Text? {
+  @companions.get(companion)?.at.folder
+}
+
 // Both pairs give one recording a companion of the same kind and language.
 pub spec fn Archive.clash(self, a: Pair, b: Pair) -> Bool {
   a.recording == b.recording and @slot_of(a.companion) == @slot_of(b.companion)
 }
 
+pub spec fn Archive.puts(self, pair: Pair, place: Place) -> Bool {
+  pair.recording == place.recording and @slot_of(pair.companion) == place.slot
+}
+
 pub spec fn Archive.fills(self, pairs: [Pair], place: Place) -> Bool {
-  any pair in pairs {
-    pair.recording == place.recording and @slot_of(pair.companion) == place.slot
-  }
+  any pair in pairs { @puts(pair, place) }
 }
 
 pub spec fn Archive.are_places_of(self, places: Set<Place>, pairs: [Pair]) -> Bool {
