@@ -1,6 +1,7 @@
 // Puts the steps of the survey together.
 import ./archive { Archive }
 import ./catalog { Catalog }
+import ./doubts { hides_nothing }
 import ./evidence { Evidence }
 import ./fitting { Context }
 import ./fragments { Comparison, compare }
@@ -8,7 +9,7 @@ import ./habits { Habit, Habits }
 import ./names
 import ./neighbors { Neighborhood }
 import ./orphans { Orphan, are_orphans_of, orphans_of }
-import ./pairs
+import ./pairs { are_alike }
 import ./renamed { Renamed }
 import ./rounds { Round, keep_rules }
 import ./series { Lineup }
@@ -93,6 +94,39 @@ fn Anchors.add_proposals(edit self, files: Archive, orphans: [Orphan], first: [V
 // There's no third, so that a guess isn't built on a chain of guesses.
 pub fn take_survey(files: Archive) -> Survey {
   claim keep_rules(result.verdicts, result.evidence, result.intact, files)
+
+  // The intact pairs are those of one name and the guesses, and a companion beside a recording of
+  // its name is never guessed about.
+  claim every pair in result.intact {
+    are_alike(files, pair) or any one in result.renamed { one.pair == pair }
+  }
+
+  claim every pair: Pair {
+    if are_alike(files, pair) {
+      any kept in result.intact { kept.companion == pair.companion and are_alike(files, kept) }
+    }
+  }
+
+  // A guess stays within a folder, and shares neither its companion nor its place with another
+  // pair.
+  claim every one in result.renamed {
+    result.intact.has(one.pair)
+      and files.recordings.get(one.pair.recording) is some(file)
+      and file.at.folder == files.folder_of(one.pair.companion)
+      and every pair in result.intact {
+        pair == one.pair
+          or (pair.companion != one.pair.companion and not files.clash(pair, one.pair))
+      }
+  }
+
+  // No guess hides a free recording of its companion's very name.
+  claim if Catalog(files.recordings) returns catalog {
+    if orphans_of(files, pairs.with_same_name(files)) returns alone {
+      every one in result.renamed {
+        hides_nothing(one.pair, result.intact, alone, files, catalog)
+      }
+    }
+  }
 
   recordings = Catalog(files.recordings)
   same_name = pairs.with_same_name(files)
