@@ -1,6 +1,7 @@
 // Writes the survey out for a person to read.
 import system
 import ./archive { Archive }
+import ./evidence { Evidence }
 import ./survey { Survey }
 import ./verdicts { Fit, Pair, Verdict }
 
@@ -56,6 +57,9 @@ table Section | title: Str {
 }
 
 fn section_of(verdict: Verdict) -> Section? {
+  claim (result is none) == (verdict is :intact)
+  claim (result == :proposed) == (verdict is :reunion(_))
+
   match verdict {
     :intact => none
     :reunion(_) => :proposed
@@ -64,9 +68,11 @@ fn section_of(verdict: Verdict) -> Section? {
   }
 }
 
-// Returns what's said of one orphan, below its name.
-fn verdict_lines(files: Archive, found: Survey, companion: Size) -> List<Text> {
-  (remark, shown): (Text?, List<Fit>) = match found.verdicts[companion] {
+// Returns the remark on a verdict, and the recordings that it offers.
+fn explain(files: Archive, verdict: Verdict) -> (Text?, List<Fit>) {
+  claim every fit: Fit { result.1.has(fit) == verdict.shows(fit) }
+
+  match verdict {
     :intact | :unmatched => (none, [])
     :reunion(fit) => (none, [fit])
     :tie(fits) => ("These fit equally well, so none is chosen.", copy fits)
@@ -81,16 +87,52 @@ fn verdict_lines(files: Archive, found: Survey, companion: Size) -> List<Text> {
     )
     :no_room(fit) => ("It fits {fit_path(files, fit)}, which already has its own.", [])
   }
+}
 
+fn offer_line(files: Archive, verdict: Verdict, fit: Fit) -> Text {
+  "  {if verdict is :reunion(_) { "->" } else { "??" }} {fit_path(files, fit)} [{fit.points} points]"
+}
+
+fn evidence_line(item: Evidence) -> Text {
+  signed = if item.points > 0 { "+{item.points}" } else { "{item.points}" }
+  "     {signed.pad_start(3)}  {item.text}"
+}
+
+// The lines have the offer of this recording, and each piece of its evidence.
+spec fn has_offer(lines: [Text], fit: Fit, companion: Size, files: Archive, found: Survey) -> Bool {
+  found.verdicts.get(companion) is some(verdict)
+    and offer_line(files, verdict, fit) returns _
+    and lines.has(offer_line(files, verdict, fit))
+    and found.evidence.get(Pair { companion, recording: fit.recording }) is some(items)
+    and every item in items {
+      evidence_line(item) returns _ and lines.has(evidence_line(item))
+    }
+}
+
+spec fn has_offers(lines: [Text], companion: Size, files: Archive, found: Survey) -> Bool {
+  found.verdicts.get(companion) is some(verdict) and every fit: Fit {
+    if verdict.shows(fit) { has_offer(lines, fit, companion, files, found) }
+  }
+}
+
+fn offer_lines(files: Archive, found: Survey, companion: Size, fit: Fit) -> List<Text> {
+  claim has_offer(result, fit, companion, files, found)
+
+  items = found.evidence[Pair { companion, recording: fit.recording }]
+  [offer_line(files, found.verdicts[companion], fit)] + items.map(item => evidence_line(item))
+}
+
+// Returns what's said of one orphan, below its name.
+fn verdict_lines(files: Archive, found: Survey, companion: Size) -> List<Text> {
+  claim has_offers(result, companion, files, found)
+
+  (remark, shown) = explain(files, found.verdicts[companion])
   var lines = List<Text>()
   if remark is some(text) { lines.push("  {text}") }
-  mark = if found.verdicts[companion] is :reunion(_) { "->" } else { "??" }
-  for fit in shown {
-    lines.push("  {mark} {fit_path(files, fit)} [{fit.points} points]")
-    for item in found.evidence[Pair { companion, recording: fit.recording }] {
-      signed = if item.points > 0 { "+{item.points}" } else { "{item.points}" }
-      lines.push("     {signed.pad_start(3)}  {item.text}")
-    }
+  for at, fit in shown {
+    invariant every done in shown[..at] { has_offer(lines, done, companion, files, found) }
+
+    lines.append(offer_lines(files, found, companion, fit))
   }
 
   lines
@@ -98,19 +140,60 @@ fn verdict_lines(files: Archive, found: Survey, companion: Size) -> List<Text> {
 
 fn fit_path(files: Archive, fit: Fit) -> Text { files.recordings[fit.recording].at.path() }
 
-// Companions of which the same is said share an entry, so that one listen settles them all.
-fn orphan_entries(files: Archive, found: Survey, section: Section) -> List<Entry> {
-  var headings = Map<List<Text>, List<Text>>()
-  for companion, verdict in found.verdicts {
-    if section_of(verdict) != section { continue }
-    edit heading = headings.get_or_insert(verdict_lines(files, found, companion), [])
-    heading.push(companion_text(files, companion))
-    if section is :to_listen and files.companions[companion].clues.opening is some(words) {
-      heading.push("  begins \"{words}\"")
+// The companions of which each thing is said.
+type Groups = Map<List<Text>, List<Size>>
+
+// Each of the section's first `count` companions is in one group, once, and no other is in any.
+spec fn are_groups_of(
+  groups: Groups,
+  section: Section,
+  count: Int,
+  files: Archive,
+  found: Survey,
+) -> Bool {
+  (every companion: Size {
+    groups.values().sum(group => group.count_of(companion))
+      == if companion < count
+          and found.verdicts.get(companion) is some(verdict)
+          and section_of(verdict) == section {
+            1
+          } else {
+            0
+          }
+  })
+    and every lines, group in groups {
+      every companion in group { has_offers(lines, companion, files, found) }
     }
+}
+
+// Companions of which the same is said share an entry, so that one listen settles them all.
+fn groups_in(section: Section, files: Archive, found: Survey) -> Groups {
+  claim are_groups_of(result, section, found.verdicts.size, files, found)
+
+  var groups = Groups()
+  for companion, verdict in found.verdicts {
+    invariant are_groups_of(groups, section, companion, files, found)
+
+    if section_of(verdict) != section { continue }
+    groups.get_or_insert(verdict_lines(files, found, companion), []).push(companion)
   }
 
-  headings.map((lines, heading) => heading + lines)
+  groups
+}
+
+fn heading_lines(files: Archive, companion: Size, section: Section) -> List<Text> {
+  var lines: List<Text> = [companion_text(files, companion)]
+  if section is :to_listen and files.companions[companion].clues.opening is some(words) {
+    lines.push("  begins \"{words}\"")
+  }
+
+  lines
+}
+
+fn orphan_entries(files: Archive, found: Survey, section: Section) -> List<Entry> {
+  groups_in(section, files, found).map((lines, group) => {
+    group.flat_map(companion => heading_lines(files, companion, section)) + lines
+  })
 }
 
 fn add_section(edit out: Text, title: Str, entries: [Entry]) {
