@@ -8,7 +8,9 @@ expect_line() {
 
 mkdir -p top/kela outside
 echo sound > outside/janjon.mp3
-echo notes > outside/secret.txt
+echo "File: kaira.mp3" > outside/secret.txt
+echo sound > top/kaira.mp3
+ln -s ../../outside/secret.txt top/kela/linked.txt
 ln -s ../outside top/elsewhere
 ln -s . top/loop
 ln -s ../../outside/janjon.mp3 top/kela/janjon.mp3
@@ -22,9 +24,9 @@ snapshot > before
 timeout 60 "$PROGRAM" shortcut > out
 snapshot | diff before -
 
-expect_line '1 recording and 2 companions: 1 still together, 0 to reunite, 0 to settle by listening, 1 unmatched.'
+expect_line '2 recordings and 3 companions: 1 still together, 0 to reunite, 0 to settle by listening, 2 unmatched.'
 expect_line '  kela/caf\xe9.txt (notes)'
 
 code=0
 "$PROGRAM" top > /dev/full 2> err || code=$?
-[ "$code" != 0 ] || { echo "a lost report went unnoticed"; exit 1; }
+[ "$code" = 3 ] || { echo "a lost report gave the exit code $code"; exit 1; }
