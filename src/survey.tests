@@ -259,6 +259,16 @@ test "a recording that only its neighbors and its position point to can tie" {
     .contains("a/tape 2.txt ties x/REC 8.mp3 | y/duga.mp3")
 }
 
+test "a weak fit doesn't put a whole folder on the listening list" {
+  var listing =
+    "a/bala.txt\na/duga kela.txt = 5 KB\na/yiri.txt\nx/bala.mp3\nx/yiri.mp3\ny/duga kita.mp3 = 5000"
+  for n in 0..60 { listing.add("\nx/take {n}.mp3 = 5000") }
+
+  // The neighbors and the size give each take 30 points, against 35 for the shared word and the
+  // size.
+  expect outcome(listing).contains("a/duga kela.txt maybe y/duga kita.mp3\n")
+}
+
 test "a gap in a series is filled by the recording with that number" {
   expect outcome("""
     tape 1.txt
