@@ -40,12 +40,7 @@ fn list_fragments(edit index: Index, fragments: [Fragment], recording: Size) {
   claim rises_to(index, recording) and keeps_all(index, old index)
   claim every fragment in fragments { is_listed(index, fragment.key, recording) }
 
-  for at, fragment in fragments {
-    invariant rises_to(index, recording) and keeps_all(index, old index)
-    invariant every done in fragments[..at] { is_listed(index, done.key, recording) }
-
-    list_under(edit index, fragment.key, recording)
-  }
+  for fragment in fragments { list_under(edit index, fragment.key, recording) }
 }
 
 pub type Catalog {

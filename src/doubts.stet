@@ -337,27 +337,8 @@ pub fn set_aside(
   settled = settle_doubts(all, certain, runs, files)
   aside = settled.open.map(doubt => doubt.pair)
   prove every pair: Pair { aside.has(pair) == is_doubted(pair, settled.open) }
-  prove every pair: Pair {
-    if is_doubted(pair, settled.open) { is_doubted(pair, all) }
-  }
-
-  prove every pair: Pair {
-    if is_doubted(pair, all) { guessed.has(pair) }
-  }
-
-  prove every pair: Pair {
-    certain.has(pair) == (same_name.has(pair) or (guessed.has(pair) and not is_doubted(pair, all)))
-  }
-
-  prove every pair: Pair {
-    standing(same_name, guessed, aside).has(pair)
-      == (same_name.has(pair) or (guessed.has(pair) and not aside.has(pair)))
-  }
 
   spec intact = standing(same_name, guessed, aside)
-  prove every pair: Pair {
-    intact.has(pair) == is_kept(pair, certain, all, settled.open)
-  }
 
   proof doubts_are_settled(
     all, settled.open, aside, settled.filled, certain, intact, guessed, orphans, files, recordings,

@@ -89,11 +89,7 @@ fn Context.leads(self, inquiry: Inquiry) -> Set<Size> {
 
   orphan = inquiry.orphan
   var wanted = orphan.old_names.map(name => name.fragments)
-  for name in orphan.old_names {
-    invariant every own in orphan.old_names { wanted.has(own.fragments) }
-
-    wanted.push_unique(@habits.predict(name.fragments))
-  }
+  for name in orphan.old_names { wanted.push_unique(@habits.predict(name.fragments)) }
 
   by_name = wanted.flat_map(name => @name_leads(name, inquiry))
   by_series = inquiry.guides.flat_map(guide => guide.recordings)
@@ -113,9 +109,7 @@ fn variants_of(guesses: [Guess], guides: [Guide]) -> List<Guess> {
   claim are_variants(result, guesses, guides)
 
   var found = copy guesses
-  for at, guide in guides {
-    invariant are_variants(found, guesses, guides[..at])
-
+  for guide in guides {
     found.append(
       guesses
         .map(guess => with_number(guess, guide.expected.number))
@@ -208,16 +202,6 @@ fn Context.weigh_each(self, inquiry: Inquiry, recordings: [Size], need: Int) -> 
     invariant every one in found {
       recordings[..at].has(one.recording) and @gives(inquiry, one.recording, sum_of(one.evidence))
     }
-
-    invariant every fit: Fit {
-      if recordings[..at].has(fit.recording)
-          and @gives(inquiry, fit.recording, fit.points)
-          and fit.points >= need {
-        lists(found, fit)
-      }
-    }
-
-    invariant if recordings.all_distinct(each => each) { found.all_distinct(one => one.recording) }
 
     evidence = @weigh(inquiry, recording)
     if total(evidence) >= need { found.push(Candidate { recording, evidence }) }

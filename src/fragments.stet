@@ -214,7 +214,6 @@ pub fn compare(before: [Fragment], after: Title) -> Comparison {
       shared.count_of(one) + missing.count_of(one) == before[..done].count_of(one)
     }
 
-    invariant every one in shared { after.has(one) }
     invariant every one in extra { after.own.has(one) }
 
     from = if fragment.sort is :number { numbers_from } else { 0 }

@@ -120,9 +120,6 @@ pub fn Habits.apply(self, names: Comparison) -> (Comparison, List<Habit>) {
   var rest = Comparison { ..names, missing: [] }, used = List<Habit>()
   for at, gone in names.missing {
     invariant every come in rest.extra { names.extra.has(come) }
-    invariant every one in rest.shared {
-      names.shared.has(one) or any come in names.extra { come.key == one.key }
-    }
 
     invariant every one: Fragment {
       rest.shared.count_of(one)

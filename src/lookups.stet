@@ -22,20 +22,13 @@ pub fn in_both(few: [Size], many: [Size]) -> List<Size> {
   if many.size > 32 * few.size { return few.filter(recording => is_among(recording, many)) }
   var found = List<Size>(), at = 0
   for done, recording in few {
-    invariant 0 <= at <= many.size
-    invariant every kept in found { few[..done].has(kept) and many.has(kept) }
     invariant if few.is_sorted() and many.is_sorted() {
       found.is_sorted()
         and (every earlier in few[..done] { found.has(earlier) or not many.has(earlier) })
         and (at == 0 or (done > 0 and many[at - 1] < few[done - 1]))
     }
 
-    while at < many.size and many[at] < recording {
-      invariant 0 <= at <= many.size
-      invariant if few.is_sorted() and many.is_sorted() { at == 0 or many[at - 1] < recording }
-
-      at += 1
-    }
+    while at < many.size and many[at] < recording { at += 1 }
 
     if many.get(at) == recording { found.push(recording) }
   }

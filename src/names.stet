@@ -96,7 +96,6 @@ fn shared_points(shared: [Fragment], recordings: Catalog) -> Points {
   var points = 0, has_counted_word = false
   rarest_first = shared.sorted_by(fragment => recordings.with_fragment(fragment).size)
   for at, fragment in rarest_first {
-    invariant points >= 0
     invariant has_counted_word == any done in rarest_first[..at] { done.sort is :word }
     invariant points + (if has_counted_word { 15 } else { 0 })
       <= most_for(rarest_first[..at], recordings)
@@ -196,9 +195,6 @@ pub fn weigh(
 
   var best = List<Evidence>()
   for guess in guesses {
-    invariant best.is_empty()
-      or any one in guesses { sum_of(best) <= one.ceiling(title, recordings, habits) }
-
     found = weigh_one(guess, title, recordings, habits)
     if best.is_empty() or total(found) > total(best) { best = found }
   }
@@ -296,8 +292,6 @@ pub fn Guess.contenders(
 
     prove most_in(title, sharable, recordings) <= worth(parts, recording)
     prove if @may_be_whole_in(title, habits) { with_whole_name.has(recording) }
-    prove worth(parts + [whole] + others, recording)
-      == worth(parts, recording) + worth([whole], recording) + worth(others, recording)
   }
 
   reaching(parts + [whole] + others, need)

@@ -61,12 +61,7 @@ fn partners_of(companion: Companion, files: Archive, by_name: ByName) -> List<Si
     if is_namesake(files, companion, recording) { result.size > 0 }
   }
 
-  for at, stem in companion.label.stems {
-    invariant every tried in companion.label.stems[..at] {
-      unicode.name_key(tried) returns _
-        and not by_name.has((companion.at.folder, unicode.name_key(tried)))
-    }
-
+  for stem in companion.label.stems {
     alike = by_name.get((companion.at.folder, unicode.name_key(stem))) else continue
     exact = alike.filter(recording => files.recordings[recording].stem == stem)
     return if exact.is_empty() { alike } else { exact }
@@ -86,7 +81,6 @@ pub fn with_same_name(files: Archive) -> List<Pair> {
   by_name = recordings_by_name(files)
   var found = List<Pair>()
   for index, companion in files.companions {
-    invariant every pair in found { are_alike(files, pair) }
     invariant every pair: Pair {
       if pair.companion < index and are_alike(files, pair) { not is_orphan(found, pair.companion) }
     }

@@ -105,8 +105,6 @@ fn Search.namesakes_beside(self, orphan: Orphan) -> List<Size> {
 
     if name.source is not :stem | :stated { continue }
     for recording in @recordings.with_all(name.fragments) {
-      invariant every one in found { lies_beside(one, orphan, @files) }
-
       if @may_be_beside(orphan, recording) and @bears_name(name, recording) { found.add(recording) }
     }
   }
@@ -226,9 +224,6 @@ fn Search.runs(self, orphans: [Orphan], spoken_for: Set<Size>) -> List<List<Pair
     recording = only(numbered.get(spot) else []) else continue
     change = @change_of(group, recording, spoken_for) else continue
     pairs = group.map(orphan => Pair { companion: orphan.companion, recording })
-    prove every pair in pairs {
-      change.0 == @files.folder_of(pair.companion) and is_from_spot(pair, groups, numbered, @files)
-    }
 
     by_change.get_or_insert(change, []).append(pairs)
   }

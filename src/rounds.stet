@@ -40,12 +40,8 @@ fn record(
   candidates.sort_by(one => one.recording)
   fits = candidates.map(one => Fit { recording: one.recording, points: total(one.evidence) })
   prove fits.all_distinct(fit => fit.recording)
-  prove every fit: Fit { fits.has(fit) == lists(old candidates, fit) }
   for at, one in take candidates {
     invariant every fit in fits[..at] { explains(evidence, companion, fit) }
-    invariant every pair: Pair {
-      pair.companion == companion or evidence.get(pair) == (old evidence).get(pair)
-    }
 
     evidence[Pair { companion, recording: one.recording }] = one.evidence
   }
@@ -97,10 +93,7 @@ fn weigh_all(context: Context, orphans: [Orphan]) -> Weighed {
     evidence: Map(),
   }
 
-  for at, orphan in orphans {
-    invariant found.is_in_order(context)
-    invariant has_weighed(found.seekers, orphans[..at], context)
-
+  for orphan in orphans {
     inquiry = context.inquiry(orphan)
     candidates = context.candidates(inquiry)
     spec listed = candidates

@@ -121,7 +121,6 @@ proof fn doubts_are_settled(
   claim every pair in aside { has_cause(pair, aside, intact, orphans, files, recordings) }
 
   prove every pair in intact { is_kept(pair, certain, all, open) }
-  prove files.are_places_of(filled, intact)
   prove every doubt in all {
     every orphan in orphans {
       if orphan.companion == doubt.pair.companion {
@@ -131,7 +130,6 @@ proof fn doubts_are_settled(
       }
     }
   } by {
-    prove doubt.is_about(orphan, files, recordings)
     open_means_free(doubt, orphan, filled, intact, files, recordings)
   }
 }

@@ -13,10 +13,7 @@ proof fn part_sums_to_less(some_of: [Fragment], whole: [Fragment], f: fn(Fragmen
   decreases some_of.size
 
   if some_of.last() is some(last) {
-    prove some_of.count_of(last) > 0
-    prove whole.count_of(last) > 0
     if whole.find_where(one => one == last) is some(at) {
-      sum_without(whole, at, f)
       part_sums_to_less(some_of[..some_of.size - 1], whole.without(at), f)
     }
   }

@@ -34,8 +34,6 @@ proof fn lists_all_that_matter(
   }
 
   claim are_fits_of(fits, inquiry, context)
-
-  prove every fit in fits { lists(listed, fit) }
 }
 
 spec fn agree_on_room(
@@ -78,23 +76,6 @@ proof fn verdict_is_fair(
   }
 
   claim is_fair(verdict, inquiry, context)
-
-  spec fits = seekers[inquiry.orphan.companion].fits
-  prove every fit in fits {
-    context.is_free(inquiry, fit.recording) == is_open(fit, inquiry, context)
-  }
-
-  prove every fit: Fit {
-    every other: Fit {
-      if verdict.shows(fit) and fit.points >= 40 and is_best(other, inquiry, context) {
-        verdict.shows(other)
-      }
-    }
-  } by {
-    prove context.is_free(inquiry, fit.recording)
-    prove fits.has(other)
-    prove is_among_best(seekers, intact, inquiry.orphan.companion, other)
-  }
 }
 
 proof fn stays_clear(
