@@ -77,7 +77,7 @@ Such a pair is only a guess. It's set aside if a recording in another folder has
 | A neighboring pair's recording is in the same folder | 5 or 10 for each side |
 | The position in a series, counted from a known pair | 20 for each side |
 | With no such pair, the same position in a series of the same length | 18 or 25 |
-| More than 50 other recordings have all of the companion's name, which has a word of its own, and one of that very name is free and isn't ruled out by a size | -10 |
+| More than 50 other recordings have all of the companion's name, which has a word of its own, and one of that very name is free and isn't ruled out by a size. This doesn't count against a recording that has the name by a habit | -10 |
 | The recording has no room for a sibling of the companion | -15 |
 | The recording lies in the companion's folder, and their pair was set aside | 5 |
 

@@ -38,6 +38,9 @@ pub spec fn lists(candidates: [Candidate], fit: Fit) -> Bool {
   }
 }
 
+// The recordings that have all of a name, and all of what the habits make of it, in rising order.
+pub data Crowd { namesakes: List<Size>, by_habit: List<Size> }
+
 // What's worked out once for an orphan, and then held against each recording.
 pub data Inquiry {
   orphan: read Orphan,
@@ -45,9 +48,7 @@ pub data Inquiry {
   guides: List<Guide>,
   guesses: List<Guess>,
   variants: List<Guess>,  // the guesses, and each under the number that a guide expects
-  // The recordings that have all of its name, if that's free among a crowd. They're in rising
-  // order.
-  crowd_of_name: List<Size>,
+  crowd: Crowd?,
 }
 
 fn Context.bytes(self, recording: Size) -> Int {
@@ -151,11 +152,11 @@ fn Context.weigh_siblings(self, orphan: Orphan, recording: Size) -> Evidence? {
 
 // In a crowd, a name says less about which of them it is, but not that it's none of them. So what
 // they lose by being a crowd, the other recordings lose too.
-fn Inquiry.weigh_crowd(self, recording: Size) -> Evidence? {
-  if @crowd_of_name.is_empty() or is_among(recording, @crowd_of_name) { return none }
+fn Crowd.weigh(self, recording: Size) -> Evidence? {
+  if is_among(recording, @namesakes) or is_among(recording, @by_habit) { return none }
   Evidence {
     points: Rarity.everywhere.whole_name - Rarity.common.whole_name,
-    text: "{@crowd_of_name.size} other recordings have all of the old name",
+    text: "{@namesakes.size} other recordings have all of the old name",
   }
 }
 
@@ -166,7 +167,7 @@ fn Context.weigh(self, inquiry: Inquiry, recording: Size) -> List<Evidence> {
 
   orphan = inquiry.orphan
   var evidence = @weigh_names(inquiry, recording)
-  if inquiry.weigh_crowd(recording) is some(item) { evidence.push(item) }
+  if inquiry.crowd?.weigh(recording) is some(item) { evidence.push(item) }
   if orphan.weigh_size(@bytes(recording), @recordings) is some(item) { evidence.push(item) }
   if @weigh_siblings(orphan, recording) is some(item) { evidence.push(item) }
   evidence.append(neighbors.weigh(@files, inquiry.around, recording))
@@ -250,9 +251,9 @@ fn Context.has_room(self, orphan: Orphan, recording: Size) -> Bool {
 
 // A crowd counts if the name has a word of its own, and one of that very name could be the
 // orphan's.
-fn Context.crowd_of_name(self, orphan: Orphan, own: Guess) -> List<Size> {
+fn Context.crowd_of_name(self, orphan: Orphan, own: Guess) -> Crowd? {
   name = own.name.fragments
-  if own.namesakes <= crowd or not has_word(name) { return [] }
+  if own.namesakes <= crowd or not has_word(name) { return none }
   holders = @recordings.with_all(name)
   is_free = holders.any(recording => {
     @has_room(orphan, recording)
@@ -260,7 +261,8 @@ fn Context.crowd_of_name(self, orphan: Orphan, own: Guess) -> List<Size> {
       and overlap_of(compare(name, @recordings.titles[recording])) == :same
   })
 
-  if is_free { holders } else { [] }
+  if not is_free { return none }
+  Crowd { namesakes: holders, by_habit: @recordings.with_all(@habits.predict(name)) }
 }
 
 pub fn Context.inquiry(self, orphan: Orphan) -> Inquiry {
@@ -272,7 +274,7 @@ pub fn Context.inquiry(self, orphan: Orphan) -> Inquiry {
     orphan,
     around: @neighborhood.around(@files.companions[orphan.companion]),
     variants: variants_of(guesses, guides),
-    crowd_of_name: @crowd_of_name(orphan, guesses[0]),
+    crowd: @crowd_of_name(orphan, guesses[0]),
     guides,
     guesses,
   }

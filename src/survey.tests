@@ -242,6 +242,16 @@ test "a crowd counts against another recording only if one of the very name is f
     .all(item => item.points != -10)
 }
 
+test "a crowd doesn't count against a recording that has its name by a habit" {
+  var listing =
+    "a/lamban 3.txt\n{gap_in_series}\nh/lamban 7.txt\nh/lamban 8.txt\nh/sori 7.mp3\nh/sori 8.mp3"
+  for n in 0..51 { listing.add("\n{n}/lamban 3.mp3") }
+  found = take_survey(archive_of(listing))
+  evidence = found.evidence[Pair { companion: 0, recording: 2 }]
+  expect evidence.any(item => item.text.contains("habit"))
+    and evidence.all(item => item.points != -10)
+}
+
 test "a recording that only its neighbors and its position point to can tie" {
   expect outcome("""
     a/tape 1.txt = File: bala.wav
