@@ -2,7 +2,7 @@
 
 ## Open questions about the spec
 - **Should 51 recordings of the very name hold back one of another name, as 50 do?** It's taken that they should. The 51st `Lamban 3.mp3` costs each of them 10 points, so even once they were weighed, `Sori 3.mp3` led by 17. Now it loses 10 too, and they all tie. Giving the crowd its points back would also do that, but one neighbor would then be enough to propose one of them.
-- **Should a weak fit be listed with all that fit as weakly?** Below 40 points, only the recordings that some clue singles out are shown, and none is chosen. Showing all can put thousands on the listening list, which the spec wants short. That's the one exception to rule 3.
+- **Should a crowd be listed when nothing else fits well?** Until a free recording that some clue singles out has 40 points, only those that are singled out are shown, and none is chosen. Showing all can put thousands on the listening list, which the spec wants short. That's the one exception to rule 3. A companion that such a crowd alone fits is no rival to another, either.
 - **What if one sibling's pair is set aside, and another's has to stay?** Say Duga.txt gives the file name of the recording beside it, Duga.srt doesn't, and Duga.mp3 is free elsewhere. Rule 1 keeps the notes where they are, and only the transcript becomes an orphan.
 - **What if two guesses each fill the place that the other's companion names?** Both are set aside, since otherwise each would hide the other's recording. A guess takes up room only if it stands without that.
 - **Does a pair that's set aside still vouch for a run,** as sj 1 does for sj 2 beside "Sunjata 1" and "Sunjata 2"? It's taken not to, as it teaches no habit. If that leaves one pair in the run, it's set aside too.
@@ -13,12 +13,13 @@
 ## Rules that must always hold
 1. An intact pair is never broken up: its companion is offered to no other recording, and its place is offered to no other companion.
 2. No recording is given a second companion of the same kind and language, whether a tag or a line states the language.
-3. When two recordings fit equally well, both are shown and neither is chosen.
-4. Every proposal comes with its evidence, and no orphan is left out of the report.
+3. When two recordings fit equally well, both are shown and neither is chosen. No recording is proposed until it has been held against every other.
+4. Every recording that's shown comes with evidence that adds up to its points, and each orphan is in the report once.
 5. The survey changes nothing in the archive, and reads nothing outside it.
 6. If part of the archive couldn't be read, the survey says so.
 7. Numbering all the parts in Roman numerals, and not in digits, changes no verdict.
 8. A guess that a pair is intact never hides a free recording of the companion's very name, apart from the exceptions in README.md.
+9. A clear fit, as README.md describes it, is proposed.
 
 ## Other rules
 - A pair is intact when both halves are in one folder and have one name, or when the recording was plainly renamed where it lay and the guess isn't set aside (README.md has both). The report lists each guess that stands, for the family to check.

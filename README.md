@@ -81,15 +81,36 @@ Such a pair is only a guess. It's set aside if a recording in another folder has
 | The recording has no room for a sibling of the companion | -15 |
 | The recording lies in the companion's folder, and their pair was set aside | 5 |
 
-A reunion takes 50 points, and a lead of 10 over every other free recording and every rival companion. A closer call goes on the listening list, as does a fit of 25 to 49 points, or one that a recording with no room beats by 10. A clue that more than 50 recordings share isn't enough to list them, and nor are neighbors or the same position in a series. But once a free recording has 40 points, it's held against every recording in the archive, and all that fit as well are listed.
+A reunion takes 50 points, and a lead of 10 over every other free recording and every rival companion. A closer call goes on the listening list, as does a fit of 25 to 49 points, or one that a recording with no room beats by 10. A clue that more than 50 recordings share isn't enough to list them, and nor are neighbors or the same position in a series. But once a free recording that is listed has 40 points, it's held against every recording in the archive, and all that fit as well are listed.
 
 ## What's proved, and what's tested
-Given the intact pairs and the points, it's proved (src/verdicts.stet) that:
-- A companion in an intact pair is never offered to another recording, and no reunion is proposed for a place that an intact pair fills.
-- No two proposals give one recording companions of the same kind and language.
-- A recording is proposed only if it has 50 points, and 10 more than any other that has room.
-- When two recordings with room fit an orphan best, less than 10 points apart, neither is chosen and both are on its list.
+The proofs start from the files as they were read: each one's folder, name, size, kind and language, and what a companion's text mentions. They cover the runs that finish. A recording is *free* if no intact pair fills the companion's place there.
+
+**Intact pairs** (src/survey.stet, src/renamed.stet, src/doubts.stet)
+- A companion beside a recording of its name is intact with such a recording.
+- A companion in an intact pair is never offered to another recording.
+- No guess or proposal gives a recording a second companion of one kind and language.
+- A guessed pair lies in one folder, isn't ruled out by a size, and is its companion's only pair. If it rests on an exact size, no other recording has that size, and if on being alone, no other is in the folder. Links don't count here.
+- A guess that stands has the exact size or the very name, or else hides no recording of the very name that has room, within the limits given above.
+- A guess with the exact size or the very name is never set aside. Any other is set aside only if some guess in its folder would hide such a recording.
+
+**Verdicts** (src/rounds.stet, src/verdicts.stet). These are proved for each round, against the points that every recording in the archive would get, whether or not it was weighed.
+- A proposed recording has 50 points, and 10 more than any other free one.
+- If a recording is shown with 40 points or more, so is every free one that no free one leads by 10.
+- A clear fit is proposed. That's a free recording with 50 points that leads every other free one by 10 and trails no other by 10, and for which the companion leads every rival by 10. It also has to be singled out, by a name fragment or a size that at most 50 recordings have, or by a known pair in its series.
+
+Among just the recordings that were weighed and have 25 points, it's also proved that the best free ones are all shown if there are several, however weak, and that a companion is reunited only if it leads by 10 each rival that has the recording among its best.
+
+**The report** (src/survey.stet, src/report.stet)
+- Each recording that's shown has evidence that adds up to its points.
+- Each orphan is in just one entry of its section, and that entry has a line for each recording that's shown and for each piece of its evidence. Putting the names above the entries and printing them is only tested, by reading drawn reports back.
 
 The compiler checks that the program can only read files, and the runtime keeps it inside FOLDER.
 
-All the rest is only tested: finding the intact pairs and setting guesses aside, reading numerals, telling kinds and languages, weighing the evidence, that good matches do get proposed, and printing the report. The points are a judgment, so a proposal can be wrong. test/large.py scrambles a made-up archive of 59,000 files, which takes about 6 seconds to survey. Of its orphans that keep a title or give an exact size, over 99% are matched, and fewer than 1 match in 1,000 is wrong. It hasn't been tried on a real archive.
+All the rest is only tested:
+- reading the tree and saying what couldn't be read, telling kinds and languages, and reading sizes and numerals,
+- that a guess is made when it should be, that one by name or by a run has its ground, which companions are siblings, and which siblings and runs are set aside with a guess,
+- comparing names, learning habits, finding neighbors and series, counting the recordings that share a clue, what each clue is worth, and what the first round hands to the second,
+- the report's other sections, remarks and counts.
+
+The points are a judgment, so a proposal can be wrong. test/large.py scrambles a made-up archive of 59,000 files, which takes about 6 seconds to survey. Of its orphans that keep a title or give an exact size, over 99% are matched, and fewer than 1 match in 1,000 is wrong. It hasn't been tried on a real archive.
