@@ -1,4 +1,6 @@
-import ./helpers { outcome }
+import random
+import ./helpers { archive_of, outcome }
+import ./survey { take_survey }
 
 test "a size that's given both rounded and exactly has to fit exactly" {
   size = "Taille : 12,4 Mo (13 004 512 octets)"
@@ -6,4 +8,28 @@ test "a size that's given both rounded and exactly has to fit exactly" {
     == "a/duga 1.txt -> x/duga 2.mp3"
   expect outcome("a/notes.txt = {size}\na/kaira.mp3 = 13010000\nx/duga.mp3 = 13004512")
     == "a/notes.txt -> x/duga.mp3"
+}
+
+const stems = ["duga 1", "duga 2", "duga kela 1", "kaira", "notes"]
+
+// Recordings of nearly one size, and notes in which `write` gives such a size.
+fn archive_of_sides(seed: u32, write: fn(Int) -> Text) -> Archive {
+  var rng = random.new(seed), lines = Map<Text, Text>()
+  for _ in 0..8 {
+    stem = "{["a", "b", "c"][rng.below(3)]}/{stems[rng.below(stems.size)]}"
+    bytes = 13_004_512 + 1000 * rng.below(5)
+    if rng.below(2) == 0 {
+      lines["{stem}.mp3"] = "{bytes}"
+    } else {
+      lines["{stem}.txt"] = write(bytes)
+    }
+  }
+
+  archive_of(lines.map((path, contents) => "{path} = {contents}").join("\n"))
+}
+
+test "giving an exact size again in round numbers changes nothing" (seed: u32) {
+  form = each("12,4 Mo (# octets)", "# octets|Size: 13 MB", "About 12 MB.|# octets, or 0.01 GB")
+  expect take_survey(archive_of_sides(seed, bytes => form.replace("#", "{bytes}")))
+    == take_survey(archive_of_sides(seed, bytes => "{bytes} octets"))
 }
