@@ -29,6 +29,7 @@
 - "Sizes" are file sizes and not playing times, so recordings are never opened.
 - When a pair is set aside, the companion and its siblings teach no habit, and each gets "+5  it lies in the companion's folder" as the last line of evidence for that recording.
 - A pair with different names isn't taken as intact if a size that's mentioned is wrong, if the new name adds a number or a side, or if that would put two companions in one place.
+- A rounded size is ignored if the companion also gives it exactly, as in "12,4 Mo (13 004 512 octets)". So a recording that is a few bytes off has the wrong size.
 - An orphan that mentions no size goes by a sibling's: a companion in the same folder with the same name, apart from tags.
 - "MB" and "Mo" may be decimal or binary, and "1,234" may be a thousand or a decimal. Lower-case "ko", "mo" and "go", and single letters, are units only after a label such as "Size:".
 - Neighbors are the nearest paired companions before and after an orphan, by name, in its folder. They may be intact, or proposed in a first round. There are two rounds.

@@ -2,7 +2,7 @@
 import text_search
 import unicode
 import ./labels { language_code, recording_stem, words_of }
-import ./sizes { StatedSize, sizes_in }
+import ./sizes { StatedSize, sizes_in, without_restatements }
 
 pub data Clues {
   sizes: List<StatedSize> = [],
@@ -130,5 +130,6 @@ pub fn clues_in(bytes: [u8]) -> Clues {
     if found.language is none { found.language = language }
   }
 
+  found.sizes = without_restatements(take found.sizes)
   found
 }

@@ -6,6 +6,10 @@ test "sizes are found in prose and after labels" {
   expect sizes_of(text) == ["3.5 MB", "12 mo", "70000"]
 }
 
+test "a rounded size is kept unless an exact one says the same" {
+  expect sizes_of("WAV: 124 MB (130 045 120 bytes)\nMP3: 12 MB") == ["130 045 120 bytes", "12 MB"]
+}
+
 test "notes may be in UTF-8, UTF-16 or Latin-1" {
   units = "\u{feff}Taille: 12 mo".to_utf16()
   expect sizes_of("\u{feff}Taille: 12 mo") == ["12 mo"]

@@ -122,3 +122,16 @@ pub fn sizes_in(text: Str, is_labeled: Bool) -> List<StatedSize> {
 
   found
 }
+
+// "12,4 Mo (13 004 512 octets)" is one size, and a file of about 12,4 Mo doesn't have it.
+pub fn without_restatements(take sizes: List<StatedSize>) -> List<StatedSize> {
+  exact =
+    sizes.filter_map(size => size.bands.first_where(band => band.agreement is :exact)?.low).sorted()
+  sizes.retain(size => not size.bands.any(band => {
+    band.agreement is not :exact
+      and exact.get(exact.partition_point(bytes => bytes < band.low)) is some(bytes)
+      and band.has(bytes)
+  }))
+
+  sizes
+}
