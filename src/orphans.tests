@@ -33,3 +33,18 @@ test "giving an exact size again in round numbers changes nothing" (seed: u32) {
   expect take_survey(archive_of_sides(seed, bytes => form.replace("#", "{bytes}")))
     == take_survey(archive_of_sides(seed, bytes => "{bytes} octets"))
 }
+
+test "an inventory doesn't take the recordings from their own notes" {
+  expect outcome("""
+    a/duga.txt
+    a/kaira.txt
+    a/janjon.txt
+    inventaire.txt = duga.mp3, 5000 octets|kaira.mp3, 6000 octets|janjon.mp3, 7000 octets
+    x/duga.mp3 = 5000
+    x/kaira.mp3 = 6000
+    x/janjon.mp3 = 7000
+    """)
+    .starts_with(
+      "a/duga.txt -> x/duga.mp3\na/kaira.txt -> x/kaira.mp3\na/janjon.txt -> x/janjon.mp3"
+    )
+}
