@@ -48,3 +48,27 @@ test "an inventory doesn't take the recordings from their own notes" {
       "a/duga.txt -> x/duga.mp3\na/kaira.txt -> x/kaira.mp3\na/janjon.txt -> x/janjon.mp3"
     )
 }
+
+type Listed = Int where 1 <= it <= 60
+
+test "sizes that fit many recordings are worth no more than one size that they all have" (
+  count: Listed,
+) {
+  (unit, written) = each((1, "# bytes"), (1024, "# KiB"), (1, "Size: #|That's # bytes."))
+  var alike = "list.txt = {written.replace("#", "5000")}", unlike = "", list = List<Text>()
+  for n in 0..count {
+    alike.add("\nx/{n}.mp3 = {5000 * unit}")
+    unlike.add("\nx/{n}.mp3 = {(5000 + 5 * n) * unit}")
+    list.push(written.replace("#", "{5000 + 5 * n}"))
+  }
+
+  expected = take_survey(archive_of(alike)).verdicts
+  found = take_survey(archive_of("list.txt = {list.join("|")}{unlike}")).verdicts
+  expect found == expected
+}
+
+test "a size that's given twice is worth as much as once" {
+  recordings = "x/duga.mp3 = 5000\ny/duga.mp3 = 5000"
+  expect take_survey(archive_of("a.txt = Size: 5000|5,000 bytes\n{recordings}")).verdicts
+    == take_survey(archive_of("a.txt = Size: 5000\n{recordings}")).verdicts
+}
