@@ -73,7 +73,7 @@ Such a pair is only a guess. It's set aside if a recording in another folder has
 | Evidence | Points |
 |-|-|
 | Shared name fragments, allowing for habits, and for spellings such as Soundiata and Sunjata. Rare ones count for more. Names with different numbers, dates or sides count for nothing | up to 90 |
-| A size in the companion or a sibling of it, such as `13 004 512 octets` or `12.4 MB` | up to 100 if exact, up to 30 if rounded, and -40 if wrong |
+| A size in the companion or a sibling of it, such as `13 004 512 octets` or `12.4 MB`. The more recordings its sizes fit between them, as with an inventory, the less each counts | up to 100 if exact, up to 30 if rounded, and -40 if wrong |
 | A neighboring pair's recording is in the same folder | 5 or 10 for each side |
 | The position in a series, counted from a known pair | 20 for each side |
 | With no such pair, the same position in a series of the same length | 18 or 25 |

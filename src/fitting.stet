@@ -9,7 +9,7 @@ import ./habits { Habits }
 import ./lookups { allows, are_rising, is_among, worth }
 import ./names { Guess, OldName, overlap_of }
 import ./neighbors { Neighborhood, vouches_for }
-import ./orphans { Orphan, crowded_size_points }
+import ./orphans { Orphan, SizeCounts, crowded_size_points }
 import ./series { Guide, Lineup, renumbered }
 import ./verdicts { Fit, Pair, Place, margin }
 
@@ -49,6 +49,7 @@ pub data Inquiry {
   guesses: List<Guess>,
   variants: List<Guess>,  // the guesses, and each under the number that a guide expects
   crowd: Crowd?,
+  size_counts: SizeCounts,
 }
 
 fn Context.bytes(self, recording: Size) -> Int {
@@ -168,7 +169,7 @@ fn Context.weigh(self, inquiry: Inquiry, recording: Size) -> List<Evidence> {
   orphan = inquiry.orphan
   var evidence = @weigh_names(inquiry, recording)
   if inquiry.crowd?.weigh(recording) is some(item) { evidence.push(item) }
-  if orphan.weigh_size(@bytes(recording), @recordings) is some(item) { evidence.push(item) }
+  if orphan.weigh_size(@bytes(recording), inquiry.size_counts) is some(item) { evidence.push(item) }
   if @weigh_siblings(orphan, recording) is some(item) { evidence.push(item) }
   evidence.append(neighbors.weigh(@files, inquiry.around, recording))
   pair = Pair { companion: orphan.companion, recording }
@@ -267,6 +268,7 @@ fn Context.crowd_of_name(self, orphan: Orphan, own: Guess) -> Crowd? {
 
 pub fn Context.inquiry(self, orphan: Orphan) -> Inquiry {
   claim result.is_complete() and identical(result.orphan, orphan)
+  claim orphan.is_counted_in(result.size_counts, @recordings)
 
   guesses = orphan.old_names.map(name => Guess(name, @recordings, @habits))
   guides = @lineup.guides(orphan.companion)
@@ -275,6 +277,7 @@ pub fn Context.inquiry(self, orphan: Orphan) -> Inquiry {
     around: @neighborhood.around(@files.companions[orphan.companion]),
     variants: variants_of(guesses, guides),
     crowd: @crowd_of_name(orphan, guesses[0]),
+    size_counts: orphan.count_sizes(@recordings),
     guides,
     guesses,
   }

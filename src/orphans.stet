@@ -165,13 +165,44 @@ pub fn Orphan.size_ceiling(self, bytes: Int) -> Int {
   if @rules_out(bytes) { wrong_size_points } else { crowded_size_points }
 }
 
-pub fn Orphan.weigh_size(self, bytes: Int, recordings: Catalog) -> Evidence? {
+// How many recordings an orphan's sizes fit between them, for each sort of agreement.
+pub type SizeCounts = Map<Agreement, Size>
+
+pub spec fn Orphan.is_counted_in(self, counts: SizeCounts, recordings: Catalog) -> Bool {
+  every size in @sizes {
+    every band in size.bands {
+      counts.get(band.agreement) is some(count) and count >= recordings.with_size(band).size
+    }
+  }
+}
+
+// An inventory gives the size of every recording, and so points to none of them.
+pub fn Orphan.count_sizes(self, recordings: Catalog) -> SizeCounts {
+  claim @is_counted_in(result, recordings)
+
+  bands = Set.of(@sizes.flat_map(size => size.bands)).keys()
+  var counts = SizeCounts()
+  for at, band in bands {
+    invariant every done in bands[..at] {
+      counts.get(done.agreement) is some(count) and count >= recordings.with_size(done).size
+    }
+
+    counts.get_or_insert(band.agreement, 0) += recordings.with_size(band).size
+  }
+
+  counts
+}
+
+pub fn Orphan.weigh_size(self, bytes: Int, counts: SizeCounts) -> Evidence? {
   claim (result is none) == @sizes.is_empty()
-  claim every recording: Size {
-    if result is some(item)
-        and recordings.has_size(recording, bytes)
-        and not @is_size_lead(recordings, recording) {
-      item.points <= @size_ceiling(bytes)
+  claim every recordings: Catalog {
+    every recording: Size {
+      if result is some(item)
+          and @is_counted_in(counts, recordings)
+          and recordings.has_size(recording, bytes)
+          and not @is_size_lead(recordings, recording) {
+        item.points <= @size_ceiling(bytes)
+      }
     }
   }
 
@@ -182,8 +213,7 @@ pub fn Orphan.weigh_size(self, bytes: Int, recordings: Catalog) -> Evidence? {
     text: "{@size_source} says {first.text}, but {actual}",
   }
 
-  bands = best.size.bands.filter(band => band.agreement == best.agreement)
-  rarity = rarity_of(bands.sum(band => recordings.with_size(band).size))
+  rarity = rarity_of(counts[best.agreement])
   says = "{@size_source} says {best.size.text}"
   match best.agreement {
     :exact => Evidence { points: rarity.exact_size, text: "{says}, which is exact" }

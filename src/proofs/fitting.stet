@@ -14,7 +14,9 @@ pub spec fn Inquiry.is_complete(self) -> Bool {
 }
 
 pub spec fn Context.is_ready(self, inquiry: Inquiry) -> Bool {
-  inquiry.is_complete() and @recordings.covers(@files.recordings)
+  inquiry.is_complete()
+    and inquiry.orphan.is_counted_in(inquiry.size_counts, @recordings)
+    and @recordings.covers(@files.recordings)
 }
 
 spec fn Inquiry.is_guided_to(self, recording: Size) -> Bool {
