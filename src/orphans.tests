@@ -72,3 +72,13 @@ test "a size that's given twice is worth as much as once" {
   expect take_survey(archive_of("a.txt = Size: 5000|5,000 bytes\n{recordings}")).verdicts
     == take_survey(archive_of("a.txt = Size: 5000\n{recordings}")).verdicts
 }
+
+test "an orphan goes by the size in a sibling that's guessed to be intact" {
+  expect outcome("""
+    a/duga.txt = File: ZOOM0012.WAV|12 MB
+    a/duga.srt
+    a/ZOOM0012.WAV = 12000000
+    x/duga.mp3 = 900
+    """)
+    == "a/duga.txt is with a/ZOOM0012.WAV\na/duga.srt ties a/ZOOM0012.WAV | x/duga.mp3"
+}
