@@ -82,3 +82,19 @@ test "an orphan goes by the size in a sibling that's guessed to be intact" {
     """)
     == "a/duga.txt is with a/ZOOM0012.WAV\na/duga.srt ties a/ZOOM0012.WAV | x/duga.mp3"
 }
+
+test "a transcript fares the same whether it or its notes give the size" (seed: u32) {
+  var rng = random.new(seed)
+  for _ in 0..10 {
+    var others: Text = ["", "a/duga.vtt\n"][rng.below(2)]
+    for stem in ["a/duga kela", "a/kaira", "x/duga", "x/kaira"] {
+      if rng.below(2) == 0 {
+        others.add("{stem}.mp3 = {["5000", "9000"][rng.below(2)]}\n")
+      }
+    }
+
+    size = ["5 KB", "5000 bytes"][rng.below(2)]
+    notes = "a/duga.txt = {["", "File: kaira.wav"][rng.below(2)]}|{size}"
+    expect outcome("{others}{notes}\na/duga.srt") == outcome("{others}{notes}\na/duga.srt = {size}")
+  }
+}
