@@ -30,7 +30,7 @@
 - When a pair is set aside, the companion and its siblings teach no habit, and each gets "+5  it lies in the companion's folder" as the last line of evidence for that recording.
 - A pair with different names isn't taken as intact if a size that's mentioned is wrong, if the new name adds a number or a side, or if that would put two companions in one place.
 - A rounded size is ignored if the companion also gives it exactly, as in "12,4 Mo (13 004 512 octets)". So a recording that is a few bytes off has the wrong size.
-- An orphan that mentions no size goes by a sibling's: a companion in the same folder with the same name, apart from tags.
+- An orphan that mentions no size goes by a sibling's: a companion in the same folder with the same name, apart from tags, unless that one is beside a recording of its name.
 - "MB" and "Mo" may be decimal or binary, and "1,234" may be a thousand or a decimal. Lower-case "ko", "mo" and "go", and single letters, are units only after a label such as "Size:".
 - Neighbors are the nearest paired companions before and after an orphan, by name, in its folder. They may be intact, or proposed in a first round. There are two rounds.
 - A series is the files in one folder whose names differ only in their last number. Numbered files that belong to no such series make one together. Only an intact pair, or a proposal with an exact size, can show that a series was renumbered.

@@ -39,13 +39,18 @@ pub spec fn are_orphans_of(orphans: [Orphan], files: Archive, intact: [Pair]) ->
     }
 }
 
-// An orphan that mentions no size goes by a sibling's.
-pub fn orphans_of(files: Archive, intact: [Pair], set_aside: [Pair] = []) -> List<Orphan> {
+// An orphan that mentions no size goes by a sibling's, even one in a pair that's `guessed` to be
+// intact.
+pub fn orphans_of(
+  files: Archive,
+  intact: [Pair],
+  guessed: [Pair] = [],
+  set_aside: [Pair] = [],
+) -> List<Orphan> {
   claim are_orphans_of(result, files, intact)
 
   together = Set.of(intact.map(pair => pair.companion))
-  var alone = List<Size>(), informed = Map<(Text, Text), Size>()
-  var slots = Map<(Text, Text), List<Slot>>()
+  var alone = List<Size>(), slots = Map<(Text, Text), List<Slot>>()
   for index, file in files.companions {
     invariant alone.all_distinct(companion => companion)
     invariant every companion in alone { companion < index and is_orphan(intact, companion) }
@@ -56,10 +61,15 @@ pub fn orphans_of(files: Archive, intact: [Pair], set_aside: [Pair] = []) -> Lis
     if together.has(index) { continue }
     alone.push(index)
     slots.get_or_insert(sibling_key(file), []).push_unique(file.label.slot)
+  }
+
+  var informed = Map<(Text, Text), Size>()
+  for index in (alone + guessed.map(pair => pair.companion)).sorted() {
+    file = files.companions[index]
     if not file.clues.sizes.is_empty() { _ = informed.get_or_insert(sibling_key(file), index) }
   }
 
-  guessed = set_aside.group_by(pair => sibling_key(files.companions[pair.companion]))
+  doubted = set_aside.group_by(pair => sibling_key(files.companions[pair.companion]))
   alone.map(companion => {
     file = files.companions[companion]
     sibling = if file.clues.sizes.is_empty() { informed.get(sibling_key(file)) } else { none }
@@ -70,7 +80,7 @@ pub fn orphans_of(files: Archive, intact: [Pair], set_aside: [Pair] = []) -> Lis
       sizes: source.clues.sizes,
       size_source: source.at.name,
       sibling_slots: slots[sibling_key(file)].filter(slot => slot != file.label.slot),
-      set_aside_from: guessed.get(sibling_key(file)).map(pairs => pairs.map(pair => pair.recording))
+      set_aside_from: doubted.get(sibling_key(file)).map(pairs => pairs.map(pair => pair.recording))
         else [],
     }
   })

@@ -134,7 +134,7 @@ pub fn take_survey(files: Archive) -> Survey {
   in_place = guessed.intact
   intact = same_name + in_place.map(one => one.pair)
   learned = habits.learn(renamings(files, recordings, same_name, in_place))
-  orphans = orphans_of(files, intact, guessed.set_aside)
+  orphans = orphans_of(files, intact, in_place.map(one => one.pair), guessed.set_aside)
 
   facts = Facts { files, recordings, habits: learned, intact, orphans }
   var anchors = Anchors { known: intact, sure: intact }
