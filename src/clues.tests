@@ -10,6 +10,16 @@ test "a rounded size is kept unless an exact one says the same" {
   expect sizes_of("WAV: 124 MB (130 045 120 bytes)\nMP3: 12 MB") == ["130 045 120 bytes", "12 MB"]
 }
 
+test "a surname or the first word of a verse isn't a unit" {
+  text = each("Kela, 1998 Koïta chante", "12 Ko Sunjata ka wuli", "15 Go and tell Sumanguru")
+  expect sizes_of(text).is_empty()
+}
+
+test "a size isn't cut off at a thin space, or from the unit in its label" {
+  expect sizes_of("13\u{2009}004\u{2009}512 octets") == ["13 004 512 octets"]
+  expect sizes_of("Taille (Ko) : 12700") == ["12700 ko"]
+}
+
 test "notes may be in UTF-8, UTF-16 or Latin-1" {
   units = "\u{feff}Taille: 12 mo".to_utf16()
   expect sizes_of("\u{feff}Taille: 12 mo") == ["12 mo"]
