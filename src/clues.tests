@@ -69,3 +69,35 @@ test "the opening is the first line of prose" {
   text = "WEBVTT\nLanguage: bm\n\n1\n00:00:01.000 --> 00:00:04.000\n Sunjata bangera Nyani\nA ba"
   expect clues_in(text) == Clues { language: "bm", opening: "Sunjata bangera Nyani" }
 }
+
+test "however a file's size is written down, every size that's read fits the file" (bytes: u32) {
+  grouped = Int(bytes).with_commas()
+  kilobytes = Int(bytes).ceil_div(1024).with_commas()
+  for gap in ["", ",", ".", "'", "’", " ", "\u{a0}", "\u{2007}", "\u{2009}", "\u{202f}"] {
+    for form in [
+      "{grouped} octets",
+      "{kilobytes} Ko",
+      "{kilobytes} Ko (copie)",
+      "Copie de {kilobytes} Ko environ",
+      "Taille : {kilobytes} ko environ",
+      "Taille en Ko : {kilobytes}",
+      "size_kb = {kilobytes}",
+      "Size (KiB): {kilobytes}",
+      "Size (KB): {grouped} bytes",
+    ] {
+      [size] = clues_in(form.replace(",", gap)).sizes else panic("{form} hasn't one size")
+      expect size.bands.any(band => band.has(bytes))
+    }
+  }
+}
+
+test "a number before a word of the prose is no size" (number: u16) {
+  for start in ["Ko", "Mo", "Go", "MB", "octet"] {
+    for rest in ["ïta", "ŋo", "ɲuman", "ût", "\u{300}ro", "ne"] {
+      expect sizes_of("Kela {number} {start}{rest}").is_empty()
+    }
+  }
+
+  expect sizes_of("{each("", "  ")}{number} {each("Ko", "Go")} {each("Sunjata", "ɲama", "i")}")
+    .is_empty()
+}
