@@ -2,7 +2,7 @@
 import text_search
 import unicode
 import ./labels { language_code, recording_stem, words_of }
-import ./sizes { StatedSize, sizes_in, without_restatements }
+import ./sizes { StatedSize, is_multiple_of_bytes, sizes_in, without_restatements }
 
 pub data Clues {
   sizes: List<StatedSize> = [],
@@ -51,6 +51,15 @@ fn field_of(line: Str) -> Field? {
 }
 
 fn Field.is_labeled(self, words: Set<Text>) -> Bool { @label.any(word => words.has(word)) }
+
+fn Field.sizes(self) -> List<StatedSize> {
+  if @label.first_where(word => is_multiple_of_bytes(word)) is some(unit)
+      and not @value.bytes.any(byte => byte.is_letter()) {
+    return sizes_in("{@value} {unit}", is_labeled: true)
+  }
+
+  sizes_in(@value, is_labeled: true)
+}
 
 const before_name = ascii_set("/\\\"`")
 const extension_chars = ascii_set_where(byte => byte is 'a'..='z' | 'A'..='Z' | '0'..='9')
@@ -115,7 +124,7 @@ pub fn clues_in(bytes: [u8]) -> Clues {
   for line in decode(bytes).split_in(line_ends) {
     var sizes = sizes_in(line, is_labeled: false), name: Text? = none, language: Text? = none
     if field_of(line) is some(field) {
-      if field.is_labeled(size_labels) { sizes = sizes_in(field.value, is_labeled: true) }
+      if field.is_labeled(size_labels) { sizes = field.sizes() }
       if field.is_labeled(name_labels) { name = recording_named_in(field.value) }
       if field.is_labeled(language_labels) { language = language_stated_in(field.value) }
     }

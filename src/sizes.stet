@@ -1,4 +1,5 @@
 // Finds the file sizes that a line of text mentions, in English or in French.
+import unicode
 
 // `near` allows for programs that round down or up, and not to the nearest.
 pub type Agreement = exact | rounded | near
@@ -29,6 +30,11 @@ fn unit_sizes(unit: Str, is_expected: Bool) -> List<Int> {
     "gib" | "gio" => [1 << 30]
     else => []
   }
+}
+
+// A label such as "Size (KB)" gives the unit of the number after it.
+pub fn is_multiple_of_bytes(word: Str) -> Bool {
+  word.size > 1 and unit_sizes(word, is_expected: true).any(bytes => bytes > 1)
 }
 
 const marks = ascii_set(" .,'")
@@ -92,9 +98,38 @@ fn number_end(line: [u8], start: Size) -> Size {
   end
 }
 
+// Word processors have their own spaces and apostrophe for the gaps in a number.
+const plain_forms = [
+  ("\u{a0}", " "),
+  ("\u{2007}", " "),
+  ("\u{2009}", " "),
+  ("\u{202f}", " "),
+  ("’", "'"),
+  ("éga", "ega"),
+]
+
+fn plainly_written(text: Str) -> Text {
+  var line = copy text
+  if text.is_ascii() { return line }
+  for (from, to) in plain_forms { line = line.replace(from, to) }
+  line
+}
+
+fn starts_with_letter(text: Str) -> Bool {
+  (char, _) = text.bytes.decode_char(0) else return false
+  unicode.is_letter(char) or unicode.category(char).label.starts_with("M")
+}
+
+// The lines of an epic are numbered, and many begin with "Ko" in Bambara or "Go" in English.
+fn is_verse(line: Str) -> Bool {
+  line.words().list() is [number, "Ko" | "Go", next, ..]
+    and number.bytes.all(byte => byte.is_digit())
+    and starts_with_letter(next)
+}
+
 // `is_labeled` says that the text follows a label such as "Size:", where a bare number is in bytes.
 pub fn sizes_in(text: Str, is_labeled: Bool) -> List<StatedSize> {
-  line = text.replace("\u{a0}", " ").replace("\u{202f}", " ").replace("éga", "ega")
+  line = plainly_written(text)
   var found = List<StatedSize>(), at = 0
   while line.bytes[at..].find_in(digit) is some(offset) {
     start = at + offset
@@ -112,7 +147,8 @@ pub fn sizes_in(text: Str, is_labeled: Bool) -> List<StatedSize> {
       unit_sizes(line[unit_start..unit_end], is_labeled)
     }
 
-    if is_rate or units.is_empty() { continue }
+    if is_rate or units.is_empty() or starts_with_letter(line[unit_end..]) { continue }
+    if not is_labeled and line[..start].is_blank() and is_verse(line) { continue }
     bands =
       amounts_of(number).flat_map(amount => units.flat_map(unit => bands_of(amount, unit) else []))
     if not bands.is_empty() {
