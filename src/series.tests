@@ -1,6 +1,29 @@
+import random
 import ./helpers { outcome }
 
 test "one piece's new number doesn't hide another piece of the very name" {
   expect outcome("a/duga 1.txt = 5000 bytes\na/kaira 2.txt\nx/vautour 5.mp3 = 5000\nx/kaira 2.mp3")
     == "a/duga 1.txt -> x/vautour 5.mp3\na/kaira 2.txt -> x/kaira 2.mp3"
+}
+
+const pieces = ["duga", "kaira", "janjon", "lamban", "yiri"]
+
+// Only the notes whose recording got another number give its size.
+test "a piece with a title of its own is found by its very name, however the others are numbered" (
+  seed: u32,
+) {
+  var rng = random.new(seed), lines = List<Text>(), expected = List<Text>()
+  pattern = each("@ #", "# - @")
+  for at, piece in pieces {
+    name = pattern.replace("@", piece)
+    notes = "a/{name.replace("#", "{at + 1}")}.txt"
+    is_renumbered = rng.below(2) == 0
+    number = if is_renumbered { 1 + rng.below(9) } else { at + 1 }
+    recording = "x/{name.replace("#", "{number}")}.mp3"
+    lines.push("{notes} = {if is_renumbered { "{5000 + at} bytes" } else { "" }}")
+    lines.push("{recording} = {5000 + at}")
+    expected.push("{notes} -> {recording}")
+  }
+
+  expect outcome(lines.join("\n")) == expected.join("\n")
 }
