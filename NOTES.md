@@ -33,7 +33,7 @@
 - An orphan that mentions no size goes by a sibling's: a companion in the same folder with the same name, apart from tags, unless that one is beside a recording of its name.
 - "MB" and "Mo" may be decimal or binary, and "1,234" may be a thousand or a decimal. Lower-case "ko", "mo" and "go", and single letters, are units only after a label such as "Size:". A label may hold the unit, as in "Size (KB): 12700". A numbered line that goes on with "Ko" or "Go" and another word is a verse, and not a size.
 - Neighbors are the nearest paired companions before and after an orphan, by name, in its folder. They may be intact, or proposed in a first round. There are two rounds.
-- A series is the files in one folder whose names differ only in their last number. Numbered files that belong to no such series make one together. Only an intact pair, or a proposal with an exact size, can show that a series was renumbered.
+- A series is the files in one folder whose names differ only in their last number. Numbered files that belong to no such series make one together. Only an intact pair, or a proposal with an exact size, can show that a series was renumbered. That counts against a recording of the old number only if the companions and the recordings each share one title.
 - A clue that's true of more than 50 recordings doesn't bring any of them up, though it counts for those that another clue does. But once a free recording has 40 points, every recording that fits as well is brought up too, however many there are.
 - A link that's named like a recording keeps the companion beside it intact, but is never offered to an orphan. Hard links count as separate recordings, so they tie as copies do.
 - A companion beside several recordings of its name, such as a.wav and a.mp3, is intact with them all.

@@ -160,7 +160,15 @@ pub fn Lineup.expected_number(self, guides: [Guide], recording: Size) -> Int? {
 
   position = try @recordings.positions[recording]
   if guides.any(guide => guide.recordings.has(recording)) { return position.number }
-  guides.first_where(guide => guide.expected.series == position.series)?.expected.number
+  guides.first_where(guide => {
+    guide.expected.series == position.series and @hands_names_on(guide)
+  })?.expected.number
+}
+
+// Where each file has a title of its own, no renumbering gives one the name that another had.
+fn Lineup.hands_names_on(self, guide: Guide) -> Bool {
+  guide.expected.series.pattern is not none
+    and @companions.positions[guide.pair.companion]?.series.pattern is not none
 }
 
 // Returns the name with its last number changed.
@@ -230,7 +238,10 @@ pub fn Lineup.weigh(
   claim (any guide in guides { guide.recordings.has(pair.recording) })
     or sum_of(result) <= @rank_ceiling(pair.companion, pair.recording)
 
-  if @expected_number(guides, pair.recording) is none {
+  series = @recordings.positions[pair.recording]?.series
+  if not guides.any(
+    guide => guide.recordings.has(pair.recording) or guide.expected.series == series
+  ) {
     return if @weigh_rank(pair.companion, pair.recording, shares_word) is some(item) {
       [item]
     } else {
