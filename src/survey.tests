@@ -161,6 +161,25 @@ test "two companions of one recording aren't a habit" {
   ).contains("b/duga.txt ties")
 }
 
+test "a recorder's name that gave way to a title and a new number teaches no habit" {
+  expect outcome("""
+    a/duga 1.txt = File: ZOOM0012.WAV
+    a/duga 1.wav
+    a/duga 2.txt = File: ZOOM0013.WAV
+    a/duga 2.wav
+    b/ZOOM0003.txt
+    x/ZOOM0003.WAV
+    y/duga 3.wav
+    """)
+    == "b/ZOOM0003.txt -> x/ZOOM0003.WAV"
+}
+
+test "one recording in two formats isn't a habit" {
+  teacher = "a/duga kela.txt = File: duga.wav\na/duga kela.wav\na/duga kela.mp3"
+  expect outcome("{teacher}\nb/yiri.txt\nx/yiri kela.mp3\nx/yiri kita.mp3")
+    == "b/yiri.txt ties x/yiri kela.mp3 | x/yiri kita.mp3"
+}
+
 test "a habit of changing the year doesn't excuse a different year" {
   teachers =
     "a/yiri 1990.txt = 5 bytes\na/yiri.mp3 = 5\na/kaira 1991.txt = 6 bytes\na/kaira.mp3 = 6"
