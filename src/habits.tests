@@ -1,4 +1,6 @@
 import ./fragments { compare, fragments_of, title_of }
+import ./helpers { archive_of }
+import ./survey { take_survey }
 
 // Each renaming is written "old > new".
 fn learned(renamings: [Str]) -> List<Text> {
@@ -34,4 +36,34 @@ test "a filler that gives way to a new title each time is dropped" {
 test "names that were made afresh show no habit" {
   expect learned(["duga 1 > kaira 1", "duga 2 > yiri 2"]).is_empty()
   expect learned(["rec 1 > kaira", "rec 2 > yiri"]).is_empty()
+}
+
+test "names that are only numbers show no habit once those are gone" (numbers: List<u8>) {
+  before = each("ZOOM0#", "#", "AUD-19980312-WA#", "Piste #")
+  after = each("Duga #", "Duga Kela", "1998-03-12 Duga #")
+  renamings = numbers.map(number => {
+    "{before.replace("#", "{300 + Int(number)}")} > {after.replace("#", "{number}")}"
+  })
+
+  expect learned(renamings.map(renaming => renaming[..])).is_empty()
+}
+
+type Few = Int where 0 <= it <= 2
+data Renaming { piece: Few, addition: Few, has_transcript: Bool }
+
+fn habits_in(renamings: [Renaming], formats: [Str]) -> List<Habit> {
+  var lines = Map<Text, Text>()
+  for one in renamings {
+    piece = ["duga", "kaira", "yiri"][one.piece]
+    stem = "{piece} {["kela", "kita", "1998"][one.addition]}"
+    for format in formats { lines["{stem}.{format}"] = "1" }
+    lines["{stem}.txt"] = "File: {piece}.wav"
+    if one.has_transcript { lines["{stem}.srt"] = "File: {piece}.wav" }
+  }
+
+  take_survey(archive_of(lines.map((path, contents) => "{path} = {contents}").join("\n"))).habits
+}
+
+test "keeping each recording in more formats changes no habit" (renamings: List<Renaming>) {
+  expect habits_in(renamings, ["wav", "mp3", "flac"]) == habits_in(renamings, ["wav"])
 }
