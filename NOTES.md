@@ -28,6 +28,7 @@
 - A companion with no stated language is in a language of its own, so a.srt and a.fr.srt may go to one recording. The language isn't guessed from the prose.
 - "Sizes" are file sizes and not playing times, so recordings are never opened.
 - When a pair is set aside, the companion and its siblings teach no habit, and each gets "+5  it lies in the companion's folder" as the last line of evidence for that recording.
+- Recordings of one name in one folder, such as a.wav and a.mp3, count as one pair toward a habit. A name with no word of its own, such as ZOOM0012, teaches none if it was replaced along with its number.
 - A pair with different names isn't taken as intact if a size that's mentioned is wrong, if the new name adds a number or a side, or if that would put two companions in one place.
 - A rounded size is ignored if the companion also gives it exactly, as in "12,4 Mo (13 004 512 octets)". So a recording that is a few bytes off has the wrong size.
 - An orphan that mentions no size goes by a sibling's: a companion in the same folder with the same name, apart from tags, unless that one is beside a recording of its name.

@@ -65,8 +65,17 @@ fn habits_of(tally: Tally, verb: Str) -> Map<Text, Habit> {
   found
 }
 
-// Each lesson compares one recording's old name with its present one.
-pub fn learn(lessons: [Comparison]) -> Habits {
+// A name such as ZOOM0012 is only its number. If that went with the rest, the new name says nothing
+// of what ZOOM0013 became.
+fn is_numbered_afresh(renaming: Comparison) -> Bool {
+  renaming.shared.all(kept => kept.sort.tells_apart)
+    and not has_word(renaming.missing)
+    and renaming.missing.any(gone => gone.sort is :number)
+}
+
+// Each renaming compares one recording's old name with its present one.
+pub fn learn(renamings: [Comparison]) -> Habits {
+  lessons = renamings.filter(renaming => not is_numbered_afresh(renaming))
   var went = Tally(), followers = Map<Text, Tally>()
   for lesson in lessons {
     count_once(edit went, lesson.missing)

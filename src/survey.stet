@@ -1,4 +1,5 @@
 // Puts the steps of the survey together.
+import unicode
 import ./archive { Archive }
 import ./catalog { Catalog }
 import ./doubts { hides_nothing }
@@ -32,7 +33,8 @@ fn renamings(
   same_name: [Pair],
   in_place: [Renamed],
 ) -> List<Comparison> {
-  var found = Map<Size, Comparison>()
+  // A recording that's kept in several formats was renamed just once.
+  var found = Map<(Text, Text), Comparison>()
   for at, pair in same_name + in_place.map(one => one.pair) {
     known = names.old_names(files.companions[pair.companion]).filter(name => {
       name.source is :stated or (name.source is :stem and at >= same_name.size)
@@ -42,7 +44,8 @@ fn renamings(
       change = compare(name.fragments, recordings.titles[pair.recording])
       is_changed = not (change.missing.is_empty() and change.extra.is_empty())
       if is_changed and not name.fragments.is_empty() {
-        _ = found.get_or_insert(pair.recording, change)
+        file = files.recordings[pair.recording]
+        _ = found.get_or_insert((file.at.folder, unicode.name_key(file.stem)), change)
       }
     }
   }
