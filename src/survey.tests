@@ -25,6 +25,12 @@ test "another part, side or year of the same piece isn't offered" {
   expect outcome("sunjata {before}.txt\nx/sunjata {after}.mp3") == "sunjata {before}.txt is lost"
 }
 
+test "the word à isn't side A" {
+  expect outcome("duga kela face A.txt\nx/Duga à Kéla face B.mp3") == "duga kela face A.txt is lost"
+  expect outcome("Duga à Kéla.txt\nx/duga kela face A.mp3\nx/duga kela face B.mp3")
+    == "Duga à Kéla.txt ties x/duga kela face A.mp3 | x/duga kela face B.mp3"
+}
+
 test "another piece by the same singer is only worth a listen" {
   expect outcome("bala fasseke kouyate duga 1.txt\nx/bala fasseke kouyate janjon 1.mp3")
     .contains("maybe")
