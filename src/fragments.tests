@@ -56,6 +56,13 @@ test "words may move, and numbers may not" {
   expect compared("sunjata 2", "sunjata 1998").conflict() is none
 }
 
+test "an a before a word may be à or a side" {
+  expect compared("Duga à Kéla", "duga a kela").missing.is_empty()
+  expect compared("Duga A", "Duga A (Kela)").missing.is_empty()
+  expect compared("Duga A Kela", "Duga B Kela").conflict() == :side
+  expect compared("Duga A", "Duga A et B").conflict() is none
+}
+
 test "a bare name borrows from its folder, but not against its own number" {
   expect compared("sunjata 3", "03", "kela/Sunjata").missing.is_empty()
   expect compared("cassette 12 face a", "Face A", "Cassette 12").missing.is_empty()

@@ -31,6 +31,29 @@ test "the word à isn't side A" {
     == "Duga à Kéla.txt ties x/duga kela face A.mp3 | x/duga kela face B.mp3"
 }
 
+const sided_names = [
+  "Duga Kela face #",
+  "Duga Kela #",
+  "Side # - Duga Kela",
+  "Duga à Kéla face #",
+  "DUGA A KELA FACE #",
+  "duga_a_kela_#",
+  "Face # - Duga a la radio Kela",
+]
+
+test "the other side is never offered, and the same side is, whatever words the names have" {
+  for before in sided_names {
+    for after in sided_names {
+      for (side, other) in [("A", "B"), ("B", "A")] {
+        notes = "{before.replace("#", side)}.txt"
+        expect outcome("{notes}\nx/{after.replace("#", other)}.mp3") == "{notes} is lost"
+        expect outcome("{notes}\nx/{after.replace("#", side)}.mp3")
+          == "{notes} -> x/{after.replace("#", side)}.mp3"
+      }
+    }
+  }
+}
+
 test "another piece by the same singer is only worth a listen" {
   expect outcome("bala fasseke kouyate duga 1.txt\nx/bala fasseke kouyate janjon 1.mp3")
     .contains("maybe")
