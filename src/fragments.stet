@@ -13,8 +13,15 @@ pub table Sort | tells_apart: Bool | title: Str {
   day          | true              | "date"
 }
 
-// Fragments are the same if their keys are. `spelling` is for the report.
-pub data Fragment { sort: Sort, key: Text, spelling: Text }
+// `spelling` is for the report. A side that `may_be_word` is the "a" of "Duga a Kela".
+pub data Fragment { sort: Sort, key: Text, spelling: Text, may_be_word: Bool = false }
+
+fn Fragment.is_surely_side(self) -> Bool { @sort is :side and not @may_be_word }
+
+// Fragments are the same if their keys are, except that the word "à" isn't side A.
+fn Fragment.is_like(self, other: Fragment) -> Bool {
+  @key == other.key and (@sort == other.sort or not (@is_surely_side() or other.is_surely_side()))
+}
 
 pub fn keys_of(fragments: [Fragment]) -> Text { fragments.map(fragment => fragment.key).join(" ") }
 
@@ -56,8 +63,9 @@ fn sound_of(folded: Str) -> Text {
 }
 
 fn word_fragment(spelling: Str) -> Fragment {
-  folded = text_search.fold(unicode.lower(spelling))
-  if folded == "a" or folded == "b" { return Fragment { sort: :side, key: folded, spelling } }
+  lower = unicode.lower(spelling)
+  if lower is "a" | "b" { return Fragment { sort: :side, key: lower, spelling } }
+  folded = text_search.fold(lower)
   if folded.char_count() == 1 or fillers.has(folded) {
     return Fragment { sort: :filler, key: folded, spelling }
   }
@@ -150,6 +158,26 @@ fn runs_of(name: Str) -> List<Run> {
   })
 }
 
+// An "a" before a word may be a word too, unless it follows "face" or "side". It is one if the name
+// has a surer side.
+fn tell_words_from_sides(edit name: List<Fragment>) {
+  var is_before_word = false
+  for at in reverse 0..name.size {
+    is_labeled = at > 0 and name[at - 1].key is "face" | "side"
+    edit fragment = name[at]
+    if fragment.sort is :side and fragment.key == "a" {
+      fragment.may_be_word = is_before_word and not is_labeled
+    }
+
+    if fragment.sort is not :filler { is_before_word = fragment.sort is :word }
+  }
+
+  if not name.any(fragment => fragment.is_surely_side()) { return }
+  for edit fragment in name {
+    if fragment.may_be_word { fragment.sort = :filler }
+  }
+}
+
 pub fn fragments_of(name: Str) -> List<Fragment> {
   runs = runs_of(name)
   var found = List<Fragment>(), at = 0
@@ -174,6 +202,7 @@ pub fn fragments_of(name: Str) -> List<Fragment> {
     }
   }
 
+  tell_words_from_sides(edit found)
   found
 }
 
@@ -217,7 +246,7 @@ pub fn compare(before: [Fragment], after: Title) -> Comparison {
     invariant every one in extra { after.own.has(one) }
 
     from = if fragment.sort is :number { numbers_from } else { 0 }
-    if extra[from..].find_where(other => other.key == fragment.key) is some(offset) {
+    if extra[from..].find_where(other => other.is_like(fragment)) is some(offset) {
       at = from + offset
       _ = extra.remove(at)
       if fragment.sort is :number {
@@ -227,7 +256,7 @@ pub fn compare(before: [Fragment], after: Title) -> Comparison {
       }
 
       shared.push(fragment)
-    } else if after.borrowed.any(other => other.key == fragment.key) {
+    } else if after.borrowed.any(other => other.is_like(fragment)) {
       shared.push(fragment)
     } else {
       missing.push(fragment)
