@@ -54,6 +54,16 @@ test "the other side is never offered, and the same side is, whatever words the 
   }
 }
 
+test "another tape isn't offered when its number is in its folder's name" {
+  expect outcome("Sunjata Kela 1 face A.txt\nx/Sunjata Kela 2/Face A.mp3")
+    == "Sunjata Kela 1 face A.txt is lost"
+}
+
+test "another day isn't offered when a date has no leading zeros" {
+  expect outcome("duga kela 5.3.1998.txt\nx/duga kela 1998-04-15.mp3")
+    == "duga kela 5.3.1998.txt is lost"
+}
+
 test "another piece by the same singer is only worth a listen" {
   expect outcome("bala fasseke kouyate duga 1.txt\nx/bala fasseke kouyate janjon 1.mp3")
     .contains("maybe")
