@@ -64,6 +64,49 @@ test "another day isn't offered when a date has no leading zeros" {
     == "duga kela 5.3.1998.txt is lost"
 }
 
+test "a recording is offered just if its numbers agree, wherever its folder's name ends" {
+  (name, path) = each(
+    ("Sunjata Kela # face A @", "Sunjata Kela #/Face A @"),
+    ("Sunjata Kela # piste @", "Sunjata Kela #/Piste @"),
+    ("Sunjata Kela # @", "Sunjata Kela # @/audio"),
+    ("Sunjata Kela 199# piste @", "Sunjata Kela 199#/@"),
+  )
+  for tape in 1..=3 {
+    for track in 1..=3 {
+      notes = "{name.replace("#", "1").replace("@", "2")}.txt"
+      said = outcome("{notes}\nx/{path.replace("#", "{tape}").replace("@", "{track}")}.mp3")
+      expect said.starts_with(
+        if (tape, track) == (1, 2) { "{notes} -> " } else { "{notes} is lost" }
+      )
+    }
+  }
+}
+
+fn ways_to_write(day: Int, month: Part) -> List<Text> {
+  [
+    "1998-{month.zero_pad(2)}-{day.zero_pad(2)}",
+    "{day}.{month}.1998",
+    "{day.zero_pad(2)}.{numeral(month)}.1998",
+  ]
+}
+
+test "a recording is offered just if it has the date, however the notes write that" {
+  days: List<(Int, Part)> = [(5, 3), (5, 5), (12, 3), (5, 11), (12, 11), (15, 4)]
+  for (day, month) in days {
+    for (other_day, other_month) in days {
+      full = ways_to_write(other_day, other_month)[0]
+      for date in ways_to_write(day, month) {
+        for (before, after) in [(date, full), (full, date)] {
+          said = outcome("duga kela {before}.txt\nx/duga kela {after}.mp3")
+          expect said.contains(
+            if (day, month) == (other_day, other_month) { " -> " } else { " is lost" }
+          )
+        }
+      }
+    }
+  }
+}
+
 test "another piece by the same singer is only worth a listen" {
   expect outcome("bala fasseke kouyate duga 1.txt\nx/bala fasseke kouyate janjon 1.mp3")
     .contains("maybe")
