@@ -40,7 +40,8 @@
 - A companion beside several recordings of its name, such as a.wav and a.mp3, is intact with them all.
 - A companion that clearly loses its best recording to a rival is listed as unmatched, and isn't passed on to its second best.
 - In a language line, a region is two letters in any case, or three digits, so "bm-fr" is read as Bambara. A line that states a language is never quoted as a companion's first words, even in notes.
+- A date's day and month each have two digits. "5.3.1998" and "12.III.1998" are a year and two numbers, which fit their own date by the year alone, and don't fit another.
 - A Roman numeral is quoted as it's written, and can be part of a date, as in 12.XI.1998. Symbols such as + and ° set it apart as punctuation does. "Duga II.txt" beside "Duga 2.mp3" is a pair with different names.
 - A lone "a" or "b" is a side. But "à" is a word, and so is the "a" of "Duga a Kela face B", which comes before a word in a name that has another side.
-- A name with no word of its own, such as 03.mp3 or notes.txt, borrows its folder's.
+- A name with no word of its own, such as 03.mp3 or notes.txt, borrows its folder's. That folder's numbers count against a companion that has more numbers than the recording's own name, so "Duga 1 face A" doesn't fit "Duga 2/Face A".
 - In the report, control characters and bytes that aren't UTF-8 are written as \xNN, and a backslash is doubled.

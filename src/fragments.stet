@@ -207,7 +207,12 @@ pub fn fragments_of(name: Str) -> List<Fragment> {
 }
 
 // A name such as "03" or "Side A" says little without its folder's, so it borrows from that.
-pub data Title { own: List<Fragment>, borrowed: List<Fragment> = [] }
+// `folder_numbering` has all of that folder's numbers, dates and sides, even those not borrowed.
+pub data Title {
+  own: List<Fragment>,
+  borrowed: List<Fragment> = [],
+  folder_numbering: List<Fragment> = [],
+}
 
 pub spec fn Title.has(self, fragment: Fragment) -> Bool {
   any mine in @own + @borrowed { mine.key == fragment.key }
@@ -217,15 +222,49 @@ pub fn title_of(folder: Str, stem: Str) -> Title {
   own = fragments_of(stem)
   if has_word(own) { return Title { own } }
   (whole, last) = folder.cut_last('/')
-  borrowed = fragments_of(last else whole).filter(fragment => {
+  of_folder = fragments_of(last else whole)
+  borrowed = of_folder.filter(fragment => {
     not (fragment.sort.tells_apart and own.any(mine => mine.sort == fragment.sort))
   })
 
-  Title { own, borrowed }
+  Title { own, borrowed, folder_numbering: of_folder.filter(fragment => fragment.sort.tells_apart) }
+}
+
+fn keys_of_sort(name: [Fragment], sort: Sort) -> List<Text> {
+  name.filter(fragment => fragment.sort == sort).map(fragment => fragment.key)
+}
+
+fn are_in_order_among(few: [Text], many: [Text]) -> Bool {
+  var found = 0
+  for key in many {
+    if few.get(found) == key { found += 1 }
+  }
+
+  found == few.size
+}
+
+// Where a title's own numbers don't cover a name's, its folder's count too. So "Duga 2/Face A"
+// isn't "Duga 1 face A", though "Disk 2/Track 5" is "Track 5".
+fn Title.folder_conflict(self, name: [Fragment]) -> Sort? {
+  clash = try @folder_numbering.first_where(fragment => {
+    wanted = keys_of_sort(name, fragment.sort)
+    own = keys_of_sort(@own, fragment.sort)
+    whole = keys_of_sort(@folder_numbering, fragment.sort) + own
+    wanted.size > own.size
+      and not are_in_order_among(wanted, whole)
+      and not are_in_order_among(whole, wanted)
+  })
+
+  clash.sort
 }
 
 // `missing` is what only the old name has, and `extra` is what only the new one has of its own.
-pub data Comparison { shared: List<Fragment>, missing: List<Fragment>, extra: List<Fragment> }
+pub data Comparison {
+  shared: List<Fragment>,
+  missing: List<Fragment>,
+  extra: List<Fragment>,
+  folder_conflict: Sort? = none,
+}
 
 // Words may change places, but numbers may not: tape 1 side 2 isn't tape 2 side 1.
 pub fn compare(before: [Fragment], after: Title) -> Comparison {
@@ -263,14 +302,30 @@ pub fn compare(before: [Fragment], after: Title) -> Comparison {
     }
   }
 
-  Comparison { shared, missing, extra }
+  Comparison { shared, missing, extra, folder_conflict: after.folder_conflict(before) }
+}
+
+// "5.3.1998" is read as a year and two numbers, as it could be tape 5, side 3. Either way, it isn't
+// 1998-04-15.
+fn is_another_day(dated: [Fragment], undated: [Fragment]) -> Bool {
+  date = dated.first_where(fragment => fragment.sort is :day) else return false
+  numbers = keys_of_sort(undated, :number)
+  parts = date.key.split('-').map(part => part.trim_start_chars("0"))
+  numbers.size >= 2
+    and parts.any(part => numbers.count(number => number == part) < parts.count(one => one == part))
 }
 
 // Returns a sort of fragment on which the names disagree, such as "side A" against "side B".
 pub fn Comparison.conflict(self) -> Sort? {
-  clash = try @missing.first_where(gone => {
+  clash = @missing.first_where(gone => {
     gone.sort.tells_apart and @extra.any(come => come.sort == gone.sort)
   })
 
-  clash.sort
+  if clash is some(gone) { return gone.sort }
+  if @shared.any(fragment => fragment.sort is :year)
+      and (is_another_day(@missing, @extra) or is_another_day(@extra, @missing)) {
+    return :day
+  }
+
+  @folder_conflict
 }
