@@ -532,6 +532,12 @@ test "a part's notes go to that part and to no other, however each is numbered" 
   }
 }
 
+test "SunjataII isn't taken for SunjataI" {
+  expect outcome("a/SunjataII.txt\nx/SunjataI.mp3") == "a/SunjataII.txt maybe x/SunjataI.mp3"
+  expect outcome("a/SunjataII.txt\na/SunjataI.mp3\nx/SunjataII.mp3")
+    == "a/SunjataII.txt -> x/SunjataII.mp3"
+}
+
 test "a pair of one name needs the same spelling of its number" {
   expect outcome("duga II.txt\nduga ii.mp3") == ""
   expect outcome("duga II.txt\nduga 2.mp3") == "duga II.txt is with duga 2.mp3"
