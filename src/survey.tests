@@ -538,6 +538,17 @@ test "SunjataII isn't taken for SunjataI" {
     == "a/SunjataII.txt -> x/SunjataII.mp3"
 }
 
+test "no two parts have the same name when their numerals are joined to other letters" {
+  pattern = each("Duga#", "DUGA#", "Duga #e partie")
+  for part in 1..=39 {
+    for other in 1..=39 {
+      notes = "a/{pattern.replace("#", numeral(part))}.txt"
+      said = outcome("{notes}\nx/{pattern.replace("#", numeral(other))}.mp3")
+      expect said.contains(" -> ") == (part == other)
+    }
+  }
+}
+
 test "a pair of one name needs the same spelling of its number" {
   expect outcome("duga II.txt\nduga ii.mp3") == ""
   expect outcome("duga II.txt\nduga 2.mp3") == "duga II.txt is with duga 2.mp3"
