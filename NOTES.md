@@ -8,7 +8,7 @@
 - **Does a pair that's set aside still vouch for a run,** as sj 1 does for sj 2 beside "Sunjata 1" and "Sunjata 2"? It's taken not to, as it teaches no habit. If that leaves one pair in the run, it's set aside too.
 - **Does Duga/03.mp3 have the very name "Duga 3"?** It's taken to, since the report says that the names are the same. "No word of its own" is asked of the companion's name, without its tags or its folder.
 - **Should `Sunjata.ii.txt` be part 2?** Language tags are read as before, so two small letters after a dot (`ii`, `iv`, `vi`, `ix`, `xi`, `xv`, `xx`) are still a language. That's the one exception to rule 7. Such a companion fits `Sunjata 2.mp3` best, but if that's missing it may be proposed for another part. `Sunjata.II.txt` and `Sunjata ii.txt` are part 2.
-- **Should a numeral that's joined to a word count?** It doesn't stand alone, so it's read as letters, and `SunjataII` still can't be told from `SunjataI`.
+- **Should a numeral that's joined to a word count?** It doesn't stand alone, so it's read as letters. `SunjataII` isn't the same name as `SunjataI`, but it doesn't fit `Sunjata 2` any better than `Sunjata 1`.
 
 ## Rules that must always hold
 1. An intact pair is never broken up: its companion is offered to no other recording, and its place is offered to no other companion.

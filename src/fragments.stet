@@ -50,16 +50,22 @@ const respellings = [
   ("diu", "ju"),
 ]
 
+const roman_letters = ascii_set("ivx")
+
 fn sound_of(folded: Str) -> Text {
   var respelled = copy folded
   for (from, to) in respellings { respelled = respelled.replace(from, to) }
-  var sound = "", previous = ' '
-  for char in respelled.chars {
+
+  // Doubled letters are merged, but not where they may be a numeral, as in "SunjataII" or "IIe".
+  rest = respelled.trim_start_chars(roman_letters)
+  middle = rest.trim_end_chars(roman_letters)
+  var sound = copy respelled[..respelled.size - rest.size], previous = ' '
+  for char in middle.chars {
     if char != previous { sound.push_char(char) }
     previous = char
   }
 
-  sound
+  sound + rest[middle.size..]
 }
 
 fn word_fragment(spelling: Str) -> Fragment {
