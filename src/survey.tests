@@ -773,3 +773,14 @@ test "no recording gets a second transcript of a language, however a line states
     }
   }
 }
+
+test "a transcript's language isn't missed or taken for its recording's" {
+  stated = each("Original language: Bambara|Language: French", "**Langue :** français")
+  expect outcome("a/duga.vtt = {stated}\nx/duga.mp3\nx/duga.fr.srt")
+    == "a/duga.vtt can't have x/duga.mp3"
+}
+
+test "a tag's region may be in lower case" {
+  expect outcome("a/duga.en.srt\nx/duga.mp3\nx/duga.en-us.srt")
+    == "a/duga.en.srt can't have x/duga.mp3"
+}
