@@ -61,6 +61,19 @@ test "a line states no language unless that's all that it says" {
   expect clues_in("Langue : {value}").language is none
 }
 
+test "a transcript's own language outranks its recording's, in any order and any markup" {
+  own = each("Language", "Langue", "Langue de la traduction", "Target language")
+  for other in ["Original language", "Langue originale", "Source language", "Langue de l'audio"] {
+    for form in ["@: #", "- @ : #", "**@:** #", "**@** : #", "__@:__ #", "*@ :* #"] {
+      french = form.replace("@", own).replace("#", "français")
+      bambara = form.replace("@", other).replace("#", "bambara")
+      expect clues_in("{french}\n{bambara}").language == "fr"
+      expect clues_in("{bambara}\n{french}").language == "fr"
+      expect clues_in(bambara).language == "bm"
+    }
+  }
+}
+
 test "any text can follow a language's label" (value: Text) {
   _ = clues_in("Language: {value}{each("", ")", "-FR.")}")
 }

@@ -30,6 +30,17 @@ test "tags give a companion's kind and language" {
   expect describe("notes.txt") == "notes - notes|"
 }
 
+test "a known language's tag may have any region, in any case" {
+  (written, code) = each(("en", "en"), ("FR", "fr"), ("bm", "bm"), ("dyu", "dyu"))
+  stem = "a.{written}{each("-US", "-us", "_ml", "-Ci")}"
+  expect describe("{stem}.srt") == "transcript {code} {stem}|a"
+}
+
+test "a part or another language after a tag isn't its region" {
+  expect describe("a.fr_ii.srt") == "transcript fr a.fr_ii|a.ii"
+  expect describe("a.fr-bm.srt") == "transcript bm a.fr-bm|a.fr|a"
+}
+
 test "a word of the title isn't a tag" {
   expect describe("old man.txt") == "notes - old man"
   expect describe("bambara songs.txt") == "notes - bambara songs"
