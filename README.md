@@ -56,7 +56,7 @@ It prints:
 ## How it decides
 **Files.** A recording is a sound or video file, by its extension, and is never opened. A companion is a *transcript* (.srt, .vtt, .eaf and the like, or with "transcript" in its name or as its folder) or else *notes* (.txt, .md, .docx, .pdf and the like). Its language comes from a tag, as in `duga.bm.srt` or `duga (français).txt`, from a folder such as `fr`, or from a transcript's `Language:` line. The first MiB of a text companion is read, and documents such as .docx and .pdf go by their names alone. Hidden files and wastebaskets are left out, and links below FOLDER aren't followed.
 
-**Language lines.** A final full stop, a closing remark in parentheses and a region such as `-FR` or `_ML` are ignored. If what's left is a known language or any code of two letters, in any case, that's the transcript's language. Anything else, such as `en bambara`, states none. A tag or a folder outranks the line.
+**Language lines.** A final full stop, a closing remark in parentheses and a region such as `-FR` or `_ML` are ignored. If what's left is a known language or any code of two letters, in any case, that's the transcript's language. Anything else, such as `en bambara`, states none. A tag or a folder outranks the line. A line such as `Original language:` counts only if no other states a language.
 
 **Numbers.** A Roman numeral from I to XXXIX, in any case, is that number in names, series and neighbors, if it stands alone between spaces, punctuation or the ends of a name. So `Sunjata II` fits `Sunjata 2`, and not `Sunjata I`. The Bambara word "i" is read as 1 too.
 

@@ -1,7 +1,7 @@
 // Picks out what a companion's text says about its recording.
 import text_search
 import unicode
-import ./labels { language_code, recording_stem, words_of }
+import ./labels { before_region, language_code, recording_stem, words_of }
 import ./sizes { StatedSize, is_multiple_of_bytes, sizes_in, without_restatements }
 
 pub data Clues {
@@ -32,11 +32,15 @@ const name_labels =
 
 const language_labels = words_of("language langue lang")
 
+// A label such as "Original language" is about the recording, and a translation has its own too.
+const original_labels = words_of("audio enregistrement origine original originale recording source")
+
 // A line such as "File size: 12 MB".
 data Field { label: List<Text>, value: Str }
 
 const label_end = ascii_set(":=")
 const label_gaps = ascii_set(" \t_-*#()'\"")
+const emphasis = ascii_set("*_")
 const line_ends = ascii_set("\r\n")
 const max_label_words = 4
 
@@ -47,7 +51,10 @@ fn field_of(line: Str) -> Field? {
     if word.is_empty() { none } else { copy word }
   })
 
-  if 1 <= words.size <= max_label_words { Field { label: words, value: rest.trim() } } else { none }
+  if not 1 <= words.size <= max_label_words { return none }
+
+  // A label's emphasis may close after the colon, as in "**Language:** fr".
+  Field { label: words, value: rest.trim_start_chars(emphasis).trim() }
 }
 
 fn Field.is_labeled(self, words: Set<Text>) -> Bool { @label.any(word => words.has(word)) }
@@ -95,8 +102,6 @@ fn without_closing_remark(text: Str) -> Str {
 
 fn is_two_letters(text: Str) -> Bool { text.size == 2 and text.bytes.all(byte => byte.is_letter()) }
 
-const before_region = ascii_set("-_")
-
 // A region is two letters, or three digits as in "es-419".
 fn without_region(text: Str) -> Str {
   (language, some(region)) = text.cut_in(before_region) else return text
@@ -120,10 +125,12 @@ fn is_prose(line: Str) -> Bool {
 }
 
 pub fn clues_in(bytes: [u8]) -> Clues {
-  var found = Clues {}
+  var found = Clues {}, original_language: Text? = none
   for line in decode(bytes).split_in(line_ends) {
     var sizes = sizes_in(line, is_labeled: false), name: Text? = none, language: Text? = none
+    var is_original = false
     if field_of(line) is some(field) {
+      is_original = field.is_labeled(original_labels)
       if field.is_labeled(size_labels) { sizes = field.sizes() }
       if field.is_labeled(name_labels) { name = recording_named_in(field.value) }
       if field.is_labeled(language_labels) { language = language_stated_in(field.value) }
@@ -136,9 +143,11 @@ pub fn clues_in(bytes: [u8]) -> Clues {
 
     found.sizes.append(sizes)
     if found.recording_name is none { found.recording_name = name }
-    if found.language is none { found.language = language }
+    edit stated = if is_original { original_language } else { found.language }
+    if stated is none { stated = language }
   }
 
+  if found.language is none { found.language = original_language }
   found.sizes = without_restatements(take found.sizes)
   found
 }

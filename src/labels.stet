@@ -81,14 +81,25 @@ fn cut_last_word(stem: Str) -> (Str, Str) {
   (trimmed[..start], trimmed[start..])
 }
 
+pub const before_region = ascii_set("-_")
+
+// Unless it's written as in "de-CH", the language has to be a known one, and the region can't be a
+// part such as "ii" or a second language.
+fn is_with_region(language: Str, region: Str) -> Bool {
+  if region.size != 2 or not region.bytes.all(byte => byte.is_letter()) { return false }
+  if language.size == 2 and region == region.upper_ascii() { return true }
+  language.size <= 3
+    and language_code(language) is not none
+    and language_code(region) is none
+    and not region.lower_ascii().bytes.all(byte => byte is 'i' | 'v' | 'x')
+}
+
 // Splits a tag off the end of a stem. A region is dropped with its language, as in "a.fr-FR".
 fn cut_last_tag(stem: Str) -> (Str, Tag)? {
   if stem.cut_last('.') is (before, some(last))
-      and last.size == 5
-      and last[2] is '-' | '_'
-      and last[3..] == last[3..].upper_ascii()
-      and last.bytes[3..].all(byte => byte.is_letter())
-      and tag_of(last[..2], follows_dot: true) is some(tag) {
+      and last.cut_in(before_region) is (language, some(region))
+      and is_with_region(language, region)
+      and tag_of(language, follows_dot: true) is some(tag) {
     return (before, tag)
   }
 
