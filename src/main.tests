@@ -34,6 +34,22 @@ test "companions beside a recording of their name are left alone" with scenarios
     """)
 }
 
+test "deleted recordings and Word's lock files are left out" with scenarios {
+  files = [
+    "box/Duga.docx", "box/~$Duga.docx", "x/Duga.mp3", "$Recycle.Bin/S-1-5/Duga.mp3",
+    "RECYCLER/S-1-5/Duga.mp3",
+  ]
+  expect_report(files.map(path => (path, "")), """
+    1 recording and 1 companion: 0 still together, 1 to reunite, 0 to settle by listening, 0 unmatched.
+
+    PROPOSED REUNIONS
+      box/Duga.docx (notes)
+        -> x/Duga.mp3 [75 points]
+           +35  the names share "Duga"
+           +40  the names are the same
+    """)
+}
+
 test "a pair with different names is listed, with the reason" with scenarios {
   expect_report([("a/duga.txt", ""), ("a/Duga 1998.mp3", "")], """
     1 recording and 1 companion: 1 still together, 0 to reunite, 0 to settle by listening, 0 unmatched.
