@@ -36,3 +36,24 @@ test "whichever call to the disk fails, the survey is whole or says that it isn'
   // Each of the three folders and the four files below the top takes a call at least.
   expect noticed >= 7
 }
+
+test "no system's wastebasket is read, at any depth, and a folder that's named like one is" {
+  (folder, is_basket) = each(
+    (".Trash-1000", true),
+    (".Trashes", true),
+    ("$RECYCLE.BIN", true),
+    ("$Recycle.Bin", true),
+    ("RECYCLER", true),
+    ("Recycled", true),
+    ("#recycle", true),
+    ("@Recycle", true),
+    ("System Volume Information", true),
+    ("recycled tapes", false),
+    ("recycled", false),
+  )
+  var disk = small_disk()
+  disk.files["top/{each("", "a/b/")}{folder}/old/duga.mp3"] = copy "sound".bytes
+  with Fs, Disk, FileInfo, FileControl = take disk {
+    expect read_archive("top").recordings.size == if is_basket { 2 } else { 3 }
+  }
+}
