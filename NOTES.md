@@ -44,4 +44,5 @@
 - A Roman numeral is quoted as it's written, and can be part of a date, as in 12.XI.1998. Symbols such as + and ° set it apart as punctuation does. "Duga II.txt" beside "Duga 2.mp3" is a pair with different names.
 - A lone "a" or "b" is a side. But "à" is a word, and so is the "a" of "Duga a Kela face B", which comes before a word in a name that has another side.
 - A name with no word of its own, such as 03.mp3 or notes.txt, borrows its folder's. That folder's numbers count against a companion that has more numbers than the recording's own name, so "Duga 1 face A" doesn't fit "Duga 2/Face A".
+- A hidden name begins with "." or "~$". The folders $RECYCLE.BIN, $Recycle.Bin, RECYCLER, Recycled, #recycle, @Recycle and System Volume Information are left out too.
 - In the report, control characters and bytes that aren't UTF-8 are written as \xNN, and a backslash is doubled.

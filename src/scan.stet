@@ -6,9 +6,21 @@ import ./archive { Archive, Companion, Location, Problem, Recording }
 import ./clues { Clues, clues_in }
 import ./labels
 
-// Hidden names hold wastebaskets, and the "._" shadows that a Mac leaves beside each file.
+// The wastebaskets of Windows and of network drives, and Windows's own backups.
+const system_folders = [
+  "$RECYCLE.BIN",
+  "$Recycle.Bin",
+  "RECYCLER",
+  "Recycled",
+  "#recycle",
+  "@Recycle",
+  "System Volume Information",
+]
+
+// Hidden names hold wastebaskets, the "._" shadows that a Mac leaves beside each file, and the "~$"
+// locks that Word leaves beside a document.
 fn is_left_out(name: Str) -> Bool {
-  name.starts_with(".") or name == "$RECYCLE.BIN" or name == "System Volume Information"
+  name.starts_with(".") or name.starts_with("~$") or system_folders.has(name)
 }
 
 fn add_problem(edit found: Archive, at: Location, reason: system.FsError) {
