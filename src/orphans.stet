@@ -49,6 +49,12 @@ pub fn orphans_of(
 ) -> List<Orphan> {
   claim are_orphans_of(result, files, intact)
 
+  // The rules about sizes are proved of orphans, so each has to keep the sizes that it mentions.
+  claim every orphan in result {
+    files.companions.get(orphan.companion) is some(file)
+      and (file.clues.sizes.is_empty() or orphan.sizes == file.clues.sizes)
+  }
+
   together = Set.of(intact.map(pair => pair.companion))
   var alone = List<Size>(), slots = Map<(Text, Text), List<Slot>>()
   for index, file in files.companions {
