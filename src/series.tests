@@ -27,3 +27,9 @@ test "a piece with a title of its own is found by its very name, however the oth
 
   expect outcome(lines.join("\n")) == expected.join("\n")
 }
+
+test "a recording that's known to have a new number isn't offered by it, even if it's the only one" {
+  formats = each("", "\nx/duga 2.wav = 9000")
+  expect outcome("a/duga 1.txt = 5000 bytes\na/duga 2.srt\nx/duga 2.mp3 = 5000{formats}")
+    == "a/duga 1.txt -> x/duga 2.mp3\na/duga 2.srt is lost"
+}
