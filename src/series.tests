@@ -33,3 +33,21 @@ test "a recording that's known to have a new number isn't offered by it, even if
   expect outcome("a/duga 1.txt = 5000 bytes\na/duga 2.srt\nx/duga 2.mp3 = 5000{formats}")
     == "a/duga 1.txt -> x/duga 2.mp3\na/duga 2.srt is lost"
 }
+
+test "once a series is known to be renumbered, no part gets another's recording, whichever are lost" {
+  for shift in 1..=3 {
+    for kept in 0..8 {
+      var listing = "a/duga 1.txt = 5000 bytes\nx/duga {1 + shift}.mp3 = 5000"
+      var expected: List<Text> = ["a/duga 1.txt -> x/duga {1 + shift}.mp3"]
+      for part in 2..=4 {
+        listing.add("\na/duga {part}.srt")
+        if (kept >> (part - 2)) & 1 == 0 { continue }
+        listing.add("\nx/duga {part + shift}.mp3")
+        expected.push("a/duga {part}.srt -> x/duga {part + shift}.mp3")
+      }
+
+      expect outcome(listing).lines().filter(line => line.contains(" -> ")).join("\n")
+        == expected.join("\n")
+    }
+  }
+}
