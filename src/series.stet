@@ -22,8 +22,8 @@ pub data Position { series: Series, number: Int }
 // A file's place in its series, counted from 1.
 data Rank { place: Int, length: Int }
 
-// Where each file of one sort stands.
-data Numbering { positions: List<Position?>, ranks: List<Rank?> }
+// Where each file of one sort stands. `patterns` has even those that no other file shares.
+data Numbering { positions: List<Position?>, ranks: List<Rank?>, patterns: List<Text?> }
 
 fn last_number_at(name: [Fragment]) -> Size? {
   name.find_last_where(fragment => fragment.sort is :number)
@@ -51,6 +51,7 @@ fn numbers_of(positions: [Position?]) -> Map<Series, List<Int>> {
 }
 
 fn Numbering.new(take positions: List<Position?>) -> Numbering {
+  patterns = positions.map(position => position?.series.pattern)
   by_pattern = numbers_of(positions)
   for edit position in positions {
     if edit position is some(it) and by_pattern[it.series].size == 1 { it.series.pattern = none }
@@ -62,7 +63,7 @@ fn Numbering.new(take positions: List<Position?>) -> Numbering {
     Rank { place: numbers.partition_point(number => number <= it.number), length: numbers.size }
   }))
 
-  Numbering { positions, ranks }
+  Numbering { positions, ranks, patterns }
 }
 
 // A pair whose halves are both numbered, and so shows how one series lines up with another.
@@ -161,14 +162,15 @@ pub fn Lineup.expected_number(self, guides: [Guide], recording: Size) -> Int? {
   position = try @recordings.positions[recording]
   if guides.any(guide => guide.recordings.has(recording)) { return position.number }
   guides.first_where(guide => {
-    guide.expected.series == position.series and @hands_names_on(guide)
+    guide.expected.series == position.series and @renumbers(guide, recording)
   })?.expected.number
 }
 
-// Where each file has a title of its own, no renumbering gives one the name that another had.
-fn Lineup.hands_names_on(self, guide: Guide) -> Bool {
-  guide.expected.series.pattern is not none
-    and @companions.positions[guide.pair.companion]?.series.pattern is not none
+// A renumbering hands a name on only among files of one title. So the orphan has to share its title
+// with the guide's companion, and the recording with the guide's recording.
+fn Lineup.renumbers(self, guide: Guide, recording: Size) -> Bool {
+  @companions.positions[guide.pair.companion]?.series.pattern is not none
+    and @recordings.patterns[recording] == @recordings.patterns[guide.pair.recording]
 }
 
 // Returns the name with its last number changed.
