@@ -1,13 +1,19 @@
 # Notes
 
 ## Open questions about the spec
+- **Should two folders' numbers tell `Cassette 12/Face A.txt` from `Cassette 13/Face A.mp3`?** They don't, since a recording may have been moved to any folder. If cassette 12's recording is lost and a rounded size fits, cassette 13's is proposed. So is `Sunjata 2/Piste 1.mp3` for `Sunjata 1/Piste 1.txt`. The alternative is to count folders whose names differ only in a number as different recordings.
+- **Is the (1) of `Sunjata 2 (1).mp3` a part, or the mark of a copy?** It's a number like any other, so that recording is proposed for `Sunjata 1.txt` if part 1 is lost. The alternative is to ignore a closing number in parentheses, though some families number parts that way.
+- **Should a renumbered series hide a recording of the very name without a word?** If `duga 1.txt` has the exact size of `duga 3.mp3`, then `duga 2.txt` is unmatched though `duga 2.mp3` is free. That's right if all were renumbered, and wrong if just one was. The alternative is to list it for a listen.
+- **Should a companion that's in a tie beat its rivals?** It does, so a list of just two exact sizes leaves `Duga.txt` unmatched, with a remark that names the list. The alternative is to put both on the listening list.
+- **Is every size in the prose the recording's?** It's taken to be, so "copied from the 32 GB card" costs the right recording 40 points, and sends it to the listening list. The alternative is to count a size against a recording only after a label.
+- **Should evidence cite a neighbor that the second round took back?** It does, so "the neighbor duga 2.txt goes with duga 2.mp3" can appear in a report that leaves `duga 2.txt` unmatched, or proposes another recording. The alternative is to word such a line as a first guess.
 - **Should 51 recordings of the very name hold back one of another name, as 50 do?** It's taken that they should. The 51st `Lamban 3.mp3` costs each of them 10 points, so even once they were weighed, `Sori 3.mp3` led by 17. Now it loses 10 too, and they all tie. Giving the crowd its points back would also do that, but one neighbor would then be enough to propose one of them.
-- **Should a crowd be listed when nothing else fits well?** Until a free recording that some clue singles out has 40 points, only those that are singled out are shown, and none is chosen. Showing all can put thousands on the listening list, which the spec wants short. That's the one exception to rule 3. A companion that such a crowd alone fits is no rival to another, either.
+- **Should a crowd be listed when nothing else fits well?** Until a free recording that some clue singles out has 40 points, only those that are singled out are shown, and none is chosen. Showing all can put thousands on the listening list, which the spec wants short. That's the one exception to rule 3. So notes with 51 free recordings of their very name are under "NO RECORDING FOUND", where a line could say how many there are. Such a companion is no rival either, so other notes can be proposed for one of the 51 with no better fit.
 - **What if one sibling's pair is set aside, and another's has to stay?** Say Duga.txt gives the file name of the recording beside it, Duga.srt doesn't, and Duga.mp3 is free elsewhere. Rule 1 keeps the notes where they are, and only the transcript becomes an orphan.
 - **What if two guesses each fill the place that the other's companion names?** Both are set aside, since otherwise each would hide the other's recording. A guess takes up room only if it stands without that.
 - **Does a pair that's set aside still vouch for a run,** as sj 1 does for sj 2 beside "Sunjata 1" and "Sunjata 2"? It's taken not to, as it teaches no habit. If that leaves one pair in the run, it's set aside too.
 - **Does Duga/03.mp3 have the very name "Duga 3"?** It's taken to, since the report says that the names are the same. "No word of its own" is asked of the companion's name, without its tags or its folder.
-- **Should `Sunjata.ii.txt` be part 2?** Language tags are read as before, so two small letters after a dot (`ii`, `iv`, `vi`, `ix`, `xi`, `xv`, `xx`) are still a language. That's the one exception to rule 7. Such a companion fits `Sunjata 2.mp3` best, but if that's missing it may be proposed for another part. `Sunjata.II.txt` and `Sunjata ii.txt` are part 2.
+- **Should `Sunjata.ii.txt` be part 2?** Language tags are read as before, so two small letters after a dot (`ii`, `iv`, `vi`, `ix`, `xi`, `xv`, `xx`) are still a language. That's the one exception to rule 7. Such a companion fits `Sunjata 2.mp3` best, but if that's missing it may be proposed for another part, and beside `Sunjata.mp3` it's intact with that. `Sunjata.II.txt` and `Sunjata ii.txt` are part 2.
 - **Should a numeral that's joined to a word count?** It doesn't stand alone, so it's read as letters. `SunjataII` isn't the same name as `SunjataI`, but it doesn't fit `Sunjata 2` any better than `Sunjata 1`.
 
 ## Rules that must always hold
@@ -34,11 +40,12 @@
 - An orphan that mentions no size goes by a sibling's: a companion in the same folder with the same name, apart from tags, unless that one is beside a recording of its name.
 - "MB" and "Mo" may be decimal or binary, and "1,234" may be a thousand or a decimal. Lower-case "ko", "mo" and "go", and single letters, are units only after a label such as "Size:". A label may hold the unit, as in "Size (KB): 12700". A numbered line that goes on with "Ko" or "Go" and another word is a verse, and not a size.
 - Neighbors are the nearest paired companions before and after an orphan, by name, in its folder. They may be intact, or proposed in a first round. There are two rounds.
-- A series is the files in one folder whose names differ only in their last number. Numbered files that belong to no such series make one together. Only an intact pair, or a proposal with an exact size, can show that a series was renumbered. That counts against a recording of the old number only if the companions and the recordings each share one title.
+- A series is the files in one folder whose names differ only in their last number. Numbered files that belong to no such series make one together. Only an intact pair, or a proposal with an exact size, can show that a series was renumbered. That counts against a recording of the old number only if the orphan has the title of that pair's companion, and the recording has that of its recording.
 - A clue that's true of more than 50 recordings doesn't bring any of them up, though it counts for those that another clue does. But once a free recording has 40 points, every recording that fits as well is brought up too, however many there are.
 - A link that's named like a recording keeps the companion beside it intact, but is never offered to an orphan. Hard links count as separate recordings, so they tie as copies do.
 - A companion beside several recordings of its name, such as a.wav and a.mp3, is intact with them all.
 - A companion that clearly loses its best recording to a rival is listed as unmatched, and isn't passed on to its second best.
+- A tag's region is two letters. They may be in lower case only after a known language, as in a.en-us.srt, and not if they could be a part or another language.
 - In a language line, a region is two letters in any case, or three digits, so "bm-fr" is read as Bambara. A line that states a language is never quoted as a companion's first words, even in notes.
 - A date's day and month each have two digits. "5.3.1998" and "12.III.1998" are a year and two numbers, which fit their own date by the year alone, and don't fit another.
 - A Roman numeral is quoted as it's written, and can be part of a date, as in 12.XI.1998. Symbols such as + and ° set it apart as punctuation does. "Duga II.txt" beside "Duga 2.mp3" is a pair with different names.

@@ -90,7 +90,7 @@ The proofs start from the files as they were read: each one's folder, name, size
 - A companion beside a recording of its name is intact with such a recording.
 - A companion in an intact pair is never offered to another recording.
 - No guess or proposal gives a recording a second companion of one kind and language.
-- A guessed pair lies in one folder, isn't ruled out by a size, and is its companion's only pair. If it rests on an exact size, no other recording has that size, and if on being alone, no other is in the folder. Links don't count here.
+- A guessed pair lies in one folder, fits one of the sizes that its companion mentions, if any, and is its companion's only pair. If it rests on an exact size, no other recording has that size, and if on being alone, no other is in the folder. Links don't count here.
 - A guess that stands has the exact size or the very name, or else hides no recording of the very name that has room, within the limits given above.
 - A guess with the exact size or the very name is never set aside. Any other is set aside only if some guess in its folder would hide such a recording.
 
@@ -109,8 +109,8 @@ The compiler checks that the program can only read files, and the runtime keeps 
 
 All the rest is only tested:
 - reading the tree and saying what couldn't be read, telling kinds and languages, and reading sizes and numerals,
-- that a guess is made when it should be, that one by name or by a run has its ground, which companions are siblings, and which siblings and runs are set aside with a guess,
-- comparing names, learning habits, finding neighbors and series, counting the recordings that share a clue, what each clue is worth, and what the first round hands to the second,
+- that a guess is made when it should be and has the ground that's given for it, which companions are siblings, which size an orphan takes from one, and which siblings and runs are set aside with a guess,
+- which old names a companion goes by, comparing names, learning habits, finding neighbors and series, counting the recordings that share a clue, what each clue is worth, and what the first round hands to the second,
 - the report's other sections, remarks and counts.
 
 The points are a judgment, so a proposal can be wrong. test/large.py scrambles a made-up archive of 59,000 files, which takes about 6 seconds to survey. Of its orphans that keep a title or give an exact size, over 99% are matched, and fewer than 1 match in 1,000 is wrong. It hasn't been tried on a real archive.
