@@ -223,6 +223,8 @@ fn Context.contenders(self, inquiry: Inquiry, need: Int) -> List<Size> {
   by_rank = @lineup.rank_lookup(inquiry.orphan.companion)
   others = by_neighbors + [by_rank]
   prove are_rising(others)
+
+  // These lookups cover all that the neighbors and the rank can add.
   prove every recording, file in @files.recordings {
     if @is_ready(inquiry) and file.size is not none {
       neighbors.most_in(file.at.folder, @files, inquiry.around)

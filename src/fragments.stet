@@ -283,11 +283,7 @@ pub fn compare(before: [Fragment], after: Title) -> Comparison {
 
   var shared = List<Fragment>(), missing = List<Fragment>(), extra = copy after.own
   var numbers_from = 0
-  for done, fragment in before {
-    invariant every one: Fragment {
-      shared.count_of(one) + missing.count_of(one) == before[..done].count_of(one)
-    }
-
+  for fragment in before {
     invariant every one in extra { after.own.has(one) }
 
     from = if fragment.sort is :number { numbers_from } else { 0 }

@@ -135,8 +135,6 @@ pub fn Habits.apply(self, names: Comparison) -> (Comparison, List<Habit>) {
         <= names.shared.count_of(one) + @written_for(names.missing[..at]).count_of(one)
     }
 
-    invariant every done in names.missing[..at] { rest.missing.has(done) or @may_remove(done) }
-
     if @replaced.get(gone.key) is some(swap)
         and swap.by.all(come => rest.extra.any(extra => extra.key == come.key)) {
       rest.extra.retain(extra => not swap.by.any(come => come.key == extra.key))

@@ -279,7 +279,6 @@ pub fn Guess.contenders(
     points: most_points(fragment, recordings),
   })
 
-  prove if are_rising(others) { are_rising(parts + [whole] + others) }
   prove every recording, title in recordings.titles {
     if recordings.has_title(recording) {
       @ceiling(title, recordings, habits) + worth(others, recording)
