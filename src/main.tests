@@ -295,6 +295,55 @@ test "a language line may end in a full stop or a remark" with scenarios {
     """)
 }
 
+test "one cassette's notes don't go to the next cassette" with scenarios {
+  sound = "x".repeat(1200)
+  files: List<(Str, Str)> = [
+    ("Cassette 12/Face A.txt", "Taille : 1,2 Ko\n"),
+    ("Cassette 13/Face A.mp3", sound),
+    ("Sunjata 1/Piste 1.txt", ""),
+    ("Sunjata 2/Piste 1.mp3", "sound"),
+  ]
+  expect_report(files, """
+    2 recordings and 2 companions: 0 still together, 0 to reunite, 1 to settle by listening, 1 unmatched.
+
+    TO SETTLE BY LISTENING
+      Cassette 12/Face A.txt (notes)
+        There's too little evidence to propose this.
+        ?? Cassette 13/Face A.mp3 [30 points]
+             0  the names don't count, as each has a different number
+           +30  Face A.txt says 1,2 Ko, and the recording has 1,200 bytes
+
+    NO RECORDING FOUND
+      Sunjata 1/Piste 1.txt (notes)
+    """)
+}
+
+test "a name still counts in an unlike folder, or if it has a word" with scenarios {
+  sound = "x".repeat(1200)
+  files: List<(Str, Str)> = [
+    ("Cassette 12/Face A.txt", "Taille : 1,2 Ko\n"),
+    ("Cassette 13/Face A.mp3", sound),
+    ("phone/Face A.mp3", sound),
+    ("Bande 1/Duga.txt", ""),
+    ("Bande 2/Duga.mp3", "sound"),
+  ]
+  expect_report(files, """
+    3 recordings and 2 companions: 0 still together, 2 to reunite, 0 to settle by listening, 0 unmatched.
+
+    PROPOSED REUNIONS
+      Bande 1/Duga.txt (notes)
+        -> Bande 2/Duga.mp3 [75 points]
+           +35  the names share "Duga"
+           +40  the names are the same
+
+      Cassette 12/Face A.txt (notes)
+        -> phone/Face A.mp3 [67 points]
+            +7  the names share "Face", "A"
+           +40  the names are the same
+           +20  Face A.txt says 1,2 Ko, and the recording has 1,200 bytes
+    """)
+}
+
 test "a listener is told how the companion begins" with scenarios {
   with_archive([("duga.txt", "The vulture song"), ("x/duga.mp3", ""), ("y/duga.mp3", "")], () => {
     expect run_command("top").stdout.contains("duga.txt (notes)\n    begins \"The vulture song\"\n")
