@@ -82,6 +82,81 @@ test "a recording is offered just if its numbers agree, wherever its folder's na
   }
 }
 
+// A folder's name, two things that # may stand for, and what those are.
+const numbered_folders = [
+  ("Cassette #", "12", "13", "number"),
+  ("Sunjata #", "1", "II", "number"),
+  ("#", "7", "8", "number"),
+  ("Tape 3 side #", "1", "2", "number"),
+  ("Kela #", "1998", "1999", "year"),
+  ("# Kela", "1998-03-12", "13.03.1998", "date"),
+  ("Duga face #", "A", "B", "side"),
+]
+
+// A companion and its recording, with no word in either name.
+const bare_names = [
+  ("Piste 1.txt = ", "Piste 1.mp3"),
+  ("Face A.fr.srt = ", "face_a.wav"),
+  ("03.txt = ", "Track 3.mp3"),
+  ("REC001_fr.txt = ", "REC001_fr.mp3"),
+  ("notes.txt = ", "audio.mp3"),
+  ("notes.txt = File: ZOOM0012.WAV", "ZOOM0012.WAV"),
+]
+
+fn evidence_for(listing: Str) -> List<Evidence> {
+  take_survey(archive_of(listing)).evidence[Pair { companion: 0, recording: 0 }]
+}
+
+test "a bare name is worth nothing in another tape's folder, and an exact size as much as ever" {
+  for (folder, one, another, sort) in numbered_folders {
+    for (companion, recording) in bare_names {
+      notes = "old/{folder.replace("#", one)}/{companion}"
+      other_tape = "new/{folder.replace("#", another).upper_ascii()}/{recording}"
+      expect outcome("{notes}\n{other_tape}").ends_with(" is lost")
+      [name, size] = evidence_for("{notes}|5000 bytes\n{other_tape} = 5000")
+        else panic("{notes} has other evidence")
+      expect (name.points, size.points) == (0, 100)
+      expect name.text == "the names don't count, as each has a different {sort}"
+    }
+  }
+}
+
+test "with any tapes lost, the notes of each go to its own tracks or to none" {
+  (folder, _, _, _) = numbered_folders[each(0..4)]
+  for kept in 0..8 {
+    var lines = List<Text>(), expected = List<Text>()
+    for tape in 1..=3 {
+      for track in 1..=3 {
+        stem = "{folder.replace("#", "{tape}")}/Piste {track}"
+        lines.push("old/{stem}.txt")
+        if (kept >> (tape - 1)) & 1 == 0 {
+          expected.push("old/{stem}.txt is lost")
+        } else {
+          lines.push("new/{stem}.mp3")
+          expected.push("old/{stem}.txt -> new/{stem}.mp3")
+        }
+      }
+    }
+
+    expect outcome(lines.join("\n")) == expected.join("\n")
+  }
+}
+
+test "a name counts if either has a word, or the folders differ in more or less than a number" {
+  listing = each(
+    "Cassette 12/Piste 1.txt\nphone/Piste 1.mp3",
+    "Cassette 12/Piste 1.txt\nBande 13/Piste 1.mp3",
+    "Cassette 12/Piste 1.txt\nCassette 13 copie/Piste 1.mp3",
+    "Cassette 12/Piste 1.txt\nCassette/Piste 1.mp3",
+    "Cassette 12/Piste 1.txt\nCassette 12 1998/Piste 1.mp3",
+    "Cassette 12/Piste 1.txt\nCassette XII/Piste 1.mp3",
+    "Cassette 12/Piste 1.txt\nPiste 1.mp3",
+    "Cassette 12/Piste 1.txt\nCassette 13/Piste 1 duga.mp3",
+    "Duga 12/Duga piste 1.txt\nDuga 13/Piste 1.mp3",
+  )
+  expect evidence_for(listing)[0].text.contains("the names share")
+}
+
 fn ways_to_write(day: Int, month: Part) -> List<Text> {
   [
     "1998-{month.zero_pad(2)}-{day.zero_pad(2)}",
