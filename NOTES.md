@@ -1,7 +1,6 @@
 # Notes
 
 ## Open questions about the spec
-- **Should two folders' numbers tell `Cassette 12/Face A.txt` from `Cassette 13/Face A.mp3`?** They don't, since a recording may have been moved to any folder. If cassette 12's recording is lost and a rounded size fits, cassette 13's is proposed. So is `Sunjata 2/Piste 1.mp3` for `Sunjata 1/Piste 1.txt`. The alternative is to count folders whose names differ only in a number as different recordings.
 - **Is the (1) of `Sunjata 2 (1).mp3` a part, or the mark of a copy?** It's a number like any other, so that recording is proposed for `Sunjata 1.txt` if part 1 is lost. The alternative is to ignore a closing number in parentheses, though some families number parts that way.
 - **Should a renumbered series hide a recording of the very name without a word?** If `duga 1.txt` has the exact size of `duga 3.mp3`, then `duga 2.txt` is unmatched though `duga 2.mp3` is free. That's right if all were renumbered, and wrong if just one was. The alternative is to list it for a listen.
 - **Should a companion that's in a tie beat its rivals?** It does, so a list of just two exact sizes leaves `Duga.txt` unmatched, with a remark that names the list. The alternative is to put both on the listening list.
@@ -51,5 +50,6 @@
 - A Roman numeral is quoted as it's written, and can be part of a date, as in 12.XI.1998. Symbols such as + and ° set it apart as punctuation does. "Duga II.txt" beside "Duga 2.mp3" is a pair with different names.
 - A lone "a" or "b" is a side. But "à" is a word, and so is the "a" of "Duga a Kela face B", which comes before a word in a name that has another side.
 - A name with no word of its own, such as 03.mp3 or notes.txt, borrows its folder's. That folder's numbers count against a companion that has more numbers than the recording's own name, so "Duga 1 face A" doesn't fit "Duga 2/Face A".
+- Two numbered folders are compared by their own names, and not by those above them. They need the same words, in any order, and a number, year, date or side that clashes. So `Cassette 12` differs from `Cassette 13 1998`, but not from `Cassette 12 1998` or `Cassette 13 copie`. Where they differ, a file name that the companion gives doesn't count either.
 - A hidden name begins with "." or "~$". The folders $RECYCLE.BIN, $Recycle.Bin, RECYCLER, Recycled, #recycle, @Recycle and System Volume Information are left out too.
 - In the report, control characters and bytes that aren't UTF-8 are written as \xNN, and a backslash is doubled.

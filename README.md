@@ -60,6 +60,8 @@ It prints:
 
 **Numbers.** A Roman numeral from I to XXXIX, in any case, is that number in names, series and neighbors, if it stands alone between spaces, punctuation or the ends of a name. So `Sunjata II` fits `Sunjata 2`, and not `Sunjata I`. The Bambara word "i" is read as 1 too.
 
+**Numbered folders.** Every tape has a `Face A` or a `Piste 1`. So if neither the companion's name nor the recording's has a word of its own, and their folders' names are the same but for a different number, year, date or side, the names don't count. Other clues count as usual. Such a name is therefore no help after a move between numbered folders, as from `Cassette 12` to `Cassette 13`.
+
 **Intact pairs** share a folder, and a name apart from tags. A pair in one folder with different names is intact too, and is listed, if:
 - the companion gives the exact size of that recording and of no other,
 - only that recording there has all of the old name,

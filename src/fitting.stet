@@ -4,7 +4,7 @@ part proofs/fitting
 import ./archive { Archive }
 import ./catalog { Catalog }
 import ./evidence { Evidence, Rarity, crowd, sum_of, total }
-import ./fragments { Fragment, compare, has_word }
+import ./fragments { Fragment, Title, compare, conflict_of_folders, has_word, title_of }
 import ./habits { Habits }
 import ./lookups { allows, are_rising, is_among, worth }
 import ./names { Guess, OldName, overlap_of }
@@ -44,6 +44,7 @@ pub data Crowd { namesakes: List<Size>, by_habit: List<Size> }
 // What's worked out once for an orphan, and then held against each recording.
 pub data Inquiry {
   orphan: read Orphan,
+  title: Title,
   around: List<Pair>,
   guides: List<Guide>,
   guesses: List<Guess>,
@@ -131,6 +132,7 @@ fn Context.weigh_names(self, inquiry: Inquiry, recording: Size) -> List<Evidence
   }
 
   title = @recordings.titles[recording]
+  if conflict_of_folders(inquiry.title, title) is some(sort) { return [names.weigh_conflict(sort)] }
   number = @lineup.expected_number(inquiry.guides, recording)
     else return names.weigh(inquiry.guesses, title, @recordings, @habits)
 
@@ -274,9 +276,11 @@ pub fn Context.inquiry(self, orphan: Orphan) -> Inquiry {
 
   guesses = orphan.old_names.map(name => Guess(name, @recordings, @habits))
   guides = @lineup.guides(orphan.companion)
+  file = @files.companions[orphan.companion]
   Inquiry {
     orphan,
-    around: @neighborhood.around(@files.companions[orphan.companion]),
+    title: title_of(file.at.folder, file.label.stem()),
+    around: @neighborhood.around(file),
     variants: variants_of(guesses, guides),
     crowd: @crowd_of_name(orphan, guesses[0]),
     size_counts: orphan.count_sizes(@recordings),

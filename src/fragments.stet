@@ -213,12 +213,8 @@ pub fn fragments_of(name: Str) -> List<Fragment> {
 }
 
 // A name such as "03" or "Side A" says little without its folder's, so it borrows from that.
-// `folder_numbering` has all of that folder's numbers, dates and sides, even those not borrowed.
-pub data Title {
-  own: List<Fragment>,
-  borrowed: List<Fragment> = [],
-  folder_numbering: List<Fragment> = [],
-}
+// `folder` then has all of that folder's name, even the numbers that aren't borrowed.
+pub data Title { own: List<Fragment>, borrowed: List<Fragment> = [], folder: List<Fragment> = [] }
 
 pub spec fn Title.has(self, fragment: Fragment) -> Bool {
   any mine in @own + @borrowed { mine.key == fragment.key }
@@ -233,7 +229,7 @@ pub fn title_of(folder: Str, stem: Str) -> Title {
     not (fragment.sort.tells_apart and own.any(mine => mine.sort == fragment.sort))
   })
 
-  Title { own, borrowed, folder_numbering: of_folder.filter(fragment => fragment.sort.tells_apart) }
+  Title { own, borrowed, folder: of_folder }
 }
 
 fn keys_of_sort(name: [Fragment], sort: Sort) -> List<Text> {
@@ -252,10 +248,11 @@ fn are_in_order_among(few: [Text], many: [Text]) -> Bool {
 // Where a title's own numbers don't cover a name's, its folder's count too. So "Duga 2/Face A"
 // isn't "Duga 1 face A", though "Disk 2/Track 5" is "Track 5".
 fn Title.folder_conflict(self, name: [Fragment]) -> Sort? {
-  clash = try @folder_numbering.first_where(fragment => {
+  clash = try @folder.first_where(fragment => {
+    if not fragment.sort.tells_apart { return false }
     wanted = keys_of_sort(name, fragment.sort)
     own = keys_of_sort(@own, fragment.sort)
-    whole = keys_of_sort(@folder_numbering, fragment.sort) + own
+    whole = keys_of_sort(@folder, fragment.sort) + own
     wanted.size > own.size
       and not are_in_order_among(wanted, whole)
       and not are_in_order_among(whole, wanted)
@@ -330,4 +327,17 @@ pub fn Comparison.conflict(self) -> Sort? {
   }
 
   @folder_conflict
+}
+
+// Every tape has a "Face A", so only the folders tell "Tape 12/Face A" from "Tape 13/Face A".
+// Returns the sort of fragment on which they disagree, if they have the same words and neither
+// title has a word of its own.
+pub fn conflict_of_folders(one: Title, another: Title) -> Sort? {
+  if one.folder.is_empty() or another.folder.is_empty() { return none }
+  folders = compare(one.folder, Title { own: another.folder })
+  if (folders.missing + folders.extra).any(fragment => not fragment.sort.tells_apart) {
+    return none
+  }
+
+  folders.conflict()
 }

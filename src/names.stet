@@ -4,7 +4,7 @@ part proofs/names
 import ./archive { Companion }
 import ./catalog { Catalog }
 import ./evidence { Evidence, Points, rarity_of, sum_of, total }
-import ./fragments { Comparison, Fragment, Title, compare, fragments_of, has_word, title_of }
+import ./fragments { Comparison, Fragment, Sort, Title, compare, fragments_of, has_word, title_of }
 import ./habits { Habits }
 import ./lookups { Ceiling, Lookup, allows, are_rising, worth, reaching }
 
@@ -112,6 +112,10 @@ fn shared_points(shared: [Fragment], recordings: Catalog) -> Points {
   min(points, max_shared_points)
 }
 
+pub fn weigh_conflict(sort: Sort) -> Evidence {
+  Evidence { points: 0, text: "the names don't count, as each has a different {sort.title}" }
+}
+
 fn weigh_comparison(
   source: Source,
   names: Comparison,
@@ -128,11 +132,7 @@ fn weigh_comparison(
 
   overlap = overlap_of(names)
   if names.shared.is_empty() or (source is :tagged and overlap != :same) { return [] }
-  if names.conflict() is some(sort) {
-    return [
-      Evidence { points: 0, text: "the names don't count, as each has a different {sort.title}" },
-    ]
-  }
+  if names.conflict() is some(sort) { return [weigh_conflict(sort)] }
 
   points = shared_points(names.shared, recordings)
   quoted = names.shared.map(fragment => "\"{fragment.spelling}\"").join(", ")

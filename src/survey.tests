@@ -98,7 +98,7 @@ const bare_names = [
   ("Piste 1.txt = ", "Piste 1.mp3"),
   ("Face A.fr.srt = ", "face_a.wav"),
   ("03.txt = ", "Track 3.mp3"),
-  ("REC001_fr.txt = ", "REC001_fr.mp3"),
+  ("REC001_fr.txt = ", "REC001.mp3"),
   ("notes.txt = ", "audio.mp3"),
   ("notes.txt = File: ZOOM0012.WAV", "ZOOM0012.WAV"),
 ]
