@@ -40,6 +40,10 @@ test "a recording's name needs a label" {
     is none
 }
 
+test "the %20 before a word of a media URL isn't a size" {
+  expect sizes_of(`<MEDIA_DESCRIPTOR MEDIA_URL="file:///Kela/Sunjata%20Ko.wav"/>`).is_empty()
+}
+
 test "a line states no language unless that's all that it says" {
   value = each(
     "en bambara",

@@ -344,6 +344,26 @@ test "a name still counts in an unlike folder, or if it has a word" with scenari
     """)
 }
 
+test "an ELAN file goes to the recording that its media URL names" with scenarios {
+  files = [
+    (
+      "box/session.eaf",
+      `<MEDIA_DESCRIPTOR MEDIA_URL="file:///C:/Kela/Duga%20S%C3%A9gou%202.wav" MIME_TYPE="audio/x-wav"/>`,
+    ),
+    ("Kela/Duga Ségou 2.wav", "sound"),
+    ("Kela/Duga Ségou 20.wav", "sound"),
+  ]
+  expect_report(files, """
+    2 recordings and 1 companion: 0 still together, 1 to reunite, 0 to settle by listening, 0 unmatched.
+
+    PROPOSED REUNIONS
+      box/session.eaf (transcript)
+        -> Kela/Duga Ségou 2.wav [90 points]
+           +50  with the file name that the companion gives, the names share "Duga", "Ségou", "2"
+           +40  the names are the same
+    """)
+}
+
 test "a listener is told how the companion begins" with scenarios {
   with_archive([("duga.txt", "The vulture song"), ("x/duga.mp3", ""), ("y/duga.mp3", "")], () => {
     expect run_command("top").stdout.contains("duga.txt (notes)\n    begins \"The vulture song\"\n")
