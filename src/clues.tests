@@ -1,3 +1,5 @@
+import system
+
 fn sizes_of(bytes: [u8]) -> List<Text> { clues_in(bytes).sizes.map(size => size.text) }
 
 test "sizes are found in prose and after labels" {
@@ -42,6 +44,46 @@ test "a recording's name needs a label" {
 
 test "the %20 before a word of a media URL isn't a size" {
   expect sizes_of(`<MEDIA_DESCRIPTOR MEDIA_URL="file:///Kela/Sunjata%20Ko.wav"/>`).is_empty()
+}
+
+const media_lines = [
+  `<MEDIA_DESCRIPTOR MEDIA_URL="file:///C:/Old%20tapes/#" MIME_TYPE="audio/x-wav"/>`,
+  `<HEADER MEDIA_FILE=""><MEDIA_DESCRIPTOR MEDIA_URL="file:///#"/>`,
+  `    MEDIA_URL="#"`,
+  `    RELATIVE_MEDIA_URL='./#'/>`,
+  "Media URL: file:///#",
+]
+
+// Any bytes may be in a name, even a % or a quote, and they needn't be UTF-8. A dot is left out, as
+// the name ends at its first extension.
+test "a name reads back from a media URL, however it's escaped" (bytes: List<u8>) {
+  start = each("", "Duga Ségou", `50%25 "a\b"`)
+  whole = concat([start, bytes.filter(byte => byte != '.'), ".wav"])
+  escaped = whole.map(byte => "%{Int(byte).hex(2)}").join("")
+  for line in media_lines {
+    for url in [whole.percent_encode(), escaped, escaped.upper_ascii()] {
+      expect clues_in(line.replace("#", url)).recording_name
+        == system.decode_file_name(whole).trim_suffix(".wav")
+    }
+  }
+}
+
+test "any other % stays, as does a +" {
+  name = each("100%", "5% Duga", "Duga%2", "%zz%", "Duga+Kela")
+  for line in media_lines {
+    expect clues_in(line.replace("#", "{name}.wav")).recording_name == name
+  }
+}
+
+test "nothing is decoded outside a media URL" {
+  line = each("File: #", "File: file:///C:/#", "Media: #", `<HEADER MEDIA_FILE="#">`)
+  expect clues_in(line.replace("#", "Duga%202.wav")).recording_name == "Duga%202"
+}
+
+test "no escape in a media URL is read as a size" {
+  name = "Sunjata{each("%20", "%28", "%2D")}{each("Ko", "Mo", "Go%20on", "MB", "bytes")}.wav"
+  for line in media_lines { expect sizes_of(line.replace("#", name)).is_empty() }
+  expect sizes_of("MIME_TYPE=\"audio/x-wav\" RELATIVE_MEDIA_URL=\"./{name}\"/>").is_empty()
 }
 
 test "a line states no language unless that's all that it says" {

@@ -257,6 +257,13 @@ test "a companion may give its recording's name" {
     == "duga.txt -> x/zoom 12.mp3"
 }
 
+test "a % in a file's own name isn't an escape" {
+  recordings = "x/duga 2.wav\nx/duga%202.wav"
+  expect outcome("a/duga%202.eaf\n{recordings}") == "a/duga%202.eaf -> x/duga%202.wav"
+  expect outcome("a/one.eaf = MEDIA_URL=\"duga%25202.wav\"\n{recordings}")
+    == "a/one.eaf -> x/duga%202.wav"
+}
+
 test "a transcript may give its language" {
   intact = "x/duga.mp3\nx/duga.fr.srt\nx/duga.txt"
   expect outcome("duga.vtt = Language: French\n{intact}") == "duga.vtt can't have x/duga.mp3"
