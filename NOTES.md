@@ -45,6 +45,7 @@
 - A companion beside several recordings of its name, such as a.wav and a.mp3, is intact with them all.
 - A companion that clearly loses its best recording to a rival is listed as unmatched, and isn't passed on to its second best.
 - A tag's region is two letters. They may be in lower case only after a known language, as in a.en-us.srt, and not if they could be a part or another language.
+- A line has a media URL if it has ELAN's `MEDIA_URL`, or a label such as "Media URL:". Its escapes are decoded before sizes are looked for too, so `Sunjata%20Ko.wav` doesn't say 20 Ko.
 - In a language line, a region is two letters in any case, or three digits, so "bm-fr" is read as Bambara. A line that states a language is never quoted as a companion's first words, even in notes.
 - A date's day and month each have two digits. "5.3.1998" and "12.III.1998" are a year and two numbers, which fit their own date by the year alone, and don't fit another.
 - A Roman numeral is quoted as it's written, and can be part of a date, as in 12.XI.1998. Symbols such as + and ° set it apart as punctuation does. "Duga II.txt" beside "Duga 2.mp3" is a pair with different names.

@@ -1,4 +1,5 @@
 // Picks out what a companion's text says about its recording.
+import system
 import text_search
 import unicode
 import ./labels { before_region, language_code, recording_stem, words_of }
@@ -71,15 +72,31 @@ fn Field.sizes(self) -> List<StatedSize> {
 const before_name = ascii_set("/\\\"`")
 const extension_chars = ascii_set_where(byte => byte is 'a'..='z' | 'A'..='Z' | '0'..='9')
 
-// Finds "ZOOM0012" in `E:\Kela\ZOOM0012.WAV (12 MB)`.
-fn recording_named_in(value: Str) -> Text? {
-  var start = 0
-  for at, byte in value.bytes {
-    if before_name.has(byte) { start = at + 1 }
+// Finds "Duga 1.2" in "Duga 1.2.WAV (12 MB)".
+fn stem_in(text: Str) -> Text? {
+  for at, byte in text.bytes {
     if byte == '.'
-        and recording_stem(value[start..value.bytes.skip(at + 1, extension_chars)]) is some(stem) {
+        and recording_stem(text[..text.bytes.skip(at + 1, extension_chars)]) is some(stem) {
       return stem
     }
+  }
+
+  none
+}
+
+// ELAN's MEDIA_URL needn't be the first attribute on its line.
+fn Field.has_url(self) -> Bool { @label.has("url") or @value.contains("MEDIA_URL") }
+
+// Bytes that aren't UTF-8 are read as they are in a file's own name.
+fn unescaped(url: Str) -> Text { system.decode_file_name(url.percent_decode_lenient()) }
+
+// Finds "ZOOM0012" in `E:\Kela\ZOOM0012.WAV (12 MB)`. A URL is split before it's decoded, since an
+// escaped quote or backslash is part of the name.
+fn Field.recording_name(self) -> Text? {
+  is_url = @has_url()
+  for part in @value.split_in(before_name) {
+    stem = if is_url { stem_in(unescaped(part)) } else { stem_in(part) }
+    if stem is not none { return stem }
   }
 
   none
@@ -131,8 +148,9 @@ pub fn clues_in(bytes: [u8]) -> Clues {
     var is_original = false
     if field_of(line) is some(field) {
       is_original = field.is_labeled(original_labels)
+      if field.has_url() { sizes = sizes_in(unescaped(line), is_labeled: false) }
       if field.is_labeled(size_labels) { sizes = field.sizes() }
-      if field.is_labeled(name_labels) { name = recording_named_in(field.value) }
+      if field.is_labeled(name_labels) { name = field.recording_name() }
       if field.is_labeled(language_labels) { language = language_stated_in(field.value) }
     }
 
