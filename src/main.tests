@@ -364,6 +364,27 @@ test "an ELAN file goes to the recording that its media URL names" with scenario
     """)
 }
 
+test "a numeral after a dot is a part, and not a language" with scenarios {
+  files = [
+    ("box/sunjata.ii.txt", ""),
+    ("box/sunjata.iv.srt", ""),
+    ("Kela/sunjata.i.mp3", "sound"),
+    ("Kela/sunjata 4.mp3", "sound"),
+  ]
+  expect_report(files, """
+    2 recordings and 2 companions: 0 still together, 1 to reunite, 0 to settle by listening, 1 unmatched.
+
+    PROPOSED REUNIONS
+      box/sunjata.iv.srt (transcript)
+        -> Kela/sunjata 4.mp3 [83 points]
+           +43  the names share "sunjata", "iv"
+           +40  the names are the same
+
+    NO RECORDING FOUND
+      box/sunjata.ii.txt (notes)
+    """)
+}
+
 test "a listener is told how the companion begins" with scenarios {
   with_archive([("duga.txt", "The vulture song"), ("x/duga.mp3", ""), ("y/duga.mp3", "")], () => {
     expect run_command("top").stdout.contains("duga.txt (notes)\n    begins \"The vulture song\"\n")

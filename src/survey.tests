@@ -640,6 +640,10 @@ test "a numeral that's read as a language still finds its part" {
   expect outcome("duga.ii.txt\nx/duga I.mp3\nx/duga 2.mp3") == "duga.ii.txt -> x/duga 2.mp3"
 }
 
+test "a numeral after a language tag isn't its region" {
+  expect outcome("duga.fr-II.srt\nx/duga I.mp3") == "duga.fr-II.srt is lost"
+}
+
 // The parts are close together, so that they form series and have neighbors.
 type FirstPart = Int where 1 <= it <= 35
 type Later = Int where 0 <= it <= 4
