@@ -120,6 +120,11 @@ test "a transcript's own language outranks its recording's, in any order and any
   }
 }
 
+test "a line may state a language whose code is a numeral" {
+  code = each("ii", "iv", "vi", "ix", "xi", "xv", "xx")
+  expect clues_in("Language: {code}").language == code
+}
+
 test "any text can follow a language's label" (value: Text) {
   _ = clues_in("Language: {value}{each("", ")", "-FR.")}")
 }

@@ -644,6 +644,29 @@ test "a numeral after a language tag isn't its region" {
   expect outcome("duga.fr-II.srt\nx/duga I.mp3") == "duga.fr-II.srt is lost"
 }
 
+test "wherever a numeral stands among the tags, it's read as its digits would be" {
+  name = each(
+    "duga.#.txt",
+    "duga.#.fr.srt",
+    "duga.#.mp3.txt",
+    "duga.#-FR.srt",
+    "duga.#_notes.txt",
+    "duga.fr.#.srt",
+    "duga.fr-#.srt",
+    "duga.de_#.srt",
+    "duga.en-US.#.srt",
+  )
+  for part in 1..=39 {
+    others = "duga.mp3\nx/duga {part}.mp3\nx/duga {part + 1}.mp3"
+    in_digits = archive_of("{name.replace("#", "{part}")}\n{others}")
+    for written in [numeral(part), numeral(part).lower_ascii()] {
+      in_numerals = archive_of("{name.replace("#", written)}\n{others}")
+      expect in_numerals.companions[0].label.slot == in_digits.companions[0].label.slot
+      expect take_survey(in_numerals).verdicts == take_survey(in_digits).verdicts
+    }
+  }
+}
+
 // The parts are close together, so that they form series and have neighbors.
 type FirstPart = Int where 1 <= it <= 35
 type Later = Int where 0 <= it <= 4
@@ -656,6 +679,8 @@ table Pattern | text: Str {
   bracketed   | "Kaira (#) 1998"
   dated       | "Kaira 1998-03 #"
   bare        | "#"
+  dotted      | "duga.#"
+  tagged      | "duga.fr-#"
 }
 
 fn survey_parts(drawn: [DrawnPart], first: FirstPart, write: fn(Part) -> Text) -> Survey {
