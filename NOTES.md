@@ -12,7 +12,6 @@
 - **What if two guesses each fill the place that the other's companion names?** Both are set aside, since otherwise each would hide the other's recording. A guess takes up room only if it stands without that.
 - **Does a pair that's set aside still vouch for a run,** as sj 1 does for sj 2 beside "Sunjata 1" and "Sunjata 2"? It's taken not to, as it teaches no habit. If that leaves one pair in the run, it's set aside too.
 - **Does Duga/03.mp3 have the very name "Duga 3"?** It's taken to, since the report says that the names are the same. "No word of its own" is asked of the companion's name, without its tags or its folder.
-- **Should `Sunjata.ii.txt` be part 2?** Language tags are read as before, so two small letters after a dot (`ii`, `iv`, `vi`, `ix`, `xi`, `xv`, `xx`) are still a language. That's the one exception to rule 7. Such a companion fits `Sunjata 2.mp3` best, but if that's missing it may be proposed for another part, and beside `Sunjata.mp3` it's intact with that. `Sunjata.II.txt` and `Sunjata ii.txt` are part 2.
 - **Should a numeral that's joined to a word count?** It doesn't stand alone, so it's read as letters. `SunjataII` isn't the same name as `SunjataI`, but it doesn't fit `Sunjata 2` any better than `Sunjata 1`.
 
 ## Rules that must always hold
@@ -44,7 +43,7 @@
 - A link that's named like a recording keeps the companion beside it intact, but is never offered to an orphan. Hard links count as separate recordings, so they tie as copies do.
 - A companion beside several recordings of its name, such as a.wav and a.mp3, is intact with them all.
 - A companion that clearly loses its best recording to a rival is listed as unmatched, and isn't passed on to its second best.
-- A tag's region is two letters. They may be in lower case only after a known language, as in a.en-us.srt, and not if they could be a part or another language.
+- A tag's region is two letters that aren't a Roman numeral, so a.fr-II.srt is part 2. They may be in lower case only after a known language, as in a.en-us.srt, and not if they could be another language.
 - A line has a media URL if it has ELAN's `MEDIA_URL`, or a label such as "Media URL:". Its escapes are decoded before sizes are looked for too, so `Sunjata%20Ko.wav` doesn't say 20 Ko.
 - In a language line, a region is two letters in any case, or three digits, so "bm-fr" is read as Bambara. A line that states a language is never quoted as a companion's first words, even in notes.
 - A date's day and month each have two digits. "5.3.1998" and "12.III.1998" are a year and two numbers, which fit their own date by the year alone, and don't fit another.

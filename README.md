@@ -60,7 +60,7 @@ It prints:
 
 **Media URLs.** In a media URL, as in an .eaf, `%` and two hex digits are a byte of the name, in UTF-8, and are decoded once. Any other `%` stays, as does one in a `File:` line or in a file's own name.
 
-**Numbers.** A Roman numeral from I to XXXIX, in any case, is that number in names, series and neighbors, if it stands alone between spaces, punctuation or the ends of a name. So `Sunjata II` fits `Sunjata 2`, and not `Sunjata I`. The Bambara word "i" is read as 1 too.
+**Numbers.** A Roman numeral from I to XXXIX, in any case, is that number in names, series and neighbors, if it stands alone between spaces, punctuation or the ends of a name. So `Sunjata II` fits `Sunjata 2`, and not `Sunjata I`. The Bambara word "i" is read as 1 too. A numeral is never a language tag, so `sunjata.vi.srt` is part 6, and a Vietnamese transcript needs a `Language: vi` line.
 
 **Numbered folders.** Every tape has a `Face A` or a `Piste 1`. So if neither the companion's name nor the recording's has a word of its own, and their folders' names are the same but for a different number, year, date or side, the names don't count. Other clues count as usual. Such a name is therefore no help after a move between numbered folders, as from `Cassette 12` to `Cassette 13`.
 

@@ -2,6 +2,7 @@
 import text_search
 import unicode
 import ./labels { words_of }
+import ./numerals { roman_value }
 
 // Two names that disagree on a fragment that `tells_apart` are for different recordings.
 pub table Sort | tells_apart: Bool | title: Str {
@@ -140,17 +141,6 @@ fn split_word(word: Str) -> List<Run> {
   }
 
   runs.filter(run => not run.is_empty()).map(run => Run(run))
-}
-
-const roman_units = ["", "i", "ii", "iii", "iv", "v", "vi", "vii", "viii", "ix"]
-
-// Reads a Roman numeral from I to XXXIX, in any case.
-fn roman_value(word: Str) -> Int? {
-  lower = word.lower_ascii()
-  rest = lower.trim_start_chars("x")
-  tens = lower.size - rest.size
-  if lower.is_empty() or tens > 3 { return none }
-  10 * tens + (try roman_units.find_where(units => units == rest))
 }
 
 // Only a whole word is a numeral, so the V of "V2" isn't one.

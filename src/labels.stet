@@ -1,6 +1,7 @@
 // What a file's path says about it: whether it's a recording or a companion, and which kind and
 // language of companion.
 import text_search
+import ./numerals { roman_value }
 import ./verdicts { Kind, Slot }
 
 const recording_extensions = words_of("""
@@ -62,6 +63,7 @@ pub fn language_code(name: Str) -> Text? {
 }
 
 fn tag_of(word: Str, follows_dot: Bool) -> Tag? {
+  if roman_value(word) is not none { return none }
   folded = text_search.fold(word)
   if transcript_words.has(folded) { return :kind(:transcript) }
   if notes_words.has(folded) { return :kind(:notes) }
@@ -83,15 +85,13 @@ fn cut_last_word(stem: Str) -> (Str, Str) {
 
 pub const before_region = ascii_set("-_")
 
-// Unless it's written as in "de-CH", the language has to be a known one, and the region can't be a
-// part such as "ii" or a second language.
+// A part such as "II" is never a region. Unless it's written as in "de-CH", the language has to be
+// a known one, and the region can't be a second language.
 fn is_with_region(language: Str, region: Str) -> Bool {
   if region.size != 2 or not region.bytes.all(byte => byte.is_letter()) { return false }
+  if roman_value(region) is not none { return false }
   if language.size == 2 and region == region.upper_ascii() { return true }
-  language.size <= 3
-    and language_code(language) is not none
-    and language_code(region) is none
-    and not region.lower_ascii().bytes.all(byte => byte is 'i' | 'v' | 'x')
+  language.size <= 3 and language_code(language) is not none and language_code(region) is none
 }
 
 // Splits a tag off the end of a stem. A region is dropped with its language, as in "a.fr-FR".

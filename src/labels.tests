@@ -21,7 +21,7 @@ test "tags give a companion's kind and language" {
   expect describe("a (Français).srt") == "transcript fr a (Français)|a"
   expect describe("a.fr-FR.vtt") == "transcript fr a.fr-FR|a"
   expect describe("a.wo.srt") == "transcript wo a.wo|a"
-  expect describe("a.vi.srt") == "transcript vi a.vi|a"
+  expect describe("a.vi.srt") == "transcript - a.vi"
   expect describe("a_transcription_bambara.txt")
     == "transcript bm a_transcription_bambara|a_transcription|a"
   expect describe("Notes - a.txt") == "notes - Notes - a|a"

@@ -636,7 +636,7 @@ test "a pair of one name needs the same spelling of its number" {
   expect outcome("duga II.txt\nduga 2.mp3") == "duga II.txt is with duga 2.mp3"
 }
 
-test "a numeral that's read as a language still finds its part" {
+test "a numeral after a dot finds its part" {
   expect outcome("duga.ii.txt\nx/duga I.mp3\nx/duga 2.mp3") == "duga.ii.txt -> x/duga 2.mp3"
 }
 
