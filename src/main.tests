@@ -385,6 +385,59 @@ test "a numeral after a dot is a part, and not a language" with scenarios {
     """)
 }
 
+test "an unmatched companion is told of the free recordings of its name" with scenarios {
+  var paths: List<Text> = ["box/Duga.txt", "box/Kaira.txt", "tape00/Duga.txt"]
+  for tape in 0..=51 { paths.push("tape{tape.zero_pad(2)}/Duga.mp3") }
+  expect_report(paths.map(path => (path[..], "")), """
+    52 recordings and 3 companions: 1 still together, 0 to reunite, 0 to settle by listening, 2 unmatched.
+
+    NO RECORDING FOUND
+      box/Duga.txt (notes)
+        It has the name of 51 recordings, such as tape01/Duga.mp3.
+
+      box/Kaira.txt (notes)
+    """)
+}
+
+// Part 1 turns out to be part 3, so the second round takes back what the first gave part 2.
+fn with_renumbered_part(scene: fn()) {
+  sound = "x".repeat(1200)
+  files: List<(Str, Str)> = [
+    ("box/duga 1.txt", "Size: 1200 bytes\n"),
+    ("box/duga 2.txt", ""),
+    ("Kela/duga 3.mp3", sound),
+    ("Kela/duga 2.mp3", "sound"),
+  ]
+  with_archive(files, scene)
+}
+
+test "a renumbering doesn't hide the recording of the very name" with scenarios {
+  with_renumbered_part(() => {
+    expect run_command("top").stdout.ends_with(
+      "NO RECORDING FOUND\n  box/duga 2.txt (notes)\n    It has the name of Kela/duga 2.mp3.\n"
+    )
+  })
+}
+
+test "an unmatched companion is told of the pair that was set aside" with scenarios {
+  paths = [
+    "box/sj 1.txt", "box/sj 2.txt", "box/Sunjata 1.mp3", "box/Sunjata 2.mp3", "Kela/sj 1.mp3",
+  ]
+  expect_report(paths.map(path => (path, "")), """
+    3 recordings and 2 companions: 0 still together, 1 to reunite, 0 to settle by listening, 1 unmatched.
+
+    PROPOSED REUNIONS
+      box/sj 1.txt (notes)
+        -> Kela/sj 1.mp3 [83 points]
+           +43  the names share "sj", "1"
+           +40  the names are the same
+
+    NO RECORDING FOUND
+      box/sj 2.txt (notes)
+        It may still belong to box/Sunjata 2.mp3, beside it.
+    """)
+}
+
 test "a listener is told how the companion begins" with scenarios {
   with_archive([("duga.txt", "The vulture song"), ("x/duga.mp3", ""), ("y/duga.mp3", "")], () => {
     expect run_command("top").stdout.contains("duga.txt (notes)\n    begins \"The vulture song\"\n")
