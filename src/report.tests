@@ -1,6 +1,10 @@
 // Reads the report back as a person would, and compares it with what the survey decided.
 import random
+import ./catalog { Catalog }
 import ./helpers { archive_of }
+import ./orphans { orphans_of }
+import ./pairs
+import ./renamed
 import ./survey { take_survey }
 
 const titles = ["duga", "duga kela", "kaira", "kaira kita", "tara kela", "sj", "REC"]
@@ -65,6 +69,35 @@ fn read_back(report: Str) -> List<Said> {
   found
 }
 
+// Each name is drawn in just one spelling, and REC is the only one with no word.
+fn place_to_look(files: Archive, found: Survey, companion: Size) -> Text {
+  file = files.companions[companion]
+  free = List.filled_by(files.recordings.size, at => at).filter(recording => {
+    not found.intact.any(pair => {
+      pair.recording == recording and files.companions[pair.companion].label.slot == file.label.slot
+    })
+  })
+
+  same_name = pairs.with_same_name(files)
+  guesses = renamed.find(files, Catalog(files.recordings), same_name, orphans_of(files, same_name))
+  if free.first_where(recording => guesses.set_aside.has(Pair { companion, recording }))
+      is some(at) {
+    return "It may still belong to {files.recordings[at].at.path()}, beside it."
+  }
+
+  paths = free.filter_map(at => {
+    other = files.recordings[at]
+    if other.stem == file.label.stem() and other.size is not none { other.at.path() } else { none }
+  })
+
+  if file.label.stem().starts_with("REC") { return "" }
+  match paths.sorted() {
+    [] => ""
+    [path] => "It has the name of {path}."
+    [path, ..] => "It has the name of {paths.size} recordings, such as {path}."
+  }
+}
+
 fn to_be_said(files: Archive, found: Survey, companion: Size) -> Said? {
   paths = files.recordings.map(file => file.at.path())
   names = files.companions.map(file => file.at.path())
@@ -85,7 +118,7 @@ fn to_be_said(files: Archive, found: Survey, companion: Size) -> Said? {
     :outdone(fit, rival) =>
       (lost, "It fits {paths[fit.recording]}, but {names[rival]} fits that better.", [])
     :no_room(fit) => (lost, "It fits {paths[fit.recording]}, which already has its own.", [])
-    :unmatched => (lost, "", [])
+    :unmatched => (lost, place_to_look(files, found, companion), [])
   }
 
   mark = if section == listen { "??" } else { "->" }
@@ -125,6 +158,44 @@ test "the report is true of every sort of verdict" {
   }
 
   expect seen.size == 9
+}
+
+// The companions of "sj 2" may lose its recordings to a crowd, to a wrong size or to a renumbering,
+// and their pair with "Sunjata 2" may be set aside. Many of those recordings are links or are
+// taken.
+fn archive_of_namesakes(edit rng: random.Rng) -> Archive {
+  title = ["sj", "sj", "sj", "REC"][rng.below(4)]
+  var lines: List<Text> = [
+    "box/{title} 1.txt = {["", "", "7000 bytes"][rng.below(3)]}",
+    "box/{title} 2.txt = {["", "", "9 KB"][rng.below(3)]}",
+    "box/{title} 2.fr.srt",
+    "Kela/{title} {[1, 3][rng.below(2)]}.mp3 = 7000",
+  ]
+  if rng.below(2) == 0 { lines.push("box/Sunjata 1.mp3\nbox/Sunjata 2.mp3") }
+  for at in reverse 0..[0, 0, 1, 2, 12, 70][rng.below(6)] {
+    folder = if at == 0 { "Kela" } else { "Kela {at}" }
+    lines.push("{folder}/{title} 2.mp3 = {if rng.below(8) == 0 { "link" } else { "5000" }}")
+    if rng.below(3) == 0 {
+      lines.push("{folder}/{title} 2{endings[rng.below(endings.size)]}")
+    }
+  }
+
+  archive_of(lines.join("\n"))
+}
+
+test "an unmatched companion is told just where there is to look" {
+  set_time_limit(120s)
+  var rng = random.new(1), reports = ""
+  for _ in 0..150 {
+    files = archive_of_namesakes(edit rng)
+    found = take_survey(files)
+    expect_true_report(files, found)
+    reports.add(render(files, found))
+  }
+
+  expect ["It may still belong", "the name of Kela", "recordings, such as"].all(
+    remark => reports.contains(remark)
+  )
 }
 
 test "what's printed for a name is one safe line, and for no other name" (
