@@ -2,12 +2,11 @@
 
 ## Open questions about the spec
 - **Is the (1) of `Sunjata 2 (1).mp3` a part, or the mark of a copy?** It's a number like any other, so that recording is proposed for `Sunjata 1.txt` if part 1 is lost. The alternative is to ignore a closing number in parentheses, though some families number parts that way.
-- **Should a renumbered series hide a recording of the very name without a word?** If `duga 1.txt` has the exact size of `duga 3.mp3`, then `duga 2.txt` is unmatched though `duga 2.mp3` is free. That's right if all were renumbered, and wrong if just one was. The alternative is to list it for a listen.
 - **Should a companion that's in a tie beat its rivals?** It does, so a list of just two exact sizes leaves `Duga.txt` unmatched, with a remark that names the list. The alternative is to put both on the listening list.
 - **Is every size in the prose the recording's?** It's taken to be, so "copied from the 32 GB card" costs the right recording 40 points, and sends it to the listening list. The alternative is to count a size against a recording only after a label.
 - **Should evidence cite a neighbor that the second round took back?** It does, so "the neighbor duga 2.txt goes with duga 2.mp3" can appear in a report that leaves `duga 2.txt` unmatched, or proposes another recording. The alternative is to word such a line as a first guess.
 - **Should 51 recordings of the very name hold back one of another name, as 50 do?** It's taken that they should. The 51st `Lamban 3.mp3` costs each of them 10 points, so even once they were weighed, `Sori 3.mp3` led by 17. Now it loses 10 too, and they all tie. Giving the crowd its points back would also do that, but one neighbor would then be enough to propose one of them.
-- **Should a crowd be listed when nothing else fits well?** Until a free recording that some clue singles out has 40 points, only those that are singled out are shown, and none is chosen. Showing all can put thousands on the listening list, which the spec wants short. That's the one exception to rule 3. So notes with 51 free recordings of their very name are under "NO RECORDING FOUND", where a line could say how many there are. Such a companion is no rival either, so other notes can be proposed for one of the 51 with no better fit.
+- **Should a crowd be listed when nothing else fits well?** Until a free recording that some clue singles out has 40 points, only those that are singled out are shown, and none is chosen. Showing all can put thousands on the listening list, which the spec wants short. That's the one exception to rule 3. So notes with 51 free recordings of their very name are under "NO RECORDING FOUND", with a line that says how many there are. Such a companion is no rival either, so other notes can be proposed for one of the 51 with no better fit.
 - **What if one sibling's pair is set aside, and another's has to stay?** Say Duga.txt gives the file name of the recording beside it, Duga.srt doesn't, and Duga.mp3 is free elsewhere. Rule 1 keeps the notes where they are, and only the transcript becomes an orphan.
 - **What if two guesses each fill the place that the other's companion names?** Both are set aside, since otherwise each would hide the other's recording. A guess takes up room only if it stands without that.
 - **Does a pair that's set aside still vouch for a run,** as sj 1 does for sj 2 beside "Sunjata 1" and "Sunjata 2"? It's taken not to, as it teaches no habit. If that leaves one pair in the run, it's set aside too.
@@ -24,6 +23,7 @@
 7. Numbering all the parts in Roman numerals, and not in digits, changes no verdict.
 8. A guess that a pair is intact never hides a free recording of the companion's very name, apart from the exceptions in README.md.
 9. A clear fit, as README.md describes it, is proposed.
+10. No companion whose name has a word of its own is unmatched without a remark, while a free recording has its very name.
 
 ## Other rules
 - A pair is intact when both halves are in one folder and have one name, or when the recording was plainly renamed where it lay and the guess isn't set aside (README.md has both). The report lists each guess that stands, for the family to check.
@@ -32,6 +32,8 @@
 - A companion with no stated language is in a language of its own, so a.srt and a.fr.srt may go to one recording. The language isn't guessed from the prose.
 - "Sizes" are file sizes and not playing times, so recordings are never opened.
 - When a pair is set aside, the companion and its siblings teach no habit, and each gets "+5  it lies in the companion's folder" as the last line of evidence for that recording.
+- A numbered pair isn't guessed if its old name lives on in a recording that has no companion, and that may leave too few for a run. Such pairs count as set aside for "It may still belong to", but get no 5 points.
+- "It has the name of" goes by the companion's own name, with or without its tags, and not by a file name that it gives. A link isn't counted, and a recording that's only proposed for another companion is.
 - Recordings of one name in one folder, such as a.wav and a.mp3, count as one pair toward a habit. A name with no word of its own, such as ZOOM0012, teaches none if it was replaced along with its number.
 - A pair with different names isn't taken as intact if a size that's mentioned is wrong, if the new name adds a number or a side, or if that would put two companions in one place.
 - A rounded size is ignored if the companion also gives it exactly, as in "12,4 Mo (13 004 512 octets)". So a recording that is a few bytes off has the wrong size.

@@ -87,6 +87,13 @@ Such a pair is only a guess. It's set aside if a recording in another folder has
 
 A reunion takes 50 points, and a lead of 10 over every other free recording and every rival companion. A closer call goes on the listening list, as does a fit of 25 to 49 points, or one that a recording with no room beats by 10. A clue that more than 50 recordings share isn't enough to list them, and nor are neighbors or the same position in a series. But once a free recording that is listed has 40 points, it's held against every recording in the archive, and all that fit as well are listed.
 
+**No recording found.** If a companion's recording has no room, or fits a rival better, the report says so. Any other unmatched companion gets the first of these remarks that applies:
+- `It may still belong to PATH, beside it.` Its pair with that recording was set aside, and the recording is free.
+- `It has the name of PATH.` Just one free recording has its very name, whatever the sizes say.
+- `It has the name of 51 recordings, such as PATH.` Several free ones do, and PATH is the first in byte order.
+
+A name with no word of its own gets neither of the last two.
+
 ## What's proved, and what's tested
 The proofs start from the files as they were read: each one's folder, name, size, kind and language, and what a companion's text mentions. They cover the runs that finish. A recording is *free* if no intact pair fills the companion's place there.
 

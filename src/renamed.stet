@@ -147,7 +147,7 @@ fn Search.numbered(self, spoken_for: Set<Size>) -> Map<Spot, List<Size>> {
 }
 
 // Returns how the recording was renamed, if it may be that of these orphans, which share a number.
-fn Search.change_of(self, group: [Orphan], recording: Size, spoken_for: Set<Size>) -> Change? {
+fn Search.change_of(self, group: [Orphan], recording: Size) -> Change? {
   claim if result is some(change) {
     every orphan in group {
       lies_beside(recording, orphan, @files) and change.0 == @files.folder_of(orphan.companion)
@@ -156,11 +156,7 @@ fn Search.change_of(self, group: [Orphan], recording: Size, spoken_for: Set<Size
 
   siblings = Set.of(group.map(orphan => sibling_key(@files.companions[orphan.companion])))
   if siblings.size > 1 or not group.all(orphan => @may_be_beside(orphan, recording)) { return none }
-
-  // If the old name lives on elsewhere, the recording was moved and this one is a stranger.
-  name = group[0].own_name()
-  if @recordings.with_all(name).any(other => not spoken_for.has(other)) { return none }
-  change = compare(name, @recordings.titles[recording])
+  change = compare(group[0].own_name(), @recordings.titles[recording])
   (@folder(group[0]), keys_of(change.missing), keys_of(change.extra))
 }
 
@@ -180,17 +176,20 @@ spec fn is_from_spot(
   }
 }
 
+// The pairs in `broken_up` would have been in a run, but for an old name that lives on elsewhere.
+data Runs { whole: List<List<Pair>>, broken_up: List<Pair> }
+
 // Finds runs such as "sj 1" and "sj 2" beside "Sunjata 1" and "Sunjata 2". One such pair could be
 // chance, so it takes two with the same change of words.
-fn Search.runs(self, orphans: [Orphan], spoken_for: Set<Size>) -> List<List<Pair>> {
+fn Search.runs(self, orphans: [Orphan], spoken_for: Set<Size>) -> Runs {
   proved require orphans.all_distinct(orphan => orphan.companion)
-  claim are_runs(result, @files)
-  claim every run in result {
+  claim are_runs(result.whole, @files)
+  claim every run in result.whole {
     every pair in run { is_grounded(Renamed { pair, ground: :run }, orphans, @files) }
   }
 
-  claim every one in result {
-    every another in result {
+  claim every one in result.whole {
+    every another in result.whole {
       every a in one {
         every b in another { a.companion != b.companion or a == b }
       }
@@ -211,7 +210,7 @@ fn Search.runs(self, orphans: [Orphan], spoken_for: Set<Size>) -> List<List<Pair
     }
   }
 
-  var by_change = Map<Change, List<Pair>>()
+  var by_change = Map<Change, List<Pair>>(), possible = Map<Change, List<Pair>>()
   for spot, group in groups {
     invariant every change, run in by_change {
       every pair in run {
@@ -222,8 +221,14 @@ fn Search.runs(self, orphans: [Orphan], spoken_for: Set<Size>) -> List<List<Pair
 
     if spot.1.is_empty() { continue }
     recording = only(numbered.get(spot) else []) else continue
-    change = @change_of(group, recording, spoken_for) else continue
+    change = @change_of(group, recording) else continue
     pairs = group.map(orphan => Pair { companion: orphan.companion, recording })
+    possible.get_or_insert(change, []).extend(pairs)
+
+    // If the old name lives on elsewhere, the recording was moved and this one is a stranger.
+    if @recordings.with_all(group[0].own_name()).any(other => not spoken_for.has(other)) {
+      continue
+    }
 
     by_change.get_or_insert(change, []).append(pairs)
   }
@@ -255,7 +260,11 @@ fn Search.runs(self, orphans: [Orphan], spoken_for: Set<Size>) -> List<List<Pair
     }
   }
 
-  found
+  kept = Set.of(found.flat_map(run => run))
+  broken_up = possible.values()
+    .filter(pairs => is_run(pairs))
+    .flat_map(run => run.filter(pair => not kept.has(pair)))
+  Runs { whole: found, broken_up }
 }
 
 // The guesses so far, and the orphans that have none.
@@ -326,7 +335,8 @@ fn uncontested(guesses: [Renamed], same_name: [Pair], files: Archive) -> List<Re
   found
 }
 
-pub data Findings { intact: List<Renamed>, set_aside: List<Pair> }
+// The pairs in `broken_up` were set aside before they were guessed, so they earn no points.
+pub data Findings { intact: List<Renamed>, set_aside: List<Pair>, broken_up: List<Pair> }
 
 pub fn find(files: Archive, recordings: Catalog, same_name: [Pair], orphans: [Orphan]) -> Findings {
   proved require recordings.covers(files.recordings)
@@ -342,7 +352,7 @@ pub fn find(files: Archive, recordings: Catalog, same_name: [Pair], orphans: [Or
   search = Search { files, recordings, unchanged: Set.of(same_name.map(pair => pair.recording)) }
   first = search.partners(orphans)
   spoken_for = search.unchanged.union(Set.of(first.found.map(one => one.pair.recording)))
-  runs = search.runs(first.left, spoken_for)
+  Runs { whole: runs, broken_up } = search.runs(first.left, spoken_for)
   in_runs = runs.flat_map(run => run.map(pair => Renamed { pair, ground: :run }))
   prove every one in in_runs {
     one.ground is :run and any run in runs { run.has(one.pair) }
@@ -362,7 +372,7 @@ pub fn find(files: Archive, recordings: Catalog, same_name: [Pair], orphans: [Or
   intact = found.filter(one => not dropped.has(one.pair))
   prove intact.map(one => one.pair) == guessed.filter(pair => not set_aside.has(pair))
   prove have_own_places(intact, same_name, files)
-  Findings { intact, set_aside }
+  Findings { intact, set_aside, broken_up }
 }
 
 // Each guess has its ground and a place of its own, and no companion is guessed twice.

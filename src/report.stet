@@ -2,6 +2,7 @@
 import system
 import ./archive { Archive }
 import ./evidence { Evidence }
+import ./hints { Hint }
 import ./survey { Survey }
 import ./verdicts { Fit, Pair, Verdict }
 
@@ -89,6 +90,15 @@ fn explain(files: Archive, verdict: Verdict) -> (Text?, List<Fit>) {
   }
 }
 
+fn hint_line(files: Archive, hint: Hint) -> Text {
+  match hint {
+    :beside(recording) => "  It may still belong to {path_of(files, recording)}, beside it."
+    :namesakes(only, 1) => "  It has the name of {path_of(files, only)}."
+    :namesakes(first, count) =>
+      "  It has the name of {count} recordings, such as {path_of(files, first)}."
+  }
+}
+
 fn offer_line(files: Archive, verdict: Verdict, fit: Fit) -> Text {
   "  {if verdict is :reunion(_) { "->" } else { "??" }} {fit_path(files, fit)} [{fit.points} points]"
 }
@@ -129,6 +139,7 @@ fn verdict_lines(files: Archive, found: Survey, companion: Size) -> List<Text> {
   (remark, shown) = explain(files, found.verdicts[companion])
   var lines = List<Text>()
   if remark is some(text) { lines.push("  {text}") }
+  if found.hints.get(companion) is some(hint) { lines.push(hint_line(files, hint)) }
   for at, fit in shown {
     invariant every done in shown[..at] { has_offer(lines, done, companion, files, found) }
 
@@ -138,7 +149,9 @@ fn verdict_lines(files: Archive, found: Survey, companion: Size) -> List<Text> {
   lines
 }
 
-fn fit_path(files: Archive, fit: Fit) -> Text { files.recordings[fit.recording].at.path() }
+fn path_of(files: Archive, recording: Size) -> Text { files.recordings[recording].at.path() }
+
+fn fit_path(files: Archive, fit: Fit) -> Text { path_of(files, fit.recording) }
 
 // The companions of which each thing is said.
 type Groups = Map<List<Text>, List<Size>>

@@ -80,8 +80,8 @@ fn place_to_look(files: Archive, found: Survey, companion: Size) -> Text {
 
   same_name = pairs.with_same_name(files)
   guesses = renamed.find(files, Catalog(files.recordings), same_name, orphans_of(files, same_name))
-  if free.first_where(recording => guesses.set_aside.has(Pair { companion, recording }))
-      is some(at) {
+  set_aside = guesses.set_aside + guesses.broken_up
+  if free.first_where(recording => set_aside.has(Pair { companion, recording })) is some(at) {
     return "It may still belong to {files.recordings[at].at.path()}, beside it."
   }
 

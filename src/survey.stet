@@ -7,6 +7,7 @@ import ./evidence { Evidence }
 import ./fitting { Context }
 import ./fragments { Comparison, compare }
 import ./habits { Habit, Habits }
+import ./hints { Hint }
 import ./names
 import ./neighbors { Neighborhood }
 import ./orphans { Orphan, are_orphans_of, orphans_of }
@@ -23,6 +24,7 @@ pub data Survey {
   habits: List<Habit>,
   verdicts: List<Verdict>,
   evidence: Map<Pair, List<Evidence>>,
+  hints: Map<Size, Hint>,
 }
 
 // Compares the old and new names of each recording in an intact pair, where the old one is known.
@@ -145,6 +147,13 @@ pub fn take_survey(files: Archive) -> Survey {
   anchors.add_proposals(files, orphans, first.verdicts)
   last = facts.weigh_all(anchors)
   Survey {
+    hints: hints.find(
+      files,
+      recordings,
+      last.verdicts,
+      intact,
+      guessed.set_aside + guessed.broken_up,
+    ),
     intact,
     renamed: in_place,
     habits: learned.all(),
