@@ -400,7 +400,8 @@ test "an unmatched companion is told of the free recordings of its name" with sc
 }
 
 // Part 1 turns out to be part 3, so the second round takes back what the first gave part 2.
-fn with_renumbered_part(scene: fn()) {
+test "a renumbering hides no recording of the very name, and its evidence isn't denied"
+    with scenarios {
   sound = "x".repeat(1200)
   files: List<(Str, Str)> = [
     ("box/duga 1.txt", "Size: 1200 bytes\n"),
@@ -408,15 +409,20 @@ fn with_renumbered_part(scene: fn()) {
     ("Kela/duga 3.mp3", sound),
     ("Kela/duga 2.mp3", "sound"),
   ]
-  with_archive(files, scene)
-}
+  expect_report(files, """
+    2 recordings and 2 companions: 0 still together, 1 to reunite, 0 to settle by listening, 1 unmatched.
 
-test "a renumbering doesn't hide the recording of the very name" with scenarios {
-  with_renumbered_part(() => {
-    expect run_command("top").stdout.ends_with(
-      "NO RECORDING FOUND\n  box/duga 2.txt (notes)\n    It has the name of Kela/duga 2.mp3.\n"
-    )
-  })
+    PROPOSED REUNIONS
+      box/duga 1.txt (notes)
+        -> Kela/duga 3.mp3 [110 points]
+             0  the names don't count, as each has a different number
+           +100  duga 1.txt says 1200 bytes, which is exact
+           +10  the neighbor duga 2.txt goes with duga 2.mp3, in this recording's folder (a first guess, since withdrawn)
+
+    NO RECORDING FOUND
+      box/duga 2.txt (notes)
+        It has the name of Kela/duga 2.mp3.
+    """)
 }
 
 test "an unmatched companion is told of the pair that was set aside" with scenarios {
