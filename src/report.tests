@@ -198,6 +198,55 @@ test "an unmatched companion is told just where there is to look" {
   )
 }
 
+// One series whose parts may have been renumbered or lost, and whose sizes may be shared. No two
+// files have one name, so a line of evidence says just which pair it cites.
+fn archive_of_parts(edit rng: random.Rng) -> Archive {
+  var lines = List<Text>()
+  for part in 1..=6 {
+    mention = if rng.below(2) == 0 { "{5001 + rng.below(6)} bytes" } else { "" }
+    lines.push("box/duga {part}.txt = {mention}")
+    folder = ["box", "x", "x", "x", "y"][rng.below(5)]
+    if rng.below(6) > 0 {
+      lines.push("{folder}/duga {part}.mp3 = {5001 + rng.below(6)}")
+    }
+  }
+
+  archive_of(lines.join("\n"))
+}
+
+// How each sort of line names a pair.
+const citations = [("the neighbor ", " goes with "), ("the pair ", " and ")]
+
+test "a pair that's cited is called withdrawn just if it's neither intact nor proposed" {
+  var rng = random.new(1), seen = Set<(Text, Bool)>()
+  for _ in 0..400 {
+    files = archive_of_parts(edit rng)
+    found = take_survey(files)
+    var standing = copy found.intact
+    for companion, verdict in found.verdicts {
+      if verdict is :reunion(fit) { standing.push(Pair { companion, recording: fit.recording }) }
+    }
+
+    for line in render(files, found).lines() {
+      is_marked = line.ends_with(" (a first guess, since withdrawn)")
+      (opening, link) = citations.first_where(((words, _)) => line.contains(words)) else {
+        expect not is_marked
+        continue
+      }
+
+      stands = standing.any(pair => {
+        from = files.companions[pair.companion].at.name
+        line.contains("{opening}{from}{link}{files.recordings[pair.recording].at.name}")
+      })
+
+      expect is_marked == not stands
+      seen.add((opening, is_marked))
+    }
+  }
+
+  expect seen.size == 4
+}
+
 test "what's printed for a name is one safe line, and for no other name" (
   one: Text,
   another: Text,
