@@ -4,7 +4,6 @@
 - **Is the (1) of `Sunjata 2 (1).mp3` a part, or the mark of a copy?** It's a number like any other, so that recording is proposed for `Sunjata 1.txt` if part 1 is lost. The alternative is to ignore a closing number in parentheses, though some families number parts that way.
 - **Should a companion that's in a tie beat its rivals?** It does, so a list of just two exact sizes leaves `Duga.txt` unmatched, with a remark that names the list. The alternative is to put both on the listening list.
 - **Is every size in the prose the recording's?** It's taken to be, so "copied from the 32 GB card" costs the right recording 40 points, and sends it to the listening list. The alternative is to count a size against a recording only after a label.
-- **Should evidence cite a neighbor that the second round took back?** It does, so "the neighbor duga 2.txt goes with duga 2.mp3" can appear in a report that leaves `duga 2.txt` unmatched, or proposes another recording. The alternative is to word such a line as a first guess.
 - **Should 51 recordings of the very name hold back one of another name, as 50 do?** It's taken that they should. The 51st `Lamban 3.mp3` costs each of them 10 points, so even once they were weighed, `Sori 3.mp3` led by 17. Now it loses 10 too, and they all tie. Giving the crowd its points back would also do that, but one neighbor would then be enough to propose one of them.
 - **Should a crowd be listed when nothing else fits well?** Until a free recording that some clue singles out has 40 points, only those that are singled out are shown, and none is chosen. Showing all can put thousands on the listening list, which the spec wants short. That's the one exception to rule 3. So notes with 51 free recordings of their very name are under "NO RECORDING FOUND", with a line that says how many there are. Such a companion is no rival either, so other notes can be proposed for one of the 51 with no better fit.
 - **What if one sibling's pair is set aside, and another's has to stay?** Say Duga.txt gives the file name of the recording beside it, Duga.srt doesn't, and Duga.mp3 is free elsewhere. Rule 1 keeps the notes where they are, and only the transcript becomes an orphan.

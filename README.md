@@ -87,6 +87,8 @@ Such a pair is only a guess. It's set aside if a recording in another folder has
 
 A reunion takes 50 points, and a lead of 10 over every other free recording and every rival companion. A closer call goes on the listening list, as does a fit of 25 to 49 points, or one that a recording with no room beats by 10. A clue that more than 50 recordings share isn't enough to list them, and nor are neighbors or the same position in a series. But once a free recording that is listed has 40 points, it's held against every recording in the archive, and all that fit as well are listed.
 
+A neighbor or a pair in a series may be one that a first round proposed. If the report neither keeps that pair intact nor proposes it, a line that cites it ends with `(a first guess, since withdrawn)`. Its points stay.
+
 **No recording found.** If a companion's recording has no room, or fits a rival better, the report says so. Any other unmatched companion gets the first of these remarks that applies:
 - `It may still belong to PATH, beside it.` Its pair with that recording was set aside, and the recording is free.
 - `It has the name of PATH.` Just one free recording has its very name, whatever the sizes say.

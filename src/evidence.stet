@@ -1,8 +1,10 @@
 // A reason for or against a match, and what it weighs.
+import ./verdicts { Pair }
 
 pub type Points = Int where -100 <= it <= 100
 
-pub data Evidence { points: Points, text: Text }
+// `cites` is another pair that the reason rests on, which may only be a first round's guess.
+pub data Evidence { points: Points, text: Text, cites: Pair? = none }
 
 pub spec fn sum_of(evidence: [Evidence]) -> Int { evidence.sum(item => item.points) }
 

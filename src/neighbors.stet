@@ -104,6 +104,7 @@ pub fn weigh(files: Archive, around: [Pair], recording: Size) -> List<Evidence> 
     Evidence {
       points: points_of(files, neighbor),
       text: "the neighbor {from.name} goes with {to.name}, in this recording's folder",
+      cites: neighbor,
     }
   })
 }

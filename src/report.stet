@@ -103,9 +103,23 @@ fn offer_line(files: Archive, verdict: Verdict, fit: Fit) -> Text {
   "  {if verdict is :reunion(_) { "->" } else { "??" }} {fit_path(files, fit)} [{fit.points} points]"
 }
 
-fn evidence_line(item: Evidence) -> Text {
+// An intact companion is only ever cited with a recording that it's intact with.
+fn is_withdrawn(cited: Pair, verdicts: [Verdict]) -> Bool {
+  match verdicts[cited.companion] {
+    :intact => false
+    :reunion(fit) => fit.recording != cited.recording
+    else => true
+  }
+}
+
+fn evidence_line(item: Evidence, verdicts: [Verdict]) -> Text {
   signed = if item.points > 0 { "+{item.points}" } else { "{item.points}" }
-  "     {signed.pad_start(3)}  {item.text}"
+  line = "     {signed.pad_start(3)}  {item.text}"
+  if item.cites is some(pair) and is_withdrawn(pair, verdicts) {
+    "{line} (a first guess, since withdrawn)"
+  } else {
+    line
+  }
 }
 
 // The lines have the offer of this recording, and each piece of its evidence.
@@ -115,7 +129,8 @@ spec fn has_offer(lines: [Text], fit: Fit, companion: Size, files: Archive, foun
     and lines.has(offer_line(files, verdict, fit))
     and found.evidence.get(Pair { companion, recording: fit.recording }) is some(items)
     and every item in items {
-      evidence_line(item) returns _ and lines.has(evidence_line(item))
+      evidence_line(item, found.verdicts) returns _
+        and lines.has(evidence_line(item, found.verdicts))
     }
 }
 
@@ -129,7 +144,8 @@ fn offer_lines(files: Archive, found: Survey, companion: Size, fit: Fit) -> List
   claim has_offer(result, fit, companion, files, found)
 
   items = found.evidence[Pair { companion, recording: fit.recording }]
-  [offer_line(files, found.verdicts[companion], fit)] + items.map(item => evidence_line(item))
+  [offer_line(files, found.verdicts[companion], fit)]
+    + items.map(item => evidence_line(item, found.verdicts))
 }
 
 // Returns what's said of one orphan, below its name.

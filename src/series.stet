@@ -258,6 +258,7 @@ pub fn Lineup.weigh(
     Evidence {
       points: guide_points,
       text: "in their series, each is {place} the pair {from} and {to}",
+      cites: guide.pair,
     }
   })
 }
