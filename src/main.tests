@@ -85,6 +85,21 @@ test "two companions of a kind that are already there both stay" with scenarios 
     """)
 }
 
+test "notes for each format of a recording aren't doubles" with scenarios {
+  paths = [
+    "box/Duga.mp3.txt", "box/Duga.wav.txt", "box/Duga.mp3", "box/Duga.wav",
+    "box/Kaira.mp3", "box/Kaira.wav", "box/Kaira.mp3.txt", "box/Kaira.txt",
+  ]
+  expect_report(paths.map(path => (path, "")), """
+    4 recordings and 4 companions: 4 still together, 0 to reunite, 0 to settle by listening, 0 unmatched.
+
+    ALREADY MORE THAN ONE OF A KIND AND LANGUAGE
+      box/Kaira.mp3
+        has box/Kaira.mp3.txt (notes)
+        has box/Kaira.txt (notes)
+    """)
+}
+
 test "each verdict is explained" with scenarios {
   // Each case has a folder of its own, so that no neighbor settles it.
   files = [
