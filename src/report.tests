@@ -1,7 +1,7 @@
 // Reads the report back as a person would, and compares it with what the survey decided.
 import random
 import ./catalog { Catalog }
-import ./helpers { archive_of }
+import ./helpers { archive_of, outcome }
 import ./orphans { orphans_of }
 import ./pairs
 import ./renamed
@@ -245,6 +245,50 @@ test "a pair that's cited is called withdrawn just if it's neither intact nor pr
   }
 
   expect seen.size == 4
+}
+
+fn doubles_in(listing: Str) -> Text {
+  files = archive_of(listing)
+  report = render(files, take_survey(files))
+  report.cut_text("ALREADY MORE THAN ONE OF A KIND AND LANGUAGE\n").1 else ""
+}
+
+fn chosen(names: [Str], bits: Int) -> List<Text> {
+  List.filled_by(names.size, at => at).filter(at => (bits >> at) & 1 == 1).map(at => "{names[at]}")
+}
+
+test "a companion counts for the recording whose whole name it has, or else for every format" {
+  (ending, slot) = each((".txt", "notes"), (".fr.srt", "transcript, fr"))
+  for formats in 1..8 {
+    for notes in 0..32 {
+      recordings = chosen(["Duga.mp3", "Duga.ogg", "Duga.wav"], formats)
+      stems = chosen(["Duga", "Duga.mp3", "Duga.ogg", "Duga.wav", "duga.WAV"], notes)
+      expected = recordings.filter_map(recording => {
+        own = stems.filter(stem => {
+          named = recordings.first_where(name => name.equals_no_case_ascii(stem))
+          named is none or named == recording
+        })
+
+        if own.size < 2 { return none }
+        "  {recording}\n" + own.map(stem => "    has {stem}{ending} ({slot})\n").join("")
+      })
+
+      listing = recordings + stems.map(stem => "{stem}{ending}") + ["x/Duga.mp3", "x/Duga.ogg"]
+      entries = doubles_in(listing.join("\n")).split_text("\n\n").map(entry => "{entry.trim()}")
+      expect entries.filter(entry => not entry.is_empty()).sorted()
+        == expected.map(entry => "{entry.trim()}")
+    }
+  }
+}
+
+test "a whole name outranks a longer recording's, and its case counts if that tells two apart" {
+  expect doubles_in("a.mp3\na.mp3.wav\na.mp3.txt\na.mp3.wav.txt") == ""
+  expect doubles_in("a.mp3\na.MP3\na.mp3.txt\na.MP3.txt") == ""
+}
+
+test "a companion that counts for one format still fills its place in the other" {
+  expect outcome("a/duga.mp3\na/duga.wav\na/duga.mp3.txt\nx/duga.txt")
+    == "x/duga.txt can't have a/duga.mp3"
 }
 
 test "what's printed for a name is one safe line, and for no other name" (
