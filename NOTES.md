@@ -42,7 +42,7 @@
 - A series is the files in one folder whose names differ only in their last number. Numbered files that belong to no such series make one together. Only an intact pair, or a proposal with an exact size, can show that a series was renumbered. That counts against a recording of the old number only if the orphan has the title of that pair's companion, and the recording has that of its recording.
 - A clue that's true of more than 50 recordings doesn't bring any of them up, though it counts for those that another clue does. But once a free recording has 40 points, every recording that fits as well is brought up too, however many there are.
 - A link that's named like a recording keeps the companion beside it intact, but is never offered to an orphan. Hard links count as separate recordings, so they tie as copies do.
-- A companion beside several recordings of its name, such as a.wav and a.mp3, is intact with them all.
+- A companion beside several recordings of its name, such as a.wav and a.mp3, is intact with them all. But under "ALREADY MORE THAN ONE", one that's named after a whole file name beside it, as a.mp3.txt is, counts for that recording alone.
 - A companion that clearly loses its best recording to a rival is listed as unmatched, and isn't passed on to its second best.
 - A tag's region is two letters that aren't a Roman numeral, so a.fr-II.srt is part 2. They may be in lower case only after a known language, as in a.en-us.srt, and not if they could be another language.
 - A line has a media URL if it has ELAN's `MEDIA_URL`, or a label such as "Media URL:". Its escapes are decoded before sizes are looked for too, so `Sunjata%20Ko.wav` doesn't say 20 Ko.

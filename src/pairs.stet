@@ -91,3 +91,30 @@ pub fn with_same_name(files: Archive) -> List<Pair> {
 
   found
 }
+
+// Returns the recordings beside a companion whose whole file name it has, as a.mp3.txt has a.mp3's.
+fn named_in_full(companion: Companion, files: Archive, by_file_name: ByName) -> List<Size>? {
+  for stem in companion.label.stems {
+    alike = by_file_name.get((companion.at.folder, unicode.name_key(stem))) else continue
+    exact = alike.filter(recording => files.recordings[recording].at.name == stem)
+    return if exact.is_empty() { alike } else { exact }
+  }
+
+  none
+}
+
+// Returns the intact pairs as they count toward doubles. There a.mp3.txt is with a.mp3 alone,
+// though it fills its place in a.wav too.
+pub fn as_counted(files: Archive, intact: [Pair]) -> List<Pair> {
+  var by_file_name = ByName()
+  for index, file in files.recordings {
+    by_file_name.get_or_insert((file.at.folder, unicode.name_key(file.at.name)), []).push(index)
+  }
+
+  counted = intact.flat_map(pair => {
+    named = named_in_full(files.companions[pair.companion], files, by_file_name) else return [pair]
+    named.map(recording => Pair { ..pair, recording })
+  })
+
+  Set.of(counted).keys()
+}

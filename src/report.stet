@@ -3,6 +3,7 @@ import system
 import ./archive { Archive }
 import ./evidence { Evidence }
 import ./hints { Hint }
+import ./pairs
 import ./survey { Survey }
 import ./verdicts { Fit, Pair, Verdict }
 
@@ -42,7 +43,7 @@ fn renamed_entries(files: Archive, found: Survey) -> List<Entry> {
 }
 
 fn doubled_entries(files: Archive, found: Survey) -> List<Entry> {
-  by_place = found.intact.group_by(pair => files.place_of(pair))
+  by_place = pairs.as_counted(files, found.intact).group_by(pair => files.place_of(pair))
   by_place.filter_map((place, sharing) => {
     if sharing.size < 2 { return none }
     var entry: Entry = [files.recordings[place.recording].at.path()]
