@@ -114,16 +114,17 @@ The proofs start from the files as they were read: each one's folder, name, size
 
 Among just the recordings that were weighed and have 25 points, it's also proved that the best free ones are all shown if there are several, however weak, and that a companion is reunited only if it leads by 10 each rival that has the recording among its best.
 
-**The report** (src/survey.stet, src/report.stet)
+**The report** (src/survey.stet, src/hints.stet, src/report.stet)
+- If nothing fits a companion whose name has a word of its own, and a free recording that isn't a link has its very name, its entry has a remark. Which remark that is, with its path and its count, is only tested.
 - Each recording that's shown has evidence that adds up to its points.
 - Each orphan is in just one entry of its section, and that entry has a line for each recording that's shown and for each piece of its evidence. Putting the names above the entries and printing them is only tested, by reading drawn reports back.
 
 The compiler checks that the program can only read files, and the runtime keeps it inside FOLDER.
 
 All the rest is only tested:
-- reading the tree and saying what couldn't be read, telling kinds and languages, and reading sizes and numerals,
+- reading the tree and saying what couldn't be read, telling kinds and languages, and reading sizes, numerals and media URLs,
 - that a guess is made when it should be and has the ground that's given for it, which companions are siblings, which size an orphan takes from one, and which siblings and runs are set aside with a guess,
-- which old names a companion goes by, comparing names, learning habits, finding neighbors and series, counting the recordings that share a clue, what each clue is worth, and what the first round hands to the second,
-- the report's other sections, remarks and counts.
+- which old names a companion goes by, comparing names and folders, learning habits, finding neighbors and series, counting the recordings that share a clue, what each clue is worth, and what the first round hands to the second,
+- the report's other sections, remarks and counts, and which evidence is marked as withdrawn.
 
 The points are a judgment, so a proposal can be wrong. test/large.py scrambles a made-up archive of 59,000 files, which takes about 6 seconds to survey. Of its orphans that keep a title or give an exact size, over 99% are matched, and fewer than 1 match in 1,000 is wrong. It hasn't been tried on a real archive.

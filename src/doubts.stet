@@ -27,7 +27,7 @@ spec fn is_very_name(name: OldName, recording: Size, orphan: Orphan, recordings:
     and is_same(compare(name.fragments, title))
 }
 
-spec fn is_same(names: Comparison) -> Bool {
+pub spec fn is_same(names: Comparison) -> Bool {
   names.shared.size > 0 and names.missing.size == 0 and names.extra.size == 0
 }
 

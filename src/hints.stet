@@ -3,6 +3,7 @@
 import system
 import ./archive { Archive, Companion }
 import ./catalog { Catalog }
+import ./doubts { is_same }
 import ./fragments { Fragment, compare, has_word }
 import ./names { old_names, overlap_of }
 import ./verdicts { Pair, Place, Slot, Verdict }
@@ -12,8 +13,56 @@ pub type Hint =
   | beside(Size)                         // The companion's pair with this one was set aside.
   | namesakes(first: Size, count: Size)  // These have its very name. The first is by byte order.
 
+spec fn is_titled(recording: Size, name: [Fragment], recordings: Catalog) -> Bool {
+  recordings.titles.get(recording) is some(title)
+    and compare(name, title) returns _
+    and is_same(compare(name, title))
+}
+
+// The companion's name has a word of its own, and the recording has that very name and is free.
+spec fn is_free_namesake(
+  recording: Size,
+  companion: Companion,
+  intact: [Pair],
+  files: Archive,
+  recordings: Catalog,
+) -> Bool {
+  old_names(companion) returns _
+    and old_names(companion).first() is some(own)
+    and (any fragment in own.fragments { fragment.sort is :word })
+    and (any name in old_names(companion) {
+      name.source is not :stated and is_titled(recording, name.fragments, recordings)
+    })
+    and not files.fills(intact, Place { recording, slot: companion.label.slot })
+}
+
+// Rule 10, over every recording in the archive that isn't a link.
+pub spec fn leave_none_out(
+  hints: Map<Size, Hint>,
+  verdicts: [Verdict],
+  intact: [Pair],
+  files: Archive,
+  recordings: Catalog,
+) -> Bool {
+  every companion, verdict in verdicts {
+    every recording, file in files.recordings {
+      if verdict is :unmatched
+          and file.size is not none
+          and files.companions.get(companion) is some(orphan)
+          and is_free_namesake(recording, orphan, intact, files, recordings) {
+        hints.has(companion)
+      }
+    }
+  }
+}
+
 // A companion's name, with and without its tags, and the slot that it needs.
 data Wanted { names: List<List<Fragment>>, slot: Slot }
+
+spec fn Wanted.is_met_by(self, recording: Size, recordings: Catalog, filled: Set<Place>) -> Bool {
+  not filled.has(Place { recording, slot: @slot })
+    and any name in @names { is_titled(recording, name, recordings) }
+}
 
 // Returns none if the name has no word of its own.
 fn wanted_by(companion: Companion) -> Wanted? {
@@ -26,6 +75,26 @@ fn wanted_by(companion: Companion) -> Wanted? {
 }
 
 fn free_namesakes(wanted: Wanted, recordings: Catalog, filled: Set<Place>) -> Set<Size> {
+  claim every recording: Size {
+    if recordings.has_title(recording) and wanted.is_met_by(recording, recordings, filled) {
+      result.has(recording)
+    }
+  }
+
+  // A title of the very name has each of its fragments, so the catalog can't miss it.
+  prove every name in wanted.names {
+    every recording, title in recordings.titles {
+      if is_titled(recording, name, recordings) {
+        name.size > 0 and every fragment in name { title.has(fragment) }
+      }
+    }
+  } by {
+    prove name.count_of(compare(name, title).shared[0]) > 0
+    prove every fragment in name { compare(name, title).shared.has(fragment) } by {
+      prove name.count_of(fragment) > 0
+    }
+  }
+
   Set.of(wanted.names.flat_map(name => recordings.with_all(name).filter(recording => {
     not filled.has(Place { recording, slot: wanted.slot })
       and overlap_of(compare(name, recordings.titles[recording])) == :same
@@ -46,6 +115,9 @@ pub fn find(
   intact: [Pair],
   set_aside: [Pair],
 ) -> Map<Size, Hint> {
+  proved require recordings.covers(files.recordings)
+  claim leave_none_out(result, verdicts, intact, files, recordings)
+
   filled = files.places_of(intact)
   beside = Map.of(
     set_aside.filter(pair => not filled.has(files.place_of(pair))),
@@ -55,6 +127,15 @@ pub fn find(
   // Thousands of companions may have the name of thousands of recordings, so it's looked up once.
   var found = Map<Size, Hint>(), by_name = Map<Wanted, Hint?>()
   for companion, verdict in verdicts {
+    invariant leave_none_out(found, verdicts[..companion], intact, files, recordings)
+    invariant every wanted, hint in by_name {
+      every recording: Size {
+        if recordings.has_title(recording) and wanted.is_met_by(recording, recordings, filled) {
+          hint is not none
+        }
+      }
+    }
+
     if verdict is not :unmatched { continue }
     if beside.get(companion) is some(recording) {
       found[companion] = :beside(recording)

@@ -141,6 +141,12 @@ spec fn has_offers(lines: [Text], companion: Size, files: Archive, found: Survey
   }
 }
 
+spec fn has_hint(lines: [Text], companion: Size, files: Archive, found: Survey) -> Bool {
+  if found.hints.get(companion) is some(hint) {
+    hint_line(files, hint) returns _ and lines.has(hint_line(files, hint))
+  }
+}
+
 fn offer_lines(files: Archive, found: Survey, companion: Size, fit: Fit) -> List<Text> {
   claim has_offer(result, fit, companion, files, found)
 
@@ -151,7 +157,7 @@ fn offer_lines(files: Archive, found: Survey, companion: Size, fit: Fit) -> List
 
 // Returns what's said of one orphan, below its name.
 fn verdict_lines(files: Archive, found: Survey, companion: Size) -> List<Text> {
-  claim has_offers(result, companion, files, found)
+  claim has_offers(result, companion, files, found) and has_hint(result, companion, files, found)
 
   (remark, shown) = explain(files, found.verdicts[companion])
   var lines = List<Text>()
@@ -159,6 +165,7 @@ fn verdict_lines(files: Archive, found: Survey, companion: Size) -> List<Text> {
   if found.hints.get(companion) is some(hint) { lines.push(hint_line(files, hint)) }
   for at, fit in shown {
     invariant every done in shown[..at] { has_offer(lines, done, companion, files, found) }
+    invariant has_hint(lines, companion, files, found)
 
     lines.append(offer_lines(files, found, companion, fit))
   }
@@ -192,7 +199,9 @@ spec fn are_groups_of(
           }
   })
     and every lines, group in groups {
-      every companion in group { has_offers(lines, companion, files, found) }
+      every companion in group {
+        has_offers(lines, companion, files, found) and has_hint(lines, companion, files, found)
+      }
     }
 }
 

@@ -7,7 +7,7 @@ import ./evidence { Evidence }
 import ./fitting { Context }
 import ./fragments { Comparison, compare }
 import ./habits { Habit, Habits }
-import ./hints { Hint }
+import ./hints { Hint, leave_none_out }
 import ./names
 import ./neighbors { Neighborhood }
 import ./orphans { Orphan, are_orphans_of, orphans_of }
@@ -131,6 +131,11 @@ pub fn take_survey(files: Archive) -> Survey {
         hides_nothing(one.pair, result.intact, alone, files, catalog)
       }
     }
+  }
+
+  // No companion is unmatched without a hint while a free recording has its very name.
+  claim if Catalog(files.recordings) returns catalog {
+    leave_none_out(result.hints, result.verdicts, result.intact, files, catalog)
   }
 
   recordings = Catalog(files.recordings)
