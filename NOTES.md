@@ -1,16 +1,9 @@
 # Notes
 
 ## Open questions about the spec
-- **Is the (1) of `Sunjata 2 (1).mp3` a part, or the mark of a copy?** It's a number like any other, so that recording is proposed for `Sunjata 1.txt` if part 1 is lost. The alternative is to ignore a closing number in parentheses, though some families number parts that way.
-- **Should a companion that's in a tie beat its rivals?** It does, so a list of just two exact sizes leaves `Duga.txt` unmatched, with a remark that names the list. The alternative is to put both on the listening list.
-- **Is every size in the prose the recording's?** It's taken to be, so "copied from the 32 GB card" costs the right recording 40 points, and sends it to the listening list. The alternative is to count a size against a recording only after a label.
-- **Should 51 recordings of the very name hold back one of another name, as 50 do?** It's taken that they should. The 51st `Lamban 3.mp3` costs each of them 10 points, so even once they were weighed, `Sori 3.mp3` led by 17. Now it loses 10 too, and they all tie. Giving the crowd its points back would also do that, but one neighbor would then be enough to propose one of them.
-- **Should a crowd be listed when nothing else fits well?** Until a free recording that some clue singles out has 40 points, only those that are singled out are shown, and none is chosen. Showing all can put thousands on the listening list, which the spec wants short. That's the one exception to rule 3. So notes with 51 free recordings of their very name are under "NO RECORDING FOUND", with a line that says how many there are. Such a companion is no rival either, so other notes can be proposed for one of the 51 with no better fit.
-- **What if one sibling's pair is set aside, and another's has to stay?** Say Duga.txt gives the file name of the recording beside it, Duga.srt doesn't, and Duga.mp3 is free elsewhere. Rule 1 keeps the notes where they are, and only the transcript becomes an orphan.
-- **What if two guesses each fill the place that the other's companion names?** Both are set aside, since otherwise each would hide the other's recording. A guess takes up room only if it stands without that.
-- **Does a pair that's set aside still vouch for a run,** as sj 1 does for sj 2 beside "Sunjata 1" and "Sunjata 2"? It's taken not to, as it teaches no habit. If that leaves one pair in the run, it's set aside too.
-- **Does Duga/03.mp3 have the very name "Duga 3"?** It's taken to, since the report says that the names are the same. "No word of its own" is asked of the companion's name, without its tags or its folder.
-- **Should a numeral that's joined to a word count?** It doesn't stand alone, so it's read as letters. `SunjataII` isn't the same name as `SunjataI`, but it doesn't fit `Sunjata 2` any better than `Sunjata 1`.
+- **Should folders further up tell two tapes apart?** Only the folders that the two files lie in are compared. So `Cassette 12/Face A/01.txt` can still go to `Cassette 13/Face A/01.mp3`, and `Cassette 12/notes/Piste 1.txt` to `Cassette 13/Piste 1.mp3`. The alternative is to compare the nearest folders whose names have a number.
+- **Should "It has the name of" go by a file name that the companion gives?** It doesn't, so notes that say `File: Duga.mp3` get no remark if 51 recordings have that name. The alternative is a remark of its own.
+- **Does rule 7 cover numerals that are joined to a word, or above XXXIX?** It's taken not to, as those are settled to be letters.
 
 ## Rules that must always hold
 1. An intact pair is never broken up: its companion is offered to no other recording, and its place is offered to no other companion.
@@ -27,12 +20,19 @@
 ## Other rules
 - A pair is intact when both halves are in one folder and have one name, or when the recording was plainly renamed where it lay and the guess isn't set aside (README.md has both). The report lists each guess that stands, for the family to check.
 - If a recording already sits beside two companions of one kind and language, such as a.srt and a.vtt, both stay. The report points them out, and the survey adds no third.
+- A companion that's in a tie still beats its rivals for each of those recordings.
+- Until a free recording that some clue singles out has 40 points, only those that are singled out are shown, and none is chosen. That's the one exception to rule 3. So notes with 51 free recordings of their very name are under "NO RECORDING FOUND". Such a companion is no rival, so other notes can be proposed for one of the 51.
+- 51 recordings of the very name hold back one of another name, as 50 do. It loses the 10 points that they lose by being a crowd.
 - A recording whose place an intact pair fills doesn't "fit equally well", so a free one may be proposed. A proposal is only a guess, so it doesn't take its recording out of another companion's tie.
 - A companion with no stated language is in a language of its own, so a.srt and a.fr.srt may go to one recording. The language isn't guessed from the prose.
 - "Sizes" are file sizes and not playing times, so recordings are never opened.
 - When a pair is set aside, the companion and its siblings teach no habit, and each gets "+5  it lies in the companion's folder" as the last line of evidence for that recording.
+- If one sibling's pair is set aside and another's has to stay, as when Duga.txt gives the file name of the recording beside it, only the first becomes an orphan.
+- A guess takes up room only if it stands without that. So two guesses that each fill the place that the other's companion names are both set aside.
+- A pair that's set aside doesn't vouch for a run. If that leaves one pair in the run, it's set aside too.
+- Duga/03.mp3 has the very name "Duga 3". "No word of its own" is asked of the companion's name, without its tags or its folder.
 - A numbered pair isn't guessed if its old name lives on in a recording that has no companion, and that may leave too few for a run. Such pairs count as set aside for "It may still belong to", but get no 5 points.
-- "It has the name of" goes by the companion's own name, with or without its tags, and not by a file name that it gives. A link isn't counted, and a recording that's only proposed for another companion is.
+- "It has the name of" goes by the companion's own name, with or without its tags. A link isn't counted, and a recording that's only proposed for another companion is. "It may still belong to" isn't said of a sibling that had no pair of its own.
 - Recordings of one name in one folder, such as a.wav and a.mp3, count as one pair toward a habit. A name with no word of its own, such as ZOOM0012, teaches none if it was replaced along with its number.
 - A pair with different names isn't taken as intact if a size that's mentioned is wrong, if the new name adds a number or a side, or if that would put two companions in one place.
 - A rounded size is ignored if the companion also gives it exactly, as in "12,4 Mo (13 004 512 octets)". So a recording that is a few bytes off has the wrong size.
@@ -49,8 +49,9 @@
 - In a language line, a region is two letters in any case, or three digits, so "bm-fr" is read as Bambara. A line that states a language is never quoted as a companion's first words, even in notes.
 - A date's day and month each have two digits. "5.3.1998" and "12.III.1998" are a year and two numbers, which fit their own date by the year alone, and don't fit another.
 - A Roman numeral is quoted as it's written, and can be part of a date, as in 12.XI.1998. Symbols such as + and ° set it apart as punctuation does. "Duga II.txt" beside "Duga 2.mp3" is a pair with different names.
+- A numeral that's joined to a word is read as letters. `SunjataII` isn't the same name as `SunjataI`, but it fits `Sunjata 2` no better than `Sunjata 1`.
 - A lone "a" or "b" is a side. But "à" is a word, and so is the "a" of "Duga a Kela face B", which comes before a word in a name that has another side.
 - A name with no word of its own, such as 03.mp3 or notes.txt, borrows its folder's. That folder's numbers count against a companion that has more numbers than the recording's own name, so "Duga 1 face A" doesn't fit "Duga 2/Face A".
-- Two numbered folders are compared by their own names, and not by those above them. They need the same words, in any order, and a number, year, date or side that clashes. So `Cassette 12` differs from `Cassette 13 1998`, but not from `Cassette 12 1998` or `Cassette 13 copie`. Where they differ, a file name that the companion gives doesn't count either.
+- To tell bare names apart, two folders need the same words, in any order, and a number, year, date or side that clashes. So `Cassette 12` differs from `Cassette 13 1998`, but not from `Cassette 12 1998` or `Cassette 13 copie`. Where they differ, a file name that the companion gives doesn't count either.
 - A hidden name begins with "." or "~$". The folders $RECYCLE.BIN, $Recycle.Bin, RECYCLER, Recycled, #recycle, @Recycle and System Volume Information are left out too.
 - In the report, control characters and bytes that aren't UTF-8 are written as \xNN, and a backslash is doubled.
