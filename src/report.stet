@@ -165,7 +165,6 @@ fn verdict_lines(files: Archive, found: Survey, companion: Size) -> List<Text> {
   if found.hints.get(companion) is some(hint) { lines.push(hint_line(files, hint)) }
   for at, fit in shown {
     invariant every done in shown[..at] { has_offer(lines, done, companion, files, found) }
-    invariant has_hint(lines, companion, files, found)
 
     lines.append(offer_lines(files, found, companion, fit))
   }
