@@ -1,21 +1,23 @@
 # Notes
 
 ## Open questions about the spec
-- **Should folders further up tell two tapes apart?** Only the folders that the two files lie in are compared. So `Cassette 12/Face A/01.txt` can still go to `Cassette 13/Face A/01.mp3`, and `Cassette 12/notes/Piste 1.txt` to `Cassette 13/Piste 1.mp3`. The alternative is to compare the nearest folders whose names have a number.
-- **Should "It has the name of" go by a file name that the companion gives?** It doesn't, so notes that say `File: Duga.mp3` get no remark if 51 recordings have that name. The alternative is a remark of its own.
-- **Does rule 7 cover numerals that are joined to a word, or above XXXIX?** It's taken not to, as those are settled to be letters.
+- **Should a move be refused if it costs another companion its guessed pair?** It isn't, as the ticket has no such reason. Once `Soundiata 1.mp3` is given `Soundiata 1.srt`, it seems to have kept its name, so `sj 1.txt` beside it is no longer guessed to be with it. Those notes stay where they are, but later surveys take them for an orphan. The alternative is for the survey to go on guessing beside a companion that was applied.
+- **Does an undo go further back while a file of the latest apply is stuck?** It doesn't. That apply still has a move to take back, and an earlier apply may have moved the same file. The alternative is to try that file again and then go on.
 
 ## Rules that must always hold
 1. An intact pair is never broken up: its companion is offered to no other recording, and its place is offered to no other companion.
 2. No recording is given a second companion of the same kind and language, whether a tag or a line states the language.
 3. When two recordings fit equally well, both are shown and neither is chosen. No recording is proposed until it has been held against every other.
 4. Every recording that's shown comes with evidence that adds up to its points, and each orphan is in the report once.
-5. The survey changes nothing in the archive, and reads nothing outside it.
+5. The survey and `--plan` change nothing in the archive, and read nothing outside it.
 6. If part of the archive couldn't be read, the survey says so.
-7. Numbering all the parts in Roman numerals, and not in digits, changes no verdict.
+7. Numbering all the parts in Roman numerals, and not in digits, changes no verdict. That covers I to XXXIX, standing alone.
 8. A guess that a pair is intact never hides a free recording of the companion's very name, apart from the exceptions in README.md.
 9. A clear fit, as README.md describes it, is proposed.
 10. No companion whose name has a word of its own is unmatched without a remark, while a free recording has its very name.
+11. Undoing every apply puts every companion back, even after a run was killed at any moment.
+12. No file is ever lost, overwritten or altered, no recording moves, and nothing outside FOLDER changes.
+13. After an apply, each moved companion is still together with its recording, and no recording has gained a second of one kind and language.
 
 ## Other rules
 - A pair is intact when both halves are in one folder and have one name, or when the recording was plainly renamed where it lay and the guess isn't set aside (README.md has both). The report lists each guess that stands, for the family to check.
@@ -32,7 +34,7 @@
 - A pair that's set aside doesn't vouch for a run. If that leaves one pair in the run, it's set aside too.
 - Duga/03.mp3 has the very name "Duga 3". "No word of its own" is asked of the companion's name, without its tags or its folder.
 - A numbered pair isn't guessed if its old name lives on in a recording that has no companion, and that may leave too few for a run. Such pairs count as set aside for "It may still belong to", but get no 5 points.
-- "It has the name of" goes by the companion's own name, with or without its tags. A link isn't counted, and a recording that's only proposed for another companion is. "It may still belong to" isn't said of a sibling that had no pair of its own.
+- "It has the name of" goes by the companion's own name, with or without its tags, and not by a file name that it gives. A link isn't counted, and a recording that's only proposed for another companion is. "It may still belong to" isn't said of a sibling that had no pair of its own.
 - Recordings of one name in one folder, such as a.wav and a.mp3, count as one pair toward a habit. A name with no word of its own, such as ZOOM0012, teaches none if it was replaced along with its number.
 - A pair with different names isn't taken as intact if a size that's mentioned is wrong, if the new name adds a number or a side, or if that would put two companions in one place.
 - A rounded size is ignored if the companion also gives it exactly, as in "12,4 Mo (13 004 512 octets)". So a recording that is a few bytes off has the wrong size.
@@ -52,6 +54,15 @@
 - A numeral that's joined to a word is read as letters. `SunjataII` isn't the same name as `SunjataI`, but it fits `Sunjata 2` no better than `Sunjata 1`.
 - A lone "a" or "b" is a side. But "à" is a word, and so is the "a" of "Duga a Kela face B", which comes before a word in a name that has another side.
 - A name with no word of its own, such as 03.mp3 or notes.txt, borrows its folder's. That folder's numbers count against a companion that has more numbers than the recording's own name, so "Duga 1 face A" doesn't fit "Duga 2/Face A".
-- To tell bare names apart, two folders need the same words, in any order, and a number, year, date or side that clashes. So `Cassette 12` differs from `Cassette 13 1998`, but not from `Cassette 12 1998` or `Cassette 13 copie`. Where they differ, a file name that the companion gives doesn't count either.
+- To tell bare names apart, only the folders that the two files lie in are compared. They need the same words, in any order, and a number, year, date or side that clashes. So `Cassette 12` differs from `Cassette 13 1998`, but not from `Cassette 12 1998` or `Cassette 13 copie`. Where they differ, a file name that the companion gives doesn't count either.
 - A hidden name begins with "." or "~$". The folders $RECYCLE.BIN, $Recycle.Bin, RECYCLER, Recycled, #recycle, @Recycle and System Volume Information are left out too.
 - In the report, control characters and bytes that aren't UTF-8 are written as \xNN, and a backslash is doubled.
+- A plan is in the order of the paths' own bytes, before they're escaped.
+- A plan's line has just three fields, none empty, even if it's marked `?` or `no`. A line of spaces and tabs is blank. A backslash that begins no escape stands for itself. A plan with a byte order mark may be in UTF-16.
+- A companion fills its place in every format that has the new name, so lines for `Kaira.mp3` and `Kaira.wav` can conflict. One that gains a language needs its place both with that language and without.
+- A new name isn't misread if the survey would guess the pair, as it has to for `Duga (1998).fr.srt` beside `Duga (1998).mp3`. That guess has to stand once all of the plan's moves are made.
+- A line is passed over as long as the record has its move, whatever has become of the file since.
+- An apply goes ahead if part of the archive couldn't be read, and says so on standard error. It removes no folder that it has emptied.
+- An undo takes back whatever companion now has the new name, with any edits. If that's a link or a folder, or lies behind a link, the file counts as gone.
+- An undo puts a companion back even if its old place has been filled under another name.
+- A damaged record stops an apply or an undo with status 2, and is left as it is. If the output can't be written, the moves stay made and the status is 3.

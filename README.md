@@ -100,6 +100,7 @@ A name with no word of its own gets neither of the last two.
 - The `(1)` of a copy is read as a part. So `Sunjata 2 (1).mp3` can be proposed for `Sunjata 1.txt` if part 1 is lost.
 - A list of just two exact sizes can beat the real notes, which are then unmatched, with a remark that names the list.
 - Every size in the prose is taken for the recording's. So "copied from the 32 GB card" costs the right recording 40 points.
+- Only the folders that the two files lie in are compared. So `Cassette 12/Face A/01.txt` can be proposed for `Cassette 13/Face A/01.mp3`.
 
 ## What's proved, and what's tested
 The proofs start from the files as they were read: each one's folder, name, size, kind and language, and what a companion's text mentions. They cover the runs that finish. A recording is *free* if no intact pair fills the companion's place there.
