@@ -518,3 +518,14 @@ test "a reader that goes away ends the tool with 141" with scenarios {
     expect process.wait_for_exit(1m) == 141
   })
 }
+
+test "a plan has the survey's exit status" with scenarios {
+  with_archive([("locked/a.mp3", ""), ("duga.txt", ""), ("x/duga.mp3", "")], () => {
+    expect run_command("--plan top") == CommandResult { stdout: "yes\tduga.txt\tx/duga.mp3\n" }
+    expect run_command("--plan x").exit_code == 2
+    main_host().edit_disk(disk => { disk.denied = ["top/locked"] })
+    result = run_command("--plan top")
+    expect result.exit_code == 1 and result.stderr.contains("incomplete")
+    expect result.stdout == "yes\tduga.txt\tx/duga.mp3\n"
+  })
+}

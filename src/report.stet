@@ -71,7 +71,7 @@ fn section_of(verdict: Verdict) -> Section? {
 }
 
 // Returns the remark on a verdict, and the recordings that it offers.
-fn explain(files: Archive, verdict: Verdict) -> (Text?, List<Fit>) {
+pub fn explain(files: Archive, verdict: Verdict) -> (Text?, List<Fit>) {
   claim every fit: Fit { result.1.has(fit) == verdict.shows(fit) }
 
   match verdict {
