@@ -12,8 +12,8 @@ pub data Clues {
   opening: Text? = none,  // the first words, for a listener to go by
 }
 
-// Reads UTF-16 if it has a byte-order mark, as from Notepad, and else UTF-8 or Latin-1.
-fn decode(bytes: [u8]) -> Text {
+// Returns none unless it has UTF-16's byte-order mark, as from Notepad.
+pub fn from_utf16(bytes: [u8]) -> Text? {
   if bytes is [0xff, 0xfe, ..] {
     return Text.from_utf16(bytes[2..].chunks(2).filter_map(pair => pair.le16(0)))
   }
@@ -22,6 +22,12 @@ fn decode(bytes: [u8]) -> Text {
     return Text.from_utf16(bytes[2..].chunks(2).filter_map(pair => pair.be16(0)))
   }
 
+  none
+}
+
+// Reads UTF-16, UTF-8 or Latin-1.
+fn decode(bytes: [u8]) -> Text {
+  if from_utf16(bytes) is some(text) { return text }
   text = bytes.trim_partial_char().utf8() else return Text.from_latin1(bytes)
   text.trim_prefix("\u{feff}")
 }

@@ -1,16 +1,18 @@
 // A plan has a line for each reunion that a person may want, and is theirs to edit.
 import system
 import ./archive { Archive }
+import ./clues { from_utf16 }
 import ./report { explain, printable }
 import ./verdicts { Verdict }
 
 table Mark | text: Str {
   yes      | "yes"
   unsure   | "?"
+  no       | "no"
 }
 
 // The paths are relative to the top of the archive, and aren't escaped.
-data Request { companion: Text, recording: Text }
+pub data Request { companion: Text, recording: Text }
 
 data Line { mark: Mark, request: Request }
 
@@ -37,4 +39,45 @@ pub fn render(files: Archive, verdicts: [Verdict]) -> Text {
   })
 
   lines.map(line => line.text()).join("")
+}
+
+// Reverses `printable`. A backslash that begins no escape stands for itself.
+fn unescaped(written: Str) -> Text {
+  raw = system.raw_name_bytes(written)
+  var bytes = List<u8>(), rest = raw[..]
+  while not rest.is_empty() {
+    if rest is ['\\', 'x', high, low, ..] and [high, low].parse_digits(16) is some(value) {
+      bytes.push(u8(value))
+      rest = rest[4..]
+    } else {
+      bytes.push(rest[0])
+      rest = rest[if rest is ['\\', '\\', ..] { 2 } else { 1 }..]
+    }
+  }
+
+  system.decode_file_name(bytes)
+}
+
+fn parse_line(text: Str) -> Line? {
+  [mark, companion, recording] = text.split('\t').list() else return none
+  if companion.is_empty() or recording.is_empty() { return none }
+  Line {
+    mark: try Mark.all.first_where(one => one.text == mark.lower_ascii()),
+    request: Request { companion: unescaped(companion), recording: unescaped(recording) },
+  }
+}
+
+pub data BadLine { number: Int }
+
+// Returns what the `yes` lines ask for, in order, and each only once.
+pub fn parse(bytes: [u8]) -> List<Request> {
+  whole = from_utf16(bytes) else system.decode_file_name(bytes)
+  var requests = Set<Request>()
+  for index, text in whole.lines() {
+    if text.is_blank() { continue }
+    line = parse_line(text) else fail BadLine { number: index + 1 }
+    if line.mark is :yes { requests.add(line.request) }
+  }
+
+  requests.keys()
 }
