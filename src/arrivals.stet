@@ -1,0 +1,26 @@
+// Names a companion after its recording, and works out how the survey would then read it.
+import ./archive { Companion, Location, Recording }
+import ./labels
+
+fn named_after(recording: Recording, kind_tag: Str, companion: Companion) -> Companion {
+  (_, some(extension)) = companion.at.name.cut_last('.') else panic("a companion has an extension")
+  language_tag = if companion.label.slot.language is some(code) { ".{code}" } else { "" }
+  name = "{recording.stem}{kind_tag}{language_tag}.{extension}"
+  some(:companion(label)) =
+    labels.label_of(recording.at.folder, name) else panic("its extension makes a file a companion")
+  Companion(Location { folder: recording.at.folder, name }, label, companion.clues)
+}
+
+// Returns the companion as it would be once it's moved to the recording.
+pub fn arrival_of(companion: Companion, recording: Recording) -> Companion {
+  kind = companion.label.slot.kind
+  plain = named_after(recording, "", companion)
+  if plain.label.slot.kind == kind { return plain }
+  named_after(recording, ".{kind.name}", companion)
+}
+
+// One that had no language may gain one.
+pub fn keeps_label(before: Companion, after: Companion) -> Bool {
+  (was, now) = (before.label.slot, after.label.slot)
+  now.kind == was.kind and (was.language is none or now.language == was.language)
+}
