@@ -59,7 +59,7 @@ fn add_file(edit found: Archive, entry: WalkEntry, at: Location, is_link: Bool) 
         }
       }
 
-      found.companions.push(Companion(at, label, clues))
+      found.companions.push(Companion { ..Companion(at, label, clues), is_link })
     }
   }
 }

@@ -1,0 +1,74 @@
+import ./helpers { archive_of }
+
+// Each line is a companion, " > " and a recording. Returns the new path or the refusal for each.
+fn ruled(listing: [Str], lines: [Str], taken: [Str] = []) -> List<Text> {
+  requests = plan.parse(lines.map(line => "yes\t{line.replace(" > ", "\t")}\n").join(""))
+  files = archive_of(listing.join("\n"))
+  judge_all(requests, files, path => taken.has(path) or listing.has(path)).map(ruling => {
+    match ruling {
+      :granted(reunion) => reunion.arrival.at.path()
+      :refused(refusal) => copy refusal.name
+    }
+  })
+}
+
+test "a line is granted whatever the points say" {
+  listing = ["a/duga.txt = Size: 99 bytes", "x/duga.mp3 = 99", "y/Kaira.wav"]
+  expect ruled(listing, ["a/duga.txt > y/Kaira.wav"]) == ["y/Kaira.txt"]
+}
+
+test "a line is refused for the first reason that applies" {
+  listing = ["x/a.mp3", "x/a.txt", "x/b.mp3", "x/b.srt = Language: vi", "c.vtt = Language: vi"]
+  lines = [
+    "lost.txt > lost.mp3",
+    "x/a.mp3 > x/b.mp3",
+    "x/a.txt > lost.mp3",
+    "c.vtt > x/a.txt",
+    "x/a.txt > x/a.mp3",
+    "c.vtt > x/b.mp3",
+    "c.vtt > x/a.mp3",
+  ]
+  expect ruled(listing, lines, taken: ["x/a.vi.vtt", "x/b.vi.vtt"]) == [
+    "no_companion", "no_companion", "no_recording", "no_recording", "intact", "no_room", "misread",
+  ]
+}
+
+test "a guessed pair keeps its companion and its place" {
+  listing = ["x/Duga 1998.mp3", "x/duga.txt", "y/Kaira.mp3", "c.md"]
+  expect ruled(listing, ["x/duga.txt > y/Kaira.mp3", "c.md > x/Duga 1998.mp3"])
+    == ["intact", "no_room"]
+}
+
+test "a companion needs its place in each format that has the new name" {
+  listing = ["x/Kaira.mp3 = 5000", "x/Kaira.wav", "x/tape.txt = Size: 5000 bytes", "c.md", "c.srt"]
+  expect ruled(listing, ["c.md > x/Kaira.wav", "c.srt > x/Kaira.wav"]) == ["no_room", "x/Kaira.srt"]
+}
+
+test "a companion that gains a language needs both places" {
+  has = each("x/Duga fr.fr.vtt", "x/tape.vtt = Size: 5000 bytes")
+  expect ruled(["x/Duga fr.mp3 = 5000", has, "c.srt"], ["c.srt > x/Duga fr.mp3"]) == ["no_room"]
+  expect ruled(["fr/a.mp3", "c.srt", "d.fr.vtt"], ["c.srt > fr/a.mp3", "d.fr.vtt > fr/a.mp3"])
+    == ["conflict", "conflict"]
+}
+
+test "a new name that would go with another recording is misread" {
+  expect ruled(["x/Duga.mp3", "x/Duga.fr.mp3", "c.fr.srt"], ["c.fr.srt > x/Duga.mp3"])
+    == ["misread"]
+}
+
+test "lines conflict over a companion, a name or a place" {
+  listing = ["x/a.mp3", "x/a.wav", "x/b.mp3", "c.txt", "d.txt", "e.md", "f.srt"]
+  (one, another) = each(
+    ("c.txt > x/a.mp3", "c.txt > x/b.mp3"),
+    ("c.txt > x/a.mp3", "d.txt > x/a.wav"),
+    ("c.txt > x/a.mp3", "e.md > x/a.mp3"),
+    ("c.txt > x/a.mp3", "e.md > x/a.wav"),
+  )
+  expect ruled(listing, [one, "f.srt > x/a.mp3", another]) == ["conflict", "x/a.srt", "conflict"]
+}
+
+test "a line that's refused for another reason conflicts with none" {
+  lines = ["c.txt > x/a.mp3", "e.md > x/a.mp3", "e.md > lost.mp3"]
+  expect ruled(["x/a.mp3", "c.txt", "e.md"], lines, taken: ["x/a.txt"])
+    == ["taken", "x/a.md", "no_recording"]
+}
