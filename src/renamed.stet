@@ -298,6 +298,16 @@ fn Search.partners(self, orphans: [Orphan]) -> Partnered {
   sorted
 }
 
+// Returns the pair that would be guessed for each of these orphans, if no other had a say.
+pub fn lone_guesses(files: Archive, unchanged: Set<Size>, orphans: [Orphan]) -> List<Pair> {
+  recordings = Catalog(files.recordings)
+  search = Search { files, recordings, unchanged }
+  orphans.filter_map(orphan => {
+    (recording, _) = try search.partner(orphan)
+    Pair { companion: orphan.companion, recording }
+  })
+}
+
 // No guess takes the place of a pair of one name, or of another guess.
 pub spec fn have_own_places(guesses: [Renamed], same_name: [Pair], files: Archive) -> Bool {
   every at, one in guesses {

@@ -1,8 +1,11 @@
 // Decides which lines of a plan may be carried out. Points play no part in that.
+import system
 import ./archive { Archive, Companion }
 import ./arrivals { arrival_of, keeps_label }
+import ./orphans { Orphan, orphans_of }
 import ./pairs
 import ./plan { Request }
+import ./renamed { lone_guesses }
 import ./survey { intact_pairs }
 import ./verdicts { Pair, Place }
 
@@ -46,8 +49,9 @@ fn Paths.pair_of(self, request: Request) -> Pair? {
 }
 
 // What would come of a move, if it were the only one. `namesakes` are the recordings whose name the
-// companion would have, as Kaira.txt has Kaira.mp3's and Kaira.wav's.
-data Trial { arrival: Companion, namesakes: List<Size> = [] }
+// companion would have, as Kaira.txt has Kaira.mp3's and Kaira.wav's. If it has none, the survey
+// may still guess a pair, as it has to for "Duga (1998).fr.srt" beside "Duga (1998).mp3".
+data Trial { arrival: Companion, namesakes: List<Size> = [], guess: Size? = none }
 
 fn trials_of(wanted: [Pair], files: Archive) -> Map<Pair, Trial> {
   arrivals = wanted.map(pair => {
@@ -59,8 +63,17 @@ fn trials_of(wanted: [Pair], files: Archive) -> Map<Pair, Trial> {
 
   // Its companions are numbered as `wanted` is.
   after = Archive { recordings: files.recordings, companions: arrivals }
-  for pair in pairs.with_same_name(after) {
+  same_name = pairs.with_same_name(after)
+  for pair in same_name {
     trials[wanted[pair.companion]].namesakes.push(pair.recording)
+  }
+
+  // The other arrivals may never come, so none takes a size from them.
+  alone = orphans_of(after, same_name)
+    .map(orphan => Orphan { ..orphan, sizes: arrivals[orphan.companion].clues.sizes })
+  unchanged = Set.of(pairs.with_same_name(files).map(pair => pair.recording))
+  for pair in lone_guesses(after, unchanged, alone) {
+    trials[wanted[pair.companion]].guess = pair.recording
   }
 
   trials
@@ -91,7 +104,7 @@ fn Judge.rule_on(self, request: Request, is_taken: fn(Str) -> Bool) -> Ruling {
   places = places_for(companion, trial.arrival, trial.namesakes + [pair.recording])
   if places.any(place => @filled.has(place)) { return :refused(:no_room) }
 
-  is_found = trial.namesakes.has(pair.recording)
+  is_found = trial.namesakes.has(pair.recording) or trial.guess == pair.recording
   if not (is_found and keeps_label(companion, trial.arrival)) { return :refused(:misread) }
   if is_taken(trial.arrival.at.path()) { return :refused(:taken) }
   :granted(Reunion { pair, arrival: trial.arrival, places })
@@ -121,6 +134,36 @@ fn without_conflicts(rulings: [Ruling]) -> List<Ruling> {
   })
 }
 
+// Returns the pairs that a survey would find intact once the moves are made. Each companion keeps
+// the number that it has now.
+fn intact_after(rulings: [Ruling], files: Archive) -> Set<Pair> {
+  var numbered = List<(Size, Companion)>()
+  for index, file in files.companions { numbered.push((index, file)) }
+  for ruling in rulings {
+    if ruling is :granted(reunion) { numbered[reunion.pair.companion].1 = reunion.arrival }
+  }
+
+  // A folder is read in byte order, and the first sibling to give a size speaks for the others.
+  numbered.sort_by(((_, file)) => system.raw_name_bytes(file.at.name))
+  after = Archive { recordings: files.recordings, companions: numbered.map(((_, file)) => file) }
+  Set.of(intact_pairs(after).map(pair => Pair { ..pair, companion: numbered[pair.companion].0 }))
+}
+
+// A guess may not stand among its neighbors, so this tries the moves together, until all hold.
+fn without_failed_guesses(take rulings: List<Ruling>, files: Archive) -> List<Ruling> {
+  loop {
+    intact = intact_after(rulings, files)
+    if not rulings.any(ruling => ruling.is_missing_from(intact)) { return rulings }
+    rulings = rulings.map(ruling => {
+      if ruling.is_missing_from(intact) { Ruling.refused(:misread) } else { ruling }
+    })
+  }
+}
+
+fn Ruling.is_missing_from(self, intact: Set<Pair>) -> Bool {
+  self is :granted(reunion) and not intact.has(reunion.pair)
+}
+
 // Returns a ruling for each request. `is_taken` says whether anything at all has a path.
 pub fn judge_all(requests: [Request], files: Archive, is_taken: fn(Str) -> Bool) -> List<Ruling> {
   paths = Paths(files)
@@ -133,5 +176,6 @@ pub fn judge_all(requests: [Request], files: Archive, is_taken: fn(Str) -> Bool)
     filled: files.places_of(intact),
   }
 
-  without_conflicts(requests.map(request => judge.rule_on(request, is_taken)))
+  one_by_one = requests.map(request => judge.rule_on(request, is_taken))
+  without_failed_guesses(without_conflicts(one_by_one), files)
 }

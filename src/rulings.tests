@@ -72,3 +72,35 @@ test "a line that's refused for another reason conflicts with none" {
   expect ruled(["x/a.mp3", "c.txt", "e.md"], lines, taken: ["x/a.txt"])
     == ["taken", "x/a.md", "no_recording"]
 }
+
+test "a new name isn't misread if the survey would guess the pair" {
+  listing = ["x/Duga (1998).mp3", "x/Duga (1998) live.mp3", "x/Duga (1998) live.txt", "c.fr.srt"]
+  expect ruled(listing, ["c.fr.srt > x/Duga (1998).mp3"]) == ["x/Duga (1998).fr.srt"]
+  expect ruled(["x/a.mp3 = 5000", "c.srt = Language: vi|Size: 5000 bytes"], ["c.srt > x/a.mp3"])
+    == ["x/a.vi.srt"]
+}
+
+test "a new name is misread if that guess wouldn't be made, or wouldn't stand" {
+  obstacle = each(
+    "x/Duga (1998).wav",
+    "x/Duga (1998).bm.srt = Size: 99 bytes",
+    "x/duga.fr.vtt\nx/duga.fr.sbv",
+  )
+  expect ruled(["x/Duga (1998).mp3", obstacle, "c.fr.srt"], ["c.fr.srt > x/Duga (1998).mp3"])
+    == ["misread"]
+}
+
+test "lines that rest on a guess are judged one by one, and can conflict" {
+  listing = ["x/a (1).mp3", "b.bm.srt = Size: 99 bytes", "c.fr.srt", "d.en.srt", "e.en.vtt"]
+  lines = ["b.bm.srt", "c.fr.srt", "d.en.srt", "e.en.vtt"].map(path => "{path} > x/a (1).mp3")
+  expect ruled(listing, lines.map(line => line[..]))
+    == ["misread", "x/a (1).fr.srt", "conflict", "conflict"]
+}
+
+test "a guess that another line would spoil isn't relied on" {
+  // The recording has all of the stated name, which counts only until it has a namesake.
+  listing = ["x/Duga Kela.mp3", "c.srt = Language: vi|File: Duga.mp3", "d.txt"]
+  lines = ["c.srt > x/Duga Kela.mp3", "d.txt > x/Duga Kela.mp3"]
+  expect ruled(listing, lines[..1]) == ["x/Duga Kela.vi.srt"]
+  expect ruled(listing, lines) == ["misread", "x/Duga Kela.txt"]
+}
