@@ -1,4 +1,4 @@
-// Reads the tree. This is the only module that touches files.
+// Reads the tree.
 import file_trees { WalkEntry }
 import io
 import system

@@ -1,0 +1,64 @@
+import file_details
+import system { FakeDisk }
+
+fn disk_with_notes() -> FakeDisk {
+  var disk = FakeDisk.new()
+  disk.files["top/a.txt"] = copy "mine".bytes
+  disk
+}
+
+with Fs, Disk, FileInfo, FileControl = disk_with_notes()
+
+const one_move = Move { old_path: "a.txt", new_path: "b.txt", recording: "b.mp3" }
+
+// Leaves the record as a run does that's killed just before or after its move.
+fn leave_in_doubt() -> io.Folder {
+  top = io.Folder.open_to_edit("top")
+  Record { applies: [[one_move.in_doubt(top, "a.txt")]] }.save(top)
+  top
+}
+
+test "a record reads back, with any name, and is removed once it's empty" {
+  top = io.Folder.open_to_edit("top")
+  expect Record.open(top) == Record {}
+  odd = Move { ..one_move, old_path: system.decode_file_name([0xe9, '\n', '"']) }
+  record = Record { applies: [[one_move, odd], [odd]] }
+  record.save(top)
+  expect Record.open(top) == record
+  Record { applies: [[]] }.save(top)
+  expect top.list_names() == ["a.txt"]
+}
+
+test "a move in doubt is forgotten if the companion is at its old path" {
+  top = leave_in_doubt()
+  match each("nothing", "edited", "new name taken") {
+    "edited" => top.save("a.txt", "mine, edited")
+    "new name taken" => top.save("b.txt", "another's")
+    else => {}
+  }
+
+  expect Record.open(top) == Record {} and not top.exists(record_name)
+}
+
+test "a move in doubt is confirmed if the companion has left its old path" {
+  top = leave_in_doubt()
+  top.rename("a.txt", "b.txt")
+  match each("nothing", "edited", "gone", "old name taken", "linked") {
+    "edited" => top.save("b.txt", "mine, edited")
+    "gone" => top.remove("b.txt")
+    "old name taken" => top.save("a.txt", "another's")
+    "linked" => file_details.make_symlink("b.txt", "top/a.txt")
+    else => {}
+  }
+
+  expect Record.open(top) == Record { applies: [[one_move]] }
+  expect not top.read_text(record_name).contains("doubt")
+}
+
+test "a damaged record is refused, and left as it is" {
+  top = io.Folder.open_to_edit("top")
+  text = each("", "junk", `{"applies":[[{"old_path":"a.txt"`, `{"applies":[],"newer":1}`)
+  top.save(record_name, text)
+  expect Record.open(top) fails Damaged {}
+  expect top.read_text(record_name) == text
+}
