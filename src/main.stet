@@ -1,23 +1,26 @@
 import cli
 import io
+import ./moves { Outcome, Turn }
 import ./plan
 import ./report
 import ./scan
 import ./survey
 
-// The survey only ever reads.
-claim never uses files except [files.read]
-
-// Proposes which recordings the orphaned transcripts and notes below FOLDER belong to. It changes
-// nothing.
+// Proposes which recordings the orphaned transcripts and notes below FOLDER belong to. Only
+// `--apply PLAN FOLDER` changes anything.
 data Options {
-  plan: Bool,  // print a plan to edit, in place of the report
-  folder: cli.File,
+  plan: Bool,   // print a plan to edit, in place of the report
+  apply: Bool,  // move the companions that PLAN marks yes
+  // They're separate fields so that the limits can let only the second be edited.
+  first: cli.File?,
+  second: cli.File?,
 }
 
-Options is cli.Cli { folder as "FOLDER" }
+Options is cli.Cli { first as "PLAN", second as "FOLDER" }
 
 fn print_survey(top: Path, as_plan: Bool) -> u8 {
+  claim never uses files except [files.read]
+
   files = scan.read_archive(top) catch e { return io.report(2, "reunite: {e}") }
   found = survey.take_survey(files)
   text = if as_plan { plan.render(files, found.verdicts) } else { report.render(files, found) }
@@ -29,7 +32,34 @@ fn print_survey(top: Path, as_plan: Bool) -> u8 {
   io.report(1, "reunite: part of the archive couldn't be read, so the survey is incomplete")
 }
 
+fn print_outcomes(outcomes: [Outcome]) -> u8 {
+  io.with_stdout(add => add(moves.render(outcomes))) catch e {
+    return io.report(3, "reunite: the list of moves is incomplete: {e}")
+  }
+
+  if outcomes.any(outcome => outcome is :left(_, _)) { 1 } else { 0 }
+}
+
+fn apply(plan_path: Path, top: Path) -> u8 {
+  turn = Turn(top)
+  requests = moves.read_plan(plan_path)
+  files = scan.read_archive(top)
+  if not files.problems.is_empty() { Log.line("reunite: part of the archive couldn't be read") }
+  print_outcomes(turn.apply(requests, files))
+}
+
 fn main() -> u8 {
   options = cli.read<Options>("reunite") catch e { return cli.report(e) }
-  print_survey(options.folder.path(), as_plan: options.plan)
+  match options {
+    Options { apply: false, first: some(top), second: none, .. } =>
+      print_survey(top.path(), as_plan: options.plan)
+    Options { plan: false, apply: true, first: some(plan_file), second: some(top) } => apply(
+      plan_file.path(),
+      top.path(),
+    ) catch e {
+      io.report(2, "reunite: nothing was moved: {e}")
+    }
+    else =>
+      cli.report(cli.invalid("reunite", "expected FOLDER, --plan FOLDER or --apply PLAN FOLDER"))
+  }
 }

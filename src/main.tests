@@ -529,3 +529,214 @@ test "a plan has the survey's exit status" with scenarios {
     expect result.stdout == "yes\tduga.txt\tx/duga.mp3\n"
   })
 }
+
+// The contents of each file on the machine that isn't hidden.
+fn files_now() -> Map<Text, List<u8>> {
+  var files = main_host().edit_disk(disk => copy disk.files)
+  files.retain((path, _) => not path.contains("/."))
+  files
+}
+
+// Each line is a companion, " > " and a recording.
+fn write_plan(lines: [Str], path: Str = "plan") {
+  write_file(path, lines.map(line => "yes\t{line.replace(" > ", "\t")}\n").join(""))
+}
+
+fn ended(exit_code: Int, lines: [Str]) -> CommandResult {
+  CommandResult { exit_code, stdout: lines.join("\n") + "\n" }
+}
+
+test "the ticket's archive is planned, and applied as the listening goes on" with scenarios {
+  files = [
+    ("box/sj 1.txt", ""),
+    ("box/sj 2.txt", ""),
+    ("box/Soundiata 1.mp3", "one"),
+    ("box/Soundiata 2.mp3", "two"),
+    ("box/sj 3.txt", "Sung by Siramori\n"),
+    ("box/sj 3.bm.srt", ""),
+    ("Kela/Soundiata 3.mp3", "three"),
+    ("loose/janjon.txt", "Sung at a wedding in Kita\n"),
+    ("Kela/Djandjon.mp3", "sound"),
+    ("phone/janjon.m4a", "sound"),
+    ("transcripts/Kaira.txt", "Language: fr\n"),
+    ("Kita/Kaira.wav", "sound"),
+    ("loose/mariage.md", ""),
+    ("bambara/REC004.m4a", "sound"),
+  ]
+  first = """
+    yes\tbox/sj 3.bm.srt\tKela/Soundiata 3.mp3
+    yes\tbox/sj 3.txt\tKela/Soundiata 3.mp3
+    ?\tloose/janjon.txt\tKela/Djandjon.mp3
+    ?\tloose/janjon.txt\tphone/janjon.m4a
+    yes\ttranscripts/Kaira.txt\tKita/Kaira.wav
+
+    """
+  second = """
+    \u{feff}yes\tbox/sj 3.bm.srt\tKela/Soundiata 3.mp3
+    yes\tbox/sj 3.txt\tKela/Soundiata 3.mp3
+    no\tloose/janjon.txt\tKela/Djandjon.mp3
+    Yes\tloose/janjon.txt\tphone/janjon.m4a
+    yes\ttranscripts/Kaira.txt\tKita/Kaira.wav
+
+    yes\tloose/mariage.md\tbambara/REC004.m4a
+
+    """
+  with_archive(files, () => {
+    write_file("first.tsv", first)
+    write_file("second.tsv", second.replace("\n", "\r\n"))
+    expect run_command("--plan top") == CommandResult { stdout: first }
+    expect run_command("--apply first.tsv top") == ended(0, [
+      "moved box/sj 3.bm.srt -> Kela/Soundiata 3.bm.srt",
+      "moved box/sj 3.txt -> Kela/Soundiata 3.txt",
+      "moved transcripts/Kaira.txt -> Kita/Kaira.transcript.fr.txt",
+      "3 moved, 0 left.",
+    ])
+    expect run_command("--apply second.tsv top") == ended(0, [
+      "moved loose/janjon.txt -> phone/janjon.txt",
+      "moved loose/mariage.md -> bambara/REC004.md",
+      "2 moved, 0 left.",
+    ])
+    expect run_command("top") == ended(0, [
+      """
+        7 recordings and 7 companions: 7 still together, 0 to reunite, 0 to settle by listening, 0 unmatched.
+
+        RENAMING HABITS
+          writing "Soundiata" for "sj" (2 pairs)
+
+        STILL TOGETHER UNDER DIFFERENT NAMES
+          box/sj 1.txt (notes)
+            == Soundiata 1.mp3: their numbers agree, and others in the folder were renamed the same way
+
+          box/sj 2.txt (notes)
+            == Soundiata 2.mp3: their numbers agree, and others in the folder were renamed the same way
+        """,
+    ])
+  })
+}
+
+test "an apply gives the reason for each companion that it leaves" with scenarios {
+  paths = [
+    "Kela/Duga.mp3", "Kela/Duga.txt", "Kela/Kaira.mp3", "Kela/Kaira.wav", "Kela/Sori.mp3",
+    "Kela/Lamban.mp3", "Kela/Lamban.txt/photo.jpg", "box/one.txt", "box/two.txt", "box/four.txt",
+    "box/five.srt", "box/six.vtt",
+  ]
+  with_archive(paths.map(path => (path, "")), () => {
+    write_file("top/box/three.srt", "Language: vi\n")
+    write_file("outside.txt", "")
+    write_plan([
+      "../outside.txt > Kela/Sori.mp3",
+      "box/one.txt > Kela/Lost.mp3",
+      "Kela/Duga.txt > Kela/Sori.mp3",
+      "box/two.txt > Kela/Duga.mp3",
+      "box/three.srt > Kela/Sori.mp3",
+      "box/four.txt > Kela/Lamban.mp3",
+      "box/five.srt > Kela/Kaira.mp3",
+      "box/six.vtt > Kela/Kaira.wav",
+      "box/one.txt > Kela/Sori.mp3",
+      "box/one.txt > Kela/Sori.mp3",
+    ])
+    expect run_command("--apply plan top") == ended(1, [
+      "left ../outside.txt: no such companion",
+      "left box/one.txt: no such recording",
+      "left Kela/Duga.txt: it's already with a recording",
+      "left box/two.txt: the recording has its own",
+      "left box/three.srt: the new name would be misread",
+      "left box/four.txt: the new name is taken",
+      "left box/five.srt: another line conflicts",
+      "left box/six.vtt: another line conflicts",
+      "moved box/one.txt -> Kela/Sori.txt",
+      "1 moved, 8 left.",
+    ])
+  })
+}
+
+const two_orphans = [
+  ("box/Duga.txt", "vulture"),
+  ("box/Sori.txt", "king"),
+  ("Kela/Duga.mp3", "sound"),
+  ("Kita/Sori.mp3", "noise"),
+]
+
+// Runs a scene in which "plan" would move both orphans.
+fn with_two_orphans(scene: fn()) {
+  with_archive(two_orphans, () => {
+    write_plan(["box/Duga.txt > Kela/Duga.mp3", "box/Sori.txt > Kita/Sori.mp3"])
+    scene()
+  })
+}
+
+fn expect_stopped(command: Str, message: Str) {
+  before = files_now()
+  result = run_command(command)
+  expect result.exit_code == 2 and result.stdout == "" and result.stderr.contains(message)
+  expect files_now() == before
+}
+
+test "a bad plan or command line stops an apply before anything moves" with scenarios {
+  with_two_orphans(() => {
+    write_file("bad", "yes\tbox/Duga.txt\tKela/Duga.mp3\n\nmaybe\tbox/Sori.txt\tKita/Sori.mp3\n")
+    expect_stopped("--apply bad top", "line 3")
+    expect_stopped("--apply lost top", "no such file")
+    expect_stopped("--apply plan lost", "no such file")
+    expect_stopped(each("plan top", "--apply top", "--plan --apply plan top"), "expected")
+  })
+}
+
+test "nothing moves if the record can't be kept" with scenarios {
+  with_two_orphans(() => {
+    record = "top/.reunite-moves.json"
+    match each("full", "damaged", "folder") {
+      "full" => main_host().edit_disk(disk => { disk.free_bytes = 0 })
+      "damaged" => write_file(record, "junk")
+      else => write_file("{record}/file", "")
+    }
+
+    expect_stopped("--apply plan top", "nothing was moved")
+  })
+}
+
+test "a line that was carried out is passed over, even if a new file has the old name"
+    with scenarios {
+  with_two_orphans(() => {
+    expect run_command("--apply plan top").exit_code == 0
+    write_file("top/box/Duga.txt", "newer")
+    write_file("top/Kita/Kaira.mp3", "")
+    expect run_command("--apply plan top") == ended(0, ["0 moved, 0 left."])
+    write_plan(["box/Duga.txt > Kela/Duga.mp3", "box/Duga.txt > Kita/Kaira.mp3"])
+    expect run_command("--apply plan top")
+      == ended(0, ["moved box/Duga.txt -> Kita/Kaira.txt", "1 moved, 0 left."])
+  })
+}
+
+test "a move that fails gives the system's reason, and is tried again" with scenarios {
+  with_two_orphans(() => {
+    name = "K".repeat(251)
+    write_file("top/{name}.mp3", "")
+    write_file("top/box/x.fr.srt", "")
+    write_plan(["box/x.fr.srt > {name}.mp3", "box/Sori.txt > Kita/Sori.mp3"])
+    left = "left box/x.fr.srt: {scan.reason_text(:invalid)}"
+    expect run_command("--apply plan top")
+      == ended(1, [left, "moved box/Sori.txt -> Kita/Sori.txt", "1 moved, 1 left."])
+    expect run_command("--apply plan top") == ended(1, [left, "0 moved, 1 left."])
+  })
+}
+
+test "an apply goes on beside a folder that can't be read, and says so" with scenarios {
+  with_two_orphans(() => {
+    main_host().edit_disk(disk => { disk.denied = ["top/Kela"] })
+    result = run_command("--apply plan top")
+    expect result.exit_code == 1 and result.stderr.contains("couldn't be read")
+    expect result.stdout.starts_with("left box/Duga.txt: no such recording\nmoved box/Sori.txt")
+  })
+}
+
+test "an apply escapes the names that it prints" with scenarios {
+  with_archive([("a\n.txt", ""), ("x/b\\.mp3", "")], () => {
+    write_plan([`a\x0a.txt > x/b\\.mp3`, "\u{1b}[2J > x"])
+    expect run_command("--apply plan top") == ended(1, [
+      `moved a\x0a.txt -> x/b\\.txt`,
+      `left \x1b[2J: no such companion`,
+      "1 moved, 1 left.",
+    ])
+  })
+}

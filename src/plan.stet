@@ -69,6 +69,12 @@ fn parse_line(text: Str) -> Line? {
 
 pub data BadLine { number: Int }
 
+pub BadLine is Shown {
+  fn text(self) -> LogLine {
+    "line {@number} of the plan needs yes, no or ?, a companion and a recording, with tabs between"
+  }
+}
+
 // Returns what the `yes` lines ask for, in order, and each only once.
 pub fn parse(bytes: [u8]) -> List<Request> {
   whole = from_utf16(bytes) else system.decode_file_name(bytes)

@@ -23,9 +23,12 @@ fn is_left_out(name: Str) -> Bool {
   name.starts_with(".") or name.starts_with("~$") or system_folders.has(name)
 }
 
+pub fn reason_text(reason: system.FsError) -> Text {
+  io.error("?", reason).unquoted().trim_prefix("?: ")
+}
+
 fn add_problem(edit found: Archive, at: Location, reason: system.FsError) {
-  message = io.error("?", reason).unquoted()
-  found.problems.push(Problem { path: at.path(), reason: message.trim_prefix("?: ") })
+  found.problems.push(Problem { path: at.path(), reason: reason_text(reason) })
 }
 
 fn size_of(entry: WalkEntry) -> Int {

@@ -1,0 +1,101 @@
+// Carries out a plan on the disk.
+import io
+import ./archive { Archive }
+import ./plan { Request }
+import ./record { Move, Record, has_file }
+import ./report { printable }
+import ./rulings { Refusal, Reunion, judge_all }
+import ./scan { reason_text }
+
+// No other run changes the archive until this is dropped.
+pub type Turn { top: io.Folder, _lock: io.Lock }
+
+pub data Busy {}
+
+pub Busy is Shown {
+  fn text(self) -> LogLine { "another apply or undo is running there" }
+}
+
+pub fn Turn.new(path: Path) -> Turn {
+  top = io.Folder.open_to_edit(path)
+  lock = top.lock(wait: 0s) catch io.Error { reason: :busy, .. } { fail Busy {} }
+  Turn { top, _lock: lock }
+}
+
+pub type Outcome = moved(from: Text, to: Text) | left(path: Text, reason: Text)
+
+pub fn render(outcomes: [Outcome]) -> Text {
+  lines = outcomes.map(outcome => match outcome {
+    :moved(from, to) => "moved {printable(from)} -> {printable(to)}\n"
+    :left(path, reason) => "left {printable(path)}: {reason}\n"
+  })
+
+  moved = outcomes.count(outcome => outcome is :moved(_, _))
+  "{lines.join("")}{moved} moved, {outcomes.size - moved} left.\n"
+}
+
+// `if_taken` is the reason to give if something has the name `to`.
+fn Turn.move_file(self, from: Str, to: Str, if_taken: Str) -> Outcome {
+  @top.rename_new(from, to) catch e {
+    // A failing disk may report its error after the file has moved.
+    has_moved = (has_file(@top, to) and not has_file(@top, from)) catch _ { false }
+    if e.reason is :exists { return :left(from, if_taken) }
+    if e.reason is :missing or not has_moved { return :left(from, reason_text(e.reason)) }
+  }
+
+  :moved(from, to)
+}
+
+// Makes the moves among `steps`, once the record that has them in doubt is saved. `steps` are what
+// should happen, and the result is what did.
+fn Turn.carry_out(self, steps: [Outcome], take record: Record, if_taken: Str) -> List<Outcome> {
+  record.save(@top)
+  outcomes = steps.map(step => match step {
+    :moved(from, to) => @move_file(from, to, if_taken)
+    :left(_, _) => step
+  })
+
+  record.settle(@top) catch e {
+    Log.line("reunite: the next run will finish the record: {e}")
+  }
+
+  outcomes
+}
+
+fn move_for(reunion: Reunion, files: Archive) -> Move {
+  Move {
+    old_path: files.companions[reunion.pair.companion].at.path(),
+    new_path: reunion.arrival.at.path(),
+    recording: files.recordings[reunion.pair.recording].at.path(),
+  }
+}
+
+pub fn read_plan(path: Path) -> List<Request> { plan.parse(io.read(path)) }
+
+// Fails only before anything has moved.
+pub fn Turn.apply(self, requests: [Request], files: Archive) -> List<Outcome> {
+  var record = Record.open(@top)
+  made = Set.of(record.applies.flat_map(moves => {
+    moves.map(move => Request { companion: move.old_path, recording: move.recording })
+  }))
+
+  open = requests.filter(request => not made.has(request))
+
+  // If a name can't be looked up, the move will fail and give the reason.
+  rulings = judge_all(open, files, path => @top.exists(path) catch _ { false })
+  var moves = List<Move>(), steps = List<Outcome>()
+  for at, ruling in rulings {
+    match ruling {
+      :refused(refusal) => steps.push(:left(open[at].companion, refusal.text))
+      :granted(reunion) => {
+        move = move_for(reunion, files)
+        moves.push(move.in_doubt(@top, move.old_path))
+        steps.push(:moved(move.old_path, move.new_path))
+      }
+    }
+  }
+
+  if moves.is_empty() { return steps }
+  record.applies.push(moves)
+  @carry_out(steps, record, if_taken: Refusal.taken.text)
+}
