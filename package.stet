@@ -4,6 +4,6 @@ stet 55 sha384:26ddffcae810c9e652173bd82c143449b901fbec22662ef3d37be99e9c436ea6b
 // The FOLDER of a survey or a plan is $1, and so is the PLAN of an apply, whose FOLDER is $2.
 limits src/main.stet
   may read $1
-  may edit $2
+  may edit $2, $--undo
   only src/scan, src/record, src/moves may use files.read
   only src/record, src/moves may use files except files.read

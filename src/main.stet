@@ -7,16 +7,19 @@ import ./scan
 import ./survey
 
 // Proposes which recordings the orphaned transcripts and notes below FOLDER belong to. Only
-// `--apply PLAN FOLDER` changes anything.
+// `--apply PLAN FOLDER` and `--undo FOLDER` change anything.
 data Options {
-  plan: Bool,   // print a plan to edit, in place of the report
-  apply: Bool,  // move the companions that PLAN marks yes
+  plan: Bool,       // print a plan to edit, in place of the report
+  apply: Bool,      // move the companions that PLAN marks yes
+  undo: cli.File?,  // take back the latest apply
   // They're separate fields so that the limits can let only the second be edited.
   first: cli.File?,
   second: cli.File?,
 }
 
-Options is cli.Cli { first as "PLAN", second as "FOLDER" }
+Options is cli.Cli { undo as "--undo FOLDER", first as "PLAN", second as "FOLDER" }
+
+const usage: LogLine = "expected FOLDER, --plan FOLDER, --apply PLAN FOLDER or --undo FOLDER"
 
 fn print_survey(top: Path, as_plan: Bool) -> u8 {
   claim never uses files except [files.read]
@@ -48,18 +51,21 @@ fn apply(plan_path: Path, top: Path) -> u8 {
   print_outcomes(turn.apply(requests, files))
 }
 
+fn undo(top: Path) -> u8 {
+  turn = Turn(top)
+  print_outcomes(turn.undo())
+}
+
 fn main() -> u8 {
   options = cli.read<Options>("reunite") catch e { return cli.report(e) }
-  match options {
-    Options { apply: false, first: some(top), second: none, .. } =>
-      print_survey(top.path(), as_plan: options.plan)
-    Options { plan: false, apply: true, first: some(plan_file), second: some(top) } => apply(
-      plan_file.path(),
-      top.path(),
-    ) catch e {
-      io.report(2, "reunite: nothing was moved: {e}")
+  {
+    match (options.plan, options.apply, options.undo, options.first, options.second) {
+      (as_plan, false, none, some(top), none) => print_survey(top.path(), as_plan)
+      (false, true, none, some(plan_file), some(top)) => apply(plan_file.path(), top.path())
+      (false, false, some(top), none, none) => undo(top.path())
+      else => cli.report(cli.invalid("reunite", usage))
     }
-    else =>
-      cli.report(cli.invalid("reunite", "expected FOLDER, --plan FOLDER or --apply PLAN FOLDER"))
+  } catch e {
+    io.report(2, "reunite: nothing was moved: {e}")
   }
 }

@@ -1,5 +1,7 @@
 // These tests run the real main on a simulated machine.
-import server/scenarios { CommandResult, main_host, run_command, start_command, write_file }
+import server/scenarios {
+  CommandResult, main_host, read_file, remove_file, run_command, start_command, write_file,
+}
 
 // Runs a scene on a machine with these files in the folder "top".
 fn with_archive(files: [(Str, Str)], scene: fn()) {
@@ -546,7 +548,8 @@ fn ended(exit_code: Int, lines: [Str]) -> CommandResult {
   CommandResult { exit_code, stdout: lines.join("\n") + "\n" }
 }
 
-test "the ticket's archive is planned, and applied as the listening goes on" with scenarios {
+test "the ticket's archive is planned, applied as the listening goes on, and put back"
+    with scenarios {
   files = [
     ("box/sj 1.txt", ""),
     ("box/sj 2.txt", ""),
@@ -584,6 +587,7 @@ test "the ticket's archive is planned, and applied as the listening goes on" wit
   with_archive(files, () => {
     write_file("first.tsv", first)
     write_file("second.tsv", second.replace("\n", "\r\n"))
+    before = files_now()
     expect run_command("--plan top") == CommandResult { stdout: first }
     expect run_command("--apply first.tsv top") == ended(0, [
       "moved box/sj 3.bm.srt -> Kela/Soundiata 3.bm.srt",
@@ -611,6 +615,19 @@ test "the ticket's archive is planned, and applied as the listening goes on" wit
             == Soundiata 2.mp3: their numbers agree, and others in the folder were renamed the same way
         """,
     ])
+
+    expect run_command("--undo top") == ended(0, [
+      "moved bambara/REC004.md -> loose/mariage.md",
+      "moved phone/janjon.txt -> loose/janjon.txt",
+      "2 moved, 0 left.",
+    ])
+    expect run_command("--plan top") == ended(0, [
+      "?\tloose/janjon.txt\tKela/Djandjon.mp3",
+      "?\tloose/janjon.txt\tphone/janjon.m4a",
+    ])
+    expect run_command("--undo top").stdout.ends_with("\n3 moved, 0 left.\n")
+    expect run_command("--undo top") == ended(0, ["0 moved, 0 left."])
+    expect files_now() == before
   })
 }
 
@@ -678,7 +695,16 @@ test "a bad plan or command line stops an apply before anything moves" with scen
     expect_stopped("--apply bad top", "line 3")
     expect_stopped("--apply lost top", "no such file")
     expect_stopped("--apply plan lost", "no such file")
-    expect_stopped(each("plan top", "--apply top", "--plan --apply plan top"), "expected")
+    expect_stopped(
+      each(
+        "plan top",
+        "--apply top",
+        "--plan --apply plan top",
+        "--undo top top",
+        "--plan --undo top",
+      ),
+      "expected",
+    )
   })
 }
 
@@ -738,5 +764,103 @@ test "an apply escapes the names that it prints" with scenarios {
       `left \x1b[2J: no such companion`,
       "1 moved, 1 left.",
     ])
+  })
+}
+
+// Runs a scene in which both orphans have been moved.
+fn with_two_moved(scene: fn()) {
+  with_two_orphans(() => {
+    expect run_command("--apply plan top").exit_code == 0
+    scene()
+  })
+}
+
+const sori_back = "moved Kita/Sori.txt -> box/Sori.txt"
+const duga_back = "moved Kela/Duga.txt -> box/Duga.txt"
+
+test "an undo makes a missing folder again, keeps edits, and lets the plan be applied anew"
+    with scenarios {
+  with_two_moved(() => {
+    main_host().run_function(() => io.remove("top/box"))
+    write_file("top/Kela/Duga.txt", "edited")
+    expect run_command("--undo top") == ended(0, [sori_back, duga_back, "2 moved, 0 left."])
+    expect read_file("top/box/Duga.txt") == "edited"
+    expect run_command("--apply plan top").stdout.ends_with("2 moved, 0 left.\n")
+  })
+}
+
+test "an apply that moved nothing doesn't use up an undo" with scenarios {
+  with_two_moved(() => {
+    write_plan(["lost.txt > Kela/Duga.mp3"])
+    expect run_command("--apply plan top").exit_code == 1
+    expect run_command("--undo top") == ended(0, [sori_back, duga_back, "2 moved, 0 left."])
+  })
+}
+
+test "an undo forgets a file that's gone, and moves no folder that has its name" with scenarios {
+  with_two_moved(() => {
+    remove_file("top/Kita/Sori.txt")
+    if each(false, true) { write_file("top/Kita/Sori.txt/a.mp3", "") }
+    expect run_command("--undo top")
+      == ended(1, ["left Kita/Sori.txt: no such companion", duga_back, "1 moved, 1 left."])
+    expect run_command("--undo top") == ended(0, ["0 moved, 0 left."])
+  })
+}
+
+test "an undo tries again while the old name is taken, even by the same text" with scenarios {
+  with_two_moved(() => {
+    write_file("top/box/Sori.txt", each("newer", "king"))
+    left = "left Kita/Sori.txt: the old name is taken"
+    expect run_command("--undo top") == ended(1, [left, duga_back, "1 moved, 1 left."])
+    expect run_command("--undo top") == ended(1, [left, "0 moved, 1 left."])
+    remove_file("top/box/Sori.txt")
+    expect run_command("--undo top") == ended(0, [sori_back, "1 moved, 0 left."])
+  })
+}
+
+test "an undo tries again after the system has refused" with scenarios {
+  with_two_moved(() => {
+    main_host().edit_disk(disk => { disk.denied = ["top/Kita"] })
+    expect run_command("--undo top")
+      == ended(1, ["left Kita/Sori.txt: access is denied", duga_back, "1 moved, 1 left."])
+    main_host().edit_disk(disk => { disk.denied = [] })
+    expect run_command("--undo top") == ended(0, [sori_back, "1 moved, 0 left."])
+  })
+}
+
+test "an undo waits for a file that has the old folder's name" with scenarios {
+  with_two_moved(() => {
+    main_host().run_function(() => io.remove("top/box"))
+    write_file("top/box", "")
+    expect run_command("--undo top").stdout.ends_with("0 moved, 2 left.\n")
+    remove_file("top/box")
+    expect run_command("--undo top") == ended(0, [sori_back, duga_back, "2 moved, 0 left."])
+  })
+}
+
+test "an undo moves nothing if the record can't be kept" with scenarios {
+  with_two_moved(() => {
+    main_host().edit_disk(disk => { disk.free_bytes = 0 })
+    expect_stopped("--undo top", "nothing was moved")
+  })
+}
+
+test "a forged record moves no recording, and nothing in or out of the archive" with scenarios {
+  (from, to) = each(
+    ("Kela/Duga.mp3", "box/a.txt"),
+    ("Kela", "box/a.txt"),
+    ("box/Duga.txt", "../a.txt"),
+    ("box/Duga.txt", "/tmp/a.txt"),
+    ("../outside.txt", "a.txt"),
+  )
+  with_two_orphans(() => {
+    write_file("outside.txt", "")
+    write_file(
+      "top/.reunite-moves.json",
+      `{"applies":[[{"old_path":"` + to + `","new_path":"` + from + `","recording":"x"}]]}`,
+    )
+    before = files_now()
+    expect run_command("--undo top").stdout.ends_with("0 moved, 1 left.\n")
+    expect files_now() == before
   })
 }

@@ -1,6 +1,7 @@
-// Carries out a plan on the disk.
+// Carries out a plan on the disk, and takes it back.
 import io
-import ./archive { Archive }
+import ./archive { Archive, Location }
+import ./labels
 import ./plan { Request }
 import ./record { Move, Record, has_file }
 import ./report { printable }
@@ -34,13 +35,23 @@ pub fn render(outcomes: [Outcome]) -> Text {
   "{lines.join("")}{moved} moved, {outcomes.size - moved} left.\n"
 }
 
-// `if_taken` is the reason to give if something has the name `to`.
-fn Turn.move_file(self, from: Str, to: Str, if_taken: Str) -> Outcome {
+table Direction | if_taken: Str {
+  forth         | Refusal.taken.text
+  back          | "the old name is taken"
+}
+
+fn Turn.move_file(self, from: Str, to: Str, direction: Direction) -> Outcome {
+  folder = Location.of(to).folder
+  if direction is :back and not folder.is_empty() {
+    @top.make_folders(folder) catch e { return :left(from, reason_text(e.reason)) }
+  }
+
   @top.rename_new(from, to) catch e {
+    if e.reason is :exists { return :left(from, direction.if_taken) }
+
     // A failing disk may report its error after the file has moved.
     has_moved = (has_file(@top, to) and not has_file(@top, from)) catch _ { false }
-    if e.reason is :exists { return :left(from, if_taken) }
-    if e.reason is :missing or not has_moved { return :left(from, reason_text(e.reason)) }
+    if not has_moved { return :left(from, reason_text(e.reason)) }
   }
 
   :moved(from, to)
@@ -48,10 +59,15 @@ fn Turn.move_file(self, from: Str, to: Str, if_taken: Str) -> Outcome {
 
 // Makes the moves among `steps`, once the record that has them in doubt is saved. `steps` are what
 // should happen, and the result is what did.
-fn Turn.carry_out(self, steps: [Outcome], take record: Record, if_taken: Str) -> List<Outcome> {
+fn Turn.carry_out(
+  self,
+  steps: [Outcome],
+  take record: Record,
+  direction: Direction,
+) -> List<Outcome> {
   record.save(@top)
   outcomes = steps.map(step => match step {
-    :moved(from, to) => @move_file(from, to, if_taken)
+    :moved(from, to) => @move_file(from, to, direction)
     :left(_, _) => step
   })
 
@@ -97,5 +113,34 @@ pub fn Turn.apply(self, requests: [Request], files: Archive) -> List<Outcome> {
 
   if moves.is_empty() { return steps }
   record.applies.push(moves)
-  @carry_out(steps, record, if_taken: Refusal.taken.text)
+  @carry_out(steps, record, :forth)
+}
+
+// The record is only a file, so it isn't trusted to name no recording.
+fn Turn.has_companion(self, path: Str) -> Bool {
+  at = Location.of(path)
+  labels.label_of(at.folder, at.name) is some(:companion(_)) and has_file(@top, path)
+}
+
+// Returns the step that takes a move back, and what the record should have in its place.
+fn Turn.step_back(self, move: Move) -> (Outcome, Move?) {
+  path = move.new_path
+  if not @has_companion(path) { return (:left(path, Refusal.no_companion.text), none) }
+  if @top.exists(move.old_path) { return (:left(path, Direction.back.if_taken), move) }
+  (:moved(path, move.old_path), move.in_doubt(@top, path))
+}
+
+// Fails only before anything has moved.
+pub fn Turn.undo(self) -> List<Outcome> {
+  var record = Record.open(@top)
+  latest = record.applies.pop() else return []
+  var steps = List<Outcome>(), kept = List<Move>()
+  for move in reverse latest {
+    (step, entry) = @step_back(move) catch e { (:left(move.new_path, reason_text(e.reason)), move) }
+    steps.push(step)
+    if entry is some(one) { kept.push(one) }
+  }
+
+  record.applies.push(kept.reversed())
+  @carry_out(steps, record, :back)
 }
