@@ -65,4 +65,5 @@
 - An apply goes ahead if part of the archive couldn't be read, and says so on standard error. It removes no folder that it has emptied.
 - An undo takes back whatever companion now has the new name, with any edits. If that's a link or a folder, or lies behind a link, the file counts as gone.
 - An undo puts a companion back even if its old place has been filled under another name.
+- After a kill, the next apply or undo finds out which moves were made from where the files are. It stops with status 2 while it can't look.
 - A damaged record stops an apply or an undo with status 2, and is left as it is. If the output can't be written, the moves stay made and the status is 3.

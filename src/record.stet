@@ -5,6 +5,8 @@
 import crc
 import io
 import json { Json }
+import system
+import ./archive { Location }
 
 const record_name = ".reunite-moves.json"
 
@@ -24,11 +26,13 @@ pub Damaged is Shown {
   fn text(self) -> LogLine { "{record_name} is damaged" }
 }
 
-// As in the survey, neither a link nor what lies behind one counts.
-pub fn has_file(top: io.Folder, path: Str) -> Bool {
-  stat = top.stat(path) catch io.Error { reason: :link | :invalid, .. } { return false }
-  stat?.kind == :file
+// As in the survey, what lies behind a link doesn't count.
+fn kind_at(top: io.Folder, path: Str) -> system.FileKind? {
+  stat = top.stat(path) catch io.Error { reason: :link | :invalid, .. } { return none }
+  stat?.kind
 }
+
+pub fn has_file(top: io.Folder, path: Str) -> Bool { kind_at(top, path) == :file }
 
 // A file that can't be read can still be moved, so this returns none for it.
 fn checksum_of(top: io.Folder, path: Str) -> u32? {
@@ -44,8 +48,12 @@ pub fn Move.in_doubt(self, top: io.Folder, path: Str) -> Move {
 
 fn Move.is_at_old_path(self, top: io.Folder) -> Bool {
   doubt = @doubt else return false
-  has_file(top, @old_path)
-    and (not has_file(top, @new_path) or checksum_of(top, @old_path) == doubt.checksum)
+  if not has_file(top, @old_path) { return false }
+  if not has_file(top, @new_path) { return true }
+
+  // A move that's cut short can leave one file with both names.
+  found = checksum_of(top, @old_path)
+  found == doubt.checksum or found == checksum_of(top, @new_path)
 }
 
 // The archive has no record while there's nothing to take back.
@@ -57,7 +65,15 @@ pub fn Record.save(self, top: io.Folder) {
 
 // Forgets each move in doubt that wasn't made, or was taken back, and confirms the others.
 pub fn Record.settle(edit self, top: io.Folder) {
-  if not @applies.any(moves => moves.any(move => move.doubt is not none)) { return }
+  doubted = @applies.flat_map(moves => moves.filter(move => move.doubt is not none))
+  if doubted.is_empty() { return }
+
+  // A move's own sync may have failed or been killed, and a power cut mustn't undo what's settled.
+  paths = doubted.flat_map(move => [move.new_path, move.old_path])
+  for folder in Set.of(paths.map(path => Location.of(path).folder)) {
+    if kind_at(top, folder) == :folder { top.sync(folder) }
+  }
+
   for edit moves in @applies {
     moves =
       moves.filter(move => not move.is_at_old_path(top)).map(move => Move { ..move, doubt: none })

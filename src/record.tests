@@ -31,9 +31,10 @@ test "a record reads back, with any name, and is removed once it's empty" {
 
 test "a move in doubt is forgotten if the companion is at its old path" {
   top = leave_in_doubt()
-  match each("nothing", "edited", "new name taken") {
+  match each("nothing", "edited", "new name taken", "both names") {
     "edited" => top.save("a.txt", "mine, edited")
     "new name taken" => top.save("b.txt", "another's")
+    "both names" => for name in ["a.txt", "b.txt"] { top.save(name, "mine, edited") }
     else => {}
   }
 
