@@ -44,8 +44,10 @@ data Pick { companion: u8, recording: u8 }
 
 fn disk_with(sounds: [Sound], writings: [Writing]) -> FakeDisk {
   var disk = FakeDisk.new()
-  disk.files["top/x/Duga (1998).mp3"] = copy "song".bytes
-  disk.files["top/y/lost.fr.srt"] = []
+  for path in ["x/Duga (1998).mp3", "x/Kaira.mp3", "x/Kaira.wav", "y/a.fr.srt", "y/b.fr.vtt"] {
+    disk.files["top/{path}"] = copy path.bytes
+  }
+
   for one in sounds {
     (extension, contents) = if one.is_wav { ("wav", "sound") } else { ("mp3", "noises") }
     disk.files["top/{one.home.path}{one.stem.text}.{extension}"] = copy contents.bytes
