@@ -90,3 +90,51 @@ for clue, least in [("exact size", 0.99), ("name", 0.95), ("little", 0.25)]:
     share = len(findable & matched) / len(findable)
     print(f"with {clue} to go by, {share:.1%} of {len(findable)} are matched")
     assert share >= least
+
+
+def run(*arguments):
+    started = time.monotonic()
+    output = subprocess.run([os.environ["PROGRAM"], *arguments], check=True, capture_output=True, text=True).stdout
+    print(f"{arguments[0]} printed {len(output.splitlines())} lines ({time.monotonic() - started:.1f} s)")
+    return output
+
+
+def inodes():
+    return {
+        os.path.join(folder, name): os.stat(os.path.join(folder, name)).st_ino
+        for folder, _, names in os.walk("top")
+        for name in names
+        if not name.startswith(".")  # the record of moves
+    }
+
+
+def kill_once_moved(path, *arguments):
+    process = subprocess.Popen([os.environ["PROGRAM"], *arguments], stdout=subprocess.DEVNULL)
+    while os.path.exists("top/" + path) and process.poll() is None:
+        time.sleep(0.001)
+    process.kill()
+    process.wait()
+
+
+# The plan is carried out and taken back, and each is killed once on the way. Every move is synced,
+# so this takes just the first 2,000 lines unless a second argument asks for more.
+original = inodes()
+plan = run("--plan", "top").splitlines(keepends=True)[: int(sys.argv[2]) if len(sys.argv) > 2 else 2000]
+with open("plan", "w") as file:
+    file.writelines(plan)
+wanted = [line.split("\t")[1] for line in plan if line.startswith("yes")]
+kill_once_moved(wanted[len(wanted) // 4], "--apply", "plan", "top")
+moves = re.findall(r"^moved .* -> (.*)$", run("--apply", "plan", "top"), re.M)
+assert not any(os.path.exists("top/" + companion) for companion in wanted), "a companion was left"
+assert sorted(inodes().values()) == sorted(original.values()), "a file was lost"
+
+after = run("top")
+assert "ALREADY MORE THAN ONE" not in after
+orphans = set(re.findall(r"^  (\S.*) \(.*\)$", after.split("\nRENAMING HABITS")[0], re.M))
+assert not orphans & {path[len("top/") :] for path in inodes().keys() - original.keys()}, "a move didn't hold"
+
+if moves:
+    kill_once_moved(moves[len(moves) // 2], "--undo", "top")
+for _ in range(2):
+    run("--undo", "top")
+assert inodes() == original, "the archive isn't as it was"
