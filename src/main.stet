@@ -2,9 +2,21 @@ import cli
 import io
 import ./moves { Outcome, Turn }
 import ./plan
+import ./record
 import ./report
 import ./scan
 import ./survey
+
+// No command writes or removes any file but the record, and no move replaces anything.
+claim never uses files except [
+  files.read,
+  io.Folder.open_to_edit,
+  io.Folder.lock,
+  io.Folder.sync,
+  io.Folder.make_folders,
+  io.Folder.rename_new,
+  record.Record.save,
+]
 
 // Proposes which recordings the orphaned transcripts and notes below FOLDER belong to. Only
 // `--apply PLAN FOLDER` and `--undo FOLDER` change anything.

@@ -65,6 +65,9 @@ fn Turn.carry_out(
   take record: Record,
   direction: Direction,
 ) -> List<Outcome> {
+  claim before io.Folder.rename_new(_, _, _, _, _) { Record.save returned _ }
+  claim if fails { io.Folder.rename_new never called }
+
   record.save(@top)
   outcomes = steps.map(step => match step {
     :moved(from, to) => @move_file(from, to, direction)
@@ -88,8 +91,9 @@ fn move_for(reunion: Reunion, files: Archive) -> Move {
 
 pub fn read_plan(path: Path) -> List<Request> { plan.parse(io.read(path)) }
 
-// Fails only before anything has moved.
 pub fn Turn.apply(self, requests: [Request], files: Archive) -> List<Outcome> {
+  claim if fails { io.Folder.rename_new never called }
+
   var record = Record.open(@top)
   made = Set.of(record.applies.flat_map(moves => {
     moves.map(move => Request { companion: move.old_path, recording: move.recording })
@@ -130,8 +134,9 @@ fn Turn.step_back(self, move: Move) -> (Outcome, Move?) {
   (:moved(path, move.old_path), move.in_doubt(@top, path))
 }
 
-// Fails only before anything has moved.
 pub fn Turn.undo(self) -> List<Outcome> {
+  claim if fails { io.Folder.rename_new never called }
+
   var record = Record.open(@top)
   latest = record.applies.pop() else return []
   var steps = List<Outcome>(), kept = List<Move>()

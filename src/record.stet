@@ -58,6 +58,10 @@ fn Move.is_at_old_path(self, top: io.Folder) -> Bool {
 
 // The archive has no record while there's nothing to take back.
 pub fn Record.save(self, top: io.Folder) {
+  claim never uses files except [io.Folder.save, io.Folder.remove]
+  claim before io.Folder.save(path: name) { name == ".reunite-moves.json" }
+  claim before io.Folder.remove(path: name) { name == ".reunite-moves.json" }
+
   applies = @applies.filter(moves => not moves.is_empty())
   if applies.is_empty() { return top.remove(record_name) }
   top.save(record_name, json.encode(Record { applies }))

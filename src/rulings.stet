@@ -1,13 +1,15 @@
 // Decides which lines of a plan may be carried out. Points play no part in that.
+part proofs/rulings
+
 import system
-import ./archive { Archive, Companion }
+import ./archive { Archive, Companion, Location }
 import ./arrivals { arrival_of, keeps_label }
 import ./orphans { Orphan, orphans_of }
 import ./pairs
 import ./plan { Request }
 import ./renamed { lone_guesses }
 import ./survey { intact_pairs }
-import ./verdicts { Pair, Place }
+import ./verdicts { Pair, Place, is_orphan }
 
 // A line is refused for the first of these that applies.
 pub table Refusal | text: Str {
@@ -29,12 +31,18 @@ pub type Ruling = granted(Reunion) | refused(Refusal)
 data Paths { companions: Map<Text, Size> = Map(), recordings: Map<Text, Size> = Map() }
 
 fn Paths.new(files: Archive) -> Paths {
+  claim result.are_of(files)
+
   var found = Paths {}
   for index, file in files.companions {
+    invariant found.are_of(files)
+
     if not file.is_link { found.companions[file.at.path()] = index }
   }
 
   for index, file in files.recordings {
+    invariant found.are_of(files)
+
     if file.size is not none { found.recordings[file.at.path()] = index }
   }
 
@@ -81,6 +89,8 @@ fn trials_of(wanted: [Pair], files: Archive) -> Map<Pair, Trial> {
 
 // A companion that gains a language needs its place both with that and without.
 fn places_for(before: Companion, after: Companion, recordings: [Size]) -> List<Place> {
+  claim every recording in recordings { result.has(Place { recording, slot: after.label.slot }) }
+
   slots = [before.label.slot, after.label.slot]
   Set.of(recordings.flat_map(recording => slots.map(slot => Place { recording, slot }))).keys()
 }
@@ -89,12 +99,16 @@ fn places_for(before: Companion, after: Companion, recordings: [Size]) -> List<P
 data Judge {
   files: read Archive,
   paths: Paths,
+  intact: [Pair],
   together: Set<Size>,
   filled: Set<Place>,
   trials: Map<Pair, Trial>,
 }
 
 fn Judge.rule_on(self, request: Request, is_taken: fn(Str) -> Bool) -> Ruling {
+  proved require @knows_archive()
+  claim if result is :granted(reunion) { is_safe(reunion, request, @intact, @files) }
+
   if not @paths.companions.has(request.companion) { return :refused(:no_companion) }
   pair = @paths.pair_of(request) else return :refused(:no_recording)
   if @together.has(pair.companion) { return :refused(:intact) }
@@ -111,22 +125,55 @@ fn Judge.rule_on(self, request: Request, is_taken: fn(Str) -> Bool) -> Ruling {
 }
 
 // What only one line can have.
-type Need = companion(Size) | name(Text) | place(Place)
+type Need = companion(Size) | name(Location) | place(Place)
 
-fn Reunion.needs(self) -> List<Need> {
-  [Need.companion(@pair.companion), Need.name(@arrival.at.path())]
-    + @places.map(place => Need.place(place))
+spec fn Ruling.has_need(self, need: Need) -> Bool {
+  self is :granted(reunion) and match need {
+    :companion(companion) => reunion.pair.companion == companion
+    :name(at) => reunion.arrival.at == at
+    :place(place) => reunion.places.has(place)
+  }
+}
+
+fn Ruling.needs(self) -> List<Need> {
+  claim every need: Need { result.has(need) == @has_need(need) }
+
+  :granted(reunion) = self else return []
+  [Need.companion(reunion.pair.companion), Need.name(reunion.arrival.at)]
+    + reunion.places.map(place => Need.place(place))
+}
+
+// No two moves have the same companion, new name or place.
+spec fn are_apart(rulings: [Ruling]) -> Bool {
+  every i, one in rulings {
+    every j, another in rulings {
+      every need: Need {
+        i == j or not (one.has_need(need) and another.has_need(need))
+      }
+    }
+  }
 }
 
 fn without_conflicts(rulings: [Ruling]) -> List<Ruling> {
-  var wanted = Map<Need, Int>()
-  for ruling in rulings {
-    :granted(reunion) = ruling else continue
-    for need in reunion.needs() { wanted.increment(need) }
+  claim are_apart(result) and grants_no_more(result, rulings)
+
+  // Each need's line, or none if several have it.
+  var owners = Map<Need, Size?>()
+  for at, ruling in rulings {
+    invariant are_owners(owners, rulings[..at])
+
+    needs = ruling.needs()
+    for done, need in needs {
+      invariant are_owners(owners, rulings[..at])
+      invariant every one in needs[..done] { is_owner(owners, one, at) }
+
+      edit owner = owners.get_or_insert(need, at)
+      if owner != at { owner = none }
+    }
   }
 
   rulings.map(ruling => {
-    if ruling is :granted(reunion) and reunion.needs().any(need => wanted[need] > 1) {
+    if ruling.needs().any(need => owners[need] is none) {
       Ruling.refused(:conflict)
     } else {
       ruling
@@ -151,7 +198,11 @@ fn intact_after(rulings: [Ruling], files: Archive) -> Set<Pair> {
 
 // A guess may not stand among its neighbors, so this tries the moves together, until all hold.
 fn without_failed_guesses(take rulings: List<Ruling>, files: Archive) -> List<Ruling> {
+  claim grants_no_more(result, old rulings)
+
   loop {
+    invariant grants_no_more(rulings, old rulings)
+
     intact = intact_after(rulings, files)
     if not rulings.any(ruling => ruling.is_missing_from(intact)) { return rulings }
     rulings = rulings.map(ruling => {
@@ -164,14 +215,42 @@ fn Ruling.is_missing_from(self, intact: Set<Pair>) -> Bool {
   self is :granted(reunion) and not intact.has(reunion.pair)
 }
 
+// The move is the one that was asked for, involves no link, and takes neither a companion nor a
+// place from the `intact` pairs.
+spec fn is_safe(reunion: Reunion, request: Request, intact: [Pair], files: Archive) -> Bool {
+  files.companions.get(reunion.pair.companion) is some(companion)
+    and files.recordings.get(reunion.pair.recording) is some(recording)
+    and is_path_of(request.companion, companion.at)
+    and is_path_of(request.recording, recording.at)
+    and not companion.is_link
+    and recording.size is not none
+    and is_orphan(intact, reunion.pair.companion)
+    and reunion.arrival.label.slot.kind == companion.label.slot.kind
+    and (companion.label.slot.language is none
+      or reunion.arrival.label.slot == companion.label.slot)
+    and reunion.places.has(Place {
+      recording: reunion.pair.recording,
+      slot: reunion.arrival.label.slot,
+    })
+    and every place in reunion.places { not files.fills(intact, place) }
+}
+
 // Returns a ruling for each request. `is_taken` says whether anything at all has a path.
 pub fn judge_all(requests: [Request], files: Archive, is_taken: fn(Str) -> Bool) -> List<Ruling> {
+  claim result.size == requests.size and are_apart(result)
+  claim if intact_pairs(files) returns intact {
+    every at, ruling in result {
+      if ruling is :granted(reunion) { is_safe(reunion, requests[at], intact, files) }
+    }
+  }
+
   paths = Paths(files)
   intact = intact_pairs(files)
   judge = Judge {
     trials: trials_of(requests.filter_map(request => paths.pair_of(request)), files),
     files,
     paths,
+    intact,
     together: Set.of(intact.map(pair => pair.companion)),
     filled: files.places_of(intact),
   }

@@ -169,6 +169,8 @@ pub fn take_survey(files: Archive) -> Survey {
 
 // Returns just the intact pairs of a survey, which take much less time.
 pub fn intact_pairs(files: Archive) -> List<Pair> {
+  claim if take_survey(files) returns whole { result == whole.intact }
+
   same_name = pairs.with_same_name(files)
   guessed = renamed.find(files, Catalog(files.recordings), same_name, orphans_of(files, same_name))
   same_name + guessed.intact.map(one => one.pair)
