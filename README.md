@@ -1,11 +1,14 @@
 # reunite
 
-Surveys a tree of recordings, and proposes which of them each orphaned transcript or note belongs to. It prints its evidence, and a short list to settle by listening. It moves and changes nothing.
+Surveys a tree of recordings, and proposes which of them each orphaned transcript or note belongs to. It prints its evidence, and a short list to settle by listening. The survey moves and changes nothing. You can then have it carry out the reunions, and take them back.
 
     stet release -o out/reunite
     out/reunite FOLDER
+    out/reunite --plan FOLDER > plan.tsv
+    out/reunite --apply plan.tsv FOLDER
+    out/reunite --undo FOLDER
 
-It exits with 0 after a whole survey, 1 if part of the tree couldn't be read (the report says which), 2 if it couldn't start, and 3 if the report couldn't be written.
+A survey or a plan exits with 0 after a whole survey, 1 if part of the tree couldn't be read (the report says which), 2 if it couldn't start, and 3 if the output couldn't be written.
 
 ## An example
 In bash, make a small archive and survey it:
@@ -52,6 +55,40 @@ It prints:
 
       box/sj 2.txt (notes)
         == Soundiata 2.mp3: their numbers agree, and others in the folder were renamed the same way
+
+## Carrying out the reunions
+**`--plan FOLDER`** prints a plan in place of the report. Each line has a mark, a companion and a recording, with tabs between them, and paths written as in the report. For the archive above:
+
+    yes	box/sj 3.bm.srt	Kela/Soundiata 3.mp3
+    yes	box/sj 3.txt	Kela/Soundiata 3.mp3
+    ?	loose/janjon.txt	Kela/Djandjon.mp3
+    ?	loose/janjon.txt	phone/janjon.m4a
+
+Change `?` to `yes` or `no` as you listen, and add lines of your own.
+
+**`--apply PLAN FOLDER`** moves each `yes` companion into its recording's folder, whatever the points say. It skips `?`, `no` and blank lines. Marks may be in any case, and the plan may have CRLF and a byte order mark. Any other line stops it before anything moves, and it gives that line's number.
+
+**Later surveys trust whatever was applied.** A companion beside a recording of its name is an intact pair, so a wrong `yes` is never questioned again, and it keeps the right companion out. Check the plan first.
+
+The new name is the recording's without its extension, then `.transcript` or `.notes` if the kind would otherwise change, then the companion's language code, if any, and its own extension. So `transcripts/sj 3.txt`, with `Language: fr`, becomes `Sunjata 3.transcript.fr.txt`. A companion with no language may gain one from its new name or folder, and then needs that place free too.
+
+Lines are judged against the archive as the run finds it. Each prints `moved OLD -> NEW`, or `left OLD: REASON` with the first of these that applies:
+
+| Reason | Meaning |
+|-|-|
+| `no such companion`, `no such recording` | The survey doesn't find it, or it's a link |
+| `it's already with a recording` | It's in an intact pair, guessed or not |
+| `the recording has its own` | An intact pair fills a place that it would fill |
+| `the new name would be misread` | The survey wouldn't find it with that recording, or its kind or stated language would change |
+| `the new name is taken` | Anything at all has that name |
+| `another line conflicts` | Another line that got this far has the same companion, new name or place. Neither moves |
+| The system's reason | The move failed |
+
+A repeated line counts once. A line whose move was made earlier, and not undone, is passed over silently, so you can apply the same plan again as the listening goes on.
+
+**`--undo FOLDER`** takes back the latest apply that has moves to take back, last move first, and makes a missing folder again. Run it again to go further back. A file that's gone is left as `no such companion`, and forgotten. One that's left because `the old name is taken`, or for the system's reason, is tried again by the next undo, which goes no further back until that's cleared.
+
+Both end with a line such as `2 moved, 1 left.`, and exit with 1 if any was left, or else 0. The record of moves is FOLDER/.reunite-moves.json, and works in a copy of the archive too. If it can't be kept, or another apply or undo is running there, nothing moves and the status is 2. After a run that was killed, you can apply again or undo.
 
 ## How it decides
 **Files.** A recording is a sound or video file, by its extension, and is never opened. A companion is a *transcript* (.srt, .vtt, .eaf and the like, or with "transcript" in its name or as its folder) or else *notes* (.txt, .md, .docx, .pdf and the like). Its language comes from a tag, as in `duga.bm.srt` or `duga (français).txt`, from a folder such as `fr`, or from a transcript's `Language:` line. The first MiB of a text companion is read, and documents such as .docx and .pdf go by their names alone. Hidden files and wastebaskets are left out, and links below FOLDER aren't followed.
@@ -101,6 +138,10 @@ A name with no word of its own gets neither of the last two.
 - A list of just two exact sizes can beat the real notes, which are then unmatched, with a remark that names the list.
 - Every size in the prose is taken for the recording's. So "copied from the 32 GB card" costs the right recording 40 points.
 - Only the folders that the two files lie in are compared. So `Cassette 12/Face A/01.txt` can be proposed for `Cassette 13/Face A/01.mp3`.
+- A recording that's given a companion seems to have kept its name. So a guessed pair there, or in its run, can be lost: once `Soundiata 1.mp3` has `Soundiata 1.srt`, `sj 1.txt` beside it is taken for an orphan.
+- If a recording's name ends in a bracket, a new name with a tag, such as `Duga (1998).fr.srt`, is found with it only by a guess. So it's left as misread if there's also a `Duga (1998).wav`, or if it gives the wrong size. The guess is tried with all of the plan's moves made, so it may not hold if one of them fails.
+- A companion isn't moved to another disk that's mounted inside FOLDER.
+- A power cut during a move, or a kill on a disk such as NFS, can leave the companion with both names. Neither is removed.
 
 ## What's proved, and what's tested
 The proofs start from the files as they were read: each one's folder, name, size, kind and language, and what a companion's text mentions. They cover the runs that finish. A recording is *free* if no intact pair fills the companion's place there.
@@ -125,12 +166,21 @@ Among just the recordings that were weighed and have 25 points, it's also proved
 - Each recording that's shown has evidence that adds up to its points.
 - Each orphan is in just one entry of its section, and that entry has a line for each recording that's shown and for each piece of its evidence. Putting the names above the entries and printing them is only tested, by reading drawn reports back.
 
-The compiler checks that the program can only read files, and the runtime keeps it inside FOLDER.
+**Moves** (src/rulings.stet, src/moves.stet, src/record.stet)
+- A line is granted only for the companion and the recording that it names, and only if neither is a link, the companion is in no intact pair, and its kind and any language stay the same.
+- No intact pair fills its place at that recording, and no two granted lines have the same companion, new name or place. Finding the other formats in which it needs a place is only tested.
+- The record is saved before any file is moved, and an apply or an undo that stops with a failure has moved nothing. What the record holds is only tested.
+
+That the survey would find each moved companion with its recording is checked on every apply, before anything moves.
+
+The compiler checks that the survey and `--plan` can only read files, and the runtime lets them only read, and only inside FOLDER. For an apply or an undo, it checks that files are moved only by a rename that replaces nothing, and it's proved that no file but the record is written or removed. The runtime keeps those changes inside FOLDER.
 
 All the rest is only tested:
 - reading the tree and saying what couldn't be read, telling kinds and languages, and reading sizes, numerals and media URLs,
 - that a guess is made when it should be and has the ground that's given for it, which companions are siblings, which size an orphan takes from one, and which siblings and runs are set aside with a guess,
 - which old names a companion goes by, comparing names and folders, learning habits, finding neighbors and series, counting the recordings that share a clue, what each clue is worth, and what the first round hands to the second,
-- the report's other sections, remarks and counts, and which evidence is marked as withdrawn.
+- the report's other sections, remarks and counts, and which evidence is marked as withdrawn,
+- writing and reading a plan, the new names, that a line is granted when it should be and which reason a refused one gets, that the moves made are those granted, and that no recording moves,
+- that undoing every apply puts every companion back. That's tried on drawn archives, with a kill, a power cut or a failing disk at the file operations of a run, and with two runs at once.
 
-The points are a judgment, so a proposal can be wrong. test/large.py scrambles a made-up archive of 59,000 files, which takes about 6 seconds to survey. Of its orphans that keep a title or give an exact size, over 99% are matched, and fewer than 1 match in 1,000 is wrong. It hasn't been tried on a real archive.
+The points are a judgment, so a proposal can be wrong. test/large.py scrambles a made-up archive of 59,000 files, which takes about 6 seconds to survey. Of its orphans that keep a title or give an exact size, over 99% are matched, and fewer than 1 match in 1,000 is wrong. Applying all 10,873 of its proposals takes a few seconds on a fast disk, but each move is synced, so a slow one takes much longer. It hasn't been tried on a real archive.

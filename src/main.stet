@@ -18,17 +18,18 @@ claim never uses files except [
   record.Record.save,
 ]
 
-// Proposes which recordings the orphaned transcripts and notes below FOLDER belong to. Only
-// `--apply PLAN FOLDER` and `--undo FOLDER` change anything.
+// Proposes which recordings the orphaned transcripts and notes below FOLDER belong to. Run it as
+// `reunite FOLDER` or with `--plan FOLDER`, which only read, or with `--apply PLAN FOLDER` or
+// `--undo FOLDER`, which move companions.
 data Options {
   plan: Bool,       // print a plan to edit, in place of the report
   apply: Bool,      // move the companions that PLAN marks yes
   undo: cli.File?,  // take back the latest apply
-  // They're separate fields so that the limits can let only the second be edited.
   first: cli.File?,
   second: cli.File?,
 }
 
+// A survey's FOLDER is `first`, so that the limits in package.stet can let it only be read.
 Options is cli.Cli { undo as "--undo FOLDER", first as "PLAN", second as "FOLDER" }
 
 const usage: LogLine = "expected FOLDER, --plan FOLDER, --apply PLAN FOLDER or --undo FOLDER"
