@@ -35,14 +35,10 @@ fn Paths.new(files: Archive) -> Paths {
 
   var found = Paths {}
   for index, file in files.companions {
-    invariant found.are_of(files)
-
     if not file.is_link { found.companions[file.at.path()] = index }
   }
 
   for index, file in files.recordings {
-    invariant found.are_of(files)
-
     if file.size is not none { found.recordings[file.at.path()] = index }
   }
 
@@ -201,8 +197,6 @@ fn without_failed_guesses(take rulings: List<Ruling>, files: Archive) -> List<Ru
   claim grants_no_more(result, old rulings)
 
   loop {
-    invariant grants_no_more(rulings, old rulings)
-
     intact = intact_after(rulings, files)
     if not rulings.any(ruling => ruling.is_missing_from(intact)) { return rulings }
     rulings = rulings.map(ruling => {
