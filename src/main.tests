@@ -982,3 +982,60 @@ test "a file that takes the new name during an apply isn't overwritten, or taken
     expect (read_file("top/Kela/Duga.txt") == "another's") == (was_free == true)
   })
 }
+
+fn empty_files(paths: [Str]) -> List<(Str, Str)> { paths.map(path => (path, "")) }
+
+test "a name that ends in a bracket keeps its tagged companions" with scenarios {
+  files = [
+    ("Kela/Duga (1998).mp3", "sound"),
+    ("Kela/Duga (1998).wav", "master"),
+    ("Kela/Duga (1998).fr.srt", ""),
+    ("Kela/Sori [Siramori].mp3", "sound"),
+    ("Kela/Sori [Siramori] mariage.mp3", "sound"),
+    ("Kela/Sori [Siramori] transcript.txt", ""),
+    ("Kela/Lamban (Kela).mp3", "sound"),
+    ("Kela/Lamban (Kela) (français).txt", "Taille : 32 Go\n"),
+    ("Kita/Kaira (2001).mp3", "sound"),
+    ("Kita/Kaira (2001).bm.srt", ""),
+    ("Kita/Kaira (2001).vtt", "Language: bm\n"),
+    ("phone/Kaira 2001.mp3", "sound"),
+  ]
+  expect_report(files, """
+    7 recordings and 5 companions: 5 still together, 0 to reunite, 0 to settle by listening, 0 unmatched.
+
+    ALREADY MORE THAN ONE OF A KIND AND LANGUAGE
+      Kita/Kaira (2001).mp3
+        has Kita/Kaira (2001).bm.srt (transcript, bm)
+        has Kita/Kaira (2001).vtt (transcript, bm)
+    """)
+}
+
+test "an apply gives a name that ends in a bracket, and takes no companion from one"
+    with scenarios {
+  files = empty_files([
+    "Kela/Duga (1998).mp3",
+    "Kela/Duga (1998).wav",
+    "box/duga.fr.srt",
+    "Kita/Kaira (2001).mp3",
+    "Kita/Kaira (2001).wav",
+    "Kita/Kaira (2001).bm.srt",
+    "phone/Kaira 2001.mp3",
+    "box/kaira.bm.srt",
+  ])
+  with_archive(files, () => {
+    write_file("top/transcripts/duga.txt", "Langue : bambara\n")
+    write_plan([
+      "box/duga.fr.srt > Kela/Duga (1998).mp3",
+      "transcripts/duga.txt > Kela/Duga (1998).wav",
+      "Kita/Kaira (2001).bm.srt > phone/Kaira 2001.mp3",
+      "box/kaira.bm.srt > Kita/Kaira (2001).wav",
+    ])
+    expect run_command("--apply plan top") == ended(1, [
+      "moved box/duga.fr.srt -> Kela/Duga (1998).fr.srt",
+      "moved transcripts/duga.txt -> Kela/Duga (1998).transcript.bm.txt",
+      "left Kita/Kaira (2001).bm.srt: it's already with a recording",
+      "left box/kaira.bm.srt: the recording has its own",
+      "2 moved, 2 left.",
+    ])
+  })
+}
