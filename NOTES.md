@@ -18,9 +18,11 @@
 11. Undoing every apply puts every companion back, even after a run was killed at any moment.
 12. No file is ever lost, overwritten or altered, no recording moves, and nothing outside FOLDER changes.
 13. After an apply, each moved companion is still together with its recording, and no recording has gained a second of one kind and language.
+14. A companion that has the name of a recording beside it, apart from tags, is never offered to a recording or moved by an apply, however that name ends.
 
 ## Other rules
 - A pair is intact when both halves are in one folder and have one name, or when the recording was plainly renamed where it lay and the guess isn't set aside (README.md has both). The report lists each guess that stands, for the family to check.
+- A dot just before a tag is the tag's, so `Duga.fr.srt` has the name of `Duga.mp3`, and not of `Duga..mp3`. Any other separator there may be the name's, so `Duga_fr.srt` goes with `Duga_.mp3` ahead of `Duga.mp3`.
 - If a recording already sits beside two companions of one kind and language, such as a.srt and a.vtt, both stay. The report points them out, and the survey adds no third.
 - A companion that's in a tie still beats its rivals for each of those recordings.
 - Until a free recording that some clue singles out has 40 points, only those that are singled out are shown, and none is chosen. That's the one exception to rule 3. So notes with 51 free recordings of their very name are under "NO RECORDING FOUND". Such a companion is no rival, so other notes can be proposed for one of the 51.
@@ -38,7 +40,7 @@
 - Recordings of one name in one folder, such as a.wav and a.mp3, count as one pair toward a habit. A name with no word of its own, such as ZOOM0012, teaches none if it was replaced along with its number.
 - A pair with different names isn't taken as intact if a size that's mentioned is wrong, if the new name adds a number or a side, or if that would put two companions in one place.
 - A rounded size is ignored if the companion also gives it exactly, as in "12,4 Mo (13 004 512 octets)". So a recording that is a few bytes off has the wrong size.
-- An orphan that mentions no size goes by a sibling's: a companion in the same folder with the same name, apart from tags, unless that one is beside a recording of its name.
+- An orphan that mentions no size goes by a sibling's: a companion in the same folder with the same name, apart from tags and any separators at its end, unless that one is beside a recording of its name.
 - "MB" and "Mo" may be decimal or binary, and "1,234" may be a thousand or a decimal. Lower-case "ko", "mo" and "go", and single letters, are units only after a label such as "Size:". A label may hold the unit, as in "Size (KB): 12700". A numbered line that goes on with "Ko" or "Go" and another word is a verse, and not a size.
 - Neighbors are the nearest paired companions before and after an orphan, by name, in its folder. They may be intact, or proposed in a first round. There are two rounds.
 - A series is the files in one folder whose names differ only in their last number. Numbered files that belong to no such series make one together. Only an intact pair, or a proposal with an exact size, can show that a series was renumbered. That counts against a recording of the old number only if the orphan has the title of that pair's companion, and the recording has that of its recording.
@@ -60,7 +62,7 @@
 - A plan is in the order of the paths' own bytes, before they're escaped.
 - A plan's line has just three fields, none empty, even if it's marked `?` or `no`. A line of spaces and tabs is blank. A backslash that begins no escape stands for itself. A plan with a byte order mark may be in UTF-16.
 - A companion fills its place in every format that has the new name, so lines for `Kaira.mp3` and `Kaira.wav` can conflict. One that gains a language needs its place both with that language and without.
-- A new name isn't misread if the survey would guess the pair, as it has to for `Duga (1998).fr.srt` beside `Duga (1998).mp3`. That guess has to stand once all of the plan's moves are made.
+- A new name isn't misread if the survey would guess the pair, as it has to for the Vietnamese `Duga.vi.srt`, which reads as part 6. That guess has to stand once all of the plan's moves are made.
 - A line is passed over as long as the record has its move, whatever has become of the file since.
 - An apply goes ahead if part of the archive couldn't be read, and says so on standard error. It removes no folder that it has emptied.
 - An undo takes back whatever companion now has the new name, with any edits. If that's a link or a folder, or lies behind a link, the file counts as gone.

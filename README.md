@@ -101,7 +101,7 @@ Both end with a line such as `2 moved, 1 left.`, and exit with 1 if any was left
 
 **Numbered folders.** Every tape has a `Face A` or a `Piste 1`. So if neither the companion's name nor the recording's has a word of its own, and their folders' names are the same but for a different number, year, date or side, the names don't count. Other clues count as usual. Such a name is therefore no help after a move between numbered folders, as from `Cassette 12` to `Cassette 13`.
 
-**Intact pairs** share a folder, and a name apart from tags. A pair in one folder with different names is intact too, and is listed, if:
+**Intact pairs** share a folder, and a name apart from tags, however that name ends, as `Duga (1998).mp3` and `Duga (1998).fr.srt` do. If a companion's name can be read as two names in its folder, the longer wins. A pair in one folder with different names is intact too, and is listed, if:
 - the companion gives the exact size of that recording and of no other,
 - only that recording there has all of the old name,
 - the companion has no name of its own, as in notes.txt, and there's only one recording there, or
@@ -139,7 +139,6 @@ A name with no word of its own gets neither of the last two.
 - Every size in the prose is taken for the recording's. So "copied from the 32 GB card" costs the right recording 40 points.
 - Only the folders that the two files lie in are compared. So `Cassette 12/Face A/01.txt` can be proposed for `Cassette 13/Face A/01.mp3`.
 - A recording that's given a companion seems to have kept its name. So a guessed pair there, or in its run, can be lost: once `Soundiata 1.mp3` has `Soundiata 1.srt`, `sj 1.txt` beside it is taken for an orphan.
-- If a recording's name ends in a bracket, a new name with a tag, such as `Duga (1998).fr.srt`, is found with it only by a guess. So it's left as misread if there's also a `Duga (1998).wav`, or if it gives the wrong size. The guess is tried with all of the plan's moves made, so it may not hold if one of them fails.
 - A companion isn't moved to another disk that's mounted inside FOLDER.
 - A power cut during a move, or a kill on a disk such as NFS, can leave the companion with both names. Neither is removed.
 

@@ -38,14 +38,18 @@ const languages = [
 // Without a dot before it, "man" is a word of the title.
 const ordinary_words = words_of("man ses")
 
-const separators = ascii_set(" ._-()[]")
+pub const separators = ascii_set(" ._-()[]")
+const opening_brackets = ascii_set("([")
 
 pub fn words_of(list: Str) -> Set<Text> { Set.of(list.words().map(word => "{word}")) }
 
 pub data CompanionLabel {
   slot: Slot,
-  // What its recording may be called, longest first. For "a.fr.srt", that's "a.fr" and "a".
+  // Its name as the tags come off. For "a.fr.srt", that's "a.fr" and "a".
   stems: List<Text>,
+  // What a recording of its name may be called, longest first. A tag takes separators with it that
+  // may be the name's, so "a (1).fr.srt" has the stem "a (1", and the name "a (1)" too.
+  names: List<Text>,
   is_plain_text: Bool,
 } where stems.size > 0
 
@@ -115,38 +119,56 @@ pub fn recording_stem(name: Str) -> Str? {
 // Before the end of a name, most names of languages are words of the title, as in "en bambara 2".
 const inner_languages = words_of("bm fr")
 
-// Turns "notes_duga_2" and "duga_fr_2" into "duga_2", and adds their tags.
-fn strip_inner_tags(stem: Str, edit tags: List<Tag>) -> Text {
-  var kept = "", rest = stem
+// Turns "notes_duga_2" and "duga_fr_2" into "duga_2", and adds their tags. The second result keeps
+// the name's own brackets and drops the tag's, so "[notes] duga fr (2)" is "duga (2)".
+fn strip_inner_tags(stem: Str, edit tags: List<Tag>) -> (Text, Text) {
+  var kept = "", bracketed = "", rest = stem
   while rest.bytes.find_in(separators) is some(end) {
     next = rest.bytes.skip(end, separators)
     word = rest[..end]
     if tag_of(word, follows_dot: false) is some(tag)
         and (tag is :kind(_) or inner_languages.has(word.lower_ascii())) {
       tags.push(tag)
+      gap = rest[end..next]
+      if gap[0] is ')' | ']' { bracketed = bracketed.trim_end_chars(opening_brackets) }
+      if gap.bytes.find_in(opening_brackets) is some(at) { bracketed.add(gap[at..]) }
     } else {
       kept.add(rest[..next])
+      bracketed.add(rest[..next])
     }
 
     rest = rest[next..]
   }
 
-  kept + rest
+  (kept + rest, bracketed + rest)
 }
 
-// Returns the stems of a companion's name, and adds the tags that were taken off it.
-fn strip_tags(whole: Str, edit tags: List<Tag>) -> List<Text> {
-  var stem = whole, stems: List<Text> = [whole]
+// Returns the stem with each part of the separators that begin `cut_off`, from none to all. A dot
+// just before a tag is the tag's own, as it is an extension's.
+fn with_endings(stem: Str, cut_off: Str) -> List<Text> {
+  gap = cut_off[..cut_off.bytes.skip(0, separators)].trim_suffix(".")
+  List.filled_by(gap.size + 1, size => "{stem}{gap[..size]}")
+}
+
+// Returns the stems and the names of a companion, and adds the tags that were taken off it.
+fn strip_tags(whole: Str, edit tags: List<Tag>) -> (List<Text>, List<Text>) {
+  var stem = whole, stems: List<Text> = [whole], names: List<Text> = [whole]
   while cut_last_tag(stem) is some((shorter, tag)) {
     tags.push(tag)
     stem = shorter
     stems.push(stem)
+    names.append(with_endings(stem, whole[stem.size..]))
   }
 
-  rest = strip_inner_tags(stem, edit tags)
-  if rest != stem { stems.push(rest) }
+  (rest, bracketed) = strip_inner_tags(stem, edit tags)
+  if rest != stem {
+    stems.push(rest)
+    for name in [rest, bracketed] { names.append(with_endings(name, whole[stem.size..])) }
+  }
+
   if recording_stem(rest) is some(shorter) { stems.push(shorter) }
-  stems
+  names.append(names.filter_map(name => copy try recording_stem(name)))
+  (stems, names.sorted_by(name => -name.size))
 }
 
 // Returns none for a file that's neither a recording nor a companion.
@@ -160,7 +182,7 @@ pub fn label_of(folder: Str, name: Str) -> Label? {
   // The first tag of each sort wins, so the name outranks the extension, and both outrank a folder
   // such as transcripts/fr.
   var tags = List<Tag>()
-  stems = strip_tags(whole, edit tags)
+  (stems, names) = strip_tags(whole, edit tags)
   if transcript_extensions.has(extension) { tags.push(:kind(:transcript)) }
   for part in reverse folder.split('/').list() {
     tag = tag_of(part, follows_dot: false) else break
@@ -175,5 +197,5 @@ pub fn label_of(folder: Str, name: Str) -> Label? {
     }
   }
 
-  :companion(CompanionLabel { slot, stems, is_plain_text })
+  :companion(CompanionLabel { slot, stems, names, is_plain_text })
 }

@@ -4,6 +4,7 @@ import ./archive { Archive, Companion, Recording }
 import ./catalog { Catalog }
 import ./evidence { Evidence, Rarity, crowd, rarity_of }
 import ./fragments { Fragment }
+import ./labels { separators }
 import ./names { OldName }
 import ./sizes { Agreement, StatedSize }
 import ./verdicts { Pair, Slot, is_orphan }
@@ -23,7 +24,7 @@ pub fn Orphan.own_name(self) -> [Fragment] { @old_names[0].fragments }
 
 // Siblings, such as a.txt and a.fr.srt, were left behind by one recording.
 pub fn sibling_key(companion: Companion) -> (Text, Text) {
-  (companion.at.folder, unicode.name_key(companion.label.stem()))
+  (companion.at.folder, unicode.name_key(companion.label.stem().trim_end_chars(separators)))
 }
 
 // Each companion that's in none of the pairs is there once, and no other is.

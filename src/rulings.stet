@@ -54,7 +54,7 @@ fn Paths.pair_of(self, request: Request) -> Pair? {
 
 // What would come of a move, if it were the only one. `namesakes` are the recordings whose name the
 // companion would have, as Kaira.txt has Kaira.mp3's and Kaira.wav's. If it has none, the survey
-// may still guess a pair, as it has to for "Duga (1998).fr.srt" beside "Duga (1998).mp3".
+// may still guess a pair, as it has to for the Vietnamese "Duga.vi.srt", which reads as part 6.
 data Trial { arrival: Companion, namesakes: List<Size> = [], guess: Size? = none }
 
 fn trials_of(wanted: [Pair], files: Archive) -> Map<Pair, Trial> {

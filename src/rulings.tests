@@ -73,28 +73,47 @@ test "a line that's refused for another reason conflicts with none" {
     == ["taken", "x/a.md", "no_recording"]
 }
 
-test "a new name isn't misread if the survey would guess the pair" {
-  listing = ["x/Duga (1998).mp3", "x/Duga (1998) live.mp3", "x/Duga (1998) live.txt", "c.fr.srt"]
+test "a name that ends in a bracket is given like any other" {
+  beside = each(
+    "x/Duga (1998) live.mp3\nx/Duga (1998) live.txt",
+    "x/Duga (1998).wav",
+    "x/Duga (1998).bm.srt = Size: 99 bytes",
+    "x/duga.fr.vtt\nx/duga.fr.sbv",
+  )
+  listing = ["x/Duga (1998).mp3", beside, "c.fr.srt = Size: 99 bytes"]
   expect ruled(listing, ["c.fr.srt > x/Duga (1998).mp3"]) == ["x/Duga (1998).fr.srt"]
+}
+
+// "vi" is read as part 6, so only a guess finds such a transcript with its recording.
+const vietnamese = "Language: vi|File: Duga.mp3"
+
+test "a new name isn't misread if the survey would guess the pair" {
+  expect ruled(["x/Duga.mp3", "c.srt = {vietnamese}"], ["c.srt > x/Duga.mp3"]) == ["x/Duga.vi.srt"]
   expect ruled(["x/a.mp3 = 5000", "c.srt = Language: vi|Size: 5000 bytes"], ["c.srt > x/a.mp3"])
     == ["x/a.vi.srt"]
 }
 
 test "a new name is misread if that guess wouldn't be made, or wouldn't stand" {
   obstacle = each(
-    "x/Duga (1998).wav",
-    "x/Duga (1998).bm.srt = Size: 99 bytes",
-    "x/duga.fr.vtt\nx/duga.fr.sbv",
+    "x/Duga.wav",
+    "x/Duga.vi.txt = Size: 99 bytes",
+    "x/one.vtt = {vietnamese}\nx/two.vtt = {vietnamese}",
   )
-  expect ruled(["x/Duga (1998).mp3", obstacle, "c.fr.srt"], ["c.fr.srt > x/Duga (1998).mp3"])
+  expect ruled(["x/Duga.mp3", obstacle, "c.srt = {vietnamese}"], ["c.srt > x/Duga.mp3"])
     == ["misread"]
 }
 
 test "lines that rest on a guess are judged one by one, and can conflict" {
-  listing = ["x/a (1).mp3", "b.bm.srt = Size: 99 bytes", "c.fr.srt", "d.en.srt", "e.en.vtt"]
-  lines = ["b.bm.srt", "c.fr.srt", "d.en.srt", "e.en.vtt"].map(path => "{path} > x/a (1).mp3")
-  expect ruled(listing, lines.map(line => line[..]))
-    == ["misread", "x/a (1).fr.srt", "conflict", "conflict"]
+  listing = [
+    "x/Duga.mp3",
+    "b.srt = {vietnamese}|Size: 99 bytes",
+    "c.vtt = {vietnamese}",
+    "d.srt = Language: xi|File: Duga.mp3",
+    "e.vtt = Language: xi|File: Duga.mp3",
+  ]
+  lines = ["b.srt", "c.vtt", "d.srt", "e.vtt"].map(path => "{path} > x/Duga.mp3")
+  expect ruled(listing.map(line => line[..]), lines.map(line => line[..]))
+    == ["misread", "x/Duga.vi.vtt", "conflict", "conflict"]
 }
 
 test "a guess that another line would spoil isn't relied on" {
