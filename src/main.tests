@@ -1039,3 +1039,115 @@ test "an apply gives a name that ends in a bracket, and takes no companion from 
     ])
   })
 }
+
+const guessed_pairs = [
+  "box/sj 1.txt",
+  "box/sj 2.txt",
+  "box/Soundiata 1.mp3",
+  "box/Soundiata 2.mp3",
+  "loose/sj 3.txt",
+  "Kela/Soundiata 3.mp3",
+  "Kita/Duga.txt",
+  "Kita/Duga Kita 1998.mp3",
+  "phone/Duga mariage.mp3",
+  "transcripts/sj 1.srt",
+  "transcripts/sj 2.srt",
+  "transcripts/Duga Kita 1998.srt",
+]
+
+// Runs a scene in which "plan" would bring a transcript to each recording that has guessed notes.
+fn with_guessed_pairs(scene: fn()) {
+  with_archive(empty_files(guessed_pairs), () => {
+    write_plan([
+      "transcripts/Duga Kita 1998.srt > Kita/Duga Kita 1998.mp3",
+      "transcripts/sj 1.srt > box/Soundiata 1.mp3",
+      "transcripts/sj 2.srt > box/Soundiata 2.mp3",
+    ])
+    scene()
+  })
+}
+
+test "guessed pairs and their habit outlast an apply that brings their recordings transcripts"
+    with scenarios {
+  with_guessed_pairs(() => {
+    expect run_command("--apply plan top") == ended(0, [
+      "moved transcripts/Duga Kita 1998.srt -> Kita/Duga Kita 1998.srt",
+      "moved transcripts/sj 1.srt -> box/Soundiata 1.srt",
+      "moved transcripts/sj 2.srt -> box/Soundiata 2.srt",
+      "3 moved, 0 left.",
+    ])
+    expect run_command("top") == ended(0, [
+      """
+        5 recordings and 7 companions: 6 still together, 1 to reunite, 0 to settle by listening, 0 unmatched.
+
+        PROPOSED REUNIONS
+          loose/sj 3.txt (notes)
+            -> Kela/Soundiata 3.mp3 [73 points]
+                +8  the names share "3"
+                -8  each name has a word that the other lacks
+               +73  the new name follows the habit of writing "Soundiata" for "sj" (2 pairs)
+
+        RENAMING HABITS
+          writing "Soundiata" for "sj" (2 pairs)
+
+        STILL TOGETHER UNDER DIFFERENT NAMES
+          Kita/Duga.txt (notes)
+            == Duga Kita 1998.mp3: the recording's name has all of the old name
+
+          box/sj 1.txt (notes)
+            == Soundiata 1.mp3: their numbers agree, and others in the folder were renamed the same way
+
+          box/sj 2.txt (notes)
+            == Soundiata 2.mp3: their numbers agree, and others in the folder were renamed the same way
+        """,
+    ])
+    expect run_command("--plan top") == ended(0, ["yes\tloose/sj 3.txt\tKela/Soundiata 3.mp3"])
+
+    write_plan([
+      "Kita/Duga.txt > phone/Duga mariage.mp3",
+      "loose/sj 3.txt > box/Soundiata 1.mp3",
+      "box/Soundiata 2.srt > Kela/Soundiata 3.mp3",
+      "loose/sj 3.txt > Kela/Soundiata 3.mp3",
+    ])
+    expect run_command("--apply plan top") == ended(1, [
+      "left Kita/Duga.txt: it's already with a recording",
+      "left loose/sj 3.txt: the recording has its own",
+      "left box/Soundiata 2.srt: it's already with a recording",
+      "moved loose/sj 3.txt -> Kela/Soundiata 3.txt",
+      "1 moved, 3 left.",
+    ])
+  })
+}
+
+test "a companion that was named by hand is a sign that its recording kept its name"
+    with scenarios {
+  paths = [
+    "box/sj 1.txt",
+    "box/sj 2.txt",
+    "box/Soundiata 1.mp3",
+    "box/Soundiata 2.mp3",
+    "box/Soundiata 1.srt",
+    "box/Soundiata 2.srt",
+  ]
+  expect_report(empty_files(paths), """
+    2 recordings and 4 companions: 2 still together, 0 to reunite, 0 to settle by listening, 2 unmatched.
+
+    NO RECORDING FOUND
+      box/sj 1.txt (notes)
+      box/sj 2.txt (notes)
+    """)
+}
+
+test "a sibling stays if its size is all that keeps the notes with their recording" with scenarios {
+  paths = ["box/Duga.txt", "box/Kaira.srt", "box/Sori.mp3", "Kela/Lamban.mp3", "loose/mariage.md"]
+  with_archive(empty_files(paths), () => {
+    write_file("top/box/Duga.srt", "Size: 1234 bytes\n")
+    write_file("top/box/Kaira.mp3", "x".repeat(1234))
+    write_plan(["box/Duga.srt > Kela/Lamban.mp3", "loose/mariage.md > box/Sori.mp3"])
+    expect run_command("--apply plan top") == ended(1, [
+      "left box/Duga.srt: it would break up a pair",
+      "moved loose/mariage.md -> box/Sori.md",
+      "1 moved, 1 left.",
+    ])
+  })
+}
