@@ -1,9 +1,11 @@
 // Builds and surveys archives that exist only as a listing.
+import random
 import ./archive { Archive, Companion, Location, Recording }
 import ./clues { clues_in }
 import ./labels
+import ./plan { Request }
 import ./survey { take_survey }
-import ./verdicts { Fit }
+import ./verdicts { Fit, Pair }
 
 // Each line is a path. After " = " comes a recording's size, or a companion's text with | between
 // its lines.
@@ -50,4 +52,51 @@ pub fn outcome(listing: Str) -> Text {
   }
 
   lines.join("\n")
+}
+
+// Draws a listing in which many pairs are guessed, on every ground, and lean on other companions.
+pub fn listing_of_guesses(edit rng: random.Rng) -> Text {
+  var lines = Map<Text, Str>()
+  for (path, size) in [
+    ("box/Soundiata 1.mp3", "5"),
+    ("box/Soundiata 2.mp3", "6"),
+    ("box/Duga Kita.mp3", "7"),
+    ("box/Kaira.mp3", "8"),
+    ("x/Duga.mp3", "9"),
+    ("x/sj 1 live.mp3", "9"),
+  ] {
+    if rng.below(5) > 0 { lines[path] = size }
+  }
+
+  lines["y/Lamban.mp3"] = "4"
+  for _ in 0..12 {
+    folder = ["box", "box", "box", "box", "x", "y"][rng.below(6)]
+    stem = ["sj 1", "sj 2", "Duga", "Duga", "Kita", "Kaira", "notes"][rng.below(7)]
+    ending = [".txt", ".md", ".srt", ".srt", ".fr.srt"][rng.below(5)]
+    text = ["Size: 7 bytes", "Size: 8 bytes", "Size: 99 bytes", "Language: vi|Size: 5 bytes"]
+    lines["{folder}/{stem}{ending}"] = text.get(rng.below(10)) else ""
+  }
+
+  lines.map((path, contents) => "{path} = {contents}").sorted().join("\n")
+}
+
+// Draws a plan that sends about half of the companions to a recording each.
+pub fn plan_for(files: Archive, edit rng: random.Rng) -> List<Request> {
+  var requests = List<Request>()
+  for file in files.companions {
+    recording = files.recordings.get(rng.below(2 * files.recordings.size)) else continue
+    requests.push(Request { companion: file.at.path(), recording: recording.at.path() })
+  }
+
+  rng.shuffle(edit requests)
+  requests
+}
+
+// The paths of the pairs that a whole survey finds intact.
+pub fn pairs_in(files: Archive) -> Set<(Text, Text)> {
+  Set.of(take_survey(files).intact.map(pair => paths_of(pair, files)))
+}
+
+fn paths_of(pair: Pair, files: Archive) -> (Text, Text) {
+  (files.companions[pair.companion].at.path(), files.recordings[pair.recording].at.path())
 }

@@ -1,5 +1,7 @@
 // Applies drawn plans to drawn archives, and holds the results against whole surveys.
+import random
 import system { FakeDisk }
+import ./helpers { listing_of_guesses, pairs_in, plan_for }
 import ./survey { take_survey }
 import ./verdicts { Slot }
 
@@ -122,11 +124,35 @@ test "drawn plans keep the rules, and are all undone" (
         for move in made { expect_together(move, before, after) }
       }
 
+      expect pairs_in(after).has_all(pairs_in(before))
       had = holders(before)
       expect holders(after).all((place, paths) => paths.size == 1 or had.get(place) == paths)
     }
 
     for _ in plans { expect turn.undo().all(outcome => outcome is :moved(_, _)) }
     expect Fs.files == original
+  }
+}
+
+fn disk_of(listing: Str) -> FakeDisk {
+  var disk = FakeDisk.new()
+  for line in listing.lines() {
+    (path, some(text)) = line.cut_text(" = ") else panic("each file has contents")
+    contents = if text.to_int() is some(size) { "x".repeat(size) } else { text.replace("|", "\n") }
+    disk.files["top/{path}"] = contents.into_bytes()
+  }
+
+  disk
+}
+
+test "every pair that's intact before an apply is intact after it" (seed: u32) {
+  var rng = random.new(seed)
+  with Fs, Disk, FileInfo, FileControl = disk_of(listing_of_guesses(edit rng)) {
+    turn = Turn("top")
+    for _ in 0..3 {
+      before = scan.read_archive("top")
+      _ = turn.apply(plan_for(before, edit rng), before)
+      expect pairs_in(before).difference(pairs_in(scan.read_archive("top"))).keys() == []
+    }
   }
 }

@@ -229,6 +229,12 @@ spec fn is_safe(reunion: Reunion, request: Request, intact: [Pair], files: Archi
     and every place in reunion.places { not files.fills(intact, place) }
 }
 
+// If anything moves, a survey will still find each of the `intact` pairs.
+spec fn keep_pairs(rulings: [Ruling], intact: [Pair], files: Archive) -> Bool {
+  (every ruling in rulings { ruling is :refused(_) })
+    or (intact_after(rulings, files) returns _ and every pair in intact { intact_after(rulings, files).has(pair) })
+}
+
 // Returns a ruling for each request. `is_taken` says whether anything at all has a path.
 pub fn judge_all(requests: [Request], files: Archive, is_taken: fn(Str) -> Bool) -> List<Ruling> {
   claim result.size == requests.size and are_apart(result)
@@ -237,6 +243,8 @@ pub fn judge_all(requests: [Request], files: Archive, is_taken: fn(Str) -> Bool)
       if ruling is :granted(reunion) { is_safe(reunion, requests[at], intact, files) }
     }
   }
+
+  claim if intact_pairs(files) returns intact { keep_pairs(result, intact, files) }
 
   paths = Paths(files)
   intact = intact_pairs(files)
