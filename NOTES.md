@@ -1,8 +1,7 @@
 # Notes
 
 ## Open questions about the spec
-- **Should a move be refused if it costs another companion its guessed pair?** It isn't, as the ticket has no such reason. Once `Soundiata 1.mp3` is given `Soundiata 1.srt`, it seems to have kept its name, so `sj 1.txt` beside it is no longer guessed to be with it. Those notes stay where they are, but later surveys take them for an orphan. The alternative is for the survey to go on guessing beside a companion that was applied.
-- **Does an undo go further back while a file of the latest apply is stuck?** It doesn't. That apply still has a move to take back, and an earlier apply may have moved the same file. The alternative is to try that file again and then go on.
+None.
 
 ## Rules that must always hold
 1. An intact pair is never broken up: its companion is offered to no other recording, and its place is offered to no other companion.
@@ -35,7 +34,7 @@
 - A guess takes up room only if it stands without that. So two guesses that each fill the place that the other's companion names are both set aside.
 - A pair that's set aside doesn't vouch for a run. If that leaves one pair in the run, it's set aside too.
 - Duga/03.mp3 has the very name "Duga 3". "No word of its own" is asked of the companion's name, without its tags or its folder.
-- A numbered pair isn't guessed if its old name lives on in a recording that has no companion, and that may leave too few for a run. Such pairs count as set aside for "It may still belong to", but get no 5 points.
+- A numbered pair isn't guessed if its old name lives on in a recording that has no companion but those that an apply brought, and that may leave too few for a run. Such pairs count as set aside for "It may still belong to", but get no 5 points.
 - "It has the name of" goes by the companion's own name, with or without its tags, and not by a file name that it gives. A link isn't counted, and a recording that's only proposed for another companion is. "It may still belong to" isn't said of a sibling that had no pair of its own.
 - Recordings of one name in one folder, such as a.wav and a.mp3, count as one pair toward a habit. A name with no word of its own, such as ZOOM0012, teaches none if it was replaced along with its number.
 - A pair with different names isn't taken as intact if a size that's mentioned is wrong, if the new name adds a number or a side, or if that would put two companions in one place.
@@ -64,8 +63,10 @@
 - A companion fills its place in every format that has the new name, so lines for `Kaira.mp3` and `Kaira.wav` can conflict. One that gains a language needs its place both with that language and without.
 - A new name isn't misread if the survey would guess the pair, as it has to for the Vietnamese `Duga.vi.srt`, which reads as part 6. That guess has to stand once all of the plan's moves are made.
 - A line is passed over as long as the record has its move, whatever has become of the file since.
+- A companion counts as brought while it has the path that its latest move gave it, with any edits, unless it's a link. If its recording is renamed or moved again, it's guessed about or matched like any other.
 - An apply goes ahead if part of the archive couldn't be read, and says so on standard error. It removes no folder that it has emptied.
 - An undo takes back whatever companion now has the new name, with any edits. If that's a link or a folder, or lies behind a link, the file counts as gone.
+- An undo goes no further back while a file of the latest apply is stuck, as an earlier apply may have moved the same file.
 - An undo puts a companion back even if its old place has been filled under another name.
-- After a kill, the next apply or undo finds out which moves were made from where the files are. It stops with status 2 while it can't look.
+- After a kill, the next apply or undo finds out which moves were made from where the files are. It stops with status 2 while it can't look. A survey finds out in the same way, but saves nothing, and if it can't look, it lists the record as unreadable. The record comes first in that list.
 - A damaged record stops an apply or an undo with status 2, and is left as it is. If the output can't be written, the moves stay made and the status is 3.

@@ -109,6 +109,8 @@ Both end with a line such as `2 moved, 1 left.`, and exit with 1 if any was left
 
 Such a pair is only a guess. It's set aside if a recording in another folder has the companion's very name, or the very file name that it gives ("the names are the same"), has room for it and its siblings, and isn't ruled out by a size. But it stays if the recording beside it has the exact size, or such a very name itself. A name counts for none of this if it has no word of its own, as in `01` or `REC001`, or if more than 50 recordings have it in theirs. A companion whose pair is set aside is an orphan, and so are its siblings.
 
+A recording with a companion of its own name has probably kept that name, so it isn't guessed to have added to an old name, or to be in a run. But a companion that an apply brought, and no undo has taken back, is no such sign. Guesses are made as if it weren't there, except that it fills its place. The survey and `--plan` learn of it from the record of moves, and take no lock. If the record is damaged or can't be read, they go on as if there were none, and treat it as a file that couldn't be read.
+
 **Habits** are words that were replaced, added or dropped, and years or dates that were added or dropped, in at least two intact pairs. If both halves of a pair were renamed, a line such as `File: ZOOM0012.WAV` gives the old name.
 
 | Evidence | Points |
@@ -138,7 +140,7 @@ A name with no word of its own gets neither of the last two.
 - A list of just two exact sizes can beat the real notes, which are then unmatched, with a remark that names the list.
 - Every size in the prose is taken for the recording's. So "copied from the 32 GB card" costs the right recording 40 points.
 - Only the folders that the two files lie in are compared. So `Cassette 12/Face A/01.txt` can be proposed for `Cassette 13/Face A/01.mp3`.
-- A recording that's given a companion seems to have kept its name. So a guessed pair there, or in its run, can be lost: once `Soundiata 1.mp3` has `Soundiata 1.srt`, `sj 1.txt` beside it is taken for an orphan.
+- Only the record of moves in FOLDER itself counts. So a survey of a folder above or below it takes what was brought to be named by hand, and may lose the guesses beside it. So may a survey after the recording's folder is renamed, as the record goes by paths.
 - A companion isn't moved to another disk that's mounted inside FOLDER.
 - A power cut during a move, or a kill on a disk such as NFS, can leave the companion with both names. Neither is removed.
 

@@ -20,7 +20,13 @@ pub fn Location.path(self) -> Text {
 // A symbolic link isn't followed, so it has no size.
 pub data Recording { at: Location, stem: Text, size: Int? }
 
-pub data Companion { at: Location, label: CompanionLabel, clues: Clues, is_link: Bool = false }
+pub data Companion {
+  at: Location,
+  label: CompanionLabel,
+  clues: Clues,
+  is_link: Bool = false,
+  is_brought: Bool = false,  // by an apply, and not taken back
+}
 
 // The language that notes give is their recording's, so only a transcript takes it as its own.
 pub fn Companion.new(at: Location, take label: CompanionLabel, clues: Clues) -> Companion {

@@ -8,7 +8,8 @@ fn named_after(recording: Recording, kind_tag: Str, companion: Companion) -> Com
   name = "{recording.stem}{kind_tag}{language_tag}.{extension}"
   some(:companion(label)) =
     labels.label_of(recording.at.folder, name) else panic("its extension makes a file a companion")
-  Companion(Location { folder: recording.at.folder, name }, label, companion.clues)
+  at = Location { folder: recording.at.folder, name }
+  Companion { ..Companion(at, label, companion.clues), is_brought: true }
 }
 
 // Returns the companion as it would be once it's moved to the recording.

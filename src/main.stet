@@ -59,7 +59,7 @@ fn print_outcomes(outcomes: [Outcome]) -> u8 {
 fn apply(plan_path: Path, top: Path) -> u8 {
   turn = Turn(top)
   requests = moves.read_plan(plan_path)
-  files = scan.read_archive(top)
+  files = scan.read_tree(top)
   if not files.problems.is_empty() { Log.line("reunite: part of the archive couldn't be read") }
   print_outcomes(turn.apply(requests, files))
 }

@@ -1151,3 +1151,56 @@ test "a sibling stays if its size is all that keeps the notes with their recordi
     ])
   })
 }
+
+test "a survey goes on without a record that's damaged or can't be read, and lists it"
+    with scenarios {
+  with_archive(empty_files(["box/Duga.txt", "Kela/Duga.mp3"]), () => {
+    whole = run_command("top").stdout
+    record = "top/.reunite-moves.json"
+    write_file(record, "\{")
+    reason = each("it's damaged", "access is denied")
+    if reason == "access is denied" {
+      main_host().edit_disk(disk => { disk.denied = [record] })
+    }
+
+    planned = run_command("--plan top")
+    expect planned.exit_code == 1 and planned.stderr.contains("incomplete")
+    expect planned.stdout == "yes\tbox/Duga.txt\tKela/Duga.mp3\n"
+    surveyed = run_command("top")
+    expect surveyed.exit_code == 1 and surveyed.stderr.contains("incomplete")
+    listed = "COULD NOT BE READ, SO THIS SURVEY IS INCOMPLETE\n  .reunite-moves.json: {reason}\n"
+    expect surveyed.stdout == whole.replace("PROPOSED", "{listed}\nPROPOSED")
+  })
+}
+
+fn expect_guesses_stand() {
+  before = main_host().edit_disk(disk => copy disk.files)
+  result = run_command("top")
+  expect result.exit_code == 0 and result.stdout.count("\n    == ") == 3
+  expect main_host().edit_disk(disk => copy disk.files) == before
+}
+
+test "a survey keeps its guesses after an apply or an undo was killed, and changes nothing"
+    with scenarios {
+  with_guessed_pairs(() => {
+    command = each("--apply plan top", "--undo top")
+    if command == "--undo top" { expect run_command("--apply plan top").exit_code == 0 }
+    simulate(except: [:power_loss], () => { _ = run_command(command) })
+    expect_guesses_stand()
+  })
+}
+
+test "a survey keeps its guesses while an apply is running" with scenarios {
+  with_guessed_pairs(() => {
+    last = 200
+    operation = each(1..=last)
+    (_, paused) = sim.pause_at_file_operation(
+      operation,
+      1m,
+      () => run_command("--apply plan top"),
+      _ => expect_guesses_stand(),
+    )
+
+    if operation == last { expect paused is none }  // So no operation was left out.
+  })
+}

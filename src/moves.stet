@@ -91,10 +91,11 @@ fn move_for(reunion: Reunion, files: Archive) -> Move {
 
 pub fn read_plan(path: Path) -> List<Request> { plan.parse(io.read(path)) }
 
-pub fn Turn.apply(self, requests: [Request], files: Archive) -> List<Outcome> {
+pub fn Turn.apply(self, requests: [Request], take files: Archive) -> List<Outcome> {
   claim if fails { io.Folder.rename_new never called }
 
   var record = Record.open(@top)
+  record.mark_brought(edit files)
   made = Set.of(record.applies.flat_map(moves => {
     moves.map(move => Request { companion: move.old_path, recording: move.recording })
   }))

@@ -6,9 +6,9 @@ import crc
 import io
 import json { Json }
 import system
-import ./archive { Location }
+import ./archive { Archive, Location }
 
-const record_name = ".reunite-moves.json"
+pub const record_name = ".reunite-moves.json"
 
 // The paths are relative to the top, so that they hold in a copy of the archive.
 pub data Move { old_path: Text, new_path: Text, recording: Text, doubt: Doubt? = none }
@@ -68,6 +68,16 @@ pub fn Record.save(self, top: io.Folder) {
 }
 
 // Forgets each move in doubt that wasn't made, or was taken back, and confirms the others.
+fn Record.clear_doubts(edit self, top: io.Folder) {
+  for edit moves in @applies {
+    moves =
+      moves.filter(move => not move.is_at_old_path(top)).map(move => Move { ..move, doubt: none })
+  }
+
+  @applies.retain(moves => not moves.is_empty())
+}
+
+// Clears the doubts for good.
 pub fn Record.settle(edit self, top: io.Folder) {
   doubted = @applies.flat_map(moves => moves.filter(move => move.doubt is not none))
   if doubted.is_empty() { return }
@@ -78,19 +88,41 @@ pub fn Record.settle(edit self, top: io.Folder) {
     if kind_at(top, folder) == :folder { top.sync(folder) }
   }
 
-  for edit moves in @applies {
-    moves =
-      moves.filter(move => not move.is_at_old_path(top)).map(move => Move { ..move, doubt: none })
-  }
-
-  @applies.retain(moves => not moves.is_empty())
+  @clear_doubts(top)
   @save(top)
+}
+
+fn Record.as_saved(top: io.Folder) -> Record {
+  saved = top.read(record_name) catch io.Error { reason: :missing, .. } { return Record {} }
+  json.decode_saved<Record>(saved) catch _ { fail Damaged {} }
 }
 
 // The caller holds the archive's lock.
 pub fn Record.open(top: io.Folder) -> Record {
-  saved = top.read(record_name) catch io.Error { reason: :missing, .. } { return Record {} }
-  var record = json.decode_saved<Record>(saved) catch _ { fail Damaged {} }
+  var record = Record.as_saved(top)
   record.settle(top)
   record
+}
+
+// Returns what `open` would, but changes nothing, and so needs no lock.
+pub fn Record.look_at(top: io.Folder) -> Record {
+  var record = Record.as_saved(top)
+  record.clear_doubts(top)
+  record
+}
+
+// Marks the companions that an apply brought to where they are. As for an undo, that's whatever
+// has the new name, unless it's a link.
+pub fn Record.mark_brought(self, edit files: Archive) {
+  var brought = Set<Text>()
+  for moves in @applies {
+    for move in moves {
+      _ = brought.swap_remove(move.old_path)
+      brought.add(move.new_path)
+    }
+  }
+
+  for edit file in files.companions {
+    file.is_brought = not file.is_link and brought.has(file.at.path())
+  }
 }

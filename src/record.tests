@@ -1,5 +1,6 @@
 import file_details
 import system { FakeDisk }
+import ./helpers { archive_of }
 
 fn disk_with_notes() -> FakeDisk {
   var disk = FakeDisk.new()
@@ -62,4 +63,24 @@ test "a damaged record is refused, and left as it is" {
   top.save(record_name, text)
   expect Record.open(top) fails Damaged {}
   expect top.read_text(record_name) == text
+}
+
+test "a look finds what opening would, and leaves the record in doubt" {
+  top = leave_in_doubt()
+  if each(false, true) { top.rename("a.txt", "b.txt") }
+  before = copy Fs.files
+  seen = Record.look_at(top)
+  expect Fs.files == before
+  expect seen == Record.open(top)
+}
+
+test "a companion is brought while it has the name that its latest move gave it" {
+  var files = archive_of("a.txt\nb.txt\nc.txt\nd.txt")
+  files.companions[3].is_link = true
+  later = [
+    Move { ..one_move, old_path: "b.txt", new_path: "c.txt" },
+    Move { ..one_move, old_path: "e.txt", new_path: "d.txt" },
+  ]
+  Record { applies: [[one_move], later] }.mark_brought(edit files)
+  expect files.companions.map(file => file.is_brought) == [false, false, true, false]
 }

@@ -23,6 +23,13 @@ data Search {
   unchanged: Set<Size>,
 }
 
+// Returns the recordings of these pairs, leaving out a pair whose companion an apply brought. That
+// one was named after its recording, so it's no sign of what the recording used to be called.
+pub fn vouched_for(pairs: [Pair], files: Archive) -> Set<Size> {
+  by_hand = pairs.filter(pair => not files.companions[pair.companion].is_brought)
+  Set.of(by_hand.map(pair => pair.recording))
+}
+
 fn only(recordings: [Size]) -> Size? {
   claim if result is some(one) {
     recordings.has(one) and every other in recordings { other == one }
@@ -359,9 +366,9 @@ pub fn find(files: Archive, recordings: Catalog, same_name: [Pair], orphans: [Or
     recordings,
   )
 
-  search = Search { files, recordings, unchanged: Set.of(same_name.map(pair => pair.recording)) }
+  search = Search { files, recordings, unchanged: vouched_for(same_name, files) }
   first = search.partners(orphans)
-  spoken_for = search.unchanged.union(Set.of(first.found.map(one => one.pair.recording)))
+  spoken_for = search.unchanged.union(vouched_for(first.found.map(one => one.pair), files))
   Runs { whole: runs, broken_up } = search.runs(first.left, spoken_for)
   in_runs = runs.flat_map(run => run.map(pair => Renamed { pair, ground: :run }))
   prove every one in in_runs {

@@ -7,7 +7,7 @@ import ./arrivals { arrival_of, keeps_label }
 import ./orphans { Orphan, orphans_of }
 import ./pairs
 import ./plan { Request }
-import ./renamed { lone_guesses }
+import ./renamed { lone_guesses, vouched_for }
 import ./survey { intact_pairs }
 import ./verdicts { Pair, Place, is_orphan }
 
@@ -75,7 +75,7 @@ fn trials_of(wanted: [Pair], files: Archive) -> Map<Pair, Trial> {
   // The other arrivals may never come, so none takes a size from them.
   alone = orphans_of(after, same_name)
     .map(orphan => Orphan { ..orphan, sizes: arrivals[orphan.companion].clues.sizes })
-  unchanged = Set.of(pairs.with_same_name(files).map(pair => pair.recording))
+  unchanged = vouched_for(pairs.with_same_name(files), files)
   for pair in lone_guesses(after, unchanged, alone) {
     trials[wanted[pair.companion]].guess = pair.recording
   }
@@ -232,7 +232,8 @@ spec fn is_safe(reunion: Reunion, request: Request, intact: [Pair], files: Archi
 // If anything moves, a survey will still find each of the `intact` pairs.
 spec fn keep_pairs(rulings: [Ruling], intact: [Pair], files: Archive) -> Bool {
   (every ruling in rulings { ruling is :refused(_) })
-    or (intact_after(rulings, files) returns _ and every pair in intact { intact_after(rulings, files).has(pair) })
+    or (intact_after(rulings, files) returns _
+      and every pair in intact { intact_after(rulings, files).has(pair) })
 }
 
 // Returns a ruling for each request. `is_taken` says whether anything at all has a path.

@@ -116,10 +116,35 @@ test "lines that rest on a guess are judged one by one, and can conflict" {
     == ["misread", "x/Duga.vi.vtt", "conflict", "conflict"]
 }
 
-test "a guess that another line would spoil isn't relied on" {
-  // The recording has all of the stated name, which counts only until it has a namesake.
+test "a companion that another line brings doesn't spoil a guess" {
+  // The recording has all of the stated name, which counts only while it may have been renamed.
   listing = ["x/Duga Kela.mp3", "c.srt = Language: vi|File: Duga.mp3", "d.txt"]
   lines = ["c.srt > x/Duga Kela.mp3", "d.txt > x/Duga Kela.mp3"]
   expect ruled(listing, lines[..1]) == ["x/Duga Kela.vi.srt"]
-  expect ruled(listing, lines) == ["misread", "x/Duga Kela.txt"]
+  expect ruled(listing, lines) == ["x/Duga Kela.vi.srt", "x/Duga Kela.txt"]
+}
+
+test "a guess that another line would spoil isn't relied on" {
+  // Once Duga.srt has gone, no size keeps Duga.vtt from being guessed for the same place.
+  listing = [
+    "x/Duga Kela.mp3",
+    "x/Duga.srt = Size: 99 bytes",
+    "x/Duga.vtt = Language: vi",
+    "y/Kaira.mp3",
+    "c.srt = Language: vi|File: Duga.mp3",
+  ]
+  lines = ["c.srt > x/Duga Kela.mp3", "x/Duga.srt > y/Kaira.mp3"]
+  expect ruled(listing, lines[..1]) == ["x/Duga Kela.vi.srt"]
+  expect ruled(listing, lines) == ["misread", "y/Kaira.srt"]
+}
+
+test "a companion that's only guessed to be with its new recording breaks no run" {
+  listing = [
+    "x/sj 1.txt",
+    "x/sj 2.txt",
+    "x/Sunjata 1.mp3 = 5000",
+    "x/Sunjata 2.mp3",
+    "c.srt = Language: vi|Size: 5000 bytes",
+  ]
+  expect ruled(listing, ["c.srt > x/Sunjata 1.mp3"]) == ["x/Sunjata 1.vi.srt"]
 }

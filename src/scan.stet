@@ -5,6 +5,7 @@ import system
 import ./archive { Archive, Companion, Location, Problem, Recording }
 import ./clues { Clues, clues_in }
 import ./labels
+import ./record { Damaged, Record, record_name }
 
 // The wastebaskets of Windows and of network drives, and Windows's own backups.
 const system_folders = [
@@ -68,7 +69,7 @@ fn add_file(edit found: Archive, entry: WalkEntry, at: Location, is_link: Bool) 
 }
 
 // Fails only if the top can't be opened. Any other failure is listed among the archive's problems.
-pub fn read_archive(top: Path) -> Archive {
+pub fn read_tree(top: Path) -> Archive {
   var found = Archive {}
   file_trees.walk_in(io.Folder.open_to_read(top), entry => {
     at = Location.of(system.decode_file_name(entry.relative_path))
@@ -85,6 +86,22 @@ pub fn read_archive(top: Path) -> Archive {
 
     :enter
   })
+
+  found
+}
+
+// Reads the tree, and then the record of moves, so that it has any move that the tree shows even
+// while an apply is running. If the record can't be read, that's one more problem.
+pub fn read_archive(top: Path) -> Archive {
+  var found = read_tree(top)
+  Record.look_at(io.Folder.open_to_read(top)).mark_brought(edit found) catch e {
+    reason: Text = match e {
+      Damaged(_) => "it's damaged"
+      io.Error(failure) => reason_text(failure.reason)
+    }
+
+    found.problems.insert(0, Problem { path: record_name, reason })
+  }
 
   found
 }

@@ -1,6 +1,6 @@
 import random
-import ./archive { Companion, Recording }
-import ./helpers { archive_of, outcome }
+import ./archive { Companion, Location, Recording }
+import ./helpers { archive_of, listing_of_guesses, outcome }
 
 test "a recording is found by its name, moved, respelled or added to" {
   expect outcome("""
@@ -894,4 +894,31 @@ test "a transcript's language isn't missed or taken for its recording's" {
 test "a tag's region may be in lower case" {
   expect outcome("a/duga.en.srt\nx/duga.mp3\nx/duga.en-us.srt")
     == "a/duga.en.srt can't have x/duga.mp3"
+}
+
+test "a companion that was brought to a place that no other wants changes no guess" (seed: u32) {
+  var rng = random.new(seed), files = archive_of(listing_of_guesses(edit rng))
+  before = take_survey(files)
+  for recording in copy files.recordings {
+    if rng.below(2) == 0 { continue }
+    at = Location { ..recording.at, name: "{recording.stem}.de.srt" }
+    files.companions.push(Companion { ..archive_of(at.path()).companions[0], is_brought: true })
+  }
+
+  after = take_survey(files)
+  expect after.renamed == before.renamed and after.habits == before.habits
+  expect after.verdicts[before.verdicts.size..].all(verdict => verdict is :intact)
+}
+
+// Whether Duga.txt is guessed to be with its recording, once the first of these was brought to it.
+fn is_guessed_beside(companions: Str) -> Bool {
+  var files = archive_of("{companions}\nDuga.txt\nDuga Kita.mp3")
+  files.companions[0].is_brought = true
+  not take_survey(files).renamed.is_empty()
+}
+
+test "a companion that was brought fills its place, and one that was named by hand still counts" {
+  expect is_guessed_beside("Duga Kita.srt")
+  expect not is_guessed_beside("Duga Kita.md")
+  expect not is_guessed_beside("Duga Kita.srt\nDuga Kita.fr.srt")
 }

@@ -63,3 +63,17 @@ END
 done
 
 snapshot outside | diff outside.before -
+
+# A guess outlasts an apply, in a copy too, and a survey doesn't wait for the lock.
+mkdir -p guessed/loose
+touch guessed/duga.txt 'guessed/duga kita.mp3' guessed/loose/a.srt
+printf 'yes\tloose/a.srt\tduga kita.mp3\n' > plan
+"$PROGRAM" --apply plan guessed > out
+cp -a guessed second
+(flock 9 && expect 0 second) 9< second <<'END'
+1 recording and 2 companions: 2 still together, 0 to reunite, 0 to settle by listening, 0 unmatched.
+
+STILL TOGETHER UNDER DIFFERENT NAMES
+  duga.txt (notes)
+    == duga kita.mp3: the recording's name has all of the old name
+END
