@@ -18,6 +18,7 @@ None.
 12. No file is ever lost, overwritten or altered, no recording moves, and nothing outside FOLDER changes.
 13. After an apply, each moved companion is still together with its recording, and no recording has gained a second of one kind and language.
 14. A companion that has the name of a recording beside it, apart from tags, is never offered to a recording or moved by an apply, however that name ends.
+15. Every pair that was intact before an apply, guessed or not, is intact after it.
 
 ## Other rules
 - A pair is intact when both halves are in one folder and have one name, or when the recording was plainly renamed where it lay and the guess isn't set aside (README.md has both). The report lists each guess that stands, for the family to check.
@@ -62,6 +63,7 @@ None.
 - A plan's line has just three fields, none empty, even if it's marked `?` or `no`. A line of spaces and tabs is blank. A backslash that begins no escape stands for itself. A plan with a byte order mark may be in UTF-16.
 - A companion fills its place in every format that has the new name, so lines for `Kaira.mp3` and `Kaira.wav` can conflict. One that gains a language needs its place both with that language and without.
 - A new name isn't misread if the survey would guess the pair, as it has to for the Vietnamese `Duga.vi.srt`, which reads as part 6. That guess has to stand once all of the plan's moves are made.
+- A line would break up a pair if it costs one along with the lines that are carried out. So of two siblings that each give the size, the one on the earlier line moves. Where more than 20 lines each take a size from a sibling that then loses its pair, they're all left without being tried alone.
 - A line is passed over as long as the record has its move, whatever has become of the file since.
 - A companion counts as brought while it has the path that its latest move gave it, with any edits, unless it's a link. If its recording is renamed or moved again, it's guessed about or matched like any other.
 - An apply goes ahead if part of the archive couldn't be read, and says so on standard error. It removes no folder that it has emptied.

@@ -82,6 +82,7 @@ Lines are judged against the archive as the run finds it. Each prints `moved OLD
 | `the new name would be misread` | The survey wouldn't find it with that recording, or its kind or stated language would change |
 | `the new name is taken` | Anything at all has that name |
 | `another line conflicts` | Another line that got this far has the same companion, new name or place. Neither moves |
+| `it would break up a pair` | The move would cost another intact pair, as when notes are with their recording only because this sibling gives its size |
 | The system's reason | The move failed |
 
 A repeated line counts once. A line whose move was made earlier, and not undone, is passed over silently, so you can apply the same plan again as the listening goes on.

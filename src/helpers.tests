@@ -57,19 +57,24 @@ pub fn outcome(listing: Str) -> Text {
 // Draws a listing in which many pairs are guessed, on every ground, and lean on other companions.
 pub fn listing_of_guesses(edit rng: random.Rng) -> Text {
   var lines = Map<Text, Str>()
-  for (path, size) in [
+  for (path, contents) in [
     ("box/Soundiata 1.mp3", "5"),
     ("box/Soundiata 2.mp3", "6"),
     ("box/Duga Kita.mp3", "7"),
     ("box/Kaira.mp3", "8"),
     ("x/Duga.mp3", "9"),
     ("x/sj 1 live.mp3", "9"),
+    ("box/sj 1.txt", ""),
+    ("box/sj 2.txt", ""),
+    ("box/Duga.txt", ""),
+    ("box/Duga.srt", "Size: 8 bytes"),
+    ("box/Kaira.srt", ""),
   ] {
-    if rng.below(5) > 0 { lines[path] = size }
+    if rng.below(5) > 0 { lines[path] = contents }
   }
 
   lines["y/Lamban.mp3"] = "4"
-  for _ in 0..12 {
+  for _ in 0..rng.below(16) {
     folder = ["box", "box", "box", "box", "x", "y"][rng.below(6)]
     stem = ["sj 1", "sj 2", "Duga", "Duga", "Kita", "Kaira", "notes"][rng.below(7)]
     ending = [".txt", ".md", ".srt", ".srt", ".fr.srt"][rng.below(5)]

@@ -4,6 +4,7 @@ part proofs/rulings
 import system
 import ./archive { Archive, Companion, Location }
 import ./arrivals { arrival_of, keeps_label }
+import ./culprits { Departure, harmless_among }
 import ./orphans { Orphan, orphans_of }
 import ./pairs
 import ./plan { Request }
@@ -20,6 +21,7 @@ pub table Refusal | text: Str {
   misread         | "the new name would be misread"
   taken           | "the new name is taken"
   conflict        | "another line conflicts"
+  breakup         | "it would break up a pair"
 }
 
 // `arrival` is the companion once it has moved, and `places` are those that it needs.
@@ -192,17 +194,54 @@ fn intact_after(rulings: [Ruling], files: Archive) -> Set<Pair> {
   Set.of(intact_pairs(after).map(pair => Pair { ..pair, companion: numbered[pair.companion].0 }))
 }
 
-// A guess may not stand among its neighbors, so this tries the moves together, until all hold.
-fn without_failed_guesses(take rulings: List<Ruling>, files: Archive) -> List<Ruling> {
-  claim grants_no_more(result, old rulings)
+fn with_only(lines: Set<Size>, rulings: [Ruling]) -> List<Ruling> {
+  claim grants_no_more(result, rulings)
 
-  loop {
-    intact = intact_after(rulings, files)
-    if not rulings.any(ruling => ruling.is_missing_from(intact)) { return rulings }
-    rulings = rulings.map(ruling => {
-      if ruling.is_missing_from(intact) { Ruling.refused(:misread) } else { ruling }
-    })
+  List.filled_by(rulings.size, line => {
+    if lines.has(line) or rulings[line] is :refused(_) {
+      rulings[line]
+    } else {
+      Ruling.refused(:breakup)
+    }
+  })
+}
+
+fn without_breakups(rulings: [Ruling], intact: [Pair], files: Archive) -> List<Ruling> {
+  claim grants_no_more(result, rulings)
+
+  var departures = List<Departure>()
+  for line, ruling in rulings {
+    :granted(reunion) = ruling else continue
+    departures.push(Departure { line, companion: files.companions[reunion.pair.companion] })
   }
+
+  harmless = harmless_among(departures, lines => {
+    after = intact_after(with_only(lines, rulings), files)
+    intact.filter(pair => not after.has(pair)).map(pair => files.companions[pair.companion])
+  })
+
+  with_only(harmless, rulings)
+}
+
+// A guess may not stand among its neighbors, so this tries the moves together, until their own
+// pairs hold and so do the `intact` ones.
+fn tried_together(take rulings: List<Ruling>, intact: [Pair], files: Archive) -> List<Ruling> {
+  claim grants_no_more(result, old rulings) and keep_pairs(result, intact, files)
+
+  while rulings.any(ruling => ruling is :granted(_)) {
+    after = intact_after(rulings, files)
+    if rulings.any(ruling => ruling.is_missing_from(after)) {
+      rulings = rulings.map(ruling => {
+        if ruling.is_missing_from(after) { Ruling.refused(:misread) } else { ruling }
+      })
+    } else if intact.all(pair => after.has(pair)) {
+      return rulings
+    } else {
+      rulings = without_breakups(rulings, intact, files)
+    }
+  }
+
+  rulings
 }
 
 fn Ruling.is_missing_from(self, intact: Set<Pair>) -> Bool {
@@ -259,5 +298,5 @@ pub fn judge_all(requests: [Request], files: Archive, is_taken: fn(Str) -> Bool)
   }
 
   one_by_one = requests.map(request => judge.rule_on(request, is_taken))
-  without_failed_guesses(without_conflicts(one_by_one), files)
+  tried_together(without_conflicts(one_by_one), intact, files)
 }

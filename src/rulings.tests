@@ -1,4 +1,5 @@
-import ./helpers { archive_of }
+import random
+import ./helpers { archive_of, listing_of_guesses, plan_for }
 
 // Each line is a companion, " > " and a recording. Returns the new path or the refusal for each.
 fn ruled(listing: [Str], lines: [Str], taken: [Str] = []) -> List<Text> {
@@ -147,4 +148,98 @@ test "a companion that's only guessed to be with its new recording breaks no run
     "c.srt = Language: vi|Size: 5000 bytes",
   ]
   expect ruled(listing, ["c.srt > x/Sunjata 1.mp3"]) == ["x/Sunjata 1.vi.srt"]
+}
+
+// Duga.txt is with Kaira.mp3 by a sibling's size. That sibling's own place there is filled.
+const leaning = ["x/Duga.srt = Size: 5000 bytes", "x/Duga.txt", "x/Kaira.mp3 = 5000", "x/Kaira.srt"]
+
+test "a breakup is the last reason, and a line that conflicts causes none" {
+  listing = leaning[..] + ["y/a.mp3", "c.vtt"]
+  line = "x/Duga.srt > y/a.mp3"
+  expect ruled(listing, [line]) == ["breakup"]
+  expect ruled(listing, [line], taken: ["y/a.srt"]) == ["taken"]
+  expect ruled(listing, [line, "c.vtt > y/a.mp3"]) == ["conflict", "conflict"]
+}
+
+test "of two siblings that give the size, either can go, and the one on the later line stays" {
+  listing =
+    leaning[..] + ["x/Duga.vtt = Size: 5000 bytes", "x/Duga.sbv", "y/a.mp3", "y/b.mp3", "c.mp3"]
+  (first, second) = each(("srt", "vtt"), ("vtt", "srt"))
+  lines: List<Str> = ["x/Duga.{first} > y/a.mp3", "x/Duga.{second} > y/b.mp3", "x/Duga.sbv > c.mp3"]
+  expect ruled(listing, lines) == ["y/a.{first}", "breakup", "c.sbv"]
+}
+
+test "a line is left if its going would set a guess aside" {
+  // The namesake in z has no room for a transcript, and so none for these siblings.
+  listing = [
+    "x/Duga Kita.mp3", "x/Duga.txt", "x/Duga.srt", "x/Kita.srt", "z/Duga.mp3", "z/Duga.srt",
+    "a.mp3",
+  ]
+  expect ruled(listing, ["x/Duga.srt > a.mp3", "x/Kita.srt > z/Duga.mp3"]) == ["breakup", "no_room"]
+}
+
+test "a line that would free a sibling to contest a pair is granted only if that one goes too" {
+  listing = leaning[..] + [
+    "z/Duga Kita.mp3",
+    "z/Kita.txt",
+    "z/Duga.txt",
+    "z/Duga.vtt = Size: 99 bytes",
+    "a.mp3",
+    "b.mp3",
+  ]
+  lines = ["z/Duga.vtt > a.mp3", "x/Duga.srt > b.mp3", "z/Duga.txt > a.mp3"]
+  expect ruled(listing, lines[..1]) == ["breakup"]
+  expect ruled(listing, lines) == ["a.vtt", "breakup", "a.txt"]
+}
+
+test "a line is left if it would cost a pair in another folder" {
+  // Once nothing in z is guessed to be with "sj 1 live", the old name seems to live on there.
+  listing = [
+    "x/sj 1.txt", "x/sj 2.txt", "x/Sunjata 1.mp3", "x/Sunjata 2.mp3", "x/lost.md",
+    "z/sj 1 live.mp3", "z/notes.md", "z/notes.txt", "a.mp3", "b.mp3", "c.mp3",
+  ]
+  lines = ["x/lost.md > a.mp3", "z/notes.md > b.mp3", "z/notes.txt > c.mp3"]
+  expect ruled(listing, lines) == ["a.md", "b.md", "breakup"]
+}
+
+test "a line is left for a breakup only if it would cost a pair beside those that are granted" (
+  seed: u32,
+) {
+  var rng = random.new(seed)
+  for _ in 0..10 {
+    files = archive_of(listing_of_guesses(edit rng))
+    requests = plan_for(files, edit rng)
+    rulings = judge_all(requests, files, _ => false)
+    intact = Set.of(intact_pairs(files))
+    expect intact_after(rulings, files).has_all(intact)
+    for line, ruling in rulings {
+      if ruling is not :refused(:breakup) { continue }
+      pair = Paths(files).pair_of(requests[line]) else panic("it got this far")
+      arrival = arrival_of(files.companions[pair.companion], files.recordings[pair.recording])
+      forced = rulings + [Ruling.granted(Reunion { pair, arrival, places: [] })]
+      expect not intact_after(forced, files).has_all(intact)
+    }
+  }
+}
+
+test "however many lines would break up pairs, just those are left" {
+  var listing = List<Text>(), lines = List<Text>(), expected = List<Text>()
+  for n in 0..each(2, 20, 21, 60) {
+    size = "Size: {5000 + n} bytes"
+    listing.append([
+      "{n}/Duga.srt = {size}",
+      "{n}/Duga.vtt = {size}",
+      "{n}/Duga.sbv",
+      "{n}/Duga.txt",
+    ])
+    listing.append(["{n}/Kaira.mp3 = {5000 + n}", "{n}/Kaira.srt"])
+    for extension in ["srt", "vtt", "sbv"] {
+      listing.push("{n}/{extension}/a.mp3")
+      lines.push("{n}/Duga.{extension} > {n}/{extension}/a.mp3")
+    }
+
+    expected.append(["{n}/srt/a.srt", "breakup", "{n}/sbv/a.sbv"])
+  }
+
+  expect ruled(listing.map(line => line[..]), lines.map(line => line[..])) == expected
 }
