@@ -1204,3 +1204,24 @@ test "a survey keeps its guesses while an apply is running" with scenarios {
     if operation == last { expect paused is none }  // So no operation was left out.
   })
 }
+
+// Duga.vtt gives a size that keeps Duga.docx from contesting the place of Kita.txt, so it can only
+// go if Duga.docx does.
+test "a move that was harmless only along with one that fails is taken back" with scenarios {
+  long = "{"K".repeat(251)}.mp3"
+  paths = ["z/Duga Kita.mp3", "z/Kita.txt", "z/Duga.docx", "a.mp3", "loose/b.md", long]
+  with_archive(empty_files(paths), () => {
+    write_file("top/z/Duga.vtt", "Size: 99 bytes")
+    write_plan(["z/Duga.vtt > a.mp3", "z/Duga.docx > {long}", "loose/b.md > a.mp3"])
+    before = files_now()
+    expect run_command("--apply plan top") == ended(1, [
+      "left z/Duga.vtt: it would break up a pair",
+      "left z/Duga.docx: {scan.reason_text(:invalid)}",
+      "moved loose/b.md -> a.md",
+      "1 moved, 2 left.",
+    ])
+    expect run_command("top").stdout.contains("z/Kita.txt (notes)\n    == Duga Kita.mp3")
+    expect run_command("--undo top") == ended(0, ["moved a.md -> loose/b.md", "1 moved, 0 left."])
+    expect files_now() == before
+  })
+}

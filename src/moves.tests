@@ -156,3 +156,16 @@ test "every pair that's intact before an apply is intact after it" (seed: u32) {
     }
   }
 }
+
+test "every pair outlasts an apply whose moves into one folder all fail" (seed: u32) {
+  var rng = random.new(seed)
+  for _ in 0..20 {
+    with Fs, Disk, FileInfo, FileControl = disk_of(listing_of_guesses(edit rng)) {
+      before = scan.read_archive("top")
+      Fs.denied = ["top/y"]
+      _ = Turn("top").apply(plan_for(before, edit rng), before)
+      Fs.denied = []
+      expect pairs_in(before).difference(pairs_in(scan.read_archive("top"))).keys() == []
+    }
+  }
+}
