@@ -64,6 +64,7 @@ None.
 - A companion fills its place in every format that has the new name, so lines for `Kaira.mp3` and `Kaira.wav` can conflict. One that gains a language needs its place both with that language and without.
 - A new name isn't misread if the survey would guess the pair, as it has to for the Vietnamese `Duga.vi.srt`, which reads as part 6. That guess has to stand once all of the plan's moves are made.
 - A line would break up a pair if it costs one along with the lines that are carried out. So of two siblings that each give the size, the one on the earlier line moves. Where more than 20 lines each take a size from a sibling that then loses its pair, they're all left without being tried alone.
+- If a move fails, any that was harmless or rightly read only along with it is taken back in the same run, and its line gets that reason.
 - A line is passed over as long as the record has its move, whatever has become of the file since.
 - A companion counts as brought while it has the path that its latest move gave it, with any edits, unless it's a link. If its recording is renamed or moved again, it's guessed about or matched like any other.
 - An apply goes ahead if part of the archive couldn't be read, and says so on standard error. It removes no folder that it has emptied.

@@ -5,7 +5,7 @@ import ./labels
 import ./plan { Request }
 import ./record { Move, Record, has_file }
 import ./report { printable }
-import ./rulings { Refusal, Reunion, judge_all }
+import ./rulings { Refusal, Reunion, Ruling, judge_again, judge_all }
 import ./scan { reason_text }
 
 // No other run changes the archive until this is dropped.
@@ -59,26 +59,38 @@ fn Turn.move_file(self, from: Str, to: Str, direction: Direction) -> Outcome {
 
 // Makes the moves among `steps`, once the record that has them in doubt is saved. `steps` are what
 // should happen, and the result is what did.
-fn Turn.carry_out(
-  self,
-  steps: [Outcome],
-  take record: Record,
-  direction: Direction,
-) -> List<Outcome> {
+fn Turn.carry_out(self, steps: [Outcome], record: Record, direction: Direction) -> List<Outcome> {
   claim before io.Folder.rename_new(_, _, _, _, _) { Record.save returned _ }
   claim if fails { io.Folder.rename_new never called }
 
   record.save(@top)
-  outcomes = steps.map(step => match step {
+  steps.map(step => match step {
     :moved(from, to) => @move_file(from, to, direction)
     :left(_, _) => step
   })
+}
 
+fn Turn.finish(self, take record: Record) {
   record.settle(@top) catch e {
     Log.line("reunite: the next run will finish the record: {e}")
   }
+}
 
-  outcomes
+// The moves were judged together, so if some have failed, this takes back any that relied on them.
+// The record still has them all in doubt.
+fn Turn.mend(self, edit outcomes: List<Outcome>, rulings: [Ruling], files: Archive) {
+  var made = Set<Size>()
+  for line, outcome in outcomes {
+    if outcome is :moved(_, _) { made.add(line) }
+  }
+
+  for line, ruling in reverse judge_again(rulings, made, files) {
+    if ruling is :refused(refusal)
+        and outcomes[line] is :moved(from, to)
+        and @move_file(to, from, :back) is :moved(_, _) {
+      outcomes[line] = :left(from, refusal.text)
+    }
+  }
 }
 
 fn move_for(reunion: Reunion, files: Archive) -> Move {
@@ -92,6 +104,7 @@ fn move_for(reunion: Reunion, files: Archive) -> Move {
 pub fn read_plan(path: Path) -> List<Request> { plan.parse(io.read(path)) }
 
 pub fn Turn.apply(self, requests: [Request], take files: Archive) -> List<Outcome> {
+  claim before io.Folder.rename_new(_, _, _, _, _) { Record.save returned _ }
   claim if fails { io.Folder.rename_new never called }
 
   var record = Record.open(@top)
@@ -118,7 +131,10 @@ pub fn Turn.apply(self, requests: [Request], take files: Archive) -> List<Outcom
 
   if moves.is_empty() { return steps }
   record.applies.push(moves)
-  @carry_out(steps, record, :forth)
+  var outcomes = @carry_out(steps, record, :forth)
+  if outcomes != steps { @mend(edit outcomes, rulings, files) }
+  @finish(record)
+  outcomes
 }
 
 // The record is only a file, so it isn't trusted to name no recording.
@@ -148,5 +164,7 @@ pub fn Turn.undo(self) -> List<Outcome> {
   }
 
   record.applies.push(kept.reversed())
-  @carry_out(steps, record, :back)
+  outcomes = @carry_out(steps, record, :back)
+  @finish(record)
+  outcomes
 }

@@ -194,6 +194,7 @@ fn intact_after(rulings: [Ruling], files: Archive) -> Set<Pair> {
   Set.of(intact_pairs(after).map(pair => Pair { ..pair, companion: numbered[pair.companion].0 }))
 }
 
+// Keeps the rulings on these lines, and refuses the others that were granted.
 fn with_only(lines: Set<Size>, rulings: [Ruling]) -> List<Ruling> {
   claim grants_no_more(result, rulings)
 
@@ -299,4 +300,12 @@ pub fn judge_all(requests: [Request], files: Archive, is_taken: fn(Str) -> Bool)
 
   one_by_one = requests.map(request => judge.rule_on(request, is_taken))
   tried_together(without_conflicts(one_by_one), intact, files)
+}
+
+// Rules again, once it's known that only the moves on the `made` lines came about.
+pub fn judge_again(rulings: [Ruling], made: Set<Size>, files: Archive) -> List<Ruling> {
+  claim grants_no_more(result, rulings)
+  claim if intact_pairs(files) returns intact { keep_pairs(result, intact, files) }
+
+  tried_together(with_only(made, rulings), intact_pairs(files), files)
 }
