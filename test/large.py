@@ -132,9 +132,21 @@ after = run("top")
 assert "ALREADY MORE THAN ONE" not in after
 orphans = set(re.findall(r"^  (\S.*) \(.*\)$", after.split("\nRENAMING HABITS")[0], re.M))
 assert not orphans & {path[len("top/") :] for path in inodes().keys() - original.keys()}, "a move didn't hold"
+guessed = re.compile(r"^  (\S.*)\n    == (.*?): ", re.M)
+assert set(guessed.findall(after)) >= set(guessed.findall(report)) > set(), "a guessed pair was lost"
 
 if moves:
     kill_once_moved(moves[len(moves) // 2], "--undo", "top")
 for _ in range(2):
     run("--undo", "top")
 assert inodes() == original, "the archive isn't as it was"
+
+# Each of these transcripts gives the size that keeps some notes with their recording.
+with open("plan", "w") as file:
+    for n in range(1000):
+        write(f"leaning {n}/Duga.srt", f"Size: {5000 + n} bytes")
+        for name, size in [("Duga.txt", 0), ("Kaira.mp3", 5000 + n), ("Kaira.srt", 0), ("x/Sori.mp3", 0)]:
+            write(f"leaning {n}/{name}", size=size)
+        file.write(f"yes\tleaning {n}/Duga.srt\tleaning {n}/x/Sori.mp3\n")
+refused = subprocess.run([os.environ["PROGRAM"], "--apply", "plan", "top"], capture_output=True, text=True, timeout=120)
+assert refused.returncode == 1 and refused.stdout.count(": it would break up a pair\n") == 1000
