@@ -142,6 +142,8 @@ A name with no word of its own gets neither of the last two.
 - Every size in the prose is taken for the recording's. So "copied from the 32 GB card" costs the right recording 40 points.
 - Only the folders that the two files lie in are compared. So `Cassette 12/Face A/01.txt` can be proposed for `Cassette 13/Face A/01.mp3`.
 - Only the record of moves in FOLDER itself counts. So a survey of a folder above or below it takes what was brought to be named by hand, and may lose the guesses beside it. So may a survey after the recording's folder is renamed, as the record goes by paths.
+- A line may be harmless only along with another. If a run is killed between the two, a guessed pair can be lost until you apply the plan again or undo it.
+- Finding the lines that would break up a pair takes a few quick surveys for each, so a plan with hundreds of them can take minutes.
 - A companion isn't moved to another disk that's mounted inside FOLDER.
 - A power cut during a move, or a kill on a disk such as NFS, can leave the companion with both names. Neither is removed.
 
@@ -149,7 +151,7 @@ A name with no word of its own gets neither of the last two.
 The proofs start from the files as they were read: each one's folder, name, size, kind and language, and what a companion's text mentions. They cover the runs that finish. A recording is *free* if no intact pair fills the companion's place there.
 
 **Intact pairs** (src/survey.stet, src/renamed.stet, src/doubts.stet)
-- A companion beside a recording of its name is intact with such a recording.
+- A companion beside a recording of its name is intact with such a recording. Which names it has, apart from its tags, is only tested.
 - A companion in an intact pair is never offered to another recording.
 - No guess or proposal gives a recording a second companion of one kind and language.
 - A guessed pair lies in one folder, fits one of the sizes that its companion mentions, if any, and is its companion's only pair. If it rests on an exact size, no other recording has that size, and if on being alone, no other is in the folder. Links don't count here.
@@ -173,16 +175,17 @@ Among just the recordings that were weighed and have 25 points, it's also proved
 - No intact pair fills its place at that recording, and no two granted lines have the same companion, new name or place. Finding the other formats in which it needs a place is only tested.
 - The record is saved before any file is moved, and an apply or an undo that stops with a failure has moved nothing. What the record holds is only tested.
 
-That the survey would find each moved companion with its recording is checked on every apply, before anything moves.
+That the survey would find each moved companion with its recording, and every pair that was intact, is checked on every apply, before anything moves, and again if a move fails. It's proved that no line is granted unless the intact pairs have passed that check. That the archive it's made on matches the disk afterward is only tested.
 
 The compiler checks that the survey and `--plan` can only read files, and the runtime lets them only read, and only inside FOLDER. For an apply or an undo, it checks that files are moved only by a rename that replaces nothing, and it's proved that no file but the record is written or removed. The runtime keeps those changes inside FOLDER.
 
 All the rest is only tested:
 - reading the tree and saying what couldn't be read, telling kinds and languages, and reading sizes, numerals and media URLs,
 - that a guess is made when it should be and has the ground that's given for it, which companions are siblings, which size an orphan takes from one, and which siblings and runs are set aside with a guess,
+- which companions an apply brought, and that they count against no guess,
 - which old names a companion goes by, comparing names and folders, learning habits, finding neighbors and series, counting the recordings that share a clue, what each clue is worth, and what the first round hands to the second,
 - the report's other sections, remarks and counts, and which evidence is marked as withdrawn,
-- writing and reading a plan, the new names, that a line is granted when it should be and which reason a refused one gets, that the moves made are those granted, and that no recording moves,
+- writing and reading a plan, the new names, that a line is granted when it should be and which reason a refused one gets, that the moves made are those granted, that one is taken back if it relied on one that failed, and that no recording moves,
 - that undoing every apply puts every companion back. That's tried on drawn archives, with a kill, a power cut or a failing disk at the file operations of a run, and with two runs at once.
 
 The points are a judgment, so a proposal can be wrong. test/large.py scrambles a made-up archive of 59,000 files, which takes about 6 seconds to survey. Of its orphans that keep a title or give an exact size, over 99% are matched, and fewer than 1 match in 1,000 is wrong. Applying all 10,873 of its proposals takes a few seconds on a fast disk, but each move is synced, so a slow one takes much longer. It hasn't been tried on a real archive.
