@@ -9,7 +9,7 @@ pub data Departure { line: Size, companion: Companion }
 type Batch = List<Departure>
 
 // What a departure is to the companions that lose their pairs, from the least suspect to the most.
-type Tie = stranger | neighbor | sibling | sibling_with_size
+type Bond = stranger | neighbor | sibling | sibling_with_size
 
 // Each line that's tried alone takes a survey, so a larger batch may be blamed as a whole.
 const max_tried_alone = 20
@@ -20,14 +20,17 @@ fn parts_of(batch: [Departure], lost: [Companion]) -> List<Batch> {
   if batch.size == 1 { return [] }
   folders = Set.of(lost.map(file => file.at.folder))
   families = Set.of(lost.map(file => sibling_key(file)))
-  by_tie = batch.group_by(one => {
-    if not folders.has(one.companion.at.folder) { return Tie.stranger }
-    if not families.has(sibling_key(one.companion)) { return Tie.neighbor }
-    if one.companion.clues.sizes.is_empty() { Tie.sibling } else { Tie.sibling_with_size }
+  by_bond = batch.group_by(one => {
+    if not folders.has(one.companion.at.folder) { return Bond.stranger }
+    if not families.has(sibling_key(one.companion)) { return Bond.neighbor }
+    if one.companion.clues.sizes.is_empty() { Bond.sibling } else { Bond.sibling_with_size }
   })
 
-  if by_tie.size > 1 { return Tie.all.filter_map(tie => copy try by_tie.get(tie)) }
-  if batch.size <= max_tried_alone or not by_tie.has(:sibling_with_size) {
+  if by_bond.size > 1 {
+    return Bond.all.filter_map(bond => copy try by_bond.get(bond))
+  }
+
+  if batch.size <= max_tried_alone or not by_bond.has(:sibling_with_size) {
     return [copy batch[..batch.size / 2], copy batch[batch.size / 2..]]
   }
 
