@@ -1,7 +1,10 @@
 # Notes
 
 ## Open questions about the spec
-None.
+- Should `--yes-from` ever settle a close call? The ticket marks every line that reaches POINTS, apart from "fits better, but already has its own". That would choose between recordings that fit equally well (rule 3), or give a recording two companions of a kind (rule 2). The ticket names neither rule, so these lines stay `?` at any POINTS:
+  - Each line of a tie.
+  - A line whose place another companion "fits equally well". That holds even if only one of the two reaches POINTS, or raising POINTS would turn its `?` into a `yes` (rule 18). It also holds if the other is in a tie, which the move would settle.
+  - A line of 25 to 39 points, if a free recording that the report doesn't list fits as well.
 
 ## Rules that must always hold
 1. An intact pair is never broken up: its companion is offered to no other recording, and its place is offered to no other companion.
@@ -19,13 +22,16 @@ None.
 13. After an apply, each moved companion is still together with its recording, and no recording has gained a second of one kind and language.
 14. A companion that has the name of a recording beside it, apart from tags, is never offered to a recording or moved by an apply, however that name ends.
 15. Every pair that was intact before an apply, guessed or not, is intact after it.
+16. With `--yes-from POINTS`, no line with fewer than POINTS points is marked `yes`.
+17. `--yes-from` adds, drops and reorders no line of the plan.
+18. Raising POINTS never turns a `?` into a `yes`.
 
 ## Other rules
 - A pair is intact when both halves are in one folder and have one name, or when the recording was plainly renamed where it lay and the guess isn't set aside (README.md has both). The report lists each guess that stands, for the family to check.
 - A dot just before a tag is the tag's, so `Duga.fr.srt` has the name of `Duga.mp3`, and not of `Duga..mp3`. Any other separator there may be the name's, so `Duga_fr.srt` goes with `Duga_.mp3` ahead of `Duga.mp3`.
 - If a recording already sits beside two companions of one kind and language, such as a.srt and a.vtt, both stay. The report points them out, and the survey adds no third.
 - A companion that's in a tie still beats its rivals for each of those recordings.
-- Until a free recording that some clue singles out has 40 points, only those that are singled out are shown, and none is chosen. That's the one exception to rule 3. So notes with 51 free recordings of their very name are under "NO RECORDING FOUND". Such a companion is no rival, so other notes can be proposed for one of the 51.
+- Until a free recording that some clue singles out has 40 points, only those that are singled out are shown, and the report chooses none. That's the one exception to rule 3. So notes with 51 free recordings of their very name are under "NO RECORDING FOUND". Such a companion is no rival, so other notes can be proposed for one of the 51.
 - 51 recordings of the very name hold back one of another name, as 50 do. It loses the 10 points that they lose by being a crowd.
 - A recording whose place an intact pair fills doesn't "fit equally well", so a free one may be proposed. A proposal is only a guess, so it doesn't take its recording out of another companion's tie.
 - A companion with no stated language is in a language of its own, so a.srt and a.fr.srt may go to one recording. The language isn't guessed from the prose.
@@ -60,6 +66,7 @@ None.
 - A hidden name begins with "." or "~$". The folders $RECYCLE.BIN, $Recycle.Bin, RECYCLER, Recycled, #recycle, @Recycle and System Volume Information are left out too.
 - In the report, control characters and bytes that aren't UTF-8 are written as \xNN, and a backslash is doubled.
 - A plan is in the order of the paths' own bytes, before they're escaped.
+- A recording with fewer than 25 points doesn't fit at all, so one with 24 keeps no line with 25 from its `yes`.
 - A plan's line has just three fields, none empty, even if it's marked `?` or `no`. A line of spaces and tabs is blank. A backslash that begins no escape stands for itself. A plan with a byte order mark may be in UTF-16.
 - A companion fills its place in every format that has the new name, so lines for `Kaira.mp3` and `Kaira.wav` can conflict. One that gains a language needs its place both with that language and without.
 - A new name isn't misread if the survey would guess the pair, as it has to for the Vietnamese `Duga.vi.srt`, which reads as part 6. That guess has to stand once all of the plan's moves are made.
