@@ -340,6 +340,16 @@ pub fn Context.candidates(self, inquiry: Inquiry) -> List<Candidate> {
   found
 }
 
+// Whether another free recording fits as well or better, even one that no clue singles out.
+pub fn Context.has_equal(self, inquiry: Inquiry, fit: Fit) -> Bool {
+  need = max(Int(fit.points) - margin + 1, enough_to_mention)
+  (@leads(inquiry).keys() + @contenders(inquiry, need)).any(recording => {
+    recording != fit.recording
+      and @has_room(inquiry.orphan, recording)
+      and total(@weigh(inquiry, recording)) >= need
+  })
+}
+
 pub spec fn Context.is_free(self, inquiry: Inquiry, recording: Size) -> Bool {
   @files.companions.get(inquiry.orphan.companion) is some(file)
     and not @filled.has(Place { recording, slot: file.label.slot })

@@ -34,8 +34,7 @@ fn crowded_archive(edit rng: random.Rng) -> Archive {
 
 type Seed = Int where 0 <= it <= 999
 
-test "a good fit is held against every recording, as if each had been weighed" (seed: Seed) {
-  set_time_limit(120s)
+fn for_each_inquiry(seed: Seed, check: fn(Context, Inquiry)) {
   var rng = random.new(u64(seed))
   files = crowded_archive(edit rng)
   found = take_survey(files)
@@ -53,17 +52,37 @@ test "a good fit is held against every recording, as if each had been weighed" (
   lineup = Lineup(files, recordings, found.intact + reunited)
   filled = Set.of(found.intact.map(pair => files.place_of(pair)))
   context = Context { files, recordings, habits: learned, neighborhood, lineup, filled }
-  for orphan in orphans_of(files, found.intact) {
-    inquiry = context.inquiry(orphan)
+  for orphan in orphans_of(files, found.intact) { check(context, context.inquiry(orphan)) }
+}
+
+test "a good fit is held against every recording, as if each had been weighed" (seed: Seed) {
+  set_time_limit(120s)
+  for_each_inquiry(seed, (context, inquiry) => {
     listed = context.candidates(inquiry)
-    free = listed.filter(one => context.has_room(orphan, one.recording))
-    best = free.map(one => total(one.evidence)).max() else continue
-    if best < 40 { continue }
-    for recording in 0..files.recordings.size {
+    free = listed.filter(one => context.has_room(inquiry.orphan, one.recording))
+    best = free.map(one => total(one.evidence)).max() else return
+    if best < 40 { return }
+    for recording in 0..context.files.recordings.size {
       evidence = context.weigh(inquiry, recording)
       if total(evidence) + 10 > best {
         expect listed.count(one => one == Candidate { recording, evidence }) == 1
       }
     }
-  }
+  })
+}
+
+test "a fit's equal is found, as if every recording had been weighed" (seed: Seed) {
+  set_time_limit(120s)
+  for_each_inquiry(seed, (context, inquiry) => {
+    fits = List.filled_by(context.files.recordings.size, recording => Fit {
+      recording,
+      points: total(context.weigh(inquiry, recording)),
+    })
+
+    free = fits.filter(fit => fit.points >= 25 and context.has_room(inquiry.orphan, fit.recording))
+    for fit in free.sorted_by(one => -one.points).first_items(2) {
+      expect context.has_equal(inquiry, fit)
+        == free.any(other => other != fit and other.points + 10 > fit.points)
+    }
+  })
 }

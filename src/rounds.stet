@@ -9,8 +9,13 @@ import ./verdicts {
   Fit, Pair, Seeker, Verdict, is_among_best, is_clear_fit, is_free, is_orphan, leads_rivals,
 }
 
-// `evidence` is for each fit that was weighed and is worth a mention.
-pub data Round { verdicts: List<Verdict>, evidence: Map<Pair, List<Evidence>> }
+// `evidence` is for each fit that was weighed and is worth a mention. `unequaled` has the
+// companions whose weak fit was held against every other recording, and has no equal.
+pub data Round {
+  verdicts: List<Verdict>,
+  evidence: Map<Pair, List<Evidence>>,
+  unequaled: Set<Size>,
+}
 
 pub spec fn explains(evidence: Map<Pair, List<Evidence>>, companion: Size, fit: Fit) -> Bool {
   evidence.get(Pair { companion, recording: fit.recording }) is some(items)
@@ -192,7 +197,18 @@ pub spec fn keep_rules(
     }
 }
 
-pub fn play(context: Context, orphans: [Orphan], intact: [Pair]) -> Round {
+// A weak fit may be shown alone just because its equals were never weighed.
+fn unequaled_weak_fits(context: Context, orphans: [Orphan], found: [Verdict]) -> Set<Size> {
+  var unequaled = Set<Size>()
+  for orphan in orphans {
+    :weak(fit) = found[orphan.companion] else continue
+    if not context.has_equal(context.inquiry(orphan), fit) { unequaled.add(orphan.companion) }
+  }
+
+  unequaled
+}
+
+pub fn play(context: Context, orphans: [Orphan], intact: [Pair], vets_weak_fits: Bool) -> Round {
   proved require context.recordings.covers(context.files.recordings)
   proved require are_orphans_of(orphans, context.files, intact)
   proved require context.files.are_places_of(context.filled, intact)
@@ -251,5 +267,11 @@ pub fn play(context: Context, orphans: [Orphan], intact: [Pair]) -> Round {
     }
   }
 
-  Round { verdicts: found, evidence: take weighed.evidence }
+  unequaled = if vets_weak_fits {
+    unequaled_weak_fits(context, orphans, found)
+  } else {
+    Set<Size>()
+  }
+
+  Round { verdicts: found, evidence: take weighed.evidence, unequaled }
 }

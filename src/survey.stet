@@ -17,13 +17,14 @@ import ./rounds { Round, keep_rules }
 import ./series { Lineup }
 import ./verdicts { Pair, Verdict }
 
-// `intact` has the pairs in `renamed` too.
+// `intact` has the pairs in `renamed` too. `unequaled` is as in a Round.
 pub data Survey {
   intact: List<Pair>,
   renamed: List<Renamed>,
   habits: List<Habit>,
   verdicts: List<Verdict>,
   evidence: Map<Pair, List<Evidence>>,
+  unequaled: Set<Size>,
   hints: Map<Size, Hint>,
 }
 
@@ -64,7 +65,7 @@ data Facts {
   orphans: [Orphan],
 }
 
-fn Facts.weigh_all(self, anchors: Anchors) -> Round {
+fn Facts.weigh_all(self, anchors: Anchors, vets_weak_fits: Bool) -> Round {
   proved require @recordings.covers(@files.recordings) and are_orphans_of(@orphans, @files, @intact)
   claim keep_rules(result.verdicts, result.evidence, @intact, @files)
 
@@ -80,7 +81,7 @@ fn Facts.weigh_all(self, anchors: Anchors) -> Round {
     lineup,
   }
 
-  rounds.play(context, @orphans, @intact)
+  rounds.play(context, @orphans, @intact, vets_weak_fits)
 }
 
 // The pairs that a round may draw on. Those in `sure` don't rest on names alone.
@@ -97,7 +98,9 @@ fn Anchors.add_proposals(edit self, files: Archive, orphans: [Orphan], first: [V
 
 // The first round knows only the intact pairs, and the second also knows what the first proposed.
 // There's no third, so that a guess isn't built on a chain of guesses.
-pub fn take_survey(files: Archive) -> Survey {
+// Vetting the weak fits takes time and changes no verdict, so it's only for a caller that may
+// choose one.
+pub fn take_survey(files: Archive, vets_weak_fits: Bool = false) -> Survey {
   claim keep_rules(result.verdicts, result.evidence, result.intact, files)
 
   // The intact pairs are those of one name and the guesses, and a companion beside a recording of
@@ -148,9 +151,9 @@ pub fn take_survey(files: Archive) -> Survey {
 
   facts = Facts { files, recordings, habits: learned, intact, orphans }
   var anchors = Anchors { known: intact, sure: intact }
-  first = facts.weigh_all(anchors)
+  first = facts.weigh_all(anchors, vets_weak_fits: false)
   anchors.add_proposals(files, orphans, first.verdicts)
-  last = facts.weigh_all(anchors)
+  last = facts.weigh_all(anchors, vets_weak_fits)
   Survey {
     hints: hints.find(
       files,
@@ -164,6 +167,7 @@ pub fn take_survey(files: Archive) -> Survey {
     habits: learned.all(),
     verdicts: last.verdicts,
     evidence: last.evidence,
+    unequaled: last.unequaled,
   }
 }
 
