@@ -67,6 +67,7 @@
 - In the report, control characters and bytes that aren't UTF-8 are written as \xNN, and a backslash is doubled.
 - A plan is in the order of the paths' own bytes, before they're escaped.
 - A recording with fewer than 25 points doesn't fit at all, so one with 24 keeps no line with 25 from its `yes`.
+- If `--yes-from` is repeated, each value has to be valid, and the last counts.
 - A plan's line has just three fields, none empty, even if it's marked `?` or `no`. A line of spaces and tabs is blank. A backslash that begins no escape stands for itself. A plan with a byte order mark may be in UTF-16.
 - A companion fills its place in every format that has the new name, so lines for `Kaira.mp3` and `Kaira.wav` can conflict. One that gains a language needs its place both with that language and without.
 - A new name isn't misread if the survey would guess the pair, as it has to for the Vietnamese `Duga.vi.srt`, which reads as part 6. That guess has to stand once all of the plan's moves are made.

@@ -3,7 +3,7 @@ import system
 import ./archive { Archive }
 import ./clues { from_utf16 }
 import ./report { explain, printable }
-import ./verdicts { Verdict }
+import ./survey { Survey }
 
 table Mark | text: Str {
   yes      | "yes"
@@ -20,25 +20,42 @@ fn Line.text(self) -> Text {
   "{@mark.text}\t{printable(@request.companion)}\t{printable(@request.recording)}\n"
 }
 
-fn lines_for(companion: Size, verdict: Verdict, files: Archive) -> List<Line> {
+// A recording that the report shows for a companion. It's undisputed if only a lack of points could
+// keep it from being chosen.
+data Offer { request: Request, points: i32, is_undisputed: Bool }
+
+fn offers_for(companion: Size, files: Archive, found: Survey) -> List<Offer> {
+  verdict = found.verdicts[companion]
   (_, shown) = explain(files, verdict)
-  shown.map(fit => Line {
-    mark: if verdict is :reunion(_) { :yes } else { :unsure },
+  shown.map(fit => Offer {
     request: Request {
       companion: files.companions[companion].at.path(),
       recording: files.recordings[fit.recording].at.path(),
     },
+    points: fit.points,
+    is_undisputed: verdict is :reunion(_) or found.unequaled.has(companion),
   })
 }
 
-pub fn render(files: Archive, verdicts: [Verdict]) -> Text {
-  var lines = List<Line>()
-  for companion, verdict in verdicts { lines.append(lines_for(companion, verdict, files)) }
-  lines.sort_by(line => {
-    (system.raw_name_bytes(line.request.companion), system.raw_name_bytes(line.request.recording))
+fn sorted_offers(files: Archive, found: Survey) -> List<Offer> {
+  var offers = List<Offer>()
+  for companion in 0..found.verdicts.size { offers.append(offers_for(companion, files, found)) }
+  offers.sort_by(offer => {
+    (system.raw_name_bytes(offer.request.companion), system.raw_name_bytes(offer.request.recording))
   })
 
-  lines.map(line => line.text()).join("")
+  offers
+}
+
+fn lines_of(files: Archive, found: Survey, yes_from: Int) -> List<Line> {
+  sorted_offers(files, found).map(offer => Line {
+    mark: if offer.is_undisputed and offer.points >= yes_from { :yes } else { :unsure },
+    request: offer.request,
+  })
+}
+
+pub fn render(files: Archive, found: Survey, yes_from: Int) -> Text {
+  lines_of(files, found, yes_from).map(line => line.text()).join("")
 }
 
 // Reverses `printable`. A backslash that begins no escape stands for itself.

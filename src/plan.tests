@@ -1,9 +1,9 @@
 import ./helpers { archive_of }
 import ./survey { take_survey }
 
-fn plan_of(listing: Str) -> Text {
+fn plan_of(listing: Str, yes_from: Int = 50) -> Text {
   files = archive_of(listing)
-  render(files, take_survey(files).verdicts)
+  render(files, take_survey(files, vets_weak_fits: true), yes_from)
 }
 
 test "a plan has each proposal and each recording to listen to, and nothing else" {
@@ -56,6 +56,59 @@ test "a plan is in the byte order of whole paths, and escapes them as the report
 
   expect plan_of("a/duga.txt\na b/kaira.txt\nx/duga.mp3\ny/kaira.mp3")
     == "yes\ta b/kaira.txt\ty/kaira.mp3\nyes\ta/duga.txt\tx/duga.mp3\n"
+}
+
+fn expect_never_yes(listing: Str, line: Str) {
+  files = archive_of(listing)
+  found = take_survey(files, vets_weak_fits: true)
+  for yes_from in 25..=120 {
+    expect render(files, found, yes_from).lines().has("?\t{line}")
+  }
+}
+
+test "no bar settles a tie, even one that lies between its recordings' points" {
+  expect_never_yes("duga.txt\nx/duga.mp3\ny/duga.mp3", "duga.txt\t{each("x", "y")}/duga.mp3")
+
+  // The neighbors bring x/duga 2.mp3 up to 70 points, against 75.
+  expect_never_yes(
+    "a/bala.txt\na/duga.txt\na/yiri.txt\nx/bala.mp3\nx/duga 2.mp3\nx/yiri.mp3\ny/duga.mp3",
+    "a/duga.txt\t{each("x/duga 2", "y/duga")}.mp3",
+  )
+}
+
+test "no bar settles a contest, even one that lies between its companions' points" {
+  expect_never_yes("a/duga.txt\nb/duga.txt\nx/duga.mp3", "{each("a", "b")}/duga.txt\tx/duga.mp3")
+
+  // The size brings a/duga.txt up to 80 points, against 83.
+  expect_never_yes(
+    "a/duga.txt = 5 KB\nb/duga 2.txt\nx/duga 2.mp3 = 5000",
+    "{each("a/duga", "b/duga 2")}.txt\tx/duga 2.mp3",
+  )
+}
+
+test "no bar settles a contest with a companion that's in a tie" {
+  expect_never_yes(
+    "a/duga.txt\nb/kaira.txt\nx/duga kaira.mp3\ny/kaira kita.mp3",
+    "a/duga.txt\tx/duga kaira.mp3",
+  )
+}
+
+test "a weak fit earns no yes while a free recording that isn't listed fits as well" {
+  // The neighbors and the size give each take 30 points, against 35 for y/duga kita.mp3.
+  var listing =
+    "a/bala.txt\na/duga kela.txt = 5 KB\na/yiri.txt\nx/bala.mp3\nx/yiri.mp3\ny/duga kita.mp3 = 5000"
+  for n in 0..60 { listing.add("\nx/take {n}.mp3 = 5000") }
+  for n in 1..60 { listing.add("\nx/take {n}.txt") }
+  line = "a/duga kela.txt\ty/duga kita.mp3"
+  expect_never_yes(listing, line)
+  expect plan_of("{listing}\nx/take 0.txt", yes_from: 35).lines().has("yes\t{line}")
+}
+
+test "a recording with fewer than 25 points holds back no weak fit" {
+  // The neighbors give x/take.mp3 20 points, against 25.
+  listing =
+    "a/bala.txt\na/duga kela.txt\na/yiri.txt\nx/bala.mp3\nx/yiri.mp3\nx/take.mp3\ny/duga kita.mp3"
+  expect plan_of(listing, yes_from: 25).lines().has("yes\ta/duga kela.txt\ty/duga kita.mp3")
 }
 
 fn request(companion: Str, recording: Str) -> Request { Request { companion, recording } }
