@@ -4,6 +4,7 @@ import ./catalog { Catalog }
 import ./helpers { archive_of, outcome }
 import ./orphans { orphans_of }
 import ./pairs
+import ./plan
 import ./renamed
 import ./survey { take_survey }
 
@@ -158,6 +159,41 @@ test "the report is true of every sort of verdict" {
   }
 
   expect seen.size == 9
+}
+
+// Marks a plan by hand, from the printed report. That can't show whether a fit of under 40 points
+// has an equal, so the survey is asked.
+fn marked_by_hand(files: Archive, found: Survey, yes_from: Int) -> List<Text> {
+  unequaled = found.unequaled.map(companion => files.companions[companion].at.path())
+  var lines = List<(Text, Str)>()
+  for said in read_back(render(files, found)) {
+    is_close = ["equally well", "already has its own"].any(
+      words => said.lines.any(line => line.contains(words))
+    )
+    for line in said.lines {
+      (offer, some(digits)) = line.trim_suffix(" points]").cut_text(" [") else continue
+      points = digits.to_int() else panic("{line} has no points")
+      is_yes =
+        points >= yes_from and not is_close and (points >= 40 or unequaled.has(said.companion))
+      lines.push(("{said.companion}\t{offer[3..]}", if is_yes { "yes" } else { "?" }))
+    }
+  }
+
+  lines.sorted().map(((paths, mark)) => "{mark}\t{paths}")
+}
+
+test "a plan is marked by the report's points, and gives no companion or place twice" (seed: u32) {
+  files = drawn_archive(seed)
+  found = take_survey(files, vets_weak_fits: true)
+  expect render(files, found) == render(files, take_survey(files))
+  slots = Map.of(files.companions, file => (file.at.path(), file.label.slot))
+  for yes_from in [25, 26, 30, 35, 40, 49, 50, 51, 75, 76, 100, 1000] {
+    text = plan.render(files, found, yes_from)
+    expect text.lines().map(line => "{line}") == marked_by_hand(files, found, yes_from)
+    wanted = plan.parse(text)
+    expect Set.of(wanted.map(one => one.companion)).size == wanted.size
+    expect Set.of(wanted.map(one => (one.recording, slots[one.companion]))).size == wanted.size
+  }
 }
 
 // The companions of "sj 2" may lose its recordings to a crowd, to a wrong size or to a renumbering,

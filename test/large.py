@@ -116,6 +116,17 @@ def kill_once_moved(path, *arguments):
     process.wait()
 
 
+# Raising the bar changes only marks, and only from yes to ?. The usual bar is 50.
+usual = [line.split("\t", 1) for line in run("--plan", "top").splitlines()]
+chosen = {paths for _, paths in usual}
+for points in [25, 50, 80]:
+    lines = [line.split("\t", 1) for line in run("--yes-from", str(points), "--plan", "top").splitlines()]
+    assert [paths for _, paths in lines] == [paths for _, paths in usual], "the lines changed"
+    assert (lines == usual) == (points == 50)
+    earlier, chosen = chosen, {paths for mark, paths in lines if mark == "yes"}
+    assert chosen < earlier, f"a ? became a yes at {points} points"
+    print(f"{len(chosen)} are marked yes from {points} points")
+
 # The plan is carried out and taken back, and each is killed once on the way. Every move is synced,
 # so this takes just the first 2,000 lines unless a second argument asks for more.
 original = inodes()
