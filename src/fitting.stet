@@ -340,8 +340,21 @@ pub fn Context.candidates(self, inquiry: Inquiry) -> List<Candidate> {
   found
 }
 
+// It leads by 10 every other free recording in the archive that has 25 points.
+pub spec fn Context.is_unequaled(self, inquiry: Inquiry, fit: Fit) -> Bool {
+  every other: Fit {
+    if other.recording != fit.recording
+        and @is_free(inquiry, other.recording)
+        and @gives(inquiry, other.recording, other.points) {
+      other.points < 25 or other.points + 10 <= fit.points
+    }
+  }
+}
+
 // Whether another free recording fits as well or better, even one that no clue singles out.
 pub fn Context.has_equal(self, inquiry: Inquiry, fit: Fit) -> Bool {
+  claim if @is_ready(inquiry) and not result { @is_unequaled(inquiry, fit) }
+
   need = max(Int(fit.points) - margin + 1, enough_to_mention)
   (@leads(inquiry).keys() + @contenders(inquiry, need)).any(recording => {
     recording != fit.recording

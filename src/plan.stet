@@ -4,6 +4,7 @@ import ./archive { Archive }
 import ./clues { from_utf16 }
 import ./report { explain, printable }
 import ./survey { Survey }
+import ./verdicts { Fit }
 
 table Mark | text: Str {
   yes      | "yes"
@@ -22,22 +23,46 @@ fn Line.text(self) -> Text {
 
 // A recording that the report shows for a companion. It's undisputed if only a lack of points could
 // keep it from being chosen.
-data Offer { request: Request, points: i32, is_undisputed: Bool }
+data Offer { companion: Size, fit: Fit, request: Request, is_undisputed: Bool }
+
+spec fn Offer.is_true(self, files: Archive, found: Survey) -> Bool {
+  @request.names(@companion, @fit, files) and @is_undisputed == is_choice(@fit, @companion, found)
+}
+
+spec fn Request.names(self, companion: Size, fit: Fit, files: Archive) -> Bool {
+  files.companions.get(companion) is some(from)
+    and files.recordings.get(fit.recording) is some(to)
+    and from.at.path() returns _
+    and to.at.path() returns _
+    and @companion == from.at.path()
+    and @recording == to.at.path()
+}
+
+// The survey proposes this fit, or would but for its points.
+spec fn is_choice(fit: Fit, companion: Size, found: Survey) -> Bool {
+  found.verdicts.get(companion) is some(verdict)
+    and (verdict == :reunion(fit) or (verdict.shows(fit) and found.unequaled.has(companion)))
+}
 
 fn offers_for(companion: Size, files: Archive, found: Survey) -> List<Offer> {
+  claim every offer in result { offer.is_true(files, found) }
+
   verdict = found.verdicts[companion]
   (_, shown) = explain(files, verdict)
   shown.map(fit => Offer {
+    companion,
+    fit,
     request: Request {
       companion: files.companions[companion].at.path(),
       recording: files.recordings[fit.recording].at.path(),
     },
-    points: fit.points,
     is_undisputed: verdict is :reunion(_) or found.unequaled.has(companion),
   })
 }
 
 fn sorted_offers(files: Archive, found: Survey) -> List<Offer> {
+  claim every offer in result { offer.is_true(files, found) }
+
   var offers = List<Offer>()
   for companion in 0..found.verdicts.size { offers.append(offers_for(companion, files, found)) }
   offers.sort_by(offer => {
@@ -48,10 +73,26 @@ fn sorted_offers(files: Archive, found: Survey) -> List<Offer> {
 }
 
 fn lines_of(files: Archive, found: Survey, yes_from: Int) -> List<Line> {
+  claim result.size == sorted_offers(files, found).size
+  claim every at, offer in sorted_offers(files, found) {
+    result[at].request.names(offer.companion, offer.fit, files)
+      and (result[at].mark is :yes)
+        == (is_choice(offer.fit, offer.companion, found) and offer.fit.points >= yes_from)
+  }
+
   sorted_offers(files, found).map(offer => Line {
-    mark: if offer.is_undisputed and offer.points >= yes_from { :yes } else { :unsure },
+    mark: if offer.is_undisputed and offer.fit.points >= yes_from { :yes } else { :unsure },
     request: offer.request,
   })
+}
+
+pub proof fn raising_the_bar_only_withdraws(files: Archive, found: Survey, low: Int, high: Int) {
+  require low <= high
+  claim lines_of(files, found, low).size == lines_of(files, found, high).size
+  claim every at, line in lines_of(files, found, high) {
+    lines_of(files, found, low)[at].request == line.request
+      and (line.mark is :unsure or lines_of(files, found, low)[at].mark is :yes)
+  }
 }
 
 pub fn render(files: Archive, found: Survey, yes_from: Int) -> Text {

@@ -167,7 +167,7 @@ spec fn is_clear(fit: Fit, inquiry: Inquiry, orphans: [Orphan], context: Context
     }
 }
 
-// Rules 1, 2 and 4, as far as the verdicts go.
+// Rules 1, 2 and 4, as far as the verdicts go. A weak fit counts, as a plan may mark it yes.
 pub spec fn keep_rules(
   found: [Verdict],
   evidence: Map<Pair, List<Evidence>>,
@@ -179,12 +179,12 @@ pub spec fn keep_rules(
       (verdict is :intact) == any pair in intact { pair.companion == companion }
     })
     and (every companion, verdict in found {
-      if verdict is :reunion(fit) {
+      if verdict is :reunion(fit) | :weak(fit) {
         (every pair in intact {
           not files.clash(pair, Pair { companion, recording: fit.recording })
         })
           and every second, another in found {
-            if second != companion and another is :reunion(other) {
+            if second != companion and another is :reunion(other) | :weak(other) {
               other.recording != fit.recording or files.slot_of(second) != files.slot_of(companion)
             }
           }
@@ -197,8 +197,26 @@ pub spec fn keep_rules(
     }
 }
 
+spec fn are_unequaled(
+  companions: Set<Size>,
+  orphans: [Orphan],
+  found: [Verdict],
+  context: Context,
+) -> Bool {
+  every companion in companions {
+    found.get(companion) is some(:weak(fit)) and any orphan in orphans {
+      orphan.companion == companion
+        and context.inquiry(orphan) returns _
+        and context.is_unequaled(context.inquiry(orphan), fit)
+    }
+  }
+}
+
 // A weak fit may be shown alone just because its equals were never weighed.
 fn unequaled_weak_fits(context: Context, orphans: [Orphan], found: [Verdict]) -> Set<Size> {
+  proved require context.recordings.covers(context.files.recordings)
+  claim are_unequaled(result, orphans, found, context)
+
   var unequaled = Set<Size>()
   for orphan in orphans {
     :weak(fit) = found[orphan.companion] else continue
@@ -213,6 +231,7 @@ pub fn play(context: Context, orphans: [Orphan], intact: [Pair], vets_weak_fits:
   proved require are_orphans_of(orphans, context.files, intact)
   proved require context.files.are_places_of(context.filled, intact)
   claim keep_rules(result.verdicts, result.evidence, intact, context.files)
+  claim are_unequaled(result.unequaled, orphans, result.verdicts, context)
   claim every orphan in orphans {
     if context.inquiry(orphan) returns inquiry {
       is_fair(result.verdicts[orphan.companion], inquiry, context)
@@ -274,4 +293,15 @@ pub fn play(context: Context, orphans: [Orphan], intact: [Pair], vets_weak_fits:
   }
 
   Round { verdicts: found, evidence: take weighed.evidence, unequaled }
+}
+
+pub proof fn vetting_changes_no_verdict(context: Context, orphans: [Orphan], intact: [Pair]) {
+  require context.recordings.covers(context.files.recordings)
+  require are_orphans_of(orphans, context.files, intact)
+  require context.files.are_places_of(context.filled, intact)
+  claim if play(context, orphans, intact, vets_weak_fits: true) returns vetted {
+    if play(context, orphans, intact, vets_weak_fits: false) returns plain {
+      vetted.verdicts == plain.verdicts
+    }
+  }
 }

@@ -68,6 +68,7 @@ data Facts {
 fn Facts.weigh_all(self, anchors: Anchors, vets_weak_fits: Bool) -> Round {
   proved require @recordings.covers(@files.recordings) and are_orphans_of(@orphans, @files, @intact)
   claim keep_rules(result.verdicts, result.evidence, @intact, @files)
+  claim every companion in result.unequaled { result.verdicts.get(companion) is some(:weak(_)) }
 
   neighborhood = Neighborhood(@files, anchors.known)
   lineup = Lineup(@files, @recordings, anchors.sure)
@@ -102,6 +103,7 @@ fn Anchors.add_proposals(edit self, files: Archive, orphans: [Orphan], first: [V
 // choose one.
 pub fn take_survey(files: Archive, vets_weak_fits: Bool = false) -> Survey {
   claim keep_rules(result.verdicts, result.evidence, result.intact, files)
+  claim every companion in result.unequaled { result.verdicts.get(companion) is some(:weak(_)) }
 
   // The intact pairs are those of one name and the guesses, and a companion beside a recording of
   // its name is never guessed about.

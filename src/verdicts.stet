@@ -129,19 +129,26 @@ fn collect_bids(seekers: [Seeker], fronts: [List<Fit>]) -> Map<Place, List<Bid>>
   bids
 }
 
+spec fn outbids(companion: Size, seeker: Seeker, fit: Fit, bids: Map<Place, List<Bid>>) -> Bool {
+  bids.get(seeker.place(fit)) is some(made) and every bid in made {
+    bid.companion == companion or bid.points + margin <= fit.points
+  }
+}
+
 spec fn wins(companion: Size, seeker: Seeker, fit: Fit, bids: Map<Place, List<Bid>>) -> Bool {
   fit.points >= enough_to_propose
     and (every other in seeker.fits { other.points < fit.points + margin })
-    and bids.get(seeker.place(fit)) is some(made)
-    and every bid in made {
-      bid.companion == companion or bid.points + margin <= fit.points
-    }
+    and outbids(companion, seeker, fit, bids)
 }
 
 fn judge(companion: Size, seeker: Seeker, front: [Fit], bids: Map<Place, List<Bid>>) -> Verdict {
   claim result is not :intact
   claim if result is :reunion(chosen) {
     front.size == 1 and front[0] == chosen and wins(companion, seeker, chosen, bids)
+  }
+
+  claim if result is :weak(only) {
+    front.size == 1 and front[0] == only and outbids(companion, seeker, only, bids)
   }
 
   claim if front.size == 1 and seeker.fits.size > 0 and wins(companion, seeker, front[0], bids) {
@@ -270,13 +277,15 @@ pub fn settle(seekers: [Seeker], intact: [Pair]) -> List<Verdict> {
   }
 
   claim every companion, verdict in result {
-    if verdict is :reunion(chosen) { is_free(seekers, intact, companion, chosen.recording) }
+    if verdict is :reunion(chosen) | :weak(chosen) {
+      is_free(seekers, intact, companion, chosen.recording)
+    }
   }
 
-  // No recording is given two companions of one kind and language.
+  // No recording is given two companions of one kind and language, even if weak fits are taken up.
   claim every first, one in result {
     every second, another in result {
-      if first != second and one is :reunion(a) and another is :reunion(b) {
+      if first != second and one is :reunion(a) | :weak(a) and another is :reunion(b) | :weak(b) {
         a.recording != b.recording or seekers[first].slot != seekers[second].slot
       }
     }
