@@ -5,6 +5,7 @@ Surveys a tree of recordings, and proposes which of them each orphaned transcrip
     stet release -o out/reunite
     out/reunite FOLDER
     out/reunite --plan FOLDER > plan.tsv
+    out/reunite --plan --yes-from 80 FOLDER > plan.tsv
     out/reunite --apply plan.tsv FOLDER
     out/reunite --undo FOLDER
 
@@ -65,6 +66,13 @@ It prints:
     ?	loose/janjon.txt	phone/janjon.m4a
 
 Change `?` to `yes` or `no` as you listen, and add lines of your own.
+
+**`--yes-from POINTS`**, before or after `--plan`, sets how many points earn a `yes`, in place of 50. A line's points are those in the report, and exactly POINTS is enough. So `--yes-from 80` makes a careful first pass, and `--yes-from 25` takes in the lines with "too little evidence". Only the marks change. POINTS is a whole number from 25 to 1000, and any other value, or the option without `--plan`, is refused with status 2.
+
+A close call stays `?` whatever its points:
+- The report says that several recordings "fit equally well", or that another companion "fits the same place equally well".
+- It says that another recording "fits better, but already has its own".
+- The line has fewer than 40 points, and doesn't lead by 10 every other free recording that has 25. The report doesn't list such a recording if no clue singles it out.
 
 **`--apply PLAN FOLDER`** moves each `yes` companion into its recording's folder, whatever the points say. It skips `?`, `no` and blank lines. Marks may be in any case, and the plan may have CRLF and a byte order mark. Any other line stops it before anything moves, and it gives that line's number.
 
@@ -169,6 +177,12 @@ Among just the recordings that were weighed and have 25 points, it's also proved
 - If nothing fits a companion whose name has a word of its own, and a free recording that isn't a link has its very name, its entry has a remark. Which remark that is, with its path and its count, is only tested.
 - Each recording that's shown has evidence that adds up to its points.
 - Each orphan is in just one entry of its section, and that entry has a line for each recording that's shown and for each piece of its evidence. Putting the names above the entries and printing them is only tested, by reading drawn reports back.
+
+**The plan's marks** (src/plan.stet, src/rounds.stet)
+- A line is marked `yes` just if it has POINTS, and is either proposed or a weak fit that was found to have no equal.
+- Such a weak fit leads by 10 every other free recording in the archive that has 25 points. That all those with no equal are found is only tested.
+- Proposals and weak fits together give no recording a second companion of one kind and language.
+- For one survey, any POINTS gives the same lines in the same order, and raising it turns no `?` into a `yes`. Equals are only looked for if POINTS is below 50, and that changes none of a round's verdicts. Comparing whole runs, and reading POINTS, are only tested.
 
 **Moves** (src/rulings.stet, src/moves.stet, src/record.stet)
 - A line is granted only for the companion and the recording that it names, and only if neither is a link, the companion is in no intact pair, and its kind and any language stay the same.
