@@ -156,7 +156,9 @@ A name with no word of its own gets neither of the last two.
 - A power cut during a move, or a kill on a disk such as NFS, can leave the companion with both names. Neither is removed.
 
 ## What's proved, and what's tested
-The proofs start from the files as they were read: each one's folder, name, size, kind and language, and what a companion's text mentions. They cover the runs that finish. A recording is *free* if no intact pair fills the companion's place there.
+The proofs start from the files as they were read: each one's folder, name, size, kind and language, and what a companion's text mentions. That reading is only tested, so a companion whose language is misread can still be given to a recording that has one in that language. The proofs cover the runs that finish.
+
+A recording has one *place* for each kind and language, and is *free* for a companion if no intact pair fills that place. A companion's *rivals* are the other orphans of its kind and language.
 
 **Intact pairs** (src/survey.stet, src/renamed.stet, src/doubts.stet)
 - A companion beside a recording of its name is intact with such a recording. Which names it has, apart from its tags, is only tested.
@@ -166,12 +168,14 @@ The proofs start from the files as they were read: each one's folder, name, size
 - A guess that stands has the exact size or the very name, or else hides no recording of the very name that has room, within the limits given above.
 - A guess with the exact size or the very name is never set aside. Any other is set aside only if some guess in its folder would hide such a recording.
 
-**Verdicts** (src/rounds.stet, src/verdicts.stet). These are proved for each round, against the points that every recording in the archive would get, whether or not it was weighed.
+**Verdicts** (src/rounds.stet, src/verdicts.stet). These are proved for each of the survey's two rounds, against the points that every recording in the archive would get.
 - A proposed recording has 50 points, and 10 more than any other free one.
 - If a recording is shown with 40 points or more, so is every free one that no free one leads by 10.
 - A clear fit is proposed. That's a free recording with 50 points that leads every other free one by 10 and trails no other by 10, and for which the companion leads every rival by 10. It also has to be singled out, by a name fragment or a size that at most 50 recordings have, or by a known pair in its series.
 
-Among just the recordings that were weighed and have 25 points, it's also proved that the best free ones are all shown if there are several, however weak, and that a companion is reunited only if it leads by 10 each rival that has the recording among its best.
+Two more rules are proved only among the fits of 25 points or more that the survey found. It may miss a fit that no clue singles out.
+- If several free recordings fit best, all of them are shown, however weak.
+- A companion is proposed only if it leads by 10 each rival that has the recording among its best.
 
 **The report** (src/survey.stet, src/hints.stet, src/report.stet)
 - If nothing fits a companion whose name has a word of its own, and a free recording that isn't a link has its very name, its entry has a remark. Which remark that is, with its path and its count, is only tested.
@@ -179,17 +183,20 @@ Among just the recordings that were weighed and have 25 points, it's also proved
 - Each orphan is in just one entry of its section, and that entry has a line for each recording that's shown and for each piece of its evidence. Putting the names above the entries and printing them is only tested, by reading drawn reports back.
 
 **The plan's marks** (src/plan.stet, src/rounds.stet)
-- A line is marked `yes` just if it has POINTS, and is either proposed or a weak fit that was found to have no equal.
-- Such a weak fit leads by 10 every other free recording in the archive that has 25 points. That all those with no equal are found is only tested.
-- Proposals and weak fits together give no recording a second companion of one kind and language.
-- For one survey, any POINTS gives the same lines in the same order, and raising it turns no `?` into a `yes`. Equals are only looked for if POINTS is below 50, and that changes none of a round's verdicts. Comparing whole runs, and reading POINTS, are only tested.
+- No line with fewer than POINTS points is marked `yes`. A proposal that has POINTS is marked `yes`.
+- The only other lines marked `yes` are those with "too little evidence" that lead by 10 every other free recording that has 25 points. The search for them is proved to pass no others. That it finds them all, and that the plan is given just what it found, is only tested.
+- The lines marked `yes` give no recording a second companion of one kind and language.
+- For one survey, any POINTS gives the same lines in the same order, and raising it turns no `?` into a `yes`. That this holds from one run to the next is only tested, as a run with POINTS below 50 makes that extra search.
+
+That the plan has a line for each recording that the report shows, and no other, is only tested. So is reading POINTS.
 
 **Moves** (src/rulings.stet, src/moves.stet, src/record.stet)
 - A line is granted only for the companion and the recording that it names, and only if neither is a link, the companion is in no intact pair, and its kind and any language stay the same.
 - No intact pair fills its place at that recording, and no two granted lines have the same companion, new name or place. Finding the other formats in which it needs a place is only tested.
-- The record is saved before any file is moved, and an apply or an undo that stops with a failure has moved nothing. What the record holds is only tested.
+- An apply saves the record before it moves any file. That an undo does so too, and what the record holds, are only tested.
+- An apply or an undo that gives up with "nothing was moved" has moved nothing. One that exits with 1 or 3 may have moved files.
 
-That the survey would find each moved companion with its recording, and every pair that was intact, is checked on every apply, before anything moves, and again if a move fails. It's proved that no line is granted unless the intact pairs have passed that check. That the archive it's made on matches the disk afterward is only tested.
+Before anything moves, and again if a move fails, every apply works out what a later survey would find. It checks that each moved companion would be with its recording, and that every intact pair would stay intact. It's proved that no line is granted unless the intact pairs pass that check. That the disk ends up as it was worked out is only tested. The check doesn't follow links, so a companion that's a link to a moved file is left dangling.
 
 The compiler checks that the survey and `--plan` can only read files, and the runtime lets them only read, and only inside FOLDER. For an apply or an undo, it checks that files are moved only by a rename that replaces nothing, and it's proved that no file but the record is written or removed. The runtime keeps those changes inside FOLDER.
 
@@ -197,7 +204,7 @@ All the rest is only tested:
 - reading the tree and saying what couldn't be read, telling kinds and languages, and reading sizes, numerals and media URLs,
 - that a guess is made when it should be and has the ground that's given for it, which companions are siblings, which size an orphan takes from one, and which siblings and runs are set aside with a guess,
 - which companions an apply brought, and that they count against no guess,
-- which old names a companion goes by, comparing names and folders, learning habits, finding neighbors and series, counting the recordings that share a clue, what each clue is worth, and what the first round hands to the second,
+- which old names a companion goes by, comparing names and folders, learning habits, finding neighbors and series, counting the recordings that share a clue, what each clue is worth, what the first round hands to the second, and that the report is given the second's verdicts,
 - the report's other sections, remarks and counts, and which evidence is marked as withdrawn,
 - writing and reading a plan, the new names, that a line is granted when it should be and which reason a refused one gets, that the moves made are those granted, that one is taken back if it relied on one that failed, and that no recording moves,
 - that undoing every apply puts every companion back. That's tried on drawn archives, with a kill, a power cut or a failing disk at the file operations of a run, and with two runs at once.
