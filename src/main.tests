@@ -1308,3 +1308,42 @@ test "--yes-from takes only a whole number from 25 to 1000, and only with --plan
     expect run_command("--help").stdout.contains("--yes-from POINTS")
   })
 }
+
+test "a phone's or a camera's recording is seen, and keeps its companions" with scenarios {
+  files = [
+    ("Kela/Duga.3gpp", "sound"),
+    ("Kela/Duga.txt", ""),
+    ("Kela/Kaira.mpga", "sound"),
+    ("Kela/Kaira.fr.srt", ""),
+    ("phone/Duga Kita.mp3", "sound"),
+    ("phone/Kaira.m4a", "sound"),
+    ("box/Sori.txt", ""),
+    ("camera/Sori.MOD", "sound"),
+    ("loose/Lamban.txt", ""),
+    ("loose/Lamban.jpg", "picture"),
+    ("phone/Lamban.mp3", "sound"),
+    ("other/Taara.3g2", "sound"),
+    ("other/Jarabi.asf", "sound"),
+    ("other/Mamaya.dvf", "sound"),
+    ("other/Bajuru.gsm", "sound"),
+    ("other/Kulanjan.msv", "sound"),
+    ("other/Masane.mxf", "sound"),
+    ("other/Nanfulen.qcp", "sound"),
+    ("other/Boloba.ts", "sound"),
+    ("other/Jawura.weba", "sound"),
+  ]
+  expect_report(files, """
+    15 recordings and 4 companions: 2 still together, 2 to reunite, 0 to settle by listening, 0 unmatched.
+
+    PROPOSED REUNIONS
+      box/Sori.txt (notes)
+        -> camera/Sori.MOD [75 points]
+           +35  the names share "Sori"
+           +40  the names are the same
+
+      loose/Lamban.txt (notes)
+        -> phone/Lamban.mp3 [75 points]
+           +35  the names share "Lamban"
+           +40  the names are the same
+    """)
+}
