@@ -102,6 +102,8 @@ Both end with a line such as `2 moved, 1 left.`, and exit with 1 if any was left
 ## How it decides
 **Files.** A recording is a sound or video file, by its extension, and is never opened. A companion is a *transcript* (.srt, .vtt, .eaf and the like, or with "transcript" in its name or as its folder) or else *notes* (.txt, .md, .docx, .pdf and the like). Its language comes from a tag, as in `duga.bm.srt` or `duga (français).txt`, from a folder such as `fr`, or from a transcript's `Language:` line. The first MiB of a text companion is read, and documents such as .docx and .pdf go by their names alone. Hidden files and wastebaskets are left out, and links below FOLDER aren't followed.
 
+**Recordings' extensions**, in any case, are .3g2, .3ga, .3gp, .3gpp, .aac, .ac3, .aif, .aifc, .aiff, .amr, .ape, .asf, .au, .avi, .awb, .bwf, .caf, .ds2, .dss, .dv, .dvf, .flac, .flv, .gsm, .m2ts, .m4a, .m4b, .m4v, .mka, .mkv, .mod, .mov, .mp2, .mp3, .mp4, .mpeg, .mpg, .mpga, .msv, .mts, .mxf, .oga, .ogg, .ogv, .opus, .qcp, .ra, .rm, .spx, .ts, .vob, .w64, .wav, .weba, .webm, .wma, .wmv and .wv. A file with any other isn't seen, so the companions beside it are orphans.
+
 **Language lines.** A final full stop, a closing remark in parentheses and a region such as `-FR` or `_ML` are ignored. If what's left is a known language or any code of two letters, in any case, that's the transcript's language. Anything else, such as `en bambara`, states none. A tag or a folder outranks the line. A line such as `Original language:` counts only if no other states a language.
 
 **Media URLs.** In a media URL, as in an .eaf, `%` and two hex digits are a byte of the name, in UTF-8, and are decoded once. Any other `%` stays, as does one in a `File:` line or in a file's own name.
