@@ -5,8 +5,9 @@ import ./numerals { roman_value }
 import ./verdicts { Kind, Slot }
 
 const recording_extensions = words_of("""
-  3ga 3gp aac ac3 aif aifc aiff amr ape au avi awb bwf caf ds2 dss dv flac flv m2ts m4a m4b m4v mka
-  mkv mov mp2 mp3 mp4 mpeg mpg mts oga ogg ogv opus ra rm spx vob w64 wav webm wma wmv wv
+  3g2 3ga 3gp 3gpp aac ac3 aif aifc aiff amr ape asf au avi awb bwf caf ds2 dss dv dvf flac flv gsm
+  m2ts m4a m4b m4v mka mkv mod mov mp2 mp3 mp4 mpeg mpg mpga msv mts mxf oga ogg ogv opus qcp ra rm
+  spx ts vob w64 wav weba webm wma wmv wv
   """)
 
 const transcript_extensions = words_of("ass eaf lrc sbv srt ssa sub textgrid transcript trs vtt")
