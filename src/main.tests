@@ -1347,3 +1347,38 @@ test "a phone's or a camera's recording is seen, and keeps its companions" with 
            +40  the names are the same
     """)
 }
+
+test "notes don't go to another recording that they mention" with scenarios {
+  files = [
+    ("Kela/Sunjata 1.mp3", "sound"),
+    ("Kela/Sunjata 2 Kela.mp3", "sound"),
+    ("box/Sunjata 2.txt", "Previous recording: Sunjata 1.mp3\nFile: Sunjata 2 Kela.mp3\n"),
+    ("Kita/Fakoli 2 Kita.mp3", "sound"),
+    ("Kita/Fakoli 2.txt", "Enregistrement suivant : Fakoli 3.mp3\n"),
+    ("phone/Fakoli 3.mp3", "sound"),
+    (
+      "desk/cahier.txt",
+      "Fichiers precedents : Duga.mp3\nAutre enregistrement : Duga.mp3\nOriginal file: Kaira.wav\n",
+    ),
+    ("Segou/Duga.mp3", "sound"),
+    ("Siby/Kaira.mp3", "sound"),
+  ]
+  expect_report(files, """
+    6 recordings and 3 companions: 1 still together, 2 to reunite, 0 to settle by listening, 0 unmatched.
+
+    PROPOSED REUNIONS
+      box/Sunjata 2.txt (notes)
+        -> Kela/Sunjata 2 Kela.mp3 [90 points]
+           +50  with the file name that the companion gives, the names share "Sunjata", "2", "Kela"
+           +40  the names are the same
+
+      desk/cahier.txt (notes)
+        -> Siby/Kaira.mp3 [75 points]
+           +35  with the file name that the companion gives, the names share "Kaira"
+           +40  the names are the same
+
+    STILL TOGETHER UNDER DIFFERENT NAMES
+      Kita/Fakoli 2.txt (notes)
+        == Fakoli 2 Kita.mp3: the recording's name has all of the old name
+    """)
+}
