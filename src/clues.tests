@@ -42,6 +42,44 @@ test "a recording's name needs a label" {
     is none
 }
 
+const words_for_others = """
+  previous next other others related précédent précédente précédents précédentes precedent
+  precedente precedents precedentes pre\u{301}ce\u{301}dent suivant suivante suivants suivantes
+  autre autres
+  """
+
+// # stands for one of those words.
+const labels_for_others = [
+  "# recording",
+  "Fichier #\u{a0}",
+  "Enregistrement #\u{202f}",
+  "- **#_file**",
+  "Audio (#)",
+  "Source [#]",
+  "L'# fichier",
+  "L’# fichier",
+  "#/last recording",
+  "# media URL",
+]
+
+test "a line about another recording never changes which name the notes give" {
+  (own, name) = each(
+    ("", none),
+    ("File: Duga 2.mp3", some("Duga 2")),
+    ("Source: Kela\nOriginal file: Duga 2.mp3\nFile: Kaira.mp3", some("Duga 2")),
+    ("Mother's recording: Duga 2.mp3", some("Duga 2")),
+    ("File: The other Duga.mp3 (next to the first)", some("The other Duga")),
+  )
+  for word in words_for_others.words() {
+    for label in labels_for_others {
+      line = "{label.replace("#", word)}: Duga 1.mp3"
+      for text in ["{line}\n{own}", "{unicode.upper(line)}\n{own}", "{own}\n{line}"] {
+        expect clues_in(text).recording_name == name.map(stem => "{stem}")
+      }
+    }
+  }
+}
+
 test "the %20 before a word of a media URL isn't a size" {
   expect sizes_of(`<MEDIA_DESCRIPTOR MEDIA_URL="file:///Kela/Sunjata%20Ko.wav"/>`).is_empty()
 }
