@@ -55,6 +55,7 @@
 - A companion beside several recordings of its name, such as a.wav and a.mp3, is intact with them all. But under "ALREADY MORE THAN ONE", one that's named after a whole file name beside it, as a.mp3.txt is, counts for that recording alone.
 - A companion that clearly loses its best recording to a rival is listed as unmatched, and isn't passed on to its second best.
 - A tag's region is two letters that aren't a Roman numeral, so a.fr-II.srt is part 2. They may be in lower case only after a known language, as in a.en-us.srt, and not if they could be another language.
+- Any punctuation sets off a word such as "autre" in a label, as in "L’autre fichier". Such a line is prose, so it may be quoted as a companion's first words.
 - A line has a media URL if it has ELAN's `MEDIA_URL`, or a label such as "Media URL:". Its escapes are decoded before sizes are looked for too, so `Sunjata%20Ko.wav` doesn't say 20 Ko.
 - In a language line, a region is two letters in any case, or three digits, so "bm-fr" is read as Bambara. A line that states a language is never quoted as a companion's first words, even in notes.
 - A date's day and month each have two digits. "5.3.1998" and "12.III.1998" are a year and two numbers, which fit their own date by the year alone, and don't fit another.

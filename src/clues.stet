@@ -37,6 +37,12 @@ const size_labels = words_of("size filesize taille poids bytes octets")
 const name_labels =
   words_of("audio enregistrement fichier file filename media original recording source video")
 
+// A label such as "Previous recording" isn't about the companion's own.
+const other_labels = words_of("""
+  autre autres next other others precedent precedente precedentes precedents previous related
+  suivant suivante suivantes suivants
+  """)
+
 const language_labels = words_of("language langue lang")
 
 // A label such as "Original language" is about the recording, and a translation has its own too.
@@ -65,6 +71,15 @@ fn field_of(line: Str) -> Field? {
 }
 
 fn Field.is_labeled(self, words: Set<Text>) -> Bool { @label.any(word => words.has(word)) }
+
+// Any punctuation sets such a word apart, as in "L’autre fichier" or "Previous/next file".
+fn Field.is_about_another(self) -> Bool {
+  @label.any(part => {
+    unicode
+      .split_where(part, char => not unicode.is_letter(char))
+      .any(word => other_labels.has(word))
+  })
+}
 
 fn Field.sizes(self) -> List<StatedSize> {
   if @label.first_where(word => is_multiple_of_bytes(word)) is some(unit)
@@ -156,7 +171,10 @@ pub fn clues_in(bytes: [u8]) -> Clues {
       is_original = field.is_labeled(original_labels)
       if field.has_url() { sizes = sizes_in(unescaped(line), is_labeled: false) }
       if field.is_labeled(size_labels) { sizes = field.sizes() }
-      if field.is_labeled(name_labels) { name = field.recording_name() }
+      if field.is_labeled(name_labels) and not field.is_about_another() {
+        name = field.recording_name()
+      }
+
       if field.is_labeled(language_labels) { language = language_stated_in(field.value) }
     }
 
