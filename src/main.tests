@@ -1382,3 +1382,32 @@ test "notes don't go to another recording that they mention" with scenarios {
         == Fakoli 2 Kita.mp3: the recording's name has all of the old name
     """)
 }
+
+test "a time isn't a size, and breaks up no pair" with scenarios {
+  sound = "x".repeat(120)
+  files: List<(Str, Str)> = [
+    ("Kela/Sunjata 1998.mp3", "sound"),
+    ("Kela/Sunjata.txt", ""),
+    (
+      "Kela/Sunjata transcript.txt",
+      "00:12 Ko Sunjata bɔra Manden\n1:05 Go and tell the king\n00:02:10,500 Ko a ka na\n",
+    ),
+    ("box/cahier.txt", "Stereo WAV 45:30 120 bytes\n"),
+    ("Kita/Duga.wav", sound),
+  ]
+  expect_report(files, """
+    2 recordings and 3 companions: 2 still together, 1 to reunite, 0 to settle by listening, 0 unmatched.
+
+    PROPOSED REUNIONS
+      box/cahier.txt (notes)
+        -> Kita/Duga.wav [100 points]
+           +100  cahier.txt says 120 bytes, which is exact
+
+    STILL TOGETHER UNDER DIFFERENT NAMES
+      Kela/Sunjata transcript.txt (transcript)
+        == Sunjata 1998.mp3: the recording's name has all of the old name
+
+      Kela/Sunjata.txt (notes)
+        == Sunjata 1998.mp3: the recording's name has all of the old name
+    """)
+}
