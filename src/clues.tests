@@ -203,3 +203,47 @@ test "a number before a word of the prose is no size" (number: u16) {
   expect sizes_of("{each("", "  ")}{number} {each("Ko", "Go")} {each("Sunjata", "ɲama", "i")}")
     .is_empty()
 }
+
+type TwoDigits = Int where 0 <= it <= 99
+data Time { first: u16, second: TwoDigits, more: List<TwoDigits>, fraction: (u16, Bool)? }
+
+fn Time.written(self) -> Text {
+  groups = ([@second] + @more).map(group => ":{group.zero_pad(2)}").join("")
+  (digits, has_comma) = @fraction else return "{@first}{groups}"
+  "{@first}{groups}{if has_comma { "," } else { "." }}{digits}"
+}
+
+// # stands for a time. A label ends at the first colon, which may be the time's.
+const before_times = [
+  "#",
+  "[#",
+  "Stereo WAV #",
+  "1998-03-12T#",
+  "# --> #",
+  "#,#",
+  "Size: #",
+  "Durée et taille #",
+  "Size (KB) #",
+  "Media URL: #",
+]
+
+test "no time is a size or part of one, and a size after it is still read" (time: Time) {
+  for form in before_times {
+    start = form.replace("#", time.written())
+    for rest in ["", " Ko Sunjata bɔra", " Go", "MB", " mo", " octets", "\u{a0}Ko"] {
+      expect sizes_of("{start}{rest}").is_empty()
+    }
+
+    for size in ["480 MB", "12,4 Mo", "113 004 512 octets"] {
+      for gap in [" ", "\u{a0}", ", "] { expect sizes_of("{start}{gap}{size}") == [size] }
+      expect sizes_of("{size} {start}") == [size]
+    }
+  }
+}
+
+test "a colon makes a time only between digits and just two more" {
+  expect sizes_of(each("Size:12 MB", "Tape 1: 12 MB", "Duga :12 MB")) == ["12 MB"]
+  expect sizes_of(each("Tape 1:480 MB", "1:05:480 MB")) == ["480 MB"]
+  expect sizes_of("Tape 1:5 MB") == ["5 MB"]
+  expect sizes_of("Media URL: Duga%2000%3A12%20Ko.wav").is_empty()
+}
