@@ -25,6 +25,7 @@
 16. With `--yes-from POINTS`, no line with fewer than POINTS points is marked `yes`.
 17. `--yes-from` adds, drops and reorders no line of the plan.
 18. Raising POINTS never turns a `?` into a `yes`.
+19. A time is never read as a size.
 
 ## Other rules
 - A pair is intact when both halves are in one folder and have one name, or when the recording was plainly renamed where it lay and the guess isn't set aside (README.md has both). The report lists each guess that stands, for the family to check.
@@ -47,7 +48,7 @@
 - A pair with different names isn't taken as intact if a size that's mentioned is wrong, if the new name adds a number or a side, or if that would put two companions in one place.
 - A rounded size is ignored if the companion also gives it exactly, as in "12,4 Mo (13 004 512 octets)". So a recording that is a few bytes off has the wrong size.
 - An orphan that mentions no size goes by a sibling's: a companion in the same folder with the same name, apart from tags and any separators at its end, unless that one is beside a recording of its name.
-- "MB" and "Mo" may be decimal or binary, and "1,234" may be a thousand or a decimal. Lower-case "ko", "mo" and "go", and single letters, are units only after a label such as "Size:". A label may hold the unit, as in "Size (KB): 12700". A numbered line that goes on with "Ko" or "Go" and another word is a verse, and not a size.
+- "MB" and "Mo" may be decimal or binary, and "1,234" may be a thousand or a decimal. Lower-case "ko", "mo" and "go", and single letters, are units only after a label such as "Size:". A time's colon ends no such label. A label may hold the unit, as in "Size (KB): 12700". A numbered line that goes on with "Ko" or "Go" and another word is a verse, and not a size.
 - Neighbors are the nearest paired companions before and after an orphan, by name, in its folder. They may be intact, or proposed in a first round. There are two rounds.
 - A series is the files in one folder whose names differ only in their last number. Numbered files that belong to no such series make one together. Only an intact pair, or a proposal with an exact size, can show that a series was renumbered. That counts against a recording of the old number only if the orphan has the title of that pair's companion, and the recording has that of its recording.
 - A clue that's true of more than 50 recordings doesn't bring any of them up, though it counts for those that another clue does. But once a free recording has 40 points, every recording that fits as well is brought up too, however many there are.

@@ -108,6 +108,8 @@ Both end with a line such as `2 moved, 1 left.`, and exit with 1 if any was left
 
 **File names.** A line such as `File: Duga.mp3` or `Enregistrement : Duga.wav` gives the name that the recording had. But it gives none if its label has the word "previous", "next", "other", "related", "précédent", "suivant" or "autre", in any case, gender or number, with or without accents. Of the other lines, the first that gives a name counts.
 
+**Times.** A time is digits followed by one or more groups of a colon and just two digits, with any fraction, as in `1:05` or `00:02:10,500`. Its digits are never part of a size. So `00:12 Ko Sunjata` gives no size, and `45:30 480 MB` says 480 MB.
+
 **Media URLs.** In a media URL, as in an .eaf, `%` and two hex digits are a byte of the name, in UTF-8, and are decoded once. Any other `%` stays, as does one in a `File:` line or in a file's own name.
 
 **Numbers.** A Roman numeral from I to XXXIX, in any case, is that number in names, series and neighbors, if it stands alone between spaces, punctuation or the ends of a name. So `Sunjata II` fits `Sunjata 2`, and not `Sunjata I`. The Bambara word "i" is read as 1 too. A numeral is never a language tag, so `sunjata.vi.srt` is part 6, and a Vietnamese transcript needs a `Language: vi` line.
@@ -152,6 +154,7 @@ A name with no word of its own gets neither of the last two.
 - The `(1)` of a copy is read as a part. So `Sunjata 2 (1).mp3` can be proposed for `Sunjata 1.txt` if part 1 is lost.
 - A list of just two exact sizes can beat the real notes, which are then unmatched, with a remark that names the list.
 - Every size in the prose is taken for the recording's. So "copied from the 32 GB card" costs the right recording 40 points.
+- A time goes by its shape alone. So `CD1:45 MB` gives no size, while `12/03/98 480 Mo` has no time, and is read as 98 480 Mo.
 - Only the words above mark a line as being about another recording. So `Earlier recording: Sunjata 1.mp3` gives that name, and a size counts even on a `Previous recording:` line.
 - Only the folders that the two files lie in are compared. So `Cassette 12/Face A/01.txt` can be proposed for `Cassette 13/Face A/01.mp3`.
 - Only the record of moves in FOLDER itself counts. So a survey of a folder above or below it takes what was brought to be named by hand, and may lose the guesses beside it. So may a survey after the recording's folder is renamed, as the record goes by paths.

@@ -3,7 +3,7 @@ import system
 import text_search
 import unicode
 import ./labels { before_region, language_code, recording_stem, words_of }
-import ./sizes { StatedSize, is_multiple_of_bytes, sizes_in, without_restatements }
+import ./sizes { StatedSize, is_multiple_of_bytes, sizes_in, without_restatements, without_times }
 
 pub data Clues {
   sizes: List<StatedSize> = [],
@@ -170,7 +170,12 @@ pub fn clues_in(bytes: [u8]) -> Clues {
     if field_of(line) is some(field) {
       is_original = field.is_labeled(original_labels)
       if field.has_url() { sizes = sizes_in(unescaped(line), is_labeled: false) }
-      if field.is_labeled(size_labels) { sizes = field.sizes() }
+
+      // A time's colon ends no label for a size, or "Size 45:30 480 MB" would say 30 480 MB.
+      if field.is_labeled(size_labels) and field_of(without_times(line)) is some(untimed) {
+        sizes = untimed.sizes()
+      }
+
       if field.is_labeled(name_labels) and not field.is_about_another() {
         name = field.recording_name()
       }

@@ -213,7 +213,7 @@ fn Time.written(self) -> Text {
   "{@first}{groups}{if has_comma { "," } else { "." }}{digits}"
 }
 
-// # stands for a time. A label ends at the first colon, which may be the time's.
+// # stands for a time, whose colon may look like the end of a label.
 const before_times = [
   "#",
   "[#",
@@ -236,7 +236,14 @@ test "no time is a size or part of one, and a size after it is still read" (time
 
     for size in ["480 MB", "12,4 Mo", "113 004 512 octets"] {
       for gap in [" ", "\u{a0}", ", "] { expect sizes_of("{start}{gap}{size}") == [size] }
-      expect sizes_of("{size} {start}") == [size]
+    }
+  }
+}
+
+test "a time hides no size that comes before it" (time: Time) {
+  for label in ["", "Size: ", "Size ", "Taille "] {
+    for size in ["480 MB", "12,4 Mo", "113 004 512 octets"] {
+      expect sizes_of("{label}{size} {time.written()}") == [size]
     }
   }
 }

@@ -115,6 +115,26 @@ fn plainly_written(text: Str) -> Text {
   line
 }
 
+// Returns where a time ends, with any fraction, if this colon is between digits and just two more.
+fn time_end(line: [u8], colon: Size) -> Size? {
+  end = line.skip(colon + 1, digit)
+  if colon == 0 or not line[colon - 1].is_digit() or end != colon + 3 { return none }
+  if line[end..] is ['.' | ',', '0'..='9', ..] { line.skip(end + 1, digit) } else { end }
+}
+
+// Turns "45:30 480 MB" into "????? 480 MB".
+pub fn without_times(line: Str) -> Text {
+  if not line.has(':') { return line }
+  var masked = copy line.bytes
+  for colon, byte in line.bytes {
+    if byte != ':' { continue }
+    end = time_end(line, colon) else continue
+    for at in line[..colon].trim_end_chars(digit).size..end { masked[at] = '?' }
+  }
+
+  masked.into_text() else panic("a time is ASCII")
+}
+
 fn starts_with_letter(text: Str) -> Bool {
   (char, _) = text.bytes.decode_char(0) else return false
   unicode.is_letter(char) or unicode.category(char).label.starts_with("M")
@@ -129,7 +149,7 @@ fn is_verse(line: Str) -> Bool {
 
 // `is_labeled` says that the text follows a label such as "Size:", where a bare number is in bytes.
 pub fn sizes_in(text: Str, is_labeled: Bool) -> List<StatedSize> {
-  line = plainly_written(text)
+  line = plainly_written(without_times(text))
   var found = List<StatedSize>(), at = 0
   while line.bytes[at..].find_in(digit) is some(offset) {
     start = at + offset
