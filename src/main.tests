@@ -1411,3 +1411,61 @@ test "a time isn't a size, and breaks up no pair" with scenarios {
         == Sunjata 1998.mp3: the recording's name has all of the old name
     """)
 }
+
+test "names with different dates or sides are worth a listen at most" with scenarios {
+  sound = "x".repeat(1234)
+  files: List<(Str, Str)> = [
+    ("box/Sunjata Kela Diabaté 15-04-98.txt", ""),
+    ("Kela/Sunjata Kela Diabaté 2005-01-02.mp3", "sound"),
+    ("desk/Duga Kita 1998 face C.txt", ""),
+    ("Kita/Duga Kita 1998 face D.mp3", "sound"),
+    ("shelf/Kaira Segou veillee face A.txt", "Taille : 1234 octets\n"),
+    ("Segou/Kaira Segou veillee face 1.mp3", sound),
+    ("attic/Lamban Siby 12-03-97.txt", ""),
+    ("Siby/Lamban Siby 12-03-97 mariage.mp3", "sound"),
+  ]
+  expect_report(files, """
+    4 recordings and 4 companions: 0 still together, 2 to reunite, 1 to settle by listening, 1 unmatched.
+
+    PROPOSED REUNIONS
+      attic/Lamban Siby 12-03-97.txt (notes)
+        -> Siby/Lamban Siby 12-03-97 mariage.mp3 [80 points]
+           +50  the names share "Lamban", "Siby", "12", "03", "97"
+           +30  the recording's name has all of the old name
+
+      shelf/Kaira Segou veillee face A.txt (notes)
+        -> Segou/Kaira Segou veillee face 1.mp3 [125 points]
+           +50  the names share "Kaira", "Segou", "veillee", "face"
+           -25  each name has a number, date or side that the other lacks
+           +100  Kaira Segou veillee face A.txt says 1234 octets, which is exact
+
+    TO SETTLE BY LISTENING
+      box/Sunjata Kela Diabaté 15-04-98.txt (notes)
+        There's too little evidence to propose this.
+        ?? Kela/Sunjata Kela Diabaté 2005-01-02.mp3 [25 points]
+           +50  the names share "Sunjata", "Kela", "Diabaté"
+           -25  each name has a number, date or side that the other lacks
+
+    NO RECORDING FOUND
+      desk/Duga Kita 1998 face C.txt (notes)
+    """)
+}
+
+test "a habit doesn't lift names with different dates above 25 points" with scenarios {
+  paths = [
+    "Kita/Duga.txt",
+    "Kita/Duga 2005.mp3",
+    "Kita/Kaira.txt",
+    "Kita/Kaira 2005.mp3",
+    "box/Sunjata Kela Diabaté 98.txt",
+    "Kela/Sunjata Kela Diabaté 2005.mp3",
+    "desk/Sori.txt",
+    "Segou/Sori 2005.mp3",
+  ]
+  with_archive(empty_files(paths), () => {
+    expect run_command("--plan --yes-from 26 top") == plan_marked("? yes", [
+      "box/Sunjata Kela Diabaté 98.txt > Kela/Sunjata Kela Diabaté 2005.mp3",
+      "desk/Sori.txt > Segou/Sori 2005.mp3",
+    ])
+  })
+}
