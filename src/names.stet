@@ -161,6 +161,14 @@ fn weigh_comparison(
   found
 }
 
+// Each name has a number, year, date or side that's nowhere in the other.
+spec fn are_numbered_apart(name: [Fragment], title: Title) -> Bool {
+  (any mine in name { mine.sort.tells_apart and not title.has(mine) })
+    and any theirs in title.own + title.borrowed {
+      theirs.sort.tells_apart and every mine in name { mine.key != theirs.key }
+    }
+}
+
 // The habits are credited with whatever they add to the names' own worth.
 fn weigh_one(guess: Guess, title: Title, recordings: Catalog, habits: Habits) -> List<Evidence> {
   claim sum_of(result) <= guess.ceiling(title, recordings, habits)
@@ -192,6 +200,11 @@ pub fn weigh(
 ) -> List<Evidence> {
   claim result.is_empty()
     or any guess in guesses { sum_of(result) <= guess.ceiling(title, recordings, habits) }
+
+  // Such names never earn more than a listen.
+  claim if every guess in guesses { are_numbered_apart(guess.name.fragments, title) } {
+    sum_of(result) <= 25
+  }
 
   var best = List<Evidence>()
   for guess in guesses {

@@ -1,6 +1,7 @@
 import random
 import ./archive { Companion, Location, Recording }
 import ./helpers { archive_of, listing_of_guesses, outcome }
+import ./verdicts { Fit }
 
 test "a recording is found by its name, moved, respelled or added to" {
   expect outcome("""
@@ -177,6 +178,44 @@ test "a recording is offered just if it has the date, however the notes write th
             if (day, month) == (other_day, other_month) { " -> " } else { " is lost" }
           )
         }
+      }
+    }
+  }
+}
+
+// No two of these can be the same number, date or side.
+const numberings = [
+  "15-04-98", "2005-01-02", "1999-06-07", "97", "2004", "1999-08", "9.10.2003", "face A", "face B",
+  "face C", "side d", "face 3", "XII",
+]
+
+// # stands for a numbering. The recording may borrow its name from its folder.
+const numbered_names = [
+  ("Sunjata Kela Diabaté #", "Sunjata Kela Diabaté #"),
+  ("# - Sunjata Kela Diabaté", "Soundiata Kéla Diabaté (#)"),
+  ("# - Sunjata d'Abidjan Kela Diabaté", "# - Sunjata d'Abidjan Kela Diabaté"),
+  ("Sunjata d'Abidjan Kela Diabaté #", "Sunjata Abidjan Kela Diabaté #"),
+  ("Sunjata Kela Diabaté #", "Sunjata Kela Diabaté #/audio"),
+]
+
+// These teach the habits of adding a date, and of dropping one.
+const habit_teachers = [
+  "",
+  "h/duga.txt\nh/duga 2005-01-02.mp3\nh/kaira.txt\nh/kaira 2005-01-02.mp3",
+  "h/duga 2005-01-02.txt = 5 bytes\nh/duga.mp3 = 5\nh/kaira 2005-01-02.txt = 6 bytes\nh/kaira.mp3 = 6",
+]
+
+test "names alone earn a proposal if their numberings are the same, and else 25 points at most" {
+  (before, after) = each(numbered_names)
+  teachers = each(habit_teachers)
+  for one in numberings {
+    for another in numberings {
+      listing = "a/{before.replace("#", one)}.txt\nx/{after.replace("#", another)}.mp3\n{teachers}"
+      verdict = take_survey(archive_of(listing)).verdicts[0]
+      if one == another {
+        expect verdict is :reunion(_)
+      } else {
+        expect verdict is :unmatched | :weak(Fit { points: 25, .. })
       }
     }
   }
