@@ -114,6 +114,8 @@ Both end with a line such as `2 moved, 1 left.`, and exit with 1 if any was left
 
 **Numbers.** A Roman numeral from I to XXXIX, in any case, is that number in names, series and neighbors, if it stands alone between spaces, punctuation or the ends of a name. So `Sunjata II` fits `Sunjata 2`, and not `Sunjata I`. The Bambara word "i" is read as 1 too. A numeral is never a language tag, so `sunjata.vi.srt` is part 6, and a Vietnamese transcript needs a `Language: vi` line.
 
+**Sides.** A lone A or B is a side, and so is a C or D that stands alone after "face" or "side".
+
 **Numbered folders.** Every tape has a `Face A` or a `Piste 1`. So if neither the companion's name nor the recording's has a word of its own, and their folders' names are the same but for a different number, year, date or side, the names don't count. Other clues count as usual. Such a name is therefore no help after a move between numbered folders, as from `Cassette 12` to `Cassette 13`.
 
 **Intact pairs** share a folder, and a name apart from tags, however that name ends, as `Duga (1998).mp3` and `Duga (1998).fr.srt` do. If a companion's name can be read as two names in its folder, the longer wins. A pair in one folder with different names is intact too, and is listed, if:

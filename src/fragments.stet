@@ -14,14 +14,23 @@ pub table Sort | tells_apart: Bool | title: Str {
   day          | true              | "date"
 }
 
-// `spelling` is for the report. A side that `may_be_word` is the "a" of "Duga a Kela".
-pub data Fragment { sort: Sort, key: Text, spelling: Text, may_be_word: Bool = false }
+// `spelling` is for the report. A side that `may_be_word` is the "a" of "Duga a Kela", and a
+// filler that `may_be_side` is the "C" of "Duga C".
+pub data Fragment {
+  sort: Sort,
+  key: Text,
+  spelling: Text,
+  may_be_word: Bool = false,
+  may_be_side: Bool = false,
+}
 
 fn Fragment.is_surely_side(self) -> Bool { @sort is :side and not @may_be_word }
 
 // Fragments are the same if their keys are, except that the word "à" isn't side A.
 fn Fragment.is_like(self, other: Fragment) -> Bool {
-  @key == other.key and (@sort == other.sort or not (@is_surely_side() or other.is_surely_side()))
+  if @key != other.key { return false }
+  if @sort == other.sort or @may_be_side or other.may_be_side { return true }
+  not (@is_surely_side() or other.is_surely_side())
 }
 
 pub fn keys_of(fragments: [Fragment]) -> Text { fragments.map(fragment => fragment.key).join(" ") }
@@ -69,12 +78,14 @@ fn sound_of(folded: Str) -> Text {
   sound + rest[middle.size..]
 }
 
-fn word_fragment(spelling: Str) -> Fragment {
+fn word_fragment(letters: Run) -> Fragment {
+  spelling = letters.spelling
   lower = unicode.lower(spelling)
   if lower is "a" | "b" { return Fragment { sort: :side, key: lower, spelling } }
   folded = text_search.fold(lower)
   if folded.char_count() == 1 or fillers.has(folded) {
-    return Fragment { sort: :filler, key: folded, spelling }
+    may_be_side = lower is "c" | "d" and not letters.is_elided
+    return Fragment { sort: :filler, key: folded, spelling, may_be_side }
   }
 
   Fragment { sort: :word, key: sound_of(folded), spelling }
@@ -86,8 +97,9 @@ fn is_between(digits: Str, size: Int, low: Int, high: Int) -> Bool {
 
 fn is_year(digits: Str) -> Bool { is_between(digits, 4, 1900, 2099) }
 
-// A run of letters or of digits. A Roman numeral's `text` is its value in digits.
-data Run { text: Text, spelling: Text }
+// A run of letters or of digits. A Roman numeral's `text` is its value in digits. The "d" of
+// "d'Abidjan" `is_elided`.
+data Run { text: Text, spelling: Text, is_elided: Bool = false }
 
 fn Run.new(text: Str) -> Run { Run { text, spelling: text } }
 
@@ -143,19 +155,33 @@ fn split_word(word: Str) -> List<Run> {
   runs.filter(run => not run.is_empty()).map(run => Run(run))
 }
 
+fn is_apostrophe(char: Char) -> Bool { char is '\'' | '’' }
+
 // Only a whole word is a numeral, so the V of "V2" isn't one.
 fn runs_of(name: Str) -> List<Run> {
   composed = unicode.nfc(name)
-  words =
-    unicode.split_where(composed, char => char.is_space() or unicode.is_punctuation_or_symbol(char))
-  words.flat_map(word => {
-    value = roman_value(word) else return split_word(word)
-    [Run { text: "{value}", spelling: word }]
+  phrases = unicode.split_where(composed, char => {
+    char.is_space() or (unicode.is_punctuation_or_symbol(char) and not is_apostrophe(char))
   })
+
+  var runs = List<Run>()
+  for phrase in phrases {
+    words = unicode.split_where(phrase, is_apostrophe)
+    for at, word in words {
+      if roman_value(word) is some(value) {
+        runs.push(Run { text: "{value}", spelling: word })
+      } else {
+        is_elided = words.get(at + 1) is some(next) and not next.is_empty()
+        runs.append(split_word(word).map(run => Run { ..run, is_elided }))
+      }
+    }
+  }
+
+  runs
 }
 
 // An "a" before a word may be a word too, unless it follows "face" or "side". It is one if the name
-// has a surer side.
+// has a surer side. A "c" or a "d" is a side only if it follows "face" or "side".
 fn tell_words_from_sides(edit name: List<Fragment>) {
   var is_before_word = false
   for at in reverse 0..name.size {
@@ -165,12 +191,14 @@ fn tell_words_from_sides(edit name: List<Fragment>) {
       fragment.may_be_word = is_before_word and not is_labeled
     }
 
+    if fragment.may_be_side and is_labeled { fragment.sort = :side }
     if fragment.sort is not :filler { is_before_word = fragment.sort is :word }
   }
 
   if not name.any(fragment => fragment.is_surely_side()) { return }
   for edit fragment in name {
     if fragment.may_be_word { fragment.sort = :filler }
+    fragment.may_be_side = false
   }
 }
 
@@ -189,7 +217,7 @@ pub fn fragments_of(name: Str) -> List<Fragment> {
     at += 1
     text = run.text
     if not text[0].is_digit() {
-      found.push(word_fragment(text))
+      found.push(word_fragment(run))
     } else if text.size == 8
         and date_fragments(Run(text[..4]), Run(text[4..6]), Run(text[6..])) is some(date) {
       found.append(date)
@@ -304,6 +332,11 @@ fn is_another_day(dated: [Fragment], undated: [Fragment]) -> Bool {
     and parts.any(part => numbers.count(number => number == part) < parts.count(one => one == part))
 }
 
+// Beside a side C or D, the A of "Tape A Duga" is read as a word. Either way, it isn't "Tape B".
+fn is_another_tape(one: [Fragment], another: [Fragment]) -> Bool {
+  one.any(fragment => fragment.may_be_word) and another.any(fragment => fragment.sort is :side)
+}
+
 // Returns a sort of fragment on which the names disagree, such as "side A" against "side B".
 pub fn Comparison.conflict(self) -> Sort? {
   clash = @missing.first_where(gone => {
@@ -314,6 +347,11 @@ pub fn Comparison.conflict(self) -> Sort? {
   if @shared.any(fragment => fragment.sort is :year)
       and (is_another_day(@missing, @extra) or is_another_day(@extra, @missing)) {
     return :day
+  }
+
+  if @shared.any(fragment => fragment.key is "c" | "d" and fragment.sort is :side)
+      and (is_another_tape(@missing, @extra) or is_another_tape(@extra, @missing)) {
+    return :side
   }
 
   @folder_conflict

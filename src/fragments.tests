@@ -63,6 +63,27 @@ test "an a before a word may be à or a side" {
   expect compared("Duga A", "Duga A et B").conflict() is none
 }
 
+test "C and D are sides only alone after face or side" {
+  expect compared(each("face C", "SIDE_c", "FaceC", "face 'C'"), each("face D", "side A"))
+      .conflict()
+    == :side
+  expect compared(each("Duga C", "face d'or", "face D’or", "face E", "face ç", "face CD"), "face B")
+      .conflict()
+    is none
+}
+
+test "a lone C may be side C, unless its name has a side" {
+  expect compared("Duga C", "Duga face C").missing.is_empty()
+  expect compared("Duga face C", "Duga C").extra.is_empty()
+  expect compared("Duga C face D", "Duga face C").conflict() == :side
+  expect keys_of(compared("Duga face D", "Duga d'or face 2").missing) == "d"
+}
+
+test "a side C that both have doesn't hide that tape A isn't tape B" {
+  expect compared("Tape A Duga face C", "Tape B Duga face C").conflict() == :side
+  expect compared("Tape B Duga face C", "Tape A Duga face C").conflict() == :side
+}
+
 test "a bare name borrows from its folder, but not against its own number" {
   expect compared("sunjata 3", "03", "kela/Sunjata").missing.is_empty()
   expect compared("cassette 12 face a", "Face A", "Cassette 12").missing.is_empty()

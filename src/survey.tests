@@ -55,6 +55,21 @@ test "the other side is never offered, and the same side is, whatever words the 
   }
 }
 
+test "sides C and D fare as A and B do, wherever they follow face or side" {
+  labeled =
+    sided_names.filter(name => name.lower_ascii().replace("side", "face").contains("face #"))
+  for before in labeled {
+    for after in labeled {
+      listing = "{before}.txt\nx/{after}.mp3\ny/{after.replace("#", "@")}.mp3"
+      expected = take_survey(archive_of(listing.replace("#", "B").replace("@", "A"))).verdicts
+      for (side, other) in [("C", "D"), ("d", "c"), ("C", "A"), ("B", "D")] {
+        files = archive_of(listing.replace("#", side).replace("@", other))
+        expect take_survey(files).verdicts == expected
+      }
+    }
+  }
+}
+
 test "another tape isn't offered when its number is in its folder's name" {
   expect outcome("Sunjata Kela 1 face A.txt\nx/Sunjata Kela 2/Face A.mp3")
     == "Sunjata Kela 1 face A.txt is lost"
