@@ -26,6 +26,7 @@
 17. `--yes-from` adds, drops and reorders no line of the plan.
 18. Raising POINTS never turns a `?` into a `yes`.
 19. A time is never read as a size.
+20. Names that each have a number, date or side that the other lacks never earn a proposal by themselves.
 
 ## Other rules
 - A pair is intact when both halves are in one folder and have one name, or when the recording was plainly renamed where it lay and the guess isn't set aside (README.md has both). The report lists each guess that stands, for the family to check.
@@ -59,12 +60,13 @@
 - Any punctuation sets off a word such as "autre" in a label, as in "L’autre fichier". Such a line is prose, so it may be quoted as a companion's first words.
 - A line has a media URL if it has ELAN's `MEDIA_URL`, or a label such as "Media URL:". Its escapes are decoded before sizes are looked for too, so `Sunjata%20Ko.wav` doesn't say 20 Ko.
 - In a language line, a region is two letters in any case, or three digits, so "bm-fr" is read as Bambara. A line that states a language is never quoted as a companion's first words, even in notes.
-- A date's day and month each have two digits. "5.3.1998" and "12.III.1998" are a year and two numbers, which fit their own date by the year alone, and don't fit another.
+- A date's day and month each have two digits. "5.3.1998" and "12.III.1998" are a year and two numbers, which earn 25 points at most against their own date, and don't fit another.
 - A Roman numeral is quoted as it's written, and can be part of a date, as in 12.XI.1998. Symbols such as + and ° set it apart as punctuation does. "Duga II.txt" beside "Duga 2.mp3" is a pair with different names.
 - A numeral that's joined to a word is read as letters. `SunjataII` isn't the same name as `SunjataI`, but it fits `Sunjata 2` no better than `Sunjata 1`.
 - A lone "a" or "b" is a side. But "à" is a word, and so is the "a" of "Duga a Kela face B", which comes before a word in a name that has another side.
 - The "d" of "face d'or" isn't alone, so it's no side. A "c" or "d" with no "face" or "side" before it tells no names apart, but "Duga C" still has all of its name in "Duga face C".
-- A name with no word of its own, such as 03.mp3 or notes.txt, borrows its folder's. That folder's numbers count against a companion that has more numbers than the recording's own name, so "Duga 1 face A" doesn't fit "Duga 2/Face A".
+- A name with no word of its own, such as 03.mp3 or notes.txt, borrows its folder's. That folder's numbers count against a companion that has more numbers than the recording's own name, so "Duga 1 face A" doesn't fit "Duga 2/Face A". What a name borrows also counts toward the limit of 25 points, as for "Duga 98 face A" and "Duga 2005/Face A".
+- Where a known pair shows that a series was renumbered, the limit of 25 points goes by the companion's new number.
 - To tell bare names apart, only the folders that the two files lie in are compared. They need the same words, in any order, and a number, year, date or side that clashes. So `Cassette 12` differs from `Cassette 13 1998`, but not from `Cassette 12 1998` or `Cassette 13 copie`. Where they differ, a file name that the companion gives doesn't count either.
 - A hidden name begins with "." or "~$". The folders $RECYCLE.BIN, $Recycle.Bin, RECYCLER, Recycled, #recycle, @Recycle and System Volume Information are left out too.
 - In the report, control characters and bytes that aren't UTF-8 are written as \xNN, and a backslash is doubled.

@@ -116,6 +116,13 @@ Both end with a line such as `2 moved, 1 left.`, and exit with 1 if any was left
 
 **Sides.** A lone A or B is a side, and so is a C or D that stands alone after "face" or "side".
 
+**Names that are numbered differently** count for nothing if they clash, with a number against another number, a year against a year, a date against a date or a side against a side. Otherwise, where each has a number, year, date or side that the other lacks, the names earn 25 points at most, habits included. That's so for `98` against `2005`, `1998-04` against `1998-05-12`, and `face A` against `face 1`. One last line of the names' evidence takes off any excess:
+
+    +50  the names share "Sunjata", "Kela", "Diabaté"
+    -25  each name has a number, date or side that the other lacks
+
+Other clues count as usual, and a file name that the companion gives is weighed apart from its own.
+
 **Numbered folders.** Every tape has a `Face A` or a `Piste 1`. So if neither the companion's name nor the recording's has a word of its own, and their folders' names are the same but for a different number, year, date or side, the names don't count. Other clues count as usual. Such a name is therefore no help after a move between numbered folders, as from `Cassette 12` to `Cassette 13`.
 
 **Intact pairs** share a folder, and a name apart from tags, however that name ends, as `Duga (1998).mp3` and `Duga (1998).fr.srt` do. If a companion's name can be read as two names in its folder, the longer wins. A pair in one folder with different names is intact too, and is listed, if:
@@ -132,7 +139,7 @@ A recording with a companion of its own name has probably kept that name, so it 
 
 | Evidence | Points |
 |-|-|
-| Shared name fragments, allowing for habits, and for spellings such as Soundiata and Sunjata. Rare ones count for more. Names with different numbers, dates or sides count for nothing | up to 90 |
+| Shared name fragments, allowing for habits, and for spellings such as Soundiata and Sunjata. Rare ones count for more. Names that are numbered differently count for nothing, or for 25 at most | up to 90 |
 | A size in the companion or a sibling of it, such as `13 004 512 octets` or `12.4 MB`. The more recordings its sizes fit between them, as with an inventory, the less each counts | up to 100 if exact, up to 30 if rounded, and -40 if wrong |
 | A neighboring pair's recording is in the same folder | 5 or 10 for each side |
 | The position in a series, counted from a known pair | 20 for each side |
@@ -156,6 +163,7 @@ A name with no word of its own gets neither of the last two.
 - The `(1)` of a copy is read as a part. So `Sunjata 2 (1).mp3` can be proposed for `Sunjata 1.txt` if part 1 is lost.
 - A list of just two exact sizes can beat the real notes, which are then unmatched, with a remark that names the list.
 - Every size in the prose is taken for the recording's. So "copied from the 32 GB card" costs the right recording 40 points.
+- One date that's written in two ways, as `15-04-98` and `1998-04-15` are, may need a listen. `--yes-from 25` marks such a line `yes`, whether or not the dates are the same.
 - A time goes by its shape alone. So `CD1:45 MB` gives no size, while `12/03/98 480 Mo` has no time, and is read as 98 480 Mo.
 - Only the words above mark a line as being about another recording. So `Earlier recording: Sunjata 1.mp3` gives that name, and a size counts even on a `Previous recording:` line.
 - Only the folders that the two files lie in are compared. So `Cassette 12/Face A/01.txt` can be proposed for `Cassette 13/Face A/01.mp3`.
@@ -187,6 +195,9 @@ Two more rules are proved only among the fits of 25 points or more that the surv
 - If several free recordings fit best, all of them are shown, however weak.
 - A companion is proposed only if it leads by 10 each rival that has the recording among its best.
 
+**Names** (src/names.stet)
+- If every name that a companion goes by has a number, year, date or side that's nowhere in the recording's name, and the reverse holds too, the names earn 25 points at most, with any habits. Finding the numbers, dates and sides in a name is only tested, and so is the case in which one only comes more often or in another order.
+
 **The report** (src/survey.stet, src/hints.stet, src/report.stet)
 - If nothing fits a companion whose name has a word of its own, and a free recording that isn't a link has its very name, its entry has a remark. Which remark that is, with its path and its count, is only tested.
 - Each recording that's shown has evidence that adds up to its points.
@@ -211,7 +222,7 @@ Before anything moves, and again if a move fails, every apply works out what a l
 The compiler checks that the survey and `--plan` can only read files, and the runtime lets them only read, and only inside FOLDER. For an apply or an undo, it checks that files are moved only by a rename that replaces nothing, and it's proved that no file but the record is written or removed. The runtime keeps those changes inside FOLDER.
 
 All the rest is only tested:
-- reading the tree and saying what couldn't be read, telling kinds and languages, and reading sizes, numerals and media URLs,
+- reading the tree and saying what couldn't be read, telling kinds and languages, and reading sizes, times, numerals, file names and media URLs,
 - that a guess is made when it should be and has the ground that's given for it, which companions are siblings, which size an orphan takes from one, and which siblings and runs are set aside with a guess,
 - which companions an apply brought, and that they count against no guess,
 - which old names a companion goes by, comparing names and folders, learning habits, finding neighbors and series, counting the recordings that share a clue, what each clue is worth, what the first round hands to the second, and that the report is given the second's verdicts,

@@ -295,11 +295,17 @@ pub fn compare(before: [Fragment], after: Title) -> Comparison {
 
   claim every one in result.shared { after.has(one) }
   claim every one in result.extra { after.own.has(one) }
+  claim every one in after.own {
+    result.extra.has(one) or any mine in before { mine.key == one.key }
+  }
 
   var shared = List<Fragment>(), missing = List<Fragment>(), extra = copy after.own
   var numbers_from = 0
   for fragment in before {
     invariant every one in extra { after.own.has(one) }
+    invariant every one in after.own {
+      extra.has(one) or any mine in before { mine.key == one.key }
+    }
 
     from = if fragment.sort is :number { numbers_from } else { 0 }
     if extra[from..].find_where(other => other.is_like(fragment)) is some(offset) {
@@ -355,6 +361,14 @@ pub fn Comparison.conflict(self) -> Sort? {
   }
 
   @folder_conflict
+}
+
+// Whether each name lacks a number, year, date or side of the other's, even one of another sort.
+// What the title borrows is part of its name.
+pub fn Comparison.each_lacks_a_number(self, after: Title) -> Bool {
+  unshared = after.borrowed.filter(fragment => not @shared.any(one => one.key == fragment.key))
+  @missing.any(gone => gone.sort.tells_apart)
+    and (@extra + unshared).any(come => come.sort.tells_apart)
 }
 
 // Every tape has a "Face A", so only the folders tell "Tape 12/Face A" from "Tape 13/Face A".

@@ -12,6 +12,9 @@ import ./lookups { Ceiling, Lookup, allows, are_rising, worth, reaching }
 const max_shared_points = 50
 const other_words_penalty = 10
 
+// "98" and "2005" may be different dates, though "98" and "1998" may be one. It takes a listen.
+const max_points_if_numbered_apart = 25
+
 // `tagged` keeps a tag such as "fr", which counts only if a recording has that very name.
 pub type Source = stem | tagged | folder | stated
 
@@ -172,20 +175,32 @@ spec fn are_numbered_apart(name: [Fragment], title: Title) -> Bool {
 // The habits are credited with whatever they add to the names' own worth.
 fn weigh_one(guess: Guess, title: Title, recordings: Catalog, habits: Habits) -> List<Evidence> {
   claim sum_of(result) <= guess.ceiling(title, recordings, habits)
+  claim if are_numbered_apart(guess.name.fragments, title) { sum_of(result) <= 25 }
 
   names = compare(guess.name.fragments, title)
   proof name_is_below_ceiling(guess, title, names, names, recordings, habits)
+  proof comparison_shows_numbers(guess.name.fragments, title, names)
   var found = weigh_comparison(guess.name.source, names, guess.namesakes, recordings)
   if names.conflict() is not none { return found }
 
   (allowing, used) = habits.apply(names)
   proof name_is_below_ceiling(guess, title, names, allowing, recordings, habits)
-  if used.is_empty() { return found }
-  with_habits = weigh_comparison(guess.name.source, allowing, guess.namesakes_by_habit, recordings)
-  gain = total(with_habits) - total(found)
-  if gain > 0 {
-    habit_list = used.map(habit => habit.describe()).join(" and ")
-    found.push(Evidence { points: gain, text: "the new name follows the habit of {habit_list}" })
+  if not used.is_empty() {
+    with_habits =
+      weigh_comparison(guess.name.source, allowing, guess.namesakes_by_habit, recordings)
+    gain = total(with_habits) - total(found)
+    if gain > 0 {
+      habit_list = used.map(habit => habit.describe()).join(" and ")
+      found.push(Evidence { points: gain, text: "the new name follows the habit of {habit_list}" })
+    }
+  }
+
+  excess = total(found) - max_points_if_numbered_apart
+  if excess > 0 and names.each_lacks_a_number(title) {
+    found.push(Evidence {
+      points: -excess,
+      text: "each name has a number, date or side that the other lacks",
+    })
   }
 
   found

@@ -186,11 +186,15 @@ test "a recording is offered just if it has the date, however the notes write th
   for (day, month) in days {
     for (other_day, other_month) in days {
       full = ways_to_write(other_day, other_month)[0]
-      for date in ways_to_write(day, month) {
+
+      // Unless its day and month have two digits each, a date is a year and two numbers.
+      are_dates = [true, day >= 10 and month >= 10, month >= 10]
+      for way, date in ways_to_write(day, month) {
+        if_same: Str = if are_dates[way] { " -> " } else { " maybe " }
         for (before, after) in [(date, full), (full, date)] {
           said = outcome("duga kela {before}.txt\nx/duga kela {after}.mp3")
           expect said.contains(
-            if (day, month) == (other_day, other_month) { " -> " } else { " is lost" }
+            if (day, month) == (other_day, other_month) { if_same } else { " is lost" }
           )
         }
       }
@@ -234,6 +238,21 @@ test "names alone earn a proposal if their numberings are the same, and else 25 
       }
     }
   }
+}
+
+test "the last line of the names' evidence takes off any excess, after the habits" {
+  notes = "a/duga kela diabate 98.txt\nx/duga kela diabate 2005.mp3"
+  expect evidence_for(notes).map(item => item.points) == [50, -25]
+  dropping_a_year = "a/duga kela diabate 1998.txt\nx/duga kela diabate 98.mp3\n{habit_teachers[2]}"
+  expect evidence_for(dropping_a_year).map(item => item.points) == [50, 15, -40]
+  expect evidence_for("a/face A.txt = 5000 bytes\nx/face 1.mp3 = 5000").map(item => item.points)
+    == [2, 100]
+}
+
+test "a file name that the companion gives is weighed apart from its own" {
+  (own, given) = each(("98", "2005"), ("2005", "98"))
+  expect outcome("duga kela {own}.txt = File: duga kela {given}.wav\nx/duga kela 2005.mp3")
+    == "duga kela {own}.txt -> x/duga kela 2005.mp3"
 }
 
 test "another piece by the same singer is only worth a listen" {

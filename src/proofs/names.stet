@@ -1,4 +1,4 @@
-// Why no title gets more for a name than its ceiling.
+// Why no title gets more for a name than its ceiling, or than 25 points if they're numbered apart.
 part of names
 
 // Each fragment is in `whole` at least as often as it's in `some_of`.
@@ -76,4 +76,24 @@ proof fn name_is_below_ceiling(
   prove every one in allowing.shared { guess.sharable(habits).has(one) } by {
     prove allowing.shared.count_of(one) > 0
   }
+}
+
+// `names` compares the name with the title.
+proof fn comparison_shows_numbers(name: [Fragment], title: Title, names: Comparison) {
+  require every one: Fragment {
+    names.shared.count_of(one) + names.missing.count_of(one) == name.count_of(one)
+  }
+
+  require every one in names.shared { title.has(one) }
+  require every one in title.own {
+    names.extra.has(one) or any mine in name { mine.key == one.key }
+  }
+
+  claim if are_numbered_apart(name, title) { names.each_lacks_a_number(title) }
+
+  prove every one in name { names.shared.has(one) or names.missing.has(one) } by {
+    prove name.count_of(one) > 0
+  }
+
+  prove every one in names.shared { name.has(one) } by { prove names.shared.count_of(one) > 0 }
 }
