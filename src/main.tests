@@ -1469,3 +1469,75 @@ test "a habit doesn't lift names with different dates above 25 points" with scen
     ])
   })
 }
+
+test "a title that names a language opens no second place" with scenarios {
+  files = [
+    ("Kela/Chant bambara.mp3", "sound"),
+    ("Kela/Chant bambara.srt", "Language: fr\n"),
+    ("box/Chant bambara.fr.srt", ""),
+    ("Kita/Conte peul.mp3", "sound"),
+    ("Kita/Conte peul.txt", ""),
+    ("desk/Conte soninke.txt", ""),
+    ("Segou/Duga.mp3", "sound"),
+    ("shelf/Duga bambara.srt", ""),
+  ]
+  expect_report(files, """
+    3 recordings and 5 companions: 2 still together, 1 to reunite, 0 to settle by listening, 2 unmatched.
+
+    PROPOSED REUNIONS
+      shelf/Duga bambara.srt (transcript, bm)
+        -> Segou/Duga.mp3 [75 points]
+           +35  the names share "Duga"
+           +40  the names are the same
+
+    NO RECORDING FOUND
+      box/Chant bambara.fr.srt (transcript, fr)
+        It fits Kela/Chant bambara.mp3, which already has its own.
+
+      desk/Conte soninke.txt (notes)
+        It fits Kita/Conte peul.mp3, which already has its own.
+    """)
+}
+
+test "notes aren't guessed to be with a song in another language" with scenarios {
+  files = [
+    ("Kela/Chant peul.mp3", "sound"),
+    ("Kela/Chant bambara.txt", ""),
+    ("Kita/Chant bambara 1998.mp3", "sound"),
+  ]
+  expect_report(files, """
+    2 recordings and 1 companion: 0 still together, 1 to reunite, 0 to settle by listening, 0 unmatched.
+
+    PROPOSED REUNIONS
+      Kela/Chant bambara.txt (notes)
+        -> Kita/Chant bambara 1998.mp3 [75 points]
+           +45  the names share "Chant", "bambara"
+           +30  the recording's name has all of the old name
+    """)
+}
+
+test "a title that names a language puts no code in a new name" with scenarios {
+  files = [
+    ("Kela/Chant bambara.mp3", "sound"),
+    ("box/Chant bambara.srt", "Language: fr\n"),
+    ("box/Chant bambara (anglais).vtt", ""),
+    ("box/Chant bambara.txt", ""),
+    ("Kita/Chant.mp3", "sound"),
+    ("Kita/Chant peul.sbv", ""),
+  ]
+  with_archive(files, () => {
+    write_plan([
+      "box/Chant bambara.srt > Kela/Chant bambara.mp3",
+      "box/Chant bambara (anglais).vtt > Kela/Chant bambara.mp3",
+      "box/Chant bambara.txt > Kela/Chant bambara.mp3",
+      "Kita/Chant peul.sbv > Kela/Chant bambara.mp3",
+    ])
+    expect run_command("--apply plan top") == ended(1, [
+      "moved box/Chant bambara.srt -> Kela/Chant bambara.fr.srt",
+      "moved box/Chant bambara (anglais).vtt -> Kela/Chant bambara.en.vtt",
+      "moved box/Chant bambara.txt -> Kela/Chant bambara.txt",
+      "left Kita/Chant peul.sbv: it's already with a recording",
+      "3 moved, 1 left.",
+    ])
+  })
+}
