@@ -1,5 +1,6 @@
 import random
 import ./helpers { archive_of, listing_of_guesses, plan_for }
+import ./survey { take_survey }
 
 // Each line is a companion, " > " and a recording. Returns the new path or the refusal for each.
 fn ruled(listing: [Str], lines: [Str], taken: [Str] = []) -> List<Text> {
@@ -242,4 +243,66 @@ test "however many lines would break up pairs, just those are left" {
   }
 
   expect ruled(listing.map(line => line[..]), lines.map(line => line[..])) == expected
+}
+
+const language_names = ["bambara", "Peul", "FRANÇAIS", "Soninké", "english", "nko", "jula"]
+
+// # stands for a word that may be a language's name.
+const titles = ["Chant #", "chant_#", "Kela 2 - Chant en #", "Chant # 1998", "Kela - Chant #"]
+
+// @ stands for a title.
+const companion_forms = [
+  "@.txt = ",
+  "@.md = Size: 5000 bytes",
+  "Notes - @.txt = ",
+  "@.srt = ",
+  "@.srt = Language: fr",
+  "@.fr.vtt = ",
+  "@ (anglais).srt = ",
+  "@ transcript.txt = Language: bm",
+  "@_fr.txt = ",
+]
+
+// Draws a listing in which # and % stand for two such words.
+fn listing_of_titles(edit rng: random.Rng) -> Text {
+  title = titles[rng.below(titles.size)]
+  var lines: Map<Text, Text> = Map.of_pairs([("a/{title}.mp3", "5000")])
+  for _ in 0..6 {
+    folder = ["a", "a", "b", "c"][rng.below(4)]
+    stem = [title, title, title.replace("#", "%"), title.trim_suffix(" 1998")][rng.below(4)]
+    if rng.below(5) == 0 {
+      lines["{folder}/{stem}.wav"] = "6000"
+    } else {
+      form = companion_forms[rng.below(companion_forms.size)]
+      (name, text) = form.replace("@", stem).cut_text(" = ")
+      lines["{folder}/{name}"] = text else ""
+    }
+  }
+
+  lines.map((path, contents) => "{path} = {contents}").join("\n")
+}
+
+// Returns the archive's slots, pairs and verdicts, and what comes of a drawn plan.
+fn fate_of(listing: Str, seed: u32) -> Text {
+  var rng = random.new(seed)
+  files = archive_of(listing)
+  found = take_survey(files)
+  moves = judge_all(plan_for(files, edit rng), files, _ => false).map(ruling => match ruling {
+    :granted(reunion) => reunion.arrival.label.slot.describe()
+    :refused(refusal) => copy refusal.name
+  })
+
+  "{files.companions.map(file => file.label.slot.describe())} {found.intact} {found.verdicts} {moves}"
+}
+
+test "a language's name in a title fares as any other word, in a survey and in an apply" (
+  seed: u32,
+) {
+  var rng = random.new(seed), names = copy language_names[..]
+  for _ in 0..10 {
+    rng.shuffle(edit names)
+    listing = listing_of_titles(edit rng)
+    expect fate_of(listing.replace("#", names[0]).replace("%", names[1]), seed)
+      == fate_of(listing.replace("#", "mariage").replace("%", "bapteme"), seed)
+  }
 }
