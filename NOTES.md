@@ -1,10 +1,7 @@
 # Notes
 
 ## Open questions about the spec
-- Should `--yes-from` ever settle a close call? The ticket marks every line that reaches POINTS, apart from "fits better, but already has its own". That would choose between recordings that fit equally well (rule 3), or give a recording two companions of a kind (rule 2). The ticket names neither rule, so these lines stay `?` at any POINTS:
-  - Each line of a tie.
-  - A line whose place another companion "fits equally well". That holds even if only one of the two reaches POINTS, or raising POINTS would turn its `?` into a `yes` (rule 18). It also holds if the other is in a tie, which the move would settle.
-  - A line of 25 to 39 points, if a free recording that the report doesn't list fits as well.
+- Should a language in brackets or after a dot be a word of the title when the recording's own name has it there? The ticket says that it's still a tag, and the program follows that. So `Chant (bambara).srt`, with `Language: fr`, counts as Bambara beside `Chant (bambara).mp3`, and a French transcript can still be moved in, against the aim of rule 21.
 
 ## Rules that must always hold
 1. An intact pair is never broken up: its companion is offered to no other recording, and its place is offered to no other companion.
@@ -27,10 +24,13 @@
 18. Raising POINTS never turns a `?` into a `yes`.
 19. A time is never read as a size.
 20. Names that each have a number, date or side that the other lacks never earn a proposal by themselves.
+21. No recording is given a second companion of one kind and language because its title names a language.
 
 ## Other rules
 - A pair is intact when both halves are in one folder and have one name, or when the recording was plainly renamed where it lay and the guess isn't set aside (README.md has both). The report lists each guess that stands, for the family to check.
 - A dot just before a tag is the tag's, so `Duga.fr.srt` has the name of `Duga.mp3`, and not of `Duga..mp3`. Any other separator there may be the name's, so `Duga_fr.srt` goes with `Duga_.mp3` ahead of `Duga.mp3`.
+- To make a title of a language's name, the recording's words have to come in the same order and just before its own language's name. They're compared as fragments are, so "Soundiata II" is "Sunjata 2", and the companion's other tags may be left out. A link counts as a recording here, and a name such as 03.mp3 borrows its folder's.
+- A companion that's named only after a language, as bambara.srt is, has that as its title only if some recording has just that name.
 - If a recording already sits beside two companions of one kind and language, such as a.srt and a.vtt, both stay. The report points them out, and the survey adds no third.
 - A companion that's in a tie still beats its rivals for each of those recordings.
 - Until a free recording that some clue singles out has 40 points, only those that are singled out are shown, and the report chooses none. That's the one exception to rule 3. So notes with 51 free recordings of their very name are under "NO RECORDING FOUND". Such a companion is no rival, so other notes can be proposed for one of the 51.
@@ -71,6 +71,7 @@
 - A hidden name begins with "." or "~$". The folders $RECYCLE.BIN, $Recycle.Bin, RECYCLER, Recycled, #recycle, @Recycle and System Volume Information are left out too.
 - In the report, control characters and bytes that aren't UTF-8 are written as \xNN, and a backslash is doubled.
 - A plan is in the order of the paths' own bytes, before they're escaped.
+- `--yes-from` never settles a close call. A line whose place another companion "fits equally well" stays `?` even if only one of the two reaches POINTS, or if the other is in a tie.
 - A recording with fewer than 25 points doesn't fit at all, so one with 24 keeps no line with 25 from its `yes`.
 - If `--yes-from` is repeated, each value has to be valid, and the last counts.
 - A plan's line has just three fields, none empty, even if it's marked `?` or `no`. A line of spaces and tabs is blank. A backslash that begins no escape stands for itself. A plan with a byte order mark may be in UTF-16.

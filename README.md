@@ -104,6 +104,8 @@ Both end with a line such as `2 moved, 1 left.`, and exit with 1 if any was left
 
 **Recordings' extensions**, in any case, are .3g2, .3ga, .3gp, .3gpp, .aac, .ac3, .aif, .aifc, .aiff, .amr, .ape, .asf, .au, .avi, .awb, .bwf, .caf, .ds2, .dss, .dv, .dvf, .flac, .flv, .gsm, .m2ts, .m4a, .m4b, .m4v, .mka, .mkv, .mod, .mov, .mp2, .mp3, .mp4, .mpeg, .mpg, .mpga, .msv, .mts, .mxf, .oga, .ogg, .ogv, .opus, .qcp, .ra, .rm, .spx, .ts, .vob, .w64, .wav, .weba, .webm, .wma, .wmv and .wv. A file with any other isn't seen, so the companions beside it are orphans.
 
+**Titles that name a language.** A language's name at the end of a companion's name, apart from other tags, is a word of its title if some recording's name has the words before it, followed by any language's name. So with `Chant peul.mp3` or `Kela Chant bambara 1998.mp3` anywhere in the archive, the name `Chant bambara.txt` states no language, in the survey or in a new name. It's still a tag after a dot or in brackets, or if the companion has the name of a recording beside it only without that word, as `Chant peul.txt` has beside `Chant.mp3`. A code such as `fr` is never a word of the title in this way.
+
 **Language lines.** A final full stop, a closing remark in parentheses and a region such as `-FR` or `_ML` are ignored. If what's left is a known language or any code of two letters, in any case, that's the transcript's language. Anything else, such as `en bambara`, states none. A tag or a folder outranks the line. A line such as `Original language:` counts only if no other states a language.
 
 **File names.** A line such as `File: Duga.mp3` or `Enregistrement : Duga.wav` gives the name that the recording had. But it gives none if its label has the word "previous", "next", "other", "related", "précédent", "suivant" or "autre", in any case, gender or number, with or without accents. Of the other lines, the first that gives a name counts.
@@ -163,6 +165,8 @@ A name with no word of its own gets neither of the last two.
 - The `(1)` of a copy is read as a part. So `Sunjata 2 (1).mp3` can be proposed for `Sunjata 1.txt` if part 1 is lost.
 - A list of just two exact sizes can beat the real notes, which are then unmatched, with a remark that names the list.
 - Every size in the prose is taken for the recording's. So "copied from the 32 GB card" costs the right recording 40 points.
+- A language after a dot or in brackets is a tag even where the recording's own name has it so. So `Chant (bambara).srt` is a Bambara transcript of `Chant (bambara).mp3` whatever its `Language:` line says, and one in that other language can join it.
+- One recording can make a title of a tag anywhere in the archive. With `Duga peul.mp3`, an orphan `Duga français.srt` states no language, and has to be called `Duga.fr.srt` or `Duga (français).srt` to do so.
 - One date that's written in two ways, as `15-04-98` and `1998-04-15` are, may need a listen. `--yes-from 25` marks such a line `yes`, whether or not the dates are the same.
 - A time goes by its shape alone. So `CD1:45 MB` gives no size, while `12/03/98 480 Mo` has no time, and is read as 98 480 Mo.
 - Only the words above mark a line as being about another recording. So `Earlier recording: Sunjata 1.mp3` gives that name, and a size counts even on a `Previous recording:` line.
@@ -222,7 +226,7 @@ Before anything moves, and again if a move fails, every apply works out what a l
 The compiler checks that the survey and `--plan` can only read files, and the runtime lets them only read, and only inside FOLDER. For an apply or an undo, it checks that files are moved only by a rename that replaces nothing, and it's proved that no file but the record is written or removed. The runtime keeps those changes inside FOLDER.
 
 All the rest is only tested:
-- reading the tree and saying what couldn't be read, telling kinds and languages, and reading sizes, times, numerals, file names and media URLs,
+- reading the tree and saying what couldn't be read, telling kinds and languages, telling a title from a tag, and reading sizes, times, numerals, file names and media URLs,
 - that a guess is made when it should be and has the ground that's given for it, which companions are siblings, which size an orphan takes from one, and which siblings and runs are set aside with a guess,
 - which companions an apply brought, and that they count against no guess,
 - which old names a companion goes by, comparing names and folders, learning habits, finding neighbors and series, counting the recordings that share a clue, what each clue is worth, what the first round hands to the second, and that the report is given the second's verdicts,

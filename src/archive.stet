@@ -1,6 +1,7 @@
 // What the survey knows about the files in the tree.
 import ./clues { Clues }
-import ./labels { CompanionLabel }
+import ./labels { CompanionLabel, label_of }
+import ./titles { Titles }
 import ./verdicts { Pair, Place, Slot }
 
 // `folder` is relative to the top of the archive, which is "".
@@ -29,7 +30,8 @@ pub data Companion {
 }
 
 // The language that notes give is their recording's, so only a transcript takes it as its own.
-pub fn Companion.new(at: Location, take label: CompanionLabel, clues: Clues) -> Companion {
+pub fn Companion.new(at: Location, clues: Clues, titles: Titles) -> Companion {
+  var label = label_of(at.folder, at.name, titles)
   if label.slot is Slot { kind: :transcript, language: none } {
     label.slot.language = clues.language
   }

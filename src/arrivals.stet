@@ -1,23 +1,26 @@
 // Names a companion after its recording, and works out how the survey would then read it.
 import ./archive { Companion, Location, Recording }
-import ./labels
+import ./titles { Titles }
 
-fn named_after(recording: Recording, kind_tag: Str, companion: Companion) -> Companion {
+fn named_after(
+  recording: Recording,
+  kind_tag: Str,
+  companion: Companion,
+  titles: Titles,
+) -> Companion {
   (_, some(extension)) = companion.at.name.cut_last('.') else panic("a companion has an extension")
   language_tag = if companion.label.slot.language is some(code) { ".{code}" } else { "" }
   name = "{recording.stem}{kind_tag}{language_tag}.{extension}"
-  some(:companion(label)) =
-    labels.label_of(recording.at.folder, name) else panic("its extension makes a file a companion")
   at = Location { folder: recording.at.folder, name }
-  Companion { ..Companion(at, label, companion.clues), is_brought: true }
+  Companion { ..Companion(at, companion.clues, titles), is_brought: true }
 }
 
 // Returns the companion as it would be once it's moved to the recording.
-pub fn arrival_of(companion: Companion, recording: Recording) -> Companion {
+pub fn arrival_of(companion: Companion, recording: Recording, titles: Titles) -> Companion {
   kind = companion.label.slot.kind
-  plain = named_after(recording, "", companion)
+  plain = named_after(recording, "", companion, titles)
   if plain.label.slot.kind == kind { return plain }
-  named_after(recording, ".{kind.name}", companion)
+  named_after(recording, ".{kind.name}", companion, titles)
 }
 
 // One that had no language may gain one.

@@ -5,24 +5,28 @@ import ./clues { clues_in }
 import ./labels
 import ./plan { Request }
 import ./survey { take_survey }
+import ./titles { Titles }
 import ./verdicts { Fit, Pair }
 
 // Each line is a path. After " = " comes a recording's size, or a companion's text with | between
 // its lines.
 pub fn archive_of(listing: Str) -> Archive {
-  var files = Archive {}
+  var recordings = List<Recording>(), texts = List<(Location, Text)>()
   for line in listing.lines() {
     (path, contents) = line.cut_text(" = ")
     at = Location.of(path)
-    match labels.label_of(at.folder, at.name) else panic("{path} isn't part of an archive") {
+    match labels.role_of(at.name) else panic("{path} isn't part of an archive") {
       :recording(stem) =>
-        files.recordings.push(Recording { at, stem, size: (contents else "1").to_int() })
-      :companion(label) =>
-        files.companions.push(Companion(at, label, clues_in((contents else "").replace("|", "\n"))))
+        recordings.push(Recording { at, stem, size: (contents else "1").to_int() })
+      :companion(_) => texts.push((at, (contents else "").replace("|", "\n")))
     }
   }
 
-  files
+  titles = Titles(recordings)
+  Archive {
+    recordings,
+    companions: texts.map(((at, text)) => Companion(at, clues_in(text), titles)),
+  }
 }
 
 // Returns a line for each companion, unless a recording of its name is beside it.

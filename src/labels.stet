@@ -2,6 +2,7 @@
 // language of companion.
 import text_search
 import ./numerals { roman_value }
+import ./titles { Titles }
 import ./verdicts { Kind, Slot }
 
 const recording_extensions = words_of("""
@@ -20,21 +21,23 @@ const transcript_words = words_of(
 
 const notes_words = words_of("note notes fiche fiches remarques")
 
-// Each language's code, and then its other spellings.
+// Each language's codes, of which the first is the one that's used, and its names.
 const languages = [
-  "bm bam bambara bamana bamanan bamanankan",
-  "fr fra fre french francais",
-  "en eng english anglais",
-  "ar ara arabic arabe",
-  "man emk mlq maninka maninkakan malinke",
-  "dyu dioula jula",
-  "ff ful fulfulde fula peul",
-  "snk soninke",
-  "kao khassonke",
-  "ses songhay songhai",
-  "taq tamasheq",
-  "nqo nko",
+  ("bm bam", "bambara bamana bamanan bamanankan"),
+  ("fr fra fre", "french francais"),
+  ("en eng", "english anglais"),
+  ("ar ara", "arabic arabe"),
+  ("man emk mlq", "maninka maninkakan malinke"),
+  ("dyu", "dioula jula"),
+  ("ff ful", "fulfulde fula peul"),
+  ("snk", "soninke"),
+  ("kao", "khassonke"),
+  ("ses", "songhay songhai"),
+  ("taq", "tamasheq"),
+  ("nqo", "nko"),
 ]
+
+const language_names = words_of(languages.map(((_, names)) => names).join(" "))
 
 // Without a dot before it, "man" is a word of the title.
 const ordinary_words = words_of("man ses")
@@ -51,21 +54,22 @@ pub data CompanionLabel {
   // What a recording of its name may be called, longest first. A tag takes separators with it that
   // may be the name's, so "a (1).fr.srt" has the stem "a (1", and the name "a (1)" too.
   names: List<Text>,
-  is_plain_text: Bool,
 } where stems.size > 0
 
 // Returns the name without any of its tags.
 pub fn CompanionLabel.stem(self) -> Str { @stems[@stems.size - 1] }
 
-pub type Label = recording(stem: Text) | companion(CompanionLabel)
+pub type Role = recording(stem: Text) | companion(is_plain_text: Bool)
 
 type Tag = kind(Kind) | language(Text)
 
 pub fn language_code(name: Str) -> Text? {
   word = text_search.fold(name)
-  spellings = try languages.first_where(line => line.words().has(word))
-  spellings.cut(' ').0
+  (codes, _) = try languages.first_where(row => row.0.words().has(word) or row.1.words().has(word))
+  codes.cut(' ').0
 }
+
+pub fn is_language_name(word: Str) -> Bool { language_names.has(text_search.fold(word)) }
 
 fn tag_of(word: Str, follows_dot: Bool) -> Tag? {
   if roman_value(word) is not none { return none }
@@ -151,10 +155,13 @@ fn with_endings(stem: Str, cut_off: Str) -> List<Text> {
   List.filled_by(gap.size + 1, size => "{stem}{gap[..size]}")
 }
 
-// Returns the stems and the names of a companion, and adds the tags that were taken off it.
-fn strip_tags(whole: Str, edit tags: List<Tag>) -> (List<Text>, List<Text>) {
-  var stem = whole, stems: List<Text> = [whole], names: List<Text> = [whole]
-  while cut_last_tag(stem) is some((shorter, tag)) {
+// One way to read a companion's name. Its `stems` and `names` are as in a CompanionLabel.
+data Reading { stems: List<Text>, names: List<Text>, tags: List<Tag> }
+
+// If the name comes down to `title` as its last tags come off, no more come off its end.
+fn strip_tags(whole: Str, title: Str = "") -> Reading {
+  var stem = whole, stems: List<Text> = [whole], names: List<Text> = [whole], tags = List<Tag>()
+  while stem != title and cut_last_tag(stem) is some((shorter, tag)) {
     tags.push(tag)
     stem = shorter
     stems.push(stem)
@@ -169,22 +176,62 @@ fn strip_tags(whole: Str, edit tags: List<Tag>) -> (List<Text>, List<Text>) {
 
   if recording_stem(rest) is some(shorter) { stems.push(shorter) }
   names.append(names.filter_map(name => copy try recording_stem(name)))
-  (stems, names.sorted_by(name => -name.size))
+  Reading { stems, names: names.sorted_by(name => -name.size), tags }
+}
+
+fn has_open_bracket(text: Str) -> Bool {
+  var depth = 0
+  for byte in text.bytes {
+    if opening_brackets.has(byte) { depth += 1 }
+    if byte is ')' | ']' and depth > 0 { depth -= 1 }
+  }
+
+  depth > 0
+}
+
+// Whether the stem ends in a language's name, in the way that some recording's title does.
+fn ends_like_title(stem: Str, titles: Titles) -> Bool {
+  (before, word) = cut_last_word(stem)
+  if not is_language_name(word) or before.ends_with(".") or has_open_bracket(before) {
+    return false
+  }
+
+  var inner_tags = List<Tag>()
+  (untagged, _) = strip_inner_tags(before, edit inner_tags)
+  titles.has_like(before, word) or titles.has_like(untagged, word)
+}
+
+// The "peul" of "Chant peul.txt" may be a word of the title, but not if that would part it from a
+// Chant.mp3 beside it.
+fn read_name(folder: Str, whole: Str, titles: Titles) -> Reading {
+  tagged = strip_tags(whole)
+  for stem in tagged.stems {
+    if not ends_like_title(stem, titles) { continue }
+    titled = strip_tags(whole, title: stem)
+    if titles.has_any_in(folder, titled.names) or not titles.has_any_in(folder, tagged.names) {
+      return titled
+    }
+  }
+
+  tagged
 }
 
 // Returns none for a file that's neither a recording nor a companion.
-pub fn label_of(folder: Str, name: Str) -> Label? {
+pub fn role_of(name: Str) -> Role? {
   if recording_stem(name) is some(stem) { return :recording(stem) }
-  (whole, ending) = name.cut_last('.')
-  extension = (try ending).lower_ascii()
+  extension = (try name.cut_last('.').1).lower_ascii()
   is_plain_text = transcript_extensions.has(extension) or notes_extensions.has(extension)
-  if not is_plain_text and not document_extensions.has(extension) { return none }
+  if is_plain_text or document_extensions.has(extension) { :companion(is_plain_text) } else { none }
+}
+
+pub fn label_of(folder: Str, name: Str, titles: Titles) -> CompanionLabel {
+  (whole, some(extension)) = name.cut_last('.') else panic("a companion has an extension")
+  Reading { stems, names, tags: in_name } = read_name(folder, whole, titles)
 
   // The first tag of each sort wins, so the name outranks the extension, and both outrank a folder
   // such as transcripts/fr.
-  var tags = List<Tag>()
-  (stems, names) = strip_tags(whole, edit tags)
-  if transcript_extensions.has(extension) { tags.push(:kind(:transcript)) }
+  var tags = in_name
+  if transcript_extensions.has(extension.lower_ascii()) { tags.push(:kind(:transcript)) }
   for part in reverse folder.split('/').list() {
     tag = tag_of(part, follows_dot: false) else break
     tags.push(tag)
@@ -198,5 +245,5 @@ pub fn label_of(folder: Str, name: Str) -> Label? {
     }
   }
 
-  :companion(CompanionLabel { slot, stems, names, is_plain_text })
+  CompanionLabel { slot, stems, names }
 }

@@ -1,11 +1,14 @@
-import ./helpers { outcome }
+import ./helpers { archive_of, outcome }
 
-fn describe(name: Str, folder: Str = "") -> Text {
-  match label_of(folder, name) {
+// `recordings` has a path on each line.
+fn describe(name: Str, folder: Str = "", recordings: Str = "") -> Text {
+  match role_of(name) {
     none => "other"
     some(:recording(stem)) => "recording {stem}"
-    some(:companion(label)) =>
+    some(:companion(_)) => {
+      label = label_of(folder, name, Titles(archive_of(recordings).recordings))
       "{label.slot.kind.name} {label.slot.language else "-"} {label.stems.join("|")}"
+    }
   }
 }
 
@@ -70,6 +73,62 @@ test "a word of the title isn't a tag" {
   expect describe("a.de-la.txt") == "notes - a.de-la"
 }
 
+fn language_of(path: Str, recordings: Str) -> Text {
+  archive_of("{path}\n{recordings}").companions[0].label.slot.language else "-"
+}
+
+test "a language's name ends a title if a recording has the words before it, and then any language" {
+  recording = each(
+    "x/Sunjata 2 bambara.mp3",
+    "x/Sunjata 2 peul.mp3 = link",
+    "x/1998 Soundiata_II (Français) Kela.wav",
+    "Sunjata2Bambara.mp3",
+    "Sunjata 2 bambara/Face A.mp3",
+  )
+  expect describe("Sunjata 2 bambara.txt", "a", recording) == "notes - Sunjata 2 bambara"
+  expect describe("Sunjata 2 bambara anglais.srt", "a", recording)
+    == "transcript en Sunjata 2 bambara anglais|Sunjata 2 bambara"
+  expect language_of("a/Notes - Sunjata (1998) 2 bambara.txt", recording) == "bm"
+  expect language_of("a/Notes - Sunjata 2 bambara.txt", recording) == "-"
+  expect language_of("fr/Sunjata 2 bambara.txt", recording) == "fr"
+}
+
+test "a language's name is a tag if no recording has those words just before one" {
+  recording = each(
+    "Chant.mp3",
+    "Chant fr.mp3",
+    "Chant Kela peul.mp3",
+    "Peul chant.mp3",
+    "Chant peul/Duga.mp3",
+  )
+  expect language_of("a/Chant bambara.txt", recording) == "bm"
+}
+
+test "a code is a tag beside any recording, and so is a name after a dot or in brackets" {
+  stem = each(
+    "Chant bm",
+    "Chant bam",
+    "Chant.bambara",
+    "Chant (bambara)",
+    "Chant [bambara].notes",
+    "1) Chant (en bambara)",
+  )
+  expect language_of("{stem}.txt", "{stem}.mp3\nChant peul.mp3") == "bm"
+}
+
+test "a language's name is a tag if only the name without it is beside the companion" {
+  notes = each("a/Chant peul.txt", "a/chant_peul.notes.md", "a/Notes - Chant peul.txt")
+  expect language_of(notes, "a/Chant.mp3\nx/Chant peul.mp3") == "ff"
+  expect language_of(notes, "x/Chant.mp3\nx/Chant peul.mp3") == "-"
+  expect language_of(notes, "a/Chant.mp3\na/Chant peul.mp3\na/Chant_peul.mp3") == "-"
+}
+
+test "a name that's only a language's is a title just if a recording has that name" {
+  name = each("a/bambara.txt", "a/Notes - bambara.txt")
+  expect language_of(name, "x/Bambara.mp3") == "-"
+  expect language_of(name, "a/Chant bambara.mp3\nx/Peul.mp3") == "bm"
+}
+
 test "the nearest folders stand in for missing tags" {
   expect describe("a.txt", "Kela/Transcriptions/fr") == "transcript fr a"
   expect describe("a.bm.srt", "notes/fr") == "transcript bm a.bm|a"
@@ -77,5 +136,6 @@ test "the nearest folders stand in for missing tags" {
 }
 
 test "any name can be a companion's" (folder: Text, stem: Text) {
-  expect label_of(folder, "{stem}.txt") is some(:companion(label)) and label.stems[0] == stem
+  expect role_of("{stem}.txt") is some(:companion(_))
+  expect label_of(folder, "{stem}.txt", Titles([])).stems[0] == stem
 }

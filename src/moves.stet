@@ -139,8 +139,7 @@ pub fn Turn.apply(self, requests: [Request], take files: Archive) -> List<Outcom
 
 // The record is only a file, so it isn't trusted to name no recording.
 fn Turn.has_companion(self, path: Str) -> Bool {
-  at = Location.of(path)
-  labels.label_of(at.folder, at.name) is some(:companion(_)) and has_file(@top, path)
+  labels.role_of(Location.of(path).name) is some(:companion(_)) and has_file(@top, path)
 }
 
 // Returns the step that takes a move back, and what the record should have in its place.

@@ -10,6 +10,7 @@ import ./pairs
 import ./plan { Request }
 import ./renamed { lone_guesses, vouched_for }
 import ./survey { intact_pairs }
+import ./titles { Titles }
 import ./verdicts { Pair, Place, is_orphan }
 
 // A line is refused for the first of these that applies.
@@ -60,8 +61,9 @@ fn Paths.pair_of(self, request: Request) -> Pair? {
 data Trial { arrival: Companion, namesakes: List<Size> = [], guess: Size? = none }
 
 fn trials_of(wanted: [Pair], files: Archive) -> Map<Pair, Trial> {
+  titles = Titles(files.recordings)
   arrivals = wanted.map(pair => {
-    arrival_of(files.companions[pair.companion], files.recordings[pair.recording])
+    arrival_of(files.companions[pair.companion], files.recordings[pair.recording], titles)
   })
 
   var trials = Map<Pair, Trial>()

@@ -1,4 +1,5 @@
 import random
+import unicode
 import ./helpers { archive_of, listing_of_guesses, plan_for }
 import ./survey { take_survey }
 
@@ -216,7 +217,11 @@ test "a line is left for a breakup only if it would cost a pair beside those tha
     for line, ruling in rulings {
       if ruling is not :refused(:breakup) { continue }
       pair = Paths(files).pair_of(requests[line]) else panic("it got this far")
-      arrival = arrival_of(files.companions[pair.companion], files.recordings[pair.recording])
+      arrival = arrival_of(
+        files.companions[pair.companion],
+        files.recordings[pair.recording],
+        Titles(files.recordings),
+      )
       forced = rulings + [Ruling.granted(Reunion { pair, arrival, places: [] })]
       expect not intact_after(forced, files).has_all(intact)
     }
@@ -248,7 +253,7 @@ test "however many lines would break up pairs, just those are left" {
 const language_names = ["bambara", "Peul", "FRANÇAIS", "Soninké", "english", "nko", "jula"]
 
 // # stands for a word that may be a language's name.
-const titles = ["Chant #", "chant_#", "Kela 2 - Chant en #", "Chant # 1998", "Kela - Chant #"]
+const title_forms = ["Chant #", "chant_#", "Kela 2 - Chant en #", "Chant # 1998", "Kela - Chant #"]
 
 // @ stands for a title.
 const companion_forms = [
@@ -265,7 +270,7 @@ const companion_forms = [
 
 // Draws a listing in which # and % stand for two such words.
 fn listing_of_titles(edit rng: random.Rng) -> Text {
-  title = titles[rng.below(titles.size)]
+  title = title_forms[rng.below(title_forms.size)]
   var lines: Map<Text, Text> = Map.of_pairs([("a/{title}.mp3", "5000")])
   for _ in 0..6 {
     folder = ["a", "a", "b", "c"][rng.below(4)]
@@ -302,7 +307,13 @@ test "a language's name in a title fares as any other word, in a survey and in a
   for _ in 0..10 {
     rng.shuffle(edit names)
     listing = listing_of_titles(edit rng)
-    expect fate_of(listing.replace("#", names[0]).replace("%", names[1]), seed)
-      == fate_of(listing.replace("#", "mariage").replace("%", "bapteme"), seed)
+
+    // Neighbors go by name, so the other words have to sort as the languages do.
+    expect fate_of(listing.replace("#", names[0]).replace("%", names[1]), seed) == fate_of(
+      listing
+        .replace("#", unicode.lower("{names[0]}ka"))
+        .replace("%", unicode.lower("{names[1]}ka")),
+      seed,
+    )
   }
 }

@@ -6,6 +6,7 @@ import ./archive { Archive, Companion, Location, Problem, Recording }
 import ./clues { Clues, clues_in }
 import ./labels
 import ./record { Damaged, Record, record_name }
+import ./titles { Titles }
 
 // The wastebaskets of Windows and of network drives, and Windows's own backups.
 const system_folders = [
@@ -46,37 +47,46 @@ fn read_clues(entry: WalkEntry) -> Clues {
   clues_in(bytes)
 }
 
-fn add_file(edit found: Archive, entry: WalkEntry, at: Location, is_link: Bool) {
-  match labels.label_of(at.folder, at.name) {
+// A companion's name can't be read until all the recordings' are known.
+data Unlabeled { at: Location, clues: Clues, is_link: Bool }
+
+fn add_file(
+  edit found: Archive,
+  edit unlabeled: List<Unlabeled>,
+  entry: WalkEntry,
+  at: Location,
+  is_link: Bool,
+) {
+  match labels.role_of(at.name) {
     none => {}
     some(:recording(stem)) => {
       size: Int? = if is_link { none } else { size_of(entry) }
       found.recordings.push(Recording { at, stem, size })
     }
-    some(:companion(label)) => {
+    some(:companion(is_plain_text)) => {
       // One that can't be read still fills its place, and can still be matched by its name.
       var clues = Clues {}
-      if label.is_plain_text and not is_link {
+      if is_plain_text and not is_link {
         clues = read_clues(entry) catch e {
           add_problem(edit found, at, e.reason)
           Clues {}
         }
       }
 
-      found.companions.push(Companion { ..Companion(at, label, clues), is_link })
+      unlabeled.push(Unlabeled { at, clues, is_link })
     }
   }
 }
 
 // Fails only if the top can't be opened. Any other failure is listed among the archive's problems.
 pub fn read_tree(top: Path) -> Archive {
-  var found = Archive {}
+  var found = Archive {}, unlabeled = List<Unlabeled>()
   file_trees.walk_in(io.Folder.open_to_read(top), entry => {
     at = Location.of(system.decode_file_name(entry.relative_path))
     if is_left_out(at.name) { return :skip }
     match entry.event {
       :found(kind) if kind is :file | :link => {
-        add_file(edit found, entry, at, kind is :link) catch e {
+        add_file(edit found, edit unlabeled, entry, at, kind is :link) catch e {
           add_problem(edit found, at, e.reason)
         }
       }
@@ -86,6 +96,14 @@ pub fn read_tree(top: Path) -> Archive {
 
     :enter
   })
+
+  titles = Titles(found.recordings)
+  for file in take unlabeled {
+    found.companions.push(Companion {
+      ..Companion(file.at, file.clues, titles),
+      is_link: file.is_link,
+    })
+  }
 
   found
 }

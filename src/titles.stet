@@ -1,0 +1,46 @@
+// What the recordings' names say about a companion's: whether the language that it ends in may be
+// a word of its title, as in "Chant bambara".
+import text_search
+import unicode
+import ./archive { Recording }
+import ./fragments { fragments_of, keys_of, title_of }
+import ./labels { is_language_name }
+
+pub type Titles {
+  // Each run of words that comes just before a language's name.
+  before_language: Set<Text> = Set(),
+  // The names that are nothing but a language's.
+  lone_languages: Set<Text> = Set(),
+  // Each recording's folder and name.
+  names: Set<(Text, Text)> = Set(),
+}
+
+pub fn Titles.new(recordings: [Recording]) -> Titles {
+  var found = Titles {}
+  for recording in recordings {
+    found.names.add((recording.at.folder, unicode.name_key(recording.stem)))
+    title = title_of(recording.at.folder, recording.stem)
+    name = title.borrowed + title.own
+    for at, fragment in name {
+      if not is_language_name(fragment.spelling) { continue }
+      for start in 0..at { found.before_language.add(keys_of(name[start..at])) }
+      if name.size == 1 {
+        found.lone_languages.add(text_search.fold(fragment.spelling))
+      }
+    }
+  }
+
+  found
+}
+
+// Whether some recording's name has these words, followed by any language's name. If there are no
+// words, its name has to be just this `language`, or "Chant peul.mp3" would untag "francais.srt".
+pub fn Titles.has_like(self, words: Str, language: Str) -> Bool {
+  before = fragments_of(words)
+  if before.is_empty() { return @lone_languages.has(text_search.fold(language)) }
+  @before_language.has(keys_of(before))
+}
+
+pub fn Titles.has_any_in(self, folder: Str, names: [Text]) -> Bool {
+  names.any(name => @names.has((copy folder, unicode.name_key(name))))
+}
