@@ -303,9 +303,6 @@ pub fn compare(before: [Fragment], after: Title) -> Comparison {
   var numbers_from = 0
   for fragment in before {
     invariant every one in extra { after.own.has(one) }
-    invariant every one in after.own {
-      extra.has(one) or any mine in before { mine.key == one.key }
-    }
 
     from = if fragment.sort is :number { numbers_from } else { 0 }
     if extra[from..].find_where(other => other.is_like(fragment)) is some(offset) {

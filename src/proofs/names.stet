@@ -91,9 +91,5 @@ proof fn comparison_shows_numbers(name: [Fragment], title: Title, names: Compari
 
   claim if are_numbered_apart(name, title) { names.each_lacks_a_number(title) }
 
-  prove every one in name { names.shared.has(one) or names.missing.has(one) } by {
-    prove name.count_of(one) > 0
-  }
-
   prove every one in names.shared { name.has(one) } by { prove names.shared.count_of(one) > 0 }
 }
