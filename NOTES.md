@@ -64,7 +64,7 @@
 - A Roman numeral is quoted as it's written, and can be part of a date, as in 12.XI.1998. Symbols such as + and ° set it apart as punctuation does. "Duga II.txt" beside "Duga 2.mp3" is a pair with different names.
 - A numeral that's joined to a word is read as letters. `SunjataII` isn't the same name as `SunjataI`, but it fits `Sunjata 2` no better than `Sunjata 1`.
 - A lone "a" or "b" is a side. But "à" is a word, and so is the "a" of "Duga a Kela face B", which comes before a word in a name that has another side.
-- The "d" of "face d'or" isn't alone, so it's no side. A "c" or "d" with no "face" or "side" before it tells no names apart, but "Duga C" still has all of its name in "Duga face C".
+- The "d" of "face d'or" isn't alone, so it's no side. A "c" or "d" with no "face" or "side" before it tells no names apart, but it matches that side in another name, so "Duga C" fits "Duga face C". The A of "Tape A Duga face C" is a word, but still clashes with the B of "Tape B Duga face C".
 - A name with no word of its own, such as 03.mp3 or notes.txt, borrows its folder's. That folder's numbers count against a companion that has more numbers than the recording's own name, so "Duga 1 face A" doesn't fit "Duga 2/Face A". What a name borrows also counts toward the limit of 25 points, as for "Duga 98 face A" and "Duga 2005/Face A".
 - Where a known pair shows that a series was renumbered, the limit of 25 points goes by the companion's new number.
 - To tell bare names apart, only the folders that the two files lie in are compared. They need the same words, in any order, and a number, year, date or side that clashes. So `Cassette 12` differs from `Cassette 13 1998`, but not from `Cassette 12 1998` or `Cassette 13 copie`. Where they differ, a file name that the companion gives doesn't count either.

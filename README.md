@@ -167,9 +167,10 @@ A name with no word of its own gets neither of the last two.
 - Every size in the prose is taken for the recording's. So "copied from the 32 GB card" costs the right recording 40 points.
 - A language after a dot or in brackets is a tag even where the recording's own name has it so. So `Chant (bambara).srt` is a Bambara transcript of `Chant (bambara).mp3` whatever its `Language:` line says, and one in that other language can join it.
 - One recording can make a title of a tag anywhere in the archive. With `Duga peul.mp3`, an orphan `Duga français.srt` states no language, and has to be called `Duga.fr.srt` or `Duga (français).srt` to do so.
+- An extension of two letters reads as a language code in a companion's name. So `Duga.ts.txt` is with `Duga.ts`, but as notes in the language "ts".
 - One date that's written in two ways, as `15-04-98` and `1998-04-15` are, may need a listen. `--yes-from 25` marks such a line `yes`, whether or not the dates are the same.
 - A time goes by its shape alone. So `CD1:45 MB` gives no size, while `12/03/98 480 Mo` has no time, and is read as 98 480 Mo.
-- Only the words above mark a line as being about another recording. So `Earlier recording: Sunjata 1.mp3` gives that name, and a size counts even on a `Previous recording:` line.
+- Only the seven words under "File names" mark a line as being about another recording. So `Earlier recording: Sunjata 1.mp3` gives that name, and a size counts even on a `Previous recording:` line.
 - Only the folders that the two files lie in are compared. So `Cassette 12/Face A/01.txt` can be proposed for `Cassette 13/Face A/01.mp3`.
 - Only the record of moves in FOLDER itself counts. So a survey of a folder above or below it takes what was brought to be named by hand, and may lose the guesses beside it. So may a survey after the recording's folder is renamed, as the record goes by paths.
 - A line may be harmless only along with another. If a run is killed between the two, a guessed pair can be lost until you apply the plan again or undo it.
