@@ -1541,3 +1541,347 @@ test "a title that names a language puts no code in a new name" with scenarios {
     ])
   })
 }
+
+test "companions that want one place are told of each other, and of a filled one" with scenarios {
+  files = [
+    ("a/Kaira.txt", "Chanté par Siramori à Kela\n"),
+    ("b/Kaira.txt", ""),
+    ("Kela/Kaira.mp3", "sound"),
+    ("c/Janjon.txt", ""),
+    ("Kita/Janjon.mp3", "sound"),
+    ("Kita/Janjon.txt", ""),
+    ("phone/Janjon mariage.mp3", "sound"),
+    ("d/Tutu Jara.txt", ""),
+    ("e/Tutu.txt", ""),
+    ("Segou/Tutu Jara.mp3", "sound"),
+  ]
+  expect_report(files, """
+    4 recordings and 6 companions: 1 still together, 1 to reunite, 3 to settle by listening, 1 unmatched.
+
+    PROPOSED REUNIONS
+      d/Tutu Jara.txt (notes)
+        -> Segou/Tutu Jara.mp3 [85 points]
+           +45  the names share "Tutu", "Jara"
+           +40  the names are the same
+
+    TO SETTLE BY LISTENING
+      a/Kaira.txt (notes)
+        begins "Chanté par Siramori à Kela"
+        b/Kaira.txt fits the same place equally well.
+        ?? Kela/Kaira.mp3 [75 points]
+           +35  the names share "Kaira"
+           +40  the names are the same
+
+      b/Kaira.txt (notes)
+        a/Kaira.txt fits the same place equally well.
+        ?? Kela/Kaira.mp3 [75 points]
+           +35  the names share "Kaira"
+           +40  the names are the same
+
+      c/Janjon.txt (notes)
+        Kita/Janjon.mp3 fits better, but already has its own.
+        ?? phone/Janjon mariage.mp3 [65 points]
+           +35  the names share "Janjon"
+           +30  the recording's name has all of the old name
+
+    NO RECORDING FOUND
+      e/Tutu.txt (notes)
+        It fits Segou/Tutu Jara.mp3, but d/Tutu Jara.txt fits that better.
+    """)
+}
+
+test "a series is followed by its new numbers, or else by position" with scenarios {
+  sound = "x".repeat(120)
+  files: List<(Str, Str)> = [
+    ("box/Duga 1.txt", "Size: 120 bytes\n"),
+    ("box/Duga 2.txt", ""),
+    ("Kela/Duga 2.mp3", sound),
+    ("Kela/Duga 3.mp3", "sound"),
+    ("shelf/Sori 1.txt", ""),
+    ("shelf/Sori 2.txt", ""),
+    ("shelf/Sori 3.txt", ""),
+    ("Kita/Sori 21.mp3", "sound"),
+    ("Kita/Sori 22.mp3", "sound"),
+    ("Kita/Sori 25.mp3", "sound"),
+  ]
+  expect_report(files, """
+    5 recordings and 5 companions: 0 still together, 2 to reunite, 3 to settle by listening, 0 unmatched.
+
+    PROPOSED REUNIONS
+      box/Duga 1.txt (notes)
+        -> Kela/Duga 2.mp3 [100 points]
+             0  the names don't count, as each has a different number
+           +100  Duga 1.txt says 120 bytes, which is exact
+
+      box/Duga 2.txt (notes)
+        -> Kela/Duga 3.mp3 [113 points]
+           +43  the names share "Duga", "2, now 3"
+           +40  the names are the same
+           +10  the neighbor Duga 1.txt goes with Duga 2.mp3, in this recording's folder
+           +20  in their series, each is 1 after the pair Duga 1.txt and Duga 2.mp3
+
+    TO SETTLE BY LISTENING
+      shelf/Sori 1.txt (notes)
+        There's too little evidence to propose this.
+        ?? Kita/Sori 21.mp3 [25 points]
+             0  the names don't count, as each has a different number
+           +25  each is in position 1 of a series of 3
+
+      shelf/Sori 2.txt (notes)
+        There's too little evidence to propose this.
+        ?? Kita/Sori 22.mp3 [25 points]
+             0  the names don't count, as each has a different number
+           +25  each is in position 2 of a series of 3
+
+      shelf/Sori 3.txt (notes)
+        There's too little evidence to propose this.
+        ?? Kita/Sori 25.mp3 [25 points]
+             0  the names don't count, as each has a different number
+           +25  each is in position 3 of a series of 3
+    """)
+}
+
+test "a size is read with its label's unit, after a time, and not from a media URL" with scenarios {
+  sound = "x".repeat(1310)
+  elan = `<MEDIA_DESCRIPTOR MEDIA_URL="file:///C:/Sunjata%20Ko.wav"/>` + "\n"
+  files: List<(Str, Str)> = [
+    ("a/Duga.txt", "Taille (Ko) : 1,2\n"),
+    ("Kela/Duga.mp3", sound),
+    ("b/Kaira.txt", "Taille 45:30 5 Mo\n"),
+    ("Kita/Kaira.mp3", "sound"),
+    ("c/Lamban.txt", ""),
+    ("c/Lamban.srt", ""),
+    ("Segou/Lamban.mp3", "sound"),
+    ("Segou/Lamban.md", ""),
+    ("d/session.eaf", elan),
+    ("Siby/Sunjata Ko.wav", "sound"),
+  ]
+  expect_report(files, """
+    4 recordings and 6 companions: 1 still together, 3 to reunite, 1 to settle by listening, 1 unmatched.
+
+    PROPOSED REUNIONS
+      a/Duga.txt (notes)
+        -> Kela/Duga.mp3 [90 points]
+           +35  the names share "Duga"
+           +40  the names are the same
+           +15  Duga.txt says 1,2 ko, and the recording has 1,310 bytes, which is close
+
+      c/Lamban.srt (transcript)
+        -> Segou/Lamban.mp3 [60 points]
+           +35  the names share "Lamban"
+           +40  the names are the same
+           -15  the recording has no room for this companion's sibling (notes)
+
+      d/session.eaf (transcript)
+        -> Siby/Sunjata Ko.wav [85 points]
+           +45  with the file name that the companion gives, the names share "Sunjata", "Ko"
+           +40  the names are the same
+
+    TO SETTLE BY LISTENING
+      b/Kaira.txt (notes)
+        There's too little evidence to propose this.
+        ?? Kita/Kaira.mp3 [35 points]
+           +35  the names share "Kaira"
+           +40  the names are the same
+           -40  Kaira.txt says 5 Mo, but the recording has 5 bytes
+
+    NO RECORDING FOUND
+      c/Lamban.txt (notes)
+        It fits Segou/Lamban.mp3, which already has its own.
+    """)
+}
+
+test "pairs are guessed by a size or by being alone, and habits may drop and add" with scenarios {
+  sound = "x".repeat(120)
+  files: List<(Str, Str)> = [
+    ("a/cahier.txt", "Taille : 120 octets\n"),
+    ("a/Duga.mp3", sound),
+    ("a/Kaira.mp3", "sound"),
+    ("b/notes.txt", ""),
+    ("b/Sori.mp3", "sound"),
+    ("c/Lamban 1998.mp3", "sound"),
+    ("c/Lamban 1998.txt", "File: Lamban brut.wav\n"),
+    ("c/Taara 2001.mp3", "sound"),
+    ("c/Taara 2001.txt", "File: Taara brut.wav\n"),
+    ("d/Janjon brut.txt", ""),
+    ("Kela/Janjon 2004.mp3", "sound"),
+  ]
+  expect_report(files, """
+    6 recordings and 5 companions: 4 still together, 1 to reunite, 0 to settle by listening, 0 unmatched.
+
+    PROPOSED REUNIONS
+      d/Janjon brut.txt (notes)
+        -> Kela/Janjon 2004.mp3 [75 points]
+           +35  the names share "Janjon"
+           +40  the new name follows the habit of dropping "brut" (2 pairs) and adding a year (2 pairs)
+
+    RENAMING HABITS
+      dropping "brut" (2 pairs)
+      adding a year (2 pairs)
+
+    STILL TOGETHER UNDER DIFFERENT NAMES
+      a/cahier.txt (notes)
+        == Duga.mp3: no other recording has the exact size that's mentioned
+
+      b/notes.txt (notes)
+        == Sori.mp3: it's the only recording in the folder
+    """)
+}
+
+test "each way in which two names overlap has its points" with scenarios {
+  files = [
+    ("Duga/notes.txt", ""),
+    ("Kela/Duga.mp3", "sound"),
+    ("a/Kaira.txt", ""),
+    ("Kita/Kaira 2.mp3", "sound"),
+    ("b/Sori mariage.txt", ""),
+    ("Segou/Sori.mp3", "sound"),
+    ("c/Lamban.txt", ""),
+    ("Siby/Lamban.mp3", "sound"),
+    ("phone/Lamban Bamako.mp3", "sound"),
+    ("phone/Lamban Bougouni.mp3", "sound"),
+    ("phone/Lamban Gao.mp3", "sound"),
+    ("phone/Lamban Kangaba.mp3", "sound"),
+    ("phone/Lamban Kayes.mp3", "sound"),
+    ("phone/Lamban Mopti.mp3", "sound"),
+    ("phone/Lamban Nioro.mp3", "sound"),
+    ("phone/Lamban Sikasso.mp3", "sound"),
+  ]
+  expect_report(files, """
+    12 recordings and 4 companions: 0 still together, 3 to reunite, 1 to settle by listening, 0 unmatched.
+
+    PROPOSED REUNIONS
+      Duga/notes.txt (notes)
+        -> Kela/Duga.mp3 [75 points]
+           +35  with the companion's folder, the names share "Duga"
+           +40  the names are the same
+
+      a/Kaira.txt (notes)
+        -> Kita/Kaira 2.mp3 [50 points]
+           +35  the names share "Kaira"
+           +15  the recording's name has all of the old name, but adds a number or a side
+
+      b/Sori mariage.txt (notes)
+        -> Segou/Sori.mp3 [50 points]
+           +35  the names share "Sori"
+           +15  the old name has all of the recording's name
+
+    TO SETTLE BY LISTENING
+      c/Lamban.txt (notes)
+        There's too little evidence to propose this.
+        ?? Siby/Lamban.mp3 [45 points]
+           +15  the names share "Lamban"
+           +40  the names are the same
+           -10  9 recordings have such a name
+    """)
+}
+
+test "a lone letter is read as a side or as a word by the rest of its name" with scenarios {
+  files = [
+    ("a/Duga à Kéla.txt", ""),
+    ("Kela/Duga Kela face A.mp3", "sound"),
+    ("Kela/Duga Kela face B.mp3", "sound"),
+    ("b/Kaira C.txt", ""),
+    ("Kita/Kaira face C.mp3", "sound"),
+    ("Kita/Kaira face D.mp3", "sound"),
+    ("c/Tape A Sori face C.txt", ""),
+    ("Segou/Tape B Sori face C.mp3", "sound"),
+    ("d/Lamban a Siby face B.txt", ""),
+    ("Siby/Lamban Siby face A.mp3", "sound"),
+    ("Siby/Lamban à Siby face B.mp3", "sound"),
+  ]
+  expect_report(files, """
+    7 recordings and 4 companions: 0 still together, 2 to reunite, 1 to settle by listening, 1 unmatched.
+
+    PROPOSED REUNIONS
+      b/Kaira C.txt (notes)
+        -> Kita/Kaira face C.mp3 [67 points]
+           +37  the names share "Kaira", "C"
+           +30  the recording's name has all of the old name
+
+      d/Lamban a Siby face B.txt (notes)
+        -> Siby/Lamban à Siby face B.mp3 [90 points]
+           +50  the names share "Lamban", "a", "Siby", "face", "B"
+           +40  the names are the same
+
+    TO SETTLE BY LISTENING
+      a/Duga à Kéla.txt (notes)
+        These fit equally well, so none is chosen.
+        ?? Kela/Duga Kela face A.mp3 [45 points]
+           +45  the names share "Duga", "Kéla"
+        ?? Kela/Duga Kela face B.mp3 [45 points]
+           +45  the names share "Duga", "Kéla"
+
+    NO RECORDING FOUND
+      c/Tape A Sori face C.txt (notes)
+    """)
+}
+
+test "a new name has the kind and language that tags and lines gave" with scenarios {
+  files = [
+    ("box/transcript_duga_fr_2.txt", ""),
+    ("Kela/Duga 2.mp3", "sound"),
+    ("box/Kaira.en-us.vtt", ""),
+    ("Kela/Kaira.mp3", "sound"),
+    ("box/Sori.txt", ""),
+    ("transcripts/Sori.mp3", "sound"),
+    ("box/lamban.srt", "Language: vi\nFile: Lamban.mp3\n"),
+    ("Kita/Lamban.mp3", "sound"),
+    ("box/taara.srt", "Original language: Bambara\nLanguage: es-419\n"),
+    ("Segou/Taara.mp3", "sound"),
+    ("box/[notes] janjon fr (2).md", ""),
+    ("Siby/Janjon (2).mp3", "sound"),
+    ("Siby/[notes] Boloba fr (2).md", ""),
+    ("Siby/Boloba (2).mp3", "sound"),
+  ]
+  with_archive(files, () => {
+    write_plan([
+      "box/transcript_duga_fr_2.txt > Kela/Duga 2.mp3",
+      "box/Kaira.en-us.vtt > Kela/Kaira.mp3",
+      "box/Sori.txt > transcripts/Sori.mp3",
+      "box/lamban.srt > Kita/Lamban.mp3",
+      "box/taara.srt > Segou/Taara.mp3",
+      "box/[notes] janjon fr (2).md > Siby/Janjon (2).mp3",
+      "Siby/[notes] Boloba fr (2).md > Siby/Janjon (2).mp3",
+    ])
+    expect run_command("--apply plan top") == ended(1, [
+      "moved box/transcript_duga_fr_2.txt -> Kela/Duga 2.transcript.fr.txt",
+      "moved box/Kaira.en-us.vtt -> Kela/Kaira.en.vtt",
+      "moved box/Sori.txt -> transcripts/Sori.notes.txt",
+      "moved box/lamban.srt -> Kita/Lamban.vi.srt",
+      "moved box/taara.srt -> Segou/Taara.es.srt",
+      "moved box/[notes] janjon fr (2).md -> Siby/Janjon (2).fr.md",
+      "left Siby/[notes] Boloba fr (2).md: it's already with a recording",
+      "6 moved, 1 left.",
+    ])
+  })
+}
+
+test "an undo reads a record that an earlier release saved" with scenarios {
+  files = [
+    ("Kita/Taara.mp3", "sound"),
+    ("Kita/Taara.txt", ""),
+    ("Kela/Duga.mp3", "sound"),
+    ("Kela/Duga.txt", ""),
+    ("Kela/Kaira.mp3", "sound"),
+    ("Kela/Kaira.txt", ""),
+    ("box/kaira.txt", "newer\n"),
+    ("Kela/Sori.mp3", "sound"),
+  ]
+  record = [
+    `{"applies":[`,
+    `[{"old_path":"old/taara.txt","new_path":"Kita/Taara.txt","recording":"Kita/Taara.mp3"}],`,
+    `[{"old_path":"gone/duga.txt","new_path":"Kela/Duga.txt","recording":"Kela/Duga.mp3"},`,
+    `{"old_path":"box/kaira.txt","new_path":"Kela/Kaira.txt","recording":"Kela/Kaira.mp3"},`,
+    `{"old_path":"box/sori.txt","new_path":"Kela/Sori.txt","recording":"Kela/Sori.mp3"}]]}`,
+  ]
+  with_archive(files, () => {
+    write_file("top/.reunite-moves.json", record.join(""))
+    expect run_command("--undo top") == ended(1, [
+      "left Kela/Sori.txt: no such companion",
+      "left Kela/Kaira.txt: the old name is taken",
+      "moved Kela/Duga.txt -> gone/duga.txt",
+      "1 moved, 2 left.",
+    ])
+  })
+}

@@ -30,6 +30,12 @@ test "a record reads back, with any name, and is removed once it's empty" {
   expect top.list_names() == ["a.txt"]
 }
 
+test "a run that was killed leaves the record in the form that earlier releases read" {
+  paths = `"old_path":"a.txt","new_path":"b.txt","recording":"b.mp3"`
+  expect leave_in_doubt().read_text(record_name)
+    == `{"applies":[[{` + paths + `,"doubt":{"checksum":1772671891}}]]}`
+}
+
 test "a move in doubt is forgotten if the companion is at its old path" {
   top = leave_in_doubt()
   match each("nothing", "edited", "new name taken", "both names") {
