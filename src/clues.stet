@@ -2,8 +2,10 @@
 import system
 import text_search
 import unicode
-import ./labels { before_region, language_code, recording_stem, words_of }
+import ./extensions { recording_stem }
+import ./languages { before_region, language_code }
 import ./sizes { StatedSize, is_multiple_of_bytes, sizes_in, without_restatements, without_times }
+import ./words { words_of }
 
 pub data Clues {
   sizes: List<StatedSize> = [],

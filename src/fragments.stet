@@ -1,8 +1,8 @@
 // Breaks names into fragments that survive a renaming, and compares them.
 import text_search
 import unicode
-import ./labels { words_of }
 import ./numerals { roman_value }
+import ./words { words_of }
 
 // Two names that disagree on a fragment that `tells_apart` are for different recordings.
 pub table Sort | tells_apart: Bool | title: Str {

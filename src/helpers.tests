@@ -2,7 +2,7 @@
 import random
 import ./archive { Archive, Companion, Location, Recording }
 import ./clues { clues_in }
-import ./labels
+import ./extensions { role_of }
 import ./plan { Request }
 import ./survey { take_survey }
 import ./titles { Titles }
@@ -15,7 +15,7 @@ pub fn archive_of(listing: Str) -> Archive {
   for line in listing.lines() {
     (path, contents) = line.cut_text(" = ")
     at = Location.of(path)
-    match labels.role_of(at.name) else panic("{path} isn't part of an archive") {
+    match role_of(at.name) else panic("{path} isn't part of an archive") {
       :recording(stem) =>
         recordings.push(Recording { at, stem, size: (contents else "1").to_int() })
       :companion(_) => texts.push((at, (contents else "").replace("|", "\n")))

@@ -1,19 +1,11 @@
-// What a file's path says about it: whether it's a recording or a companion, and which kind and
-// language of companion.
+// What a companion's path says about it: its name, its kind and its language.
 import text_search
+import ./extensions { recording_stem }
+import ./languages { before_region, is_language_name, language_code }
 import ./numerals { roman_value }
 import ./titles { Titles }
 import ./verdicts { Kind, Slot }
-
-const recording_extensions = words_of("""
-  3g2 3ga 3gp 3gpp aac ac3 aif aifc aiff amr ape asf au avi awb bwf caf ds2 dss dv dvf flac flv gsm
-  m2ts m4a m4b m4v mka mkv mod mov mp2 mp3 mp4 mpeg mpg mpga msv mts mxf oga ogg ogv opus qcp ra rm
-  spx ts vob w64 wav weba webm wma wmv wv
-  """)
-
-const transcript_extensions = words_of("ass eaf lrc sbv srt ssa sub textgrid transcript trs vtt")
-const notes_extensions = words_of("md nfo note notes text txt")
-const document_extensions = words_of("doc docx odt pdf rtf")
+import ./words { words_of }
 
 const transcript_words = words_of(
   "subs subtitles transcript transcripts transcription transcriptions translation traduction"
@@ -21,31 +13,11 @@ const transcript_words = words_of(
 
 const notes_words = words_of("note notes fiche fiches remarques")
 
-// Each language's codes, of which the first is the one that's used, and its names.
-const languages = [
-  ("bm bam", "bambara bamana bamanan bamanankan"),
-  ("fr fra fre", "french francais"),
-  ("en eng", "english anglais"),
-  ("ar ara", "arabic arabe"),
-  ("man emk mlq", "maninka maninkakan malinke"),
-  ("dyu", "dioula jula"),
-  ("ff ful", "fulfulde fula peul"),
-  ("snk", "soninke"),
-  ("kao", "khassonke"),
-  ("ses", "songhay songhai"),
-  ("taq", "tamasheq"),
-  ("nqo", "nko"),
-]
-
-const language_names = words_of(languages.map(((_, names)) => names).join(" "))
-
 // Without a dot before it, "man" is a word of the title.
 const ordinary_words = words_of("man ses")
 
 pub const separators = ascii_set(" ._-()[]")
 const opening_brackets = ascii_set("([")
-
-pub fn words_of(list: Str) -> Set<Text> { Set.of(list.words().map(word => "{word}")) }
 
 pub data CompanionLabel {
   slot: Slot,
@@ -59,17 +31,7 @@ pub data CompanionLabel {
 // Returns the name without any of its tags.
 pub fn CompanionLabel.stem(self) -> Str { @stems[@stems.size - 1] }
 
-pub type Role = recording(stem: Text) | companion(is_plain_text: Bool)
-
 type Tag = kind(Kind) | language(Text)
-
-pub fn language_code(name: Str) -> Text? {
-  word = text_search.fold(name)
-  (codes, _) = try languages.first_where(row => row.0.words().has(word) or row.1.words().has(word))
-  codes.cut(' ').0
-}
-
-pub fn is_language_name(word: Str) -> Bool { language_names.has(text_search.fold(word)) }
 
 fn tag_of(word: Str, follows_dot: Bool) -> Tag? {
   if roman_value(word) is not none { return none }
@@ -92,8 +54,6 @@ fn cut_last_word(stem: Str) -> (Str, Str) {
   (trimmed[..start], trimmed[start..])
 }
 
-pub const before_region = ascii_set("-_")
-
 // A part such as "II" is never a region. Unless it's written as in "de-CH", the language has to be
 // a known one, and the region can't be a second language.
 fn is_with_region(language: Str, region: Str) -> Bool {
@@ -114,11 +74,6 @@ fn cut_last_tag(stem: Str) -> (Str, Tag)? {
 
   (before, word) = cut_last_word(stem)
   (before.trim_end_chars(separators), try tag_of(word, follows_dot: before.ends_with(".")))
-}
-
-pub fn recording_stem(name: Str) -> Str? {
-  (stem, extension) = name.cut_last('.')
-  if recording_extensions.has((try extension).lower_ascii()) { stem } else { none }
 }
 
 // Before the end of a name, most names of languages are words of the title, as in "en bambara 2".
@@ -216,14 +171,6 @@ fn read_name(folder: Str, whole: Str, titles: Titles) -> Reading {
   tagged
 }
 
-// Returns none for a file that's neither a recording nor a companion.
-pub fn role_of(name: Str) -> Role? {
-  if recording_stem(name) is some(stem) { return :recording(stem) }
-  extension = (try name.cut_last('.').1).lower_ascii()
-  is_plain_text = transcript_extensions.has(extension) or notes_extensions.has(extension)
-  if is_plain_text or document_extensions.has(extension) { :companion(is_plain_text) } else { none }
-}
-
 pub fn label_of(folder: Str, name: Str, titles: Titles) -> CompanionLabel {
   (whole, some(extension)) = name.cut_last('.') else panic("a companion has an extension")
   Reading { stems, names, tags: in_name } = read_name(folder, whole, titles)
@@ -231,7 +178,7 @@ pub fn label_of(folder: Str, name: Str, titles: Titles) -> CompanionLabel {
   // The first tag of each sort wins, so the name outranks the extension, and both outrank a folder
   // such as transcripts/fr.
   var tags = in_name
-  if transcript_extensions.has(extension.lower_ascii()) { tags.push(:kind(:transcript)) }
+  if extensions.is_for_transcripts(extension) { tags.push(:kind(:transcript)) }
   for part in reverse folder.split('/').list() {
     tag = tag_of(part, follows_dot: false) else break
     tags.push(tag)

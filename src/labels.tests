@@ -1,3 +1,4 @@
+import ./extensions { role_of }
 import ./helpers { archive_of, outcome }
 
 // `recordings` has a path on each line.
@@ -19,26 +20,6 @@ test "the extension tells recordings from companions" {
   expect describe("a.TXT") == "notes - a"
   expect describe("a.docx") == "notes - a"
   expect describe(each("a.jpg", "mp3", "txt", "a.", "")) == "other"
-}
-
-const readme: [u8] = embed "../README.md"
-
-fn listed_extensions() -> Set<Text> {
-  line = readme.split('\n').first_where(one => one.starts_with("**Recordings' extensions**"))
-    else panic("README.md has no list")
-  Set.of(line.utf8_lossy().words().filter_map(word => {
-    copy (try word.strip_prefix(".")).trim_end_chars(ascii_set(",."))
-  }))
-}
-
-test "the recordings are just those that README.md lists, and each keeps its companions" {
-  for extension in listed_extensions() {
-    for written in [extension, extension.upper_ascii()] {
-      expect outcome("a/Duga.{written}\na/Duga.txt\na/Duga.fr.srt\nx/Duga.mp3") == ""
-    }
-  }
-
-  expect listed_extensions() == recording_extensions
 }
 
 test "tags give a companion's kind and language" {

@@ -1,7 +1,7 @@
 // Carries out a plan on the disk, and takes it back.
 import io
 import ./archive { Archive, Location }
-import ./labels
+import ./extensions { role_of }
 import ./plan { Request }
 import ./record { Move, Record, has_file }
 import ./report { printable }
@@ -139,7 +139,7 @@ pub fn Turn.apply(self, requests: [Request], take files: Archive) -> List<Outcom
 
 // The record is only a file, so it isn't trusted to name no recording.
 fn Turn.has_companion(self, path: Str) -> Bool {
-  labels.role_of(Location.of(path).name) is some(:companion(_)) and has_file(@top, path)
+  role_of(Location.of(path).name) is some(:companion(_)) and has_file(@top, path)
 }
 
 // Returns the step that takes a move back, and what the record should have in its place.

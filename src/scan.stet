@@ -4,7 +4,7 @@ import io
 import system
 import ./archive { Archive, Companion, Location, Problem, Recording }
 import ./clues { Clues, clues_in }
-import ./labels
+import ./extensions { role_of }
 import ./record { Damaged, Record, record_name }
 import ./titles { Titles }
 
@@ -57,7 +57,7 @@ fn add_file(
   at: Location,
   is_link: Bool,
 ) {
-  match labels.role_of(at.name) {
+  match role_of(at.name) {
     none => {}
     some(:recording(stem)) => {
       size: Int? = if is_link { none } else { size_of(entry) }

@@ -4,7 +4,7 @@ import text_search
 import unicode
 import ./archive { Recording }
 import ./fragments { fragments_of, keys_of, title_of }
-import ./labels { is_language_name }
+import ./languages { is_language_name }
 
 pub type Titles {
   // Each run of words that comes just before a language's name.
