@@ -279,7 +279,7 @@ pub fn Context.inquiry(self, orphan: Orphan) -> Inquiry {
   file = @files.companions[orphan.companion]
   Inquiry {
     orphan,
-    title: title_of(file.at.folder, file.label.stem()),
+    title: title_of(file.at.folder, file.label.name.untagged),
     around: @neighborhood.around(file),
     variants: variants_of(guesses, guides),
     crowd: @crowd_of_name(orphan, guesses[0]),

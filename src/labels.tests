@@ -1,6 +1,8 @@
 import ./extensions { role_of }
 import ./helpers { archive_of, outcome }
 
+fn forms_of(name: CompanionName) -> List<Text> { name.tagged + [name.untagged] }
+
 // `recordings` has a path on each line.
 fn describe(name: Str, folder: Str = "", recordings: Str = "") -> Text {
   match role_of(name) {
@@ -8,7 +10,7 @@ fn describe(name: Str, folder: Str = "", recordings: Str = "") -> Text {
     some(:recording(stem)) => "recording {stem}"
     some(:companion(_)) => {
       label = label_of(folder, name, Titles(archive_of(recordings).recordings))
-      "{label.slot.kind.name} {label.slot.language else "-"} {label.stems.join("|")}"
+      "{label.slot.kind.name} {label.slot.language else "-"} {forms_of(label.name).join("|")}"
     }
   }
 }
@@ -118,5 +120,5 @@ test "the nearest folders stand in for missing tags" {
 
 test "any name can be a companion's" (folder: Text, stem: Text) {
   expect role_of("{stem}.txt") is some(:companion(_))
-  expect label_of(folder, "{stem}.txt", Titles([])).stems[0] == stem
+  expect forms_of(label_of(folder, "{stem}.txt", Titles([])).name)[0] == stem
 }

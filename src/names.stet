@@ -22,14 +22,13 @@ pub data OldName { source: Source, fragments: List<Fragment> }
 
 // Returns what a companion's recording may have been called. The companion's own name is first.
 pub fn old_names(companion: Companion) -> List<OldName> {
-  stems = companion.label.stems
-  title = title_of(companion.at.folder, companion.label.stem())
+  title = title_of(companion.at.folder, companion.label.name.untagged)
   var found: List<OldName> = [OldName { source: :stem, fragments: title.own }]
   if not title.borrowed.is_empty() {
     found.push(OldName { source: :folder, fragments: title.borrowed + title.own })
   }
 
-  for stem in stems[..stems.size - 1] {
+  for stem in companion.label.name.tagged {
     found.push(OldName { source: :tagged, fragments: fragments_of(stem) })
   }
 

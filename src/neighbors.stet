@@ -17,7 +17,7 @@ pub type Neighborhood { by_folder: Map<Text, List<Anchor>> }
 
 // Sorts as people do, with 9 before 10. Siblings have the same key.
 fn order_of(companion: Companion) -> Text {
-  keys = fragments_of(companion.label.stem()).map(fragment => {
+  keys = fragments_of(companion.label.name.untagged).map(fragment => {
     if fragment.sort is :number | :year {
       "{fragment.key.size.zero_pad(3)}{fragment.key}"
     } else {

@@ -4,9 +4,9 @@ import ./archive { Archive, Companion, Recording }
 import ./catalog { Catalog }
 import ./evidence { Evidence, Rarity, crowd, rarity_of }
 import ./fragments { Fragment }
-import ./labels { separators }
 import ./names { OldName }
 import ./sizes { Agreement, StatedSize }
+import ./tags { separators }
 import ./verdicts { Pair, Slot, is_orphan }
 
 // `size_source` is the name of the file that gives the sizes.
@@ -24,7 +24,7 @@ pub fn Orphan.own_name(self) -> [Fragment] { @old_names[0].fragments }
 
 // Siblings, such as a.txt and a.fr.srt, were left behind by one recording.
 pub fn sibling_key(companion: Companion) -> (Text, Text) {
-  (companion.at.folder, unicode.name_key(companion.label.stem().trim_end_chars(separators)))
+  (companion.at.folder, unicode.name_key(companion.label.name.untagged.trim_end_chars(separators)))
 }
 
 // Each companion that's in none of the pairs is there once, and no other is.

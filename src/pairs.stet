@@ -17,7 +17,7 @@ spec fn is_named(files: Archive, recording: Size, folder: Text, key: Text) -> Bo
 
 // The recording is in the companion's folder, and has its name, with or without its tags.
 spec fn is_namesake(files: Archive, companion: Companion, recording: Size) -> Bool {
-  any name in companion.label.names {
+  any name in companion.label.name.partner_stems {
     unicode.name_key(name) returns _
       and is_named(files, recording, companion.at.folder, unicode.name_key(name))
   }
@@ -57,7 +57,7 @@ fn recordings_by_name(files: Archive) -> ByName {
 // Of recordings whose names are alike, returns those that are spelled just as the longest of the
 // companion's names that any is, or else all of them.
 fn closest(alike: [Size], companion: Companion, is_called: fn(Size, Str) -> Bool) -> List<Size> {
-  for name in companion.label.names {
+  for name in companion.label.name.partner_stems {
     exact = alike.filter(recording => is_called(recording, name))
     if not exact.is_empty() { return exact }
   }
@@ -72,7 +72,7 @@ fn partners_of(companion: Companion, files: Archive, by_name: ByName) -> List<Si
     if is_namesake(files, companion, recording) { result.size > 0 }
   }
 
-  for name in companion.label.names {
+  for name in companion.label.name.partner_stems {
     alike = by_name.get((companion.at.folder, unicode.name_key(name))) else continue
     return closest(alike, companion, (recording, stem) => files.recordings[recording].stem == stem)
   }
@@ -104,7 +104,7 @@ pub fn with_same_name(files: Archive) -> List<Pair> {
 
 // Returns the recordings beside a companion whose whole file name it has, as a.mp3.txt has a.mp3's.
 fn named_in_full(companion: Companion, files: Archive, by_file_name: ByName) -> List<Size>? {
-  for name in companion.label.names {
+  for name in companion.label.name.partner_stems {
     alike = by_file_name.get((companion.at.folder, unicode.name_key(name))) else continue
     return closest(alike, companion, (recording, own) => files.recordings[recording].at.name == own)
   }

@@ -88,10 +88,14 @@ fn place_to_look(files: Archive, found: Survey, companion: Size) -> Text {
 
   paths = free.filter_map(at => {
     other = files.recordings[at]
-    if other.stem == file.label.stem() and other.size is not none { other.at.path() } else { none }
+    if other.stem == file.label.name.untagged and other.size is not none {
+      other.at.path()
+    } else {
+      none
+    }
   })
 
-  if file.label.stem().starts_with("REC") { return "" }
+  if file.label.name.untagged.starts_with("REC") { return "" }
   match paths.sorted() {
     [] => ""
     [path] => "It has the name of {path}."

@@ -103,7 +103,9 @@ fn list_by_rank(ranks: [Rank?]) -> Map<Rank, List<Size>> {
 // `sure` mustn't have pairs that rest on names alone, as a renumbering makes all of those wrong.
 pub fn Lineup.new(files: Archive, catalog: Catalog, sure: [Pair]) -> Lineup {
   companions = Numbering(
-    files.companions.map(file => position_of(file.at.folder, fragments_of(file.label.stem())))
+    files.companions.map(
+      file => position_of(file.at.folder, fragments_of(file.label.name.untagged))
+    )
   )
   recordings = Numbering(
     List.filled_by(

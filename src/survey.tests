@@ -807,7 +807,7 @@ fn archive_of_guesses(edit rng: random.Rng) -> Archive {
 
 fn is_very_name(companion: Companion, recording: Recording) -> Bool {
   recording.stem != "REC001"
-    and (companion.label.stem() == recording.stem
+    and (companion.label.name.untagged == recording.stem
       or companion.clues.recording_name == recording.stem)
 }
 
@@ -822,7 +822,7 @@ fn expect_nothing_hidden(files: Archive) {
     file = files.companions[guess.pair.companion]
     beside = files.recordings[guess.pair.recording]
     family = files.companions.filter(other => {
-      other.at.folder == file.at.folder and other.label.stem() == file.label.stem()
+      other.at.folder == file.at.folder and other.label.name.untagged == file.label.name.untagged
     })
 
     // Every size here is exact, so one that's mentioned is the guessed recording's.
