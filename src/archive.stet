@@ -1,25 +1,10 @@
 // What the survey knows about the files in the tree.
 import ./clues { Clues }
 import ./labels { CompanionLabel, label_of }
-import ./titles { Titles }
+import ./locations { Location }
+import ./recording_names { RecordingNames }
+import ./recordings { Recording }
 import ./verdicts { Pair, Place, Slot }
-
-// `folder` is relative to the top of the archive, which is "".
-pub data Location { folder: Text, name: Text }
-
-pub fn Location.of(path: Str) -> Location {
-  match path.cut_last('/') {
-    (folder, some(name)) => Location { folder, name }
-    (name, none) => Location { folder: "", name }
-  }
-}
-
-pub fn Location.path(self) -> Text {
-  if @folder.is_empty() { @name } else { "{@folder}/{@name}" }
-}
-
-// A symbolic link isn't followed, so it has no size.
-pub data Recording { at: Location, stem: Text, size: Int? }
 
 pub data Companion {
   at: Location,
@@ -30,8 +15,8 @@ pub data Companion {
 }
 
 // The language that notes give is their recording's, so only a transcript takes it as its own.
-pub fn Companion.new(at: Location, clues: Clues, titles: Titles) -> Companion {
-  var label = label_of(at.folder, at.name, titles)
+pub fn Companion.new(at: Location, clues: Clues, recording_names: RecordingNames) -> Companion {
+  var label = label_of(at.folder, at.name, recording_names)
   if label.slot is Slot { kind: :transcript, language: none } {
     label.slot.language = clues.language
   }

@@ -2,7 +2,7 @@ import ./helpers { archive_of }
 
 fn moved(companion: Str, recording: Str) -> Text {
   files = archive_of("{companion}\n{recording}")
-  arrival = arrival_of(files.companions[0], files.recordings[0], Titles(files.recordings))
+  arrival = arrival_of(files.companions[0], files.recordings[0], RecordingNames(files.recordings))
   remark = if keeps_label(files.companions[0], arrival) { "" } else { ", changed" }
   "{arrival.at.path()} ({arrival.label.slot.describe()}){remark}"
 }

@@ -1,9 +1,9 @@
 // Looks recordings up by what's known of them, so that an orphan needn't be weighed against them
 // all.
-import ./archive { Recording }
 import ./evidence { Rarity, rarity_of }
 import ./fragments { Fragment, Title, title_of }
 import ./lookups { in_both }
+import ./recordings { Recording }
 import ./sizes { Band }
 
 // The recordings that have each key, in rising order.

@@ -1,11 +1,13 @@
 // Builds and surveys archives that exist only as a listing.
 import random
-import ./archive { Archive, Companion, Location, Recording }
+import ./archive { Archive, Companion }
 import ./clues { clues_in }
 import ./extensions { role_of }
+import ./locations { Location }
 import ./plan { Request }
+import ./recording_names { RecordingNames }
+import ./recordings { Recording }
 import ./survey { take_survey }
-import ./titles { Titles }
 import ./verdicts { Fit, Pair }
 
 // Each line is a path. After " = " comes a recording's size, or a companion's text with | between
@@ -22,10 +24,10 @@ pub fn archive_of(listing: Str) -> Archive {
     }
   }
 
-  titles = Titles(recordings)
+  recording_names = RecordingNames(recordings)
   Archive {
     recordings,
-    companions: texts.map(((at, text)) => Companion(at, clues_in(text), titles)),
+    companions: texts.map(((at, text)) => Companion(at, clues_in(text), recording_names)),
   }
 }
 

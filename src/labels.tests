@@ -9,7 +9,7 @@ fn describe(name: Str, folder: Str = "", recordings: Str = "") -> Text {
     none => "other"
     some(:recording(stem)) => "recording {stem}"
     some(:companion(_)) => {
-      label = label_of(folder, name, Titles(archive_of(recordings).recordings))
+      label = label_of(folder, name, RecordingNames(archive_of(recordings).recordings))
       "{label.slot.kind.name} {label.slot.language else "-"} {forms_of(label.name).join("|")}"
     }
   }
@@ -120,5 +120,5 @@ test "the nearest folders stand in for missing tags" {
 
 test "any name can be a companion's" (folder: Text, stem: Text) {
   expect role_of("{stem}.txt") is some(:companion(_))
-  expect forms_of(label_of(folder, "{stem}.txt", Titles([])).name)[0] == stem
+  expect forms_of(label_of(folder, "{stem}.txt", RecordingNames([])).name)[0] == stem
 }

@@ -1,7 +1,8 @@
 // Carries out a plan on the disk, and takes it back.
 import io
-import ./archive { Archive, Location }
+import ./archive { Archive }
 import ./extensions { role_of }
+import ./locations { Location }
 import ./plan { Request }
 import ./record { Move, Record, has_file }
 import ./report { printable }

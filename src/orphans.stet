@@ -1,10 +1,11 @@
 // Gathers what's known about each companion that has no recording of its name beside it.
 import unicode
-import ./archive { Archive, Companion, Recording }
+import ./archive { Archive, Companion }
 import ./catalog { Catalog }
 import ./evidence { Evidence, Rarity, crowd, rarity_of }
 import ./fragments { Fragment }
 import ./names { OldName }
+import ./recordings { Recording }
 import ./sizes { Agreement, StatedSize }
 import ./tags { separators }
 import ./verdicts { Pair, Slot, is_orphan }

@@ -6,7 +6,8 @@ import crc
 import io
 import json { Json }
 import system
-import ./archive { Archive, Location }
+import ./archive { Archive }
+import ./locations { Location }
 
 pub const record_name = ".reunite-moves.json"
 

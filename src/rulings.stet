@@ -2,15 +2,16 @@
 part proofs/rulings
 
 import system
-import ./archive { Archive, Companion, Location }
+import ./archive { Archive, Companion }
 import ./arrivals { arrival_of, keeps_label }
 import ./culprits { Departure, harmless_among }
+import ./locations { Location }
 import ./orphans { Orphan, orphans_of }
 import ./pairs
 import ./plan { Request }
+import ./recording_names { RecordingNames }
 import ./renamed { lone_guesses, vouched_for }
 import ./survey { intact_pairs }
-import ./titles { Titles }
 import ./verdicts { Pair, Place, is_orphan }
 
 // A line is refused for the first of these that applies.
@@ -61,9 +62,9 @@ fn Paths.pair_of(self, request: Request) -> Pair? {
 data Trial { arrival: Companion, namesakes: List<Size> = [], guess: Size? = none }
 
 fn trials_of(wanted: [Pair], files: Archive) -> Map<Pair, Trial> {
-  titles = Titles(files.recordings)
+  recording_names = RecordingNames(files.recordings)
   arrivals = wanted.map(pair => {
-    arrival_of(files.companions[pair.companion], files.recordings[pair.recording], titles)
+    arrival_of(files.companions[pair.companion], files.recordings[pair.recording], recording_names)
   })
 
   var trials = Map<Pair, Trial>()

@@ -220,7 +220,7 @@ test "a line is left for a breakup only if it would cost a pair beside those tha
       arrival = arrival_of(
         files.companions[pair.companion],
         files.recordings[pair.recording],
-        Titles(files.recordings),
+        RecordingNames(files.recordings),
       )
       forced = rulings + [Ruling.granted(Reunion { pair, arrival, places: [] })]
       expect not intact_after(forced, files).has_all(intact)

@@ -2,11 +2,13 @@
 import file_trees { WalkEntry }
 import io
 import system
-import ./archive { Archive, Companion, Location, Problem, Recording }
+import ./archive { Archive, Companion, Problem }
 import ./clues { Clues, clues_in }
 import ./extensions { role_of }
+import ./locations { Location }
 import ./record { Damaged, Record, record_name }
-import ./titles { Titles }
+import ./recording_names { RecordingNames }
+import ./recordings { Recording }
 
 // The wastebaskets of Windows and of network drives, and Windows's own backups.
 const system_folders = [
@@ -97,10 +99,10 @@ pub fn read_tree(top: Path) -> Archive {
     :enter
   })
 
-  titles = Titles(found.recordings)
+  recording_names = RecordingNames(found.recordings)
   for file in take unlabeled {
     found.companions.push(Companion {
-      ..Companion(file.at, file.clues, titles),
+      ..Companion(file.at, file.clues, recording_names),
       is_link: file.is_link,
     })
   }

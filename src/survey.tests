@@ -1,6 +1,8 @@
 import random
-import ./archive { Companion, Location, Recording }
+import ./archive { Companion }
 import ./helpers { archive_of, listing_of_guesses, outcome }
+import ./locations { Location }
+import ./recordings { Recording }
 import ./verdicts { Fit }
 
 test "a recording is found by its name, moved, respelled or added to" {

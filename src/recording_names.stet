@@ -2,11 +2,11 @@
 // a word of its title, as in "Chant bambara".
 import text_search
 import unicode
-import ./archive { Recording }
 import ./fragments { fragments_of, keys_of, title_of }
 import ./languages { is_language_name }
+import ./recordings { Recording }
 
-pub type Titles {
+pub type RecordingNames {
   // Each run of words that comes just before a language's name.
   before_language: Set<Text> = Set(),
   // The names that are nothing but a language's.
@@ -15,8 +15,8 @@ pub type Titles {
   names: Set<(Text, Text)> = Set(),
 }
 
-pub fn Titles.new(recordings: [Recording]) -> Titles {
-  var found = Titles {}
+pub fn RecordingNames.new(recordings: [Recording]) -> RecordingNames {
+  var found = RecordingNames {}
   for recording in recordings {
     found.names.add((recording.at.folder, unicode.name_key(recording.stem)))
     title = title_of(recording.at.folder, recording.stem)
@@ -35,12 +35,12 @@ pub fn Titles.new(recordings: [Recording]) -> Titles {
 
 // Whether some recording's name has these words, followed by any language's name. If there are no
 // words, its name has to be just this `language`, or "Chant peul.mp3" would untag "francais.srt".
-pub fn Titles.has_like(self, words: Str, language: Str) -> Bool {
+pub fn RecordingNames.has_like(self, words: Str, language: Str) -> Bool {
   before = fragments_of(words)
   if before.is_empty() { return @lone_languages.has(text_search.fold(language)) }
   @before_language.has(keys_of(before))
 }
 
-pub fn Titles.has_any_in(self, folder: Str, names: [Text]) -> Bool {
+pub fn RecordingNames.has_any_in(self, folder: Str, names: [Text]) -> Bool {
   names.any(name => @names.has((copy folder, unicode.name_key(name))))
 }
