@@ -3,7 +3,7 @@ import ./verdicts { Pair }
 
 pub type Points = Int where -100 <= it <= 100
 
-// `cites` is another pair that the reason rests on, which may only be a first round's guess.
+// `cites` is another pair that the reason rests on, which may only be a first round's proposal.
 pub data Evidence { points: Points, text: Text, cites: Pair? = none }
 
 pub spec fn sum_of(evidence: [Evidence]) -> Int { evidence.sum(item => item.points) }

@@ -7,7 +7,7 @@ import ./evidence { Evidence, Rarity, crowd, sum_of, total }
 import ./fragments { Fragment, Title, compare, conflict_of_folders, has_word, title_of }
 import ./habits { Habits }
 import ./lookups { allows, are_rising, is_among, worth }
-import ./names { Guess, OldName, overlap_of }
+import ./names { CountedName, OldName, overlap_of }
 import ./neighbors { Neighborhood, vouches_for }
 import ./orphans { Orphan, SizeCounts, crowded_size_points }
 import ./series { Guide, Lineup, renumbered }
@@ -47,8 +47,8 @@ pub data Inquiry {
   title: Title,
   around: List<Pair>,
   guides: List<Guide>,
-  guesses: List<Guess>,
-  variants: List<Guess>,  // the guesses, and each under the number that a guide expects
+  counted_names: List<CountedName>,
+  variants: List<CountedName>,  // those, and each under the number that a guide expects
   crowd: Crowd?,
   size_counts: SizeCounts,
 }
@@ -100,23 +100,23 @@ fn Context.leads(self, inquiry: Inquiry) -> Set<Size> {
 }
 
 // The file name that a companion gives is the recording's own, so it keeps its number.
-fn with_number(guess: Guess, number: Int) -> Guess {
-  if guess.name.source is :stated { return guess }
-  Guess {
-    ..guess,
-    name: OldName { ..guess.name, fragments: renumbered(guess.name.fragments, number) },
+fn with_number(counted: CountedName, number: Int) -> CountedName {
+  if counted.name.source is :stated { return counted }
+  CountedName {
+    ..counted,
+    name: OldName { ..counted.name, fragments: renumbered(counted.name.fragments, number) },
   }
 }
 
-fn variants_of(guesses: [Guess], guides: [Guide]) -> List<Guess> {
-  claim are_variants(result, guesses, guides)
+fn variants_of(counted_names: [CountedName], guides: [Guide]) -> List<CountedName> {
+  claim are_variants(result, counted_names, guides)
 
-  var found = copy guesses
+  var found = copy counted_names
   for guide in guides {
     found.append(
-      guesses
-        .map(guess => with_number(guess, guide.expected.number))
-        .filter(guess => not found.has(guess))
+      counted_names
+        .map(counted => with_number(counted, guide.expected.number))
+        .filter(counted => not found.has(counted))
     )
   }
 
@@ -128,15 +128,22 @@ fn Context.weigh_names(self, inquiry: Inquiry, recording: Size) -> List<Evidence
   claim if inquiry.is_complete()
       and not inquiry.is_guided_to(recording)
       and @recordings.titles.get(recording) is some(title) {
-    any guess in inquiry.variants { sum_of(result) <= guess.ceiling(title, @recordings, @habits) }
+    any counted in inquiry.variants {
+      sum_of(result) <= counted.ceiling(title, @recordings, @habits)
+    }
   }
 
   title = @recordings.titles[recording]
   if conflict_of_folders(inquiry.title, title) is some(sort) { return [names.weigh_conflict(sort)] }
   number = @lineup.expected_number(inquiry.guides, recording)
-    else return names.weigh(inquiry.guesses, title, @recordings, @habits)
+    else return names.weigh(inquiry.counted_names, title, @recordings, @habits)
 
-  names.weigh(inquiry.guesses.map(guess => with_number(guess, number)), title, @recordings, @habits)
+  names.weigh(
+    inquiry.counted_names.map(counted => with_number(counted, number)),
+    title,
+    @recordings,
+    @habits,
+  )
 }
 
 fn Context.shares_word(self, orphan: Orphan, recording: Size) -> Bool {
@@ -236,8 +243,9 @@ fn Context.contenders(self, inquiry: Inquiry, need: Int) -> List<Size> {
   }
 
   without_size = if inquiry.orphan.sizes.is_empty() { need } else { need - crowded_size_points }
-  ceilings =
-    inquiry.variants.flat_map(guess => guess.contenders(others, without_size, @recordings, @habits))
+  ceilings = inquiry.variants.flat_map(
+    counted => counted.contenders(others, without_size, @recordings, @habits)
+  )
   prove every recording, file in @files.recordings {
     if @is_ready(inquiry) and @may_reach(inquiry, recording, need) and file.size is some(bytes) {
       allows(ceilings, recording, need - inquiry.orphan.size_ceiling(bytes))
@@ -256,7 +264,7 @@ fn Context.has_room(self, orphan: Orphan, recording: Size) -> Bool {
 
 // A crowd counts if the name has a word of its own, and one of that very name could be the
 // orphan's.
-fn Context.crowd_of_name(self, orphan: Orphan, own: Guess) -> Crowd? {
+fn Context.crowd_of_name(self, orphan: Orphan, own: CountedName) -> Crowd? {
   name = own.name.fragments
   if own.namesakes <= crowd or not has_word(name) { return none }
   holders = @recordings.with_all(name)
@@ -274,18 +282,18 @@ pub fn Context.inquiry(self, orphan: Orphan) -> Inquiry {
   claim result.is_complete() and identical(result.orphan, orphan)
   claim orphan.is_counted_in(result.size_counts, @recordings)
 
-  guesses = orphan.old_names.map(name => Guess(name, @recordings, @habits))
+  counted_names = orphan.old_names.map(name => CountedName(name, @recordings, @habits))
   guides = @lineup.guides(orphan.companion)
   file = @files.companions[orphan.companion]
   Inquiry {
     orphan,
     title: title_of(file.at.folder, file.label.name.untagged),
     around: @neighborhood.around(file),
-    variants: variants_of(guesses, guides),
-    crowd: @crowd_of_name(orphan, guesses[0]),
+    variants: variants_of(counted_names, guides),
+    crowd: @crowd_of_name(orphan, counted_names[0]),
     size_counts: orphan.count_sizes(@recordings),
     guides,
-    guesses,
+    counted_names,
   }
 }
 

@@ -43,7 +43,7 @@ fn for_each_inquiry(seed: Seed, check: fn(Context, Inquiry)) {
   })
 
   recordings = Catalog(files.recordings)
-  learned = habits.learn(found.renamed.map(one => {
+  learned = habits.learn(found.guesses.map(one => {
     old_name = names.old_names(files.companions[one.pair.companion])[0]
     compare(old_name.fragments, recordings.titles[one.pair.recording])
   }))

@@ -36,7 +36,7 @@ pub fn outcome(listing: Str) -> Text {
   files = archive_of(listing)
   var lines = List<Text>()
   found = take_survey(files)
-  for one in found.renamed {
+  for one in found.guesses {
     lines.push(
       "{files.companions[one.pair.companion].at.path()} is with {files.recordings[one.pair.recording].at.path()}"
     )

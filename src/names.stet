@@ -40,9 +40,9 @@ pub fn old_names(companion: Companion) -> List<OldName> {
 }
 
 // An old name, and how many recordings have all of it, as it stands and after the habits.
-pub data Guess { name: OldName, namesakes: Size, namesakes_by_habit: Size }
+pub data CountedName { name: OldName, namesakes: Size, namesakes_by_habit: Size }
 
-pub fn Guess.new(name: OldName, recordings: Catalog, habits: Habits) -> Guess {
+pub fn CountedName.new(name: OldName, recordings: Catalog, habits: Habits) -> CountedName {
   namesakes = recordings.with_all(name.fragments).size
   predicted = habits.predict(name.fragments)
   namesakes_by_habit = if predicted == name.fragments {
@@ -51,7 +51,7 @@ pub fn Guess.new(name: OldName, recordings: Catalog, habits: Habits) -> Guess {
     recordings.with_all(predicted).size
   }
 
-  Guess { name, namesakes, namesakes_by_habit }
+  CountedName { name, namesakes, namesakes_by_habit }
 }
 
 pub table Overlap | points: Points | text: Str {
@@ -172,21 +172,26 @@ spec fn are_numbered_apart(name: [Fragment], title: Title) -> Bool {
 }
 
 // The habits are credited with whatever they add to the names' own worth.
-fn weigh_one(guess: Guess, title: Title, recordings: Catalog, habits: Habits) -> List<Evidence> {
-  claim sum_of(result) <= guess.ceiling(title, recordings, habits)
-  claim if are_numbered_apart(guess.name.fragments, title) { sum_of(result) <= 25 }
+fn weigh_one(
+  counted: CountedName,
+  title: Title,
+  recordings: Catalog,
+  habits: Habits,
+) -> List<Evidence> {
+  claim sum_of(result) <= counted.ceiling(title, recordings, habits)
+  claim if are_numbered_apart(counted.name.fragments, title) { sum_of(result) <= 25 }
 
-  names = compare(guess.name.fragments, title)
-  proof name_is_below_ceiling(guess, title, names, names, recordings, habits)
-  proof comparison_shows_numbers(guess.name.fragments, title, names)
-  var found = weigh_comparison(guess.name.source, names, guess.namesakes, recordings)
+  names = compare(counted.name.fragments, title)
+  proof name_is_below_ceiling(counted, title, names, names, recordings, habits)
+  proof comparison_shows_numbers(counted.name.fragments, title, names)
+  var found = weigh_comparison(counted.name.source, names, counted.namesakes, recordings)
   if names.conflict() is not none { return found }
 
   (allowing, used) = habits.apply(names)
-  proof name_is_below_ceiling(guess, title, names, allowing, recordings, habits)
+  proof name_is_below_ceiling(counted, title, names, allowing, recordings, habits)
   if not used.is_empty() {
     with_habits =
-      weigh_comparison(guess.name.source, allowing, guess.namesakes_by_habit, recordings)
+      weigh_comparison(counted.name.source, allowing, counted.namesakes_by_habit, recordings)
     gain = total(with_habits) - total(found)
     if gain > 0 {
       habit_list = used.map(habit => habit.describe()).join(" and ")
@@ -207,22 +212,22 @@ fn weigh_one(guess: Guess, title: Title, recordings: Catalog, habits: Habits) ->
 
 // Goes by whichever of the old names fits best.
 pub fn weigh(
-  guesses: [Guess],
+  counted_names: [CountedName],
   title: Title,
   recordings: Catalog,
   habits: Habits,
 ) -> List<Evidence> {
   claim result.is_empty()
-    or any guess in guesses { sum_of(result) <= guess.ceiling(title, recordings, habits) }
+    or any counted in counted_names { sum_of(result) <= counted.ceiling(title, recordings, habits) }
 
   // Such names never earn more than a listen.
-  claim if every guess in guesses { are_numbered_apart(guess.name.fragments, title) } {
+  claim if every counted in counted_names { are_numbered_apart(counted.name.fragments, title) } {
     sum_of(result) <= 25
   }
 
   var best = List<Evidence>()
-  for guess in guesses {
-    found = weigh_one(guess, title, recordings, habits)
+  for counted in counted_names {
+    found = weigh_one(counted, title, recordings, habits)
     if best.is_empty() or total(found) > total(best) { best = found }
   }
 
@@ -242,7 +247,7 @@ fn whole_name_points(namesakes: Size) -> Size {
   Overlap.same.points + rarity_of(namesakes).whole_name
 }
 
-fn Guess.most_for_whole(self) -> Size {
+fn CountedName.most_for_whole(self) -> Size {
   max(whole_name_points(@namesakes), whole_name_points(@namesakes_by_habit))
 }
 
@@ -252,7 +257,7 @@ spec fn most_for(fragments: [Fragment], recordings: Catalog) -> Int {
   fragments.sum(fragment => most_points(fragment, recordings))
 }
 
-spec fn Guess.sharable(self, habits: Habits) -> [Fragment] {
+spec fn CountedName.sharable(self, habits: Habits) -> [Fragment] {
   @name.fragments + habits.written_for(@name.fragments)
 }
 
@@ -262,13 +267,13 @@ spec fn most_in(title: Title, fragments: [Fragment], recordings: Catalog) -> Int
   fragments.sum(fragment => if title.has(fragment) { most_points(fragment, recordings) } else { 0 })
 }
 
-spec fn Guess.may_be_whole_in(self, title: Title, habits: Habits) -> Bool {
+spec fn CountedName.may_be_whole_in(self, title: Title, habits: Habits) -> Bool {
   (any fragment in @sharable(habits) { title.has(fragment) })
     and every fragment in @name.fragments { title.has(fragment) or habits.may_remove(fragment) }
 }
 
 // The most that a title can get for this name, going only by which fragments it has.
-pub spec fn Guess.ceiling(self, title: Title, recordings: Catalog, habits: Habits) -> Int {
+pub spec fn CountedName.ceiling(self, title: Title, recordings: Catalog, habits: Habits) -> Int {
   claim result >= 0
 
   most_in(title, @sharable(habits), recordings)
@@ -276,7 +281,7 @@ pub spec fn Guess.ceiling(self, title: Title, recordings: Catalog, habits: Habit
 }
 
 // Returns at least the recordings that get `need` points from this name and the `others` together.
-pub fn Guess.contenders(
+pub fn CountedName.contenders(
   self,
   others: [Lookup],
   need: Int,

@@ -39,7 +39,7 @@ fn titles() -> List<Text> {
 fn partners_in(listing: [Str]) -> List<Text> {
   files = archive_of(listing.join("\n"))
   found = take_survey(files)
-  expect found.renamed.is_empty()
+  expect found.guesses.is_empty()
   found.intact.map(pair => files.recordings[pair.recording].at.path())
 }
 

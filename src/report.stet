@@ -31,8 +31,8 @@ fn companion_text(files: Archive, companion: Size) -> Text {
 // The lines about one matter.
 type Entry = List<Text>
 
-fn renamed_entries(files: Archive, found: Survey) -> List<Entry> {
-  found.renamed.map(one => {
+fn guess_entries(files: Archive, found: Survey) -> List<Entry> {
+  found.guesses.map(one => {
     recording = files.recordings[one.pair.recording].at.name
     entry: Entry = [
       companion_text(files, one.pair.companion),
@@ -265,7 +265,7 @@ pub fn render(files: Archive, found: Survey) -> Text {
 
   habit_lines = found.habits.map(habit => habit.describe())
   if not habit_lines.is_empty() { add_section(edit out, "RENAMING HABITS", [habit_lines]) }
-  add_section(edit out, "STILL TOGETHER UNDER DIFFERENT NAMES", renamed_entries(files, found))
+  add_section(edit out, "STILL TOGETHER UNDER DIFFERENT NAMES", guess_entries(files, found))
   add_section(
     edit out,
     "ALREADY MORE THAN ONE OF A KIND AND LANGUAGE",

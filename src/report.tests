@@ -1,11 +1,11 @@
 // Reads the report back as a person would, and compares it with what the survey decided.
 import random
 import ./catalog { Catalog }
+import ./guesses
 import ./helpers { archive_of, outcome }
 import ./orphans { orphans_of }
 import ./pairs
 import ./plan
-import ./renamed
 import ./survey { take_survey }
 
 const titles = ["duga", "duga kela", "kaira", "kaira kita", "tara kela", "sj", "REC"]
@@ -80,8 +80,8 @@ fn place_to_look(files: Archive, found: Survey, companion: Size) -> Text {
   })
 
   same_name = pairs.with_same_name(files)
-  guesses = renamed.find(files, Catalog(files.recordings), same_name, orphans_of(files, same_name))
-  set_aside = guesses.set_aside + guesses.broken_up
+  findings = guesses.find(files, Catalog(files.recordings), same_name, orphans_of(files, same_name))
+  set_aside = findings.set_aside + findings.broken_up
   if free.first_where(recording => set_aside.has(Pair { companion, recording })) is some(at) {
     return "It may still belong to {files.recordings[at].at.path()}, beside it."
   }
@@ -110,7 +110,7 @@ fn to_be_said(files: Archive, found: Survey, companion: Size) -> Said? {
   lost = "NO RECORDING FOUND"
   (section, remark, offers): (Str, Text, List<Fit>) = match found.verdicts[companion] {
     :intact => {
-      guess = try found.renamed.first_where(one => one.pair.companion == companion)
+      guess = try found.guesses.first_where(one => one.pair.companion == companion)
       name = files.recordings[guess.pair.recording].at.name
       ("STILL TOGETHER UNDER DIFFERENT NAMES", "== {name}: {guess.ground.text}", [])
     }

@@ -5,12 +5,12 @@ import system
 import ./archive { Archive, Companion }
 import ./arrivals { arrival_of, keeps_label }
 import ./culprits { Departure, harmless_among }
+import ./guesses { lone_guesses, vouched_for }
 import ./locations { Location }
 import ./orphans { Orphan, orphans_of }
 import ./pairs
 import ./plan { Request }
 import ./recording_names { RecordingNames }
-import ./renamed { lone_guesses, vouched_for }
 import ./survey { intact_pairs }
 import ./verdicts { Pair, Place, is_orphan }
 

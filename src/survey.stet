@@ -6,21 +6,21 @@ import ./doubts { hides_nothing }
 import ./evidence { Evidence }
 import ./fitting { Context }
 import ./fragments { Comparison, compare }
+import ./guesses { Guess }
 import ./habits { Habit, Habits }
 import ./hints { Hint, leave_none_out }
 import ./names
 import ./neighbors { Neighborhood }
 import ./orphans { Orphan, are_orphans_of, orphans_of }
 import ./pairs { are_alike }
-import ./renamed { Renamed }
 import ./rounds { Round, keep_rules }
 import ./series { Lineup }
 import ./verdicts { Pair, Verdict }
 
-// `intact` has the pairs in `renamed` too. `unequaled` is as in a Round.
+// `intact` has the pairs in `guesses` too. `unequaled` is as in a Round.
 pub data Survey {
   intact: List<Pair>,
-  renamed: List<Renamed>,
+  guesses: List<Guess>,
   habits: List<Habit>,
   verdicts: List<Verdict>,
   evidence: Map<Pair, List<Evidence>>,
@@ -34,7 +34,7 @@ fn renamings(
   files: Archive,
   recordings: Catalog,
   same_name: [Pair],
-  in_place: [Renamed],
+  in_place: [Guess],
 ) -> List<Comparison> {
   // A recording that's kept in several formats was renamed just once.
   var found = Map<(Text, Text), Comparison>()
@@ -98,7 +98,7 @@ fn Anchors.add_proposals(edit self, files: Archive, orphans: [Orphan], first: [V
 }
 
 // The first round knows only the intact pairs, and the second also knows what the first proposed.
-// There's no third, so that a guess isn't built on a chain of guesses.
+// There's no third, so that no proposal is built on a chain of others.
 // Vetting the weak fits takes time and changes no verdict, so it's only for a caller that may
 // choose one.
 pub fn take_survey(files: Archive, vets_weak_fits: Bool = false) -> Survey {
@@ -108,7 +108,7 @@ pub fn take_survey(files: Archive, vets_weak_fits: Bool = false) -> Survey {
   // The intact pairs are those of one name and the guesses, and a companion beside a recording of
   // its name is never guessed about.
   claim every pair in result.intact {
-    are_alike(files, pair) or any one in result.renamed { one.pair == pair }
+    are_alike(files, pair) or any one in result.guesses { one.pair == pair }
   }
 
   claim every pair: Pair {
@@ -119,7 +119,7 @@ pub fn take_survey(files: Archive, vets_weak_fits: Bool = false) -> Survey {
 
   // A guess stays within a folder, and shares neither its companion nor its place with another
   // pair.
-  claim every one in result.renamed {
+  claim every one in result.guesses {
     result.intact.has(one.pair)
       and files.recordings.get(one.pair.recording) is some(file)
       and file.at.folder == files.folder_of(one.pair.companion)
@@ -132,7 +132,7 @@ pub fn take_survey(files: Archive, vets_weak_fits: Bool = false) -> Survey {
   // No guess hides a free recording of its companion's very name.
   claim if Catalog(files.recordings) returns catalog {
     if orphans_of(files, pairs.with_same_name(files)) returns alone {
-      every one in result.renamed {
+      every one in result.guesses {
         hides_nothing(one.pair, result.intact, alone, files, catalog)
       }
     }
@@ -145,7 +145,7 @@ pub fn take_survey(files: Archive, vets_weak_fits: Bool = false) -> Survey {
 
   recordings = Catalog(files.recordings)
   same_name = pairs.with_same_name(files)
-  guessed = renamed.find(files, recordings, same_name, orphans_of(files, same_name))
+  guessed = guesses.find(files, recordings, same_name, orphans_of(files, same_name))
   in_place = guessed.intact
   intact = same_name + in_place.map(one => one.pair)
   learned = habits.learn(renamings(files, recordings, same_name, in_place))
@@ -165,7 +165,7 @@ pub fn take_survey(files: Archive, vets_weak_fits: Bool = false) -> Survey {
       guessed.set_aside + guessed.broken_up,
     ),
     intact,
-    renamed: in_place,
+    guesses: in_place,
     habits: learned.all(),
     verdicts: last.verdicts,
     evidence: last.evidence,
@@ -178,6 +178,6 @@ pub fn intact_pairs(files: Archive) -> List<Pair> {
   claim if take_survey(files) returns whole { result == whole.intact }
 
   same_name = pairs.with_same_name(files)
-  guessed = renamed.find(files, Catalog(files.recordings), same_name, orphans_of(files, same_name))
+  guessed = guesses.find(files, Catalog(files.recordings), same_name, orphans_of(files, same_name))
   same_name + guessed.intact.map(one => one.pair)
 }

@@ -637,7 +637,7 @@ fn split_ending(path: Str) -> (Str, Str) {
 test "nothing is taken from a pair of one name, and no place is given twice" (drawn: List<Drawn>) {
   files = archive_of(listing_of(drawn).join("\n"))
   found = take_survey(files)
-  var places = Set<(Size, Text)>(), given = found.renamed.map(one => one.pair)
+  var places = Set<(Size, Text)>(), given = found.guesses.map(one => one.pair)
   for companion, file in files.companions {
     path = file.at.path()
     (stem, tag) = split_ending(path)
@@ -820,7 +820,7 @@ test "a guessed pair never hides a free recording of the very name" (seed: u32) 
 
 fn expect_nothing_hidden(files: Archive) {
   found = take_survey(files)
-  for guess in found.renamed {
+  for guess in found.guesses {
     file = files.companions[guess.pair.companion]
     beside = files.recordings[guess.pair.recording]
     family = files.companions.filter(other => {
@@ -981,7 +981,7 @@ test "a companion that was brought to a place that no other wants changes no gue
   }
 
   after = take_survey(files)
-  expect after.renamed == before.renamed and after.habits == before.habits
+  expect after.guesses == before.guesses and after.habits == before.habits
   expect after.verdicts[before.verdicts.size..].all(verdict => verdict is :intact)
 }
 
@@ -989,7 +989,7 @@ test "a companion that was brought to a place that no other wants changes no gue
 fn is_guessed_beside(companions: Str) -> Bool {
   var files = archive_of("{companions}\nDuga.txt\nDuga Kita.mp3")
   files.companions[0].is_brought = true
-  not take_survey(files).renamed.is_empty()
+  not take_survey(files).guesses.is_empty()
 }
 
 test "a companion that was brought fills its place, and one that was named by hand still counts" {

@@ -1,16 +1,20 @@
 // The terms in which it's proved that the search for contenders misses none.
 part of fitting
 
-spec fn are_variants(variants: [Guess], guesses: [Guess], guides: [Guide]) -> Bool {
-  (every guess in guesses { variants.has(guess) }) and every guide in guides {
-    every guess in guesses {
-      if with_number(guess, guide.expected.number) returns shifted { variants.has(shifted) }
+spec fn are_variants(
+  variants: [CountedName],
+  counted_names: [CountedName],
+  guides: [Guide],
+) -> Bool {
+  (every counted in counted_names { variants.has(counted) }) and every guide in guides {
+    every counted in counted_names {
+      if with_number(counted, guide.expected.number) returns shifted { variants.has(shifted) }
     }
   }
 }
 
 pub spec fn Inquiry.is_complete(self) -> Bool {
-  @guesses.size > 0 and are_variants(@variants, @guesses, @guides)
+  @counted_names.size > 0 and are_variants(@variants, @counted_names, @guides)
 }
 
 pub spec fn Context.is_ready(self, inquiry: Inquiry) -> Bool {
@@ -35,9 +39,9 @@ spec fn Context.may_reach(self, inquiry: Inquiry, recording: Size, points: Int) 
   @files.recordings.get(recording) is some(file)
     and file.size is some(bytes)
     and @recordings.titles.get(recording) is some(title)
-    and any guess in inquiry.variants {
+    and any counted in inquiry.variants {
       points
-        <= guess.ceiling(title, @recordings, @habits)
+        <= counted.ceiling(title, @recordings, @habits)
           + inquiry.orphan.size_ceiling(bytes)
           + neighbors.most_in(file.at.folder, @files, inquiry.around)
           + @lineup.rank_ceiling(inquiry.orphan.companion, recording)

@@ -24,9 +24,10 @@ proof fn count_written(name: [Fragment], habits: Habits, one: Fragment) {
     == name.sum(gone => habits.written_for([gone]).count_of(one))
 }
 
-// `names` compares the guess with the title, and `allowing` is the same or allows for the habits.
+// `names` compares the old name with the title, and `allowing` is the same or allows for the
+// habits.
 proof fn name_is_below_ceiling(
-  guess: Guess,
+  counted: CountedName,
   title: Title,
   names: Comparison,
   allowing: Comparison,
@@ -34,7 +35,7 @@ proof fn name_is_below_ceiling(
   habits: Habits,
 ) {
   require every one: Fragment {
-    names.shared.count_of(one) + names.missing.count_of(one) == guess.name.fragments.count_of(one)
+    names.shared.count_of(one) + names.missing.count_of(one) == counted.name.fragments.count_of(one)
   }
 
   require every one in names.shared { title.has(one) }
@@ -45,35 +46,36 @@ proof fn name_is_below_ceiling(
   }
 
   require every gone in names.missing { allowing.missing.has(gone) or habits.may_remove(gone) }
-  claim most_for(allowing.shared, recordings) <= most_in(title, guess.sharable(habits), recordings)
+  claim most_for(allowing.shared, recordings)
+    <= most_in(title, counted.sharable(habits), recordings)
   claim if allowing.missing.is_empty() and not allowing.shared.is_empty() {
-    guess.may_be_whole_in(title, habits)
+    counted.may_be_whole_in(title, habits)
   }
 
   prove every one: Fragment {
-    allowing.shared.count_of(one) <= guess.sharable(habits).count_of(one)
+    allowing.shared.count_of(one) <= counted.sharable(habits).count_of(one)
   } by {
     count_written(names.missing, habits, one)
-    count_written(guess.name.fragments, habits, one)
+    count_written(counted.name.fragments, habits, one)
     part_sums_to_less(
       names.missing,
-      guess.name.fragments,
+      counted.name.fragments,
       gone => habits.written_for([gone]).count_of(one),
     )
   }
 
-  part_sums_to_less(allowing.shared, guess.sharable(habits), fragment => if title.has(fragment) {
+  part_sums_to_less(allowing.shared, counted.sharable(habits), fragment => if title.has(fragment) {
     most_points(fragment, recordings)
   } else {
     0
   })
 
   prove most_for(allowing.shared, recordings) == most_in(title, allowing.shared, recordings)
-  prove every one in guess.name.fragments { names.shared.has(one) or names.missing.has(one) } by {
-    prove guess.name.fragments.count_of(one) > 0
+  prove every one in counted.name.fragments { names.shared.has(one) or names.missing.has(one) } by {
+    prove counted.name.fragments.count_of(one) > 0
   }
 
-  prove every one in allowing.shared { guess.sharable(habits).has(one) } by {
+  prove every one in allowing.shared { counted.sharable(habits).has(one) } by {
     prove allowing.shared.count_of(one) > 0
   }
 }

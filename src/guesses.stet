@@ -1,4 +1,5 @@
-// Finds the pairs that are still together, though the recording was renamed where it lay.
+// Finds the pairs that are still together, though the recording was renamed where it lay. In the
+// code, a guess is always such a pair.
 import ./archive { Archive }
 import ./catalog { Catalog }
 import ./doubts { are_runs, has_cause, hides_nothing, is_run }
@@ -14,7 +15,7 @@ pub table Ground | text: Str {
   run            | "their numbers agree, and others in the folder were renamed the same way"
 }
 
-pub data Renamed { pair: Pair, ground: Ground }
+pub data Guess { pair: Pair, ground: Ground }
 
 data Search {
   files: read Archive,
@@ -61,7 +62,7 @@ spec fn is_sole(ground: Ground, recording: Size, orphan: Orphan, files: Archive)
   }
 }
 
-pub spec fn is_grounded(guess: Renamed, orphans: [Orphan], files: Archive) -> Bool {
+pub spec fn is_grounded(guess: Guess, orphans: [Orphan], files: Archive) -> Bool {
   any orphan in orphans {
     orphan.companion == guess.pair.companion
       and lies_beside(guess.pair.recording, orphan, files)
@@ -192,7 +193,7 @@ fn Search.runs(self, orphans: [Orphan], spoken_for: Set<Size>) -> Runs {
   proved require orphans.all_distinct(orphan => orphan.companion)
   claim are_runs(result.whole, @files)
   claim every run in result.whole {
-    every pair in run { is_grounded(Renamed { pair, ground: :run }, orphans, @files) }
+    every pair in run { is_grounded(Guess { pair, ground: :run }, orphans, @files) }
   }
 
   claim every one in result.whole {
@@ -250,7 +251,7 @@ fn Search.runs(self, orphans: [Orphan], spoken_for: Set<Size>) -> Runs {
   }
 
   prove every run in found {
-    every pair in run { is_grounded(Renamed { pair, ground: :run }, orphans, @files) }
+    every pair in run { is_grounded(Guess { pair, ground: :run }, orphans, @files) }
   } by {
     prove any orphan in orphans {
       orphan.companion == pair.companion and lies_beside(pair.recording, orphan, @files)
@@ -275,7 +276,7 @@ fn Search.runs(self, orphans: [Orphan], spoken_for: Set<Size>) -> Runs {
 }
 
 // The guesses so far, and the orphans that have none.
-data Partnered { found: List<Renamed>, left: List<Orphan> }
+data Partnered { found: List<Guess>, left: List<Orphan> }
 
 spec fn Partnered.is_sound(self, orphans: [Orphan], files: Archive) -> Bool {
   @found.all_distinct(one => one.pair.companion)
@@ -296,7 +297,7 @@ fn Search.partners(self, orphans: [Orphan]) -> Partnered {
     invariant sorted.is_sound(orphans[..at], @files)
 
     if @partner(orphan) is some((recording, ground)) {
-      sorted.found.push(Renamed { pair: Pair { companion: orphan.companion, recording }, ground })
+      sorted.found.push(Guess { pair: Pair { companion: orphan.companion, recording }, ground })
     } else {
       sorted.left.push(orphan)
     }
@@ -316,7 +317,7 @@ pub fn lone_guesses(files: Archive, unchanged: Set<Size>, orphans: [Orphan]) -> 
 }
 
 // No guess takes the place of a pair of one name, or of another guess.
-pub spec fn have_own_places(guesses: [Renamed], same_name: [Pair], files: Archive) -> Bool {
+pub spec fn have_own_places(guesses: [Guess], same_name: [Pair], files: Archive) -> Bool {
   every at, one in guesses {
     (every pair in same_name { not files.clash(one.pair, pair) })
       and every earlier in 0..at { not files.clash(one.pair, guesses[earlier].pair) }
@@ -324,7 +325,7 @@ pub spec fn have_own_places(guesses: [Renamed], same_name: [Pair], files: Archiv
 }
 
 // These pairs are inferred, so none is kept for a place that's filled or that two companions want.
-fn uncontested(guesses: [Renamed], same_name: [Pair], files: Archive) -> List<Renamed> {
+fn uncontested(guesses: [Guess], same_name: [Pair], files: Archive) -> List<Guess> {
   claim have_own_places(result, same_name, files)
   claim every one in result { guesses.has(one) }
 
@@ -338,7 +339,7 @@ fn uncontested(guesses: [Renamed], same_name: [Pair], files: Archive) -> List<Re
   }
 
   filled = files.places_of(same_name)
-  var found = List<Renamed>()
+  var found = List<Guess>()
   for at, one in guesses {
     invariant have_own_places(found, same_name, files)
     invariant every kept in found { guesses[..at].has(kept) }
@@ -353,7 +354,7 @@ fn uncontested(guesses: [Renamed], same_name: [Pair], files: Archive) -> List<Re
 }
 
 // The pairs in `broken_up` were set aside before they were guessed, so they earn no points.
-pub data Findings { intact: List<Renamed>, set_aside: List<Pair>, broken_up: List<Pair> }
+pub data Findings { intact: List<Guess>, set_aside: List<Pair>, broken_up: List<Pair> }
 
 pub fn find(files: Archive, recordings: Catalog, same_name: [Pair], orphans: [Orphan]) -> Findings {
   proved require recordings.covers(files.recordings)
@@ -370,7 +371,7 @@ pub fn find(files: Archive, recordings: Catalog, same_name: [Pair], orphans: [Or
   first = search.partners(orphans)
   spoken_for = search.unchanged.union(vouched_for(first.found.map(one => one.pair), files))
   Runs { whole: runs, broken_up } = search.runs(first.left, spoken_for)
-  in_runs = runs.flat_map(run => run.map(pair => Renamed { pair, ground: :run }))
+  in_runs = runs.flat_map(run => run.map(pair => Guess { pair, ground: :run }))
   prove every one in in_runs {
     one.ground is :run and any run in runs { run.has(one.pair) }
   }
