@@ -111,14 +111,14 @@ fn stem_in(text: Str) -> Text? {
 fn Field.has_url(self) -> Bool { @label.has("url") or @value.contains("MEDIA_URL") }
 
 // Bytes that aren't UTF-8 are read as they are in a file's own name.
-fn unescaped(url: Str) -> Text { system.decode_file_name(url.percent_decode_lenient()) }
+fn url_decoded(url: Str) -> Text { system.decode_file_name(url.percent_decode_lenient()) }
 
 // Finds "ZOOM0012" in `E:\Kela\ZOOM0012.WAV (12 MB)`. A URL is split before it's decoded, since an
 // escaped quote or backslash is part of the name.
 fn Field.recording_name(self) -> Text? {
   is_url = @has_url()
   for part in @value.split_in(before_name) {
-    stem = if is_url { stem_in(unescaped(part)) } else { stem_in(part) }
+    stem = if is_url { stem_in(url_decoded(part)) } else { stem_in(part) }
     if stem is not none { return stem }
   }
 
@@ -171,7 +171,7 @@ pub fn clues_in(bytes: [u8]) -> Clues {
     var is_original = false
     if field_of(line) is some(field) {
       is_original = field.is_labeled(original_labels)
-      if field.has_url() { sizes = sizes_in(unescaped(line), is_labeled: false) }
+      if field.has_url() { sizes = sizes_in(url_decoded(line), is_labeled: false) }
 
       // A time's colon ends no label for a size, or "Size 45:30 480 MB" would say 30 480 MB.
       if field.is_labeled(size_labels) and field_of(without_times(line)) is some(untimed) {

@@ -39,8 +39,14 @@ pub spec fn is_firm(recording: Size, orphan: Orphan, files: Archive, recordings:
       and orphan.gives_exactly(bytes))
 }
 
-// It has the very name in another folder, and no size rules it out.
-spec fn is_rival(recording: Size, orphan: Orphan, files: Archive, recordings: Catalog) -> Bool {
+// An alternative to the guessed recording has the very name in another folder, and no size rules it
+// out.
+spec fn is_alternative(
+  recording: Size,
+  orphan: Orphan,
+  files: Archive,
+  recordings: Catalog,
+) -> Bool {
   has_very_name(recording, orphan, recordings)
     and files.recordings.get(recording) is some(file)
     and files.folder_of(orphan.companion) != file.at.folder
@@ -48,17 +54,18 @@ spec fn is_rival(recording: Size, orphan: Orphan, files: Archive, recordings: Ca
     and orphan.allows(bytes)
 }
 
-// Some rival has room for the orphan and its siblings, beside the `intact` pairs.
-pub spec fn has_free_rival(
+// Some alternative has room for the orphan and its siblings, beside the `intact` pairs.
+pub spec fn has_free_alternative(
   orphan: Orphan,
   intact: [Pair],
   files: Archive,
   recordings: Catalog,
 ) -> Bool {
   files.slot_of(orphan.companion) is some(own) and any recording: Size {
-    is_rival(recording, orphan, files, recordings) and every slot in orphan.sibling_slots + [own] {
-      not files.fills(intact, Place { recording, slot })
-    }
+    is_alternative(recording, orphan, files, recordings)
+      and every slot in orphan.sibling_slots + [own] {
+        not files.fills(intact, Place { recording, slot })
+      }
   }
 }
 
@@ -73,12 +80,12 @@ pub spec fn hides_nothing(
   every orphan in orphans {
     if orphan.companion == guess.companion {
       is_firm(guess.recording, orphan, files, recordings)
-        or not has_free_rival(orphan, intact, files, recordings)
+        or not has_free_alternative(orphan, intact, files, recordings)
     }
   }
 }
 
-// The guess isn't firm, and some guess in its folder is set `aside` for a free rival.
+// The guess isn't firm, and some guess in its folder is set `aside` for a free alternative.
 pub spec fn has_cause(
   guess: Pair,
   aside: [Pair],
@@ -93,7 +100,7 @@ pub spec fn has_cause(
     and any orphan in orphans {
       files.folder_of(orphan.companion) == files.folder_of(guess.companion)
         and (any pair in aside { pair.companion == orphan.companion })
-        and has_free_rival(orphan, intact, files, recordings)
+        and has_free_alternative(orphan, intact, files, recordings)
     }
 }
 
@@ -140,8 +147,9 @@ fn very_namesakes(orphan: Orphan, recordings: Catalog) -> List<Size> {
   orphan.old_names.flat_map(name => namesakes_by(name, orphan, recordings))
 }
 
-// A guessed pair that's set aside if it, or a sibling's, has a rival with room for all the `slots`.
-data Doubt { pair: Pair, siblings: (Text, Text), slots: List<Slot>, rivals: List<Size> }
+// A guessed pair that's set aside if it, or a sibling's, has an alternative with room for all the
+// `slots`.
+data Doubt { pair: Pair, siblings: (Text, Text), slots: List<Slot>, alternatives: List<Size> }
 
 // Returns none if the guessed recording has the exact size, or such a very name itself.
 fn doubt_of(files: Archive, recordings: Catalog, orphan: Orphan, pair: Pair) -> Doubt? {
@@ -157,7 +165,7 @@ fn doubt_of(files: Archive, recordings: Catalog, orphan: Orphan, pair: Pair) -> 
   }
 
   companion = files.companions[pair.companion]
-  rivals = namesakes.filter(recording => {
+  alternatives = namesakes.filter(recording => {
     file = files.recordings[recording]
     file.at.folder != companion.at.folder
       and file.size is some(bytes)
@@ -165,13 +173,13 @@ fn doubt_of(files: Archive, recordings: Catalog, orphan: Orphan, pair: Pair) -> 
   })
 
   slots = orphan.sibling_slots + [companion.label.slot]
-  Doubt { pair, siblings: sibling_key(companion), slots, rivals }
+  Doubt { pair, siblings: sibling_key(companion), slots, alternatives }
 }
 
-fn Doubt.has_free_rival(self, filled: Set<Place>) -> Bool {
+fn Doubt.has_free_alternative(self, filled: Set<Place>) -> Bool {
   claim result == @is_open(filled)
 
-  @rivals.any(recording => not @slots.any(slot => filled.has(Place { recording, slot })))
+  @alternatives.any(recording => not @slots.any(slot => filled.has(Place { recording, slot })))
 }
 
 // One recording that was renamed in some way could be chance, so a run takes two.
@@ -239,7 +247,8 @@ fn cleared_of(
     }
   }
 
-  doubted = Set.of(open.filter(doubt => doubt.has_free_rival(filled)).map(doubt => doubt.siblings))
+  doubted =
+    Set.of(open.filter(doubt => doubt.has_free_alternative(filled)).map(doubt => doubt.siblings))
 
   prove every key in doubted {
     any cause in open { cause.is_open(filled) and cause.siblings == key }

@@ -58,8 +58,8 @@ fn Turn.move_file(self, from: Str, to: Str, direction: Direction) -> Outcome {
   :moved(from, to)
 }
 
-// Makes the moves among `steps`, once the record that has them in doubt is saved. `steps` are what
-// should happen, and the result is what did.
+// Makes the moves among `steps`, once the record that has them as pending is saved. `steps` are
+// what should happen, and the result is what did.
 fn Turn.carry_out(self, steps: [Outcome], record: Record, direction: Direction) -> List<Outcome> {
   claim before io.Folder.rename_new(_, _, _, _, _) { Record.save returned _ }
   claim if fails { io.Folder.rename_new never called }
@@ -78,7 +78,7 @@ fn Turn.finish(self, take record: Record) {
 }
 
 // The moves were judged together, so if some have failed, this takes back any that relied on them.
-// The record still has them all in doubt.
+// The record still has them all as pending.
 fn Turn.mend(self, edit outcomes: List<Outcome>, rulings: [Ruling], files: Archive) {
   var made = Set<Size>()
   for line, outcome in outcomes {
@@ -124,7 +124,7 @@ pub fn Turn.apply(self, requests: [Request], take files: Archive) -> List<Outcom
       :refused(refusal) => steps.push(:left(open[at].companion, refusal.text))
       :granted(reunion) => {
         move = move_for(reunion, files)
-        moves.push(move.in_doubt(@top, move.old_path))
+        moves.push(move.as_pending(@top, move.old_path))
         steps.push(:moved(move.old_path, move.new_path))
       }
     }
@@ -148,7 +148,7 @@ fn Turn.step_back(self, move: Move) -> (Outcome, Move?) {
   path = move.new_path
   if not @has_companion(path) { return (:left(path, Refusal.no_companion.text), none) }
   if @top.exists(move.old_path) { return (:left(path, Direction.back.if_taken), move) }
-  (:moved(path, move.old_path), move.in_doubt(@top, path))
+  (:moved(path, move.old_path), move.as_pending(@top, path))
 }
 
 pub fn Turn.undo(self) -> List<Outcome> {

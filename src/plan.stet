@@ -100,7 +100,7 @@ pub fn render(files: Archive, found: Survey, yes_from: Int) -> Text {
 }
 
 // Reverses `printable`. A backslash that begins no escape stands for itself.
-fn unescaped(written: Str) -> Text {
+fn from_printable(written: Str) -> Text {
   raw = system.raw_name_bytes(written)
   var bytes = List<u8>(), rest = raw[..]
   while not rest.is_empty() {
@@ -121,7 +121,7 @@ fn parse_line(text: Str) -> Line? {
   if companion.is_empty() or recording.is_empty() { return none }
   Line {
     mark: try Mark.all.first_where(one => one.text == mark.lower_ascii()),
-    request: Request { companion: unescaped(companion), recording: unescaped(recording) },
+    request: Request { companion: from_printable(companion), recording: from_printable(recording) },
   }
 }
 

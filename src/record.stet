@@ -1,6 +1,6 @@
 // The record of the moves that haven't been taken back, which is hidden at the top of the archive.
 //
-// A run saves its moves as being in doubt before it makes any, and settles them afterward by where
+// A run saves its moves as pending before it makes any, and settles them afterward by where
 // the files are. If it's killed, the next run settles them in the same way.
 import crc
 import io
@@ -12,10 +12,13 @@ import ./locations { Location }
 pub const record_name = ".reunite-moves.json"
 
 // The paths are relative to the top, so that they hold in a copy of the archive.
-pub data Move { old_path: Text, new_path: Text, recording: Text, doubt: Doubt? = none }
+pub data Move { old_path: Text, new_path: Text, recording: Text, pending: Pending? = none }
+
+// Records that are already in archives have this name for it.
+pub Move is Json { pending as "doubt" }
 
 // The companion may be at either path. If both have a file, its checksum tells which is which.
-pub data Doubt { checksum: u32? }
+pub data Pending { checksum: u32? }
 
 // Each apply's moves, in the order that they were made.
 pub data Record { applies: List<List<Move>> = [] }
@@ -43,18 +46,18 @@ fn checksum_of(top: io.Folder, path: Str) -> u32? {
 }
 
 // Call this before the companion leaves `path`, which is either end of the move.
-pub fn Move.in_doubt(self, top: io.Folder, path: Str) -> Move {
-  Move { ..self, doubt: Doubt { checksum: checksum_of(top, path) } }
+pub fn Move.as_pending(self, top: io.Folder, path: Str) -> Move {
+  Move { ..self, pending: Pending { checksum: checksum_of(top, path) } }
 }
 
 fn Move.is_at_old_path(self, top: io.Folder) -> Bool {
-  doubt = @doubt else return false
+  pending = @pending else return false
   if not has_file(top, @old_path) { return false }
   if not has_file(top, @new_path) { return true }
 
   // A move that's cut short can leave one file with both names.
   found = checksum_of(top, @old_path)
-  found == doubt.checksum or found == checksum_of(top, @new_path)
+  found == pending.checksum or found == checksum_of(top, @new_path)
 }
 
 // The archive has no record while there's nothing to take back.
@@ -68,28 +71,28 @@ pub fn Record.save(self, top: io.Folder) {
   top.save(record_name, json.encode(Record { applies }))
 }
 
-// Forgets each move in doubt that wasn't made, or was taken back, and confirms the others.
-fn Record.clear_doubts(edit self, top: io.Folder) {
+// Forgets each pending move that wasn't made, or was taken back, and confirms the others.
+fn Record.resolve_pending(edit self, top: io.Folder) {
   for edit moves in @applies {
     moves =
-      moves.filter(move => not move.is_at_old_path(top)).map(move => Move { ..move, doubt: none })
+      moves.filter(move => not move.is_at_old_path(top)).map(move => Move { ..move, pending: none })
   }
 
   @applies.retain(moves => not moves.is_empty())
 }
 
-// Clears the doubts for good.
+// Resolves the pending moves for good.
 pub fn Record.settle(edit self, top: io.Folder) {
-  doubted = @applies.flat_map(moves => moves.filter(move => move.doubt is not none))
-  if doubted.is_empty() { return }
+  unsettled = @applies.flat_map(moves => moves.filter(move => move.pending is not none))
+  if unsettled.is_empty() { return }
 
   // A move's own sync may have failed or been killed, and a power cut mustn't undo what's settled.
-  paths = doubted.flat_map(move => [move.new_path, move.old_path])
+  paths = unsettled.flat_map(move => [move.new_path, move.old_path])
   for folder in Set.of(paths.map(path => Location.of(path).folder)) {
     if kind_at(top, folder) == :folder { top.sync(folder) }
   }
 
-  @clear_doubts(top)
+  @resolve_pending(top)
   @save(top)
 }
 
@@ -108,7 +111,7 @@ pub fn Record.open(top: io.Folder) -> Record {
 // Returns what `open` would, but changes nothing, and so needs no lock.
 pub fn Record.look_at(top: io.Folder) -> Record {
   var record = Record.as_saved(top)
-  record.clear_doubts(top)
+  record.resolve_pending(top)
   record
 }
 

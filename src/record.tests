@@ -13,9 +13,9 @@ with Fs, Disk, FileInfo, FileControl = disk_with_notes()
 const one_move = Move { old_path: "a.txt", new_path: "b.txt", recording: "b.mp3" }
 
 // Leaves the record as a run does that's killed just before or after its move.
-fn leave_in_doubt() -> io.Folder {
+fn leave_pending() -> io.Folder {
   top = io.Folder.open_to_edit("top")
-  Record { applies: [[one_move.in_doubt(top, "a.txt")]] }.save(top)
+  Record { applies: [[one_move.as_pending(top, "a.txt")]] }.save(top)
   top
 }
 
@@ -32,12 +32,12 @@ test "a record reads back, with any name, and is removed once it's empty" {
 
 test "a run that was killed leaves the record in the form that earlier releases read" {
   paths = `"old_path":"a.txt","new_path":"b.txt","recording":"b.mp3"`
-  expect leave_in_doubt().read_text(record_name)
+  expect leave_pending().read_text(record_name)
     == `{"applies":[[{` + paths + `,"doubt":{"checksum":1772671891}}]]}`
 }
 
-test "a move in doubt is forgotten if the companion is at its old path" {
-  top = leave_in_doubt()
+test "a pending move is forgotten if the companion is at its old path" {
+  top = leave_pending()
   match each("nothing", "edited", "new name taken", "both names") {
     "edited" => top.save("a.txt", "mine, edited")
     "new name taken" => top.save("b.txt", "another's")
@@ -48,8 +48,8 @@ test "a move in doubt is forgotten if the companion is at its old path" {
   expect Record.open(top) == Record {} and not top.exists(record_name)
 }
 
-test "a move in doubt is confirmed if the companion has left its old path" {
-  top = leave_in_doubt()
+test "a pending move is confirmed if the companion has left its old path" {
+  top = leave_pending()
   top.rename("a.txt", "b.txt")
   match each("nothing", "edited", "gone", "old name taken", "linked") {
     "edited" => top.save("b.txt", "mine, edited")
@@ -71,8 +71,8 @@ test "a damaged record is refused, and left as it is" {
   expect top.read_text(record_name) == text
 }
 
-test "a look finds what opening would, and leaves the record in doubt" {
-  top = leave_in_doubt()
+test "a look finds what opening would, and leaves the move pending" {
+  top = leave_pending()
   if each(false, true) { top.rename("a.txt", "b.txt") }
   before = copy Fs.files
   seen = Record.look_at(top)

@@ -22,8 +22,8 @@ pub spec fn explains(evidence: Map<Pair, List<Evidence>>, companion: Size, fit: 
     and sum_of(items) == fit.points
 }
 
-// Returns the fits in the archive's order, and records the evidence for each.
-fn record(
+// Returns the fits in the archive's order, and adds what speaks for each to `evidence`.
+fn keep_evidence(
   edit evidence: Map<Pair, List<Evidence>>,
   companion: Size,
   take candidates: List<Candidate>,
@@ -102,7 +102,7 @@ fn weigh_all(context: Context, orphans: [Orphan]) -> Weighed {
     inquiry = context.inquiry(orphan)
     candidates = context.candidates(inquiry)
     spec listed = candidates
-    fits = record(edit found.evidence, orphan.companion, candidates)
+    fits = keep_evidence(edit found.evidence, orphan.companion, candidates)
     proof lists_all_that_matter(fits, listed, inquiry, context)
     found.seekers[orphan.companion].fits = fits
   }

@@ -67,14 +67,14 @@ fn Numbering.new(take positions: List<Position?>) -> Numbering {
 }
 
 // A pair whose halves are both numbered, and so shows how one series lines up with another.
-data Link { pair: Pair, from: Int, to: Position }
+data Alignment { pair: Pair, from: Int, to: Position }
 
 pub type Lineup {
   companions: Numbering,
   recordings: Numbering,
   at_position: Map<Position, List<Size>>,
   at_rank: Map<Rank, List<Size>>,
-  links: Map<Series, List<Link>>,  // in order of the companions' numbers
+  alignments: Map<Series, List<Alignment>>,  // in order of the companions' numbers
 }
   claim are_listed(@recordings.ranks, @at_rank)
 
@@ -114,7 +114,7 @@ pub fn Lineup.new(files: Archive, catalog: Catalog, sure: [Pair]) -> Lineup {
     )
   )
 
-  var at_position = Map<Position, List<Size>>(), links = Map<Series, List<Link>>()
+  var at_position = Map<Position, List<Size>>(), alignments = Map<Series, List<Alignment>>()
   for recording, position in recordings.positions {
     if position is some(it) and files.recordings[recording].size is not none {
       at_position.get_or_insert(it, []).push(recording)
@@ -124,12 +124,12 @@ pub fn Lineup.new(files: Archive, catalog: Catalog, sure: [Pair]) -> Lineup {
   for pair in sure {
     from = companions.positions[pair.companion] else continue
     to = recordings.positions[pair.recording] else continue
-    links.get_or_insert(from.series, []).push(Link { pair, from: from.number, to })
+    alignments.get_or_insert(from.series, []).push(Alignment { pair, from: from.number, to })
   }
 
-  for _, edit chain in links { chain.sort_by(link => link.from) }
+  for _, edit chain in alignments { chain.sort_by(one => one.from) }
   at_rank = list_by_rank(recordings.ranks)
-  Lineup { companions, recordings, at_position, at_rank, links }
+  Lineup { companions, recordings, at_position, at_rank, alignments }
 }
 
 // A pair `distance` places before an orphan, and where it leads one to expect the orphan's
@@ -139,17 +139,20 @@ pub data Guide { pair: Pair, distance: Int, expected: Position, recordings: List
 // Returns the nearest sure pair on each side of a companion in its series.
 pub fn Lineup.guides(self, companion: Size) -> List<Guide> {
   position = @companions.positions[companion] else return []
-  chain = @links.get(position.series) else return []
-  before = chain[..chain.partition_point(link => link.from < position.number)].last_items(1)
-  after = chain[chain.partition_point(link => link.from <= position.number)..].first_items(1)
-  (before + after).filter_map(link => {
-    distance = position.number - link.from
-    expected = Position { series: link.to.series, number: try link.to.number.checked_add(distance) }
+  chain = @alignments.get(position.series) else return []
+  before = chain[..chain.partition_point(one => one.from < position.number)].last_items(1)
+  after = chain[chain.partition_point(one => one.from <= position.number)..].first_items(1)
+  (before + after).filter_map(known => {
+    distance = position.number - known.from
+    expected = Position {
+      series: known.to.series,
+      number: try known.to.number.checked_add(distance),
+    }
 
     // A gap in the series may be a recording that was given a title of its own.
     titled = Position { ..expected, series: Series { ..expected.series, pattern: none } }
     recordings = @at_position.get(expected) else @at_position.get(titled) else List<Size>()
-    Guide { pair: link.pair, distance, expected, recordings }
+    Guide { pair: known.pair, distance, expected, recordings }
   })
 }
 

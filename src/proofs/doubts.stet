@@ -2,7 +2,7 @@
 part of doubts
 
 spec fn Doubt.is_open(self, filled: Set<Place>) -> Bool {
-  any recording in @rivals {
+  any recording in @alternatives {
     every slot in @slots { not filled.has(Place { recording, slot }) }
   }
 }
@@ -13,7 +13,7 @@ spec fn Doubt.is_about(self, orphan: Orphan, files: Archive, recordings: Catalog
     and files.slot_of(orphan.companion) is some(own)
     and @slots == orphan.sibling_slots + [own]
     and every recording: Size {
-      @rivals.has(recording) == is_rival(recording, orphan, files, recordings)
+      @alternatives.has(recording) == is_alternative(recording, orphan, files, recordings)
     }
 }
 
@@ -54,7 +54,7 @@ proof fn open_means_free(
   recordings: Catalog,
 ) {
   require doubt.is_about(orphan, files, recordings) and files.are_places_of(filled, intact)
-  claim doubt.is_open(filled) == has_free_rival(orphan, intact, files, recordings)
+  claim doubt.is_open(filled) == has_free_alternative(orphan, intact, files, recordings)
 }
 
 spec fn is_kept(pair: Pair, certain: [Pair], all: [Doubt], open: [Doubt]) -> Bool {
@@ -77,7 +77,7 @@ spec fn are_kept_places(
   }
 }
 
-// A doubt is closed only if it has no free rival, and open only if one in its folder has.
+// A doubt is closed only if it has no free alternative, and open only if one in its folder has.
 spec fn is_settled(
   all: [Doubt],
   open: [Doubt],
@@ -124,7 +124,7 @@ proof fn doubts_are_settled(
   prove every doubt in all {
     every orphan in orphans {
       if orphan.companion == doubt.pair.companion {
-        doubt.is_open(filled) == has_free_rival(orphan, intact, files, recordings)
+        doubt.is_open(filled) == has_free_alternative(orphan, intact, files, recordings)
           and doubt.siblings.0 == files.folder_of(orphan.companion)
           and not is_firm(doubt.pair.recording, orphan, files, recordings)
       }
