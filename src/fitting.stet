@@ -235,7 +235,7 @@ fn Context.contenders(self, inquiry: Inquiry, need: Int) -> List<Size> {
 
   // These lookups cover all that the neighbors and the rank can add.
   prove every recording, file in @files.recordings {
-    if @is_ready(inquiry) and file.size is not none {
+    if @is_ready(inquiry) and not file.is_link {
       neighbors.most_in(file.at.folder, @files, inquiry.around)
           + @lineup.rank_ceiling(inquiry.orphan.companion, recording)
         <= worth(others, recording)

@@ -10,16 +10,18 @@ import ./recordings { Recording }
 import ./survey { take_survey }
 import ./verdicts { Fit, Pair }
 
-// Each line is a path. After " = " comes a recording's size, or a companion's text with | between
-// its lines.
+// Each line is a path. After " = " comes a recording's size or the word "link", or a companion's
+// text with | between its lines.
 pub fn archive_of(listing: Str) -> Archive {
   var recordings = List<Recording>(), texts = List<(Location, Text)>()
   for line in listing.lines() {
     (path, contents) = line.cut_text(" = ")
     at = Location.of(path)
     match role_of(at.name) else panic("{path} isn't part of an archive") {
-      :recording(stem) =>
-        recordings.push(Recording { at, stem, size: (contents else "1").to_int() })
+      :recording(stem) => {
+        size = (contents else "1").to_int()
+        recordings.push(Recording { at, stem, is_link: size is none, size })
+      }
       :companion(_) => texts.push((at, (contents else "").replace("|", "\n")))
     }
   }

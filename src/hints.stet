@@ -47,7 +47,7 @@ pub spec fn leave_none_out(
   every companion, verdict in verdicts {
     every recording, file in files.recordings {
       if verdict is :unmatched
-          and file.size is not none
+          and not file.is_link
           and files.companions.get(companion) is some(orphan)
           and is_free_namesake(recording, orphan, intact, files, recordings) {
         hints.has(companion)

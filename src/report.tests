@@ -88,7 +88,7 @@ fn place_to_look(files: Archive, found: Survey, companion: Size) -> Text {
 
   paths = free.filter_map(at => {
     other = files.recordings[at]
-    if other.stem == file.label.name.untagged and other.size is not none {
+    if other.stem == file.label.name.untagged and not other.is_link {
       other.at.path()
     } else {
       none

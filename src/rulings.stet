@@ -43,7 +43,7 @@ fn Paths.new(files: Archive) -> Paths {
   }
 
   for index, file in files.recordings {
-    if file.size is not none { found.recordings[file.at.path()] = index }
+    if not file.is_link { found.recordings[file.at.path()] = index }
   }
 
   found
@@ -260,7 +260,7 @@ spec fn is_safe(reunion: Reunion, request: Request, intact: [Pair], files: Archi
     and is_path_of(request.companion, companion.at)
     and is_path_of(request.recording, recording.at)
     and not companion.is_link
-    and recording.size is not none
+    and not recording.is_link
     and is_orphan(intact, reunion.pair.companion)
     and reunion.arrival.label.slot.kind == companion.label.slot.kind
     and (companion.label.slot.language is none

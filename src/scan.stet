@@ -63,7 +63,7 @@ fn add_file(
     none => {}
     some(:recording(stem)) => {
       size: Int? = if is_link { none } else { size_of(entry) }
-      found.recordings.push(Recording { at, stem, size })
+      found.recordings.push(Recording { at, stem, is_link, size })
     }
     some(:companion(is_plain_text)) => {
       // One that can't be read still fills its place, and can still be matched by its name.

@@ -116,7 +116,7 @@ pub fn Lineup.new(files: Archive, catalog: Catalog, sure: [Pair]) -> Lineup {
 
   var at_position = Map<Position, List<Size>>(), alignments = Map<Series, List<Alignment>>()
   for recording, position in recordings.positions {
-    if position is some(it) and files.recordings[recording].size is not none {
+    if position is some(it) and not files.recordings[recording].is_link {
       at_position.get_or_insert(it, []).push(recording)
     }
   }

@@ -6,9 +6,7 @@ spec fn Paths.are_of(self, files: Archive) -> Bool {
     files.companions.get(index) is some(file) and not file.is_link and is_path_of(path, file.at)
   })
     and every path, index in @recordings {
-      files.recordings.get(index) is some(file)
-        and file.size is not none
-        and is_path_of(path, file.at)
+      files.recordings.get(index) is some(file) and not file.is_link and is_path_of(path, file.at)
     }
 }
 
