@@ -6,15 +6,22 @@ import ./catalog { Catalog }
 import ./evidence { crowd }
 import ./fragments { Comparison, compare, has_word }
 import ./names { OldName, overlap_of }
+import ./namesakes { has_very_name, is_titled }
 import ./orphans { Orphan, sibling_key }
 import ./verdicts { Pair, Place, Slot }
 
-// The recording has the orphan's very name, or the very file name that it gives.
-pub spec fn has_very_name(recording: Size, orphan: Orphan, recordings: Catalog) -> Bool {
-  any name in orphan.old_names { is_very_name(name, recording, orphan, recordings) }
+// The recording has the orphan's very name, or the very file name that it gives, and that name has
+// a word of its own and is in no more than 50 recordings' names.
+pub spec fn is_rare_namesake(recording: Size, orphan: Orphan, recordings: Catalog) -> Bool {
+  any name in orphan.old_names { is_rare_namesake_by(name, recording, orphan, recordings) }
 }
 
-spec fn is_very_name(name: OldName, recording: Size, orphan: Orphan, recordings: Catalog) -> Bool {
+spec fn is_rare_namesake_by(
+  name: OldName,
+  recording: Size,
+  orphan: Orphan,
+  recordings: Catalog,
+) -> Bool {
   orphan.old_names.first() is some(own)
     and (any fragment in (if name.source is :stated { name } else { own }).fragments {
       fragment.sort is :word
@@ -22,18 +29,12 @@ spec fn is_very_name(name: OldName, recording: Size, orphan: Orphan, recordings:
     and recordings.with_all(name.fragments) returns _
     and recordings.with_all(name.fragments).size <= 50
     and recordings.with_all(name.fragments).has(recording)
-    and recordings.titles.get(recording) is some(title)
-    and compare(name.fragments, title) returns _
-    and is_same(compare(name.fragments, title))
-}
-
-pub spec fn is_same(names: Comparison) -> Bool {
-  names.shared.size > 0 and names.missing.size == 0 and names.extra.size == 0
+    and is_titled(recording, name.fragments, recordings)
 }
 
 // The guessed recording has the exact size, or the very name itself.
 pub spec fn is_firm(recording: Size, orphan: Orphan, files: Archive, recordings: Catalog) -> Bool {
-  has_very_name(recording, orphan, recordings)
+  is_rare_namesake(recording, orphan, recordings)
     or (files.recordings.get(recording) is some(file)
       and file.size is some(bytes)
       and orphan.gives_exactly(bytes))
@@ -47,7 +48,7 @@ spec fn is_alternative(
   files: Archive,
   recordings: Catalog,
 ) -> Bool {
-  has_very_name(recording, orphan, recordings)
+  is_rare_namesake(recording, orphan, recordings)
     and files.recordings.get(recording) is some(file)
     and files.folder_of(orphan.companion) != file.at.folder
     and file.size is some(bytes)
@@ -123,10 +124,11 @@ pub spec fn are_runs(runs: [List<Pair>], files: Archive) -> Bool {
   }
 }
 
-fn namesakes_by(name: OldName, orphan: Orphan, recordings: Catalog) -> List<Size> {
+// It takes a telling name to overturn a guess, so one with no word, or that a crowd has, is no use.
+fn rare_namesakes_by(name: OldName, orphan: Orphan, recordings: Catalog) -> List<Size> {
   require orphan.old_names.size > 0
   claim every recording: Size {
-    result.has(recording) == is_very_name(name, recording, orphan, recordings)
+    result.has(recording) == is_rare_namesake_by(name, recording, orphan, recordings)
   }
 
   // Neither a tag nor the folder's name is a word of the companion's own.
@@ -134,17 +136,15 @@ fn namesakes_by(name: OldName, orphan: Orphan, recordings: Catalog) -> List<Size
   if not has_word(own) { return [] }
   holders = recordings.with_all(name.fragments)
   if holders.size > crowd { return [] }
-  holders.filter(
-    recording => overlap_of(compare(name.fragments, recordings.titles[recording])) == :same
-  )
+  holders.filter(recording => has_very_name(recording, name.fragments, recordings))
 }
 
-fn very_namesakes(orphan: Orphan, recordings: Catalog) -> List<Size> {
+fn rare_namesakes(orphan: Orphan, recordings: Catalog) -> List<Size> {
   claim every recording: Size {
-    result.has(recording) == has_very_name(recording, orphan, recordings)
+    result.has(recording) == is_rare_namesake(recording, orphan, recordings)
   }
 
-  orphan.old_names.flat_map(name => namesakes_by(name, orphan, recordings))
+  orphan.old_names.flat_map(name => rare_namesakes_by(name, orphan, recordings))
 }
 
 // A guessed pair that's set aside if it, or a sibling's, has an alternative with room for all the
@@ -159,7 +159,7 @@ fn doubt_of(files: Archive, recordings: Catalog, orphan: Orphan, pair: Pair) -> 
     doubt.pair == pair and doubt.is_about(orphan, files, recordings)
   }
 
-  namesakes = very_namesakes(orphan, recordings)
+  namesakes = rare_namesakes(orphan, recordings)
   if namesakes.has(pair.recording) or orphan.is_exact_size(files.recordings[pair.recording]) {
     return none
   }

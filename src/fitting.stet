@@ -8,6 +8,7 @@ import ./fragments { Fragment, Title, compare, conflict_of_folders, has_word, ti
 import ./habits { Habits }
 import ./lookups { allows, are_rising, is_among, worth }
 import ./names { CountedName, OldName, overlap_of }
+import ./namesakes { has_very_name }
 import ./neighbors { Neighborhood, vouches_for }
 import ./orphans { Orphan, SizeCounts, crowded_size_points }
 import ./series { Guide, Lineup, renumbered }
@@ -271,7 +272,7 @@ fn Context.crowd_of_name(self, orphan: Orphan, own: CountedName) -> Crowd? {
   is_free = holders.any(recording => {
     @has_room(orphan, recording)
       and not orphan.rules_out(@bytes(recording))
-      and overlap_of(compare(name, @recordings.titles[recording])) == :same
+      and has_very_name(recording, name, @recordings)
   })
 
   if not is_free { return none }

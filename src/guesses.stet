@@ -5,6 +5,7 @@ import ./catalog { Catalog }
 import ./doubts { are_runs, has_cause, hides_nothing, is_run }
 import ./fragments { Fragment, compare, keys_of }
 import ./names { OldName, overlap_of }
+import ./namesakes { overlap_with }
 import ./orphans { Orphan, sibling_key }
 import ./verdicts { Pair, Place }
 
@@ -95,9 +96,10 @@ fn Search.by_size(self, orphan: Orphan) -> Size? {
   if @may_be_beside(orphan, recording) { recording } else { none }
 }
 
-// "Duga 1998" may be "Duga" renamed, but "Duga 2" is likelier to be its sequel.
+// Within one folder, any very name will do, even one with no word. So may a longer one: "Duga 1998"
+// may be "Duga" renamed, but "Duga 2" is likelier to be its sequel.
 fn Search.bears_name(self, name: OldName, recording: Size) -> Bool {
-  match overlap_of(compare(name.fragments, @recordings.titles[recording])) {
+  match overlap_with(recording, name.fragments, @recordings) {
     some(:same) => true
     some(:extended) => not @unchanged.has(recording)
     some(:numbered) | some(:shortened) | none => false

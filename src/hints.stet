@@ -3,21 +3,15 @@
 import system
 import ./archive { Archive, Companion }
 import ./catalog { Catalog }
-import ./doubts { is_same }
 import ./fragments { Fragment, compare, has_word }
 import ./names { old_names, overlap_of }
+import ./namesakes { has_very_name, is_titled }
 import ./verdicts { Pair, Place, Slot, Verdict }
 
 // Each of these recordings is free.
 pub type Hint =
   | beside(Size)                         // The companion's pair with this one was set aside.
   | namesakes(first: Size, count: Size)  // These have its very name. The first is by byte order.
-
-spec fn is_titled(recording: Size, name: [Fragment], recordings: Catalog) -> Bool {
-  recordings.titles.get(recording) is some(title)
-    and compare(name, title) returns _
-    and is_same(compare(name, title))
-}
 
 // The companion's name has a word of its own, and the recording has that very name and is free.
 spec fn is_free_namesake(
@@ -74,6 +68,7 @@ fn wanted_by(companion: Companion) -> Wanted? {
   }
 }
 
+// A hint changes no verdict, so a crowd of them counts, and so does one that a size rules out.
 fn free_namesakes(wanted: Wanted, recordings: Catalog, filled: Set<Place>) -> Set<Size> {
   claim every recording: Size {
     if recordings.has_title(recording) and wanted.is_met_by(recording, recordings, filled) {
@@ -97,7 +92,7 @@ fn free_namesakes(wanted: Wanted, recordings: Catalog, filled: Set<Place>) -> Se
 
   Set.of(wanted.names.flat_map(name => recordings.with_all(name).filter(recording => {
     not filled.has(Place { recording, slot: wanted.slot })
-      and overlap_of(compare(name, recordings.titles[recording])) == :same
+      and has_very_name(recording, name, recordings)
   })))
 }
 
