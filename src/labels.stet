@@ -20,8 +20,8 @@ fn read_name(folder: Str, whole: Str, recording_names: RecordingNames) -> Readin
   for stem in as_tags.name.tagged {
     if not ends_like_title(stem, recording_names) { continue }
     as_title = strip_tags(whole, title: stem)
-    if recording_names.has_any_in(folder, as_title.name.partner_stems)
-        or not recording_names.has_any_in(folder, as_tags.name.partner_stems) {
+    if recording_names.by_stem.has_any(folder, as_title.name.partner_stems)
+        or not recording_names.by_stem.has_any(folder, as_tags.name.partner_stems) {
       return as_title
     }
   }

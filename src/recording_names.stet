@@ -1,9 +1,9 @@
 // What the recordings' names say about a companion's: whether the language that it ends in may be
 // a word of its title, as in "Chant bambara".
 import text_search
-import unicode
 import ./fragments { fragments_of, keys_of, title_of }
 import ./languages { is_language_name }
+import ./name_index { NameIndex }
 import ./recordings { Recording }
 
 pub type RecordingNames {
@@ -11,14 +11,12 @@ pub type RecordingNames {
   before_language: Set<Text> = Set(),
   // The names that are nothing but a language's.
   lone_languages: Set<Text> = Set(),
-  // Each recording's folder and name.
-  names: Set<(Text, Text)> = Set(),
+  pub readonly by_stem: NameIndex,
 }
 
 pub fn RecordingNames.new(recordings: [Recording]) -> RecordingNames {
-  var found = RecordingNames {}
+  var found = RecordingNames { by_stem: NameIndex(recordings, :stem) }
   for recording in recordings {
-    found.names.add((recording.at.folder, unicode.name_key(recording.stem)))
     title = title_of(recording.at.folder, recording.stem)
     name = title.borrowed + title.own
     for at, fragment in name {
@@ -39,8 +37,4 @@ pub fn RecordingNames.has_like(self, words: Str, language: Str) -> Bool {
   before = fragments_of(words)
   if before.is_empty() { return @lone_languages.has(text_search.fold(language)) }
   @before_language.has(keys_of(before))
-}
-
-pub fn RecordingNames.has_any_in(self, folder: Str, names: [Text]) -> Bool {
-  names.any(name => @names.has((copy folder, unicode.name_key(name))))
 }
