@@ -6,7 +6,7 @@ import ./doubts { hides_nothing }
 import ./evidence { Evidence }
 import ./fitting { Context }
 import ./fragments { Comparison, compare }
-import ./guesses { Guess }
+import ./guesses { Findings, Guess }
 import ./habits { Habit, Habits }
 import ./hints { Hint, leave_none_out }
 import ./names
@@ -26,6 +26,16 @@ pub data Survey {
   evidence: Map<Pair, List<Evidence>>,
   unequaled: Set<Size>,
   hints: Map<Size, Hint>,
+}
+
+// `intact` has the pairs of one name, and then the guesses that stand.
+data Together { intact: List<Pair>, same_name: List<Pair>, guessed: Findings }
+
+// The first step of a survey. It's inline so that its callers' claims can be proved from its body.
+inline fn find_together(files: Archive, recordings: Catalog) -> Together {
+  same_name = pairs.with_same_name(files)
+  guessed = guesses.find(files, recordings, same_name, orphans_of(files, same_name))
+  Together { intact: same_name + guessed.intact.map(one => one.pair), same_name, guessed }
 }
 
 // Compares the old and new names of each recording in an intact pair, where the old one is known.
@@ -144,10 +154,8 @@ pub fn take_survey(files: Archive, vets_weak_fits: Bool = false) -> Survey {
   }
 
   recordings = Catalog(files.recordings)
-  same_name = pairs.with_same_name(files)
-  guessed = guesses.find(files, recordings, same_name, orphans_of(files, same_name))
+  Together { intact, same_name, guessed } = find_together(files, recordings)
   in_place = guessed.intact
-  intact = same_name + in_place.map(one => one.pair)
   learned = habits.learn(renamings(files, recordings, same_name, in_place))
   orphans = orphans_of(files, intact, in_place.map(one => one.pair), guessed.set_aside)
 
@@ -177,7 +185,5 @@ pub fn take_survey(files: Archive, vets_weak_fits: Bool = false) -> Survey {
 pub fn intact_pairs(files: Archive) -> List<Pair> {
   claim if take_survey(files) returns whole { result == whole.intact }
 
-  same_name = pairs.with_same_name(files)
-  guessed = guesses.find(files, Catalog(files.recordings), same_name, orphans_of(files, same_name))
-  same_name + guessed.intact.map(one => one.pair)
+  find_together(files, Catalog(files.recordings)).intact
 }
