@@ -1,10 +1,11 @@
 // Looks recordings up by what's known of them, so that an orphan needn't be weighed against them
 // all.
 import ./evidence { Rarity, rarity_of }
-import ./fragments { Fragment, Title, title_of }
+import ./fragments { Fragment, Title }
 import ./lookups { in_both }
 import ./recordings { Recording }
 import ./sizes { Band }
+import ./splitting { title_of }
 
 // The recordings that have each key, in rising order.
 type Index = Map<Text, List<Size>>

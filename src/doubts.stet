@@ -4,7 +4,7 @@ part proofs/doubts
 import ./archive { Archive }
 import ./catalog { Catalog }
 import ./evidence { crowd }
-import ./fragments { Comparison, compare, has_word }
+import ./fragments { has_word }
 import ./names { OldName, overlap_of }
 import ./namesakes { has_very_name, is_titled }
 import ./orphans { Orphan, sibling_key }

@@ -3,8 +3,9 @@ part proofs/fitting
 
 import ./archive { Archive }
 import ./catalog { Catalog }
+import ./comparisons { compare, conflict_of_folders }
 import ./evidence { Evidence, Rarity, crowd, sum_of, total }
-import ./fragments { Fragment, Title, compare, conflict_of_folders, has_word, title_of }
+import ./fragments { Fragment, Title, has_word }
 import ./habits { Habits }
 import ./lookups { allows, are_rising, is_among, worth }
 import ./names { CountedName, OldName, overlap_of }
@@ -12,6 +13,7 @@ import ./namesakes { has_very_name }
 import ./neighbors { Neighborhood, vouches_for }
 import ./orphans { Orphan, SizeCounts, crowded_size_points }
 import ./series { Guide, Lineup, renumbered }
+import ./splitting { title_of }
 import ./verdicts { Fit, Pair, Place, margin }
 
 // A recording that fits worse than this isn't worth anyone's time.

@@ -1,5 +1,5 @@
 import random
-import ./fragments { compare }
+import ./comparisons { compare }
 import ./helpers { archive_of }
 import ./orphans { orphans_of }
 import ./survey { take_survey }

@@ -2,8 +2,9 @@
 // code, a guess is always such a pair.
 import ./archive { Archive }
 import ./catalog { Catalog }
+import ./comparisons { compare }
 import ./doubts { are_runs, has_cause, hides_nothing, is_run }
-import ./fragments { Fragment, compare, keys_of }
+import ./fragments { Fragment, keys_of }
 import ./names { OldName, overlap_of }
 import ./namesakes { overlap_with }
 import ./orphans { Orphan, sibling_key }

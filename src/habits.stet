@@ -1,5 +1,6 @@
 // Learns how this family renames things, from pairs that are still together.
-import ./fragments { Comparison, Fragment, has_word }
+import ./comparisons { Comparison }
+import ./fragments { Fragment, has_word }
 
 // One renaming may be a whim.
 const min_pairs = 2

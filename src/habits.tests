@@ -1,5 +1,6 @@
-import ./fragments { compare, fragments_of, title_of }
+import ./comparisons { compare }
 import ./helpers { archive_of }
+import ./splitting { fragments_of, title_of }
 import ./survey { take_survey }
 
 // Each renaming is written "old > new".

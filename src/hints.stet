@@ -3,7 +3,8 @@
 import system
 import ./archive { Archive, Companion }
 import ./catalog { Catalog }
-import ./fragments { Fragment, compare, has_word }
+import ./comparisons { compare }
+import ./fragments { Fragment, has_word }
 import ./names { old_names, overlap_of }
 import ./namesakes { has_very_name, is_titled }
 import ./verdicts { Pair, Place, Slot, Verdict }

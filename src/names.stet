@@ -3,10 +3,12 @@ part proofs/names
 
 import ./archive { Companion }
 import ./catalog { Catalog }
+import ./comparisons { Comparison, compare }
 import ./evidence { Evidence, Points, rarity_of, sum_of, total }
-import ./fragments { Comparison, Fragment, Sort, Title, compare, fragments_of, has_word, title_of }
+import ./fragments { Fragment, Sort, Title, has_word }
 import ./habits { Habits }
 import ./lookups { Ceiling, Lookup, allows, are_rising, worth, reaching }
+import ./splitting { fragments_of, title_of }
 
 // However many fragments two names share, a word that each lacks keeps them short of a proposal.
 const max_shared_points = 50

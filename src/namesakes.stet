@@ -1,7 +1,8 @@
 // Says whether a recording has a name. Which names are worth asking about, and which of their
 // recordings count, is each caller's own rule.
 import ./catalog { Catalog }
-import ./fragments { Comparison, Fragment, compare }
+import ./comparisons { Comparison, compare }
+import ./fragments { Fragment }
 import ./names { Overlap, overlap_of }
 
 spec fn is_same(names: Comparison) -> Bool {

@@ -2,8 +2,8 @@
 import ./archive { Archive, Companion }
 import ./catalog { Catalog }
 import ./evidence { Evidence, sum_of }
-import ./fragments { fragments_of }
 import ./lookups { Lookup, are_rising, worth }
+import ./splitting { fragments_of }
 import ./verdicts { Pair }
 
 // An orphan's recording has been renamed or moved, so a neighbor that stayed says less about it.

@@ -1,10 +1,11 @@
 // What the recordings' names say about a companion's: whether the language that it ends in may be
 // a word of its title, as in "Chant bambara".
 import text_search
-import ./fragments { fragments_of, keys_of, title_of }
+import ./fragments { keys_of }
 import ./languages { is_language_name }
 import ./name_index { NameIndex }
 import ./recordings { Recording }
+import ./splitting { fragments_of, title_of }
 
 pub type RecordingNames {
   // Each run of words that comes just before a language's name.

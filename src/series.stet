@@ -2,8 +2,9 @@
 import ./archive { Archive }
 import ./catalog { Catalog }
 import ./evidence { Evidence, sum_of }
-import ./fragments { Fragment, fragments_of, keys_of }
+import ./fragments { Fragment, keys_of }
 import ./lookups { Lookup }
+import ./splitting { fragments_of }
 import ./verdicts { Pair }
 
 const guide_points = 20

@@ -2,10 +2,10 @@
 import unicode
 import ./archive { Archive }
 import ./catalog { Catalog }
+import ./comparisons { Comparison, compare }
 import ./doubts { hides_nothing }
 import ./evidence { Evidence }
 import ./fitting { Context }
-import ./fragments { Comparison, compare }
 import ./guesses { Findings, Guess }
 import ./habits { Habit, Habits }
 import ./hints { Hint, leave_none_out }
