@@ -1,11 +1,9 @@
 // Compares two names by their fragments.
 import ./fragments { Fragment, Sort, Title }
+import ./sides { are_other_tapes }
 
-// Fragments are the same if their keys are, except that the word "à" isn't side A.
 fn are_same_fragment(one: Fragment, other: Fragment) -> Bool {
-  if one.key != other.key { return false }
-  if one.sort == other.sort or one.may_be_side or other.may_be_side { return true }
-  not (one.is_surely_side() or other.is_surely_side())
+  one.key == other.key and one.siding.agrees_with(other.siding)
 }
 
 fn keys_of_sort(name: [Fragment], sort: Sort) -> List<Text> {
@@ -93,11 +91,6 @@ fn is_another_day(dated: [Fragment], undated: [Fragment]) -> Bool {
     and parts.any(part => numbers.count(number => number == part) < parts.count(one => one == part))
 }
 
-// Beside a side C or D, the A of "Tape A Duga" is read as a word. Either way, it isn't "Tape B".
-fn is_another_tape(one: [Fragment], another: [Fragment]) -> Bool {
-  one.any(fragment => fragment.may_be_word) and another.any(fragment => fragment.sort is :side)
-}
-
 // Returns a sort of fragment on which the names disagree, such as "side A" against "side B".
 pub fn Comparison.conflict(self) -> Sort? {
   clash = @missing.first_where(gone => {
@@ -110,11 +103,7 @@ pub fn Comparison.conflict(self) -> Sort? {
     return :day
   }
 
-  if @shared.any(fragment => fragment.key is "c" | "d" and fragment.sort is :side)
-      and (is_another_tape(@missing, @extra) or is_another_tape(@extra, @missing)) {
-    return :side
-  }
-
+  if are_other_tapes(@shared, @missing, @extra) { return :side }
   @folder_conflict
 }
 

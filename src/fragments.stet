@@ -11,17 +11,22 @@ pub table Sort | tells_apart: Bool | title: Str {
   day          | true              | "date"
 }
 
-// `spelling` is for the report. A side that `may_be_word` is the "a" of "Duga a Kela", and a
-// filler that `may_be_side` is the "C" of "Duga C".
-pub data Fragment {
-  sort: Sort,
-  key: Text,
-  spelling: Text,
-  may_be_word: Bool = false,
-  may_be_side: Bool = false,
+// How far a fragment is a side of a tape, which sides.stet decides.
+pub table Siding | is_side: Bool | reads_as_side: Bool | reads_otherwise: Bool {
+  certain        | true          | true                | false  // "Duga B", "Duga face C"
+  likely         | true          | true                | true  // "Duga A Kela"
+  possible       | false         | true                | true  // "Duga C"
+  overruled      | false         | false               | true  // the "a" of "Duga a Kela face B"
+  no             | false         | false               | true  // "à", and all that isn't a lone letter
 }
 
-pub fn Fragment.is_surely_side(self) -> Bool { @sort is :side and not @may_be_word }
+// Whether two fragments with one key can be read in the same way. The word "à" isn't side A.
+pub fn Siding.agrees_with(self, other: Siding) -> Bool {
+  (@reads_as_side and other.reads_as_side) or (@reads_otherwise and other.reads_otherwise)
+}
+
+// `spelling` is for the report.
+pub data Fragment { sort: Sort, key: Text, spelling: Text, siding: Siding = :no }
 
 pub fn keys_of(fragments: [Fragment]) -> Text { fragments.map(fragment => fragment.key).join(" ") }
 

@@ -3,6 +3,7 @@ import text_search
 import unicode
 import ./fragments { Fragment, Title, has_word }
 import ./numerals { roman_value }
+import ./sides { Letter, letter_of, mark_sides }
 import ./words { words_of }
 
 // Words that say nothing about what was recorded.
@@ -46,14 +47,10 @@ fn sound_of(folded: Str) -> Text {
   sound + rest[middle.size..]
 }
 
-fn word_fragment(letters: Run) -> Fragment {
-  spelling = letters.spelling
-  lower = unicode.lower(spelling)
-  if lower is "a" | "b" { return Fragment { sort: :side, key: lower, spelling } }
-  folded = text_search.fold(lower)
+fn word_fragment(spelling: Text) -> Fragment {
+  folded = text_search.fold(unicode.lower(spelling))
   if folded.char_count() == 1 or fillers.has(folded) {
-    may_be_side = lower is "c" | "d" and not letters.is_elided
-    return Fragment { sort: :filler, key: folded, spelling, may_be_side }
+    return Fragment { sort: :filler, key: folded, spelling }
   }
 
   Fragment { sort: :word, key: sound_of(folded), spelling }
@@ -148,31 +145,9 @@ fn runs_of(name: Str) -> List<Run> {
   runs
 }
 
-// An "a" before a word may be a word too, unless it follows "face" or "side". It is one if the name
-// has a surer side. A "c" or a "d" is a side only if it follows "face" or "side".
-fn tell_words_from_sides(edit name: List<Fragment>) {
-  var is_before_word = false
-  for at in reverse 0..name.size {
-    is_labeled = at > 0 and name[at - 1].key is "face" | "side"
-    edit fragment = name[at]
-    if fragment.sort is :side and fragment.key == "a" {
-      fragment.may_be_word = is_before_word and not is_labeled
-    }
-
-    if fragment.may_be_side and is_labeled { fragment.sort = :side }
-    if fragment.sort is not :filler { is_before_word = fragment.sort is :word }
-  }
-
-  if not name.any(fragment => fragment.is_surely_side()) { return }
-  for edit fragment in name {
-    if fragment.may_be_word { fragment.sort = :filler }
-    fragment.may_be_side = false
-  }
-}
-
 pub fn fragments_of(name: Str) -> List<Fragment> {
   runs = runs_of(name)
-  var found = List<Fragment>(), at = 0
+  var found = List<Fragment>(), letters = Map<Size, Letter>(), at = 0
   while at < runs.size {
     if runs[at..] is [a, b, c, ..]
         and (date_fragments(a, b, c) else date_fragments(c, b, a)) is some(date) {
@@ -185,7 +160,8 @@ pub fn fragments_of(name: Str) -> List<Fragment> {
     at += 1
     text = run.text
     if not text[0].is_digit() {
-      found.push(word_fragment(run))
+      if letter_of(run.spelling, run.is_elided) is some(letter) { letters[found.size] = letter }
+      found.push(word_fragment(run.spelling))
     } else if text.size == 8
         and date_fragments(Run(text[..4]), Run(text[4..6]), Run(text[6..])) is some(date) {
       found.append(date)
@@ -194,7 +170,7 @@ pub fn fragments_of(name: Str) -> List<Fragment> {
     }
   }
 
-  tell_words_from_sides(edit found)
+  mark_sides(edit found, letters)
   found
 }
 
