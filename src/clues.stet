@@ -4,7 +4,9 @@ import text_search
 import unicode
 import ./extensions { recording_stem }
 import ./languages { before_region, language_code }
-import ./sizes { StatedSize, is_multiple_of_bytes, sizes_in, without_restatements, without_times }
+import ./sizes {
+  StatedSize, is_colon_of_time, is_multiple_of_bytes, sizes_in, without_restatements, without_times,
+}
 import ./words { words_of }
 
 pub data Clues {
@@ -50,8 +52,8 @@ const language_labels = words_of("language langue lang")
 // A label such as "Original language" is about the recording, and a translation has its own too.
 const original_labels = words_of("audio enregistrement origine original originale recording source")
 
-// A line such as "File size: 12 MB".
-data Field { label: List<Text>, value: Str }
+// A line such as "File size: 12 MB". In "Size 45:30 480 MB", the label `ends_in_time`.
+data Field { label: List<Text>, value: Str, ends_in_time: Bool }
 
 const label_end = ascii_set(":=")
 const label_gaps = ascii_set(" \t_-*#()'\"")
@@ -69,7 +71,11 @@ fn field_of(line: Str) -> Field? {
   if not 1 <= words.size <= max_label_words { return none }
 
   // A label's emphasis may close after the colon, as in "**Language:** fr".
-  Field { label: words, value: rest.trim_start_chars(emphasis).trim() }
+  Field {
+    label: words,
+    value: rest.trim_start_chars(emphasis).trim(),
+    ends_in_time: is_colon_of_time(line, label.size),
+  }
 }
 
 fn Field.is_labeled(self, words: Set<Text>) -> Bool { @label.any(word => words.has(word)) }
@@ -113,9 +119,24 @@ fn Field.has_url(self) -> Bool { @label.has("url") or @value.contains("MEDIA_URL
 // Bytes that aren't UTF-8 are read as they are in a file's own name.
 fn url_decoded(url: Str) -> Text { system.decode_file_name(url.percent_decode_lenient()) }
 
+// Returns none unless the line has a label for a size. A time's colon ends no such label, or
+// "Size 45:30 480 MB" would say 30 480 MB, so there the label has to run on to a later colon.
+fn labeled_sizes(line: Str, field: Field) -> List<StatedSize>? {
+  if not field.is_labeled(size_labels) { return none }
+  if field.ends_in_time { field_of(without_times(line))?.sizes() } else { field.sizes() }
+}
+
+// Reads the line in the first way that applies: as a labeled size, as a URL, or as prose.
+fn sizes_of_field(line: Str, field: Field) -> List<StatedSize> {
+  if labeled_sizes(line, field) is some(sizes) { return sizes }
+  if field.has_url() { return sizes_in(url_decoded(line), is_labeled: false) }
+  sizes_in(line, is_labeled: false)
+}
+
 // Finds "ZOOM0012" in `E:\Kela\ZOOM0012.WAV (12 MB)`. A URL is split before it's decoded, since an
 // escaped quote or backslash is part of the name.
 fn Field.recording_name(self) -> Text? {
+  if not @is_labeled(name_labels) or @is_about_another() { return none }
   is_url = @has_url()
   for part in @value.split_in(before_name) {
     stem = if is_url { stem_in(url_decoded(part)) } else { stem_in(part) }
@@ -149,9 +170,11 @@ fn without_region(text: Str) -> Str {
   if is_two_letters(region) or is_numeric { language } else { text }
 }
 
-// The full stop may come before the remark or after it.
-fn language_stated_in(value: Str) -> Text? {
-  name = without_region(without_full_stop(without_closing_remark(without_full_stop(value))))
+fn Field.language(self) -> Text? {
+  if not @is_labeled(language_labels) { return none }
+
+  // The full stop may come before the remark or after it.
+  name = without_region(without_full_stop(without_closing_remark(without_full_stop(@value))))
   if language_code(name) is some(code) { return code }
   if is_two_letters(name) { name.lower_ascii() } else { none }
 }
@@ -164,39 +187,51 @@ fn is_prose(line: Str) -> Bool {
     and line.words().filter(word => word.chars.any(char => unicode.is_letter(char))).size >= 2
 }
 
+// What one line says, whatever the others do.
+data LineClues {
+  sizes: List<StatedSize>,
+  recording_name: Text? = none,
+  language: Text? = none,
+  is_about_original: Bool = false,
+}
+
+fn LineClues.new(line: Str) -> LineClues {
+  field = field_of(line) else return LineClues { sizes: sizes_in(line, is_labeled: false) }
+  LineClues {
+    sizes: sizes_of_field(line, field),
+    recording_name: field.recording_name(),
+    language: field.language(),
+    is_about_original: field.is_labeled(original_labels),
+  }
+}
+
+fn LineClues.is_empty(self) -> Bool {
+  @sizes.is_empty() and @recording_name is none and @language is none
+}
+
+// The original's language counts only if no line states another.
+fn language_in(lines: [LineClues]) -> Text? {
+  own = lines.first_where(line => line.language is not none and not line.is_about_original)
+  own?.language else lines.first_where(line => line.language is not none)?.language
+}
+
+// A long transcript has few lines with a clue, so only those are kept.
 pub fn clues_in(bytes: [u8]) -> Clues {
-  var found = Clues {}, original_language: Text? = none
-  for line in decode(bytes).split_in(line_ends) {
-    var sizes = sizes_in(line, is_labeled: false), name: Text? = none, language: Text? = none
-    var is_original = false
-    if field_of(line) is some(field) {
-      is_original = field.is_labeled(original_labels)
-      if field.has_url() { sizes = sizes_in(url_decoded(line), is_labeled: false) }
-
-      // A time's colon ends no label for a size, or "Size 45:30 480 MB" would say 30 480 MB.
-      if field.is_labeled(size_labels) and field_of(without_times(line)) is some(untimed) {
-        sizes = untimed.sizes()
-      }
-
-      if field.is_labeled(name_labels) and not field.is_about_another() {
-        name = field.recording_name()
-      }
-
-      if field.is_labeled(language_labels) { language = language_stated_in(field.value) }
+  var lines = List<LineClues>(), opening: Text? = none
+  for text in decode(bytes).split_in(line_ends) {
+    if text.is_empty() { continue }
+    line = LineClues(text)
+    if not line.is_empty() {
+      lines.push(line)
+    } else if opening is none and is_prose(text) {
+      opening = unicode.truncate(text.trim(), opening_columns)
     }
-
-    is_clue = not sizes.is_empty() or name is not none or language is not none
-    if found.opening is none and not is_clue and is_prose(line) {
-      found.opening = unicode.truncate(line.trim(), opening_columns)
-    }
-
-    found.sizes.append(sizes)
-    if found.recording_name is none { found.recording_name = name }
-    edit stated = if is_original { original_language } else { found.language }
-    if stated is none { stated = language }
   }
 
-  if found.language is none { found.language = original_language }
-  found.sizes = without_restatements(take found.sizes)
-  found
+  Clues {
+    sizes: without_restatements(lines.flat_map(line => line.sizes)),
+    recording_name: lines.first_where(line => line.recording_name is not none)?.recording_name,
+    language: language_in(lines),
+    opening,
+  }
 }

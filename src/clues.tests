@@ -248,6 +248,12 @@ test "a time hides no size that comes before it" (time: Time) {
   }
 }
 
+test "a size's label outranks a URL, and runs on past a time only to another colon" {
+  expect sizes_of("Size URL: 5%20MB, or 12 mo") == ["20MB", "12 mo"]
+  expect sizes_of("Size at 45:30 (Ko): 480") == ["480 ko"]
+  expect sizes_of(each("Size at 45:30 12 mo", "45:30 Size: 12 mo")).is_empty()
+}
+
 test "a colon makes a time only between digits and just two more" {
   expect sizes_of(each("Size:12 MB", "Tape 1: 12 MB", "Duga :12 MB")) == ["12 MB"]
   expect sizes_of(each("Tape 1:480 MB", "1:05:480 MB")) == ["480 MB"]

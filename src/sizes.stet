@@ -122,6 +122,10 @@ fn time_end(line: [u8], colon: Size) -> Size? {
   if line[end..] is ['.' | ',', '0'..='9', ..] { line.skip(end + 1, digit) } else { end }
 }
 
+pub fn is_colon_of_time(line: Str, at: Size) -> Bool {
+  line[at] == ':' and time_end(line, at) is not none
+}
+
 // Turns "45:30 480 MB" into "????? 480 MB".
 pub fn without_times(line: Str) -> Text {
   if not line.has(':') { return line }
