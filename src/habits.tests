@@ -1,5 +1,5 @@
 import ./comparisons { compare }
-import ./helpers { archive_of }
+import ./helpers { archive_of, listing_of }
 import ./splitting { fragments_of, title_of }
 import ./survey { take_survey }
 
@@ -62,7 +62,7 @@ fn habits_in(renamings: [Renaming], formats: [Str]) -> List<Habit> {
     if one.has_transcript { lines["{stem}.srt"] = "File: {piece}.wav" }
   }
 
-  take_survey(archive_of(lines.map((path, contents) => "{path} = {contents}").join("\n"))).habits
+  take_survey(archive_of(listing_of(lines))).habits
 }
 
 test "keeping each recording in more formats changes no habit" (renamings: List<Renaming>) {

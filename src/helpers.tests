@@ -33,6 +33,16 @@ pub fn archive_of(listing: Str) -> Archive {
   }
 }
 
+// Writes each file's path and contents as a line for `archive_of`.
+pub fn listing_of(files: Map<Text, Text>) -> Text {
+  files.map((path, contents) => "{path} = {contents}").join("\n")
+}
+
+// Turns a companion, " > " and a recording into a plan's line.
+pub fn plan_line(mark: Str, line: Str) -> Text { "{mark}\t{line.replace(" > ", "\t")}\n" }
+
+pub fn plan_of_yeses(lines: [Str]) -> Text { lines.map(line => plan_line("yes", line)).join("") }
+
 // Returns a line for each companion, unless a recording of its name is beside it.
 pub fn outcome(listing: Str) -> Text {
   files = archive_of(listing)
@@ -64,7 +74,7 @@ pub fn outcome(listing: Str) -> Text {
 
 // Draws a listing in which many pairs are guessed, on every ground, and lean on other companions.
 pub fn listing_of_guesses(edit rng: random.Rng) -> Text {
-  var lines = Map<Text, Str>()
+  var lines = Map<Text, Text>()
   for (path, contents) in [
     ("box/Soundiata 1.mp3", "5"),
     ("box/Soundiata 2.mp3", "6"),
@@ -90,7 +100,7 @@ pub fn listing_of_guesses(edit rng: random.Rng) -> Text {
     lines["{folder}/{stem}{ending}"] = text.get(rng.below(10)) else ""
   }
 
-  lines.map((path, contents) => "{path} = {contents}").sorted().join("\n")
+  listing_of(lines).lines().sorted().join("\n")
 }
 
 // Draws a plan that sends about half of the companions to a recording each.

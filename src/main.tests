@@ -4,6 +4,7 @@ import server/scenarios {
   CommandResult, check_concurrent, main_host, read_file, remove_file, run_command, start_command,
   write_file,
 }
+import ./helpers { plan_line, plan_of_yeses }
 
 // Runs a scene on a machine with these files in the folder "top".
 fn with_archive(files: [(Str, Str)], scene: fn()) {
@@ -12,6 +13,8 @@ fn with_archive(files: [(Str, Str)], scene: fn()) {
     scene()
   })
 }
+
+fn empty_files(paths: [Str]) -> List<(Str, Str)> { paths.map(path => (path, "")) }
 
 fn expect_report(files: [(Str, Str)], expected: Str) {
   with_archive(files, () => {
@@ -43,7 +46,7 @@ test "deleted recordings and Word's lock files are left out" with scenarios {
     "box/Duga.docx", "box/~$Duga.docx", "x/Duga.mp3", "$Recycle.Bin/S-1-5/Duga.mp3",
     "RECYCLER/S-1-5/Duga.mp3",
   ]
-  expect_report(files.map(path => (path, "")), """
+  expect_report(empty_files(files), """
     1 recording and 1 companion: 0 still together, 1 to reunite, 0 to settle by listening, 0 unmatched.
 
     PROPOSED REUNIONS
@@ -69,7 +72,7 @@ test "the habits are listed, and cited as evidence" with scenarios {
     "a/sj 1.txt", "a/sj 2.txt", "a/Sunjata 1.mp3", "a/Sunjata 2.mp3", "b/sj 7.txt",
     "x/Sunjata 7.mp3",
   ]
-  with_archive(paths.map(path => (path, "")), () => {
+  with_archive(empty_files(paths), () => {
     printed = run_command("top").stdout
     habit = `writing "Sunjata" for "sj" (2 pairs)`
     expect printed.contains("RENAMING HABITS\n  {habit}\n")
@@ -94,7 +97,7 @@ test "notes for each format of a recording aren't doubles" with scenarios {
     "box/Duga.mp3.txt", "box/Duga.wav.txt", "box/Duga.mp3", "box/Duga.wav",
     "box/Kaira.mp3", "box/Kaira.wav", "box/Kaira.mp3.txt", "box/Kaira.txt",
   ]
-  expect_report(paths.map(path => (path, "")), """
+  expect_report(empty_files(paths), """
     4 recordings and 4 companions: 4 still together, 0 to reunite, 0 to settle by listening, 0 unmatched.
 
     ALREADY MORE THAN ONE OF A KIND AND LANGUAGE
@@ -115,7 +118,7 @@ test "each verdict is explained" with scenarios {
     "h/tutu jara.txt", "i/tutu.txt", "x/tutu jara.mp3",
     "f/yiri.txt", "x/yiri.mp3", "x/yiri.txt", "y/yiri kita.mp3",
   ]
-  expect_report(files.map(path => (path, "")), """
+  expect_report(empty_files(files), """
     9 recordings and 12 companions: 2 still together, 3 to reunite, 5 to settle by listening, 2 unmatched.
 
     PROPOSED REUNIONS
@@ -407,7 +410,7 @@ test "a numeral after a dot is a part, and not a language" with scenarios {
 test "an unmatched companion is told of the free recordings of its name" with scenarios {
   var paths: List<Text> = ["box/Duga.txt", "box/Kaira.txt", "tape00/Duga.txt"]
   for tape in 0..=51 { paths.push("tape{tape.zero_pad(2)}/Duga.mp3") }
-  expect_report(paths.map(path => (path[..], "")), """
+  expect_report(empty_files(paths.map(path => path[..])), """
     52 recordings and 3 companions: 1 still together, 0 to reunite, 0 to settle by listening, 2 unmatched.
 
     NO RECORDING FOUND
@@ -448,7 +451,7 @@ test "an unmatched companion is told of the pair that was set aside" with scenar
   paths = [
     "box/sj 1.txt", "box/sj 2.txt", "box/Sunjata 1.mp3", "box/Sunjata 2.mp3", "Kela/sj 1.mp3",
   ]
-  expect_report(paths.map(path => (path, "")), """
+  expect_report(empty_files(paths), """
     3 recordings and 2 companions: 0 still together, 1 to reunite, 0 to settle by listening, 1 unmatched.
 
     PROPOSED REUNIONS
@@ -542,9 +545,7 @@ fn files_now() -> Map<Text, List<u8>> {
 }
 
 // Each line is a companion, " > " and a recording.
-fn write_plan(lines: [Str], path: Str = "plan") {
-  write_file(path, lines.map(line => "yes\t{line.replace(" > ", "\t")}\n").join(""))
-}
+fn write_plan(lines: [Str], path: Str = "plan") { write_file(path, plan_of_yeses(lines)) }
 
 fn ended(exit_code: Int, lines: [Str]) -> CommandResult {
   CommandResult { exit_code, stdout: lines.join("\n") + "\n" }
@@ -639,7 +640,7 @@ test "an apply gives the reason for each companion that it leaves" with scenario
     "Kela/Lamban.mp3", "Kela/Lamban.txt/photo.jpg", "box/one.txt", "box/two.txt", "box/four.txt",
     "box/five.srt", "box/six.vtt",
   ]
-  with_archive(paths.map(path => (path, "")), () => {
+  with_archive(empty_files(paths), () => {
     write_file("top/box/three.srt", "Language: vi\n")
     write_file("outside.txt", "")
     write_plan([
@@ -983,8 +984,6 @@ test "a file that takes the new name during an apply isn't overwritten, or taken
   })
 }
 
-fn empty_files(paths: [Str]) -> List<(Str, Str)> { paths.map(path => (path, "")) }
-
 test "a name that ends in a bracket keeps its tagged companions" with scenarios {
   files = [
     ("Kela/Duga (1998).mp3", "sound"),
@@ -1229,7 +1228,7 @@ test "a move that was harmless only along with one that fails is taken back" wit
 // Each line is a companion, " > " and a recording, and `marks` has a word for each.
 fn plan_marked(marks: Str, lines: [Str]) -> CommandResult {
   var stdout = ""
-  for at, mark in marks.words().list() { stdout.add("{mark}\t{lines[at].replace(" > ", "\t")}\n") }
+  for at, mark in marks.words().list() { stdout.add(plan_line(mark, lines[at])) }
   CommandResult { stdout }
 }
 

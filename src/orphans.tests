@@ -1,5 +1,5 @@
 import random
-import ./helpers { archive_of, outcome }
+import ./helpers { archive_of, listing_of, outcome }
 import ./survey { take_survey }
 
 test "a size that's given both rounded and exactly has to fit exactly" {
@@ -25,7 +25,7 @@ fn archive_of_sides(seed: u32, write: fn(Int) -> Text) -> Archive {
     }
   }
 
-  archive_of(lines.map((path, contents) => "{path} = {contents}").join("\n"))
+  archive_of(listing_of(lines))
 }
 
 test "giving an exact size again in round numbers changes nothing" (seed: u32) {

@@ -2,7 +2,7 @@
 import random
 import ./catalog { Catalog }
 import ./guesses
-import ./helpers { archive_of, outcome }
+import ./helpers { archive_of, listing_of, outcome }
 import ./orphans { orphans_of }
 import ./pairs
 import ./plan
@@ -13,7 +13,7 @@ const endings = [".txt", ".txt", ".fr.srt", ".fr.vtt", ".bm.srt"]
 const contents = ["", "", "Sung at a wedding", "5000 bytes", "6 KB|Sung in Kela", "File: duga.wav"]
 
 fn drawn_archive(seed: u32) -> Archive {
-  var rng = random.new(seed), lines = Map<Text, Str>()
+  var rng = random.new(seed), lines = Map<Text, Text>()
   for _ in 0..rng.below(30) {
     stem = "{["a", "b", "c", "d"][rng.below(4)]}/{titles[rng.below(titles.size)]}{["", " 1", " 2"][rng.below(3)]}"
     if rng.below(2) == 0 {
@@ -23,7 +23,7 @@ fn drawn_archive(seed: u32) -> Archive {
     }
   }
 
-  archive_of(lines.map((path, text) => "{path} = {text}").join("\n"))
+  archive_of(listing_of(lines))
 }
 
 // What the report says of one companion. `lines` has its remark, and its offers such as "-> a.mp3".

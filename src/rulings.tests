@@ -1,11 +1,11 @@
 import random
 import unicode
-import ./helpers { archive_of, listing_of_guesses, plan_for }
+import ./helpers { archive_of, listing_of, listing_of_guesses, plan_for, plan_of_yeses }
 import ./survey { take_survey }
 
 // Each line is a companion, " > " and a recording. Returns the new path or the refusal for each.
 fn ruled(listing: [Str], lines: [Str], taken: [Str] = []) -> List<Text> {
-  requests = plan.parse(lines.map(line => "yes\t{line.replace(" > ", "\t")}\n").join(""))
+  requests = plan.parse(plan_of_yeses(lines))
   files = archive_of(listing.join("\n"))
   judge_all(requests, files, path => taken.has(path) or listing.has(path)).map(ruling => {
     match ruling {
@@ -284,7 +284,7 @@ fn listing_of_titles(edit rng: random.Rng) -> Text {
     }
   }
 
-  lines.map((path, contents) => "{path} = {contents}").join("\n")
+  listing_of(lines)
 }
 
 // Returns the archive's slots, pairs and verdicts, and what comes of a drawn plan.

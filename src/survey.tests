@@ -1,6 +1,6 @@
 import random
 import ./archive { Companion }
-import ./helpers { archive_of, listing_of_guesses, outcome }
+import ./helpers { archive_of, listing_of, listing_of_guesses, outcome }
 import ./locations { Location }
 import ./recordings { Recording }
 import ./verdicts { Fit }
@@ -617,15 +617,15 @@ fn Drawn.stem(self) -> Text {
   ["duga", "Kela duga", "tape"][@title] + ["", " 1", " 2"][@number]
 }
 
-fn listing_of(drawn: [Drawn], recordings_in: Str = "") -> List<Text> {
-  var lines = Map<Text, Str>()
+fn files_of(drawn: [Drawn], recordings_in: Str = "") -> Map<Text, Text> {
+  var lines = Map<Text, Text>()
   for one in drawn {
     top = if one.is_recording() { recordings_in } else { "" }
     sizes = if one.is_recording() { ["5000", "6000", "7000"] } else { ["", "5000 bytes", "6 KB"] }
     lines["{top}{["a", "b", "c"][one.folder]}/{one.stem()}{one.ending.text}"] = sizes[one.size]
   }
 
-  lines.map((path, contents) => "{path} = {contents}")
+  lines
 }
 
 // Returns a companion's path without its ending, and the ending's first part, such as "fr".
@@ -635,7 +635,7 @@ fn split_ending(path: Str) -> (Str, Str) {
 }
 
 test "nothing is taken from a pair of one name, and no place is given twice" (drawn: List<Drawn>) {
-  files = archive_of(listing_of(drawn).join("\n"))
+  files = archive_of(listing_of(files_of(drawn)))
   found = take_survey(files)
   var places = Set<(Size, Text)>(), given = found.guesses.map(one => one.pair)
   for companion, file in files.companions {
@@ -660,8 +660,12 @@ test "nothing is taken from a pair of one name, and no place is given twice" (dr
 }
 
 test "if every recording has a twin, none is chosen" (drawn: List<Drawn>) {
-  twins = listing_of(drawn.filter(one => one.is_recording()), recordings_in: "y/")
-  for line in outcome((listing_of(drawn, recordings_in: "x/") + twins).join("\n")).lines() {
+  var files = files_of(drawn, recordings_in: "x/")
+  for path, size in files_of(drawn.filter(one => one.is_recording()), recordings_in: "y/") {
+    files[path] = size
+  }
+
+  for line in outcome(listing_of(files)).lines() {
     expect line.ends_with(" is lost")
       or (line.contains(" ties ") and line.count(" x/") == line.count(" y/"))
   }
@@ -759,7 +763,7 @@ table Pattern | text: Str {
 }
 
 fn survey_parts(drawn: [DrawnPart], first: FirstPart, write: fn(Part) -> Text) -> Survey {
-  var lines = Map<Text, Str>()
+  var lines = Map<Text, Text>()
   for one in drawn {
     stem = one.pattern.text.replace("#", write(first + one.later))
     sizes = if one.ending is :mp3 | :wav {
@@ -771,7 +775,7 @@ fn survey_parts(drawn: [DrawnPart], first: FirstPart, write: fn(Part) -> Text) -
     lines["{["a", "b", "Duga"][one.folder]}/{stem}{one.ending.text}"] = sizes[one.size]
   }
 
-  take_survey(archive_of(lines.map((path, contents) => "{path} = {contents}").join("\n")))
+  take_survey(archive_of(listing_of(lines)))
 }
 
 test "numbering the parts in Roman numerals changes no verdict" (
@@ -804,7 +808,7 @@ fn archive_of_guesses(edit rng: random.Rng) -> Archive {
     }
   }
 
-  archive_of(lines.map((path, contents) => "{path} = {contents}").join("\n"))
+  archive_of(listing_of(lines))
 }
 
 fn is_very_name(companion: Companion, recording: Recording) -> Bool {
