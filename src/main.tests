@@ -4,22 +4,9 @@ import server/scenarios {
   CommandResult, check_concurrent, main_host, read_file, remove_file, run_command, start_command,
   write_file,
 }
-import ./helpers { plan_line, plan_of_yeses }
-
-// Runs a scene on a machine with these files in the folder "top".
-fn with_archive(files: [(Str, Str)], scene: fn()) {
-  scenarios.run(main, autostart: false, () => {
-    for (path, contents) in files { write_file("top/{path}", contents) }
-    scene()
-  })
-}
-
-fn empty_files(paths: [Str]) -> List<(Str, Str)> { paths.map(path => (path, "")) }
-
-fn expect_report(files: [(Str, Str)], expected: Str) {
-  with_archive(files, () => {
-    expect run_command("top") == CommandResult { stdout: "{expected}\n" }
-  })
+import ./scenes/setup {
+  empty_files, ended, expect_report, expect_stopped, files_now, plan_marked, with_archive,
+  with_two_orphans, write_plan,
 }
 
 test "companions beside a recording of their name are left alone" with scenarios {
@@ -537,20 +524,6 @@ test "a plan has the survey's exit status" with scenarios {
   })
 }
 
-// The contents of each file on the machine that isn't hidden.
-fn files_now() -> Map<Text, List<u8>> {
-  var files = main_host().edit_disk(disk => copy disk.files)
-  files.retain((path, _) => not path.contains("/."))
-  files
-}
-
-// Each line is a companion, " > " and a recording.
-fn write_plan(lines: [Str], path: Str = "plan") { write_file(path, plan_of_yeses(lines)) }
-
-fn ended(exit_code: Int, lines: [Str]) -> CommandResult {
-  CommandResult { exit_code, stdout: lines.join("\n") + "\n" }
-}
-
 test "the ticket's archive is planned, applied as the listening goes on, and put back"
     with scenarios {
   files = [
@@ -668,28 +641,6 @@ test "an apply gives the reason for each companion that it leaves" with scenario
       "1 moved, 8 left.",
     ])
   })
-}
-
-const two_orphans = [
-  ("box/Duga.txt", "vulture"),
-  ("box/Sori.txt", "king"),
-  ("Kela/Duga.mp3", "sound"),
-  ("Kita/Sori.mp3", "noise"),
-]
-
-// Runs a scene in which "plan" would move both orphans.
-fn with_two_orphans(scene: fn()) {
-  with_archive(two_orphans, () => {
-    write_plan(["box/Duga.txt > Kela/Duga.mp3", "box/Sori.txt > Kita/Sori.mp3"])
-    scene()
-  })
-}
-
-fn expect_stopped(command: Str, message: Str) {
-  before = files_now()
-  result = run_command(command)
-  expect result.exit_code == 2 and result.stdout == "" and result.stderr.contains(message)
-  expect files_now() == before
 }
 
 test "a bad plan or command line stops an apply before anything moves" with scenarios {
@@ -1223,13 +1174,6 @@ test "a move that was harmless only along with one that fails is taken back" wit
     expect run_command("--undo top") == ended(0, ["moved a.md -> loose/b.md", "1 moved, 0 left."])
     expect files_now() == before
   })
-}
-
-// Each line is a companion, " > " and a recording, and `marks` has a word for each.
-fn plan_marked(marks: Str, lines: [Str]) -> CommandResult {
-  var stdout = ""
-  for at, mark in marks.words().list() { stdout.add(plan_line(mark, lines[at])) }
-  CommandResult { stdout }
 }
 
 test "--yes-from marks the lines that have its points" with scenarios {
