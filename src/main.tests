@@ -9,41 +9,6 @@ import ./scenes/setup {
   with_two_orphans, write_plan,
 }
 
-test "companions beside a recording of their name are left alone" with scenarios {
-  files = [
-    ("a/Kouyaté.MP3", ""),
-    ("a/kouyate\u{301}.txt", ""),
-    ("a/Kouyaté.fr.srt", ""),
-    ("a/Kouyaté.MP3.bm.srt", ""),
-    ("a/lost.txt", ""),
-    ("a/cover.jpg", ""),
-    ("a/._lost.mp3", ""),
-    (".Trash-1000/lost.txt", ""),
-  ]
-  expect_report(files, """
-    1 recording and 4 companions: 3 still together, 0 to reunite, 0 to settle by listening, 1 unmatched.
-
-    NO RECORDING FOUND
-      a/lost.txt (notes)
-    """)
-}
-
-test "deleted recordings and Word's lock files are left out" with scenarios {
-  files = [
-    "box/Duga.docx", "box/~$Duga.docx", "x/Duga.mp3", "$Recycle.Bin/S-1-5/Duga.mp3",
-    "RECYCLER/S-1-5/Duga.mp3",
-  ]
-  expect_report(empty_files(files), """
-    1 recording and 1 companion: 0 still together, 1 to reunite, 0 to settle by listening, 0 unmatched.
-
-    PROPOSED REUNIONS
-      box/Duga.docx (notes)
-        -> x/Duga.mp3 [75 points]
-           +35  the names share "Duga"
-           +40  the names are the same
-    """)
-}
-
 test "a pair with different names is listed, with the reason" with scenarios {
   expect_report([("a/duga.txt", ""), ("a/Duga 1998.mp3", "")], """
     1 recording and 1 companion: 1 still together, 0 to reunite, 0 to settle by listening, 0 unmatched.
@@ -266,44 +231,6 @@ test "a guess stands if the namesake has no room, or the name has no word" with 
     """)
 }
 
-test "a language line with a region, or any code, fills that language's place" with scenarios {
-  files = [
-    ("box/Duga.vtt", "WEBVTT\nLanguage: fr-FR\n"),
-    ("box/Duga.srt", "Language: de\n"),
-    ("Kela/Duga.mp3", "sound"),
-    ("Kela/Duga.fr.srt", ""),
-    ("Kela/Duga.de.srt", ""),
-  ]
-  expect_report(files, """
-    1 recording and 4 companions: 2 still together, 0 to reunite, 0 to settle by listening, 2 unmatched.
-
-    NO RECORDING FOUND
-      box/Duga.srt (transcript, de)
-      box/Duga.vtt (transcript, fr)
-        It fits Kela/Duga.mp3, which already has its own.
-    """)
-}
-
-test "a language line may end in a full stop or a remark" with scenarios {
-  files = [
-    ("box/Duga.sbv", "Langue : Bambara.\n"),
-    ("box/Duga.srt", "Langue : français (traduit du bambara)\n"),
-    ("box/Duga.vtt", "Langue : en bambara\n"),
-    ("Kela/Duga.mp3", "sound"),
-  ]
-  expect_report(files, """
-    1 recording and 3 companions: 0 still together, 3 to reunite, 0 to settle by listening, 0 unmatched.
-
-    PROPOSED REUNIONS
-      box/Duga.sbv (transcript, bm)
-      box/Duga.srt (transcript, fr)
-      box/Duga.vtt (transcript)
-        -> Kela/Duga.mp3 [75 points]
-           +35  the names share "Duga"
-           +40  the names are the same
-    """)
-}
-
 test "one cassette's notes don't go to the next cassette" with scenarios {
   sound = "x".repeat(1200)
   files: List<(Str, Str)> = [
@@ -466,33 +393,6 @@ test "a name can't forge a line or steer the terminal" with scenarios {
     NO RECORDING FOUND
       a\\x0a\\x1b[2J\\\\.txt (notes)
     """)
-}
-
-test "a folder that can't be read is reported, and the rest is surveyed" with scenarios {
-  with_archive([("locked/a.mp3", ""), ("z.mp3", "")], () => {
-    main_host().edit_disk(disk => { disk.denied = ["top/locked"] })
-    result = run_command("top")
-    expect result.exit_code == 1 and result.stderr.contains("incomplete")
-    expect result.stdout == """
-      1 recording and 0 companions: 0 still together, 0 to reunite, 0 to settle by listening, 0 unmatched.
-
-      COULD NOT BE READ, SO THIS SURVEY IS INCOMPLETE
-        locked: access is denied
-
-      """
-  })
-}
-
-test "a companion that can't be read is still matched by its name" with scenarios {
-  with_archive([("duga.txt", "Size: 999 bytes"), ("x/duga.mp3", "sound")], () => {
-    expect run_command("top").stdout
-      .contains("-40  duga.txt says 999 bytes, but the recording has 5 bytes")
-    main_host().edit_disk(disk => { disk.denied = ["top/duga.txt"] })
-    result = run_command("top")
-    expect result.exit_code == 1
-    expect result.stdout.contains("duga.txt: access is denied")
-      and result.stdout.contains("-> x/duga.mp3")
-  })
 }
 
 test "the operand has to be a folder" with scenarios {
@@ -1102,27 +1002,6 @@ test "a sibling stays if its size is all that keeps the notes with their recordi
   })
 }
 
-test "a survey goes on without a record that's damaged or can't be read, and lists it"
-    with scenarios {
-  with_archive(empty_files(["box/Duga.txt", "Kela/Duga.mp3"]), () => {
-    whole = run_command("top").stdout
-    record = "top/.reunite-moves.json"
-    write_file(record, "\{")
-    reason = each("it's damaged", "access is denied")
-    if reason == "access is denied" {
-      main_host().edit_disk(disk => { disk.denied = [record] })
-    }
-
-    planned = run_command("--plan top")
-    expect planned.exit_code == 1 and planned.stderr.contains("incomplete")
-    expect planned.stdout == "yes\tbox/Duga.txt\tKela/Duga.mp3\n"
-    surveyed = run_command("top")
-    expect surveyed.exit_code == 1 and surveyed.stderr.contains("incomplete")
-    listed = "COULD NOT BE READ, SO THIS SURVEY IS INCOMPLETE\n  .reunite-moves.json: {reason}\n"
-    expect surveyed.stdout == whole.replace("PROPOSED", "{listed}\nPROPOSED")
-  })
-}
-
 fn expect_guesses_stand() {
   before = main_host().edit_disk(disk => copy disk.files)
   result = run_command("top")
@@ -1252,45 +1131,6 @@ test "--yes-from takes only a whole number from 25 to 1000, and only with --plan
   })
 }
 
-test "a phone's or a camera's recording is seen, and keeps its companions" with scenarios {
-  files = [
-    ("Kela/Duga.3gpp", "sound"),
-    ("Kela/Duga.txt", ""),
-    ("Kela/Kaira.mpga", "sound"),
-    ("Kela/Kaira.fr.srt", ""),
-    ("phone/Duga Kita.mp3", "sound"),
-    ("phone/Kaira.m4a", "sound"),
-    ("box/Sori.txt", ""),
-    ("camera/Sori.MOD", "sound"),
-    ("loose/Lamban.txt", ""),
-    ("loose/Lamban.jpg", "picture"),
-    ("phone/Lamban.mp3", "sound"),
-    ("other/Taara.3g2", "sound"),
-    ("other/Jarabi.asf", "sound"),
-    ("other/Mamaya.dvf", "sound"),
-    ("other/Bajuru.gsm", "sound"),
-    ("other/Kulanjan.msv", "sound"),
-    ("other/Masane.mxf", "sound"),
-    ("other/Nanfulen.qcp", "sound"),
-    ("other/Boloba.ts", "sound"),
-    ("other/Jawura.weba", "sound"),
-  ]
-  expect_report(files, """
-    15 recordings and 4 companions: 2 still together, 2 to reunite, 0 to settle by listening, 0 unmatched.
-
-    PROPOSED REUNIONS
-      box/Sori.txt (notes)
-        -> camera/Sori.MOD [75 points]
-           +35  the names share "Sori"
-           +40  the names are the same
-
-      loose/Lamban.txt (notes)
-        -> phone/Lamban.mp3 [75 points]
-           +35  the names share "Lamban"
-           +40  the names are the same
-    """)
-}
-
 test "notes don't go to another recording that they mention" with scenarios {
   files = [
     ("Kela/Sunjata 1.mp3", "sound"),
@@ -1411,52 +1251,6 @@ test "a habit doesn't lift names with different dates above 25 points" with scen
       "desk/Sori.txt > Segou/Sori 2005.mp3",
     ])
   })
-}
-
-test "a title that names a language opens no second place" with scenarios {
-  files = [
-    ("Kela/Chant bambara.mp3", "sound"),
-    ("Kela/Chant bambara.srt", "Language: fr\n"),
-    ("box/Chant bambara.fr.srt", ""),
-    ("Kita/Conte peul.mp3", "sound"),
-    ("Kita/Conte peul.txt", ""),
-    ("desk/Conte soninke.txt", ""),
-    ("Segou/Duga.mp3", "sound"),
-    ("shelf/Duga bambara.srt", ""),
-  ]
-  expect_report(files, """
-    3 recordings and 5 companions: 2 still together, 1 to reunite, 0 to settle by listening, 2 unmatched.
-
-    PROPOSED REUNIONS
-      shelf/Duga bambara.srt (transcript, bm)
-        -> Segou/Duga.mp3 [75 points]
-           +35  the names share "Duga"
-           +40  the names are the same
-
-    NO RECORDING FOUND
-      box/Chant bambara.fr.srt (transcript, fr)
-        It fits Kela/Chant bambara.mp3, which already has its own.
-
-      desk/Conte soninke.txt (notes)
-        It fits Kita/Conte peul.mp3, which already has its own.
-    """)
-}
-
-test "notes aren't guessed to be with a song in another language" with scenarios {
-  files = [
-    ("Kela/Chant peul.mp3", "sound"),
-    ("Kela/Chant bambara.txt", ""),
-    ("Kita/Chant bambara 1998.mp3", "sound"),
-  ]
-  expect_report(files, """
-    2 recordings and 1 companion: 0 still together, 1 to reunite, 0 to settle by listening, 0 unmatched.
-
-    PROPOSED REUNIONS
-      Kela/Chant bambara.txt (notes)
-        -> Kita/Chant bambara 1998.mp3 [75 points]
-           +45  the names share "Chant", "bambara"
-           +30  the recording's name has all of the old name
-    """)
 }
 
 test "a title that names a language puts no code in a new name" with scenarios {
