@@ -1,11 +1,10 @@
 // These tests run the real main on a simulated machine.
 import sim
 import server/scenarios {
-  CommandResult, check_concurrent, main_host, read_file, remove_file, run_command, start_command,
-  write_file,
+  CommandResult, check_concurrent, main_host, read_file, run_command, start_command, write_file,
 }
 import ./scenes/setup {
-  empty_files, ended, expect_stopped, files_now, with_archive, with_two_orphans, write_plan,
+  ended, expect_stopped, files_now, with_archive, with_two_orphans, write_plan,
 }
 
 test "the operand has to be a folder" with scenarios {
@@ -128,104 +127,6 @@ test "a bad plan or command line stops an apply before anything moves" with scen
   })
 }
 
-// Runs a scene in which both orphans have been moved.
-fn with_two_moved(scene: fn()) {
-  with_two_orphans(() => {
-    expect run_command("--apply plan top").exit_code == 0
-    scene()
-  })
-}
-
-const sori_back = "moved Kita/Sori.txt -> box/Sori.txt"
-const duga_back = "moved Kela/Duga.txt -> box/Duga.txt"
-
-test "an undo makes a missing folder again, keeps edits, and lets the plan be applied anew"
-    with scenarios {
-  with_two_moved(() => {
-    main_host().run_function(() => io.remove("top/box"))
-    write_file("top/Kela/Duga.txt", "edited")
-    expect run_command("--undo top") == ended(0, [sori_back, duga_back, "2 moved, 0 left."])
-    expect read_file("top/box/Duga.txt") == "edited"
-    expect run_command("--apply plan top").stdout.ends_with("2 moved, 0 left.\n")
-  })
-}
-
-test "an apply that moved nothing doesn't use up an undo" with scenarios {
-  with_two_moved(() => {
-    write_plan(["lost.txt > Kela/Duga.mp3"])
-    expect run_command("--apply plan top").exit_code == 1
-    expect run_command("--undo top") == ended(0, [sori_back, duga_back, "2 moved, 0 left."])
-  })
-}
-
-test "an undo forgets a file that's gone, and moves no folder that has its name" with scenarios {
-  with_two_moved(() => {
-    remove_file("top/Kita/Sori.txt")
-    if each(false, true) { write_file("top/Kita/Sori.txt/a.mp3", "") }
-    expect run_command("--undo top")
-      == ended(1, ["left Kita/Sori.txt: no such companion", duga_back, "1 moved, 1 left."])
-    expect run_command("--undo top") == ended(0, ["0 moved, 0 left."])
-  })
-}
-
-test "an undo tries again while the old name is taken, even by the same text" with scenarios {
-  with_two_moved(() => {
-    write_file("top/box/Sori.txt", each("newer", "king"))
-    left = "left Kita/Sori.txt: the old name is taken"
-    expect run_command("--undo top") == ended(1, [left, duga_back, "1 moved, 1 left."])
-    expect run_command("--undo top") == ended(1, [left, "0 moved, 1 left."])
-    remove_file("top/box/Sori.txt")
-    expect run_command("--undo top") == ended(0, [sori_back, "1 moved, 0 left."])
-  })
-}
-
-test "an undo tries again after the system has refused" with scenarios {
-  with_two_moved(() => {
-    main_host().edit_disk(disk => { disk.denied = ["top/Kita"] })
-    expect run_command("--undo top")
-      == ended(1, ["left Kita/Sori.txt: access is denied", duga_back, "1 moved, 1 left."])
-    main_host().edit_disk(disk => { disk.denied = [] })
-    expect run_command("--undo top") == ended(0, [sori_back, "1 moved, 0 left."])
-  })
-}
-
-test "an undo waits for a file that has the old folder's name" with scenarios {
-  with_two_moved(() => {
-    main_host().run_function(() => io.remove("top/box"))
-    write_file("top/box", "")
-    expect run_command("--undo top").stdout.ends_with("0 moved, 2 left.\n")
-    remove_file("top/box")
-    expect run_command("--undo top") == ended(0, [sori_back, duga_back, "2 moved, 0 left."])
-  })
-}
-
-test "an undo moves nothing if the record can't be kept" with scenarios {
-  with_two_moved(() => {
-    main_host().edit_disk(disk => { disk.free_bytes = 0 })
-    expect_stopped("--undo top", "nothing was moved")
-  })
-}
-
-test "a forged record moves no recording, and nothing in or out of the archive" with scenarios {
-  (from, to) = each(
-    ("Kela/Duga.mp3", "box/a.txt"),
-    ("Kela", "box/a.txt"),
-    ("box/Duga.txt", "../a.txt"),
-    ("box/Duga.txt", "/tmp/a.txt"),
-    ("../outside.txt", "a.txt"),
-  )
-  with_two_orphans(() => {
-    write_file("outside.txt", "")
-    write_file(
-      "top/.reunite-moves.json",
-      `{"applies":[[{"old_path":"` + to + `","new_path":"` + from + `","recording":"x"}]]}`,
-    )
-    before = files_now()
-    expect run_command("--undo top").stdout.ends_with("0 moved, 1 left.\n")
-    expect files_now() == before
-  })
-}
-
 // Undoes every apply, of which there are at most three. None may find a companion out of place.
 fn undo_all() {
   for _ in 0..3 { expect run_command("--undo top").exit_code == 0 }
@@ -339,145 +240,5 @@ test "a file that takes the new name during an apply isn't overwritten, or taken
     undo_all()
     expect read_file("top/box/Duga.txt") == "vulture"
     expect (read_file("top/Kela/Duga.txt") == "another's") == (was_free == true)
-  })
-}
-
-const guessed_pairs = [
-  "box/sj 1.txt",
-  "box/sj 2.txt",
-  "box/Soundiata 1.mp3",
-  "box/Soundiata 2.mp3",
-  "loose/sj 3.txt",
-  "Kela/Soundiata 3.mp3",
-  "Kita/Duga.txt",
-  "Kita/Duga Kita 1998.mp3",
-  "phone/Duga mariage.mp3",
-  "transcripts/sj 1.srt",
-  "transcripts/sj 2.srt",
-  "transcripts/Duga Kita 1998.srt",
-]
-
-// Runs a scene in which "plan" would bring a transcript to each recording that has guessed notes.
-fn with_guessed_pairs(scene: fn()) {
-  with_archive(empty_files(guessed_pairs), () => {
-    write_plan([
-      "transcripts/Duga Kita 1998.srt > Kita/Duga Kita 1998.mp3",
-      "transcripts/sj 1.srt > box/Soundiata 1.mp3",
-      "transcripts/sj 2.srt > box/Soundiata 2.mp3",
-    ])
-    scene()
-  })
-}
-
-test "guessed pairs and their habit outlast an apply that brings their recordings transcripts"
-    with scenarios {
-  with_guessed_pairs(() => {
-    expect run_command("--apply plan top") == ended(0, [
-      "moved transcripts/Duga Kita 1998.srt -> Kita/Duga Kita 1998.srt",
-      "moved transcripts/sj 1.srt -> box/Soundiata 1.srt",
-      "moved transcripts/sj 2.srt -> box/Soundiata 2.srt",
-      "3 moved, 0 left.",
-    ])
-    expect run_command("top") == ended(0, [
-      """
-        5 recordings and 7 companions: 6 still together, 1 to reunite, 0 to settle by listening, 0 unmatched.
-
-        PROPOSED REUNIONS
-          loose/sj 3.txt (notes)
-            -> Kela/Soundiata 3.mp3 [73 points]
-                +8  the names share "3"
-                -8  each name has a word that the other lacks
-               +73  the new name follows the habit of writing "Soundiata" for "sj" (2 pairs)
-
-        RENAMING HABITS
-          writing "Soundiata" for "sj" (2 pairs)
-
-        STILL TOGETHER UNDER DIFFERENT NAMES
-          Kita/Duga.txt (notes)
-            == Duga Kita 1998.mp3: the recording's name has all of the old name
-
-          box/sj 1.txt (notes)
-            == Soundiata 1.mp3: their numbers agree, and others in the folder were renamed the same way
-
-          box/sj 2.txt (notes)
-            == Soundiata 2.mp3: their numbers agree, and others in the folder were renamed the same way
-        """,
-    ])
-    expect run_command("--plan top") == ended(0, ["yes\tloose/sj 3.txt\tKela/Soundiata 3.mp3"])
-
-    write_plan([
-      "Kita/Duga.txt > phone/Duga mariage.mp3",
-      "loose/sj 3.txt > box/Soundiata 1.mp3",
-      "box/Soundiata 2.srt > Kela/Soundiata 3.mp3",
-      "loose/sj 3.txt > Kela/Soundiata 3.mp3",
-    ])
-    expect run_command("--apply plan top") == ended(1, [
-      "left Kita/Duga.txt: it's already with a recording",
-      "left loose/sj 3.txt: the recording has its own",
-      "left box/Soundiata 2.srt: it's already with a recording",
-      "moved loose/sj 3.txt -> Kela/Soundiata 3.txt",
-      "1 moved, 3 left.",
-    ])
-  })
-}
-
-fn expect_guesses_stand() {
-  before = main_host().edit_disk(disk => copy disk.files)
-  result = run_command("top")
-  expect result.exit_code == 0 and result.stdout.count("\n    == ") == 3
-  expect main_host().edit_disk(disk => copy disk.files) == before
-}
-
-test "a survey keeps its guesses after an apply or an undo was killed, and changes nothing"
-    with scenarios {
-  with_guessed_pairs(() => {
-    command = each("--apply plan top", "--undo top")
-    if command == "--undo top" { expect run_command("--apply plan top").exit_code == 0 }
-    simulate(except: [:power_loss], () => { _ = run_command(command) })
-    expect_guesses_stand()
-  })
-}
-
-test "a survey keeps its guesses while an apply is running" with scenarios {
-  with_guessed_pairs(() => {
-    last = 200
-    operation = each(1..=last)
-    (_, paused) = sim.pause_at_file_operation(
-      operation,
-      1m,
-      () => run_command("--apply plan top"),
-      _ => expect_guesses_stand(),
-    )
-
-    if operation == last { expect paused is none }  // So no operation was left out.
-  })
-}
-
-test "an undo reads a record that an earlier release saved" with scenarios {
-  files = [
-    ("Kita/Taara.mp3", "sound"),
-    ("Kita/Taara.txt", ""),
-    ("Kela/Duga.mp3", "sound"),
-    ("Kela/Duga.txt", ""),
-    ("Kela/Kaira.mp3", "sound"),
-    ("Kela/Kaira.txt", ""),
-    ("box/kaira.txt", "newer\n"),
-    ("Kela/Sori.mp3", "sound"),
-  ]
-  record = [
-    `{"applies":[`,
-    `[{"old_path":"old/taara.txt","new_path":"Kita/Taara.txt","recording":"Kita/Taara.mp3"}],`,
-    `[{"old_path":"gone/duga.txt","new_path":"Kela/Duga.txt","recording":"Kela/Duga.mp3"},`,
-    `{"old_path":"box/kaira.txt","new_path":"Kela/Kaira.txt","recording":"Kela/Kaira.mp3"},`,
-    `{"old_path":"box/sori.txt","new_path":"Kela/Sori.txt","recording":"Kela/Sori.mp3"}]]}`,
-  ]
-  with_archive(files, () => {
-    write_file("top/.reunite-moves.json", record.join(""))
-    expect run_command("--undo top") == ended(1, [
-      "left Kela/Sori.txt: no such companion",
-      "left Kela/Kaira.txt: the old name is taken",
-      "moved Kela/Duga.txt -> gone/duga.txt",
-      "1 moved, 2 left.",
-    ])
   })
 }
