@@ -2,6 +2,7 @@
 import random
 import ./archive { Archive, Companion }
 import ./clues { clues_in }
+import ./evidence { Evidence }
 import ./extensions { role_of }
 import ./locations { Location }
 import ./plan { Request }
@@ -70,6 +71,11 @@ pub fn outcome(listing: Str) -> Text {
   }
 
   lines.join("\n")
+}
+
+// The evidence for the first companion and the first recording.
+pub fn evidence_for(listing: Str) -> List<Evidence> {
+  take_survey(archive_of(listing)).evidence[Pair { companion: 0, recording: 0 }]
 }
 
 // Draws a listing in which many pairs are guessed, on every ground, and lean on other companions.

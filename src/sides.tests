@@ -1,6 +1,8 @@
 import ./comparisons { compared }
 import ./fragments { keys_of }
+import ./helpers { archive_of, outcome }
 import ./splitting { fragments_of }
+import ./survey { take_survey }
 
 // The sidings of the name's lone letters.
 fn sidings_in(name: Str) -> List<Siding> {
@@ -47,4 +49,48 @@ test "a lone C may be side C, unless its name has a side" {
 test "a side C that both have doesn't hide that tape A isn't tape B" {
   expect compared("Tape A Duga face C", "Tape B Duga face C").conflict() == :side
   expect compared("Tape B Duga face C", "Tape A Duga face C").conflict() == :side
+}
+
+test "the word à isn't side A" {
+  expect outcome("duga kela face A.txt\nx/Duga à Kéla face B.mp3") == "duga kela face A.txt is lost"
+  expect outcome("Duga à Kéla.txt\nx/duga kela face A.mp3\nx/duga kela face B.mp3")
+    == "Duga à Kéla.txt ties x/duga kela face A.mp3 | x/duga kela face B.mp3"
+}
+
+const sided_names = [
+  "Duga Kela face #",
+  "Duga Kela #",
+  "Side # - Duga Kela",
+  "Duga à Kéla face #",
+  "DUGA A KELA FACE #",
+  "duga_a_kela_#",
+  "Face # - Duga a la radio Kela",
+]
+
+test "the other side is never offered, and the same side is, whatever words the names have" {
+  for before in sided_names {
+    for after in sided_names {
+      for (side, other) in [("A", "B"), ("B", "A")] {
+        notes = "{before.replace("#", side)}.txt"
+        expect outcome("{notes}\nx/{after.replace("#", other)}.mp3") == "{notes} is lost"
+        expect outcome("{notes}\nx/{after.replace("#", side)}.mp3")
+          == "{notes} -> x/{after.replace("#", side)}.mp3"
+      }
+    }
+  }
+}
+
+test "sides C and D fare as A and B do, wherever they follow face or side" {
+  labeled =
+    sided_names.filter(name => name.lower_ascii().replace("side", "face").contains("face #"))
+  for before in labeled {
+    for after in labeled {
+      listing = "{before}.txt\nx/{after}.mp3\ny/{after.replace("#", "@")}.mp3"
+      expected = take_survey(archive_of(listing.replace("#", "B").replace("@", "A"))).verdicts
+      for (side, other) in [("C", "D"), ("d", "c"), ("C", "A"), ("B", "D")] {
+        files = archive_of(listing.replace("#", side).replace("@", other))
+        expect take_survey(files).verdicts == expected
+      }
+    }
+  }
 }

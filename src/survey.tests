@@ -1,7 +1,8 @@
 import random
 import ./archive { Companion }
-import ./helpers { archive_of, listing_of, listing_of_guesses, outcome }
+import ./helpers { archive_of, evidence_for, listing_of, listing_of_guesses, outcome }
 import ./locations { Location }
+import ./numerals { Part, numeral }
 import ./recordings { Recording }
 import ./verdicts { Fit }
 
@@ -28,151 +29,9 @@ test "another part, side or year of the same piece isn't offered" {
   expect outcome("sunjata {before}.txt\nx/sunjata {after}.mp3") == "sunjata {before}.txt is lost"
 }
 
-test "the word à isn't side A" {
-  expect outcome("duga kela face A.txt\nx/Duga à Kéla face B.mp3") == "duga kela face A.txt is lost"
-  expect outcome("Duga à Kéla.txt\nx/duga kela face A.mp3\nx/duga kela face B.mp3")
-    == "Duga à Kéla.txt ties x/duga kela face A.mp3 | x/duga kela face B.mp3"
-}
-
-const sided_names = [
-  "Duga Kela face #",
-  "Duga Kela #",
-  "Side # - Duga Kela",
-  "Duga à Kéla face #",
-  "DUGA A KELA FACE #",
-  "duga_a_kela_#",
-  "Face # - Duga a la radio Kela",
-]
-
-test "the other side is never offered, and the same side is, whatever words the names have" {
-  for before in sided_names {
-    for after in sided_names {
-      for (side, other) in [("A", "B"), ("B", "A")] {
-        notes = "{before.replace("#", side)}.txt"
-        expect outcome("{notes}\nx/{after.replace("#", other)}.mp3") == "{notes} is lost"
-        expect outcome("{notes}\nx/{after.replace("#", side)}.mp3")
-          == "{notes} -> x/{after.replace("#", side)}.mp3"
-      }
-    }
-  }
-}
-
-test "sides C and D fare as A and B do, wherever they follow face or side" {
-  labeled =
-    sided_names.filter(name => name.lower_ascii().replace("side", "face").contains("face #"))
-  for before in labeled {
-    for after in labeled {
-      listing = "{before}.txt\nx/{after}.mp3\ny/{after.replace("#", "@")}.mp3"
-      expected = take_survey(archive_of(listing.replace("#", "B").replace("@", "A"))).verdicts
-      for (side, other) in [("C", "D"), ("d", "c"), ("C", "A"), ("B", "D")] {
-        files = archive_of(listing.replace("#", side).replace("@", other))
-        expect take_survey(files).verdicts == expected
-      }
-    }
-  }
-}
-
-test "another tape isn't offered when its number is in its folder's name" {
-  expect outcome("Sunjata Kela 1 face A.txt\nx/Sunjata Kela 2/Face A.mp3")
-    == "Sunjata Kela 1 face A.txt is lost"
-}
-
 test "another day isn't offered when a date has no leading zeros" {
   expect outcome("duga kela 5.3.1998.txt\nx/duga kela 1998-04-15.mp3")
     == "duga kela 5.3.1998.txt is lost"
-}
-
-test "a recording is offered just if its numbers agree, wherever its folder's name ends" {
-  (name, path) = each(
-    ("Sunjata Kela # face A @", "Sunjata Kela #/Face A @"),
-    ("Sunjata Kela # piste @", "Sunjata Kela #/Piste @"),
-    ("Sunjata Kela # @", "Sunjata Kela # @/audio"),
-    ("Sunjata Kela 199# piste @", "Sunjata Kela 199#/@"),
-  )
-  for tape in 1..=3 {
-    for track in 1..=3 {
-      notes = "{name.replace("#", "1").replace("@", "2")}.txt"
-      said = outcome("{notes}\nx/{path.replace("#", "{tape}").replace("@", "{track}")}.mp3")
-      expect said.starts_with(
-        if (tape, track) == (1, 2) { "{notes} -> " } else { "{notes} is lost" }
-      )
-    }
-  }
-}
-
-// A folder's name, two things that # may stand for, and what those are.
-const numbered_folders = [
-  ("Cassette #", "12", "13", "number"),
-  ("Sunjata #", "1", "II", "number"),
-  ("#", "7", "8", "number"),
-  ("Tape 3 side #", "1", "2", "number"),
-  ("Kela #", "1998", "1999", "year"),
-  ("# Kela", "1998-03-12", "13.03.1998", "date"),
-  ("Duga face #", "A", "B", "side"),
-]
-
-// A companion and its recording, with no word in either name.
-const bare_names = [
-  ("Piste 1.txt = ", "Piste 1.mp3"),
-  ("Face A.fr.srt = ", "face_a.wav"),
-  ("03.txt = ", "Track 3.mp3"),
-  ("REC001_fr.txt = ", "REC001.mp3"),
-  ("notes.txt = ", "audio.mp3"),
-  ("notes.txt = File: ZOOM0012.WAV", "ZOOM0012.WAV"),
-]
-
-fn evidence_for(listing: Str) -> List<Evidence> {
-  take_survey(archive_of(listing)).evidence[Pair { companion: 0, recording: 0 }]
-}
-
-test "a bare name is worth nothing in another tape's folder, and an exact size as much as ever" {
-  for (folder, one, another, sort) in numbered_folders {
-    for (companion, recording) in bare_names {
-      notes = "old/{folder.replace("#", one)}/{companion}"
-      other_tape = "new/{folder.replace("#", another).upper_ascii()}/{recording}"
-      expect outcome("{notes}\n{other_tape}").ends_with(" is lost")
-      [name, size] = evidence_for("{notes}|5000 bytes\n{other_tape} = 5000")
-        else panic("{notes} has other evidence")
-      expect (name.points, size.points) == (0, 100)
-      expect name.text == "the names don't count, as each has a different {sort}"
-    }
-  }
-}
-
-test "with any tapes lost, the notes of each go to its own tracks or to none" {
-  (folder, _, _, _) = numbered_folders[each(0..4)]
-  for kept in 0..8 {
-    var lines = List<Text>(), expected = List<Text>()
-    for tape in 1..=3 {
-      for track in 1..=3 {
-        stem = "{folder.replace("#", "{tape}")}/Piste {track}"
-        lines.push("old/{stem}.txt")
-        if (kept >> (tape - 1)) & 1 == 0 {
-          expected.push("old/{stem}.txt is lost")
-        } else {
-          lines.push("new/{stem}.mp3")
-          expected.push("old/{stem}.txt -> new/{stem}.mp3")
-        }
-      }
-    }
-
-    expect outcome(lines.join("\n")) == expected.join("\n")
-  }
-}
-
-test "a name counts if either has a word, or the folders differ in more or less than a number" {
-  listing = each(
-    "Cassette 12/Piste 1.txt\nphone/Piste 1.mp3",
-    "Cassette 12/Piste 1.txt\nBande 13/Piste 1.mp3",
-    "Cassette 12/Piste 1.txt\nCassette 13 copie/Piste 1.mp3",
-    "Cassette 12/Piste 1.txt\nCassette/Piste 1.mp3",
-    "Cassette 12/Piste 1.txt\nCassette 12 1998/Piste 1.mp3",
-    "Cassette 12/Piste 1.txt\nCassette XII/Piste 1.mp3",
-    "Cassette 12/Piste 1.txt\nPiste 1.mp3",
-    "Cassette 12/Piste 1.txt\nCassette 13/Piste 1 duga.mp3",
-    "Duga 12/Duga piste 1.txt\nDuga 13/Piste 1.mp3",
-  )
-  expect evidence_for(listing)[0].text.contains("the names share")
 }
 
 fn ways_to_write(day: Int, month: Part) -> List<Text> {
@@ -668,81 +527,6 @@ test "if every recording has a twin, none is chosen" (drawn: List<Drawn>) {
   for line in outcome(listing_of(files)).lines() {
     expect line.ends_with(" is lost")
       or (line.contains(" ties ") and line.count(" x/") == line.count(" y/"))
-  }
-}
-
-type Part = Int where 1 <= it <= 39
-
-const numerals = """
-  I II III IV V VI VII VIII IX X XI XII XIII XIV XV XVI XVII XVIII XIX XX XXI XXII XXIII XXIV XXV
-  XXVI XXVII XXVIII XXIX XXX XXXI XXXII XXXIII XXXIV XXXV XXXVI XXXVII XXXVIII XXXIX
-  """
-
-fn numeral(part: Part) -> Text { numerals.words().list()[part - 1] }
-
-test "a part's notes go to that part and to no other, however each is numbered" {
-  for part in 1..=39 {
-    for other in 1..=39 {
-      for written in [numeral(other), numeral(other).lower_ascii(), "{other}"] {
-        notes = "a/duga {numeral(part)}.txt"
-        recording = "x/duga {written}.mp3"
-        expect outcome("{notes}\n{recording}")
-          == if part == other { "{notes} -> {recording}" } else { "{notes} is lost" }
-      }
-    }
-  }
-}
-
-test "SunjataII isn't taken for SunjataI" {
-  expect outcome("a/SunjataII.txt\nx/SunjataI.mp3") == "a/SunjataII.txt maybe x/SunjataI.mp3"
-  expect outcome("a/SunjataII.txt\na/SunjataI.mp3\nx/SunjataII.mp3")
-    == "a/SunjataII.txt -> x/SunjataII.mp3"
-}
-
-test "no two parts have the same name when their numerals are joined to other letters" {
-  pattern = each("Duga#", "DUGA#", "Duga #e partie")
-  for part in 1..=39 {
-    for other in 1..=39 {
-      notes = "a/{pattern.replace("#", numeral(part))}.txt"
-      said = outcome("{notes}\nx/{pattern.replace("#", numeral(other))}.mp3")
-      expect said.contains(" -> ") == (part == other)
-    }
-  }
-}
-
-test "a pair of one name needs the same spelling of its number" {
-  expect outcome("duga II.txt\nduga ii.mp3") == ""
-  expect outcome("duga II.txt\nduga 2.mp3") == "duga II.txt is with duga 2.mp3"
-}
-
-test "a numeral after a dot finds its part" {
-  expect outcome("duga.ii.txt\nx/duga I.mp3\nx/duga 2.mp3") == "duga.ii.txt -> x/duga 2.mp3"
-}
-
-test "a numeral after a language tag isn't its region" {
-  expect outcome("duga.fr-II.srt\nx/duga I.mp3") == "duga.fr-II.srt is lost"
-}
-
-test "wherever a numeral stands among the tags, it's read as its digits would be" {
-  name = each(
-    "duga.#.txt",
-    "duga.#.fr.srt",
-    "duga.#.mp3.txt",
-    "duga.#-FR.srt",
-    "duga.#_notes.txt",
-    "duga.fr.#.srt",
-    "duga.fr-#.srt",
-    "duga.de_#.srt",
-    "duga.en-US.#.srt",
-  )
-  for part in 1..=39 {
-    others = "duga.mp3\nx/duga {part}.mp3\nx/duga {part + 1}.mp3"
-    in_digits = archive_of("{name.replace("#", "{part}")}\n{others}")
-    for written in [numeral(part), numeral(part).lower_ascii()] {
-      in_numerals = archive_of("{name.replace("#", written)}\n{others}")
-      expect in_numerals.companions[0].label.slot == in_digits.companions[0].label.slot
-      expect take_survey(in_numerals).verdicts == take_survey(in_digits).verdicts
-    }
   }
 }
 
