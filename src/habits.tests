@@ -1,5 +1,5 @@
 import ./comparisons { compare }
-import ./helpers { archive_of, listing_of }
+import ./helpers { archive_of, listing_of, outcome }
 import ./splitting { fragments_of, title_of }
 import ./survey { take_survey }
 
@@ -67,4 +67,55 @@ fn habits_in(renamings: [Renaming], formats: [Str]) -> List<Habit> {
 
 test "keeping each recording in more formats changes no habit" (renamings: List<Renaming>) {
   expect habits_in(renamings, ["wav", "mp3", "flac"]) == habits_in(renamings, ["wav"])
+}
+
+test "a habit finds a recording that shares no word with its companion" {
+  orphan = "b/sj 7.txt\nx/Sunjata 7.mp3\nx/Janjon 7.mp3"
+  expect outcome(orphan) == "b/sj 7.txt is lost"
+  expect outcome("a/sj 1.txt\na/sj 2.txt\na/Sunjata 1.mp3\na/Sunjata 2.mp3\n{orphan}")
+    .ends_with("b/sj 7.txt -> x/Sunjata 7.mp3")
+}
+
+test "pairs that were renamed together show habits in their text" {
+  orphan = "b/duga.txt\nx/duga kela.mp3\nx/duga kita.mp3"
+  teachers = """
+    a/kaira kela.mp3
+    a/kaira kela.txt = File: kaira.wav
+    a/yiri kela.mp3
+    a/yiri kela.txt = File: yiri.wav
+    """
+  expect outcome(orphan) == "b/duga.txt ties x/duga kela.mp3 | x/duga kita.mp3"
+  expect outcome("{teachers}\n{orphan}") == "b/duga.txt -> x/duga kela.mp3"
+}
+
+test "two companions of one recording aren't a habit" {
+  expect outcome(
+    "a/yiri.txt\na/yiri.srt\na/yiri kela.mp3\nb/duga.txt\nx/duga kela.mp3\nx/duga kita.mp3"
+  ).contains("b/duga.txt ties")
+}
+
+test "a recorder's name that gave way to a title and a new number teaches no habit" {
+  expect outcome("""
+    a/duga 1.txt = File: ZOOM0012.WAV
+    a/duga 1.wav
+    a/duga 2.txt = File: ZOOM0013.WAV
+    a/duga 2.wav
+    b/ZOOM0003.txt
+    x/ZOOM0003.WAV
+    y/duga 3.wav
+    """)
+    == "b/ZOOM0003.txt -> x/ZOOM0003.WAV"
+}
+
+test "one recording in two formats isn't a habit" {
+  teacher = "a/duga kela.txt = File: duga.wav\na/duga kela.wav\na/duga kela.mp3"
+  expect outcome("{teacher}\nb/yiri.txt\nx/yiri kela.mp3\nx/yiri kita.mp3")
+    == "b/yiri.txt ties x/yiri kela.mp3 | x/yiri kita.mp3"
+}
+
+test "a habit of changing the year doesn't excuse a different year" {
+  teachers =
+    "a/yiri 1990.txt = 5 bytes\na/yiri.mp3 = 5\na/kaira 1991.txt = 6 bytes\na/kaira.mp3 = 6"
+  expect outcome("{teachers}\nb/duga 1992.txt\nx/duga 2004.mp3")
+    .ends_with("b/duga 1992.txt is lost")
 }

@@ -98,3 +98,33 @@ test "a transcript fares the same whether it or its notes give the size" (seed: 
     expect outcome("{others}{notes}\na/duga.srt") == outcome("{others}{notes}\na/duga.srt = {size}")
   }
 }
+
+test "an exact size finds a recording whose name says nothing, and siblings follow" {
+  expect outcome("""
+    tape 3.txt = Taille : 13 004 512 octets
+    tape 3.bm.srt
+    x/janjon 7.mp3 = 13004512
+    x/tape 3.mp3 = 13004513
+    """)
+    == "tape 3.txt -> x/janjon 7.mp3\ntape 3.bm.srt -> x/janjon 7.mp3"
+}
+
+test "a rounded size settles a tie, but alone it's only worth a listen" {
+  recordings = "x/duga.mp3 = 12400000\ny/duga.mp3 = 9000000"
+  expect outcome("duga.txt = 12.4 MB\n{recordings}") == "duga.txt -> x/duga.mp3"
+  expect outcome("kaira.txt = 12.4 MB\n{recordings}") == "kaira.txt maybe x/duga.mp3"
+}
+
+test "the right name with the wrong size is only worth a listen" {
+  expect outcome("duga.txt = 120 MB\nx/duga.mp3 = 12000000") == "duga.txt maybe x/duga.mp3"
+}
+
+test "two recordings of the exact size tie" {
+  expect outcome("duga.txt = 5000 bytes\nx/one.mp3 = 5000\ny/two.mp3 = 5000")
+    == "duga.txt ties x/one.mp3 | y/two.mp3"
+}
+
+test "siblings go together to the recording that has room for them all" {
+  expect outcome("a/duga.txt\na/duga.srt\nx/duga.mp3\nx/duga.txt\ny/duga.mp3")
+    == "a/duga.txt -> y/duga.mp3\na/duga.srt -> y/duga.mp3"
+}

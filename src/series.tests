@@ -51,3 +51,59 @@ test "once a series is known to be renumbered, no part gets another's recording,
     }
   }
 }
+
+test "a gap in a series is filled by the recording with that number" {
+  expect outcome("""
+    tape 1.txt
+    tape 1.mp3
+    tape 2.txt
+    Janjon 2.mp3
+    tape 3.txt
+    tape 3.mp3
+    x/Kaira 2.mp3
+    """)
+    == "tape 2.txt -> Janjon 2.mp3"
+}
+
+test "a renumbered series is followed, against the names" {
+  expect outcome("""
+    duga 1.txt = 500 bytes
+    duga 2.txt
+    duga 3.txt
+    x/duga 2.mp3 = 500
+    x/duga 3.mp3
+    x/duga 4.mp3
+    """)
+    == "duga 1.txt -> x/duga 2.mp3\nduga 2.txt -> x/duga 3.mp3\nduga 3.txt -> x/duga 4.mp3"
+}
+
+test "two pairs that disagree about the numbering leave a tie" {
+  expect outcome("""
+    duga 1.txt = 500 bytes
+    duga 2.txt
+    duga 3.txt = 600 bytes
+    x/duga 11.mp3 = 500
+    x/duga 12.mp3
+    x/duga 13.mp3
+    x/duga 14.mp3 = 600
+    """)
+    .contains("duga 2.txt ties x/duga 12.mp3 | x/duga 13.mp3")
+}
+
+test "the same rank in a series of the same length earns a listen, or a proposal with a size" {
+  expect outcome("""
+    duga 1.txt
+    duga 2.txt = 12 MB
+    duga 3.txt
+    x/duga 21.mp3
+    x/duga 22.mp3 = 12000000
+    x/duga 25.mp3
+    """)
+    == "duga 1.txt maybe x/duga 21.mp3\nduga 2.txt -> x/duga 22.mp3\nduga 3.txt maybe x/duga 25.mp3"
+}
+
+test "huge numbers are only fragments" {
+  huge = each("9223372036854775807", "99999999999999999999")
+  expect outcome("duga 0.txt = 5 bytes\nduga {huge}.txt\nx/duga {huge}.mp3 = 5")
+    .starts_with("duga 0.txt -> x/")
+}
