@@ -5,7 +5,7 @@ import ./archive { Archive }
 import ./catalog { Catalog }
 import ./evidence { crowd }
 import ./fragments { has_word }
-import ./names { OldName, overlap_of }
+import ./names { OldName }
 import ./namesakes { has_very_name, is_titled }
 import ./orphans { Orphan, sibling_key }
 import ./verdicts { Pair, Place, Slot }

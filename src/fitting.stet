@@ -3,12 +3,12 @@ part proofs/fitting
 
 import ./archive { Archive }
 import ./catalog { Catalog }
-import ./comparisons { compare, conflict_of_folders }
+import ./comparisons { conflict_of_folders }
 import ./evidence { Evidence, Rarity, crowd, sum_of, total }
 import ./fragments { Fragment, Title, has_word }
 import ./habits { Habits }
 import ./lookups { allows, are_rising, is_among, worth }
-import ./names { CountedName, OldName, overlap_of }
+import ./names { CountedName, OldName }
 import ./namesakes { has_very_name }
 import ./neighbors { Neighborhood, vouches_for }
 import ./orphans { Orphan, SizeCounts, crowded_size_points }

@@ -5,7 +5,7 @@ import ./catalog { Catalog }
 import ./comparisons { compare }
 import ./doubts { are_runs, has_cause, hides_nothing, is_run }
 import ./fragments { Fragment, keys_of }
-import ./names { OldName, overlap_of }
+import ./names { OldName }
 import ./namesakes { overlap_with }
 import ./orphans { Orphan, sibling_key }
 import ./verdicts { Pair, Place }

@@ -5,7 +5,7 @@ import ./archive { Archive, Companion }
 import ./catalog { Catalog }
 import ./comparisons { compare }
 import ./fragments { Fragment, has_word }
-import ./names { old_names, overlap_of }
+import ./names { old_names }
 import ./namesakes { has_very_name, is_titled }
 import ./verdicts { Pair, Place, Slot, Verdict }
 

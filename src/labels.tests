@@ -1,5 +1,5 @@
 import ./extensions { role_of }
-import ./helpers { archive_of, outcome }
+import ./helpers { archive_of }
 
 fn forms_of(name: CompanionName) -> List<Text> { name.tagged + [name.untagged] }
 

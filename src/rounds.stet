@@ -5,9 +5,7 @@ import ./archive { Archive }
 import ./evidence { Evidence, sum_of, total }
 import ./fitting { Candidate, Context, Inquiry, lists }
 import ./orphans { Orphan, are_orphans_of }
-import ./verdicts {
-  Fit, Pair, Seeker, Verdict, is_among_best, is_clear_fit, is_free, is_orphan, leads_rivals,
-}
+import ./verdicts { Fit, Pair, Seeker, Verdict, is_among_best, is_clear_fit, is_free, leads_rivals }
 
 // `evidence` is for each fit that was weighed and is worth a mention. `unequaled` has the
 // companions whose weak fit was held against every other recording, and has no equal.

@@ -1,7 +1,7 @@
 // The rules that hold of a whole survey. The tests of each step are beside that step's code.
-import ./helpers { archive_of, evidence_for, listing_of, listing_of_guesses, outcome }
+import ./helpers { archive_of, listing_of, outcome }
 import ./numerals { Part, numeral }
-import ./verdicts { Fit }
+import ./verdicts
 
 test "two copies tie" {
   expect outcome("duga.txt\nx/duga.mp3\ny/duga.wav") == "duga.txt ties x/duga.mp3 | y/duga.wav"
