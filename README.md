@@ -1,71 +1,148 @@
 # reunite
 
-Surveys a tree of recordings, and proposes which of them each orphaned transcript or note belongs to. It prints its evidence, and a short list to settle by listening. The survey moves and changes nothing. You can then have it carry out the reunions, and take them back.
+A family keeps its recordings beside small files of transcripts and notes. Over the years, relatives have renamed and moved many of the recordings, and left the small files behind. reunite is a Linux program that works out which recording each of those belongs to.
+
+It surveys a folder and all that's below it, and changes nothing. It proposes the matches that are clear, with its evidence, and lists the others for you to settle by listening. You can then have it move the files back beside their recordings, and undo that if you change your mind.
+
+## The words that it uses
+- A **recording** is a sound or video file.
+- A **companion** is a small file that goes with a recording. Its **kind** is either transcript or notes, and it may have a language. A **tag** is a part of its name that gives the kind or the language, as `fr` does in `Duga.fr.srt`.
+- An **intact pair** is a companion and a recording that are still together in one folder. They usually have the same name, apart from tags. If the recording seems to have been renamed where it lay, the pair is a **guess**, and the report lists it for you to check.
+- An **orphan** is a companion that's in no intact pair.
+- **Siblings** are companions in one folder that have the same name apart from tags, such as `Duga.txt` and `Duga.fr.srt`.
+- A recording has one **place** for each kind and language, such as a place for a French transcript. It's **free** for a companion, or has room for it, if no intact pair fills that place.
+
+## Try it
+Build the program with Stet, put it on your path, and go to an empty folder. All the commands here are for bash.
 
     stet release -o out/reunite
-    out/reunite FOLDER
-    out/reunite --plan FOLDER > plan.tsv
-    out/reunite --plan --yes-from 80 FOLDER > plan.tsv
-    out/reunite --apply plan.tsv FOLDER
-    out/reunite --undo FOLDER
+    export PATH="$PWD/out:$PATH"
+    cd "$(mktemp -d)"
 
+### 1. Survey
+Make a small archive, and survey it:
+
+```sh
+mkdir -p archive/box archive/Kela archive/loose archive/phone
+touch "archive/box/sj "{1,2}.txt "archive/box/Soundiata "{1,2}.mp3 "archive/box/sj 3.bm.srt"
+echo "Taille : 12,4 Mo" > "archive/box/sj 3.txt"
+truncate -s 12400000 "archive/Kela/Soundiata 3.mp3"
+echo "Sung at a wedding in Kita" > archive/loose/janjon.txt
+touch archive/Kela/Djandjon.mp3 archive/phone/janjon.m4a
+reunite archive
+```
+
+The report gives points for each piece of evidence. Two pairs in `box` show that someone renamed "sj" to "Soundiata", and that finds the recording of part 3. Two recordings fit `janjon.txt` equally well, so that one is left to you.
+
+```text
+5 recordings and 5 companions: 2 still together, 2 to reunite, 1 to settle by listening, 0 unmatched.
+
+PROPOSED REUNIONS
+  box/sj 3.bm.srt (transcript, bm)
+  box/sj 3.txt (notes)
+    -> Kela/Soundiata 3.mp3 [103 points]
+        +8  the names share "3"
+        -8  each name has a word that the other lacks
+       +73  the new name follows the habit of writing "Soundiata" for "sj" (2 pairs)
+       +30  sj 3.txt says 12,4 Mo, and the recording has 12,400,000 bytes
+
+TO SETTLE BY LISTENING
+  loose/janjon.txt (notes)
+    begins "Sung at a wedding in Kita"
+    These fit equally well, so none is chosen.
+    ?? Kela/Djandjon.mp3 [75 points]
+       +35  the names share "janjon"
+       +40  the names are the same
+    ?? phone/janjon.m4a [75 points]
+       +35  the names share "janjon"
+       +40  the names are the same
+
+RENAMING HABITS
+  writing "Soundiata" for "sj" (2 pairs)
+
+STILL TOGETHER UNDER DIFFERENT NAMES
+  box/sj 1.txt (notes)
+    == Soundiata 1.mp3: their numbers agree, and others in the folder were renamed the same way
+
+  box/sj 2.txt (notes)
+    == Soundiata 2.mp3: their numbers agree, and others in the folder were renamed the same way
+```
+
+### 2. Plan
+Ask for the same findings as a plan. Save it outside the archive, and do the same with a report that you want to keep.
+
+```sh
+reunite --plan archive > plan.tsv
+cat plan.tsv
+```
+
+Each line has a mark, a companion and a recording, with tabs between them:
+
+```text
+yes	box/sj 3.bm.srt	Kela/Soundiata 3.mp3
+yes	box/sj 3.txt	Kela/Soundiata 3.mp3
+?	loose/janjon.txt	Kela/Djandjon.mp3
+?	loose/janjon.txt	phone/janjon.m4a
+```
+
+Open the plan in an editor, and change each `?` to `yes` or `no` as you listen. You can add lines of your own. Check the `yes` lines too, because later surveys trust whatever was moved.
+
+### 3. Apply
+Suppose that the phone has the wedding. Mark that line `yes`, and apply the plan:
+
+```sh
+sed -i '/phone/s/^?/yes/' plan.tsv
+reunite --apply plan.tsv archive
+```
+
+Each companion that's marked `yes` moves beside its recording, and takes its name. Recordings never move.
+
+```text
+moved box/sj 3.bm.srt -> Kela/Soundiata 3.bm.srt
+moved box/sj 3.txt -> Kela/Soundiata 3.txt
+moved loose/janjon.txt -> phone/janjon.txt
+3 moved, 0 left.
+```
+
+### 4. Undo
+The program keeps a hidden record of its moves in the archive, so it can take them back:
+
+```sh
+reunite --undo archive
+```
+
+Each companion gets its old folder and name again:
+
+```text
+moved phone/janjon.txt -> loose/janjon.txt
+moved Kela/Soundiata 3.txt -> box/sj 3.txt
+moved Kela/Soundiata 3.bm.srt -> box/sj 3.bm.srt
+3 moved, 0 left.
+```
+
+## How far you can rely on it
+Stet's compiler has proved these rules for every archive, starting from the files as the program read them:
+- A companion in an intact pair is never offered to another recording.
+- No guess or proposal gives a recording a second companion of one kind and language.
+- A recording is proposed only if it leads every other free one in the archive by 10 points.
+- The evidence for each recording that's shown adds up to its points.
+- A survey or a plan only reads files.
+- An apply saves its record before it moves a file, and no command writes or removes any file but that record.
+
+The rest is only tested, or proved only in part. Reading the files is only tested, and that includes telling a companion's kind and language. So are comparing names, what each clue is worth, printing the report, making just the moves that were allowed, and undoing them, even after a crash.
+
+The points are a judgment, so a proposal can be wrong, and the program hasn't been tried on a real archive. Read the [limits](#limits) before you apply a plan to yours. [The last section](#whats-proved-and-whats-tested) says exactly what's proved.
+
+## The commands in detail
+    reunite FOLDER
+    reunite --plan [--yes-from POINTS] FOLDER
+    reunite --apply PLAN FOLDER
+    reunite --undo FOLDER
+
+### Surveying and planning
 A survey or a plan exits with 0 after a whole survey, 1 if part of the tree couldn't be read (the report says which), 2 if it couldn't start, and 3 if the output couldn't be written.
 
-## An example
-In bash, make a small archive and survey it:
-
-    mkdir -p archive/box archive/Kela archive/phone
-    touch "archive/box/sj "{1,2,3}.txt "archive/box/Soundiata "{1,2}.mp3
-    touch "archive/Kela/Soundiata 3.mp3" archive/box/"sj 3.bm.srt"
-    echo "Taille : 12,4 Mo" > "archive/box/sj 3.txt"
-    truncate -s 12400000 "archive/Kela/Soundiata 3.mp3"
-    mkdir archive/loose && echo "Sung at a wedding in Kita" > archive/loose/janjon.txt
-    touch archive/Kela/Djandjon.mp3 archive/phone/janjon.m4a
-    out/reunite archive
-
-It prints:
-
-    5 recordings and 5 companions: 2 still together, 2 to reunite, 1 to settle by listening, 0 unmatched.
-
-    PROPOSED REUNIONS
-      box/sj 3.bm.srt (transcript, bm)
-      box/sj 3.txt (notes)
-        -> Kela/Soundiata 3.mp3 [103 points]
-            +8  the names share "3"
-            -8  each name has a word that the other lacks
-           +73  the new name follows the habit of writing "Soundiata" for "sj" (2 pairs)
-           +30  sj 3.txt says 12,4 Mo, and the recording has 12,400,000 bytes
-
-    TO SETTLE BY LISTENING
-      loose/janjon.txt (notes)
-        begins "Sung at a wedding in Kita"
-        These fit equally well, so none is chosen.
-        ?? Kela/Djandjon.mp3 [75 points]
-           +35  the names share "janjon"
-           +40  the names are the same
-        ?? phone/janjon.m4a [75 points]
-           +35  the names share "janjon"
-           +40  the names are the same
-
-    RENAMING HABITS
-      writing "Soundiata" for "sj" (2 pairs)
-
-    STILL TOGETHER UNDER DIFFERENT NAMES
-      box/sj 1.txt (notes)
-        == Soundiata 1.mp3: their numbers agree, and others in the folder were renamed the same way
-
-      box/sj 2.txt (notes)
-        == Soundiata 2.mp3: their numbers agree, and others in the folder were renamed the same way
-
-## Carrying out the reunions
-**`--plan FOLDER`** prints a plan in place of the report. Each line has a mark, a companion and a recording, with tabs between them, and paths written as in the report. For the archive above:
-
-    yes	box/sj 3.bm.srt	Kela/Soundiata 3.mp3
-    yes	box/sj 3.txt	Kela/Soundiata 3.mp3
-    ?	loose/janjon.txt	Kela/Djandjon.mp3
-    ?	loose/janjon.txt	phone/janjon.m4a
-
-Change `?` to `yes` or `no` as you listen, and add lines of your own.
+**`--plan FOLDER`** prints a plan in place of the report, with paths written as they are there. It has a line for each recording that the report proposes or lists for a listen.
 
 **`--yes-from POINTS`**, before or after `--plan`, sets how many points earn a `yes`, in place of 50. A line's points are those in the report, and exactly POINTS is enough. So `--yes-from 80` makes a careful first pass, and `--yes-from 25` takes in the lines with "too little evidence". Only the marks change. POINTS is a whole number from 25 to 1000, and any other value, or the option without `--plan`, is refused with status 2.
 
@@ -74,6 +151,7 @@ A close call stays `?` whatever its points:
 - It says that another recording "fits better, but already has its own".
 - The line has fewer than 40 points, and doesn't lead by 10 every other free recording that has 25. The report doesn't list such a recording if no clue singles it out.
 
+### Applying
 **`--apply PLAN FOLDER`** moves each `yes` companion into its recording's folder, whatever the points say. It skips `?`, `no` and blank lines. Marks may be in any case, and the plan may have CRLF and a byte order mark. Any other line stops it before anything moves, and it gives that line's number.
 
 **Later surveys trust whatever was applied.** A companion beside a recording of its name is an intact pair, so a wrong `yes` is never questioned again, and it keeps the right companion out. Check the plan first.
@@ -95,12 +173,19 @@ Lines are judged against the archive as the run finds it. Each prints `moved OLD
 
 A repeated line counts once. A line whose move was made earlier, and not undone, is passed over silently, so you can apply the same plan again as the listening goes on.
 
+### Undoing
 **`--undo FOLDER`** takes back the latest apply that has moves to take back, last move first, and makes a missing folder again. Run it again to go further back. A file that's gone is left as `no such companion`, and forgotten. One that's left because `the old name is taken`, or for the system's reason, is tried again by the next undo, which goes no further back until that's cleared.
 
-Both end with a line such as `2 moved, 1 left.`, and exit with 1 if any was left, or else 0. The record of moves is FOLDER/.reunite-moves.json, and works in a copy of the archive too. If it can't be kept, or another apply or undo is running there, nothing moves and the status is 2. After a run that was killed, you can apply again or undo.
+An apply and an undo both end with a line such as `2 moved, 1 left.`, and exit with 1 if any was left, or else 0. The record of moves is FOLDER/.reunite-moves.json, and works in a copy of the archive too. If it can't be kept, or another apply or undo is running there, nothing moves and the status is 2. After a run that was killed, you can apply again or undo.
 
 ## How it decides
-**Files.** A recording is a sound or video file, by its extension, and is never opened. A companion is a *transcript* (.srt, .vtt, .eaf and the like, or with "transcript" in its name or as its folder) or else *notes* (.txt, .md, .docx, .pdf and the like). Its language comes from a tag, as in `duga.bm.srt` or `duga (français).txt`, from a folder such as `fr`, or from a transcript's `Language:` line. The first MiB of a text companion is read, and documents such as .docx and .pdf go by their names alone. Hidden files and wastebaskets are left out, and links below FOLDER aren't followed.
+The rules below use a few more words:
+- A name's **fragments** are its words, numbers, years, dates and sides. A recording has a companion's **very name** if they have the same fragments, allowing for case, punctuation and spellings such as Soundiata and Sunjata.
+- A name has **no word of its own** if it has only numbers and words such as "face", "track" or "rec", which say nothing of what was recorded.
+- A companion's **rivals** are the other orphans of its kind and language.
+
+### Files and languages
+A recording is a sound or video file, by its extension, and is never opened. A companion is a *transcript* (.srt, .vtt, .eaf and the like, or with "transcript" in its name or as its folder) or else *notes* (.txt, .md, .docx, .pdf and the like). Its language comes from a tag, as in `duga.bm.srt` or `duga (français).txt`, from a folder such as `fr`, or from a transcript's `Language:` line. The first MiB of a text companion is read, and documents such as .docx and .pdf go by their names alone. Hidden files and wastebaskets are left out, and links below FOLDER aren't followed.
 
 **Recordings' extensions**, in any case, are .3g2, .3ga, .3gp, .3gpp, .aac, .ac3, .aif, .aifc, .aiff, .amr, .ape, .asf, .au, .avi, .awb, .bwf, .caf, .ds2, .dss, .dv, .dvf, .flac, .flv, .gsm, .m2ts, .m4a, .m4b, .m4v, .mka, .mkv, .mod, .mov, .mp2, .mp3, .mp4, .mpeg, .mpg, .mpga, .msv, .mts, .mxf, .oga, .ogg, .ogv, .opus, .qcp, .ra, .rm, .spx, .ts, .vob, .w64, .wav, .weba, .webm, .wma, .wmv and .wv. A file with any other isn't seen, so the companions beside it are orphans.
 
@@ -108,12 +193,14 @@ Both end with a line such as `2 moved, 1 left.`, and exit with 1 if any was left
 
 **Language lines.** A final full stop, a closing remark in parentheses and a region such as `-FR` or `_ML` are ignored. If what's left is a known language or any code of two letters, in any case, that's the transcript's language. Anything else, such as `en bambara`, states none. A tag or a folder outranks the line. A line such as `Original language:` counts only if no other states a language.
 
+### What a companion says
 **File names.** A line such as `File: Duga.mp3` or `Enregistrement : Duga.wav` gives the name that the recording had. But it gives none if its label has the word "previous", "next", "other", "related", "précédent", "suivant" or "autre", in any case, gender or number, with or without accents. Of the other lines, the first that gives a name counts.
 
-**Times.** A time is digits followed by one or more groups of a colon and just two digits, with any fraction, as in `1:05` or `00:02:10,500`. Its digits are never part of a size. So `00:12 Ko Sunjata` gives no size, and `45:30 480 MB` says 480 MB.
+**Sizes and times.** A size is that of the recording's file, and never its playing time. A time is digits followed by one or more groups of a colon and just two digits, with any fraction, as in `1:05` or `00:02:10,500`. Its digits are never part of a size. So `00:12 Ko Sunjata` gives no size, and `45:30 480 MB` says 480 MB.
 
 **Media URLs.** In a media URL, as in an .eaf, `%` and two hex digits are a byte of the name, in UTF-8, and are decoded once. Any other `%` stays, as does one in a `File:` line or in a file's own name.
 
+### Names
 **Numbers.** A Roman numeral from I to XXXIX, in any case, is that number in names, series and neighbors, if it stands alone between spaces, punctuation or the ends of a name. So `Sunjata II` fits `Sunjata 2`, and not `Sunjata I`. The Bambara word "i" is read as 1 too. A numeral is never a language tag, so `sunjata.vi.srt` is part 6, and a Vietnamese transcript needs a `Language: vi` line.
 
 **Sides.** A lone A or B is a side, and so is a C or D that stands alone after "face" or "side".
@@ -127,16 +214,18 @@ Other clues count as usual, and a file name that the companion gives is weighed 
 
 **Numbered folders.** Every tape has a `Face A` or a `Piste 1`. So if neither the companion's name nor the recording's has a word of its own, and their folders' names are the same but for a different number, year, date or side, the names don't count. Other clues count as usual. Such a name is therefore no help after a move between numbered folders, as from `Cassette 12` to `Cassette 13`.
 
-**Intact pairs** share a folder, and a name apart from tags, however that name ends, as `Duga (1998).mp3` and `Duga (1998).fr.srt` do. If a companion's name can be read as two names in its folder, the longer wins. A pair in one folder with different names is intact too, and is listed, if:
+### Intact pairs
+The halves of an intact pair share a folder, and a name apart from tags, however that name ends, as `Duga (1998).mp3` and `Duga (1998).fr.srt` do. If a companion's name can be read as two names in its folder, the longer wins. A pair in one folder with different names is intact too, and is listed, if:
 - the companion gives the exact size of that recording and of no other,
 - only that recording there has all of the old name,
 - the companion has no name of its own, as in notes.txt, and there's only one recording there, or
-- their numbers agree, and another pair there was renamed the same way.
+- their numbers agree, and another pair there was renamed the same way. Such pairs make a *run*.
 
 Such a pair is only a guess. It's set aside if a recording in another folder has the companion's very name, or the very file name that it gives ("the names are the same"), has room for it and its siblings, and isn't ruled out by a size. But it stays if the recording beside it has the exact size, or such a very name itself. A name counts for none of this if it has no word of its own, as in `01` or `REC001`, or if more than 50 recordings have it in theirs. A companion whose pair is set aside is an orphan, and so are its siblings.
 
 A recording with a companion of its own name has probably kept that name, so it isn't guessed to have added to an old name, or to be in a run. But a companion that an apply brought, and no undo has taken back, is no such sign. Guesses are made as if it weren't there, except that it fills its place. The survey and `--plan` learn of it from the record of moves, and take no lock. If the record is damaged or can't be read, they go on as if there were none, and treat it as a file that couldn't be read.
 
+### Evidence and verdicts
 **Habits** are words that were replaced, added or dropped, and years or dates that were added or dropped, in at least two intact pairs. If both halves of a pair were renamed, a line such as `File: ZOOM0012.WAV` gives the old name.
 
 | Evidence | Points |
@@ -152,7 +241,7 @@ A recording with a companion of its own name has probably kept that name, so it 
 
 A reunion takes 50 points, and a lead of 10 over every other free recording and every rival companion. A closer call goes on the listening list, as does a fit of 25 to 49 points, or one that a recording with no room beats by 10. A clue that more than 50 recordings share isn't enough to list them, and nor are neighbors or the same position in a series. But once a free recording that is listed has 40 points, it's held against every recording in the archive, and all that fit as well are listed.
 
-A neighbor or a pair in a series may be one that a first round proposed. If the report neither keeps that pair intact nor proposes it, a line that cites it ends with `(a first guess, since withdrawn)`. Its points stay.
+The survey weighs every orphan in two rounds. A neighbor or a pair in a series may be one that a first round proposed. If the report neither keeps that pair intact nor proposes it, a line that cites it ends with `(a first guess, since withdrawn)`. Its points stay.
 
 **No recording found.** If a companion's recording has no room, or fits a rival better, the report says so. Any other unmatched companion gets the first of these remarks that applies:
 - `It may still belong to PATH, beside it.` Its pair with that recording was set aside, and the recording is free.
@@ -181,9 +270,7 @@ A name with no word of its own gets neither of the last two.
 ## What's proved, and what's tested
 The proofs start from the files as they were read: each one's folder, name, size, kind and language, and what a companion's text mentions. That reading is only tested, so a companion whose language is misread can still be given to a recording that has one in that language. The proofs cover the runs that finish.
 
-A recording has one *place* for each kind and language, and is *free* for a companion if no intact pair fills that place. A companion's *rivals* are the other orphans of its kind and language.
-
-**Intact pairs** (src/survey.stet, src/renamed.stet, src/doubts.stet)
+**Intact pairs** (src/survey.stet, src/guesses.stet, src/doubts.stet)
 - A companion beside a recording of its name is intact with such a recording. Which names it has, apart from its tags, is only tested.
 - A companion in an intact pair is never offered to another recording.
 - No guess or proposal gives a recording a second companion of one kind and language.
@@ -235,4 +322,4 @@ All the rest is only tested:
 - writing and reading a plan, the new names, that a line is granted when it should be and which reason a refused one gets, that the moves made are those granted, that one is taken back if it relied on one that failed, and that no recording moves,
 - that undoing every apply puts every companion back. That's tried on drawn archives, with a kill, a power cut or a failing disk at the file operations of a run, and with two runs at once.
 
-The points are a judgment, so a proposal can be wrong. test/large.py scrambles a made-up archive of 59,000 files, which takes about 6 seconds to survey. Of its orphans that keep a title or give an exact size, over 99% are matched, and fewer than 1 match in 1,000 is wrong. Applying all 10,873 of its proposals takes a few seconds on a fast disk, but each move is synced, so a slow one takes much longer. It hasn't been tried on a real archive.
+test/large.py scrambles a made-up archive of 59,000 files, which takes a few seconds to survey. Of its orphans that keep a title or give an exact size, over 99% are matched, and fewer than 1 match in 1,000 is wrong. Applying all 10,873 of its proposals takes a few seconds on a fast disk, but each move is synced, so a slow one takes much longer. test/readme.py runs the example at the top of this page.
