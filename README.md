@@ -251,21 +251,51 @@ The survey weighs every orphan in two rounds. A neighbor or a pair in a series m
 A name with no word of its own gets neither of the last two.
 
 ## Limits
-- The `(1)` of a copy is read as a part. So `Sunjata 2 (1).mp3` can be proposed for `Sunjata 1.txt` if part 1 is lost.
-- A list of just two exact sizes can beat the real notes, which are then unmatched, with a remark that names the list.
-- Every size in the prose is taken for the recording's. So "copied from the 32 GB card" costs the right recording 40 points.
+
+### A file can be misplaced
+- A tag that isn't recognized states no language, and is lost in the new name. So `Duga.en - Copy.srt`, `Duga.en.forced.srt` and `Duga.spa.srt` each become `Duga.srt`, even beside `Duga.en.srt`.
+- An unknown language's code is a tag only in lower case. So `Duga.DE.srt` and `Duga.de.srt` can both be proposed for one recording.
 - A language after a dot or in brackets is a tag even where the recording's own name has it so. So `Chant (bambara).srt` is a Bambara transcript of `Chant (bambara).mp3` whatever its `Language:` line says, and one in that other language can join it.
+- A `Spoken language:` line counts as the transcript's own, so it outranks a later `Transcript language:` line. The transcript is then named for the wrong language, and can be a second one in its real language.
+- The word "note" in a title makes a companion notes. So `Note vocale 3.srt` keeps the real notes out, and lets a second transcript in.
+- An apply goes ahead past a file that it can't read, doesn't say which it was, and can still exit with 0. If that file has a `Language:` line, it can move without its code, or be joined by a second transcript in its language.
+- A report that's saved in the archive is read as notes, and can be proposed for a recording whose size it quotes.
+- Once notes have moved, a sibling that stayed no longer goes by their size. It can then be proposed for a recording that the size ruled out, or be guessed to be with one, and a line for the right recording is then refused. That can follow a kill too. Undo the move, and apply both lines together.
+- The `(1)` of a copy is read as a part. So `Sunjata 2 (1).mp3` can be proposed for `Sunjata 1.txt` if part 1 is lost.
+- Only the folders that the two files lie in are compared. So `Cassette 12/Face A/01.txt` can be proposed for `Cassette 13/Face A/01.mp3`.
+- Names with no word of their own match across folders with different titles. So `Duga/Piste 1.txt` to `Piste 3.txt` can be proposed for `Kaira/Piste 1.mp3` to `Piste 3.mp3`, which is wrong if Duga's recordings are lost.
+- Only the seven words under "File names" mark a line as being about another recording. So `Earlier recording: Sunjata 1.mp3` gives that name, and a size counts even on a `Previous recording:` line.
+- Notes with more than 50 free recordings of their very name are no rival. So `--yes-from 25` can give one of those recordings to other notes that fit it worse.
+- One date that's written in two ways, as `15-04-98` and `1998-04-15` are, may need a listen. `--yes-from 25` marks such a line `yes`, whether or not the dates are the same.
+- A companion that's a link to a moved file is left dangling until the move is undone.
+- On a disk with neither an exclusive rename nor hard links, a move can replace a file that arrives under the new name at just that moment.
+
+### An undo or a later apply can go wrong
+- An undo forgets for good a companion that it can't find. So if you've renamed the recording's folder since the apply, rename it back before you undo.
+- An undo takes back whatever has the new name. So if you delete wrong notes and write the real ones under that name, it moves the real ones away.
+- If an apply is killed before a move, and the companion is deleted or its folder renamed before the next run, that move is recorded as made. Its line is then passed over, and an undo can take away another file that has the new name.
+- If you put a companion back by hand, the record still has its move. Each plan marks it `yes`, but an apply passes over that line until the move is undone.
+- A line may be harmless only along with another. If a run is killed between the two, a guessed pair can be lost until you apply the plan again or undo it.
+- A power cut during a move, or a kill on a disk such as NFS, can leave the companion with both names. Neither is removed.
+- A kill while the record is being saved can leave a hidden file in FOLDER.
+- Only the record of moves in FOLDER itself counts. So a survey of a folder above or below it takes what was brought to be named by hand, and may lose the guesses beside it. So may a survey after the recording's folder is renamed, as the record goes by paths.
+- A companion isn't moved to another disk that's mounted inside FOLDER.
+
+### A match can be missed
+- Every size in the prose is taken for the recording's. So "copied from the 32 GB card" costs the right recording 40 points. A wrong size also keeps a pair from being guessed, which leaves its companion open to other recordings.
+- Some text is mistaken for a size, such as the verse `12 Ko, Sunjata`, or a `2Gb` in the base64 of a photo in Markdown notes.
+- A time goes by its shape alone. So `CD1:45 MB` gives no size, while `12/03/98 480 Mo` has no time, and is read as 98 480 Mo.
+- One byte that isn't UTF-8 has the whole file read as Latin-1. If `13 004 512 octets` was written with narrow spaces, it then says 512 octets.
+- A list of just two exact sizes can beat the real notes, which are then unmatched, with a remark that names the list.
+- An .eaf's `MEDIA_URL` is missed if `MIME_TYPE` comes before it on the line, and `&amp;` in it isn't decoded.
+- A link that's named like a recording keeps the companion beside it intact, even if it leads nowhere. The real recording is then never proposed, and a line for it is refused.
+- Notes in a folder such as `Bambara` count as being in that language. So the survey proposes other notes for their recording, and the apply then refuses them.
 - One recording can make a title of a tag anywhere in the archive. With `Duga peul.mp3`, an orphan `Duga français.srt` states no language, and has to be called `Duga.fr.srt` or `Duga (français).srt` to do so.
 - An extension of two letters reads as a language code in a companion's name. So `Duga.ts.txt` is with `Duga.ts`, but as notes in the language "ts".
-- One date that's written in two ways, as `15-04-98` and `1998-04-15` are, may need a listen. `--yes-from 25` marks such a line `yes`, whether or not the dates are the same.
-- A time goes by its shape alone. So `CD1:45 MB` gives no size, while `12/03/98 480 Mo` has no time, and is read as 98 480 Mo.
-- Only the seven words under "File names" mark a line as being about another recording. So `Earlier recording: Sunjata 1.mp3` gives that name, and a size counts even on a `Previous recording:` line.
-- Only the folders that the two files lie in are compared. So `Cassette 12/Face A/01.txt` can be proposed for `Cassette 13/Face A/01.mp3`.
-- Only the record of moves in FOLDER itself counts. So a survey of a folder above or below it takes what was brought to be named by hand, and may lose the guesses beside it. So may a survey after the recording's folder is renamed, as the record goes by paths.
-- A line may be harmless only along with another. If a run is killed between the two, a guessed pair can be lost until you apply the plan again or undo it.
+
+### It can be slow
 - Finding the lines that would break up a pair takes a few quick surveys for each, so a plan with hundreds of them can take minutes.
-- A companion isn't moved to another disk that's mounted inside FOLDER.
-- A power cut during a move, or a kill on a disk such as NFS, can leave the companion with both names. Neither is removed.
+- A survey took 18 seconds for 10,000 orphans that all had one name, and each inventory of 20,000 rounded sizes adds about 4 seconds.
 
 ## What's proved, and what's tested
 The proofs start from the files as they were read: each one's folder, name, size, kind and language, and what a companion's text mentions. That reading is only tested, so a companion whose language is misread can still be given to a recording that has one in that language. The proofs cover the runs that finish.
@@ -311,7 +341,7 @@ That the plan has a line for each recording that the report shows, and no other,
 
 Before anything moves, and again if a move fails, every apply works out what a later survey would find. It checks that each moved companion would be with its recording, and that every intact pair would stay intact. It's proved that no line is granted unless the intact pairs pass that check. That the disk ends up as it was worked out is only tested. The check doesn't follow links, so a companion that's a link to a moved file is left dangling.
 
-The compiler checks that the survey and `--plan` can only read files, and the runtime lets them only read, and only inside FOLDER. For an apply or an undo, it checks that files are moved only by a rename that replaces nothing, and it's proved that no file but the record is written or removed. The runtime keeps those changes inside FOLDER.
+The compiler checks that the survey and `--plan` can only read files, and the runtime lets them only read, and only inside FOLDER. For an apply or an undo, it checks that files are moved only by a rename that replaces nothing, and it's proved that no file but the record is written or removed. That rename has one exception: on a disk with neither an exclusive rename nor hard links, it looks first and then renames, so it can replace a file that arrives in between. The runtime keeps those changes inside FOLDER.
 
 All the rest is only tested:
 - reading the tree and saying what couldn't be read, telling kinds and languages, telling a title from a tag, and reading sizes, times, numerals, file names and media URLs,

@@ -8,7 +8,8 @@ import ./scan
 import ./survey
 import ./verdicts { enough_to_propose }
 
-// No command writes or removes any file but the record, and no move replaces anything.
+// No command writes or removes any file but the record, and no move replaces anything, except as
+// README.md says of a disk that has no exclusive rename.
 claim never uses files except [
   files.read,
   io.Folder.open_to_edit,
