@@ -26,7 +26,7 @@ Neither SPEC.md nor README.md gives these.
 
 ### Files and tags
 - A hidden name begins with "." or "~$". The folders $RECYCLE.BIN, $Recycle.Bin, RECYCLER, Recycled, #recycle, @Recycle and System Volume Information are left out too.
-- A link that's named like a recording keeps the companion beside it intact, but is never offered to an orphan. Hard links count as separate recordings, so they tie as copies do.
+- A link that's named like a recording is never offered to an orphan. Hard links count as separate recordings, so they tie as copies do.
 - A dot just before a tag is the tag's, so `Duga.fr.srt` has the name of `Duga.mp3`, and not of `Duga..mp3`. Any other separator there may be the name's, so `Duga_fr.srt` goes with `Duga_.mp3` ahead of `Duga.mp3`.
 - A tag's region is two letters that aren't a Roman numeral, so a.fr-II.srt is part 2. They may be in lower case only after a known language, as in a.en-us.srt, and not if they could be another language.
 - To make a title of a language's name, the recording's words have to come in the same order and just before its own language's name. They're compared as fragments are, so "Soundiata II" is "Sunjata 2", and the companion's other tags may be left out. A link counts as a recording here, and a name such as 03.mp3 borrows its folder's.
@@ -36,7 +36,7 @@ Neither SPEC.md nor README.md gives these.
 ### What a companion says
 - "MB" and "Mo" may be decimal or binary, and "1,234" may be a thousand or a decimal. Lower-case "ko", "mo" and "go", and single letters, are units only after a label such as "Size:". A time's colon ends no such label. A label may hold the unit, as in "Size (KB): 12700". A numbered line that goes on with "Ko" or "Go" and another word is a verse, and not a size.
 - A rounded size is ignored if the companion also gives it exactly, as in "12,4 Mo (13 004 512 octets)". So a recording that is a few bytes off has the wrong size.
-- An orphan that mentions no size goes by a sibling's: a companion in the same folder with the same name, apart from tags and any separators at its end, unless that one is beside a recording of its name.
+- An orphan that mentions no size goes by a sibling's, unless that one is beside a recording of its name. Siblings' names may differ in the separators at their ends.
 - Any punctuation sets off a word such as "autre" in a label, as in "L’autre fichier". Such a line is prose, so it may be quoted as a companion's first words.
 - A line has a media URL if it has ELAN's `MEDIA_URL`, or a label such as "Media URL:". Its escapes are decoded before sizes are looked for too, so `Sunjata%20Ko.wav` doesn't say 20 Ko.
 - In a language line, a region is two letters in any case, or three digits, so "bm-fr" is read as Bambara. A line that states a language is never quoted as a companion's first words, even in notes.
@@ -54,7 +54,7 @@ Neither SPEC.md nor README.md gives these.
 ### Intact pairs
 - If a recording already sits beside two companions of one kind and language, such as a.srt and a.vtt, both stay. The report points them out, and the survey adds no third.
 - A companion beside several recordings of its name, such as a.wav and a.mp3, is intact with them all. But under "ALREADY MORE THAN ONE", one that's named after a whole file name beside it, as a.mp3.txt is, counts for that recording alone.
-- A pair with different names isn't taken as intact if a size that's mentioned is wrong, if the new name adds a number or a side, or if that would put two companions in one place.
+- A pair with different names isn't taken as intact if the new name adds a number or a side, or if that would put two companions in one place.
 - A numbered pair isn't guessed if its old name lives on in a recording that has no companion but those that an apply brought, and that may leave too few for a run. Such pairs count as set aside for "It may still belong to", but get no 5 points.
 - When a pair is set aside, the companion and its siblings teach no habit, and each gets "+5  it lies in the companion's folder" as the last line of evidence for that recording.
 - If one sibling's pair is set aside and another's has to stay, as when Duga.txt gives the file name of the recording beside it, only the first becomes an orphan.
@@ -64,10 +64,10 @@ Neither SPEC.md nor README.md gives these.
 
 ### Evidence and verdicts
 - Recordings of one name in one folder, such as a.wav and a.mp3, count as one pair toward a habit. A name with no word of its own, such as ZOOM0012, teaches none if it was replaced along with its number.
-- Neighbors are the nearest paired companions before and after an orphan, by name, in its folder. They may be intact, or proposed in a first round. There are two rounds.
+- Neighbors are the nearest paired companions before and after an orphan, by name, in its folder.
 - A series is the files in one folder whose names differ only in their last number. Numbered files that belong to no such series make one together. Only an intact pair, or a proposal with an exact size, can show that a series was renumbered. That counts against a recording of the old number only if the orphan has the title of that pair's companion, and the recording has that of its recording.
 - Where a known pair shows that a series was renumbered, the limit of 25 points goes by the companion's new number.
-- Until a free recording that some clue singles out has 40 points, only those that are singled out are shown, and the report chooses none. That's the one exception to rule 3. So notes with 51 free recordings of their very name are under "NO RECORDING FOUND". Such a companion is no rival, so other notes can be proposed for one of the 51.
+- Until a free recording that some clue singles out has 40 points, only those that are singled out are shown, and the report chooses none. That's the one exception to rule 3. So notes with 51 free recordings of their very name are under "NO RECORDING FOUND".
 - A companion that's in a tie still beats its rivals for each of those recordings.
 - A proposal may be wrong, so it doesn't take its recording out of another companion's tie.
 - A companion that clearly loses its best recording to a rival is listed as unmatched, and isn't passed on to its second best.
@@ -85,8 +85,8 @@ Neither SPEC.md nor README.md gives these.
 - A line would break up a pair if it costs one along with the lines that are carried out. So of two siblings that each give the size, the one on the earlier line moves. Where more than 20 lines each take a size from a sibling that then loses its pair, they're all left without being tried alone.
 - If a move fails, any that was harmless or rightly read only along with it is taken back in the same run, and its line gets that reason.
 - A line is passed over as long as the record has its move, whatever has become of the file since.
-- An apply goes ahead if part of the archive couldn't be read, and says so on standard error. It removes no folder that it has emptied.
-- An undo takes back whatever companion now has the new name, with any edits. If that's a link or a folder, or lies behind a link, the file counts as gone.
+- If part of the archive couldn't be read, an apply says so on standard error. It removes no folder that it has emptied.
+- An undo keeps any edits to a companion. If what has the new name is a link or a folder, or lies behind a link, the file counts as gone.
 - An undo puts a companion back even if its old place has been filled under another name.
 - After a kill, the next apply or undo finds out which moves were made from where the files are. It stops with status 2 while it can't look. A survey finds out in the same way, but saves nothing, and if it can't look, it lists the record as unreadable. The record comes first in that list.
 - A damaged record stops an apply or an undo with status 2, and is left as it is. If the output can't be written, the moves stay made and the status is 3.
