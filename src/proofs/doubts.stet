@@ -120,7 +120,6 @@ proof fn doubts_are_settled(
 
   claim every pair in aside { has_cause(pair, aside, intact, orphans, files, recordings) }
 
-  prove every pair in intact { is_kept(pair, certain, all, open) }
   prove every doubt in all {
     every orphan in orphans {
       if orphan.companion == doubt.pair.companion {

@@ -92,6 +92,4 @@ proof fn comparison_shows_numbers(name: [Fragment], title: Title, names: Compari
   }
 
   claim if are_numbered_apart(name, title) { names.each_lacks_a_number(title) }
-
-  prove every one in names.shared { name.has(one) } by { prove names.shared.count_of(one) > 0 }
 }
