@@ -52,8 +52,8 @@ const language_labels = words_of("language langue lang")
 // A label such as "Original language" is about the recording, and a translation has its own too.
 const original_labels = words_of("audio enregistrement origine original originale recording source")
 
-// A line such as "File size: 12 MB". In "Size 45:30 480 MB", the label `ends_in_time`.
-data Field { label: List<Text>, value: Str, ends_in_time: Bool }
+// A line such as "File size: 12 MB". Its colon or equals sign is at `label_end_at`.
+data Field { label: List<Text>, value: Str, label_end_at: Size }
 
 const label_end = ascii_set(":=")
 const label_gaps = ascii_set(" \t_-*#()'\"")
@@ -71,11 +71,7 @@ fn field_of(line: Str) -> Field? {
   if not 1 <= words.size <= max_label_words { return none }
 
   // A label's emphasis may close after the colon, as in "**Language:** fr".
-  Field {
-    label: words,
-    value: rest.trim_start_chars(emphasis).trim(),
-    ends_in_time: is_colon_of_time(line, label.size),
-  }
+  Field { label: words, value: rest.trim_start_chars(emphasis).trim(), label_end_at: label.size }
 }
 
 fn Field.is_labeled(self, words: Set<Text>) -> Bool { @label.any(word => words.has(word)) }
@@ -123,7 +119,8 @@ fn url_decoded(url: Str) -> Text { system.decode_file_name(url.percent_decode_le
 // "Size 45:30 480 MB" would say 30 480 MB, so there the label has to run on to a later colon.
 fn labeled_sizes(line: Str, field: Field) -> List<StatedSize>? {
   if not field.is_labeled(size_labels) { return none }
-  if field.ends_in_time { field_of(without_times(line))?.sizes() } else { field.sizes() }
+  if not is_colon_of_time(line, field.label_end_at) { return field.sizes() }
+  field_of(without_times(line))?.sizes()
 }
 
 // Reads the line in the first way that applies: as a labeled size, as a URL, or as prose.
@@ -192,16 +189,17 @@ data LineClues {
   sizes: List<StatedSize>,
   recording_name: Text? = none,
   language: Text? = none,
-  is_about_original: Bool = false,
+  is_original_language: Bool = false,
 }
 
 fn LineClues.new(line: Str) -> LineClues {
   field = field_of(line) else return LineClues { sizes: sizes_in(line, is_labeled: false) }
+  language = field.language()
   LineClues {
     sizes: sizes_of_field(line, field),
     recording_name: field.recording_name(),
-    language: field.language(),
-    is_about_original: field.is_labeled(original_labels),
+    language,
+    is_original_language: language is not none and field.is_labeled(original_labels),
   }
 }
 
@@ -211,7 +209,7 @@ fn LineClues.is_empty(self) -> Bool {
 
 // The original's language counts only if no line states another.
 fn language_in(lines: [LineClues]) -> Text? {
-  own = lines.first_where(line => line.language is not none and not line.is_about_original)
+  own = lines.first_where(line => line.language is not none and not line.is_original_language)
   own?.language else lines.first_where(line => line.language is not none)?.language
 }
 
