@@ -1,6 +1,6 @@
 // What the file names and sizes in a companion's text lead to.
-import server/scenarios
-import ./setup { expect_report }
+import server/scenarios { run_command }
+import ./setup { expect_report, plan_marked, with_archive }
 
 test "notes go to the recording that they name, and not to the one beside them" with scenarios {
   files = [
@@ -150,5 +150,91 @@ test "a size is read with its label's unit, after a time, and not from a media U
     NO RECORDING FOUND
       c/Lamban.txt (notes)
         It fits Segou/Lamban.mp3, which already has its own.
+    """)
+}
+
+const verse = "Sunjata ye Mande mansa ye, a bora Kela"
+
+// One line for each second, from 00:00:00.
+fn timed_verses(count: u8) -> Text {
+  List
+    .filled_by(count, at => "00:{(at / 60).zero_pad(2)}:{(at % 60).zero_pad(2)} {verse}\n")
+    .join("")
+}
+
+// The plan has this line alone, marked yes.
+fn expect_reunion(files: [(Str, Str)], line: Str) {
+  with_archive(files, () => {
+    expect run_command("--plan top") == plan_marked("yes", [line])
+  })
+}
+
+test "a size counts among timed verses" with scenarios {
+  transcript = "{timed_verses(3)}00:00:12 Ko Sunjata\n00:45:30 120 bytes\n"
+  sound = "x".repeat(120)
+  expect_reunion(
+    [("a/Duga.srt", transcript), ("b/Duga.mp3", sound), ("c/Duga.mp3", "sound")],
+    "a/Duga.srt > b/Duga.mp3",
+  )
+}
+
+test "a speaker gives no file name, and the first line that does counts" with scenarios {
+  transcript = """
+    Siramori: {verse}
+    Siramori: Kaira.mp3
+    Previous recording: Kaira.mp3
+    File: Duga.mp3
+    Siramori: {verse}
+    File: Janjon.mp3
+
+    """
+  expect_reunion(
+    [
+      ("a/sj.srt", transcript),
+      ("b/Duga.mp3", "sound"),
+      ("b/Kaira.mp3", "sound"),
+      ("b/Janjon.mp3", "sound"),
+    ],
+    "a/sj.srt > b/Duga.mp3",
+  )
+}
+
+test "a file name counts on the last line of a long transcript" with scenarios {
+  transcript = "{timed_verses(120)}File: Duga.mp3"
+  expect_reunion(
+    [("a/sj.srt", transcript), ("b/Duga.mp3", "sound"), ("b/Kaira.mp3", "sound")],
+    "a/sj.srt > b/Duga.mp3",
+  )
+}
+
+test "the first language of a transcript's own counts among timed verses" with scenarios {
+  verses = timed_verses(2)
+  transcript = "Original language: bm\n{verses}Language: fr\n{verses}Language: en\n"
+  expect_report([("a/Duga.srt", transcript), ("b/Duga.mp3", "sound")], """
+    1 recording and 1 companion: 0 still together, 1 to reunite, 0 to settle by listening, 0 unmatched.
+
+    PROPOSED REUNIONS
+      a/Duga.srt (transcript, fr)
+        -> b/Duga.mp3 [75 points]
+           +35  the names share "Duga"
+           +40  the names are the same
+    """)
+}
+
+test "a subtitle is quoted with its speaker" with scenarios {
+  transcript = "Language: bm\n1\n00:00:07,000 --> 00:00:07,900\nSiramori: {verse}\n\n"
+  expect_report([("a/Duga.srt", transcript), ("b/Duga.mp3", "sound"), ("c/Duga.mp3", "sound")], """
+    2 recordings and 1 companion: 0 still together, 0 to reunite, 1 to settle by listening, 0 unmatched.
+
+    TO SETTLE BY LISTENING
+      a/Duga.srt (transcript, bm)
+        begins "Siramori: Sunjata ye Mande mansa ye, a bora Kela"
+        These fit equally well, so none is chosen.
+        ?? b/Duga.mp3 [75 points]
+           +35  the names share "Duga"
+           +40  the names are the same
+        ?? c/Duga.mp3 [75 points]
+           +35  the names share "Duga"
+           +40  the names are the same
     """)
 }
