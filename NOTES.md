@@ -20,6 +20,7 @@ README.md's limits list the known cases in which the program falls short of thes
 14. `--yes-from POINTS` changes only a plan's marks, and adds, drops and reorders no line. No line with fewer than POINTS points is marked `yes`, and raising POINTS never turns a `?` into a `yes`.
 15. A time is never read as a size.
 16. Names that each have a number, date or side that the other lacks never earn a proposal by themselves.
+17. A survey of long transcripts takes no more instructions than it did at commit f28bf14, to within 1%.
 
 ## Other rules
 Neither SPEC.md nor README.md gives these.
