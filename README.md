@@ -352,4 +352,4 @@ All the rest is only tested:
 - writing and reading a plan, the new names, that a line is granted when it should be and which reason a refused one gets, that the moves made are those granted, that one is taken back if it relied on one that failed, and that no recording moves,
 - that undoing every apply puts every companion back. That's tried on drawn archives, with a kill, a power cut or a failing disk at the file operations of a run, and with two runs at once.
 
-test/large.py scrambles a made-up archive of 59,000 files, which takes a few seconds to survey. Of its orphans that keep a title or give an exact size, over 99% are matched, and fewer than 1 match in 1,000 is wrong. Applying all 10,873 of its proposals takes a few seconds on a fast disk, but each move is synced, so a slow one takes much longer. test/readme.py runs the example at the top of this page.
+test/large.py scrambles a made-up archive of 59,000 files, which takes a few seconds to survey. Of its orphans that keep a title or give an exact size, over 99% are matched, and fewer than 1 match in 1,000 is wrong. Applying all 10,873 of its proposals takes a few seconds on a fast disk, but each move is synced, so a slow one takes much longer. test/speed.py counts the instructions that a survey takes for each verse of a transcript that fills a MiB, in 13 layouts, and is skipped without valgrind and AVX2. test/readme.py runs the example at the top of this page.

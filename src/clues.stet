@@ -61,7 +61,8 @@ const emphasis = ascii_set("*_")
 const line_ends = ascii_set("\r\n")
 const max_label_words = 4
 
-fn field_of(line: Str) -> Field? {
+// This runs on every line of a transcript, where even the cost of a call shows.
+inline fn field_of(line: Str) -> Field? {
   (label, value) = line.cut_in(label_end)
   rest = try value
   words = text_search.fold(label.replace("\u{a0}", " ")).split_in(label_gaps).filter_map(word => {
@@ -74,7 +75,8 @@ fn field_of(line: Str) -> Field? {
   Field { label: words, value: rest.trim_start_chars(emphasis).trim(), label_end_at: label.size }
 }
 
-fn Field.is_labeled(self, words: Set<Text>) -> Bool { @label.any(word => words.has(word)) }
+// This runs three times on each line with a time or a speaker, and costs much less when inlined.
+inline fn Field.is_labeled(self, words: Set<Text>) -> Bool { @label.any(word => words.has(word)) }
 
 // Any punctuation sets such a word apart, as in "L’autre fichier" or "Previous/next file".
 fn Field.is_about_another(self) -> Bool {

@@ -108,9 +108,8 @@ const plain_forms = [
   ("éga", "ega"),
 ]
 
-fn plainly_written(text: Str) -> Text {
-  var line = copy text
-  if text.is_ascii() { return line }
+fn plainly_written(take line: Text) -> Text {
+  if line.is_ascii() { return line }
   for (from, to) in plain_forms { line = line.replace(from, to) }
   line
 }
